@@ -1,0 +1,199 @@
+// Splits a paragraph into sentences, and finds the {{blanks}} in them.
+//
+// In doubt a sentence goes on. Joining two only keeps more blanks apart, while cutting one in two
+// would let its blanks be asked on the same day.
+import unicode
+
+// A line of a paragraph, trimmed and with single spaces.
+pub data Line { number: Int, text: Text, is_indented: Bool = false }
+
+// A marked phrase. `start` and `end` are offsets in the text that holds it.
+pub data Blank { start: Int, end: Int, line: Int }
+
+// `text` has no braces around its blanks, so marking another phrase leaves it the same.
+pub data Sentence { text: Text, blanks: List<Blank> }
+
+pub data Problem { line: Int, message: Text }
+
+// A place where a sentence may end. `resumes` is where the next one would start.
+data Gap { at: Int, resumes: Int, kind: GapKind }
+type GapKind = full_stop | short_line
+
+// A paragraph as far as it has been read, without its braces.
+type Paragraph {
+  text: Text = "",
+  blanks: List<Blank> = [],
+  gaps: List<Gap> = [],
+  open_blank: Blank? = none,
+  open_brackets: Int = 0,
+  is_in_quotes: Bool = false,
+  problems: List<Problem> = [],
+}
+
+// A line that's shorter than this wasn't broken for lack of room.
+const wrapped_line_columns = 60
+
+const abbreviations = Set.of(
+  """
+    al approx apr aug ave ca cf co corp dec dept dr eg eq esp est etc excl ext feb fig fri gen govt
+    ie inc incl jan jr jul jun lt ltd mar max min mon mr mrs ms mt no nov nr oct ph pp prof ref
+    resp rev sat sec sep sept sr st sun thu tue ver viz vol vs wed
+    """.words()
+    .map(word => "{word}")
+)
+
+// Returns all of the paragraph's sentences, and adds any malformed blanks to `problems`.
+pub fn split(lines: [Line], edit problems: List<Problem>) -> List<Sentence> {
+  var paragraph = Paragraph {}
+  for index, line in lines {
+    if index > 0 { paragraph.add_line_break(lines[index - 1], line) }
+    paragraph.add_line(line)
+  }
+
+  paragraph.abandon_open_blank()
+  problems.extend(paragraph.problems)
+  paragraph.sentences()
+}
+
+fn Paragraph.add_line_break(edit self, above: Line, below: Line) {
+  is_short = unicode.display_width(above.text) < wrapped_line_columns
+  if @is_at_full_stop() {
+    @add_gap(:full_stop, width: 1)
+  } else if is_short and not below.is_indented and @open_blank is none {
+    @add_gap(:short_line, width: 1)
+  }
+
+  @add_space()
+}
+
+fn Paragraph.add_line(edit self, line: Line) {
+  var rest: Str = line.text
+  while not rest.is_empty() {
+    if code_span(rest) is some(code) {
+      @text.add(code)
+      rest = rest[code.size..]
+    } else if rest.starts_with(`{{`) {
+      @abandon_open_blank()
+      @open_blank = Blank { start: @text.size, end: @text.size, line: line.number }
+      rest = rest[2..].trim_start()
+    } else if @open_blank is some(blank) and closes_blank(rest, @text[blank.start..]) {
+      @close_blank(blank)
+      rest = rest[2..]
+    } else {
+      char = rest.next_char() else panic("the rest of the line isn't empty")
+      @add_char(char, rest)
+    }
+  }
+}
+
+fn Paragraph.add_char(edit self, char: Char, rest: Str) {
+  if char == ' ' {
+    if @is_at_full_stop() and starts_sentence(rest) { @add_gap(:full_stop, width: 1) }
+    return @add_space()
+  }
+
+  @text.push_char(char)
+  if @open_blank is not none { return }
+  match char {
+    '(' | '“' | '「' => @open_brackets += 1
+    ')' | '”' | '」' if @open_brackets > 0 => @open_brackets -= 1
+    '"' => @is_in_quotes = not @is_in_quotes
+    '。' | '？' | '！' if not @is_enclosed() => @add_gap(:full_stop, width: 0)
+    else => {}
+  }
+}
+
+fn Paragraph.add_space(edit self) {
+  if @open_blank is some(blank) and blank.start == @text.size { return }
+  @text.push(' ')
+}
+
+fn Paragraph.add_gap(edit self, kind: GapKind, width: Int) {
+  @gaps.push(Gap { at: @text.size, resumes: @text.size + width, kind })
+}
+
+fn Paragraph.close_blank(edit self, blank: Blank) {
+  @open_blank = none
+  @text.truncate(blank.start + @text[blank.start..].trim_end().size)
+  if @text.size == blank.start {
+    @problems.push(Problem { line: blank.line, message: "this blank is empty" })
+  } else {
+    @blanks.push(Blank { ..blank, end: @text.size })
+  }
+}
+
+fn Paragraph.abandon_open_blank(edit self) {
+  blank = @open_blank.take() else return
+  @problems.push(Problem { line: blank.line, message: `this {{ has no }}` })
+}
+
+fn Paragraph.is_enclosed(self) -> Bool {
+  @open_blank is not none or @open_brackets > 0 or @is_in_quotes
+}
+
+// Whether the text so far could be a whole sentence. A stop inside a blank doesn't count, so that
+// changing an answer can't move the end of its sentence.
+fn Paragraph.is_at_full_stop(self) -> Bool {
+  if @is_enclosed() { return false }
+  (closed, _) = unicode.split_suffix_where(@text, char => char is ')' | '"' | '”' | '*' | '_')
+  if @blanks.last() is some(blank) and blank.end >= closed.size { return false }
+  if closed.ends_with("?") or closed.ends_with("!") { return true }
+  before = closed.strip_suffix(".") else return false
+  if @blanks.last() is some(blank) and blank.end == before.size { return true }
+  (_, word) = unicode.split_suffix_where(before, char => unicode.is_letter(char))
+  not (before.ends_with(".") or word.char_count() == 1 or abbreviations.has(word.lower_ascii()))
+}
+
+fn Paragraph.sentences(self) -> List<Sentence> {
+  // Lines with no full stop after them are separate facts, as in a list without bullets.
+  last_stop = if @is_at_full_stop() {
+    @text.size
+  } else {
+    @gaps.last_where(gap => gap.kind == :full_stop)?.at else 0
+  }
+
+  var ends = @gaps.filter(gap => gap.kind == :full_stop or gap.at > last_stop)
+  ends.push(Gap { at: @text.size, resumes: @text.size, kind: :full_stop })
+
+  var found = List<Sentence>(), start = 0, next_blank = 0
+  for end in ends {
+    text = @text[start..end.at].trim_start()
+    offset = end.at - text.size
+    var blanks = List<Blank>()
+    while @blanks.get(next_blank) is some(blank) and blank.start < end.at {
+      blanks.push(Blank { ..blank, start: blank.start - offset, end: blank.end - offset })
+      next_blank += 1
+    }
+
+    if not text.is_empty() { found.push(Sentence { text, blanks }) }
+    start = end.resumes
+  }
+
+  found
+}
+
+fn starts_sentence(rest: Str) -> Bool {
+  var chars = rest
+  first = chars.next_char() else return false
+  not unicode.is_lower(first) and not first.is_digit()
+}
+
+// A phrase may hold braces of its own, as {{map[string]struct{}}} does.
+fn closes_blank(rest: Str, phrase: Str) -> Bool {
+  rest.starts_with("}}") and not (rest.starts_with("}}}") and phrase.count(`{`) > phrase.count("}"))
+}
+
+// Returns the `code` that the text starts with, or just its opening backticks if nothing closes it.
+fn code_span(text: Str) -> Str? {
+  ticks = text[..text.bytes.skip(0, "`")]
+  if ticks.is_empty() { return none }
+  length = text[ticks.size..].find_bytes(ticks) else return ticks
+  text[..length + 2 * ticks.size]
+}
+
+// Whether the line opens a blank outside its `code`.
+pub fn has_blank(line: Str) -> Bool {
+  var paragraph = Paragraph {}
+  paragraph.add_line(Line { number: 1, text: line })
+  paragraph.open_blank is not none or not paragraph.blanks.is_empty()
+}

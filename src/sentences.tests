@@ -1,0 +1,103 @@
+fn lines_of(text: Str) -> List<Line> {
+  var lines = List<Line>()
+  for index, line in text.lines() {
+    lines.push(Line { number: index + 1, text: line.trim(), is_indented: line.starts_with(" ") })
+  }
+
+  lines
+}
+
+// Shows the sentences with | between them, and their blanks in angle brackets.
+fn shown(text: Str) -> Text {
+  var problems = List<Problem>()
+  split(lines_of(text.replace("<", `{{`).replace(">", "}}")), edit problems)
+    .map(sentence => {
+      var marked = copy sentence.text
+      for blank in reverse sentence.blanks {
+        marked.insert(blank.end, ">")
+        marked.insert(blank.start, "<")
+      }
+
+      marked
+    })
+    .join("|")
+}
+
+fn problems_in(text: Str) -> List<Problem> {
+  var problems = List<Problem>()
+  _ = split(lines_of(text), edit problems)
+  problems
+}
+
+test "a sentence ends at a stop" {
+  expect shown("We use <Go>. Why? <Ann> chose it! Yes.") == "We use <Go>.|Why?|<Ann> chose it!|Yes."
+  expect shown("It is <C>. Ask <Ann>.") == "It is <C>.|Ask <Ann>."
+  expect shown(`Say "<stop>." **Then wait.** Go.`) == `Say "<stop>."|**Then wait.**|Go.`
+  expect shown("首都は<東京>です。川は<隅田川>です。") == "首都は<東京>です。|川は<隅田川>です。"
+  expect shown("the db is <pg>.\nthe cache is <redis>.") == "the db is <pg>.|the cache is <redis>."
+}
+
+test "other dots don't end a sentence" {
+  sentence = each(
+    "<Dr. Lee> met Mr. <Kim> and J. <Ito>.",
+    "Use <a queue>, e.g. <Kafka>, in the U.S. <East> region.",
+    "<Version> 1.2 takes abt. 5 <minutes>... <Usually>.",
+    "<Ann> asks \"Why? Who?\" of <Bob> (Really. Daily.) and <Cy>.",
+    "<Run> `echo Hi. Bye` in <bash>.",
+    "<Yahoo!> <Mail> is old.",
+  )
+  expect shown(sentence) == sentence
+}
+
+test "a sentence and a blank can be wrapped" {
+  expect shown("The <api> talks\nto the <main\ndb>. Ok.") == "The <api> talks to the <main db>.|Ok."
+  expect shown("The <api> talks\n  to the <db>") == "The <api> talks to the <db>"
+  long = "The <api> is the one and only service that's allowed to talk to"
+  expect shown("{long}\nthe <db>") == "{long} the <db>"
+}
+
+test "short lines with no full stop are separate facts" {
+  expect shown("Words.\nHund = <dog>\nKatze = <cat>") == "Words.|Hund = <dog>|Katze = <cat>"
+}
+
+test "spaces inside the braces aren't part of the phrase" {
+  expect shown("Use < Go > or <\nC\n> here.") == "Use <Go> or <C> here."
+}
+
+test "code has no blanks, but a blank can hold code" {
+  expect shown("Write `<name>` or <`a>b`>.") == "Write `\{\{name}}` or <`a}}b`>."
+  expect shown("A set is <map[int]struct\{}>.") == "A set is <map[int]struct\{}>."
+  expect shown("One ` hides <nothing>.") == "One ` hides <nothing>."
+  expect has_blank(`a {{b`) and not has_blank("a `\{\{b}}`")
+}
+
+test "a malformed blank is reported with its line" {
+  expect problems_in("Fine\nan \{\{open one and \{\{this}}.")
+    == [Problem { line: 2, message: `this {{ has no }}` }]
+  expect problems_in(`An {{ }} one.`) == [Problem { line: 1, message: "this blank is empty" }]
+}
+
+table Piece  | text: Str {
+  open       | `{{`
+  close      | "}}"
+  brace      | `{`
+  tick       | "`"
+  stop       | "."
+  wide_stop  | "。"
+  space      | " "
+  line_break | "\n"
+  quote      | "\""
+  word       | "Éa"
+}
+
+test "every blank is a phrase in its sentence" (pieces: List<Piece>) {
+  var problems = List<Problem>()
+  text = pieces.map(piece => piece.text).join("")
+  lines = lines_of(text).map(line => Line { ..line, text: line.text.words().list().join(" ") })
+  for sentence in split(lines.filter(line => not line.text.is_empty()), edit problems) {
+    for blank in sentence.blanks {
+      phrase = sentence.text[blank.start..blank.end]
+      expect not phrase.is_empty() and phrase == phrase.trim()
+    }
+  }
+}
