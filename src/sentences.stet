@@ -24,6 +24,7 @@ type Paragraph {
   text: Text = "",
   blanks: List<Blank> = [],
   gaps: List<Gap> = [],
+  last_stop: Int = 0,  // where the last thing that looks like the end of prose is
   open_blank: Blank? = none,
   open_brackets: Int = 0,
   is_in_quotes: Bool = false,
@@ -84,6 +85,8 @@ fn Paragraph.add_line(edit self, line: Line) {
       @add_char(char, rest)
     }
   }
+
+  if without_closers(@text).last_bytes(1) is "." | "?" | "!" | ":" { @last_stop = @text.size }
 }
 
 fn Paragraph.add_char(edit self, char: Char, rest: Str) {
@@ -109,6 +112,7 @@ fn Paragraph.add_space(edit self) {
 }
 
 fn Paragraph.add_gap(edit self, kind: GapKind, width: Int) {
+  if kind == :full_stop { @last_stop = @text.size }
   @gaps.push(Gap { at: @text.size, resumes: @text.size + width, kind })
 }
 
@@ -135,7 +139,7 @@ fn Paragraph.is_enclosed(self) -> Bool {
 // changing an answer can't move the end of its sentence.
 fn Paragraph.is_at_full_stop(self) -> Bool {
   if @is_enclosed() { return false }
-  (closed, _) = unicode.split_suffix_where(@text, char => char is ')' | '"' | '”' | '*' | '_')
+  closed = without_closers(@text)
   if @blanks.last() is some(blank) and blank.end >= closed.size { return false }
   if closed.ends_with("?") or closed.ends_with("!") { return true }
   before = closed.strip_suffix(".") else return false
@@ -145,14 +149,8 @@ fn Paragraph.is_at_full_stop(self) -> Bool {
 }
 
 fn Paragraph.sentences(self) -> List<Sentence> {
-  // Lines with no full stop after them are separate facts, as in a list without bullets.
-  last_stop = if @is_at_full_stop() {
-    @text.size
-  } else {
-    @gaps.last_where(gap => gap.kind == :full_stop)?.at else 0
-  }
-
-  var ends = @gaps.filter(gap => gap.kind == :full_stop or gap.at > last_stop)
+  // Lines with no stop after them are separate facts, as in a list without bullets.
+  var ends = @gaps.filter(gap => gap.kind == :full_stop or gap.at >= @last_stop)
   ends.push(Gap { at: @text.size, resumes: @text.size, kind: :full_stop })
 
   var found = List<Sentence>(), start = 0, next_blank = 0
@@ -170,6 +168,10 @@ fn Paragraph.sentences(self) -> List<Sentence> {
   }
 
   found
+}
+
+fn without_closers(text: Str) -> Str {
+  unicode.split_suffix_where(text, char => char is ')' | '"' | '”' | '*' | '_').0
 }
 
 fn starts_sentence(rest: Str) -> Bool {

@@ -52,6 +52,8 @@ test "other dots don't end a sentence" {
 test "a sentence and a blank can be wrapped" {
   expect shown("The <api> talks\nto the <main\ndb>. Ok.") == "The <api> talks to the <main db>.|Ok."
   expect shown("The <api> talks\n  to the <db>") == "The <api> talks to the <db>"
+  expect shown("Use <a>,\n<b> etc.") == "Use <a>, <b> etc."
+  expect shown("Use <a> and\n<b> like so:") == "Use <a> and <b> like so:"
   long = "The <api> is the one and only service that's allowed to talk to"
   expect shown("{long}\nthe <db>") == "{long} the <db>"
 }

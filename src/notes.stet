@@ -1,0 +1,148 @@
+// Finds the marks in a notes file: each {{blank}}, and each Q: line with its A: line.
+import unicode
+import ./sentences { Line, Problem }
+
+pub data Place { file: Text, line: Int }
+
+pub Place is Shown {
+  fn text(self) -> Text { "{@file}:{@line}" }
+}
+
+// What one card asks. Blanks from one sentence have the same `sentence`, and a question is its own.
+pub data Mark { prompt: Text, answer: Text, sentence: Text, place: Place }
+
+pub data Findings { marks: List<Mark> = [], problems: List<Problem> = [] }
+
+// What stands in a prompt for the hidden phrase.
+const hole = "[...]"
+
+data Question { line: Int, is_list_item: Bool, prompt: Text, answer: Text? = none }
+
+// At most one of `paragraph` and `question` is being read at a time.
+type Parser {
+  file: Text,
+  found: Findings = Findings {},
+  paragraph: List<Line> = [],
+  question: Question? = none,
+  is_after_empty_line: Bool = false,
+  fence: Fence? = none,
+}
+
+// The line that opened a block of code.
+data Fence { marker: Text, line: Int }
+
+pub fn parse(file: Str, text: Str) -> Findings {
+  var parser = Parser { file }
+  for index, line in unicode.nfc(text.trim_prefix("\u{feff}")).lines() {
+    parser.add_line(index + 1, line)
+  }
+
+  parser.end_block()
+  if parser.fence is some(fence) { parser.report(fence.line, "this block of code never ends") }
+  parser.found
+}
+
+fn Parser.add_line(edit self, number: Int, raw: Str) {
+  spaced = unicode.words(raw).join(" ")
+  unquoted = spaced.trim_start_chars(ascii_set("> "))
+  item = list_item(unquoted)
+  line = Line { number, text: item else unquoted, is_indented: raw.trim_start().size < raw.size }
+
+  if @fence is some(fence) {
+    is_closing = fence_marker(unquoted) == unquoted and unquoted.starts_with(fence.marker)
+    if is_closing { @fence = none } else { @extend_question("\n", raw.trim_end()) }
+  } else if fence_marker(line.text) is some(marker) {
+    if not @is_question_open() { @end_block() }
+    @fence = Fence { marker, line: number }
+  } else if line.text.trim_chars(ascii_set("-=*_ ")).is_empty() {
+    // A question may have an empty line before its answer.
+    if @question is some(question) and question.answer is none {
+      @is_after_empty_line = true
+    } else {
+      @end_block()
+    }
+  } else if line.text.strip_prefix("Q:") is some(prompt) {
+    @end_block()
+    @question = Question { line: number, is_list_item: item is not none, prompt: prompt.trim() }
+  } else if line.text.strip_prefix("A:") is some(answer)
+      and edit @question is some(question)
+      and question.answer is none {
+    question.answer = answer.trim()
+    @is_after_empty_line = false
+  } else if heading_or_row(line.text) is some(alone) {
+    @end_block()
+    @paragraph.push(Line { ..line, text: alone })
+    @end_block()
+  } else if @continues_question(line, is_list_item: item is not none) {
+    @extend_question(if item is none { " " } else { "\n" }, unquoted)
+  } else {
+    if item is not none or @question is not none { @end_block() }
+    @paragraph.push(line)
+  }
+}
+
+fn Parser.is_question_open(self) -> Bool { @question is not none and not @is_after_empty_line }
+
+fn Parser.continues_question(self, line: Line, is_list_item: Bool) -> Bool {
+  question = @question else return false
+  is_next_item = question.is_list_item and is_list_item and not line.is_indented
+  @is_question_open() and not is_next_item and not sentences.has_blank(line.text)
+}
+
+fn Parser.extend_question(edit self, separator: Str, text: Str) {
+  edit question = @question else return
+  edit part = if edit question.answer is some(answer) { answer } else { question.prompt }
+  if not part.is_empty() { part.add(separator) }
+  part.add(text)
+}
+
+fn Parser.end_block(edit self) {
+  if @question.take() is some(question) { @add_question(question) }
+  for sentence in sentences.split(@paragraph, edit @found.problems) {
+    for blank in sentence.blanks {
+      @found.marks.push(Mark {
+        prompt: "{sentence.text[..blank.start]}{hole}{sentence.text[blank.end..]}",
+        answer: sentence.text[blank.start..blank.end],
+        sentence: sentence.text,
+        place: Place { file: @file, line: blank.line },
+      })
+    }
+  }
+
+  @paragraph.clear()
+  @is_after_empty_line = false
+}
+
+fn Parser.add_question(edit self, question: Question) {
+  Question { line, prompt, .. } = question
+  if prompt.is_empty() { return @report(line, "this question is empty") }
+  if question.answer is some(answer) and not answer.is_empty() {
+    @found.marks.push(Mark { prompt, answer, sentence: prompt, place: Place { file: @file, line } })
+  } else {
+    @report(line, "this question has no answer")
+  }
+}
+
+fn Parser.report(edit self, line: Int, message: Str) {
+  @found.problems.push(Problem { line, message })
+}
+
+// Returns what follows a bullet or an item's number.
+fn list_item(line: Str) -> Str? {
+  (marker, rest) = line.cut(' ')
+  digits = marker.bytes.count(byte => byte.is_digit())
+  is_number = 1 <= digits <= 3 and marker.bytes[digits..] is ['.'] | [')']
+  if is_number or marker is "-" | "*" | "+" | "•" { rest } else { none }
+}
+
+// Returns the text of a line that can't be part of a longer sentence.
+fn heading_or_row(line: Str) -> Str? {
+  if line.starts_with("|") { return line }
+  if not line.starts_with("#") { return none }
+  line.trim_start_chars("#").strip_prefix(" ")
+}
+
+fn fence_marker(line: Str) -> Str? {
+  length = max(line.bytes.skip(0, "`"), line.bytes.skip(0, "~"))
+  if length < 3 or line[length..].has('`') { none } else { line[..length] }
+}

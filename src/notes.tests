@@ -1,0 +1,90 @@
+fn cards_in(text: Str) -> List<Text> {
+  found = parse("a.md", text.replace("<", `{{`).replace("»", "}}"))
+  found.marks.map(mark => "{mark.place.line}: {mark.prompt} = {mark.answer}")
+    + found.problems.map(problem => "{problem.line}! {problem.message}")
+}
+
+test "each blank is a card that shows the rest of its sentence" {
+  marks = parse("a.md", "Intro.\n\nWe run \{\{Go}}\non \{\{Linux}}. Bye.").marks
+  sentence = "We run Go on Linux."
+  expect marks == [
+    Mark {
+      prompt: "We run [...] on Linux.",
+      answer: "Go",
+      sentence,
+      place: Place { file: "a.md", line: 3 },
+    },
+    Mark {
+      prompt: "We run Go on [...].",
+      answer: "Linux",
+      sentence,
+      place: Place { file: "a.md", line: 4 },
+    },
+  ]
+}
+
+test "headings, list items, rows and quotes" {
+  expect cards_in(
+    "## Port <80»\nUse <a».\n- one <b»\n  more\n2. two <c»\n| x | <d» |\n> <e» f\n> g."
+  )
+    == [
+      "1: Port [...] = 80",
+      "2: Use [...]. = a",
+      "3: one [...] more = b",
+      "5: two [...] = c",
+      "6: | x | [...] | = d",
+      "7: [...] f g. = e",
+    ]
+}
+
+test "spacing, line endings and the spelling of accents make no difference" {
+  expect cards_in("\u{feff}A  <cafe\u{301}\r\n\tbar»\u{a0}b.\r\n") == cards_in("A <café bar» b.")
+}
+
+test "a block of code has no cards" {
+  expect cards_in("````yaml\nx: <a»\n```\nQ: b\nA: c\n````\n<d» e") == ["7: [...] e = d"]
+  expect cards_in("~~~\n<a»") == ["1! this block of code never ends"]
+}
+
+test "a question and its answer" {
+  expect cards_in("Intro\nQ: Who is\non call?\nA: Ann,\nthen Bob\n\nProse.")
+    == ["2: Who is on call? = Ann, then Bob"]
+  expect cards_in("Q: a\n\nA: b\nQ: c\nA: d\nIt is <e».")
+    == ["1: a = b", "4: c = d", "6: It is [...]. = e"]
+  expect cards_in("- Q: a\n  A: b\n- prose") == ["1: a = b"]
+}
+
+test "an answer can be a list or code" {
+  expect cards_in("Q: Steps?\nA:\n1. build\n2. ship") == ["1: Steps? = 1. build\n2. ship"]
+  expect cards_in("Q: How?\nA: Run\n```sh\nmake\n\n  <x»\n```")
+    == ["1: How? = Run\nmake\n\n  \{\{x}}"]
+}
+
+test "an unfinished question is reported" {
+  expect cards_in("Q: a\n\nProse.\nA: b") == ["1! this question has no answer"]
+  expect cards_in("Q: a\nA:\nQ:\nA: b")
+    == ["1! this question has no answer", "3! this question is empty"]
+}
+
+table Piece  | text: Str {
+  open       | `{{`
+  close      | "}}"
+  question   | "\nQ:"
+  answer     | "\nA:"
+  fence      | "\n```"
+  bullet     | "\n- "
+  number     | "é1."
+  heading    | "\n#"
+  stop       | ". "
+  line_break | "\n"
+  word       | "Éa"
+}
+
+test "whatever the notes hold, every card has a prompt and an answer" (
+  pieces: List<Piece>,
+  noise: Text,
+) {
+  for mark in parse("a.md", pieces.map(piece => piece.text).join("") + noise).marks {
+    expect not mark.prompt.is_blank() and not mark.answer.is_blank()
+  }
+}
