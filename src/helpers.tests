@@ -1,7 +1,16 @@
 import time { Date }
+import ./notes
 import ./schedule { Today }
 
 // Day 0 is 2027-01-06.
 pub fn day(number: Int) -> Today {
   (Date { year: 2027, month: 1, day: 6 }).plus_days(number) else panic("that's a date")
+}
+
+// Lets a test write <phrase> for a blank.
+pub fn marked(text: Str) -> Text { text.replace("<", `{{`).replace(">", "}}") }
+
+// The marks in the files a.md and b.md.
+pub fn marks_in(a: Str, b: Str = "") -> List<notes.Mark> {
+  notes.parse("a.md", marked(a)).marks + notes.parse("b.md", marked(b)).marks
 }

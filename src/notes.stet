@@ -1,15 +1,16 @@
 // Finds the marks in a notes file: each {{blank}}, and each Q: line with its A: line.
+import json { Json }
 import unicode
 import ./sentences { Line, Problem }
 
-pub data Place { file: Text, line: Int }
+pub data Place is Json { file: Text, line: Int }
 
 pub Place is Shown {
   fn text(self) -> Text { "{@file}:{@line}" }
 }
 
 // What one card asks. Blanks from one sentence have the same `sentence`, and a question is its own.
-pub data Mark { prompt: Text, answer: Text, sentence: Text, place: Place }
+pub data Mark is Json { prompt: Text, answer: Text, sentence: Text, place: Place }
 
 pub data Findings { marks: List<Mark> = [], problems: List<Problem> = [] }
 

@@ -1,0 +1,47 @@
+// A card: what it asks, where it stands and what has happened to it.
+import json { Json }
+import time { Date }
+import ./notes { Mark }
+import ./schedule { Grade, Progress, Today }
+
+pub type Id = Int where it >= 1
+
+pub type Happening = answered(Grade) | restarted
+pub data Event { date: Date, what: Happening }
+
+// A card that has left the notes keeps its last mark, so that it's known when it comes back.
+pub data Card is Json {
+  mark: Mark,
+  is_in_notes: Bool = true,
+  progress: Progress = Progress {},
+  history: List<Event> = [],
+}
+
+// Nothing has been taken out of the card's history.
+pub spec fn keeps_history(was: Card, now: Card) -> Bool {
+  was.history.size <= now.history.size and now.history[..was.history.size] == was.history
+}
+
+// All that an edit of the notes may do to a card.
+pub spec fn is_followed(was: Card, now: Card) -> Bool {
+  if now.mark.answer == was.mark.answer {
+    now.progress == was.progress and now.history == was.history
+  } else {
+    now.progress == Progress {} and keeps_history(was, now)
+  }
+}
+
+// Gives the card the mark that it now has in the notes, or none if it has left them.
+pub fn Card.follow(edit self, found: Mark?, today: Today) {
+  claim is_followed(old self, self)
+  claim @mark == (found else old @mark) and @is_in_notes == (found is not none)
+
+  @is_in_notes = found is not none
+  mark = found else return
+  if mark.answer != @mark.answer {
+    if @progress.state is not :new { @history.push(Event { date: today, what: :restarted }) }
+    @progress = Progress {}
+  }
+
+  @mark = mark
+}
