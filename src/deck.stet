@@ -59,3 +59,10 @@ fn count_changes(cards: Map<Id, Card>, pairing: matching.Pairing) -> Changes {
 
   changes
 }
+
+// The cards that are in the notes, by file and line.
+pub fn Deck.in_reading_order(self) -> List<Id> {
+  @cards
+    .filter_map((id, card) => if card.is_in_notes { id } else { none })
+    .sorted_by(id => (@cards[id].mark.place.file[..], @cards[id].mark.place.line, id))
+}

@@ -1,0 +1,44 @@
+// Reads the notes files in a folder and in the folders below it.
+import io
+import ./notes { Mark }
+
+const extensions = [".md", ".markdown", ".txt"]
+
+pub data Contents { marks: List<Mark> = [], warnings: List<Text> = [] }
+
+// What can't be read gets a warning. Its cards count as gone, and come back when it can be read.
+pub fn read(folder: Path) -> Contents {
+  var contents = Contents {}
+  entries = io.walk(
+    folder,
+    enter: below => not is_hidden(below),
+    on_failure: (below, e) => contents.warnings.push("{below}: skipped: {e.reason}"),
+  )
+
+  for entry in entries {
+    if not is_notes(entry.name) or entry.stat.kind == :folder { continue }
+    if entry.stat.kind != :file {
+      contents.warnings.push("{entry.name}: skipped: not an ordinary file")
+      continue
+    }
+
+    text = io.read_text(entry.path) catch e {
+      contents.warnings.push("{entry.name}: skipped: {e.reason}")
+      continue
+    }
+
+    found = notes.parse(entry.name, text)
+    contents.marks.extend(found.marks)
+    for problem in found.problems {
+      contents.warnings.push("{entry.name}:{problem.line}: {problem.message}")
+    }
+  }
+
+  contents
+}
+
+fn is_hidden(path: Str) -> Bool { path.starts_with(".") or path.contains("/.") }
+
+fn is_notes(path: Str) -> Bool {
+  not is_hidden(path) and extensions.any(extension => path.lower_ascii().ends_with(extension))
+}

@@ -1,0 +1,52 @@
+// The text that commands print.
+import printf
+import time { Date }
+import unicode
+import ./cards { Card }
+import ./deck { Changes, Deck }
+
+const prompt_columns = 60
+
+// Notes may come from other people, so a terminal mustn't act on what's in them.
+pub fn printable(text: Str) -> Text {
+  text.lines().map(line => printf.replace_control_chars(line.replace("\t", "    "))).join("\n")
+}
+
+fn one_line(text: Str) -> Text { printable(text.words().list().join(" ")) }
+
+// Returns none if nothing changed.
+pub fn changes(counts: Changes) -> Text? {
+  parts = [
+    (counts.added, "added"),
+    (counts.reworded, "reworded"),
+    (counts.restarted, "restarted with a new answer"),
+    (counts.gone, "gone"),
+    (counts.returned, "back again"),
+  ].filter(((count, _)) => count > 0)
+  if parts.is_empty() { return none }
+  "Cards in the notes: {parts.map(((count, what)) => "{count} {what}").join(", ")}."
+}
+
+// The cards in the order of the notes, without their answers.
+pub fn list(deck: Deck, today: Date) -> Text {
+  var rows: List<List<Text>> = [["ID", "Due", "Where", "Question"]]
+  for id in deck.in_reading_order() {
+    card = deck.cards[id]
+    rows.push([
+      "{id}",
+      status(card, today),
+      one_line("{card.mark.place}"),
+      unicode.truncate(one_line(card.mark.prompt), prompt_columns),
+    ])
+  }
+
+  unicode.format_table(rows, [:right, :left, :left, :left])
+}
+
+fn status(card: Card, today: Date) -> Text {
+  match card.progress.state {
+    :new => "new"
+    :suspended => "suspended"
+    :due(date) => if date < today { "overdue" } else if date == today { "today" } else { "{date}" }
+  }
+}
