@@ -45,3 +45,30 @@ pub fn Card.follow(edit self, found: Mark?, today: Today) {
 
   @mark = mark
 }
+
+// The date of its last event, or none if it has never been answered.
+pub fn Card.last_seen(self) -> Date? { @history.last()?.date }
+
+// Returns none if the card is new, suspended or out of the notes.
+pub fn Card.due_date(self, today: Date) -> Date? {
+  :due(date) = @progress.state else return none
+  if not @is_in_notes { return none }
+
+  // A clock that was wrong mustn't put a card away for years. Travel can turn back one day.
+  if @last_seen() is some(seen) and time.days_between(today, seen) > 1 { today } else { date }
+}
+
+pub fn Card.is_waiting(self, today: Date) -> Bool {
+  claim if result { @is_in_notes and @progress.state is not :suspended }
+  claim if @is_in_notes and @progress.state is :due(date) and date <= today { result }
+
+  (@is_in_notes and @progress.state is :new) or (@due_date(today) is some(date) and date <= today)
+}
+
+pub fn Card.answer(edit self, grade: Grade, today: Today) {
+  claim @history == old @history + [Event { date: today, what: :answered(grade) }]
+  claim @progress == (old @progress).after(grade, today)
+
+  @progress = @progress.after(grade, today)
+  @history.push(Event { date: today, what: :answered(grade) })
+}

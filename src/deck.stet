@@ -1,11 +1,22 @@
 // All that's remembered about a folder of notes, and every way in which that can change.
 import json { Json }
+import time { Date }
 import ./cards { Card, Id, is_followed, keeps_history }
+import ./days { DayLog, NewCard }
 import ./matching
 import ./notes { Mark }
-import ./schedule { Today }
+import ./schedule { Grade, Today }
 
-pub type Deck { pub readonly cards: Map<Id, Card> = Map(), next_id: Id = 1 }
+// Older days' logs are kept in case the date goes back, as it does in travel or when a clock is
+// set.
+const days_kept = 7
+
+pub type Deck {
+  pub readonly cards: Map<Id, Card> = Map(),
+  next_id: Id = 1,
+  pub readonly new_per_day: Size = 10,
+  days: Map<Date, DayLog> = Map(),  // in the order in which they began
+}
   claim every id, _ in @cards { id < @next_id }
   // No answer is ever lost.
   claim every method {
@@ -66,3 +77,68 @@ pub fn Deck.in_reading_order(self) -> List<Id> {
     .filter_map((id, card) => if card.is_in_notes { id } else { none })
     .sorted_by(id => (@cards[id].mark.place.file[..], @cards[id].mark.place.line, id))
 }
+
+fn Deck.log_of(self, date: Date) -> DayLog { copy @days.get(date) else DayLog() }
+
+fn Deck.begin_day(edit self, today: Date) {
+  if @days.has(today) { return }
+  if @days.size >= days_kept {
+    oldest = @days.key_at(0)
+    @days.retain((date, _) => date != oldest)
+  }
+
+  @days[today] = DayLog()
+}
+
+// The cards that today still has room for, in the order to ask them. Reviews come before new cards,
+// and those seen longest ago come first, so that the blanks of a sentence take turns.
+pub fn Deck.queue(self, today: Date) -> List<Id> {
+  waiting = @in_reading_order().filter(id => @cards[id].is_waiting(today))
+  reviews = waiting
+    .filter(id => @cards[id].progress.state is not :new)
+    .sorted_by(id => @cards[id].last_seen() else today)
+  new_cards = waiting.filter(id => @cards[id].progress.state is :new)
+  var trial = @log_of(today)
+  (reviews + new_cards).filter(id => trial.admit(id, @cards[id], @new_per_day))
+}
+
+// Records that the card is about to be shown, or returns false if it mustn't be today.
+pub fn Deck.ask(edit self, id: Id, today: Date) -> Bool {
+  require @cards.has(id)
+  spec card = old @cards[id]
+  spec before = (old self).log_of(today)
+  claim result == (card.is_waiting(today) and before.allows(id, card, @new_per_day))
+  claim if result { @days[today].sentences.get(card.mark.sentence) == id }
+  claim if result and card.progress.state is :new {
+    @days[today].new_cards.has(NewCard { id, answer: card.mark.answer })
+  }
+
+  claim @log_of(today).new_cards.size <= max(@new_per_day, before.new_cards.size)
+  claim identical(@cards, old @cards) and @new_per_day == old @new_per_day
+
+  if not @cards[id].is_waiting(today) { return false }
+  @begin_day(today)
+  @days[today].admit(id, @cards[id], @new_per_day)
+}
+
+// Records an answer to the card as it was when it was `shown`. Returns false if another run has
+// answered, restarted or forgotten it since.
+pub fn Deck.answer(edit self, id: Id, shown: Card, grade: Grade, today: Today) -> Bool {
+  claim if result {
+    @cards[id].progress == (old @cards)[id].progress.after(grade, today)
+  }
+
+  claim if result { @cards[id].mark.answer == shown.mark.answer } else { identical(self, old self) }
+
+  card = @cards.get(id) else return false
+  is_as_shown = card.mark.answer == shown.mark.answer and card.history == shown.history
+  if not is_as_shown { return false }
+  @cards[id].answer(grade, today)
+
+  // If the question was left open overnight, its sentence has been seen on this day too.
+  @begin_day(today)
+  @days[today].reserve(@cards[id].mark.sentence, id)
+  true
+}
+
+pub fn Deck.set_new_per_day(edit self, limit: Size) { @new_per_day = limit }

@@ -1,6 +1,6 @@
 import ./cards { Event }
 import ./helpers { day, marks_in }
-import ./schedule { Progress }
+import ./schedule { Grade, Progress }
 
 fn Deck.edit_notes(edit self, a: Str, b: Str = "", on: Int = 0) -> ignorable Changes {
   @follow_notes(marks_in(a, b), day(on))
@@ -10,10 +10,7 @@ fn Deck.edit_notes(edit self, a: Str, b: Str = "", on: Int = 0) -> ignorable Cha
 fn studied(a: Str, b: Str = "") -> Deck {
   var deck = Deck()
   deck.edit_notes(a, b)
-  for _, edit card in deck.cards {
-    card.progress = card.progress.after(:good, day(0))
-    card.history.push(Event { date: day(0), what: :answered(:good) })
-  }
+  for _, edit card in deck.cards { card.answer(:good, day(0)) }
 
   deck
 }
@@ -83,4 +80,75 @@ test "a deleted card that was never answered is forgotten" {
   deck.edit_notes("We use <Go>.")
   deck.edit_notes("")
   expect deck.cards.is_empty()
+}
+
+// Answers all that the day has room for, and returns the answers.
+fn Deck.study(edit self, on: Int, grade: Grade = :good) -> ignorable Text {
+  @queue(day(on))
+    .map(id => {
+      shown = copy @cards[id]
+      expect @ask(id, day(on)) and @answer(id, shown, grade, day(on))
+      copy shown.mark.answer
+    })
+    .join(" ")
+}
+
+fn deck_of(text: Str, new_per_day: Size = 10) -> Deck {
+  var deck = Deck { new_per_day }
+  deck.edit_notes(text)
+  deck
+}
+
+test "blanks of one sentence are asked on different days" {
+  var deck = deck_of("We run <Go> on <Linux> in <Ohio>. Ask <Ann>.")
+  expect List.filled_by(5, on => deck.study(on)) == ["Go Ann", "Linux", "Go Ann", "Linux", "Ohio"]
+}
+
+test "a blank that keeps failing doesn't shut out the others" {
+  var deck = studied("We run <Go> on <Linux>.")
+  expect List.filled_by(4, on => deck.study(on + 2, :again)) == ["Go", "Linux", "Go", "Linux"]
+}
+
+test "a question that was shown counts, even with no answer" {
+  var deck = deck_of("We run <Go> on <Linux>. Ask <Ann>. Tell <Bob>.", new_per_day: 2)
+  expect deck.ask(2, day(0)) and not deck.ask(1, day(0))
+  expect deck.study(0) == "Linux Ann"
+}
+
+test "deleting or restarting today's new cards makes no room for more" {
+  var deck = deck_of("Use <Go>. Ask <Ann>. Tell <Bob>.", new_per_day: 2)
+  expect deck.study(0) == "Go Ann"
+  deck.edit_notes("Use <Rust>. Tell <Bob>.")
+  expect deck.study(0) == ""
+  expect deck.study(1) == "Rust Bob"
+}
+
+test "a day's limits hold when the date comes back to it" {
+  var deck = deck_of("Use <Go>. Ask <Ann>. Tell <Bob>.", new_per_day: 1)
+  expect deck.study(1) == "Go" and deck.study(0) == "Ann" and deck.study(1) == ""
+}
+
+test "cards that were answered under a wrong clock aren't put away" {
+  var deck = deck_of("Use <Go>.")
+  expect deck.study(9000) == "Go" and deck.study(0) == "Go" and deck.study(1) == ""
+}
+
+test "an answer to a card that has changed since it was shown isn't recorded" {
+  var deck = deck_of("Use <Go>. Ask <Ann>.")
+  shown = copy deck.cards
+  deck.edit_notes("Use <Rust>. Ask <Ann>.")
+  expect not deck.answer(1, shown[1], :good, day(0))
+  expect deck.answer(2, shown[2], :good, day(0)) and not deck.answer(2, shown[2], :easy, day(0))
+}
+
+test "a question that's answered after midnight keeps its sentence for that day too" {
+  var deck = deck_of("We run <Go> on <Linux>.")
+  expect deck.ask(1, day(0)) and deck.answer(1, copy deck.cards[1], :good, day(1))
+  expect deck.study(1) == ""
+}
+
+test "only the last few days are logged" {
+  var deck = deck_of("Use <Go>.")
+  for on in 0..20 { expect deck.ask(1, day(on)) }
+  expect deck.days.keys() == day(13).through(day(19))
 }

@@ -47,6 +47,7 @@ fn status(card: Card, today: Date) -> Text {
   match card.progress.state {
     :new => "new"
     :suspended => "suspended"
-    :due(date) => if date < today { "overdue" } else if date == today { "today" } else { "{date}" }
+    :due(date) if date < today => "overdue"
+    :due(date) => if card.is_waiting(today) { "today" } else { "{date}" }
   }
 }

@@ -1,0 +1,79 @@
+// What has been asked on one day, which decides what else may be asked.
+import json { Json }
+import ./cards { Card, Id }
+
+// A restarted card has another answer, so it counts as another new card.
+pub data NewCard { id: Id, answer: Text }
+
+pub type DayLog {
+  // For each sentence that was shown, the one card that may be asked from it.
+  pub readonly sentences: Map<Text, Id> = Map(),
+  pub readonly new_cards: List<NewCard> = [],
+}
+  // Nothing frees a sentence for another blank, or gives back a place for a new card.
+  claim every method {
+    (every sentence, id in old @sentences { @sentences.get(sentence) == id })
+      and (every counted in old @new_cards { @new_cards.has(counted) })
+  }
+
+pub DayLog is Json
+
+pub fn DayLog.new() -> DayLog { DayLog {} }
+
+pub spec fn DayLog.allows(self, id: Id, card: Card, new_limit: Int) -> Bool {
+  is_sentence_free =
+    @sentences.get(card.mark.sentence) is none or @sentences.get(card.mark.sentence) == id
+  is_sentence_free
+    and (card.progress.state is not :new
+      or @new_cards.has(NewCard { id, answer: card.mark.answer })
+      or @new_cards.size < new_limit)
+}
+
+// Records that the card is being shown, or returns false if it mustn't be. A card that was shown
+// and not answered can be shown again, and counts once.
+pub fn DayLog.admit(edit self, id: Id, card: Card, new_limit: Size) -> Bool {
+  claim result == (old self).allows(id, card, new_limit)
+  claim if result { @sentences.get(card.mark.sentence) == id } else { identical(self, old self) }
+  claim if result and card.progress.state is :new {
+    @new_cards.has(NewCard { id, answer: card.mark.answer })
+  }
+
+  claim @new_cards.size <= max(new_limit, (old @new_cards).size)
+
+  if @sentences.get(card.mark.sentence) is some(other) and other != id { return false }
+  counted = NewCard { id, answer: card.mark.answer }
+  if card.progress.state is :new and not @new_cards.has(counted) {
+    if @new_cards.size >= new_limit { return false }
+    @new_cards.push(counted)
+  }
+
+  @reserve(card.mark.sentence, id)
+  true
+}
+
+// Keeps the sentence for this card, unless another has it already.
+pub fn DayLog.reserve(edit self, sentence: Str, id: Id) {
+  if not @sentences.has(sentence) { @sentences[sentence] = id }
+}
+
+// The harm that the log is for: whatever else is tried on that day, the first card and the last
+// aren't both asked if they're different blanks of one sentence.
+pub fn are_blanks_kept_apart(
+  take log: DayLog,
+  first: (Id, Card),
+  between: [(Id, Card, Size)],
+  last: (Id, Card),
+  new_limit: Size,
+) -> Bool {
+  claim result
+
+  if not log.admit(first.0, first.1, new_limit) { return true }
+  for (id, card, limit) in between {
+    invariant log.sentences.get(first.1.mark.sentence) == first.0
+
+    _ = log.admit(id, card, limit)
+  }
+
+  is_sibling = first.0 != last.0 and first.1.mark.sentence == last.1.mark.sentence
+  not (log.admit(last.0, last.1, new_limit) and is_sibling)
+}
