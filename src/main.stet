@@ -6,6 +6,7 @@ import ./deck { Deck }
 import ./folder
 import ./reports
 import ./schedule { Today }
+import ./session
 import ./store
 
 // The notes are only read, since the saved deck is all that's ever written.
@@ -18,7 +19,9 @@ data Options {
 }
 
 type Command =
-  | list  // list the cards, and when each is due
+  | review                     // ask the cards that are due today
+  | list                       // list the cards, and when each is due
+  | limit(new_per_day: Size?)  // show or set how many new cards a day may have
 
 Options is cli.Cli { notes as "--notes FOLDER", command as "COMMAND" }
 
@@ -53,7 +56,15 @@ fn run(options: Options) {
   notes: Path = options.notes?.path() else "."
   (deck, today) = load(notes)
   match options.command {
+    :review => session.run(notes)
     :list => io.write_stdout(reports.list(deck, today))
+    :limit(wanted) => {
+      if wanted is some(limit) {
+        store.change(notes, (edit saved, _) => saved.set_new_per_day(limit))
+      }
+
+      io.write_stdout("New cards a day: {wanted else deck.new_per_day}\n")
+    }
   }
 }
 

@@ -1,10 +1,17 @@
 // These tests run the real main on a simulated machine.
-import server/scenarios { CommandResult, read_file, remove_file, run_command, write_file }
-import ./helpers { marked }
+import tasks
+import server/scenarios {
+  CommandResult, HostProcess, becomes_true, check_concurrent, move_clock, read_file, remove_file,
+  run_command, start_command, write_file,
+}
+import ./helpers { day, marked }
 
 // Runs the scene on a machine whose only notes are in a.md.
 fn with_notes(text: Str, scene: fn()) {
-  scenarios.run(main, autostart: false, files: [("a.md", marked(text))], scene)
+  scenarios.run(main, autostart: false, files: [("a.md", marked(text))], () => {
+    move_clock(day(0).start_of_day() + 12h - Clock.now())
+    scene()
+  })
 }
 
 test "list shows the cards in every notes file" with scenarios {
@@ -78,4 +85,117 @@ test "notes can't send commands to the terminal" with scenarios {
   with_notes("We \u{1b}[2J use <Go>.", () => {
     expect run_command("list").stdout.contains("We \u{fffd}[2J use")
   })
+}
+
+fn answers_in(output: Str) -> List<Text> {
+  output.lines().filter_map(line => line.strip_prefix("Answer: ").map(answer => "{answer}"))
+}
+
+// Gives one grade to at most `count` cards, and returns their answers.
+fn review(grade: Str = "3", count: Int = 99, env: Str = "") -> ignorable Text {
+  result = run_command("{env} review", input: "\n{grade}\n".repeat(count))
+  expect result.exit_code == 0
+  answers_in(result.stdout).join(" ")
+}
+
+test "a whole session" with scenarios {
+  with_notes("We run <Go> on <Linux>.\n\nQ: Port?\nA: 80", () => {
+    expect run_command("review", input: "\n3\nmy guess\n7\nAgain\n").stdout
+        .lines()
+        .map(line => line.trim())
+      == """
+
+        [2 left] a.md:1 (new)
+        We run [...] on Linux.
+        Enter shows the answer, q stops:
+        Answer: Go
+        1 again (1d), 2 hard (1d), 3 good (2d), 4 easy (4d):
+        Next on 2027-01-08.
+
+        [1 left] a.md:3 (new)
+        Port?
+        Enter shows the answer, q stops:
+        Answer: 80
+        1 again (1d), 2 hard (1d), 3 good (2d), 4 easy (4d):
+        Type 1, 2, 3 or 4, or q to stop.
+        1 again (1d), 2 hard (1d), 3 good (2d), 4 easy (4d):
+        Next on 2027-01-07.
+
+        Done for today: 2 cards answered.
+        """.lines()
+    expect run_command("review") == CommandResult { stdout: "Nothing to ask today.\n" }
+    move_clock(24h)
+    expect review() == "80 Linux"
+  })
+}
+
+test "stopping keeps the answers so far" with scenarios {
+  ending = each("", "q\n", "\n", "\nq\n")
+  with_notes("Use <Go>. Ask <Ann>.", () => {
+    expect run_command("review", input: "\n3\n{ending}").stdout
+      .ends_with("Stopped with 1 card left for today.\n")
+    expect review() == "Ann"
+  })
+}
+
+test "the limit on new cards holds across sessions" with scenarios {
+  with_notes("Use <Go>. Ask <Ann>. Tell <Bob>. Call <Cy>.", () => {
+    expect run_command("limit").stdout == "New cards a day: 10\n"
+    expect run_command("limit 2").stdout == "New cards a day: 2\n"
+    expect run_command("limit -1").exit_code == 2
+    expect review(count: 1) == "Go" and review() == "Ann" and review() == ""
+    move_clock(24h)
+    expect review() == "Bob Cy"
+  })
+}
+
+test "a day ends at local midnight" with scenarios {
+  with_notes("We run <Go> on <Linux>.", () => {
+    expect review(env: "TZ=JST-9") == "Go"
+    move_clock(2h + 50m)
+    expect review(env: "TZ=JST-9") == ""
+    move_clock(20m)
+    expect review(env: "TZ=JST-9") == "Linux"
+  })
+}
+
+fn start_session(first_prompt: Str) -> HostProcess {
+  process = start_command("review")
+  expect becomes_true(1s, () => process.stdout().contains(first_prompt))
+  process
+}
+
+test "a session that's left open doesn't block another, or undo its answers" with scenarios {
+  with_notes("We run <Go> on <Linux>. Ask <Ann>.", () => {
+    idle = start_session("We run [...]")
+    expect review("4") == "Go Ann"
+    idle.type_text("\n1\n")
+    expect idle.wait_for_exit(1s) == 0 and idle.stdout().contains("Not recorded")
+    expect run_command("list").stdout.count("2027-01-10") == 2
+  })
+}
+
+test "sessions that race share one day's limits" with scenarios {
+  with_notes("We run <Go> on <Linux>. Ask <Ann>. Tell <Bob>.", () => {
+    _ = run_command("limit 2")
+    simulate(only: [], () => {
+      outputs =
+        tasks.map([1, 2, 3], _ => run_command("review", input: "\n3\n".repeat(9)).stdout).join("")
+      expect Set.of(answers_in(outputs)) == Set.of(["Go", "Ann"])
+      expect outputs.count("Next on") == 2
+    })
+  })
+}
+
+table Concurrent | arguments: Str {
+  list           | "list"
+  lower_limit    | "limit 1"
+  raise_limit    | "limit 20"
+}
+
+test "two commands at once act as if one ran after the other" (
+  first: Concurrent,
+  second: Concurrent,
+) with scenarios {
+  with_notes("Use <Go>.", () => check_concurrent(first.arguments, second.arguments))
 }

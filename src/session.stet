@@ -1,0 +1,96 @@
+// Asks today's cards at the terminal. The deck is saved before each question and after each answer,
+// and isn't held while the user thinks, so a session can end at any point or overlap another.
+import io
+import system
+import ./cards { Card, Id }
+import ./reports { printable }
+import ./schedule { Grade }
+import ./store
+
+// `left` includes this one.
+data Question { id: Id, card: Card, left: Int }
+
+pub fn run(notes: Path) {
+  var answered = 0
+  while next_question(notes) is some(question) {
+    grade = put(question) else {
+      say("\nStopped with {question.left.with_noun("card", "cards")} left for today.")
+      return
+    }
+
+    if record(notes, question, grade) { answered += 1 }
+  }
+
+  if answered == 0 {
+    say("Nothing to ask today.")
+  } else {
+    say("\nDone for today: {answered.with_noun("card", "cards")} answered.")
+  }
+}
+
+fn next_question(notes: Path) -> Question? {
+  store.change(notes, (edit deck, today) => {
+    queue = deck.queue(today)
+    id = queue.first() else return none
+    if not deck.ask(id, today) { panic("the queue only has cards that may be asked") }
+    Question { id, card: deck.cards[id], left: queue.size }
+  })
+}
+
+// Returns none if the user stops.
+fn put(question: Question) -> Grade? {
+  card = question.card
+  kind = if card.progress.state is :new { "new" } else { "review" }
+  say("\n[{question.left} left] {printable("{card.mark.place}")} ({kind})")
+  say(printable(card.mark.prompt))
+  _ = try read_reply("Enter shows the answer, q stops: ")
+  say("Answer: {printable(card.mark.answer)}")
+
+  choices = Grade.all.map(grade => {
+    "{grade.key} {grade.name} ({card.progress.next_gap(grade)}d)"
+  })
+
+  loop {
+    reply = try read_reply("{choices.join(", ")}: ")
+    if Grade.all.first_where(grade => reply == grade.key or reply == grade.name) is some(grade) {
+      return grade
+    }
+
+    say("Type 1, 2, 3 or 4, or q to stop.")
+  }
+}
+
+// Returns whether the answer counted.
+fn record(notes: Path, question: Question, grade: Grade) -> Bool {
+  recorded = store.change(notes, (edit deck, today) => {
+    if deck.answer(question.id, question.card, grade, today) {
+      some(deck.cards[question.id].progress)
+    } else {
+      none
+    }
+  })
+
+  progress = recorded else {
+    say("Not recorded: another run has answered or changed this card.")
+    return false
+  }
+
+  if progress.state is :due(date) {
+    say("Next on {date}.")
+  } else {
+    say("Suspended after {progress.misses} misses.")
+  }
+
+  true
+}
+
+// Returns none for q, or at the end of the input.
+fn read_reply(prompt: Str) -> Text? {
+  io.write_stdout(prompt)
+  line = io.read_stdin_line(system.no_limit)
+  if not Terminal.is_terminal(:input) { say("") }  // Nothing has echoed the end of the line.
+  reply = (try line).utf8_lossy().trim().lower_ascii()
+  if reply == "q" { none } else { reply }
+}
+
+fn say(line: Str) { io.write_stdout("{line}\n") }
