@@ -1,6 +1,7 @@
 // Works out which mark in the notes belongs to which card, since the notes hold no ids.
 import ./cards { Card, Id }
 import ./notes { Mark }
+import ./wording { Wording }
 
 pub data Pairing { followed: Map<Id, Mark> = Map(), fresh: List<Mark> = [] }
 
@@ -18,6 +19,9 @@ pub fn pair(cards: Map<Id, Card>, marks: [Mark]) -> Pairing {
   // file's "The port is [...]" would restart it.
   matcher.pair_equal(cards, _ => true, mark => (copy mark.prompt, copy mark.place.file))
   matcher.pair_equal(cards, card => card.is_in_notes, mark => (copy mark.prompt, ""))
+
+  // This comes last, or two cards whose answers traded places would pass as reworded.
+  matcher.pair_reworded(cards)
 
   Pairing { followed: matcher.followed, fresh: matcher.marks }
 }
@@ -50,4 +54,62 @@ fn Matcher.pair_equal(
   }
 
   @ids = @ids.filter(id => not @followed.has(id))
+}
+
+// A card, and the index of a mark that may be its new wording.
+data Candidate { id: Id, index: Int, likeness: Int, is_same_file: Bool }
+
+// Pairs cards with marks that have the same answer, starting with the most alike.
+fn Matcher.pair_reworded(edit self, cards: Map<Id, Card>) {
+  ids_by_answer = @ids.group_by(id => copy cards[id].mark.answer)
+  wordings = Map.of(@ids, id => (id, Wording(cards[id].mark.prompt)))
+  var candidates = List<Candidate>()
+  for index, mark in @marks {
+    ids = ids_by_answer.get(mark.answer) else continue
+    wording = Wording(mark.prompt)
+    for id in ids {
+      if not could_be_reworded(cards[id], wordings[id], mark, wording) { continue }
+      is_same_file = cards[id].mark.place.file == mark.place.file
+      candidates.push(Candidate {
+        id,
+        index,
+        likeness: wordings[id].likeness(wording),
+        is_same_file,
+      })
+    }
+  }
+
+  candidates.sort_by(it => (-it.likeness, not cards[it.id].is_in_notes, not it.is_same_file))
+  var taken = Set<Int>()
+  for Candidate { id, index, .. } in candidates {
+    if not @followed.has(id) and taken.add(index) { @followed[id] = @marks[index] }
+  }
+
+  for index, mark in replace(edit @marks, []) {
+    if not taken.has(index) { @marks.push(mark) }
+  }
+
+  @ids = @ids.filter(id => not @followed.has(id))
+}
+
+// The card and the mark have the same answer. `was` and `now` are their prompts.
+fn could_be_reworded(card: Card, was: Wording, mark: Mark, now: Wording) -> Bool {
+  if has_changed_role(card.mark, mark) { return false }
+  if was.resembles(now) { return true }
+
+  // A card that vanished just as the mark appeared needs less in common with it.
+  signs = [
+    was.likeness(now) > 0,
+    card.mark.place.file == mark.place.file,
+    wording.is_distinctive(mark.answer),
+  ]
+  card.is_in_notes and signs.count(sign => sign) >= 2
+}
+
+// When "Ann reports to Bob" becomes "Bob reports to Ann", it's the answers that have changed.
+fn has_changed_role(was: Mark, now: Mark) -> Bool {
+  was.role is some(before)
+    and now.role is some(after)
+    and before.outline == after.outline
+    and before.position != after.position
 }

@@ -1,7 +1,7 @@
 // Finds the marks in a notes file: each {{blank}}, and each Q: line with its A: line.
 import json { Json }
 import unicode
-import ./sentences { Line, Problem }
+import ./sentences { Line, Problem, Sentence }
 
 pub data Place is Json { file: Text, line: Int }
 
@@ -10,7 +10,17 @@ pub Place is Shown {
 }
 
 // What one card asks. Blanks from one sentence have the same `sentence`, and a question is its own.
-pub data Mark is Json { prompt: Text, answer: Text, sentence: Text, place: Place }
+pub data Mark is Json {
+  prompt: Text,
+  answer: Text,
+  sentence: Text,
+  place: Place,
+  role: Role? = none,
+}
+
+// Where a blank stands among several. `outline` is their sentence with all of them hidden. Blanks
+// that are only listed, as in "A, B and C", have the same `position`.
+pub data Role { outline: Text, position: Int }
 
 pub data Findings { marks: List<Mark> = [], problems: List<Problem> = [] }
 
@@ -99,19 +109,32 @@ fn Parser.extend_question(edit self, separator: Str, text: Str) {
 
 fn Parser.end_block(edit self) {
   if @question.take() is some(question) { @add_question(question) }
-  for sentence in sentences.split(@paragraph, edit @found.problems) {
-    for blank in sentence.blanks {
-      @found.marks.push(Mark {
-        prompt: "{sentence.text[..blank.start]}{hole}{sentence.text[blank.end..]}",
-        answer: sentence.text[blank.start..blank.end],
-        sentence: sentence.text,
-        place: Place { file: @file, line: blank.line },
-      })
-    }
-  }
-
+  for sentence in sentences.split(@paragraph, edit @found.problems) { @add_blanks(sentence) }
   @paragraph.clear()
   @is_after_empty_line = false
+}
+
+fn Parser.add_blanks(edit self, sentence: Sentence) {
+  Sentence { text, blanks } = sentence
+  var outline = "", positions = List<Int>(), position = 0, end = 0
+  for blank in blanks {
+    between = text[end..blank.start]
+    if between.trim_chars(ascii_set(" ,/&")) is not "" | "and" | "or" { position += 1 }
+    positions.push(position)
+    outline.add("{between}{hole}")
+    end = blank.end
+  }
+
+  outline.add(text[end..])
+  for index, blank in blanks {
+    @found.marks.push(Mark {
+      prompt: "{text[..blank.start]}{hole}{text[blank.end..]}",
+      answer: text[blank.start..blank.end],
+      sentence: text,
+      place: Place { file: @file, line: blank.line },
+      role: if blanks.size > 1 { Role { outline, position: positions[index] } } else { none },
+    })
+  }
 }
 
 fn Parser.add_question(edit self, question: Question) {

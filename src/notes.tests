@@ -7,18 +7,21 @@ fn cards_in(text: Str) -> List<Text> {
 test "each blank is a card that shows the rest of its sentence" {
   marks = parse("a.md", "Intro.\n\nWe run \{\{Go}}\non \{\{Linux}}. Bye.").marks
   sentence = "We run Go on Linux."
+  outline = "We run [...] on [...]."
   expect marks == [
     Mark {
       prompt: "We run [...] on Linux.",
       answer: "Go",
       sentence,
       place: Place { file: "a.md", line: 3 },
+      role: Role { outline, position: 1 },
     },
     Mark {
       prompt: "We run Go on [...].",
       answer: "Linux",
       sentence,
       place: Place { file: "a.md", line: 4 },
+      role: Role { outline, position: 2 },
     },
   ]
 }

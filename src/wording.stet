@@ -1,0 +1,68 @@
+// How alike two pieces of text are, judged by the words that carry their meaning.
+import unicode
+
+const common_words = Set.of(
+  """
+    a all an and any are as at be been but by can do does each every for from has have how i if in
+    into is it its no not of on or our s so that the their there these they this to us use used
+    uses was we were what when where which who why will with you your
+    """.words()
+    .map(word => "{word}")
+)
+
+// Only this much of a word is compared, so that "deploys" matches "deployed".
+const stem_chars = 5
+
+pub type Wording { stems: Set<Text> }
+
+pub fn Wording.new(text: Str) -> Wording {
+  words = words_of(text)
+  keywords = words.filter(word => not common_words.has(word))
+  telling = if keywords.is_empty() { words } else { keywords }
+  Wording { stems: Set.of(telling.map(word => stem(word))) }
+}
+
+// The percentage of the two texts' keywords that they share. It's 0 only if they share none.
+pub fn Wording.likeness(self, other: Wording) -> Int {
+  shared = @stems.count(word => other.stems.has(word))
+  if shared == 0 { 0 } else { (200 * shared).ceil_div(@stems.size + other.stems.size) }
+}
+
+pub fn Wording.resembles(self, other: Wording) -> Bool { @likeness(other) >= 50 }
+
+// Whether unrelated cards are unlikely to have this answer, as they well may have "no" or "3".
+pub fn is_distinctive(answer: Str) -> Bool {
+  match words_of(answer)[..] {
+    [word] => word is not "yes" | "no" | "true" | "false"
+      and not (word.size <= 2 and word.to_int() is not none)
+    else => true
+  }
+}
+
+fn stem(word: Str) -> Text {
+  if word.bytes.any(byte => byte.is_digit()) { return word }
+  word.trim_suffix("s").first_chars(stem_chars)
+}
+
+// Chinese and Japanese have no spaces, so each wide letter counts as a word.
+fn words_of(text: Str) -> List<Text> {
+  var spaced = ""
+  for char in unicode.lower(text).chars {
+    if not unicode.is_letter(char) and not unicode.is_digit(char) {
+      spaced.push(' ')
+    } else if unicode.char_width(char) > 1 {
+      spaced.add(" {char} ")
+    } else {
+      spaced.push_char(char)
+    }
+  }
+
+  spaced.words().map(word => "{word}")
+}
+
+expect Wording("We deploy the API.").likeness(Wording("APIs are deployed")) == 100
+expect Wording("The port is").likeness(Wording("The limit is")) == 0
+expect Wording("It is").resembles(Wording("That is"))
+expect Wording("日本の首都は").resembles(Wording("日本国の首都が"))
+expect is_distinctive("Tuesday") and is_distinctive("5432")
+expect not is_distinctive("Yes.") and not is_distinctive("42")
