@@ -1,6 +1,7 @@
 // What has been asked on one day, which decides what else may be asked.
 import json { Json }
 import ./cards { Card, Id }
+import ./matching { Rewrite }
 
 // A restarted card has another answer, so it counts as another new card.
 pub data NewCard { id: Id, answer: Text }
@@ -54,6 +55,19 @@ pub fn DayLog.admit(edit self, id: Id, card: Card, new_limit: Size) -> Bool {
 // Keeps the sentence for this card, unless another has it already.
 pub fn DayLog.reserve(edit self, sentence: Str, id: Id) {
   if not @sentences.has(sentence) { @sentences[sentence] = id }
+}
+
+// A sentence that has been shown stays shown under its new wording.
+pub fn DayLog.follow(edit self, rewrites: [Rewrite]) {
+  claim every rewrite in rewrites {
+    if (old @sentences).has(rewrite.was) { @sentences.has(rewrite.now) }
+  }
+
+  claim @new_cards == old @new_cards
+
+  for rewrite in rewrites {
+    if @sentences.get(rewrite.was) is some(id) { @reserve(rewrite.now, id) }
+  }
 }
 
 // The harm that the log is for: whatever else is tried on that day, the first card and the last

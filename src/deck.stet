@@ -45,8 +45,14 @@ pub fn Deck.follow_notes(edit self, marks: [Mark], today: Today) -> Changes {
     if @cards.has(id) { is_followed(was, @cards[id]) }
   }
 
+  // No edit makes room for more new cards.
+  claim every date, log in old @days { @days.has(date) and @days[date].new_cards == log.new_cards }
+
   pairing = matching.pair(@cards, marks)
   changes = count_changes(@cards, pairing)
+  shown = @days.values().flat_map(log => log.sentences.keys())
+  rewrites = matching.rewrites(@cards, pairing, shown)
+  for _, edit log in @days { log.follow(rewrites) }
   for id, edit card in @cards { card.follow(copy pairing.followed.get(id), today) }
   @cards.retain((_, card) => card.is_in_notes or not card.history.is_empty())
   for mark in pairing.fresh {

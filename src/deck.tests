@@ -152,3 +152,42 @@ test "only the last few days are logged" {
   for on in 0..20 { expect deck.ask(1, day(on)) }
   expect deck.days.keys() == day(13).through(day(19))
 }
+
+test "editing a sentence doesn't free its other blanks on the same day" {
+  var deck = deck_of("The billing service runs <Go> on <Linux>.")
+  expect deck.study(0) == "Go"
+  if each(false, true) { deck.edit_notes("") }
+  deck.edit_notes(
+    "",
+    each(
+      "The billing service runs <Go> on <Linux>.",
+      "Our billing service is <Go> under <Linux>.",
+      "The billing service runs Go on <Linux>.",
+      "Our <billing> service is in Go on Linux.",
+      "The billing service runs <Rust> on <BSD>.",
+    ),
+  )
+  expect deck.study(0) == ""
+  expect deck.study(1) != ""
+}
+
+test "a sentence that's rewritten from scratch is traced through its cards" {
+  var deck = deck_of("The billing service runs <Go> on <Linux>.")
+  expect deck.study(0) == "Go"
+  deck.edit_notes("Payments are hosted under <Linux> and written in <Rust>.")
+  expect deck.study(0) == ""
+}
+
+test "a corrected blank is asked again that day, and its neighbor still waits" {
+  var deck = deck_of("We run <Go> on <Linux>.")
+  expect deck.study(0) == "Go"
+  deck.edit_notes("We run <Rust> on <Linux>.")
+  expect deck.study(0) == "Rust"
+}
+
+test "a similar sentence that's added is its own sentence" {
+  var deck = deck_of("Staging servers run in <Ohio>.")
+  expect deck.study(0) == "Ohio"
+  deck.edit_notes("Staging servers run in <Ohio>. Production servers run in <Oregon>.")
+  expect deck.study(0) == "Oregon"
+}

@@ -113,3 +113,34 @@ fn has_changed_role(was: Mark, now: Mark) -> Bool {
     and before.outline == after.outline
     and before.position != after.position
 }
+
+// A sentence's wording before and after an edit.
+pub data Rewrite { was: Text, now: Text }
+
+// Finds what sentences have become. Most are traced through their cards, but an edit may leave a
+// sentence with none of its cards, so those that were `shown` lately are traced by their words too.
+pub fn rewrites(cards: Map<Id, Card>, pairing: Pairing, shown: [Text]) -> List<Rewrite> {
+  var found = List<Rewrite>()
+  for id, mark in pairing.followed {
+    was = cards[id].mark.sentence
+    if was != mark.sentence { found.push(Rewrite { was, now: mark.sentence }) }
+  }
+
+  before = Set.of(cards.filter_map((_, card) => if card.is_in_notes {
+    copy card.mark.sentence
+  } else {
+    none
+  }))
+
+  var after = Set.of(pairing.fresh.map(mark => copy mark.sentence))
+  for _, mark in pairing.followed { after.add(mark.sentence) }
+  vanished = shown.filter(was => not after.has(was)).map(was => (copy was, Wording(was)))
+  for now in after.difference(before) {
+    wording = Wording(now)
+    for (was, old_wording) in vanished {
+      if old_wording.resembles(wording) { found.push(Rewrite { was, now }) }
+    }
+  }
+
+  found
+}
