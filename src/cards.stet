@@ -72,3 +72,14 @@ pub fn Card.answer(edit self, grade: Grade, today: Today) {
   @progress = @progress.after(grade, today)
   @history.push(Event { date: today, what: :answered(grade) })
 }
+
+pub fn Card.is_overdue(self, today: Date) -> Bool {
+  @is_in_notes and @progress.state is :due(date) and date < today
+}
+
+// The card is now due within the week that starts today, and is otherwise as it was.
+pub spec fn is_put_off(was: Card, now: Card, today: Date) -> Bool {
+  now.progress.state is :due(date)
+    and 0 <= time.days_between(today, date) < 7
+    and now == Card { ..was, progress: Progress { ..was.progress, state: now.progress.state } }
+}

@@ -1,7 +1,8 @@
 // All that's remembered about a folder of notes, and every way in which that can change.
 import json { Json }
 import time { Date }
-import ./cards { Card, Id, is_followed, keeps_history }
+import ./backlog { Delay, Spread }
+import ./cards { Card, Id, is_followed, is_put_off, keeps_history }
 import ./days { DayLog, NewCard }
 import ./matching
 import ./notes { Mark }
@@ -148,3 +149,26 @@ pub fn Deck.answer(edit self, id: Id, shown: Card, grade: Grade, today: Today) -
 }
 
 pub fn Deck.set_new_per_day(edit self, limit: Size) { @new_per_day = limit }
+
+// Gives each overdue card a day in the coming week, the most urgent first. None is overdue after
+// that, so a second session on the same day changes nothing. Returns none if they all fit today.
+pub fn Deck.spread_backlog(edit self, today: Today) -> Spread? {
+  claim every id, was in old @cards {
+    @cards.has(id)
+      and if was.is_overdue(today) { is_put_off(was, @cards[id], today) } else { @cards[id] == was }
+  }
+
+  overdue = @cards
+    .filter_map((id, card) => if card.is_overdue(today) { id } else { none })
+    .sorted_by(id => -backlog.urgency(@cards[id], today))
+  var delays = Map<Id, Delay>()
+  for rank, id in overdue { delays[id] = backlog.delay(rank, overdue.size) }
+  for id, edit card in @cards {
+    if card.is_overdue(today) {
+      card.progress.state = :due(schedule.days_after(today, delays[id]))
+    }
+  }
+
+  days = overdue.size.ceil_div(backlog.daily_share(overdue.size))
+  if days > 1 { Spread { cards: overdue.size, days } } else { none }
+}

@@ -1,5 +1,5 @@
 import ./cards { Event }
-import ./helpers { day, marks_in }
+import ./helpers { day, many_facts, marks_in }
 import ./schedule { Grade, Progress }
 
 fn Deck.edit_notes(edit self, a: Str, b: Str = "", on: Int = 0) -> ignorable Changes {
@@ -190,4 +190,35 @@ test "a similar sentence that's added is its own sentence" {
   expect deck.study(0) == "Ohio"
   deck.edit_notes("Staging servers run in <Ohio>. Production servers run in <Oregon>.")
   expect deck.study(0) == "Oregon"
+}
+
+fn Deck.due_counts(self, from: Int) -> List<Int> {
+  List.filled_by(
+    8,
+    offset => @cards.count((_, card) => card.progress.state == :due(day(from + offset))),
+  )
+}
+
+test "a backlog is spread at ten a day, or evenly over a week" {
+  (size, expected) = each(
+    (10, [10, 0, 0, 0, 0, 0, 0, 0]),
+    (25, [10, 10, 5, 0, 0, 0, 0, 0]),
+    (200, [29, 29, 29, 29, 29, 29, 26, 0]),
+  )
+  var deck = studied(many_facts(size))
+  expect (deck.spread_backlog(day(30)) is none) == (size == 10)
+  expect deck.due_counts(30) == expected
+  expect deck.spread_backlog(day(30)) is none and deck.due_counts(30) == expected
+}
+
+test "cards that are due today aren't a backlog" {
+  var deck = studied(many_facts(25))
+  expect deck.spread_backlog(day(2)) is none and deck.queue(day(2)).size == 25
+}
+
+test "the cards closest to being forgotten come back first" {
+  var deck = studied(many_facts(12))
+  for id in [1, 2] { deck.cards[id].answer(:easy, day(2)) }
+  expect deck.spread_backlog(day(30)) == Spread { cards: 12, days: 2 }
+  expect deck.study(30) == "3 4 5 6 7 8 9 10 11 12" and deck.study(31) == "1 2"
 }

@@ -14,3 +14,8 @@ pub fn marked(text: Str) -> Text { text.replace("<", `{{`).replace(">", "}}") }
 pub fn marks_in(a: Str, b: Str = "") -> List<notes.Mark> {
   notes.parse("a.md", marked(a)).marks + notes.parse("b.md", marked(b)).marks
 }
+
+// Notes with this many unrelated sentences, whose answers are 1, 2 and so on.
+pub fn many_facts(count: Size) -> Text {
+  List.filled_by(count, index => "- Fact{index + 1} is <{index + 1}>\n").join("")
+}

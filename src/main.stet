@@ -19,10 +19,15 @@ data Options {
 }
 
 type Command =
-  | review                     // ask the cards that are due today
+  | review(Review)             // ask the cards that are due today
   | list                       // list the cards, and when each is due
   | limit(new_per_day: Size?)  // show or set how many new cards a day may have
 
+data Review {
+  all: Bool,  // ask all overdue cards today, and don't spread them over several days
+}
+
+Review is cli.Cli
 Options is cli.Cli { notes as "--notes FOLDER", command as "COMMAND" }
 
 // Brings the saved deck up to date with the notes, and returns it. The notes are read during this
@@ -56,7 +61,7 @@ fn run(options: Options) {
   notes: Path = options.notes?.path() else "."
   (deck, today) = load(notes)
   match options.command {
-    :review => session.run(notes)
+    :review(review) => session.run(notes, spreads_backlog: not review.all)
     :list => io.write_stdout(reports.list(deck, today))
     :limit(wanted) => {
       if wanted is some(limit) {

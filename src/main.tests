@@ -4,7 +4,7 @@ import server/scenarios {
   CommandResult, HostProcess, becomes_true, check_concurrent, move_clock, read_file, remove_file,
   run_command, start_command, write_file,
 }
-import ./helpers { day, marked }
+import ./helpers { day, many_facts, marked }
 
 // Runs the scene on a machine whose only notes are in a.md.
 fn with_notes(text: Str, scene: fn()) {
@@ -198,4 +198,32 @@ test "two commands at once act as if one ran after the other" (
   second: Concurrent,
 ) with scenarios {
   with_notes("Use <Go>.", () => check_concurrent(first.arguments, second.arguments))
+}
+
+// Answers 25 new cards, and then stays away for a month.
+fn after_vacation(scene: fn()) {
+  with_notes(many_facts(25), () => {
+    _ = run_command("limit 25")
+    review()
+    move_clock(24h * 30)
+    scene()
+  })
+}
+
+test "a vacation's backlog takes several days" with scenarios {
+  after_vacation(() => {
+    expect run_command("list").stdout.count("overdue") == 25
+    expect run_command("review").stdout
+      .starts_with("25 overdue cards have been spread over 3 days.")
+    for count in [10, 10, 5, 0] {
+      expect review().words().count() == count and review() == ""
+      move_clock(24h)
+    }
+  })
+}
+
+test "--all asks the whole backlog" with scenarios {
+  after_vacation(() => {
+    expect answers_in(run_command("review --all", input: "\n3\n".repeat(99)).stdout).size == 25
+  })
 }

@@ -2,17 +2,22 @@
 // and isn't held while the user thinks, so a session can end at any point or overlap another.
 import io
 import system
+import ./backlog { Spread }
 import ./cards { Card, Id }
 import ./reports { printable }
 import ./schedule { Grade }
 import ./store
 
-// `left` includes this one.
-data Question { id: Id, card: Card, left: Int }
+// `left` includes this one. `spread` is the backlog that was shared out just before it, if any.
+data Question { id: Id, card: Card, left: Int, spread: Spread? }
 
-pub fn run(notes: Path) {
+pub fn run(notes: Path, spreads_backlog: Bool) {
   var answered = 0
-  while next_question(notes) is some(question) {
+  while next_question(notes, spreads_backlog) is some(question) {
+    if question.spread is some(spread) {
+      say("{spread.cards} overdue cards have been spread over {spread.days} days.")
+    }
+
     grade = put(question) else {
       say("\nStopped with {question.left.with_noun("card", "cards")} left for today.")
       return
@@ -28,12 +33,13 @@ pub fn run(notes: Path) {
   }
 }
 
-fn next_question(notes: Path) -> Question? {
+fn next_question(notes: Path, spreads_backlog: Bool) -> Question? {
   store.change(notes, (edit deck, today) => {
+    spread = if spreads_backlog { deck.spread_backlog(today) } else { none }
     queue = deck.queue(today)
     id = queue.first() else return none
     if not deck.ask(id, today) { panic("the queue only has cards that may be asked") }
-    Question { id, card: deck.cards[id], left: queue.size }
+    Question { id, card: deck.cards[id], left: queue.size, spread }
   })
 }
 
