@@ -6,7 +6,7 @@ import ./schedule { Grade, Progress, Today }
 
 pub type Id = Int where it >= 1
 
-pub type Happening = answered(Grade) | restarted
+pub type Happening = answered(Grade) | restarted | resumed
 pub data Event { date: Date, what: Happening }
 
 // A card that has left the notes keeps its last mark, so that it's known when it comes back.
@@ -82,4 +82,15 @@ pub spec fn is_put_off(was: Card, now: Card, today: Date) -> Bool {
   now.progress.state is :due(date)
     and 0 <= time.days_between(today, date) < 7
     and now == Card { ..was, progress: Progress { ..was.progress, state: now.progress.state } }
+}
+
+// Makes a suspended card due today, with its misses forgiven. Returns false if it isn't suspended.
+pub fn Card.resume(edit self, today: Date) -> Bool {
+  claim result == (old @progress.state is :suspended)
+  claim keeps_history(old self, self)
+
+  if @progress.state is not :suspended { return false }
+  @progress = Progress { ..@progress, state: :due(today), misses: 0 }
+  @history.push(Event { date: today, what: :resumed })
+  true
 }

@@ -148,6 +148,11 @@ pub fn Deck.answer(edit self, id: Id, shown: Card, grade: Grade, today: Today) -
   true
 }
 
+// Returns false if there's no such card, or it isn't suspended.
+pub fn Deck.resume(edit self, id: Id, today: Date) -> Bool {
+  @cards.has(id) and @cards[id].resume(today)
+}
+
 pub fn Deck.set_new_per_day(edit self, limit: Size) { @new_per_day = limit }
 
 // Gives each overdue card a day in the coming week, the most urgent first. None is overdue after

@@ -2,6 +2,7 @@
 import cli
 import io
 import system
+import ./cards { Id }
 import ./deck { Deck }
 import ./folder
 import ./reports
@@ -21,6 +22,8 @@ data Options {
 type Command =
   | review(Review)             // ask the cards that are due today
   | list                       // list the cards, and when each is due
+  | show(id: Id)               // show a card with its answer and its history
+  | resume(id: Id)             // bring back a suspended card
   | limit(new_per_day: Size?)  // show or set how many new cards a day may have
 
 data Review {
@@ -63,6 +66,17 @@ fn run(options: Options) {
   match options.command {
     :review(review) => session.run(notes, spreads_backlog: not review.all)
     :list => io.write_stdout(reports.list(deck, today))
+    :show(id) => {
+      card = deck.cards.get(id) else fail store.Failure { message: "there's no card {id}" }
+      io.write_stdout(reports.details(card, today))
+    }
+    :resume(id) => {
+      if not store.change(notes, (edit saved, date) => saved.resume(id, date)) {
+        fail store.Failure { message: "there's no suspended card {id}" }
+      }
+
+      io.write_stdout("Card {id} is due again.\n")
+    }
     :limit(wanted) => {
       if wanted is some(limit) {
         store.change(notes, (edit saved, _) => saved.set_new_per_day(limit))

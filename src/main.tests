@@ -227,3 +227,46 @@ test "--all asks the whole backlog" with scenarios {
     expect answers_in(run_command("review --all", input: "\n3\n".repeat(99)).stdout).size == 25
   })
 }
+
+test "show gives a card's history through a rewording and a new answer" with scenarios {
+  with_notes("We deploy on <Tuesday>.", () => {
+    review()
+    move_clock(48h)
+    write_file("a.md", marked("\nDeploys are on <Tuesday>."))
+    review("2")
+    write_file("a.md", marked("\nDeploys are on <Friday>."))
+    expect run_command("show 1") == CommandResult {
+      stdout: """
+        Where:    a.md:2
+        Question: Deploys are on [...].
+        Answer:   Friday
+        Due:      new
+        2027-01-06  good
+        2027-01-08  hard
+        2027-01-08  restarted with a new answer
+
+        """,
+      stderr: "Cards in the notes: 1 restarted with a new answer.\n",
+    }
+
+    expect run_command("show 2")
+      == CommandResult { exit_code: 1, stderr: "cards: there's no card 2\n" }
+  })
+}
+
+test "a card that keeps failing is suspended until it's resumed" with scenarios {
+  with_notes("We use <Go>.", () => {
+    for _ in 0..4 {
+      expect review("1") == "Go"
+      move_clock(24h)
+    }
+
+    expect run_command("resume 1")
+      == CommandResult { exit_code: 1, stderr: "cards: there's no suspended card 1\n" }
+    expect run_command("review", input: "\n1\n").stdout.contains("Suspended after 5 misses")
+    move_clock(24h * 9)
+    expect review() == "" and run_command("list").stdout.contains("1  suspended")
+    expect run_command("resume 1") == CommandResult { stdout: "Card 1 is due again.\n" }
+    expect run_command("review", input: "\n1\n").stdout.contains("Next on 2027-01-20")
+  })
+}

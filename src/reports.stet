@@ -2,7 +2,7 @@
 import printf
 import time { Date }
 import unicode
-import ./cards { Card }
+import ./cards { Card, Happening }
 import ./deck { Changes, Deck }
 
 const prompt_columns = 60
@@ -43,7 +43,29 @@ pub fn list(deck: Deck, today: Date) -> Text {
   unicode.format_table(rows, [:right, :left, :left, :left])
 }
 
+// One card in full, with its history.
+pub fn details(card: Card, today: Date) -> Text {
+  var text = """
+    Where:    {one_line("{card.mark.place}")}
+    Question: {printable(card.mark.prompt)}
+    Answer:   {printable(card.mark.answer)}
+    Due:      {status(card, today)}
+
+    """
+  for event in card.history { text.add("{event.date}  {happening(event.what)}\n") }
+  text
+}
+
+fn happening(what: Happening) -> Text {
+  match what {
+    :answered(grade) => grade.name
+    :restarted => "restarted with a new answer"
+    :resumed => "resumed"
+  }
+}
+
 fn status(card: Card, today: Date) -> Text {
+  if not card.is_in_notes { return "gone from the notes" }
   match card.progress.state {
     :new => "new"
     :suspended => "suspended"

@@ -84,7 +84,7 @@ fn record(notes: Path, question: Question, grade: Grade) -> Bool {
   if progress.state is :due(date) {
     say("Next on {date}.")
   } else {
-    say("Suspended after {progress.misses} misses.")
+    say("Suspended after {progress.misses} misses. Reword it, and run: cards resume {question.id}")
   }
 
   true
