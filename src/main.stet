@@ -5,6 +5,7 @@ import system
 import ./cards { Id }
 import ./deck { Deck }
 import ./folder
+import ./forecast
 import ./reports
 import ./schedule { Today }
 import ./session
@@ -21,6 +22,7 @@ data Options {
 
 type Command =
   | review(Review)             // ask the cards that are due today
+  | forecast(Forecast)         // show how many cards the coming days will have
   | list                       // list the cards, and when each is due
   | show(id: Id)               // show a card with its answer and its history
   | resume(id: Id)             // bring back a suspended card
@@ -30,7 +32,12 @@ data Review {
   all: Bool,  // ask all overdue cards today, and don't spread them over several days
 }
 
+data Forecast {
+  days: forecast.Length = 14,  // how many days to show
+}
+
 Review is cli.Cli
+Forecast is cli.Cli
 Options is cli.Cli { notes as "--notes FOLDER", command as "COMMAND" }
 
 // Brings the saved deck up to date with the notes, and returns it. The notes are read during this
@@ -65,6 +72,8 @@ fn run(options: Options) {
   (deck, today) = load(notes)
   match options.command {
     :review(review) => session.run(notes, spreads_backlog: not review.all)
+    :forecast(Forecast { days }) =>
+      io.write_stdout(reports.forecast(forecast.workloads(deck, today, days)))
     :list => io.write_stdout(reports.list(deck, today))
     :show(id) => {
       card = deck.cards.get(id) else fail store.Failure { message: "there's no card {id}" }

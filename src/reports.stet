@@ -2,10 +2,13 @@
 import printf
 import time { Date }
 import unicode
+import zone
 import ./cards { Card, Happening }
 import ./deck { Changes, Deck }
+import ./forecast { Workload }
 
 const prompt_columns = 60
+const bar_columns = 40
 
 // Notes may come from other people, so a terminal mustn't act on what's in them.
 pub fn printable(text: Str) -> Text {
@@ -72,4 +75,23 @@ fn status(card: Card, today: Date) -> Text {
     :due(date) if date < today => "overdue"
     :due(date) => if card.is_waiting(today) { "today" } else { "{date}" }
   }
+}
+
+// A row for each day, with a bar of # for its reviews and + for its new cards.
+pub fn forecast(workloads: [Workload]) -> Text {
+  busiest = workloads.map(day => day.reviews + day.new_cards).max() else 0
+  cards_per_column = max(busiest.ceil_div(bar_columns), 1)
+  var rows: List<List<Text>> = [["Day", "Reviews", "New", ""]]
+  for day in workloads {
+    rows.push([
+      zone.format("%a %Y-%m-%d", day.date.start_of_day()),
+      "{day.reviews}",
+      "{day.new_cards}",
+      "#".repeat(day.reviews.ceil_div(cards_per_column))
+        + "+".repeat(day.new_cards.ceil_div(cards_per_column)),
+    ])
+  }
+
+  unicode.format_table(rows, [:left, :right, :right, :left])
+    + "This supposes that you review every day, and answer every card \"good\".\n"
 }

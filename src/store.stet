@@ -34,7 +34,12 @@ fn decode(saved: [u8]) -> Deck {
   }
 }
 
+// The calendar ends with the year 9999, and forecasts and gaps need room before that.
 fn today_in(local: zone.Zone) -> Today {
   date = local.to_local(Clock.now()).date
-  Today.of(date) else fail Failure { message: "the clock says {date}, which can't be right" }
+  if date.year >= 9000 {
+    fail Failure { message: "the clock says {date}, which can't be right" }
+  }
+
+  date
 }
