@@ -66,6 +66,7 @@ test "of two cards with one prompt, only the changed one restarts" {
 
 test "two answers that trade places both restart" {
   var deck = studied("Staging runs in <Ohio>. Production runs in <Oregon>.")
+  if each(false, true) { deck.edit_notes("") }
   deck.edit_notes("Staging runs in <Oregon>. Production runs in <Ohio>.")
   expect deck.summary() == "1=Oregon* 2=Ohio*"
 }
@@ -221,4 +222,13 @@ test "the cards closest to being forgotten come back first" {
   for id in [1, 2] { deck.cards[id].answer(:easy, day(2)) }
   expect deck.spread_backlog(day(30)) == Spread { cards: 12, days: 2 }
   expect deck.study(30) == "3 4 5 6 7 8 9 10 11 12" and deck.study(31) == "1 2"
+}
+
+test "a card that left long ago doesn't take the place of one that's reworded" {
+  var deck = studied("We deploy on <Tuesday>.")
+  deck.edit_notes("Deploys are on <Friday>.")
+  expect deck.study(1) == "Friday"
+  if each(false, true) { deck.edit_notes("") }
+  deck.edit_notes("We deploy on <Friday>.")
+  expect deck.summary() == "2=Friday"
 }

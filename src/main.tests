@@ -1,8 +1,8 @@
 // These tests run the real main on a simulated machine.
 import tasks
 import server/scenarios {
-  CommandResult, HostProcess, becomes_true, check_concurrent, move_clock, read_file, remove_file,
-  run_command, start_command, write_file,
+  CommandResult, HostProcess, becomes_true, check_all_or_nothing, check_concurrent, move_clock,
+  read_file, remove_file, run_command, start_command, write_file,
 }
 import ./helpers { day, many_facts, marked }
 
@@ -303,5 +303,24 @@ test "the forecast comes true" with scenarios {
         == "{output.count("(review)")} {output.count("(new)")}"
       move_clock(24h)
     }
+  })
+}
+
+test "whatever fails, a change to the deck is whole or absent" with scenarios {
+  with_notes("We use <Go>.", () => {
+    review()
+    check_all_or_nothing("limit 3", reads: ["limit", "show 1"])
+  })
+}
+
+test "an answer that was confirmed survives a kill, a power cut or a failing disk" with scenarios {
+  with_notes("We use <Go>. Ask <Ann>. Tell <Bob>.", () => {
+    _ = run_command("limit 2")
+    output =
+      simulate(except: [:clock_jump], () => run_command("review", input: "\n3\n".repeat(3)).stdout)
+    list = run_command("list")
+    expect list.exit_code == 0 and list.stdout.count("2027-01-08") >= output.count("Next on")
+    review()
+    expect run_command("list").stdout.count("2027-01-08") == 2
   })
 }

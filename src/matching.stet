@@ -15,16 +15,22 @@ pub fn pair(cards: Map<Id, Card>, marks: [Mark]) -> Pairing {
   // Untouched or moved.
   matcher.pair_equal(cards, _ => true, mark => (copy mark.prompt, copy mark.answer))
 
-  // Given another answer. A card that left the notes earlier has to be in the same file, or any
-  // file's "The port is [...]" would restart it.
-  matcher.pair_equal(cards, _ => true, mark => (copy mark.prompt, copy mark.place.file))
+  // Given another answer, or else reworded. In the other order, two cards whose answers traded
+  // places would pass as reworded.
+  matcher.pair_equal(cards, card => card.is_in_notes, prompt_and_file)
   matcher.pair_equal(cards, card => card.is_in_notes, mark => (copy mark.prompt, ""))
+  matcher.pair_reworded(cards, card => card.is_in_notes)
 
-  // This comes last, or two cards whose answers traded places would pass as reworded.
-  matcher.pair_reworded(cards)
+  // Cards that left the notes earlier get what remains. Some are outdated versions of others, so
+  // here a restart comes last. It needs the same file, or any file's "The port is [...]" would do.
+  prompts = Set.of(matcher.marks.map(mark => copy mark.prompt))
+  matcher.pair_reworded(cards, card => not card.is_in_notes and not prompts.has(card.mark.prompt))
+  matcher.pair_equal(cards, card => not card.is_in_notes, prompt_and_file)
 
   Pairing { followed: matcher.followed, fresh: matcher.marks }
 }
+
+fn prompt_and_file(mark: Mark) -> (Text, Text) { (mark.prompt, mark.place.file) }
 
 fn without_copies(marks: [Mark]) -> List<Mark> {
   var seen = Set<(Text, Text)>()
@@ -59,10 +65,11 @@ fn Matcher.pair_equal(
 // A card, and the index of a mark that may be its new wording.
 data Candidate { id: Id, index: Int, likeness: Int, is_same_file: Bool }
 
-// Pairs cards with marks that have the same answer, starting with the most alike.
-fn Matcher.pair_reworded(edit self, cards: Map<Id, Card>) {
-  ids_by_answer = @ids.group_by(id => copy cards[id].mark.answer)
-  wordings = Map.of(@ids, id => (id, Wording(cards[id].mark.prompt)))
+// Pairs eligible cards with marks that have the same answer, starting with the most alike.
+fn Matcher.pair_reworded(edit self, cards: Map<Id, Card>, is_eligible: fn(Card) -> Bool) {
+  eligible = @ids.filter(id => is_eligible(cards[id]))
+  ids_by_answer = eligible.group_by(id => copy cards[id].mark.answer)
+  wordings = Map.of(eligible, id => (id, Wording(cards[id].mark.prompt)))
   var candidates = List<Candidate>()
   for index, mark in @marks {
     ids = ids_by_answer.get(mark.answer) else continue
@@ -79,7 +86,7 @@ fn Matcher.pair_reworded(edit self, cards: Map<Id, Card>) {
     }
   }
 
-  candidates.sort_by(it => (-it.likeness, not cards[it.id].is_in_notes, not it.is_same_file))
+  candidates.sort_by(it => (-it.likeness, not it.is_same_file))
   var taken = Set<Int>()
   for Candidate { id, index, .. } in candidates {
     if not @followed.has(id) and taken.add(index) { @followed[id] = @marks[index] }
