@@ -1,0 +1,26 @@
+#!/bin/sh
+# Runs $PROGRAM on 20,000 cards, far more than anyone studies, and then rewords and moves them all.
+set -eu
+
+write_notes() {
+  awk -v name="$1" -v verb="$2" 'BEGIN {
+    for (n = 0; n < 10000; n++) {
+      file = name int(n / 100) ".md"
+      printf "Service%d %s {{team%d}} from {{port %d}}.\n\n", n, verb, n % 50, n > file
+      if (n % 100 == 99) close(file)
+    }
+  }'
+}
+
+write_notes old 'is run by'
+[ "$("$PROGRAM" list | wc -l)" -eq 20001 ]
+"$PROGRAM" limit 20000
+printf '\n3\n\n3\n' | "$PROGRAM" review | grep -F 'Stopped with'
+[ "$("$PROGRAM" forecast --days 90 | wc -l)" -eq 92 ]
+
+rm old*.md
+write_notes new 'gets looked after by'
+"$PROGRAM" show 1 > out 2> errors
+grep -Fx 'Cards in the notes: 20000 reworded.' errors
+grep -F 'Service0 gets looked after by [...]' out
+grep -F '  good' out
