@@ -30,7 +30,7 @@ pub fn changes(counts: Changes) -> Text? {
   "Cards in the notes: {parts.map(((count, what)) => "{count} {what}").join(", ")}."
 }
 
-// The cards in the order of the notes, without their answers.
+// The cards in the order of the notes.
 pub fn list(deck: Deck, today: Date) -> Text {
   var rows: List<List<Text>> = [["ID", "Due", "Where", "Question"]]
   for id in deck.in_reading_order() {

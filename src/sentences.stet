@@ -17,7 +17,7 @@ pub data Problem { line: Int, message: Text }
 
 // A place where a sentence may end. `resumes` is where the next one would start.
 data Gap { at: Int, resumes: Int, kind: GapKind }
-type GapKind = full_stop | short_line
+type GapKind = full_stop | short_line | wrapped_line
 
 // A paragraph as far as it has been read, without its braces.
 type Paragraph {
@@ -33,6 +33,9 @@ type Paragraph {
 
 // A line that's shorter than this wasn't broken for lack of room.
 const wrapped_line_columns = 60
+
+// Text that runs over more lines than this, with more blanks too, is a list and not a sentence.
+const most_in_a_sentence = 10
 
 const abbreviations = Set.of(
   """
@@ -60,8 +63,8 @@ fn Paragraph.add_line_break(edit self, above: Line, below: Line) {
   is_short = unicode.display_width(above.text) < wrapped_line_columns
   if @is_at_full_stop() {
     @add_gap(:full_stop, width: 1)
-  } else if is_short and not below.is_indented and @open_blank is none {
-    @add_gap(:short_line, width: 1)
+  } else if @open_blank is none {
+    @add_gap(if is_short and not below.is_indented { :short_line } else { :wrapped_line }, width: 1)
   }
 
   @add_space()
@@ -148,13 +151,30 @@ fn Paragraph.is_at_full_stop(self) -> Bool {
   not (before.ends_with(".") or word.char_count() == 1 or abbreviations.has(word.lower_ascii()))
 }
 
-fn Paragraph.sentences(self) -> List<Sentence> {
-  // Lines with no stop after them are separate facts, as in a list without bullets.
-  var ends = @gaps.filter(gap => gap.kind == :full_stop or gap.at >= @last_stop)
-  ends.push(Gap { at: @text.size, resumes: @text.size, kind: :full_stop })
+// The gaps at which sentences do end, including the end of the paragraph.
+fn Paragraph.ends(self) -> List<Gap> {
+  var ends = List<Gap>(), line_breaks = List<Gap>()
+  for gap in @gaps + [Gap { at: @text.size, resumes: @text.size, kind: :full_stop }] {
+    // Short lines with no stop after them are separate facts, as in a list without bullets.
+    if gap.kind != :full_stop and not (gap.kind == :short_line and gap.at >= @last_stop) {
+      line_breaks.push(gap)
+      continue
+    }
 
+    start = ends.last()?.at else 0
+    is_list = line_breaks.size >= most_in_a_sentence
+      and @blanks.count(blank => start <= blank.start < gap.at) > most_in_a_sentence
+    if is_list { ends.extend(line_breaks) }
+    line_breaks.clear()
+    ends.push(gap)
+  }
+
+  ends
+}
+
+fn Paragraph.sentences(self) -> List<Sentence> {
   var found = List<Sentence>(), start = 0, next_blank = 0
-  for end in ends {
+  for end in @ends() {
     text = @text[start..end.at].trim_start()
     offset = end.at - text.size
     var blanks = List<Blank>()

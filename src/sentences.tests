@@ -62,6 +62,13 @@ test "short lines with no full stop are separate facts" {
   expect shown("Words.\nHund = <dog>\nKatze = <cat>") == "Words.|Hund = <dog>|Katze = <cat>"
 }
 
+test "so are long lines, when there are too many for one sentence" {
+  line = "This is a line that's long enough to look as if it was <wrapped>"
+  ending = each("", "It ends.")
+  expect not shown("{line}\n".repeat(10) + ending).contains("|")
+  expect shown("{line}\n".repeat(11) + ending).split('|').count() >= 11
+}
+
 test "spaces inside the braces aren't part of the phrase" {
   expect shown("Use < Go > or <\nC\n> here.") == "Use <Go> or <C> here."
 }
