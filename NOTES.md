@@ -15,3 +15,30 @@ SPEC.md is a short brief. These are the readings that were chosen, for the owner
 5. An answer that I gave is never lost, and my notes are never written to.
 6. Remembering a card never shortens its gap, and forgetting it brings it back tomorrow, unless it keeps failing and is suspended.
 7. After a vacation, my backlog is spread over several days, and none of it is dropped.
+
+## Other rules
+### Reading notes
+- A sentence ends at `.`, `?` or `!`, but not after a common abbreviation or an initial, inside brackets, quotes, code or a blank, or before a lower-case letter or a digit on the same line.
+- An empty line, a heading, a list item or a table row starts a new sentence.
+- A sentence may be wrapped. But lines under 60 columns with no stop after them in their paragraph are separate facts, unless the next is indented. So are more than 10 lines that have more than 10 blanks and no stop between them.
+- An answer also ends at a heading, a table row, the next `Q:`, a line with a blank, or the next item of the list that its question is in.
+- Two marks with the same prompt and answer are one card, wherever they are.
+- Hidden files and folders, and linked folders, are passed over. A notes file that's a link, can't be read or isn't UTF-8, and a malformed mark, get a warning on standard error, and the command goes on.
+- A session reads the notes when it starts, so an edit shows in the next command.
+
+### Following edits
+- A mark with the same prompt and another answer restarts that card. Its history stays visible, with the restart in it.
+- A mark with the same answer is the same card if their prompts share half their keywords. If the card was there at the last command, two of these will do: a shared keyword, the same file, or an answer that isn't yes, no, true, false or a number under 100.
+- If both the prompt and the answer change, it's a new card, and the old one counts as gone.
+- Blanks that trade places in a sentence start again, unless they're just listed, as in "A, B and C".
+- A card that's gone is kept, text and all, if it was ever answered. Otherwise it's forgotten.
+
+### Studying
+- Reviews come first, those seen longest ago first, and then new cards in the order of the notes. There's no limit on reviews.
+- A card that was shown and not answered is asked again, and counts once toward that day's limit. A restarted card counts as another new card.
+- A blank that has to wait for its sentence's turn is overdue the next day.
+- A first answer gives 1, 1, 2 or 4 days. After that, hard multiplies the gap by 1.2, good by the card's ease, and easy by 1.3 times that. Ease starts at 2.5, stays from 1.3 to 3, and changes by -0.2 for again, -0.15 for hard and +0.15 for easy.
+- A backlog is spread when a session runs, at 10 a day or a seventh of it, whichever is more. That's on top of each day's own cards.
+- If two sessions show one card, the first answer counts, and the other session says that its own didn't.
+- The last 7 dates of study are remembered, so their limits hold if the date goes back. A card that was last answered more than a day in the future is due today.
+- A damaged `.cards.json` stops every command, and is never overwritten. Failures exit with 1, and a wrong command line with 2.
