@@ -1,6 +1,6 @@
 # cards
 
-Turns the phrases and questions that you mark in your study notes into review cards, and asks each one just before you'd forget it. Your notes stay ordinary text, with no ids in them, and you can go on editing them.
+Turns the phrases and questions that you mark in your study notes into review cards, and asks each at gaps that grow as you learn it. Your notes stay ordinary text, with no ids in them, and you can go on editing them.
 
 ## Try it
 Build it with `stet build`, and put tmp/main on your PATH as `cards`. Then, in an empty folder:

@@ -51,17 +51,30 @@ pub fn Deck.follow_notes(edit self, marks: [Mark], today: Today) -> Changes {
 
   pairing = matching.pair(@cards, marks)
   changes = count_changes(@cards, pairing)
-  shown = @days.values().flat_map(log => log.sentences.keys())
-  rewrites = matching.rewrites(@cards, pairing, shown)
-  for _, edit log in @days { log.follow(rewrites) }
+  follow_sentences(edit @days, @cards, pairing)
   for id, edit card in @cards { card.follow(copy pairing.followed.get(id), today) }
+  prove every id, was in old @cards { @cards.has(id) and is_followed(was, @cards[id]) }
   @cards.retain((_, card) => card.is_in_notes or not card.history.is_empty())
+  spec first_new_id = @next_id
   for mark in pairing.fresh {
+    invariant @next_id >= first_new_id
+    invariant every id, was in old @cards {
+      if @cards.has(id) { is_followed(was, @cards[id]) }
+    }
+
     @cards[@next_id] = Card { mark }
     @next_id += 1
   }
 
   changes
+}
+
+fn follow_sentences(edit days: Map<Date, DayLog>, cards: Map<Id, Card>, pairing: matching.Pairing) {
+  claim every date, log in old days { days.has(date) and days[date].new_cards == log.new_cards }
+
+  shown = days.values().flat_map(log => log.sentences.keys())
+  rewrites = matching.rewrites(cards, pairing, shown)
+  for _, edit log in days { log.follow(rewrites) }
 }
 
 fn count_changes(cards: Map<Id, Card>, pairing: matching.Pairing) -> Changes {

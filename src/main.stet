@@ -11,7 +11,7 @@ import ./schedule { Today }
 import ./session
 import ./store
 
-// The notes are only read, since the saved deck is all that's ever written.
+// The one call that saves the deck is the only way in which a file can change.
 claim never uses files except [files.read, io.update_private]
 
 // Asks you about the phrases and questions that are marked in your notes.
