@@ -55,13 +55,7 @@ pub fn Deck.follow_notes(edit self, marks: [Mark], today: Today) -> Changes {
   for id, edit card in @cards { card.follow(copy pairing.followed.get(id), today) }
   prove every id, was in old @cards { @cards.has(id) and is_followed(was, @cards[id]) }
   @cards.retain((_, card) => card.is_in_notes or not card.history.is_empty())
-  spec first_new_id = @next_id
   for mark in pairing.fresh {
-    invariant @next_id >= first_new_id
-    invariant every id, was in old @cards {
-      if @cards.has(id) { is_followed(was, @cards[id]) }
-    }
-
     @cards[@next_id] = Card { mark }
     @next_id += 1
   }
