@@ -23,6 +23,7 @@ SPEC.md is a short brief. These are the readings that were chosen, for the owner
 - A sentence may be wrapped. But lines under 60 columns with no stop after them in their paragraph are separate facts, unless the next is indented. So are more than 10 lines that have more than 10 blanks and no stop between them.
 - An answer also ends at a heading, a table row, the next `Q:`, a line with a blank, or the next item of the list that its question is in.
 - Two marks with the same prompt and answer are one card, wherever they are.
+- A question is a sentence of its own, even if another has the same words.
 - Hidden files and folders, and linked folders, are passed over. A notes file that's a link, can't be read or isn't UTF-8, and a malformed mark, get a warning on standard error, and the command goes on.
 - A session reads the notes when it starts, so an edit shows in the next command.
 

@@ -105,6 +105,11 @@ test "blanks of one sentence are asked on different days" {
   expect List.filled_by(5, on => deck.study(on)) == ["Go Ann", "Linux", "Go Ann", "Linux", "Ohio"]
 }
 
+test "questions that read the same don't wait for each other" {
+  var deck = deck_of("Q: Port?\nA: 80\n\nQ: Port?\nA: 22")
+  expect deck.study(0) == "80 22" and deck.study(2) == "80 22"
+}
+
 test "a blank that keeps failing doesn't shut out the others" {
   var deck = studied("We run <Go> on <Linux>.")
   expect List.filled_by(4, on => deck.study(on + 2, :again)) == ["Go", "Linux", "Go", "Linux"]

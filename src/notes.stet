@@ -141,7 +141,9 @@ fn Parser.add_question(edit self, question: Question) {
   Question { line, prompt, .. } = question
   if prompt.is_empty() { return @report(line, "this question is empty") }
   if question.answer is some(answer) and not answer.is_empty() {
-    @found.marks.push(Mark { prompt, answer, sentence: prompt, place: Place { file: @file, line } })
+    // The answer is in the sentence, or all the questions that read "Port?" would wait their turn.
+    sentence = "{prompt}\n{answer}"
+    @found.marks.push(Mark { prompt, answer, sentence, place: Place { file: @file, line } })
   } else {
     @report(line, "this question has no answer")
   }
