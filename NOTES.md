@@ -41,5 +41,5 @@ SPEC.md is a short brief. These are the readings that were chosen, for the owner
 - A first answer gives 1, 1, 2 or 4 days. After that, hard multiplies the gap by 1.2, good by the card's ease, and easy by 1.3 times that. Ease starts at 2.5, stays from 1.3 to 3, and changes by -0.2 for again, -0.15 for hard and +0.15 for easy.
 - A backlog is spread when a session runs, at 10 a day or a seventh of it, whichever is more. That's on top of each day's own cards.
 - If two sessions show one card, the first answer counts, and the other session says that its own didn't.
-- The last 7 dates of study are remembered, so their limits hold if the date goes back. A card that was last answered more than a day in the future is due today.
+- The last 7 dates of study are remembered, so their limits hold if the date goes back. A card that was last answered more than a day in the future is due today. One that a backlog put off to more than a week from now is due when its gap ends.
 - A damaged `.cards.json` stops every command, and is never overwritten. Failures exit with 1, and a wrong command line with 2.

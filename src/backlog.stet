@@ -3,7 +3,7 @@ import time { Date }
 import ./cards { Card }
 
 // A backlog takes at most this many days, and fewer if the smallest share a day clears it sooner.
-const most_days = 7
+pub const most_days = 7
 const smallest_share = 10
 
 pub type Delay = Int where 0 <= it < most_days

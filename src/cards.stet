@@ -1,6 +1,7 @@
 // A card: what it asks, where it stands and what has happened to it.
 import json { Json }
 import time { Date }
+import ./backlog
 import ./notes { Mark }
 import ./schedule { Grade, Progress, Today }
 
@@ -51,11 +52,25 @@ pub fn Card.last_seen(self) -> Date? { @history.last()?.date }
 
 // Returns none if the card is new, suspended or out of the notes.
 pub fn Card.due_date(self, today: Date) -> Date? {
+  claim (result is not none) == (@is_in_notes and @progress.state is :due(_))
+
+  // Whatever the clock said before, a card is never further off than its gap, or a week.
+  claim if result is some(due) { time.days_between(today, due) <= max(@progress.gap + 1, 7) }
+
   :due(date) = @progress.state else return none
   if not @is_in_notes { return none }
 
   // A clock that was wrong mustn't put a card away for years. Travel can turn back one day.
-  if @last_seen() is some(seen) and time.days_between(today, seen) > 1 { today } else { date }
+  seen = @last_seen() else today
+  if time.days_between(today, seen) > 1 { return today }
+
+  // Under such a clock, a card can also be put off with a backlog and never answered.
+  is_too_far = time.days_between(today, date) > backlog.most_days
+  if is_too_far and seen.plus_days(@progress.gap) is some(gap_ends) and gap_ends < date {
+    return gap_ends
+  }
+
+  date
 }
 
 pub fn Card.is_waiting(self, today: Date) -> Bool {
@@ -74,7 +89,7 @@ pub fn Card.answer(edit self, grade: Grade, today: Today) {
 }
 
 pub fn Card.is_overdue(self, today: Date) -> Bool {
-  @is_in_notes and @progress.state is :due(date) and date < today
+  @due_date(today) is some(date) and date < today
 }
 
 // The card is now due within the week that starts today, and is otherwise as it was.

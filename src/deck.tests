@@ -229,6 +229,19 @@ test "the cards closest to being forgotten come back first" {
   expect deck.study(30) == "3 4 5 6 7 8 9 10 11 12" and deck.study(31) == "1 2"
 }
 
+test "a backlog that was spread under a wrong clock isn't put away" {
+  var deck = studied(many_facts(25))
+  _ = deck.spread_backlog(day(9000))
+  expect deck.queue(day(1)).is_empty() and deck.queue(day(2)).size == 25
+  expect deck.spread_backlog(day(30)) == Spread { cards: 25, days: 3 }
+}
+
+test "a backlog stays spread when travel turns the date back" {
+  var deck = studied(many_facts(70))
+  _ = deck.spread_backlog(day(30))
+  expect deck.queue(day(29)).is_empty()
+}
+
 test "a card that left long ago doesn't take the place of one that's reworded" {
   var deck = studied("We deploy on <Tuesday>.")
   deck.edit_notes("Deploys are on <Friday>.")

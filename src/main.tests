@@ -222,6 +222,21 @@ test "a vacation's backlog takes several days" with scenarios {
   })
 }
 
+test "a session under a wrong clock leaves the cards that it didn't ask on time" with scenarios {
+  with_notes("We use <Go>.", () => {
+    review()
+    move_clock(24h * 9000)
+    review(count: 0)
+    move_clock(24h * -9000)
+    for status in ["2027-01-08", "2027-01-08", "today", "overdue"] {
+      expect run_command("list").stdout.contains("1  {status}")
+      move_clock(24h)
+    }
+
+    expect review() == "Go"
+  })
+}
+
 test "--all asks the whole backlog" with scenarios {
   after_vacation(() => {
     expect answers_in(run_command("review --all", input: "\n3\n".repeat(99)).stdout).size == 25

@@ -69,11 +69,10 @@ fn happening(what: Happening) -> Text {
 
 fn status(card: Card, today: Date) -> Text {
   if not card.is_in_notes { return "gone from the notes" }
-  match card.progress.state {
-    :new => "new"
-    :suspended => "suspended"
-    :due(date) if date < today => "overdue"
-    :due(date) => if card.is_waiting(today) { "today" } else { "{date}" }
+  match card.due_date(today) {
+    none => if card.progress.state is :new { "new" } else { "suspended" }
+    some(date) if date < today => "overdue"
+    some(date) => if date == today { "today" } else { "{date}" }
   }
 }
 
