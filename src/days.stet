@@ -3,8 +3,13 @@ import json { Json }
 import ./cards { Card, Id }
 import ./matching { Rewrite }
 
-// A restarted card has another answer, so it counts as another new card.
-pub data NewCard { id: Id, answer: Text }
+// A restarted card counts as another new card. If its answer was changed and then changed back,
+// only the number of `events` in its history tells the two apart.
+pub data NewCard { id: Id, answer: Text, events: Size = 0 }
+
+pub fn NewCard.new(id: Id, card: Card) -> NewCard {
+  NewCard { id, answer: card.mark.answer, events: card.history.size }
+}
 
 pub type DayLog {
   // For each sentence that was shown, the one card that may be asked from it.
@@ -26,7 +31,7 @@ pub spec fn DayLog.allows(self, id: Id, card: Card, new_limit: Int) -> Bool {
     @sentences.get(card.mark.sentence) is none or @sentences.get(card.mark.sentence) == id
   is_sentence_free
     and (card.progress.state is not :new
-      or @new_cards.has(NewCard { id, answer: card.mark.answer })
+      or @new_cards.has(NewCard(id, card))
       or @new_cards.size < new_limit)
 }
 
@@ -35,14 +40,12 @@ pub spec fn DayLog.allows(self, id: Id, card: Card, new_limit: Int) -> Bool {
 pub fn DayLog.admit(edit self, id: Id, card: Card, new_limit: Size) -> Bool {
   claim result == (old self).allows(id, card, new_limit)
   claim if result { @sentences.get(card.mark.sentence) == id } else { identical(self, old self) }
-  claim if result and card.progress.state is :new {
-    @new_cards.has(NewCard { id, answer: card.mark.answer })
-  }
+  claim if result and card.progress.state is :new { @new_cards.has(NewCard(id, card)) }
 
   claim @new_cards.size <= max(new_limit, (old @new_cards).size)
 
   if @sentences.get(card.mark.sentence) is some(other) and other != id { return false }
-  counted = NewCard { id, answer: card.mark.answer }
+  counted = NewCard(id, card)
   if card.progress.state is :new and not @new_cards.has(counted) {
     if @new_cards.size >= new_limit { return false }
     @new_cards.push(counted)

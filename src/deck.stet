@@ -123,9 +123,7 @@ pub fn Deck.ask(edit self, id: Id, today: Date) -> Bool {
   spec before = (old self).log_of(today)
   claim result == (card.is_waiting(today) and before.allows(id, card, @new_per_day))
   claim if result { @days[today].sentences.get(card.mark.sentence) == id }
-  claim if result and card.progress.state is :new {
-    @days[today].new_cards.has(NewCard { id, answer: card.mark.answer })
-  }
+  claim if result and card.progress.state is :new { @days[today].new_cards.has(NewCard(id, card)) }
 
   claim @log_of(today).new_cards.size <= max(@new_per_day, before.new_cards.size)
   claim identical(@cards, old @cards) and @new_per_day == old @new_per_day

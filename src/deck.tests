@@ -129,6 +129,14 @@ test "deleting or restarting today's new cards makes no room for more" {
   expect deck.study(1) == "Rust Bob"
 }
 
+test "changing an answer and changing it back makes no room either" {
+  var deck = deck_of("Use <Go>.", new_per_day: 1)
+  expect deck.study(0) == "Go"
+  deck.edit_notes("Use <Rust>.")
+  deck.edit_notes("Use <Go>.")
+  expect deck.study(0) == "" and deck.study(1) == "Go"
+}
+
 test "a day's limits hold when the date comes back to it" {
   var deck = deck_of("Use <Go>. Ask <Ann>. Tell <Bob>.", new_per_day: 1)
   expect deck.study(1) == "Go" and deck.study(0) == "Ann" and deck.study(1) == ""

@@ -149,6 +149,22 @@ test "the limit on new cards holds across sessions" with scenarios {
   })
 }
 
+// What the first release saved on day 0, after one answer under a limit of one.
+const first_deck = `{"cards":[[1,{"mark":{"prompt":"Use [...].","answer":"Go","sentence":"Use Go.",`
+  + `"place":{"file":"a.md","line":1}},"is_in_notes":true,"progress":{"state":{"due":`
+  + `"2027-01-08"},"gap":2,"ease":250,"misses":0},"history":[{"date":"2027-01-06","what":`
+  + `{"answered":"good"}}]}]],"next_id":2,"new_per_day":1,"days":{"2027-01-06":{"sentences":`
+  + `{"Use Go.":1},"new_cards":[{"id":1,"answer":"Go"}]}}}`
+
+test "a deck from the first release keeps its schedule and its day's count" with scenarios {
+  with_notes("Use <Go>. Ask <Ann>.", () => {
+    write_file(".cards.json", first_deck)
+    expect review() == ""
+    move_clock(48h)
+    expect review() == "Go Ann"
+  })
+}
+
 test "a day ends at local midnight" with scenarios {
   with_notes("We run <Go> on <Linux>.", () => {
     expect review(env: "TZ=JST-9") == "Go"
