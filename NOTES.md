@@ -29,6 +29,8 @@ SPEC.md is a short brief. These are the readings that were chosen, for the owner
 
 ### Following edits
 - A mark with the same prompt and another answer restarts that card. Its history stays visible, with the restart in it.
+- If several cards have that prompt, as with "Port: [...]", it has to be in the card's file, and in the edit that took the card's answer away. If the file is left with fewer such marks, one was cut and nothing says which. Then the mark is a new card, and the old ones count as gone.
+- An answer that moves to a neighboring card's prompt, while its own prompt gets another, starts again.
 - A mark with the same answer is the same card if their prompts share half their keywords. If the card was there at the last command, two of these will do: a shared keyword, the same file, or an answer that isn't yes, no, true, false or a number under 100.
 - If both the prompt and the answer change, it's a new card, and the old one counts as gone.
 - Blanks that trade places in a sentence start again, unless they're just listed, as in "A, B and C".

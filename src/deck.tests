@@ -258,3 +258,68 @@ test "a card that left long ago doesn't take the place of one that's reworded" {
   deck.edit_notes("We deploy on <Friday>.")
   expect deck.summary() == "2=Friday"
 }
+
+test "a card is reworded while another with its prompt gets a new answer" {
+  var deck = studied("- Port: <8080>\n- Port: <2222>")
+  deck.edit_notes("- Web port: <8080>\n- Port: <2223>")
+  expect deck.summary() == "1=8080 2=2223*"
+}
+
+test "a card is reworded to the prompt of one that gets a new answer" {
+  var deck = studied("- Port: <8080>\n- The port is <443>")
+  deck.edit_notes("- Port: <443>\n- Port: <8081>")
+  expect deck.summary() == "1=8081* 2=443"
+}
+
+test "a card is reworded while another file gains its prompt" {
+  var deck = studied("- Port: <8080>\n- Port: <443>")
+  deck.edit_notes("- Web port: <8080>\n- Port: <443>", "Port: <2222>")
+  expect deck.summary() == "1=8080 2=443 3=2222*"
+}
+
+test "a card that's cut isn't restarted by a new one with its common prompt" {
+  var deck = studied("- Port: <8080>\n- Port: <443>")
+  if each(false, true) {
+    deck.edit_notes("- Port: <443>", "Port: <2222>")
+  } else {
+    deck.edit_notes("- Port: <443>")
+    deck.edit_notes("- Port: <443>\n- Port: <2222>")
+  }
+
+  deck.edit_notes("- Port: <443>\n- Port: <2222>", "Port: <8080>")
+  expect deck.summary() == "1=8080 2=443 3=2222*"
+}
+
+test "a card that's cut isn't restarted by its neighbor's new answer" {
+  var deck = studied("- Port: <8080>\n- Port: <443>")
+  deck.edit_notes("- Port: <444>")
+  deck.edit_notes("- Port: <444>", "Port: <8080>")
+  expect deck.summary() == "1=8080 3=444*"
+}
+
+test "cards with one prompt that all get new answers restart in the order of their lines" {
+  var deck = studied("- Port: <8080>\n- Port: <443>")
+  deck.edit_notes("- Port: <443>\n- Port: <8080>")
+  deck.edit_notes("- Port: <444>\n- Port: <8081>")
+  expect deck.summary() == "1=8081* 2=444*"
+}
+
+test "answers that shift between common prompts start again, whatever else is edited" {
+  var deck = studied("- Main port: <81>\n- Spare port: <82>\n- Main port: <83>\n- Spare port: <84>")
+  if each(false, true) { deck.edit_notes("") }
+  shifted = "- Main port: <82>\n- Spare port: <{each(81, 85)}>\n"
+  rest = each("", "- Main port: <83>\n- Spare port: <84>")
+  if each(false, true) {
+    deck.edit_notes(shifted + rest)
+  } else {
+    deck.edit_notes("", shifted + rest)
+  }
+
+  for id in deck.in_reading_order()[..2] { expect deck.cards[id].progress == Progress {} }
+}
+
+test "a card's own new answer comes before a new sentence with its old one" {
+  var deck = studied("Staging runs in <Ohio>.")
+  deck.edit_notes("Staging runs in <Oregon>. Production runs in <Ohio>.")
+  expect deck.summary() == "1=Oregon* 2=Ohio*"
+}

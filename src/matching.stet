@@ -16,16 +16,40 @@ pub fn pair(cards: Map<Id, Card>, marks: [Mark]) -> Pairing {
   matcher.pair_equal(cards, _ => true, mark => (copy mark.prompt, copy mark.answer))
 
   // Given another answer, or else reworded. In the other order, two cards whose answers traded
-  // places would pass as reworded.
-  matcher.pair_equal(cards, card => card.is_in_notes, prompt_and_file)
-  matcher.pair_equal(cards, card => card.is_in_notes, mark => (copy mark.prompt, ""))
+  // places would pass as reworded. A prompt that several cards have doesn't say which one a mark
+  // belongs to, so it only counts here if its file has gained as many marks as it has lost.
+  common = matcher.common_prompts(cards, marks)
+  gains = matcher.gains(cards)
+  matcher.pair_equal(
+    cards,
+    card => card.is_in_notes and gains[prompt_and_file(card.mark)] == 0,
+    prompt_and_file,
+  )
+
+  matcher.pair_equal(
+    cards,
+    card => card.is_in_notes and not common.has(card.mark.prompt),
+    mark => (copy mark.prompt, ""),
+  )
+
   matcher.pair_reworded(cards, card => card.is_in_notes)
 
   // Cards that left the notes earlier get what remains. Some are outdated versions of others, so
   // here a restart comes last. It needs the same file, or any file's "The port is [...]" would do.
-  prompts = Set.of(matcher.marks.map(mark => copy mark.prompt))
+  prompts = Set.of(matcher.marks.map(mark => copy mark.prompt)).difference(common)
   matcher.pair_reworded(cards, card => not card.is_in_notes and not prompts.has(card.mark.prompt))
-  matcher.pair_equal(cards, card => not card.is_in_notes, prompt_and_file)
+
+  // A card that may only have been cut isn't restarted, since it may yet be pasted somewhere.
+  gains_left = matcher.gains(cards)
+  matcher.pair_equal(
+    cards,
+    card => if card.is_in_notes {
+      gains_left[prompt_and_file(card.mark)] >= 0
+    } else {
+      not common.has(card.mark.prompt)
+    },
+    prompt_and_file,
+  )
 
   Pairing { followed: matcher.followed, fresh: matcher.marks }
 }
@@ -37,7 +61,35 @@ fn without_copies(marks: [Mark]) -> List<Mark> {
   marks.filter(mark => seen.add((copy mark.prompt, copy mark.answer)))
 }
 
-// Pairs eligible cards with marks that have the same key. Cards that were in the notes go first.
+// The prompts of unpaired marks that several cards or marks have, as "Port: [...]" may.
+fn Matcher.common_prompts(self, cards: Map<Id, Card>, marks: [Mark]) -> Set<Text> {
+  var uses = Map.of(@marks, mark => (copy mark.prompt, Uses {}))
+  for _, card in cards {
+    if edit uses.get(card.mark.prompt) is some(it) { it.cards += 1 }
+  }
+
+  for mark in marks {
+    if edit uses.get(mark.prompt) is some(it) { it.answers.add(mark.answer) }
+  }
+
+  Set.of(uses.filter((_, it) => it.cards > 1 or it.answers.size > 1).keys())
+}
+
+data Uses { cards: Int = 0, answers: Set<Text> = Set() }
+
+// For each prompt and file, its unpaired marks less its unpaired cards that were in the notes.
+fn Matcher.gains(self, cards: Map<Id, Card>) -> Map<(Text, Text), Int> {
+  var gains = Map<(Text, Text), Int>()
+  for mark in @marks { gains.increment(prompt_and_file(mark)) }
+  for id in @ids {
+    if cards[id].is_in_notes { gains.get_or_insert(prompt_and_file(cards[id].mark), 0) -= 1 }
+  }
+
+  gains
+}
+
+// Pairs eligible cards with marks that have the same key, in the order of their lines. Cards that
+// were in the notes go first.
 fn Matcher.pair_equal(
   edit self,
   cards: Map<Id, Card>,
@@ -45,7 +97,7 @@ fn Matcher.pair_equal(
   key: fn(Mark) -> (Text, Text),
 ) {
   var waiting = Map<(Text, Text), Deque<Id>>()
-  for id in @ids.sorted_by(id => not cards[id].is_in_notes) {
+  for id in @ids.sorted_by(id => (not cards[id].is_in_notes, cards[id].mark.place.line)) {
     if is_eligible(cards[id]) {
       waiting.get_or_insert(key(cards[id].mark), Deque()).push_back(id)
     }
@@ -87,9 +139,13 @@ fn Matcher.pair_reworded(edit self, cards: Map<Id, Card>, is_eligible: fn(Card) 
   }
 
   candidates.sort_by(it => (-it.likeness, not it.is_same_file))
+  vacancies = @vacancies(cards)
   var taken = Set<Int>()
   for Candidate { id, index, .. } in candidates {
-    if not @followed.has(id) and taken.add(index) { @followed[id] = @marks[index] }
+    if @followed.has(id) or taken.has(index) { continue }
+    if vacancies.show_a_shift(cards[id], @marks[index]) { continue }
+    taken.add(index)
+    @followed[id] = @marks[index]
   }
 
   for index, mark in replace(edit @marks, []) {
@@ -97,6 +153,27 @@ fn Matcher.pair_reworded(edit self, cards: Map<Id, Card>, is_eligible: fn(Card) 
   }
 
   @ids = @ids.filter(id => not @followed.has(id))
+}
+
+// The prompts and files of the unpaired cards, with whether they were in the notes, and of the
+// unpaired marks.
+type Vacancies { cards: Set<(Text, Text, Bool)>, marks: Set<(Text, Text)> }
+
+fn Matcher.vacancies(self, cards: Map<Id, Card>) -> Vacancies {
+  var vacancies = Vacancies { cards: Set(), marks: Set.of(@marks.map(prompt_and_file)) }
+  for id in @ids {
+    card = cards[id]
+    vacancies.cards.add((copy card.mark.prompt, copy card.mark.place.file, card.is_in_notes))
+  }
+
+  vacancies
+}
+
+// Whether the card's answer has gone to a neighbor's prompt while its own prompt got another, as
+// when "Owner: Ann, Backup: Bob" becomes "Owner: Bob, Backup: Cy". That's not a rewording.
+fn Vacancies.show_a_shift(self, card: Card, mark: Mark) -> Bool {
+  @cards.has((copy mark.prompt, copy card.mark.place.file, card.is_in_notes))
+    and @marks.has((copy card.mark.prompt, copy mark.place.file))
 }
 
 // The card and the mark have the same answer. `was` and `now` are their prompts.
