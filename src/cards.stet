@@ -73,22 +73,46 @@ pub fn Card.due_date(self, today: Date) -> Date? {
   date
 }
 
+// Its dates show no sign of a wrong clock: it wasn't seen in the future, and it's due within its
+// gap or within a week.
+pub spec fn Card.is_on_schedule(self, today: Date) -> Bool {
+  @progress.state is :due(date)
+    and @history.last() is some(event)
+    and time.days_between(today, event.date) <= 1
+    and (time.days_between(event.date, date) <= @progress.gap
+      or time.days_between(today, date) <= 7)
+}
+
 pub fn Card.is_waiting(self, today: Date) -> Bool {
   claim if result { @is_in_notes and @progress.state is not :suspended }
+  claim if @is_in_notes and @progress.state is :new { result }
   claim if @is_in_notes and @progress.state is :due(date) and date <= today { result }
+  claim if @is_on_schedule(today) and @progress.state is :due(date) and date > today { not result }
 
   (@is_in_notes and @progress.state is :new) or (@due_date(today) is some(date) and date <= today)
 }
 
+// The answer is in the card's history and has set its schedule, and nothing else has changed.
+pub spec fn is_answered(was: Card, now: Card, grade: Grade, today: Today) -> Bool {
+  now.history == was.history + [Event { date: today, what: :answered(grade) }]
+    and now.progress == was.progress.after(grade, today)
+    and now.mark == was.mark
+    and now.is_in_notes == was.is_in_notes
+}
+
 pub fn Card.answer(edit self, grade: Grade, today: Today) {
-  claim @history == old @history + [Event { date: today, what: :answered(grade) }]
-  claim @progress == (old @progress).after(grade, today)
+  claim is_answered(old self, self, grade, today)
 
   @progress = @progress.after(grade, today)
   @history.push(Event { date: today, what: :answered(grade) })
 }
 
 pub fn Card.is_overdue(self, today: Date) -> Bool {
+  claim if result { @is_waiting(today) and @progress.state is :due(_) }
+  claim if @is_in_notes and @is_on_schedule(today) {
+    result == (@progress.state is :due(date) and date < today)
+  }
+
   @due_date(today) is some(date) and date < today
 }
 
@@ -99,10 +123,17 @@ pub spec fn is_put_off(was: Card, now: Card, today: Date) -> Bool {
     and now == Card { ..was, progress: Progress { ..was.progress, state: now.progress.state } }
 }
 
+pub spec fn is_resumed(was: Card, now: Card, today: Date) -> Bool {
+  now.history == was.history + [Event { date: today, what: :resumed }]
+    and now.progress == Progress { ..was.progress, state: :due(today), misses: 0 }
+    and now.mark == was.mark
+    and now.is_in_notes == was.is_in_notes
+}
+
 // Makes a suspended card due today, with its misses forgiven. Returns false if it isn't suspended.
 pub fn Card.resume(edit self, today: Date) -> Bool {
   claim result == (old @progress.state is :suspended)
-  claim keeps_history(old self, self)
+  claim if result { is_resumed(old self, self, today) } else { self == old self }
 
   if @progress.state is not :suspended { return false }
   @progress = Progress { ..@progress, state: :due(today), misses: 0 }

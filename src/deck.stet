@@ -2,7 +2,7 @@
 import json { Json }
 import time { Date }
 import ./backlog { Delay, Spread }
-import ./cards { Card, Id, is_followed, is_put_off, keeps_history }
+import ./cards { Card, Id, is_answered, is_followed, is_put_off, is_resumed, keeps_history }
 import ./days { DayLog, NewCard }
 import ./matching
 import ./notes { Mark }
@@ -133,14 +133,25 @@ pub fn Deck.ask(edit self, id: Id, today: Date) -> Bool {
   @days[today].admit(id, @cards[id], @new_per_day)
 }
 
+// No card but this one has changed, come or gone.
+pub spec fn are_others_alone(was: Map<Id, Card>, now: Map<Id, Card>, id: Id) -> Bool {
+  every other: Id { other == id or now.get(other) == was.get(other) }
+}
+
 // Records an answer to the card as it was when it was `shown`. Returns false if another run has
 // answered, restarted or forgotten it since.
 pub fn Deck.answer(edit self, id: Id, shown: Card, grade: Grade, today: Today) -> Bool {
+  claim result
+    == ((old @cards).get(id) is some(was)
+      and was.mark.answer == shown.mark.answer
+      and was.history == shown.history)
   claim if result {
-    @cards[id].progress == (old @cards)[id].progress.after(grade, today)
+    is_answered((old @cards)[id], @cards[id], grade, today)
+  } else {
+    identical(self, old self)
   }
 
-  claim if result { @cards[id].mark.answer == shown.mark.answer } else { identical(self, old self) }
+  claim are_others_alone(old @cards, @cards, id)
 
   card = @cards.get(id) else return false
   is_as_shown = card.mark.answer == shown.mark.answer and card.history == shown.history
@@ -155,10 +166,18 @@ pub fn Deck.answer(edit self, id: Id, shown: Card, grade: Grade, today: Today) -
 
 // Returns false if there's no such card, or it isn't suspended.
 pub fn Deck.resume(edit self, id: Id, today: Date) -> Bool {
+  claim result == ((old @cards).get(id) is some(was) and was.progress.state is :suspended)
+  claim if result { is_resumed((old @cards)[id], @cards[id], today) } else { @cards == old @cards }
+  claim are_others_alone(old @cards, @cards, id)
+
   @cards.has(id) and @cards[id].resume(today)
 }
 
-pub fn Deck.set_new_per_day(edit self, limit: Size) { @new_per_day = limit }
+pub fn Deck.set_new_per_day(edit self, limit: Size) {
+  claim identical(self, Deck { ..old self, new_per_day: limit })
+
+  @new_per_day = limit
+}
 
 // Gives each overdue card a day in the coming week, the most urgent first. None is overdue after
 // that, so a second session on the same day changes nothing. Returns none if they all fit today.

@@ -65,6 +65,9 @@ pub fn Progress.after(self, grade: Grade, today: Today) -> Progress {
   claim result.gap == @next_gap(grade)
   claim (result.state is :suspended) == (grade == :again and @misses + 1 >= miss_limit)
   claim result.state is not :new
+  claim result.misses
+    == if grade == :again { min(@misses + 1, 5) } else if result.gap >= 21 { 0 } else { @misses }
+
   claim if result.state is :due(date) { time.days_between(today, date) == result.gap }
 
   gap = @next_gap(grade)
