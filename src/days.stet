@@ -16,11 +16,14 @@ pub type DayLog {
   pub readonly sentences: Map<Text, Id> = Map(),
   pub readonly new_cards: List<NewCard> = [],
 }
-  // Nothing frees a sentence for another blank, or gives back a place for a new card.
-  claim every method {
-    (every sentence, id in old @sentences { @sentences.get(sentence) == id })
-      and (every counted in old @new_cards { @new_cards.has(counted) })
-  }
+  claim every method { keeps_log(old self, self) }
+
+// Nothing has freed a sentence for another blank, or given back a place for a new card.
+pub spec fn keeps_log(was: DayLog, now: DayLog) -> Bool {
+  (every sentence, id in was.sentences { now.sentences.get(sentence) == id })
+    and (every counted in was.new_cards { now.new_cards.has(counted) })
+    and was.new_cards.size <= now.new_cards.size
+}
 
 pub DayLog is Json
 
@@ -33,6 +36,15 @@ pub spec fn DayLog.allows(self, id: Id, card: Card, new_limit: Int) -> Bool {
     and (card.progress.state is not :new
       or @new_cards.has(NewCard(id, card))
       or @new_cards.size < new_limit)
+}
+
+pub spec fn DayLog.has_shown(self, id: Id) -> Bool {
+  any _, shown in @sentences { shown == id }
+}
+
+// Every card that the later log keeps a sentence for had one in this log.
+pub spec fn DayLog.has_shown_all(self, later: DayLog) -> Bool {
+  every _, id in later.sentences { @has_shown(id) }
 }
 
 // Records that the card is being shown, or returns false if it mustn't be. A card that was shown
@@ -66,7 +78,7 @@ pub fn DayLog.follow(edit self, rewrites: [Rewrite]) {
     if (old @sentences).has(rewrite.was) { @sentences.has(rewrite.now) }
   }
 
-  claim @new_cards == old @new_cards
+  claim @new_cards == old @new_cards and (old self).has_shown_all(self)
 
   for rewrite in rewrites {
     if @sentences.get(rewrite.was) is some(id) { @reserve(rewrite.now, id) }

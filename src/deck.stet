@@ -3,7 +3,7 @@ import json { Json }
 import time { Date }
 import ./backlog { Delay, Spread }
 import ./cards { Card, Id, is_answered, is_followed, is_put_off, is_resumed, keeps_history }
-import ./days { DayLog, NewCard }
+import ./days { DayLog, NewCard, keeps_log }
 import ./matching
 import ./notes { Mark }
 import ./schedule { Grade, Today }
@@ -25,6 +25,25 @@ pub type Deck {
       was.history.is_empty() or (@cards.has(id) and keeps_history(was, @cards[id]))
     }
   }
+  // A day's log only grows, until it's the oldest and a new day needs its place.
+  claim every method { keeps_logs(old @days, @days) }
+  claim every method except [follow_notes, ask, answer] { identical(@days, old @days) }
+  claim every method except [set_new_per_day] { @new_per_day == old @new_per_day }
+
+pub spec fn keeps_logs(was: Map<Date, DayLog>, now: Map<Date, DayLog>) -> Bool {
+  every date, log in was {
+    if now.has(date) {
+      keeps_log(log, now[date])
+    } else {
+      was.size >= 7 and date == was.key_at(0) and any begun, _ in now { not was.has(begun) }
+    }
+  }
+}
+
+// No day but this one has begun, so by `keeps_logs` this one's log is still there.
+pub spec fn begins_only(was: Map<Date, DayLog>, now: Map<Date, DayLog>, today: Date) -> Bool {
+  every date, _ in now { date == today or was.has(date) }
+}
 
 pub Deck is Json { is_saved = true }
 
@@ -49,22 +68,86 @@ pub fn Deck.follow_notes(edit self, marks: [Mark], today: Today) -> Changes {
   // No edit makes room for more new cards.
   claim every date, log in old @days { @days.has(date) and @days[date].new_cards == log.new_cards }
 
+  // A card whose sentence has been shown has a shown sentence after the edit too, and no edit
+  // gives a sentence to a card that hadn't been shown.
+  claim every date, log in old @days {
+    log.has_shown_all(@days[date]) and every id, was in old @cards {
+      if @cards.has(id) and log.sentences.has(was.mark.sentence) {
+        @days[date].sentences.has(@cards[id].mark.sentence)
+      }
+    }
+  }
+
   pairing = matching.pair(@cards, marks)
   changes = count_changes(@cards, pairing)
   follow_sentences(edit @days, @cards, pairing)
-  for id, edit card in @cards { card.follow(copy pairing.followed.get(id), today) }
-  prove every id, was in old @cards { @cards.has(id) and is_followed(was, @cards[id]) }
-  @cards.retain((_, card) => card.is_in_notes or not card.history.is_empty())
-  for mark in pairing.fresh {
-    @cards[@next_id] = Card { mark }
-    @next_id += 1
+  follow_cards(edit @cards, pairing.followed, today)
+  add_cards(edit @cards, edit @next_id, pairing.fresh)
+  changes
+}
+
+// Gives each card its mark, and forgets those that have none and were never answered.
+fn follow_cards(edit cards: Map<Id, Card>, followed: Map<Id, Mark>, today: Today) {
+  claim every id, was in old cards {
+    cards.has(id) == (followed.has(id) or not was.history.is_empty())
   }
 
-  changes
+  claim every id, now in cards {
+    (old cards).has(id)
+      and is_followed((old cards)[id], now)
+      and now.is_in_notes == followed.has(id)
+      and now.mark == (followed.get(id) else (old cards)[id].mark)
+  }
+
+  for id, edit card in cards { card.follow(copy followed.get(id), today) }
+  prove every id, was in old cards { cards.has(id) and is_followed(was, cards[id]) }
+  prove every id, _ in cards { (old cards).has(id) }
+  prove every id, now in cards { now.is_in_notes == followed.has(id) }
+  prove every id, now in cards { now.mark == (followed.get(id) else (old cards)[id].mark) }
+  prove every id, now in cards {
+    now.history.is_empty() == (old cards)[id].history.is_empty() or followed.has(id)
+  }
+
+  cards.retain((_, card) => card.is_in_notes or not card.history.is_empty())
+}
+
+// Makes a new card of each mark, with an id that has never been used.
+fn add_cards(edit cards: Map<Id, Card>, edit next_id: Id, marks: [Mark]) {
+  spec first = old next_id
+  claim next_id == first + marks.size
+  claim every id: Id {
+    if first <= id < next_id {
+      cards.get(id) == Card { mark: marks[id - first] }
+    } else {
+      cards.get(id) == (old cards).get(id)
+    }
+  }
+
+  for at, mark in marks {
+    invariant next_id == first + at
+    invariant every id: Id {
+      if first <= id < next_id {
+        cards.get(id) == Card { mark: marks[id - first] }
+      } else {
+        cards.get(id) == (old cards).get(id)
+      }
+    }
+
+    cards[next_id] = Card { mark }
+    next_id += 1
+  }
 }
 
 fn follow_sentences(edit days: Map<Date, DayLog>, cards: Map<Id, Card>, pairing: matching.Pairing) {
   claim every date, log in old days { days.has(date) and days[date].new_cards == log.new_cards }
+  claim every date, log in old days { keeps_log(log, days[date]) and log.has_shown_all(days[date]) }
+  claim every date, log in old days {
+    every id, mark in pairing.followed {
+      if cards.has(id) and log.sentences.has(cards[id].mark.sentence) {
+        days[date].sentences.has(mark.sentence)
+      }
+    }
+  }
 
   shown = days.values().flat_map(log => log.sentences.keys())
   rewrites = matching.rewrites(cards, pairing, shown)
@@ -94,14 +177,14 @@ pub fn Deck.in_reading_order(self) -> List<Id> {
 
 fn Deck.log_of(self, date: Date) -> DayLog { copy @days.get(date) else DayLog() }
 
-fn Deck.begin_day(edit self, today: Date) {
-  if @days.has(today) { return }
-  if @days.size >= days_kept {
-    oldest = @days.key_at(0)
-    @days.retain((date, _) => date != oldest)
+fn begin_day(edit days: Map<Date, DayLog>, today: Date) {
+  if days.has(today) { return }
+  if days.size >= days_kept {
+    oldest = days.key_at(0)
+    days.retain((date, _) => date != oldest)
   }
 
-  @days[today] = DayLog()
+  days[today] = DayLog()
 }
 
 // The cards that today still has room for, in the order to ask them. Reviews come before new cards,
@@ -126,10 +209,10 @@ pub fn Deck.ask(edit self, id: Id, today: Date) -> Bool {
   claim if result and card.progress.state is :new { @days[today].new_cards.has(NewCard(id, card)) }
 
   claim @log_of(today).new_cards.size <= max(@new_per_day, before.new_cards.size)
-  claim identical(@cards, old @cards) and @new_per_day == old @new_per_day
+  claim identical(@cards, old @cards) and begins_only(old @days, @days, today)
 
   if not @cards[id].is_waiting(today) { return false }
-  @begin_day(today)
+  begin_day(edit @days, today)
   @days[today].admit(id, @cards[id], @new_per_day)
 }
 
@@ -152,6 +235,9 @@ pub fn Deck.answer(edit self, id: Id, shown: Card, grade: Grade, today: Today) -
   }
 
   claim are_others_alone(old @cards, @cards, id)
+  claim if result { @days[today].sentences.has(@cards[id].mark.sentence) }
+  claim @log_of(today).new_cards == (old self).log_of(today).new_cards
+  claim begins_only(old @days, @days, today)
 
   card = @cards.get(id) else return false
   is_as_shown = card.mark.answer == shown.mark.answer and card.history == shown.history
@@ -159,7 +245,7 @@ pub fn Deck.answer(edit self, id: Id, shown: Card, grade: Grade, today: Today) -
   @cards[id].answer(grade, today)
 
   // If the question was left open overnight, its sentence has been seen on this day too.
-  @begin_day(today)
+  begin_day(edit @days, today)
   @days[today].reserve(@cards[id].mark.sentence, id)
   true
 }

@@ -204,6 +204,14 @@ pub data Rewrite { was: Text, now: Text }
 // Finds what sentences have become. Most are traced through their cards, but an edit may leave a
 // sentence with none of its cards, so those that were `shown` lately are traced by their words too.
 pub fn rewrites(cards: Map<Id, Card>, pairing: Pairing, shown: [Text]) -> List<Rewrite> {
+  claim every id, mark in pairing.followed {
+    if cards.has(id) and cards[id].mark.sentence != mark.sentence {
+      any rewrite in result {
+        rewrite.was == cards[id].mark.sentence and rewrite.now == mark.sentence
+      }
+    }
+  }
+
   var found = List<Rewrite>()
   for id, mark in pairing.followed {
     was = cards[id].mark.sentence
