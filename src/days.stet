@@ -38,6 +38,16 @@ pub spec fn DayLog.allows(self, id: Id, card: Card, new_limit: Int) -> Bool {
       or @new_cards.size < new_limit)
 }
 
+// The day's new cards once this card has been shown.
+pub spec fn DayLog.counting(self, id: Id, card: Card) -> [NewCard] {
+  counted = NewCard(id, card)
+  if card.progress.state is :new and not @new_cards.has(counted) {
+    @new_cards + [counted]
+  } else {
+    @new_cards
+  }
+}
+
 pub spec fn DayLog.has_shown(self, id: Id) -> Bool {
   any _, shown in @sentences { shown == id }
 }

@@ -1,4 +1,6 @@
 // All that's remembered about a folder of notes, and every way in which that can change.
+part daily_rules
+
 import json { Json }
 import time { Date }
 import ./backlog { Delay, Spread }
@@ -19,6 +21,7 @@ pub type Deck {
   days: Map<Date, DayLog> = Map(),  // in the order in which they began
 }
   claim every id, _ in @cards { id < @next_id }
+  claim every method { @next_id >= old @next_id }
   // No answer is ever lost.
   claim every method {
     every id, was in old @cards {
@@ -63,6 +66,11 @@ pub fn Deck.follow_notes(edit self, marks: [Mark], today: Today) -> Changes {
   // A card keeps its schedule while its answer is the same, and starts again when that changes.
   claim every id, was in old @cards {
     if @cards.has(id) { is_followed(was, @cards[id]) }
+  }
+
+  // Any other card is new, and has an id that has never been used.
+  claim every id, now in @cards {
+    (old @cards).has(id) or (id >= old @next_id and now == Card { mark: now.mark })
   }
 
   // No edit makes room for more new cards.
@@ -209,6 +217,12 @@ pub fn Deck.ask(edit self, id: Id, today: Date) -> Bool {
   claim if result and card.progress.state is :new { @days[today].new_cards.has(NewCard(id, card)) }
 
   claim @log_of(today).new_cards.size <= max(@new_per_day, before.new_cards.size)
+  claim @log_of(today).new_cards
+    == if result { before.counting(id, card) } else { before.new_cards }
+  claim every _, holder in @log_of(today).sentences {
+    before.has_shown(holder) or (result and holder == id)
+  }
+
   claim identical(@cards, old @cards) and begins_only(old @days, @days, today)
 
   if not @cards[id].is_waiting(today) { return false }
@@ -236,7 +250,13 @@ pub fn Deck.answer(edit self, id: Id, shown: Card, grade: Grade, today: Today) -
 
   claim are_others_alone(old @cards, @cards, id)
   claim if result { @days[today].sentences.has(@cards[id].mark.sentence) }
-  claim @log_of(today).new_cards == (old self).log_of(today).new_cards
+  spec before = (old self).log_of(today)
+  claim @log_of(today).new_cards == before.new_cards
+  claim every _, holder in @log_of(today).sentences {
+    before.has_shown(holder)
+      or (result and holder == id and not before.sentences.has(@cards[id].mark.sentence))
+  }
+
   claim begins_only(old @days, @days, today)
 
   card = @cards.get(id) else return false

@@ -1,0 +1,95 @@
+// The two daily rules from the learner's side, for any deck and whatever else is done that day.
+// Nothing calls these functions. They're here for their claims.
+part of deck
+
+// Every way in which a command changes the deck.
+pub type Operation =
+  | read_notes(List<Mark>)
+  | ask(Id)
+  | answer(Id, Card, Grade)
+  | resume(Id)
+  | set_limit(Size)
+  | spread_backlog
+
+// Returns whether a card was shown.
+fn perform(edit deck: Deck, operation: Operation, today: Today) -> Bool {
+  claim every id: Id {
+    if is_held_back(old deck, id, today) { is_held_back(deck, id, today) }
+  }
+
+  claim if operation is :ask(id) and is_held_back(old deck, id, today) { not result }
+
+  match operation {
+    :ask(id) => return deck.cards.has(id) and deck.ask(id, today)
+    :read_notes(marks) => _ = deck.follow_notes(marks, today)
+    :answer(id, shown, grade) => _ = deck.answer(id, shown, grade, today)
+    :resume(id) => _ = deck.resume(id, today)
+    :set_limit(limit) => deck.set_new_per_day(limit)
+    :spread_backlog => _ = deck.spread_backlog(today)
+  }
+
+  false
+}
+
+// Once a blank has been asked, another card from its sentence that hasn't been shown that day can't
+// be asked, however the two are then reworded, moved, cut or pasted.
+pub fn is_sibling_refused(
+  take deck: Deck,
+  first: Id,
+  between: [Operation],
+  sibling: Id,
+  today: Today,
+) -> Bool {
+  require deck.cards.has(first), deck.cards.has(sibling)
+  claim if first != sibling
+      and (old deck).cards[first].mark.sentence == (old deck).cards[sibling].mark.sentence
+      and not (old deck).log_of(today).has_shown(sibling) {
+    result
+  }
+
+  spec are_siblings = first != sibling
+    and deck.cards[first].mark.sentence == deck.cards[sibling].mark.sentence
+    and not deck.log_of(today).has_shown(sibling)
+  if not deck.ask(first, today) { return true }
+  for operation in between {
+    invariant if are_siblings { is_held_back(deck, sibling, today) }
+
+    _ = perform(edit deck, operation, today)
+  }
+
+  not perform(edit deck, :ask(sibling), today)
+}
+
+// The card's sentence is kept for another card, or the card has been forgotten for good.
+spec fn is_held_back(deck: Deck, id: Id, today: Date) -> Bool {
+  deck.days.has(today)
+    and not deck.days[today].has_shown(id)
+    and id < deck.next_id
+    and (not deck.cards.has(id) or deck.days[today].sentences.has(deck.cards[id].mark.sentence))
+}
+
+// The new cards that are shown on a day on which the limit is never above `limit`.
+pub fn new_cards_shown(
+  take deck: Deck,
+  operations: [Operation],
+  limit: Size,
+  today: Today,
+) -> List<NewCard> {
+  require deck.new_per_day <= limit, deck.log_of(today).new_cards.is_empty()
+  require operations.all(operation => not (operation is :set_limit(wanted) and wanted > limit))
+  claim result.size <= limit
+
+  var shown = List<NewCard>()
+  for operation in operations {
+    invariant deck.new_per_day <= limit and shown.size <= limit
+    invariant shown == deck.log_of(today).new_cards
+
+    if perform(edit deck, operation, today)
+        and operation is :ask(id)
+        and deck.cards[id].progress.state is :new {
+      shown.push_unique(NewCard(id, deck.cards[id]))
+    }
+  }
+
+  shown
+}
