@@ -8,6 +8,7 @@ import ./cards { Card, Id, is_answered, is_followed, is_put_off, is_resumed, kee
 import ./days { DayLog, NewCard, keeps_log }
 import ./matching
 import ./notes { Mark }
+import ./pairing { Pairing, pair }
 import ./schedule { Grade, Today }
 
 // Older days' logs are kept in case the date goes back, as it does in travel or when a clock is
@@ -86,7 +87,7 @@ pub fn Deck.follow_notes(edit self, marks: [Mark], today: Today) -> Changes {
     }
   }
 
-  pairing = matching.pair(@cards, marks)
+  pairing = pair(@cards, marks)
   changes = count_changes(@cards, pairing)
   follow_sentences(edit @days, @cards, pairing)
   follow_cards(edit @cards, pairing.followed, today)
@@ -146,7 +147,7 @@ fn add_cards(edit cards: Map<Id, Card>, edit next_id: Id, marks: [Mark]) {
   }
 }
 
-fn follow_sentences(edit days: Map<Date, DayLog>, cards: Map<Id, Card>, pairing: matching.Pairing) {
+fn follow_sentences(edit days: Map<Date, DayLog>, cards: Map<Id, Card>, pairing: Pairing) {
   claim every date, log in old days { days.has(date) and days[date].new_cards == log.new_cards }
   claim every date, log in old days { keeps_log(log, days[date]) and log.has_shown_all(days[date]) }
   claim every date, log in old days {
@@ -162,7 +163,7 @@ fn follow_sentences(edit days: Map<Date, DayLog>, cards: Map<Id, Card>, pairing:
   for _, edit log in days { log.follow(rewrites) }
 }
 
-fn count_changes(cards: Map<Id, Card>, pairing: matching.Pairing) -> Changes {
+fn count_changes(cards: Map<Id, Card>, pairing: Pairing) -> Changes {
   var changes = Changes { added: pairing.fresh.size }
   for id, card in cards {
     match pairing.followed.get(id) {

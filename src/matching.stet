@@ -1,19 +1,21 @@
-// Works out which mark in the notes belongs to which card, since the notes hold no ids.
+// Guesses which card an edited mark belongs to, since the notes hold no ids.
 import ./cards { Card, Id }
 import ./notes { Mark }
+import ./pairing { Pairing }
 import ./wording { Wording }
-
-pub data Pairing { followed: Map<Id, Mark> = Map(), fresh: List<Mark> = [] }
 
 // The cards and the marks that have no partner yet.
 type Matcher { ids: List<Id>, marks: List<Mark>, followed: Map<Id, Mark> = Map() }
 
-// Each mark goes to one card or is fresh. Marks that ask just the same thing count as one.
-pub fn pair(cards: Map<Id, Card>, marks: [Mark]) -> Pairing {
-  var matcher = Matcher { ids: cards.keys(), marks: without_copies(marks) }
-
-  // Untouched or moved.
-  matcher.pair_equal(cards, _ => true, mark => (copy mark.prompt, copy mark.answer))
+// `unpaired` are the cards that aren't among the `marks` as they were, and `free` are the marks
+// that no card has.
+pub fn follow_edits(
+  cards: Map<Id, Card>,
+  marks: [Mark],
+  take unpaired: List<Id>,
+  take free: List<Mark>,
+) -> Map<Id, Mark> {
+  var matcher = Matcher { ids: unpaired, marks: free }
 
   // Given another answer, or else reworded. In the other order, two cards whose answers traded
   // places would pass as reworded. A prompt that several cards have doesn't say which one a mark
@@ -51,15 +53,10 @@ pub fn pair(cards: Map<Id, Card>, marks: [Mark]) -> Pairing {
     prompt_and_file,
   )
 
-  Pairing { followed: matcher.followed, fresh: matcher.marks }
+  matcher.followed
 }
 
 fn prompt_and_file(mark: Mark) -> (Text, Text) { (mark.prompt, mark.place.file) }
-
-fn without_copies(marks: [Mark]) -> List<Mark> {
-  var seen = Set<(Text, Text)>()
-  marks.filter(mark => seen.add((copy mark.prompt, copy mark.answer)))
-}
 
 // The prompts of unpaired marks that several cards or marks have, as "Port: [...]" may.
 fn Matcher.common_prompts(self, cards: Map<Id, Card>, marks: [Mark]) -> Set<Text> {

@@ -1,0 +1,125 @@
+// Gives each mark in the notes to one card, or finds that it's fresh. A card whose mark is still in
+// the notes gets it here. For the rest, `matching` makes guesses, which can't break these rules.
+import ./cards { Card, Id }
+import ./matching
+import ./notes { Mark }
+
+pub data Pairing { followed: Map<Id, Mark> = Map(), fresh: List<Mark> = [] }
+
+// Two such marks are one card, wherever they are.
+pub spec fn ask_the_same(a: Mark, b: Mark) -> Bool { a.prompt == b.prompt and a.answer == b.answer }
+
+pub fn pair(cards: Map<Id, Card>, marks: [Mark]) -> Pairing {
+  // No mark is made up or left out.
+  claim every id, found in result.followed { cards.has(id) and marks.has(found) }
+  claim every found in result.fresh { marks.has(found) }
+  claim every mark in marks {
+    (any _, found in result.followed { ask_the_same(found, mark) })
+      or (any found in result.fresh { ask_the_same(found, mark) })
+  }
+
+  // None is given out twice.
+  claim every a, first in result.followed {
+    every b, second in result.followed { a == b or not ask_the_same(first, second) }
+  }
+
+  claim every a, first in result.fresh {
+    every b, second in result.fresh { a == b or not ask_the_same(first, second) }
+  }
+
+  claim every _, first in result.followed {
+    every second in result.fresh { not ask_the_same(first, second) }
+  }
+
+  // A mark that a card already has goes to such a card.
+  claim every _, card in cards {
+    every mark in marks {
+      if ask_the_same(card.mark, mark) {
+        any id, found in result.followed {
+          ask_the_same(found, mark) and ask_the_same(cards[id].mark, mark)
+        }
+      }
+    }
+  }
+
+  var ledger = Ledger(marks)
+  ledger.assign_unedited(cards)
+  spec unedited = ledger
+  unpaired = cards.keys().filter(id => not ledger.followed.has(id))
+  for id, mark in matching.follow_edits(cards, marks, unpaired, ledger.free_marks()) {
+    invariant identical(ledger.marks, unedited.marks)
+    invariant every key, owner in unedited.owners { ledger.owners.get(key) == owner }
+    invariant every owner, _ in ledger.followed { cards.has(owner) }
+
+    if cards.has(id) { ledger.assign(id, key_of(mark)) }
+  }
+
+  fresh = ledger.free_marks()
+  Pairing { followed: ledger.followed, fresh }
+}
+
+data Key { prompt: Text, answer: Text }
+
+fn key_of(mark: Mark) -> Key { Key { prompt: mark.prompt, answer: mark.answer } }
+
+// The marks, without copies and in the order of the notes, and which card has each.
+type Ledger { marks: Map<Key, Mark>, owners: Map<Key, Id> = Map(), followed: Map<Id, Mark> = Map() }
+  claim every key, mark in @marks { key_of(mark) == key }
+  claim every key, id in @owners { @followed.has(id) and key_of(@followed[id]) == key }
+  claim every id, mark in @followed {
+    @owners.get(key_of(mark)) == id and @marks.get(key_of(mark)) == mark
+  }
+
+fn Ledger.new(marks: [Mark]) -> Ledger {
+  claim result.followed.is_empty() and result.owners.is_empty()
+  claim every mark in marks { result.marks.has(key_of(mark)) }
+  claim every _, mark in result.marks { marks.has(mark) }
+
+  var firsts = Map<Key, Mark>()
+  for mark in marks {
+    key = key_of(mark)
+    if not firsts.has(key) { firsts[key] = mark }
+  }
+
+  Ledger { marks: firsts }
+}
+
+// Does nothing if there's no such mark, or if it or the card already has a partner.
+fn Ledger.assign(edit self, id: Id, take key: Key) {
+  if @followed.has(id) or @owners.has(key) { return }
+  mark = @marks.get(key) else return
+  @followed[id] = mark
+  @owners[key] = id
+}
+
+fn Ledger.assign_unedited(edit self, cards: Map<Id, Card>) {
+  require @followed.is_empty()
+  claim identical(@marks, old @marks)
+  claim every key, id in @owners { cards.has(id) and key_of(cards[id].mark) == key }
+  claim every _, card in cards {
+    @owners.has(key_of(card.mark)) == @marks.has(key_of(card.mark))
+  }
+
+  for id, card in cards {
+    invariant identical(@marks, old @marks)
+    invariant every key, owner in @owners { cards.has(owner) and key_of(cards[owner].mark) == key }
+    invariant every done, it in cards {
+      _rest.has(done) or @owners.has(key_of(it.mark)) or not @marks.has(key_of(it.mark))
+    }
+
+    @assign(id, key_of(card.mark))
+  }
+}
+
+fn Ledger.free_marks(self) -> List<Mark> {
+  claim every mark in result {
+    @marks.get(key_of(mark)) == mark and not @owners.has(key_of(mark))
+  }
+
+  claim every key, mark in @marks { @owners.has(key) or result.has(mark) }
+  claim every a, first in result {
+    every b, second in result { a == b or key_of(first) != key_of(second) }
+  }
+
+  @marks.filter((key, _) => not @owners.has(key)).values()
+}
