@@ -8,7 +8,7 @@ import ./cards { Card, Id, is_answered, is_followed, is_put_off, is_resumed, kee
 import ./days { DayLog, NewCard, keeps_log }
 import ./matching
 import ./notes { Mark }
-import ./pairing { Pairing, pair }
+import ./pairing { Pairing, ask_the_same, pair }
 import ./schedule { Grade, Today }
 
 // Older days' logs are kept in case the date goes back, as it does in travel or when a clock is
@@ -29,10 +29,28 @@ pub type Deck {
       was.history.is_empty() or (@cards.has(id) and keeps_history(was, @cards[id]))
     }
   }
+  // This isn't a claim on every Deck, since reading a saved one would then compare all its pairs.
+  claim every method {
+    if are_distinct(old @cards) { are_distinct(@cards) }
+  }
   // A day's log only grows, until it's the oldest and a new day needs its place.
   claim every method { keeps_logs(old @days, @days) }
   claim every method except [follow_notes, ask, answer] { identical(@days, old @days) }
   claim every method except [set_new_per_day] { @new_per_day == old @new_per_day }
+
+// No two cards ask the same thing, even if one of them has left the notes.
+pub spec fn are_distinct(cards: Map<Id, Card>) -> Bool {
+  every a, first in cards {
+    every b, second in cards { a == b or not ask_the_same(first.mark, second.mark) }
+  }
+}
+
+pub spec fn is_moved(was: Card, now: Card) -> Bool {
+  now.is_in_notes
+    and ask_the_same(was.mark, now.mark)
+    and now.progress == was.progress
+    and now.history == was.history
+}
 
 pub spec fn keeps_logs(was: Map<Date, DayLog>, now: Map<Date, DayLog>) -> Bool {
   every date, log in was {
@@ -60,10 +78,46 @@ pub data Changes {
   returned: Int = 0,
 }
 
-pub fn Deck.new() -> Deck { Deck {} }
+pub fn Deck.new() -> Deck {
+  claim result.cards.is_empty()
+
+  Deck {}
+}
 
 // Brings the deck up to date with all the marks that the notes now hold.
 pub fn Deck.follow_notes(edit self, marks: [Mark], today: Today) -> Changes {
+  // Each mark has exactly one card, and each card that's in the notes has one of the marks.
+  claim every mark in marks {
+    any _, card in @cards { card.is_in_notes and ask_the_same(card.mark, mark) }
+  }
+
+  claim every a, first in @cards {
+    every b, second in @cards {
+      if first.is_in_notes and second.is_in_notes and ask_the_same(first.mark, second.mark) {
+        a == b
+      }
+    }
+  }
+
+  claim every _, card in @cards {
+    if card.is_in_notes { marks.has(card.mark) }
+  }
+
+  // A card that's moved, or pasted back, keeps its id, its schedule and its history.
+  claim if are_distinct(old @cards) {
+    every id, was in old @cards {
+      every mark in marks {
+        if ask_the_same(was.mark, mark) { @cards.has(id) and is_moved(was, @cards[id]) }
+      }
+    }
+  }
+
+  // One that's cut is kept as it was, to be known when it comes back.
+  claim every id, now in @cards {
+    now.is_in_notes
+      or ((old @cards).has(id) and now == Card { ..(old @cards)[id], is_in_notes: false })
+  }
+
   // A card keeps its schedule while its answer is the same, and starts again when that changes.
   claim every id, was in old @cards {
     if @cards.has(id) { is_followed(was, @cards[id]) }
