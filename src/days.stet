@@ -38,13 +38,25 @@ pub spec fn DayLog.allows(self, id: Id, card: Card, new_limit: Int) -> Bool {
       or @new_cards.size < new_limit)
 }
 
+// Whether showing the card would use up one of the day's places for new cards.
+pub spec fn DayLog.would_count(self, id: Id, card: Card) -> Bool {
+  card.progress.state is :new and not @new_cards.has(NewCard(id, card))
+}
+
 // The day's new cards once this card has been shown.
 pub spec fn DayLog.counting(self, id: Id, card: Card) -> [NewCard] {
-  counted = NewCard(id, card)
-  if card.progress.state is :new and not @new_cards.has(counted) {
-    @new_cards + [counted]
-  } else {
-    @new_cards
+  if @would_count(id, card) { @new_cards + [NewCard(id, card)] } else { @new_cards }
+}
+
+// How many new cards the day will have had once those in the queue have been shown.
+pub spec fn DayLog.new_count_after(self, queue: [Id], cards: Map<Id, Card>) -> Int {
+  @new_cards.size + queue.count(id => cards.has(id) and @would_count(id, cards[id]))
+}
+
+// No sentence but the card's own has been taken since `before`.
+pub spec fn DayLog.holds_no_more_than(self, before: DayLog, card: Card) -> Bool {
+  every sentence, _ in @sentences {
+    before.sentences.has(sentence) or sentence == card.mark.sentence
   }
 }
 
@@ -65,6 +77,10 @@ pub fn DayLog.admit(edit self, id: Id, card: Card, new_limit: Size) -> Bool {
   claim if result and card.progress.state is :new { @new_cards.has(NewCard(id, card)) }
 
   claim @new_cards.size <= max(new_limit, (old @new_cards).size)
+
+  // It holds back no more than it has to.
+  claim if result { @new_cards == (old self).counting(id, card) }
+  claim @holds_no_more_than(old self, card)
 
   if @sentences.get(card.mark.sentence) is some(other) and other != id { return false }
   counted = NewCard(id, card)

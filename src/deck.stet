@@ -231,8 +231,21 @@ fn count_changes(cards: Map<Id, Card>, pairing: Pairing) -> Changes {
   changes
 }
 
+pub spec fn has_no_repeats(ids: [Id]) -> Bool {
+  every a, first in ids {
+    every b, second in ids { a == b or first != second }
+  }
+}
+
 // The cards that are in the notes, by file and line.
 pub fn Deck.in_reading_order(self) -> List<Id> {
+  claim every id in result { @cards.has(id) and @cards[id].is_in_notes }
+  claim every id, card in @cards {
+    if card.is_in_notes { result.has(id) }
+  }
+
+  claim has_no_repeats(result)
+
   @cards
     .filter_map((id, card) => if card.is_in_notes { id } else { none })
     .sorted_by(id => (@cards[id].mark.place.file[..], @cards[id].mark.place.line, id))
@@ -250,16 +263,103 @@ fn begin_day(edit days: Map<Date, DayLog>, today: Date) {
   days[today] = DayLog()
 }
 
-// The cards that today still has room for, in the order to ask them. Reviews come before new cards,
-// and those seen longest ago come first, so that the blanks of a sentence take turns.
+// The cards that today still has room for, in the order to ask them.
 pub fn Deck.queue(self, today: Date) -> List<Id> {
+  spec log = @log_of(today)
+
+  // `ask` accepts each of them, and no two are from one sentence.
+  claim every id in result {
+    @cards.has(id) and @cards[id].is_waiting(today) and log.allows(id, @cards[id], @new_per_day)
+  }
+
+  claim every a, first in result {
+    every b, second in result {
+      a == b or @cards[first].mark.sentence != @cards[second].mark.sentence
+    }
+  }
+
+  // A card that could be asked is only left out for a sibling whose turn it is, or for the limit.
+  claim every id, card in @cards {
+    if card.is_waiting(today) and log.allows(id, card, @new_per_day) {
+      result.has(id)
+        or gives_way(card, result, @cards, today)
+        or (log.would_count(id, card) and log.new_count_after(result, @cards) >= @new_per_day)
+    }
+  }
+
+  var trial = @log_of(today), queue = List<Id>()
+  waiting = @waiting(today)
+  for at, id in waiting {
+    invariant keeps_log(log, trial)
+    invariant has_no_repeats(queue)
+    invariant trial.new_cards.size == log.new_count_after(queue, @cards)
+    invariant every it in queue {
+      waiting[..at].has(it) and log.allows(it, @cards[it], @new_per_day)
+    }
+
+    invariant every it in queue { trial.sentences.get(@cards[it].mark.sentence) == it }
+    invariant every sentence, holder in trial.sentences {
+      log.sentences.has(sentence)
+        or (queue.has(holder) and @cards[holder].mark.sentence == sentence)
+    }
+
+    invariant every it in trial.new_cards { log.new_cards.has(it) or queue.has(it.id) }
+    invariant every it in waiting[..at] {
+      if log.allows(it, @cards[it], @new_per_day) {
+        queue.has(it)
+          or gives_way(@cards[it], queue, @cards, today)
+          or (log.would_count(it, @cards[it]) and trial.new_cards.size >= @new_per_day)
+      }
+    }
+
+    if trial.admit(id, @cards[id], @new_per_day) { queue.push(id) }
+  }
+
+  queue
+}
+
+// The queue has a card from the same sentence, whose turn comes no later.
+pub spec fn gives_way(card: Card, queue: [Id], cards: Map<Id, Card>, today: Date) -> Bool {
+  any id in queue {
+    cards.has(id)
+      and cards[id].mark.sentence == card.mark.sentence
+      and may_precede(cards[id], card, today)
+  }
+}
+
+// Reviews come before new cards, and those seen longest ago come first, so that the blanks of a
+// sentence take turns.
+pub spec fn may_precede(first: Card, second: Card, today: Date) -> Bool {
+  is_older = (first.history.last()?.date else today) <= (second.history.last()?.date else today)
+  second.progress.state is :new or (first.progress.state is not :new and is_older)
+}
+
+// The cards that are new or due.
+fn Deck.waiting(self, today: Date) -> List<Id> {
+  claim every id in result { @cards.has(id) and @cards[id].is_waiting(today) }
+  claim has_no_repeats(result)
+  claim every id, card in @cards {
+    if card.is_waiting(today) { result.has(id) }
+  }
+
+  claim every a, first in result {
+    every b, second in result {
+      if a < b { may_precede(@cards[first], @cards[second], today) }
+    }
+  }
+
   waiting = @in_reading_order().filter(id => @cards[id].is_waiting(today))
   reviews = waiting
     .filter(id => @cards[id].progress.state is not :new)
     .sorted_by(id => @cards[id].last_seen() else today)
   new_cards = waiting.filter(id => @cards[id].progress.state is :new)
-  var trial = @log_of(today)
-  (reviews + new_cards).filter(id => trial.admit(id, @cards[id], @new_per_day))
+  prove has_no_repeats(waiting)
+  prove has_no_repeats(reviews)
+  prove has_no_repeats(new_cards)
+  prove every id in reviews { @cards[id].progress.state is not :new }
+  prove every id in new_cards { @cards[id].progress.state is :new }
+  prove has_no_repeats(reviews + new_cards)
+  reviews + new_cards
 }
 
 // Records that the card is about to be shown, or returns false if it mustn't be today.
@@ -278,6 +378,7 @@ pub fn Deck.ask(edit self, id: Id, today: Date) -> Bool {
     before.has_shown(holder) or (result and holder == id)
   }
 
+  claim @log_of(today).holds_no_more_than(before, card)
   claim identical(@cards, old @cards) and begins_only(old @days, @days, today)
 
   if not @cards[id].is_waiting(today) { return false }
@@ -312,6 +413,7 @@ pub fn Deck.answer(edit self, id: Id, shown: Card, grade: Grade, today: Today) -
       or (result and holder == id and not before.sentences.has(@cards[id].mark.sentence))
   }
 
+  claim if result { @log_of(today).holds_no_more_than(before, @cards[id]) }
   claim begins_only(old @days, @days, today)
 
   card = @cards.get(id) else return false
