@@ -13,6 +13,7 @@ import ./store
 
 // The one call that saves the deck is the only way in which a file can change.
 claim never uses files except [files.read, io.update_private]
+claim never uses io.update_private except [store.change]
 
 // Asks you about the phrases and questions that are marked in your notes.
 data Options {

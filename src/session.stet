@@ -4,6 +4,7 @@ import io
 import system
 import ./backlog { Spread }
 import ./cards { Card, Id }
+import ./deck { Deck }
 import ./reports { printable }
 import ./schedule { Grade }
 import ./store
@@ -12,6 +13,11 @@ import ./store
 data Question { id: Id, card: Card, left: Int, spread: Spread? }
 
 pub fn run(notes: Path, spreads_backlog: Bool) {
+  claim before put(question) { last next_question returned some(next) and next == question }
+  claim before record(_, question, grade) {
+    last put(shown) returned given and shown == question and given == grade
+  }
+
   var answered = 0
   while next_question(notes, spreads_backlog) is some(question) {
     if question.spread is some(spread) {
@@ -34,6 +40,11 @@ pub fn run(notes: Path, spreads_backlog: Bool) {
 }
 
 fn next_question(notes: Path, spreads_backlog: Bool) -> Question? {
+  // A question is only handed out once the deck has let it in, and has been saved.
+  claim if succeeds and result is some(question) {
+    last Deck.ask(_, id, _) returned true and id == question.id and io.update_private returned _
+  }
+
   store.change(notes, (edit deck, today) => {
     spread = if spreads_backlog { deck.spread_backlog(today) } else { none }
     queue = deck.queue(today)
@@ -68,6 +79,12 @@ fn put(question: Question) -> Grade? {
 
 // Returns whether the answer counted.
 fn record(notes: Path, question: Question, grade: Grade) -> Bool {
+  claim if succeeds and result {
+    last Deck.answer(_, id, _, given, _) returned true and id == question.id and given == grade
+  }
+
+  claim before say(_) { io.update_private returned _ }
+
   recorded = store.change(notes, (edit deck, today) => {
     if deck.answer(question.id, question.card, grade, today) {
       some(deck.cards[question.id].progress)
