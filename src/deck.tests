@@ -1,3 +1,4 @@
+import json
 import ./cards { Event }
 import ./helpers { day, many_facts, marks_in }
 import ./schedule { Grade, Progress }
@@ -165,6 +166,13 @@ test "only the last few days are logged" {
   var deck = deck_of("Use <Go>.")
   for on in 0..20 { expect deck.ask(1, day(on)) }
   expect deck.days.keys() == day(13).through(day(19))
+}
+
+test "a saved deck remembers the order in which its days began" {
+  var deck = deck_of("Use <Go>.")
+  for on in [5, 1, 3] { expect deck.ask(1, day(on)) }
+  saved = json.decode_saved<Deck>(json.encode(deck))
+  expect saved == deck and saved.days.keys() == [day(5), day(1), day(3)]
 }
 
 test "editing a sentence doesn't free its other blanks on the same day" {

@@ -191,6 +191,41 @@ test "a session that's left open doesn't block another, or undo its answers" wit
   })
 }
 
+test "edits while a question is open don't lose its answer or free its sibling" with scenarios {
+  with_notes("The billing service runs <Go> on <Linux>.", () => {
+    open = start_session("runs [...]")
+    remove_file("a.md")
+    write_file("b.md", marked("Our billing service is <Go> under <Linux>."))
+    expect run_command("list").stderr == "Cards in the notes: 2 reworded.\n"
+    open.type_text("\n3\n")
+    expect open.wait_for_exit(1s) == 0 and answers_in(open.stdout()) == ["Go"]
+    expect run_command("show 1").stdout.ends_with("2027-01-06  good\n") and review() == ""
+  })
+}
+
+test "an answer to a card that another run has forgotten is reported" with scenarios {
+  with_notes("Use <Go>.", () => {
+    open = start_session("Use [...]")
+    remove_file("a.md")
+    _ = run_command("list")
+    open.type_text("\n3\n")
+    expect open.wait_for_exit(1s) == 0 and open.stdout().contains("Not recorded")
+  })
+}
+
+test "a file that can't be read for a while keeps its cards' history" with scenarios {
+  with_notes("- Port: <8080>\n- Port: <443>", () => {
+    review()
+    write_file("a.md", [0xff])
+    write_file("b.md", marked("Port: <22>"))
+    expect run_command("show 1").stdout.contains("gone from the notes")
+    write_file("a.md", marked("- Port: <8080>\n- Port: <443>"))
+    result = run_command("list")
+    expect result.stderr == "Cards in the notes: 2 back again.\n"
+    expect result.stdout.count("2027-01-08") == 2
+  })
+}
+
 test "sessions that race share one day's limits" with scenarios {
   with_notes("We run <Go> on <Linux>. Ask <Ann>. Tell <Bob>.", () => {
     _ = run_command("limit 2")
@@ -298,6 +333,7 @@ test "a card that keeps failing is suspended until it's resumed" with scenarios 
     move_clock(24h * 9)
     expect review() == "" and run_command("list").stdout.contains("1  suspended")
     expect run_command("resume 1") == CommandResult { stdout: "Card 1 is due again.\n" }
+    expect run_command("show 1").stdout.ends_with("2027-01-19  resumed\n")
     expect run_command("review", input: "\n1\n").stdout.contains("Next on 2027-01-20")
   })
 }

@@ -64,5 +64,5 @@ expect Wording("We deploy the API.").likeness(Wording("APIs are deployed")) == 1
 expect Wording("The port is").likeness(Wording("The limit is")) == 0
 expect Wording("It is").resembles(Wording("That is"))
 expect Wording("日本の首都は").resembles(Wording("日本国の首都が"))
-expect is_distinctive("Tuesday") and is_distinctive("5432")
+expect is_distinctive("Tuesday") and is_distinctive("5432") and is_distinctive("no limit")
 expect not is_distinctive("Yes.") and not is_distinctive("42")
