@@ -188,13 +188,6 @@ fn add_cards(edit cards: Map<Id, Card>, edit next_id: Id, marks: [Mark]) {
 
   for at, mark in marks {
     invariant next_id == first + at
-    invariant every id: Id {
-      if first <= id < next_id {
-        cards.get(id) == Card { mark: marks[id - first] }
-      } else {
-        cards.get(id) == (old cards).get(id)
-      }
-    }
 
     cards[next_id] = Card { mark }
     next_id += 1

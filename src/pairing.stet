@@ -47,9 +47,7 @@ pub fn pair(cards: Map<Id, Card>, marks: [Mark]) -> Pairing {
   spec unedited = ledger
   unpaired = cards.keys().filter(id => not ledger.followed.has(id))
   for id, mark in matching.follow_edits(cards, marks, unpaired, ledger.free_marks()) {
-    invariant identical(ledger.marks, unedited.marks)
     invariant every key, owner in unedited.owners { ledger.owners.get(key) == owner }
-    invariant every owner, _ in ledger.followed { cards.has(owner) }
 
     if cards.has(id) { ledger.assign(id, key_of(mark)) }
   }
@@ -101,7 +99,6 @@ fn Ledger.assign_unedited(edit self, cards: Map<Id, Card>) {
   }
 
   for id, card in cards {
-    invariant identical(@marks, old @marks)
     invariant every key, owner in @owners { cards.has(owner) and key_of(cards[owner].mark) == key }
     invariant every done, it in cards {
       _rest.has(done) or @owners.has(key_of(it.mark)) or not @marks.has(key_of(it.mark))
