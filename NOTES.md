@@ -3,7 +3,7 @@
 ## Open questions
 SPEC.md is a short brief. These are the readings that were chosen, for the owner to confirm.
 - **What is a changed answer?** Any change but spacing and line wrapping, since `-r` and `-R` are different answers. So mending a typo restarts a card, and so does changing the answer back.
-- **Which card is it, when one takes over another's prompt?** If one edit rewords or cuts "Port: 80" and adds "Port: 22" to the same file, the text is the same as if the answer had been changed. It's read that way, so the card restarts. Running any command between the two edits keeps its history, unless it's the only card with that prompt and is still cut.
+- **Which card is it, when one takes over another's prompt?** If one edit rewords or cuts "Port: 80" and adds "Port: 22" to the same file, the text is the same as if the answer had been changed. It's read that way, so the card restarts. If no other card has that prompt, adding it to any file does the same. Running any command between the two edits keeps its history, unless it's the only card with that prompt and is still cut from that file.
 - **When has a card been asked?** As soon as its question is shown, even if the session ends there. The question gives away the sentence's other blanks.
 - **What is a day?** A calendar date in the machine's time zone.
 - **Where does a sentence end?** In doubt it goes on, since that only keeps more blanks apart.
