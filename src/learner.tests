@@ -1,6 +1,5 @@
 // Plays a learner who edits notes and studies in any order, and checks the rules from their side.
 // The learner knows which blank is which, and the deck has to work that out from the text.
-import arrays
 import ./cards { Card, Happening }
 import ./deck { Deck }
 import ./helpers { day, marks_in }
@@ -74,7 +73,13 @@ type Learner {
 }
 
 fn Learner.new(styles: [Style; 3]) -> Learner {
-  Learner { sentences: arrays.map(styles, style => Sentence { style }) }
+  Learner {
+    sentences: [
+      Sentence { style: styles[0] },
+      Sentence { style: styles[1] },
+      Sentence { style: styles[2] },
+    ],
+  }
 }
 
 fn Learner.answer_of(self, topic: Topic, side: Side) -> Text {
