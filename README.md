@@ -46,7 +46,7 @@ The proofs start from the marks that were found in the notes and the deck that w
 - **Every mark has exactly one card,** and every card that counts as in the notes has a mark.
 - **Moving a card keeps its history and schedule,** as long as its prompt and answer are the same. This needs a deck in which no two cards have the same prompt and answer. The program never makes two, but doesn't check a `.cards.json` that was edited by hand.
 - **A card whose answer changes starts again,** and one whose answer is the same keeps its schedule, whichever mark it's matched with. A mark that's matched with no card gets a new one. An answered card that's matched with no mark is kept as it was.
-- **Two blanks from one sentence aren't asked on one day.** Once one is asked, the other's card is refused for that date, through any edits, answers and other questions.
+- **Two blanks from one sentence aren't asked on one day.** Once one is asked, the other's card is refused for that date, through any edits, answers and other questions. That leaves out a card that had already been shown that day, before an edit joined the two.
 - **A day has no more new cards than its limit,** or than the highest limit if you change it that day. No edit gives a place back.
 - **A date's record of what was asked is kept** until seven dates are remembered, it's the oldest, and another begins. So the two rules above hold for the last seven dates of study.
 - **No card is left out without a reason.** A new or due card is in the day's queue, unless its sentence is taken for that day, a sibling goes first, or it's new and the limit is used up. Among siblings, reviews go before new cards, and the one seen longest ago goes first. Whatever the clock once said, a scheduled card is never further off than its gap and a day, or a week.

@@ -86,6 +86,7 @@ pub spec fn Card.is_on_schedule(self, today: Date) -> Bool {
 pub fn Card.is_waiting(self, today: Date) -> Bool {
   claim if result { @is_in_notes and @progress.state is not :suspended }
   claim if @is_in_notes and @progress.state is :new { result }
+  claim if @due_date(today) is some(date) { result == (date <= today) }
   claim if @is_in_notes and @progress.state is :due(date) and date <= today { result }
   claim if @is_on_schedule(today) and @progress.state is :due(date) and date > today { not result }
 

@@ -443,17 +443,45 @@ pub fn Deck.spread_backlog(edit self, today: Today) -> Spread? {
       and if was.is_overdue(today) { is_put_off(was, @cards[id], today) } else { @cards[id] == was }
   }
 
-  overdue = @cards
-    .filter_map((id, card) => if card.is_overdue(today) { id } else { none })
-    .sorted_by(id => -backlog.urgency(@cards[id], today))
+  overdue = @overdue(today)
   var delays = Map<Id, Delay>()
-  for rank, id in overdue { delays[id] = backlog.delay(rank, overdue.size) }
-  for id, edit card in @cards {
-    if card.is_overdue(today) {
-      card.progress.state = :due(schedule.days_after(today, delays[id]))
-    }
+  for rank, id in overdue {
+    invariant every it: Id { delays.has(it) == overdue[..rank].has(it) }
+
+    delays[id] = backlog.delay(rank, overdue.size)
   }
+
+  // Without these two steps, the claim takes a long search.
+  prove every id, _ in delays { overdue.has(id) }
+  prove every id, card in @cards { delays.has(id) == card.is_overdue(today) }
+  put_off(edit @cards, delays, today)
 
   days = overdue.size.ceil_div(backlog.daily_share(overdue.size))
   if days > 1 { Spread { cards: overdue.size, days } } else { none }
+}
+
+// The most urgent come first.
+fn Deck.overdue(self, today: Date) -> List<Id> {
+  claim every id in result { @cards.has(id) and @cards[id].is_overdue(today) }
+  claim every id, card in @cards {
+    if card.is_overdue(today) { result.has(id) }
+  }
+
+  @cards
+    .filter_map((id, card) => if card.is_overdue(today) { id } else { none })
+    .sorted_by(id => -backlog.urgency(@cards[id], today))
+}
+
+fn put_off(edit cards: Map<Id, Card>, delays: Map<Id, Delay>, today: Today) {
+  claim every id, _ in cards { (old cards).has(id) }
+  claim every id, was in old cards {
+    cards.has(id)
+      and if delays.has(id) { is_put_off(was, cards[id], today) } else { cards[id] == was }
+  }
+
+  for id, edit card in cards {
+    if delays.get(id) is some(delay) {
+      card.progress.state = :due(schedule.days_after(today, delay))
+    }
+  }
 }
