@@ -49,6 +49,16 @@ test "other dots don't end a sentence" {
   expect shown(sentence) == sentence
 }
 
+test "a stop in a link, in quotes or before a blank that goes on doesn't end a sentence" {
+  sentence = each(
+    "Ask <Ann> to read [Deploying? Start Here](d.md) before <Friday>.",
+    "<Bob> asks ‘Why? Who?’ of <Cy>.",
+    "The <design> team sits in Bldg. <4> by the lifts.",
+    "Add <two> tbsp. <sugar> to it.",
+  )
+  expect shown(sentence) == sentence
+}
+
 test "a sentence and a blank can be wrapped" {
   expect shown("The <api> talks\nto the <main\ndb>. Ok.") == "The <api> talks to the <main db>.|Ok."
   expect shown("The <api> talks\n  to the <db>") == "The <api> talks to the <db>"
