@@ -59,6 +59,45 @@ test "a stop in a link, in quotes or before a blank that goes on doesn't end a s
   expect shown(sentence) == sentence
 }
 
+// What a writer may put in the middle of a sentence. @ stands for more of the same.
+table Aside     | text: Str {
+  round         | "(@)"
+  square        | "[@](d.md)"
+  straight      | "\"@\""
+  single        | "'@'"
+  curly         | "“@”"
+  curly_single  | "‘@’"
+  french        | "«@»"
+  german        | "„@“"
+  corner        | "「@」"
+  double_corner | "『@』"
+  wide_round    | "（@）"
+}
+
+table Middle   | text: Str {
+  apostrophes  | "Ann's or Bob’s"
+  lower_case   | "tbsp. sugar"
+  number       | "Bldg. 4"
+  bracket      | "tbsp. (heaped)"
+  emphasis     | "abt. *five*"
+  price        | "abt. $5"
+  marked_word  | "tbsp. <sugar>"
+  marked_digit | "Bldg. < 4>"
+}
+
+test "a sentence stays whole, and the next apart, whatever is in the middle of it" (
+  asides: List<Aside>,
+  middle: Middle,
+) {
+  var inside = "@"
+  for aside in Set.of(asides) {
+    inside = inside.replace("@", aside.text.replace("@", "Why? @. Go"))
+  }
+
+  sentence = "Ask <Ann> for {inside.replace("@", middle.text)} on <Friday>."
+  expect shown("{sentence} Then rest.") == "{sentence.replace("< ", "<")}|Then rest."
+}
+
 test "a sentence and a blank can be wrapped" {
   expect shown("The <api> talks\nto the <main\ndb>. Ok.") == "The <api> talks to the <main db>.|Ok."
   expect shown("The <api> talks\n  to the <db>") == "The <api> talks to the <db>"
