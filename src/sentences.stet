@@ -16,7 +16,7 @@ pub data Sentence { text: Text, blanks: List<Blank> }
 pub data Problem { line: Int, message: Text }
 
 // A place where a sentence may end. `resumes` is where the next one would start.
-data Gap { at: Int, resumes: Int, kind: GapKind }
+data Gap { at: Int, resumes: Int, kind: GapKind, is_line_break: Bool = false }
 type GapKind = full_stop | short_line | wrapped_line
 
 // A paragraph as far as it has been read, without its braces.
@@ -26,8 +26,7 @@ type Paragraph {
   gaps: List<Gap> = [],
   last_stop: Int = 0,  // where the last thing that looks like the end of prose is
   open_blank: Blank? = none,
-  open_brackets: Int = 0,
-  is_in_quotes: Bool = false,
+  open_asides: Map<Char, List<Int>> = Map(),  // by their closing bracket or quote, where they began
   problems: List<Problem> = [],
 }
 
@@ -62,9 +61,10 @@ pub fn split(lines: [Line], edit problems: List<Problem>) -> List<Sentence> {
 fn Paragraph.add_line_break(edit self, above: Line, below: Line) {
   is_short = unicode.display_width(above.text) < wrapped_line_columns
   if @is_at_full_stop() {
-    @add_gap(:full_stop, width: 1)
+    @add_gap(:full_stop, width: 1, is_line_break: true)
   } else if @open_blank is none {
-    @add_gap(if is_short and not below.is_indented { :short_line } else { :wrapped_line }, width: 1)
+    kind: GapKind = if is_short and not below.is_indented { :short_line } else { :wrapped_line }
+    @add_gap(kind, width: 1, is_line_break: true)
   }
 
   @add_space()
@@ -98,14 +98,44 @@ fn Paragraph.add_char(edit self, char: Char, rest: Str) {
     return @add_space()
   }
 
+  // These may be apostrophes, or open one kind of quotes and close another.
+  may_open = char != '\'' or @text.last_bytes(1) is "" | " " | "("
+  may_close = not (char is '\'' | '’' | '“' and starts_word(rest))
   @text.push_char(char)
   if @open_blank is not none { return }
-  match char {
-    '(' | '“' | '「' => @open_brackets += 1
-    ')' | '”' | '」' if @open_brackets > 0 => @open_brackets -= 1
-    '"' => @is_in_quotes = not @is_in_quotes
-    '。' | '？' | '！' if not @is_enclosed() => @add_gap(:full_stop, width: 0)
-    else => {}
+  if may_close and edit @open_asides.get(char) is some(starts) and starts.pop() is some(start) {
+    @withdraw_stops(after: start)
+  } else if may_open and closer_of(char) is some(closer) {
+    @open_asides.get_or_insert(closer, []).push(@text.size)
+  } else if char is '。' | '？' | '！' {
+    @add_gap(:full_stop, width: 0)
+  }
+}
+
+table closer_of(opener: Char) -> Char? {
+  '('  => ')'
+  '['  => ']'
+  '（' => '）'
+  '「' => '」'
+  '『' => '』'
+  '"'  => '"'
+  '\'' => '\''
+  '“'  => '”'
+  '‘'  => '’'
+  '„'  => '“'
+  '«'  => '»'
+  else => none
+}
+
+// The stops inside brackets or quotes don't end a sentence. That's only known when they close, so
+// that a stray one, as in "[0, 1)", doesn't join the rest of its paragraph.
+fn Paragraph.withdraw_stops(edit self, after: Int) {
+  for gap in @gaps.split_off(@gaps.partition_point(gap => gap.at < after)) {
+    if gap.kind != :full_stop {
+      @gaps.push(gap)
+    } else if gap.is_line_break {
+      @gaps.push(Gap { ..gap, kind: :wrapped_line })
+    }
   }
 }
 
@@ -114,9 +144,9 @@ fn Paragraph.add_space(edit self) {
   @text.push(' ')
 }
 
-fn Paragraph.add_gap(edit self, kind: GapKind, width: Int) {
+fn Paragraph.add_gap(edit self, kind: GapKind, width: Int, is_line_break: Bool = false) {
   if kind == :full_stop { @last_stop = @text.size }
-  @gaps.push(Gap { at: @text.size, resumes: @text.size + width, kind })
+  @gaps.push(Gap { at: @text.size, resumes: @text.size + width, kind, is_line_break })
 }
 
 fn Paragraph.close_blank(edit self, blank: Blank) {
@@ -134,14 +164,10 @@ fn Paragraph.abandon_open_blank(edit self) {
   @problems.push(Problem { line: blank.line, message: `this {{ has no }}` })
 }
 
-fn Paragraph.is_enclosed(self) -> Bool {
-  @open_blank is not none or @open_brackets > 0 or @is_in_quotes
-}
-
-// Whether the text so far could be a whole sentence. A stop inside a blank doesn't count, so that
-// changing an answer can't move the end of its sentence.
+// Whether the text so far could be a whole sentence. A stop inside a blank doesn't count, since it
+// belongs to the answer.
 fn Paragraph.is_at_full_stop(self) -> Bool {
-  if @is_enclosed() { return false }
+  if @open_blank is not none { return false }
   closed = without_closers(@text)
   if @blanks.last() is some(blank) and blank.end >= closed.size { return false }
   if closed.ends_with("?") or closed.ends_with("!") { return true }
@@ -194,11 +220,18 @@ fn without_closers(text: Str) -> Str {
   unicode.split_suffix_where(text, char => char is ')' | '"' | '”' | '*' | '_').0
 }
 
+// The next word decides, whatever braces, brackets or signs come before it. Code may start one.
 fn starts_sentence(rest: Str) -> Bool {
-  var chars = rest
-  first = chars.next_char() else return false
+  var word = unicode.split_prefix_where(rest, char => not is_in_word(char) and char != '`').1
+  first = word.next_char() else return false
   not unicode.is_lower(first) and not first.is_digit()
 }
+
+fn starts_word(rest: Str) -> Bool {
+  not unicode.split_prefix_where(rest, is_in_word).0.is_empty()
+}
+
+fn is_in_word(char: Char) -> Bool { unicode.is_letter(char) or unicode.is_digit(char) }
 
 // A phrase may hold braces of its own, as {{map[string]struct{}}} does.
 fn closes_blank(rest: Str, phrase: Str) -> Bool {

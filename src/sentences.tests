@@ -98,6 +98,11 @@ test "a sentence stays whole, and the next apart, whatever is in the middle of i
   expect shown("{sentence} Then rest.") == "{sentence.replace("< ", "<")}|Then rest."
 }
 
+test "a bracket or a quote that never closes encloses nothing" {
+  stray = each("[0, 1)", "27\"", "the '90s", ":(")
+  expect shown("Use {stray} for <a>. Ask <Ann>.") == "Use {stray} for <a>.|Ask <Ann>."
+}
+
 test "a sentence and a blank can be wrapped" {
   expect shown("The <api> talks\nto the <main\ndb>. Ok.") == "The <api> talks to the <main db>.|Ok."
   expect shown("The <api> talks\n  to the <db>") == "The <api> talks to the <db>"
