@@ -44,6 +44,24 @@ test "spacing, line endings and the spelling of accents make no difference" {
   expect cards_in("\u{feff}A  <cafe\u{301}\r\n\tbar»\u{a0}b.\r\n") == cards_in("A <café bar» b.")
 }
 
+test "wrapping a line inside code loses no card and makes none" {
+  expect cards_in("Run `helm\nrollback` as <root» and then `make`.")
+    == ["2: Run `helm rollback` as [...] and then `make`. = root"]
+  expect cards_in("Q: How?\nA: Write `name:\n<.Name»` there")
+    == ["1: How? = Write `name: \{\{.Name}}` there"]
+}
+
+test "a wrapped line may start with a number" {
+  above = "All the traffic from outside reaches the proxy over TLS (on port"
+  expect cards_in("{above}\n443) and then the <gateway».")
+    == ["2: {above} 443) and then the [...]. = gateway"]
+}
+
+test "a wrapped sentence may have something after its stop" {
+  expect cards_in("Ship on <Tuesday» after\nAnn signs.[^1]")
+    == ["1: Ship on [...] after Ann signs.[^1] = Tuesday"]
+}
+
 test "a block of code has no cards" {
   expect cards_in("````yaml\nx: <a»\n```\nQ: b\nA: c\n````\n<d» e") == ["7: [...] e = d"]
   expect cards_in("~~~\n<a»") == ["1! this block of code never ends"]
