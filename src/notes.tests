@@ -62,6 +62,66 @@ test "a wrapped sentence may have something after its stop" {
     == ["1: Ship on [...] after Ann signs.[^1] = Tuesday"]
 }
 
+// Parts of a sentence. None starts a block in Markdown, as a line that begins "- " or "1. " does.
+table Phrase   | text: Str {
+  words        | "and then the"
+  blank        | "<release captain»"
+  code         | "`helm get values`"
+  code_braces  | "`name: <.Name»`"
+  code_blank   | "<`make check`»"
+  double_ticks | "``a `b` c``"
+  aside        | "(Why? It is. Really)"
+}
+
+table Ending | text: Str {
+  stop       | "."
+  question   | "?"
+  colon      | ":"
+  footnote   | ".[^1]"
+  quoted     | ", says ‘go.’"
+  emoji      | "! 🎉"
+  remark     | ". see the wiki"
+}
+
+// The same text, with line breaks in place of some of its spaces.
+fn wrapped(text: Str, breaks: [Bool], margin: Str) -> Text {
+  var lines = ""
+  for index, word in text.words().list() {
+    if index > 0 {
+      lines.add(if breaks.get(index - 1) == true { "\n{margin}" } else { " " })
+    }
+
+    lines.add(word)
+  }
+
+  lines
+}
+
+fn unplaced_cards_in(text: Str) -> List<Text> {
+  cards_in(text).map(card => "{card.trim_start_chars(ascii_set("0123456789"))}")
+}
+
+test "wherever a sentence is wrapped, it has the same cards" (
+  phrases: List<Phrase>,
+  ending: Ending,
+  breaks: List<Bool>,
+) {
+  (first, margin) = each(("", ""), ("- ", "  "), ("> ", "> "))
+  text = "Ask <Ann» {phrases.first_items(4).map(it => it.text).join(" ")} today"
+  expect unplaced_cards_in(first + wrapped(text, breaks, margin) + ending.text)
+    == unplaced_cards_in(text + ending.text)
+}
+
+type Number = Int where 2 <= it <= 999
+
+test "a full line may be broken before any number" (number: Number) {
+  (first, margin) = each(("", ""), ("- ", "  "), ("> ", "> "), ("1. ", "   "))
+  above = "All the traffic from outside reaches the <proxy» over TLS (that is, on port"
+  below = "{number}{each(")", ".")} and then the <gateway»."
+  expect unplaced_cards_in("{first}{above}\n{margin}{below}")
+    == unplaced_cards_in("{above} {below}")
+}
+
 test "a block of code has no cards" {
   expect cards_in("````yaml\nx: <a»\n```\nQ: b\nA: c\n````\n<d» e") == ["7: [...] e = d"]
   expect cards_in("~~~\n<a»") == ["1! this block of code never ends"]
