@@ -21,7 +21,8 @@ SPEC.md is a short brief. These are the readings that were chosen, for the owner
 ### Reading notes
 - A sentence ends at `.`, `?` or `!`, but not after a common abbreviation or an initial, inside brackets, quotes, code or a blank, or if the next word on the same line starts with a lower-case letter or a digit, whether or not it's marked. A bracket or a quote that never closes doesn't count.
 - An empty line, a heading, a list item or a table row starts a new sentence.
-- A sentence may be wrapped. But lines under 60 columns with no stop after them in their paragraph are separate facts, unless the next is indented. So are more than 10 lines that have more than 10 blanks and no stop between them.
+- A sentence may be wrapped, even inside `code`. But lines under 60 columns with no stop after them in their paragraph are separate facts, unless the next is indented. So are more than 10 lines that have more than 10 blanks and no stop between them.
+- After a line of 60 columns or more with no stop or colon, a number above 1, as in "443)", is wrapped text and doesn't begin a list.
 - An answer also ends at a heading, a table row, the next `Q:`, a line with a blank, or the next item of the list that its question is in.
 - Two marks with the same prompt and answer are one card, wherever they are.
 - A question is a sentence of its own, even if another has the same words.

@@ -27,6 +27,9 @@ pub data Findings { marks: List<Mark> = [], problems: List<Problem> = [] }
 // What stands in a prompt for the hidden phrase.
 const hole = "[...]"
 
+// What indents or quotes a line.
+const margin_chars = ascii_set("> \t")
+
 data Question { line: Int, is_list_item: Bool, prompt: Text, answer: Text? = none }
 
 // At most one of `paragraph` and `question` is being read at a time.
@@ -35,6 +38,7 @@ type Parser {
   found: Findings = Findings {},
   paragraph: List<Line> = [],
   question: Question? = none,
+  margin: Int = 0,  // a line that's indented less than this is outside the paragraph's list item
   is_after_empty_line: Bool = false,
   fence: Fence? = none,
 }
@@ -55,8 +59,9 @@ pub fn parse(file: Str, text: Str) -> Findings {
 
 fn Parser.add_line(edit self, number: Int, raw: Str) {
   spaced = unicode.words(raw).join(" ")
-  unquoted = spaced.trim_start_chars(ascii_set("> "))
-  item = list_item(unquoted)
+  unquoted = spaced.trim_start_chars(margin_chars)
+  indent = raw.bytes.skip(0, margin_chars)
+  item = if @is_wrapped_number(unquoted, indent) { none } else { list_item(unquoted) }
   line = Line { number, text: item else unquoted, is_indented: raw.trim_start().size < raw.size }
 
   if @fence is some(fence) {
@@ -88,8 +93,19 @@ fn Parser.add_line(edit self, number: Int, raw: Str) {
     @extend_question(if item is none { " " } else { "\n" }, unquoted)
   } else {
     if item is not none or @question is not none { @end_block() }
+    if @paragraph.is_empty() {
+      @margin = if item is none { indent } else { indent + 1 }
+    }
+
     @paragraph.push(line)
   }
+}
+
+// Whether a line that starts with a number, as "443) and so on" does, goes on from the one above.
+fn Parser.is_wrapped_number(self, text: Str, indent: Int) -> Bool {
+  above = @paragraph.last() else return false
+  number = text[..text.bytes.skip(0, ascii_set("0123456789"))].to_int() else return false
+  number > 1 and indent >= @margin and above.is_broken_off()
 }
 
 fn Parser.is_question_open(self) -> Bool { @question is not none and not @is_after_empty_line }
@@ -97,7 +113,9 @@ fn Parser.is_question_open(self) -> Bool { @question is not none and not @is_aft
 fn Parser.continues_question(self, line: Line, is_list_item: Bool) -> Bool {
   question = @question else return false
   is_next_item = question.is_list_item and is_list_item and not line.is_indented
-  @is_question_open() and not is_next_item and not sentences.has_blank(line.text)
+  @is_question_open()
+    and not is_next_item
+    and not sentences.has_blank(line.text, above: question.answer else question.prompt)
 }
 
 fn Parser.extend_question(edit self, separator: Str, text: Str) {

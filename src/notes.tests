@@ -57,6 +57,18 @@ test "a wrapped line may start with a number" {
     == ["2: {above} 443) and then the [...]. = gateway"]
 }
 
+test "a numbered list may have long items, and needn't start at 1" {
+  long = "Stop all of the traffic that comes from outside to the old proxy"
+  expect cards_in("Part two\n7. {long}\n8. Wait for <Ann»") == ["3: Wait for [...] = Ann"]
+  expect cards_in("{long}:\n8. Wait for <Ann»") == ["2: Wait for [...] = Ann"]
+  expect cards_in("{long}\n1. Wait for <Ann»") == ["2: Wait for [...] = Ann"]
+}
+
+test "a stray backtick doesn't hide the lines below it" {
+  last = each("Don`t", "Run `make`", "`Quoted' words")
+  expect cards_in("It`s late\nAsk <Ann»\n{last}") == ["2: Ask [...] = Ann"]
+}
+
 test "a wrapped sentence may have something after its stop" {
   expect cards_in("Ship on <Tuesday» after\nAnn signs.[^1]")
     == ["1: Ship on [...] after Ann signs.[^1] = Tuesday"]

@@ -47,49 +47,55 @@ const abbreviations = Set.of(
 
 // Returns all of the paragraph's sentences, and adds any malformed blanks to `problems`.
 pub fn split(lines: [Line], edit problems: List<Problem>) -> List<Sentence> {
-  var paragraph = Paragraph {}
-  for index, line in lines {
-    if index > 0 { paragraph.add_line_break(lines[index - 1], line) }
-    paragraph.add_line(line)
-  }
-
+  var paragraph = Paragraph(lines)
   paragraph.abandon_open_blank()
   problems.extend(paragraph.problems)
   paragraph.sentences()
 }
 
-fn Paragraph.add_line_break(edit self, above: Line, below: Line) {
-  is_short = unicode.display_width(above.text) < wrapped_line_columns
-  if @is_at_full_stop() {
-    @add_gap(:full_stop, width: 1, is_line_break: true)
-  } else if @open_blank is none {
-    kind: GapKind = if is_short and not below.is_indented { :short_line } else { :wrapped_line }
-    @add_gap(kind, width: 1, is_line_break: true)
-  }
-
-  @add_space()
-}
-
-fn Paragraph.add_line(edit self, line: Line) {
-  var rest: Str = line.text
+fn Paragraph.new(lines: [Line]) -> Paragraph {
+  source = lines.map(line => copy line.text).join("\n")
+  var paragraph = Paragraph {}, rest: Str = source, index = 0
   while not rest.is_empty() {
-    if code_span(rest) is some(code) {
-      @text.add(code)
+    if rest.starts_with("\n") {
+      paragraph.end_line()
+      paragraph.add_line_break(lines[index], lines[index + 1])
+      index += 1
+      rest = rest[1..]
+    } else if code_span(rest) is some(code) {
+      paragraph.text.add(code.replace("\n", " "))
+      index += code.count("\n")
       rest = rest[code.size..]
     } else if rest.starts_with(`{{`) {
-      @abandon_open_blank()
-      @open_blank = Blank { start: @text.size, end: @text.size, line: line.number }
-      rest = rest[2..].trim_start()
-    } else if @open_blank is some(blank) and closes_blank(rest, @text[blank.start..]) {
-      @close_blank(blank)
+      paragraph.open_blank_on(lines[index])
+      rest = rest[2..].trim_start_chars(" ")
+    } else if paragraph.open_blank is some(blank)
+        and closes_blank(rest, paragraph.text[blank.start..]) {
+      paragraph.close_blank(blank)
       rest = rest[2..]
     } else {
-      char = rest.next_char() else panic("the rest of the line isn't empty")
-      @add_char(char, rest)
+      char = rest.next_char() else panic("the rest of the paragraph isn't empty")
+      paragraph.add_char(char, rest)
     }
   }
 
-  if without_closers(@text).last_bytes(1) is "." | "?" | "!" | ":" { @last_stop = @text.size }
+  paragraph.end_line()
+  paragraph
+}
+
+fn Paragraph.end_line(edit self) {
+  if ends_like_prose(@text) { @last_stop = @text.size }
+}
+
+fn Paragraph.add_line_break(edit self, above: Line, below: Line) {
+  if @is_at_full_stop() {
+    @add_gap(:full_stop, width: 1, is_line_break: true)
+  } else if @open_blank is none {
+    is_short = above.is_short() and not below.is_indented
+    @add_gap(if is_short { :short_line } else { :wrapped_line }, width: 1, is_line_break: true)
+  }
+
+  @add_space()
 }
 
 fn Paragraph.add_char(edit self, char: Char, rest: Str) {
@@ -98,11 +104,13 @@ fn Paragraph.add_char(edit self, char: Char, rest: Str) {
     return @add_space()
   }
 
-  // These may be apostrophes, or open one kind of quotes and close another.
+  // Some quotes may be apostrophes, and “ opens in English but closes in German.
   may_open = char != '\'' or @text.last_bytes(1) is "" | " " | "("
   may_close = not (char is '\'' | '’' | '“' and starts_word(rest))
+  may_be_stop = char is '.' | '?' | '!' and not @text.ends_with(" ") and not starts_word(rest)
   @text.push_char(char)
   if @open_blank is not none { return }
+  if may_be_stop and @is_at_full_stop() { @last_stop = @text.size }
   if may_close and edit @open_asides.get(char) is some(starts) and starts.pop() is some(start) {
     @withdraw_stops(after: start)
   } else if may_open and closer_of(char) is some(closer) {
@@ -147,6 +155,11 @@ fn Paragraph.add_space(edit self) {
 fn Paragraph.add_gap(edit self, kind: GapKind, width: Int, is_line_break: Bool = false) {
   if kind == :full_stop { @last_stop = @text.size }
   @gaps.push(Gap { at: @text.size, resumes: @text.size + width, kind, is_line_break })
+}
+
+fn Paragraph.open_blank_on(edit self, line: Line) {
+  @abandon_open_blank()
+  @open_blank = Blank { start: @text.size, end: @text.size, line: line.number }
 }
 
 fn Paragraph.close_blank(edit self, blank: Blank) {
@@ -216,15 +229,26 @@ fn Paragraph.sentences(self) -> List<Sentence> {
   found
 }
 
+fn Line.is_short(self) -> Bool { unicode.display_width(@text) < wrapped_line_columns }
+
+// Whether the line looks as if it ran out of room in the middle of a sentence.
+pub fn Line.is_broken_off(self) -> Bool { not @is_short() and not ends_like_prose(@text) }
+
+fn ends_like_prose(text: Str) -> Bool {
+  without_closers(text).last_bytes(1) is "." | "?" | "!" | ":"
+}
+
 fn without_closers(text: Str) -> Str {
   unicode.split_suffix_where(text, char => char is ')' | '"' | '”' | '*' | '_').0
 }
 
-// The next word decides, whatever braces, brackets or signs come before it. Code may start one.
+// The line's next word decides, whatever braces, brackets or signs come before it. Code may start
+// one.
 fn starts_sentence(rest: Str) -> Bool {
-  var word = unicode.split_prefix_where(rest, char => not is_in_word(char) and char != '`').1
+  var word =
+    unicode.split_prefix_where(rest, char => not is_in_word(char) and char is not '`' | '\n').1
   first = word.next_char() else return false
-  not unicode.is_lower(first) and not first.is_digit()
+  first != '\n' and not unicode.is_lower(first) and not first.is_digit()
 }
 
 fn starts_word(rest: Str) -> Bool {
@@ -243,12 +267,18 @@ fn code_span(text: Str) -> Str? {
   ticks = text[..text.bytes.skip(0, "`")]
   if ticks.is_empty() { return none }
   length = text[ticks.size..].find_bytes(ticks) else return ticks
-  text[..length + 2 * ticks.size]
+  code = text[..length + 2 * ticks.size]
+
+  // A stray backtick mustn't hide the lines below it, so there the closing one has to end a word.
+  ends_word =
+    code.trim_suffix(ticks).last_bytes(1) is not " " | "\n" and not starts_word(text[code.size..])
+  if code.has('\n') and not ends_word { ticks } else { code }
 }
 
-// Whether the line opens a blank outside its `code`.
-pub fn has_blank(line: Str) -> Bool {
-  var paragraph = Paragraph {}
-  paragraph.add_line(Line { number: 1, text: line })
-  paragraph.open_blank is not none or not paragraph.blanks.is_empty()
+// Whether the line opens a blank outside `code`, which may have begun in the text above it.
+pub fn has_blank(line: Str, above: Str = "") -> Bool {
+  if not line.contains(`{{`) { return false }
+  lines = [Line { number: 1, text: above.replace("\n", " ") }, Line { number: 2, text: line }]
+  paragraph = Paragraph(lines)
+  paragraph.open_blank?.line == 2 or paragraph.blanks.any(blank => blank.line == 2)
 }
