@@ -35,6 +35,25 @@ test "moving a card keeps its history" {
   expect deck.cards[1].history == was.history and deck.cards[1].progress == was.progress
 }
 
+test "moving a question with code into a list keeps its schedule" {
+  var deck = studied("Q: How?\nA: Run\n```\nmake\n```")
+  expect deck.edit_notes("- Q: How?\n  A: Run\n  ```\n  make\n  ```") == Changes {}
+}
+
+test "a question in an inner list doesn't take the next item for its answer" {
+  var deck = studied("Q: Port?\nA: 80")
+  expect deck.edit_notes("- Ops\n  - Q: Port?\n    A: 80\n  - Lunch is at noon") == Changes {}
+}
+
+test "wrapping an answer keeps its schedule" {
+  (before, after) = each(
+    ("Q: Port?\nA: It is 80. Or 443.", "Q: Port?\nA: It is\n80. Or 443."),
+    ("首都は<東京都>です。", "首都は<東京\n都>です。"),
+  )
+  var deck = studied(before)
+  expect deck.edit_notes(after) == Changes {}
+}
+
 test "a card that's cut now and pasted later keeps its history" {
   var deck = studied("The port is <80>.")
   expect deck.edit_notes("") == Changes { gone: 1 }
