@@ -1,6 +1,7 @@
 import json
 import ./cards { Event }
 import ./helpers { day, many_facts, marks_in }
+import ./notes
 import ./schedule { Grade, Progress }
 
 fn Deck.edit_notes(edit self, a: Str, b: Str = "", on: Int = 0) -> ignorable Changes {
@@ -52,6 +53,50 @@ test "wrapping an answer keeps its schedule" {
   )
   var deck = studied(before)
   expect deck.edit_notes(after) == Changes {}
+}
+
+table Answer | text: Str {
+  words      | "It is 80. Or 443 - with TLS."
+  rewrapped  | "It is\n80. Or 443\n- with TLS."
+  steps      | "\n1. build\n   - twice\n2. ship"
+  code       | "Run\n```\nif a:\n    b\n\n>>> c\n```"
+  tabbed     | "Run\n```\nif a:\n\tb\n>>> c\n```"
+}
+
+// What a question can be put inside: the start of its first line and of the others, and the text
+// that follows it there.
+table Container | first: Str  | margin: Str | after: Str {
+  bullet        | "- "        | "  "        | "\n- Lunch is at noon"
+  numbered      | "1. "       | "   "       | "\n2. Parking is free"
+  under_item    | "- Ops\n  " | "  "        | "\n- Web"
+  quote         | "> "        | "> "        | ""
+  indented      | "\t"        | "\t"        | ""
+}
+
+fn laid_out(question: Text, containers: [Container]) -> Text {
+  var text = question
+  for it in containers {
+    if it is :bullet | :numbered and not text.starts_with("Q:") { continue }  // One to a line.
+    text = it.first + text.replace("\n", "\n{it.margin}") + it.after
+  }
+
+  text
+}
+
+test "however a question is laid out, it restarts only if its answer's words change" (
+  before: (Answer, List<Container>),
+  after: (Answer, List<Container>),
+) {
+  var deck = Deck()
+  for (answer, containers) in [before, after] {
+    found = notes.parse("a.md", laid_out("Q: How?\nA: {answer.text}", containers.first_items(2)))
+    expect found.marks.size == 1
+    _ = deck.follow_notes(found.marks, day(0))
+    if deck.cards[1].history.is_empty() { deck.cards[1].answer(:good, day(0)) }
+  }
+
+  is_same = before.0.text.words().list() == after.0.text.words().list()
+  expect deck.cards.size == 1 and (deck.cards[1].progress.state is :new) == not is_same
 }
 
 test "a card that's cut now and pasted later keeps its history" {
