@@ -25,7 +25,7 @@ pub spec fn keeps_history(was: Card, now: Card) -> Bool {
 
 // All that an edit of the notes may do to a card.
 pub spec fn is_followed(was: Card, now: Card) -> Bool {
-  if now.mark.answer == was.mark.answer {
+  if now.mark.has_answer_of(was.mark) {
     now.progress == was.progress and now.history == was.history
   } else {
     now.progress == Progress {} and keeps_history(was, now)
@@ -39,7 +39,7 @@ pub fn Card.follow(edit self, found: Mark?, today: Today) {
 
   @is_in_notes = found is not none
   mark = found else return
-  if mark.answer != @mark.answer {
+  if not mark.has_answer_of(@mark) {
     if @progress.state is not :new { @history.push(Event { date: today, what: :restarted }) }
     @progress = Progress {}
   }

@@ -215,7 +215,7 @@ fn count_changes(cards: Map<Id, Card>, pairing: Pairing) -> Changes {
   for id, card in cards {
     match pairing.followed.get(id) {
       none => if card.is_in_notes { changes.gone += 1 }
-      some(mark) if mark.answer != card.mark.answer => changes.restarted += 1
+      some(mark) if not mark.has_answer_of(card.mark) => changes.restarted += 1
       some(_) if not card.is_in_notes => changes.returned += 1
       some(mark) => if mark.prompt != card.mark.prompt { changes.reworded += 1 }
     }
@@ -389,7 +389,7 @@ pub spec fn are_others_alone(was: Map<Id, Card>, now: Map<Id, Card>, id: Id) -> 
 pub fn Deck.answer(edit self, id: Id, shown: Card, grade: Grade, today: Today) -> Bool {
   claim result
     == ((old @cards).get(id) is some(was)
-      and was.mark.answer == shown.mark.answer
+      and was.mark.has_answer_of(shown.mark)
       and was.history == shown.history)
   claim if result {
     is_answered((old @cards)[id], @cards[id], grade, today)
@@ -410,7 +410,7 @@ pub fn Deck.answer(edit self, id: Id, shown: Card, grade: Grade, today: Today) -
   claim begins_only(old @days, @days, today)
 
   card = @cards.get(id) else return false
-  is_as_shown = card.mark.answer == shown.mark.answer and card.history == shown.history
+  is_as_shown = card.mark.has_answer_of(shown.mark) and card.history == shown.history
   if not is_as_shown { return false }
   @cards[id].answer(grade, today)
 

@@ -55,6 +55,14 @@ test "wrapping an answer keeps its schedule" {
   expect deck.edit_notes(after) == Changes {}
 }
 
+test "a card is followed if it's respaced as it's reworded, moved or answered" {
+  var deck = studied("Q: How?\nA: a\n- b\n\nQ: How?\nA: c\n- d\n\nQ: Who signs?\nA: e\n- f")
+  shown = copy deck.cards[1]
+  changes = deck.edit_notes("Q: How?\nA: c - d\n\nQ: How?\nA: a - b", "Q: Who signs off?\nA: e - f")
+  expect changes == Changes { reworded: 1 } and deck.summary() == "1=a - b 2=c - d 3=e - f"
+  expect deck.answer(1, shown, :good, day(2))
+}
+
 table Answer | text: Str {
   words      | "It is 80. Or 443 - with TLS."
   rewrapped  | "It is\n80. Or 443\n- with TLS."

@@ -2,7 +2,7 @@
 import ./cards { Card, Id }
 import ./notes { Mark }
 import ./pairing { Pairing }
-import ./wording { Wording }
+import ./wording { Wording, without_layout }
 
 // The cards and the marks that have no partner yet.
 type Matcher { ids: List<Id>, marks: List<Mark>, followed: Map<Id, Mark> = Map() }
@@ -16,6 +16,11 @@ pub fn follow_edits(
   take free: List<Mark>,
 ) -> Map<Id, Mark> {
   var matcher = Matcher { ids: unpaired, marks: free }
+  matcher.pair_equal(
+    cards,
+    _ => true,
+    mark => (without_layout(mark.prompt), without_layout(mark.answer)),
+  )
 
   // Given another answer, or else reworded. In the other order, two cards whose answers traded
   // places would pass as reworded. A prompt that several cards have doesn't say which one a mark
@@ -117,11 +122,11 @@ data Candidate { id: Id, index: Int, likeness: Int, is_same_file: Bool }
 // Pairs eligible cards with marks that have the same answer, starting with the most alike.
 fn Matcher.pair_reworded(edit self, cards: Map<Id, Card>, is_eligible: fn(Card) -> Bool) {
   eligible = @ids.filter(id => is_eligible(cards[id]))
-  ids_by_answer = eligible.group_by(id => copy cards[id].mark.answer)
+  ids_by_answer = eligible.group_by(id => without_layout(cards[id].mark.answer))
   wordings = Map.of(eligible, id => (id, Wording(cards[id].mark.prompt)))
   var candidates = List<Candidate>()
   for index, mark in @marks {
-    ids = ids_by_answer.get(mark.answer) else continue
+    ids = ids_by_answer.get(without_layout(mark.answer)) else continue
     wording = Wording(mark.prompt)
     for id in ids {
       if not could_be_reworded(cards[id], wordings[id], mark, wording) { continue }

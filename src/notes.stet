@@ -2,6 +2,7 @@
 import json { Json }
 import unicode
 import ./sentences { Line, Problem, Sentence }
+import ./wording
 
 pub data Place is Json { file: Text, line: Int }
 
@@ -18,6 +19,11 @@ pub data Mark is Json {
   role: Role? = none,
 }
 
+// Spacing and line wrapping don't make another answer.
+pub fn Mark.has_answer_of(self, other: Mark) -> Bool {
+  @answer == other.answer or wording.without_layout(@answer) == wording.without_layout(other.answer)
+}
+
 // Where a blank stands among several. `outline` is their sentence with all of them hidden. Blanks
 // that are only listed, as in "A, B and C", have the same `position`.
 pub data Role { outline: Text, position: Int }
@@ -30,7 +36,7 @@ const hole = "[...]"
 // What indents or quotes a line.
 const margin_chars = ascii_set("> \t")
 
-data Question { line: Int, is_list_item: Bool, prompt: Text, answer: Text? = none }
+data Question { line: Int, prompt: Text, answer: Text? = none }
 
 // At most one of `paragraph` and `question` is being read at a time.
 type Parser {
@@ -38,13 +44,17 @@ type Parser {
   found: Findings = Findings {},
   paragraph: List<Line> = [],
   question: Question? = none,
-  margin: Int = 0,  // a line that's indented less than this is outside the paragraph's list item
+  margin: Int = 0,  // an item that's indented less than this isn't inside the paragraph or question
   is_after_empty_line: Bool = false,
   fence: Fence? = none,
 }
 
-// The line that opened a block of code.
-data Fence { marker: Text, line: Int }
+// The line that opened a block of code. Its `margin` isn't part of the code.
+data Fence { marker: Text, line: Int, margin: Text }
+
+fn Fence.code_in(self, line: Str) -> Text {
+  (line.strip_prefix(@margin) else line.trim_prefix(@margin.trim_end())).trim_end()
+}
 
 pub fn parse(file: Str, text: Str) -> Findings {
   var parser = Parser { file }
@@ -62,14 +72,16 @@ fn Parser.add_line(edit self, number: Int, raw: Str) {
   unquoted = spaced.trim_start_chars(margin_chars)
   indent = raw.bytes.skip(0, margin_chars)
   item = if @is_wrapped_number(unquoted, indent) { none } else { list_item(unquoted) }
-  line = Line { number, text: item else unquoted, is_indented: raw.trim_start().size < raw.size }
+  margin = if item is none { indent } else { indent + 1 }
+  is_indented = not raw[..indent].replace("> ", "").replace(">", "").is_empty()
+  line = Line { number, text: item else unquoted, is_indented }
 
   if @fence is some(fence) {
     is_closing = fence_marker(unquoted) == unquoted and unquoted.starts_with(fence.marker)
-    if is_closing { @fence = none } else { @extend_question("\n", raw.trim_end()) }
+    if is_closing { @fence = none } else { @extend_question("\n", fence.code_in(raw)) }
   } else if fence_marker(line.text) is some(marker) {
     if not @is_question_open() { @end_block() }
-    @fence = Fence { marker, line: number }
+    @fence = Fence { marker, line: number, margin: raw[..indent] }
   } else if line.text.trim_chars(ascii_set("-=*_ ")).is_empty() {
     // A question may have an empty line before its answer.
     if @question is some(question) and question.answer is none {
@@ -79,7 +91,8 @@ fn Parser.add_line(edit self, number: Int, raw: Str) {
     }
   } else if line.text.strip_prefix("Q:") is some(prompt) {
     @end_block()
-    @question = Question { line: number, is_list_item: item is not none, prompt: prompt.trim() }
+    @question = Question { line: number, prompt: prompt.trim() }
+    @margin = margin
   } else if line.text.strip_prefix("A:") is some(answer)
       and edit @question is some(question)
       and question.answer is none {
@@ -89,14 +102,11 @@ fn Parser.add_line(edit self, number: Int, raw: Str) {
     @end_block()
     @paragraph.push(Line { ..line, text: alone })
     @end_block()
-  } else if @continues_question(line, is_list_item: item is not none) {
+  } else if @continues_question(line, is_next_item: item is not none and indent < @margin) {
     @extend_question(if item is none { " " } else { "\n" }, unquoted)
   } else {
     if item is not none or @question is not none { @end_block() }
-    if @paragraph.is_empty() {
-      @margin = if item is none { indent } else { indent + 1 }
-    }
-
+    if @paragraph.is_empty() { @margin = margin }
     @paragraph.push(line)
   }
 }
@@ -110,9 +120,8 @@ fn Parser.is_wrapped_number(self, text: Str, indent: Int) -> Bool {
 
 fn Parser.is_question_open(self) -> Bool { @question is not none and not @is_after_empty_line }
 
-fn Parser.continues_question(self, line: Line, is_list_item: Bool) -> Bool {
+fn Parser.continues_question(self, line: Line, is_next_item: Bool) -> Bool {
   question = @question else return false
-  is_next_item = question.is_list_item and is_list_item and not line.is_indented
   @is_question_open()
     and not is_next_item
     and not sentences.has_blank(line.text, above: question.answer else question.prompt)

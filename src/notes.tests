@@ -153,6 +153,12 @@ test "an answer can be a list or code" {
     == ["1: How? = Run\nmake\n\n  \{\{x}}"]
 }
 
+test "the margin of a list or a quote isn't part of what it holds" {
+  expect cards_in("> Q: How?\n> A: Run\n> ```\n> >>> a\n>\n>   b\n> ```")
+    == ["1: How? = Run\n>>> a\n\n  b"]
+  expect cards_in("> - The <api» talks\n>   to the db") == ["1: The [...] talks to the db = api"]
+}
+
 test "an unfinished question is reported" {
   expect cards_in("Q: a\n\nProse.\nA: b") == ["1! this question has no answer"]
   expect cards_in("Q: a\nA:\nQ:\nA: b")

@@ -39,6 +39,20 @@ pub fn is_distinctive(answer: Str) -> Bool {
   }
 }
 
+// The text with one space between its words, and none between Chinese or Japanese letters, where a
+// line may break anywhere.
+pub fn without_layout(text: Str) -> Text {
+  var plain = "", is_after_wide = false
+  for word in unicode.words(text) {
+    widths = word.char_list().map(unicode.char_width)
+    if not plain.is_empty() and not (is_after_wide and widths.first() == 2) { plain.push(' ') }
+    plain.add(word)
+    is_after_wide = widths.last() == 2
+  }
+
+  plain
+}
+
 fn stem(word: Str) -> Text {
   if word.bytes.any(byte => byte.is_digit()) { return word }
   word.trim_suffix("s").first_chars(stem_chars)
@@ -66,3 +80,6 @@ expect Wording("It is").resembles(Wording("That is"))
 expect Wording("日本の首都は").resembles(Wording("日本国の首都が"))
 expect is_distinctive("Tuesday") and is_distinctive("5432") and is_distinctive("no limit")
 expect not is_distinctive("Yes.") and not is_distinctive("42")
+
+expect without_layout(" rm -r\n\t/ tmp ") == "rm -r / tmp"
+  and without_layout("東\n京 A") == "東京 A"
