@@ -159,6 +159,21 @@ test "the margin of a list or a quote isn't part of what it holds" {
   expect cards_in("> - The <api» talks\n>   to the db") == ["1: The [...] talks to the db = api"]
 }
 
+test "a blank that answers the sentence before it is asked with that sentence" {
+  expect cards_in("Is staging backed up? <No»\n\nCan interns merge?\n**<No»**.")
+    == ["1: Is staging backed up? [...] = No", "4: Can interns merge? **[...]**. = No"]
+}
+
+test "a blank with nothing to ask is reported" {
+  expect cards_in("Steps:\n- <build»") == ["2! this blank has no sentence around it"]
+}
+
+test "a phrase, a question or an answer that can't be seen is empty" {
+  expect cards_in("Use <\u{feff}».") == ["1! this blank is empty"]
+  expect cards_in("Q: a\nA: \u{200b}\nQ: \u{200b}\nA: b")
+    == ["1! this question has no answer", "3! this question is empty"]
+}
+
 test "an unfinished question is reported" {
   expect cards_in("Q: a\n\nProse.\nA: b") == ["1! this question has no answer"]
   expect cards_in("Q: a\nA:\nQ:\nA: b")
