@@ -192,6 +192,7 @@ table Piece  | text: Str {
   stop       | ". "
   line_break | "\n"
   word       | "Éa"
+  blank      | `{{Éa}}`
 }
 
 test "whatever the notes hold, every card has a prompt and an answer" (
@@ -200,5 +201,35 @@ test "whatever the notes hold, every card has a prompt and an answer" (
 ) {
   for mark in parse("a.md", pieces.map(piece => piece.text).join("") + noise).marks {
     expect not mark.prompt.is_blank() and not mark.answer.is_blank()
+    expect mark.prompt is not "[...]" | "[...]."
   }
+}
+
+table Setting | text: Str {
+  after_query | "Who? @"
+  after_stop  | "Ask. @."
+  next_line   | "Owner:\n@"
+  twice       | "Who? @! @"
+  alone       | "@"
+  item        | "- @"
+  heading     | "# @"
+  symbol      | "♠ @"
+}
+
+test "each blank is a card with something to go on, or is reported" (settings: List<Setting>) {
+  text = settings.map(it => it.text).join(each("\n", "\n\n"))
+  found = parse("a.md", text.replace("@", `{{Ann}}`))
+  expect found.marks.size + found.problems.size == text.count("@")
+  expect found.problems.size <= settings.count(it => it is :twice | :alone | :item | :heading)
+  for mark in found.marks {
+    expect not mark.prompt.trim_chars(ascii_set("[.]! ")).is_empty()
+  }
+}
+
+test "questions with blanks for answers are a card each, however they're spaced" {
+  (within, between) = (each(" ", "\n"), each("\n", "\n\n", "\n- "))
+  (answer, stop) = (each("Ann", "the captain"), each("", "."))
+  prompts = List.filled_by(each(2, 12), index => "Who owns no{index}? [...]{stop}")
+  text = prompts.join(between).replace(" [...]", "{within}\{\{{answer}}}")
+  expect parse("a.md", text).marks.map(mark => copy mark.prompt) == prompts
 }
