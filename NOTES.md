@@ -23,6 +23,7 @@ SPEC.md is a short brief. These are the readings that were chosen, for the owner
 - An empty line, a heading, a list item or a table row starts a new sentence.
 - A sentence may be wrapped, even inside `code`. But lines under 60 columns with no stop after them in their paragraph are separate facts, unless the next is indented. So are more than 10 lines that have more than 10 blanks and no stop between them.
 - After a line of 60 columns or more with no stop or colon, a number above 1, as in "443)", is wrapped text and doesn't begin a list.
+- A blank that would be a whole sentence, as in "Who signs? {{Ann}}", joins the sentence before it in its paragraph. If there's none, it gets a warning and no card.
 - An answer also ends at a heading, a table row, the next `Q:`, a line with a blank, or the next item of the list that its question is in.
 - Two marks with the same prompt and answer are one card, wherever they are.
 - A question is a sentence of its own, even if another has the same words.

@@ -143,6 +143,10 @@ fn Parser.end_block(edit self) {
 
 fn Parser.add_blanks(edit self, sentence: Sentence) {
   Sentence { text, blanks } = sentence
+  if sentence.is_lone_blank() {
+    return @report(blanks[0].line, "this blank has no sentence around it")
+  }
+
   var outline = "", positions = List<Int>(), position = 0, end = 0
   for blank in blanks {
     between = text[end..blank.start]
@@ -166,8 +170,8 @@ fn Parser.add_blanks(edit self, sentence: Sentence) {
 
 fn Parser.add_question(edit self, question: Question) {
   Question { line, prompt, .. } = question
-  if prompt.is_empty() { return @report(line, "this question is empty") }
-  if question.answer is some(answer) and not answer.is_empty() {
+  if prompt.is_blank() { return @report(line, "this question is empty") }
+  if question.answer is some(answer) and not answer.is_blank() {
     // The answer is in the sentence, or all the questions that read "Port?" would wait their turn.
     sentence = "{prompt}\n{answer}"
     @found.marks.push(Mark { prompt, answer, sentence, place: Place { file: @file, line } })

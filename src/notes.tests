@@ -162,6 +162,7 @@ test "the margin of a list or a quote isn't part of what it holds" {
 test "a blank that answers the sentence before it is asked with that sentence" {
   expect cards_in("Is staging backed up? <No»\n\nCan interns merge?\n**<No»**.")
     == ["1: Is staging backed up? [...] = No", "4: Can interns merge? **[...]**. = No"]
+  expect cards_in("首都は？\n<東京»") == ["2: 首都は？ [...] = 東京"]
 }
 
 test "a blank with nothing to ask is reported" {

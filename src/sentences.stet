@@ -13,6 +13,16 @@ pub data Blank { start: Int, end: Int, line: Int }
 // `text` has no braces around its blanks, so marking another phrase leaves it the same.
 pub data Sentence { text: Text, blanks: List<Blank> }
 
+// Whether it's just one blank, so that its card would have nothing to show.
+pub fn Sentence.is_lone_blank(self) -> Bool {
+  [blank] = @blanks[..] else return false
+  @text[..blank.start].trim_chars(emphasis).is_empty() and is_only_a_stop(@text[blank.end..])
+}
+
+const emphasis = ascii_set("*_")
+
+fn is_only_a_stop(text: Str) -> Bool { text.trim_chars(emphasis) is "" | "." | "!" | "。" }
+
 pub data Problem { line: Int, message: Text }
 
 // A place where a sentence may end. `resumes` is where the next one would start.
@@ -88,7 +98,7 @@ fn Paragraph.end_line(edit self) {
 }
 
 fn Paragraph.add_line_break(edit self, above: Line, below: Line) {
-  if @is_at_full_stop() {
+  if @is_at_full_stop() or (@has_just_answered() and starts_sentence(below.text)) {
     @add_gap(:full_stop, width: 1, is_line_break: true)
   } else if @open_blank is none {
     is_short = above.is_short() and not below.is_indented
@@ -165,7 +175,7 @@ fn Paragraph.open_blank_on(edit self, line: Line) {
 fn Paragraph.close_blank(edit self, blank: Blank) {
   @open_blank = none
   @text.truncate(blank.start + @text[blank.start..].trim_end().size)
-  if @text.size == blank.start {
+  if @text[blank.start..].is_blank() {
     @problems.push(Problem { line: blank.line, message: "this blank is empty" })
   } else {
     @blanks.push(Blank { ..blank, end: @text.size })
@@ -190,6 +200,15 @@ fn Paragraph.is_at_full_stop(self) -> Bool {
   not (before.ends_with(".") or word.char_count() == 1 or abbreviations.has(word.lower_ascii()))
 }
 
+// Whether the text so far ends in a question and then a blank.
+fn Paragraph.has_just_answered(self) -> Bool {
+  blank = @blanks.last() else return false
+  question = @text[..blank.start].trim_end_chars(ascii_set("*_ "))
+  @open_blank is none
+    and is_only_a_stop(@text[blank.end..])
+    and (question.ends_with("?") or question.ends_with("？"))
+}
+
 // The gaps at which sentences do end, including the end of the paragraph.
 fn Paragraph.ends(self) -> List<Gap> {
   var ends = List<Gap>(), line_breaks = List<Gap>()
@@ -212,21 +231,34 @@ fn Paragraph.ends(self) -> List<Gap> {
 }
 
 fn Paragraph.sentences(self) -> List<Sentence> {
-  var found = List<Sentence>(), start = 0, next_blank = 0
+  var found = List<Sentence>(), start = 0, lead_start: Int? = none
   for end in @ends() {
-    text = @text[start..end.at].trim_start()
-    offset = end.at - text.size
-    var blanks = List<Blank>()
-    while @blanks.get(next_blank) is some(blank) and blank.start < end.at {
-      blanks.push(Blank { ..blank, start: blank.start - offset, end: blank.end - offset })
-      next_blank += 1
+    sentence = @sentence(start, end.at)
+
+    // A lone blank, as in "Who signs? {{Ann}}", belongs to the sentence that leads up to it.
+    is_lone = sentence.is_lone_blank()
+    if is_lone and lead_start is some(from) {
+      found[found.size - 1] = @sentence(from, end.at)
+      lead_start = none
+    } else if not sentence.text.is_empty() {
+      found.push(sentence)
+      lead_start = if is_lone { none } else { start }
     }
 
-    if not text.is_empty() { found.push(Sentence { text, blanks }) }
     start = end.resumes
   }
 
   found
+}
+
+fn Paragraph.sentence(self, start: Int, end: Int) -> Sentence {
+  text = @text[start..end].trim_start()
+  offset = end - text.size
+  first = @blanks.partition_point(blank => blank.start < start)
+  last = @blanks.partition_point(blank => blank.start < end)
+  blanks =
+    @blanks[first..last].map(it => Blank { ..it, start: it.start - offset, end: it.end - offset })
+  Sentence { text, blanks }
 }
 
 fn Line.is_short(self) -> Bool { unicode.display_width(@text) < wrapped_line_columns }
