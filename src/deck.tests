@@ -286,6 +286,13 @@ test "a similar sentence that's added is its own sentence" {
   expect deck.study(0) == "Oregon"
 }
 
+test "mending one entry of a word list doesn't hold back those that are added with it" {
+  var deck = deck_of("- The German word for dog is <Hund>")
+  expect deck.study(0) == "Hund"
+  deck.edit_notes("- The German word for a dog is <Hund>\n- The German word for cow is <Kuh>")
+  expect deck.study(0) == "Kuh"
+}
+
 fn Deck.due_counts(self, from: Int) -> List<Int> {
   List.filled_by(
     8,
