@@ -293,6 +293,40 @@ test "mending one entry of a word list doesn't hold back those that are added wi
   expect deck.study(0) == "Kuh"
 }
 
+// What an edit does to one entry of a list whose entries share most of their words.
+type EntryEdit = keep | reword | reword_and_change | cut | add
+
+test "an edit holds back no more sentences than were asked" (
+  edits: List<EntryEdit>,
+  asked: List<Bool>,
+) {
+  var before = "", after = ""
+  for index, it in edits {
+    entry = "- The German word for thing{index} is <Ding{index}>\n"
+    if it != :add { before.add(entry) }
+    after.add(match it {
+      :keep | :add => entry
+      :reword => entry.replace("The", "One")
+      :reword_and_change => entry.replace("The", "One").replace("Ding", "Sache")
+      :cut => ""
+    })
+  }
+
+  var deck = deck_of(before, new_per_day: 2 * edits.size)
+  ids = deck.cards.keys().filter(id => asked.get(id - 1) == true)
+  subjects = ids.map(id => " {deck.cards[id].mark.sentence.words().get(4) else ""} ")
+  for id in ids { expect deck.ask(id, day(0)) }
+  deck.edit_notes(after)
+  held_back = deck.in_reading_order().size - deck.queue(day(0)).size
+  expect held_back <= edits.count(it => it is :cut | :reword_and_change) and held_back <= ids.size
+
+  // An entry that was asked is still known, even with a new wording and a new answer.
+  for id in deck.queue(day(0)) {
+    expect not subjects.any(subject => deck.cards[id].mark.sentence.contains(subject))
+      or ids.has(id)
+  }
+}
+
 fn Deck.due_counts(self, from: Int) -> List<Int> {
   List.filled_by(
     8,

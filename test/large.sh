@@ -24,3 +24,14 @@ write_notes new 'gets looked after by'
 grep -Fx 'Cards in the notes: 20000 reworded.' errors
 grep -F 'Service0 gets looked after by [...]' out
 grep -F '  good' out
+
+# A word list's entries all look alike. Replacing a word in them, twice, mustn't make the deck grow.
+mkdir words && cd words
+seq 2000 | sed 's/.*/- The German word for thing& is {{Ding&}}/' > words.md
+yes 3 | "$PROGRAM" review > /dev/null
+size=$(wc -c < .cards.json)
+for word in Our The; do
+  sed "s/^- [A-Za-z]*/- $word/" words.md > edited && mv edited words.md
+  "$PROGRAM" limit
+  [ "$(wc -c < .cards.json)" -lt $((size + 2000)) ]
+done
