@@ -37,6 +37,7 @@ SPEC.md is a short brief. These are the readings that were chosen, for the owner
 - A mark with the same answer is the same card if their prompts share half their keywords. If the card was there at the last command, two of these will do: a shared keyword, the same file, or an answer that isn't yes, no, true, false or a number under 100.
 - If both the prompt and the answer change, it's a new card, and the old one counts as gone.
 - Blanks that trade places in a sentence start again, unless they're just listed, as in "A, B and C".
+- When a sentence that was asked today leaves the notes, the new sentence that's most like it counts as asked too, if they share half their keywords. So do those that its cards went to.
 - A card that's gone is kept, text and all, if it was ever answered. Otherwise it's forgotten.
 
 ### Studying

@@ -228,12 +228,15 @@ pub fn rewrites(cards: Map<Id, Card>, pairing: Pairing, shown: [Text]) -> List<R
 
   var after = Set.of(pairing.fresh.map(mark => copy mark.sentence))
   for _, mark in pairing.followed { after.add(mark.sentence) }
-  vanished = shown.filter(was => not after.has(was)).map(was => (copy was, Wording(was)))
-  for now in after.difference(before) {
-    wording = Wording(now)
-    for (was, old_wording) in vanished {
-      if old_wording.resembles(wording) { found.push(Rewrite { was, now }) }
-    }
+  vanished = Set.of(shown).difference(after)
+  if vanished.is_empty() { return found }
+
+  // Each becomes just the most alike, or one entry of a word list would hold back all the others.
+  arrivals = after.difference(before).map(now => (copy now, Wording(now)))
+  for was in vanished {
+    wording = Wording(was)
+    (now, closest) = arrivals.max_by(it => wording.likeness(it.1)) else continue
+    if wording.resembles(closest) { found.push(Rewrite { was, now }) }
   }
 
   found
