@@ -54,6 +54,15 @@ test "--notes names another folder, which has its own deck" with scenarios {
   })
 }
 
+test "running in a subfolder doesn't start a second deck without a word" with scenarios {
+  with_notes("We use <Go>.", () => {
+    write_file("work/b.md", marked("Ask <Ann>."))
+    review()
+    expect run_command("--notes work review").stderr.starts_with("Starting a new deck")
+    expect run_command("list").stderr.starts_with("cards: work/.cards.json: another deck")
+  })
+}
+
 test "a folder with no cards is left alone" with scenarios {
   with_notes("An <open blank.", () => {
     result = run_command("list")
