@@ -63,6 +63,22 @@ test "running in a subfolder doesn't start a second deck without a word" with sc
   })
 }
 
+type Depth = Int where 0 <= it < 3
+type Depths = List<Depth> where it.size <= 5
+
+test "a command says when it starts a deck, and names each deck below it" (depths: Depths)
+    with scenarios {
+  with_notes("", () => {
+    write_file("x/x/b.md", marked("Ask <Ann>."))
+    var decks = Set<Depth>()
+    for depth in depths {
+      stderr = run_command("--notes {"x/".repeat(depth)}. list").stderr
+      expect stderr.contains("Starting a new deck") == decks.add(depth)
+      expect stderr.count("another deck") == decks.count(other => other > depth)
+    }
+  })
+}
+
 test "a folder with no cards is left alone" with scenarios {
   with_notes("An <open blank.", () => {
     result = run_command("list")
