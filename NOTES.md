@@ -1,7 +1,8 @@
 # Notes
 
 ## Open questions
-SPEC.md is a short brief. These are the readings that were chosen, for the owner to confirm.
+SPEC.md is a short brief. These are the readings that were chosen, for the owner to confirm. REVIEWS.md has more.
+- **Should a subfolder use the deck above it?** Each folder that a command is run in has its own deck, and the rules below hold within one deck. So notes that are studied from two folders have two histories and two daily limits. The program says when it starts a deck, and warns of one below it. To use or refuse one above it, the limits in package.stet would have to let it read any file.
 - **What is a changed answer?** Any change but spacing and line wrapping, since `-r` and `-R` are different answers. So mending a typo restarts a card, and so does changing the answer back.
 - **Which card is it, when one takes over another's prompt?** If one edit rewords or cuts "Port: 80" and adds "Port: 22" to the same file, the text is the same as if the answer had been changed. It's read that way, so the card restarts. If no other card has that prompt, adding it to any file does the same. Running any command between the two edits keeps its history, unless it's the only card with that prompt and is still cut from that file.
 - **When has a card been asked?** As soon as its question is shown, even if the session ends there. The question gives away the sentence's other blanks.

@@ -26,7 +26,7 @@ cards forecast
 | `cards resume 1` | Brings back a suspended card. |
 | `cards limit 5` | Sets the daily limit on new cards, which starts at 10. With no number, shows it. |
 
-Each command reads the .md, .markdown and .txt files in and below the current folder, or the one that `--notes FOLDER` names. Your progress is kept there in `.cards.json`, so leave that out of a repository that you share.
+Each command reads the .md, .markdown and .txt files in and below the current folder, or the one that `--notes FOLDER` names. Your progress is kept there in `.cards.json`, so leave that out of a repository that you share. Always use the same folder: one above or below it gets a deck of its own, with its own history and daily rules. A command tells you when it starts a deck, and when there's another below it.
 
 ## Marking notes
 - **A blank** is a `{{phrase}}` in a sentence. Each is a card, which shows the rest of the sentence. Braces in `code` or in a fenced block aren't blanks.

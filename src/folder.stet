@@ -16,6 +16,10 @@ pub fn read(folder: Path) -> Contents {
   )
 
   for entry in entries {
+    if entry.name.ends_with("/.cards.json") {
+      contents.warnings.push("{entry.name}: another deck also asks the cards in that folder")
+    }
+
     if not is_notes(entry.name) or entry.stat.kind == :folder { continue }
     if entry.stat.kind != :file {
       contents.warnings.push("{entry.name}: skipped: not an ordinary file")

@@ -44,7 +44,8 @@ Options is cli.Cli { notes as "--notes FOLDER", command as "COMMAND" }
 // Brings the saved deck up to date with the notes, and returns it. The notes are read during this
 // run's turn at the deck, so that an older reading can't replace a newer one.
 fn load(notes: Path) -> (Deck, Today) {
-  if not store.exists(notes) { refuse_without_cards(notes) }
+  is_new = not store.exists(notes)
+  if is_new { refuse_without_cards(notes) }
   (deck, today, changes, warnings) = store.change(notes, (edit deck, today) => {
     contents = folder.read(notes)
     changes = deck.follow_notes(contents.marks, today)
@@ -52,6 +53,15 @@ fn load(notes: Path) -> (Deck, Today) {
   })
 
   warn(warnings)
+
+  // The program may not look above its folder, so it can't tell if the notes have a deck there.
+  if is_new {
+    io.print_error("Starting a new deck in this folder, with its own history and daily limit.")
+    io.print_error(
+      "If you study these notes from a folder above, delete this .cards.json and go there."
+    )
+  }
+
   if reports.changes(changes) is some(line) { io.print_error(line) }
   (deck, today)
 }

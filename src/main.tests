@@ -28,7 +28,12 @@ test "list shows the cards in every notes file" with scenarios {
          2  new  ops/b.TXT:2  Port?
 
         """,
-      stderr: "Cards in the notes: 2 added.\n",
+      stderr: """
+        Starting a new deck in this folder, with its own history and daily limit.
+        If you study these notes from a folder above, delete this .cards.json and go there.
+        Cards in the notes: 2 added.
+
+        """,
     }
 
     expect run_command("list").stderr == ""
