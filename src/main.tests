@@ -368,6 +368,20 @@ test "a card that keeps failing is suspended until it's resumed" with scenarios 
   })
 }
 
+test "resume doesn't call a card due if it has left the notes" with scenarios {
+  with_notes("We use <Go>.", () => {
+    for _ in 0..5 {
+      review("1")
+      move_clock(24h)
+    }
+
+    write_file("a.md", marked("Our language is <Golang>."))
+    expect run_command("resume 1").stdout == "Card 1 will be due when it's back in the notes.\n"
+    write_file("a.md", marked("We use <Go>."))
+    expect run_command("list").stdout.contains("1  today")
+  })
+}
+
 test "the forecast allows for the backlog, the limit and blanks that wait" with scenarios {
   after_vacation(() => {
     write_file("b.md", marked("We run <Go> on <Linux>. Ask <Ann>. Tell <Bob>."))
