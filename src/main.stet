@@ -95,7 +95,9 @@ fn run(options: Options) {
         fail store.Failure { message: "there's no suspended card {id}" }
       }
 
-      io.write_stdout("Card {id} is due again.\n")
+      is_gone = deck.cards.get(id)?.is_in_notes == false
+      outlook = if is_gone { "will be due when it's back in the notes" } else { "is due again" }
+      io.write_stdout("Card {id} {outlook}.\n")
     }
     :limit(wanted) => {
       if wanted is some(limit) {
