@@ -56,10 +56,8 @@ fn load(notes: Path) -> (Deck, Today) {
 
   // The program may not look above its folder, so it can't tell if the notes have a deck there.
   if is_new {
-    io.print_error("Starting a new deck in this folder, with its own history and daily limit.")
-    io.print_error(
-      "If you study these notes from a folder above, delete this .cards.json and go there."
-    )
+    io.print_error("Starting a new deck for these notes, with its own history and daily limit.")
+    io.print_error("If you study them from a folder above, name that folder with --notes.")
   }
 
   if reports.changes(changes) is some(line) { io.print_error(line) }

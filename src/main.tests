@@ -29,8 +29,8 @@ test "list shows the cards in every notes file" with scenarios {
 
         """,
       stderr: """
-        Starting a new deck in this folder, with its own history and daily limit.
-        If you study these notes from a folder above, delete this .cards.json and go there.
+        Starting a new deck for these notes, with its own history and daily limit.
+        If you study them from a folder above, name that folder with --notes.
         Cards in the notes: 2 added.
 
         """,

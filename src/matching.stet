@@ -16,6 +16,8 @@ pub fn follow_edits(
   take free: List<Mark>,
 ) -> Map<Id, Mark> {
   var matcher = Matcher { ids: unpaired, marks: free }
+
+  // Only spaced or wrapped differently.
   matcher.pair_equal(
     cards,
     _ => true,
