@@ -1,13 +1,18 @@
 # Notes
 
 ## Open questions
-SPEC.md is a short brief. These are the readings that were chosen, for the owner to confirm. REVIEWS.md has more.
+SPEC.md is a short brief. These are the readings that were chosen, for the owner to confirm.
 - **Should a subfolder use the deck above it?** Each folder that a command is run in has its own deck, and the rules below hold within one deck. So notes that are studied from two folders have two histories and two daily limits. The program says when it starts a deck, and warns of one below it. To use or refuse one above it, the limits in package.stet would have to let it read any file.
-- **What is a changed answer?** Any change but spacing and line wrapping, since `-r` and `-R` are different answers. So mending a typo restarts a card, and so does changing the answer back.
+- **What is a changed answer?** Any change but spacing and line wrapping, since `-r` and `-R` are different answers. So mending a typo restarts a card, and so does changing the answer back. Indenting code differently doesn't, even in Python.
 - **Which card is it, when one takes over another's prompt?** If one edit rewords or cuts "Port: 80" and adds "Port: 22" to the same file, the text is the same as if the answer had been changed. It's read that way, so the card restarts. If no other card has that prompt, adding it to any file does the same. Running any command between the two edits keeps its history, unless it's the only card with that prompt and is still cut from that file.
-- **When has a card been asked?** As soon as its question is shown, even if the session ends there. The question gives away the sentence's other blanks.
+- **Should a doubtful match keep a history?** It does. If "Staging runs in Ohio" and "Production runs in Oregon" trade answers and are reworded in one edit, each history follows its answer to the other fact, and neither restarts. And a sentence that's in two files loses its history if one copy is reworded before a command and the other after. The alternative is to ask the user, or to put ids in the notes.
+- **When has a card been asked?** As soon as its question is shown, even if the session ends there. The question gives away the sentence's other blanks. If two cards that were both shown are then joined in one sentence, the one that's unanswered may be shown again that day.
 - **What is a day?** A calendar date in the machine's time zone.
-- **Where does a sentence end?** In doubt it goes on, since that only keeps more blanks apart.
+- **Where does a sentence end?** In doubt it goes on, since that only keeps more blanks apart. But three kinds are still cut in two, so that their blanks can share a day: short lines with no stop at all, an unlisted abbreviation before a capital ("Bldg. A"), and one at the end of a line. They look just like separate facts.
+- **Should a card show more than its sentence?** It doesn't, so "Who approves? The {{boss}} does." asks "The [...] does.", and no card shows its heading.
+- **Should an answer go on past an empty line?** It doesn't, so a block of code that's set off by one is left out, with no warning if the answer has words before it.
+- **Which text is Markdown?** All of it, in .txt files too. A line that starts with `>` loses that sign, even in ">= 5", and a heading that's underlined with `~~~` opens a block of code. Braces in code that's only indented, or in an HTML comment, are blanks.
+- **Should `review --all` undo a spread?** It doesn't. Once a plain `review` has spread a backlog, those cards are no longer overdue.
 
 ## Rules that always hold
 1. I'm never asked two blanks from one sentence on the same day, even if I edit it between sessions.
@@ -24,7 +29,7 @@ SPEC.md is a short brief. These are the readings that were chosen, for the owner
 - An empty line, a heading, a list item or a table row starts a new sentence.
 - A sentence may be wrapped, even inside `code`. But lines under 60 columns with no stop after them in their paragraph are separate facts, unless the next is indented. So are more than 10 lines that have more than 10 blanks and no stop between them.
 - After a line of 60 columns or more with no stop or colon, a number above 1, as in "443)", is wrapped text and doesn't begin a list.
-- A blank that would be a whole sentence, as in "Who signs? {{Ann}}", joins the sentence before it in its paragraph. If there's none, it gets a warning and no card.
+- A blank that would be a whole sentence, as in "Who signs? {{Ann}}", joins the sentence before it in its paragraph, and after a question it may end that sentence with no stop. If there's none, it gets a warning and no card.
 - An answer also ends at a heading, a table row, the next `Q:`, a line with a blank, or the next item of the list that its question is in.
 - Two marks with the same prompt and answer are one card, wherever they are.
 - A question is a sentence of its own, even if another has the same words.

@@ -40,28 +40,28 @@ Each command reads the .md, .markdown and .txt files in and below the current fo
 - More than 10 overdue cards are spread over up to 7 days, starting with those closest to being forgotten.
 
 ## What's proved, and what's tested
-The proofs start from the marks that were found in the notes and the deck that was read from disk, and end at the deck that's handed over to be saved.
+The proofs are about one deck. They start from the marks that were found in the notes and the deck that was read from disk, and end at the deck that's handed over to be saved.
 
 **Proved**
 - **Every mark has exactly one card,** and every card that counts as in the notes has a mark.
-- **Moving a card keeps its history and schedule,** as long as its prompt and answer are the same. This needs a deck in which no two cards have the same prompt and answer. The program never makes two, but doesn't check a `.cards.json` that was edited by hand.
-- **A card whose answer changes starts again,** and one whose answer is the same keeps its schedule, whichever mark it's matched with. A mark that's matched with no card gets a new one. An answered card that's matched with no mark is kept as it was.
+- **Moving a card keeps its history and schedule,** as long as its prompt and answer stay the same, letter for letter. This needs a deck in which no two cards have the same prompt and answer. The program never makes two, but doesn't check a `.cards.json` that was edited by hand.
+- **A card whose answer changes starts again,** and one whose answer is the same keeps its schedule, whichever mark it's matched with. Telling a changed answer from one that's just spaced differently is only tested. A mark that's matched with no card gets a new one. An answered card that's matched with no mark is kept as it was.
 - **Two blanks from one sentence aren't asked on one day.** Once one is asked, the other's card is refused for that date, through any edits, answers and other questions. That leaves out a card that had already been shown that day, before an edit joined the two.
 - **A day has no more new cards than its limit,** or than the highest limit if you change it that day. No edit gives a place back.
 - **A date's record of what was asked is kept** until seven dates are remembered, it's the oldest, and another begins. So the two rules above hold for the last seven dates of study.
 - **No card is left out without a reason.** A new or due card is in the day's queue, unless its sentence is taken for that day, a sibling goes first, or it's new and the limit is used up. Among siblings, reviews go before new cards, and the one seen longest ago goes first. Whatever the clock once said, a scheduled card is never further off than its gap and a day, or a week.
 - **An answer is recorded** if the card's answer and history are as they were when it was shown. It goes into that card's history, sets its schedule and changes no other card. No operation on the deck takes anything out of a history.
 - **A session** shows a card only after the deck has let it in and a save has succeeded. It confirms an answer only after the deck has taken that grade for that card and a save has succeeded.
-- **Gaps.** "Again" makes the gap one day and counts a miss. Any other grade lengthens it, up to ten years, and a better grade never gives a shorter gap. A card is suspended exactly at its fifth miss, and isn't asked until it's resumed. Misses are forgiven at a gap of 21 days, or by resuming.
+- **Gaps.** "Again" makes the gap one day and counts a miss. Any other grade lengthens it, up to ten years, and a better grade never gives a shorter gap. A card is suspended exactly at its fifth miss, and isn't asked until it's resumed or its answer changes. Misses are forgiven at a gap of 21 days, or by resuming.
 - **Spreading a backlog** gives every overdue card a day in the coming week, and changes nothing else about any card.
 
 The compiler also checks that the only call that can change a file is the one that saves the deck.
 
 **Only tested**
-- Finding sentences and marks, including which blanks share a sentence.
-- Which card a reworded mark or a changed answer belongs to, and so that rewording keeps a card's history. The same goes for knowing an edited sentence when none of its cards is left. These are judgments (NOTES.md), and are tested against a simulated learner who makes several edits at once, to facts that share words or whole prompts.
+- Finding sentences and marks, including which blanks share a sentence, and that wrapping or indenting a note leaves its cards alone.
+- Which card a reworded mark or a changed answer belongs to, and so that rewording keeps a card's history. The same goes for knowing an edited sentence when none of its cards is left, and for not taking other sentences for it. These are judgments (NOTES.md), and are tested against a simulated learner who makes several edits at once, to facts that share words or whole prompts.
 - That the deck is saved and read back whole, and so that the rules hold across sessions that overlap, crashes and power cuts. Which date it is.
 - That a session goes on until the queue is empty, how a backlog is divided among the days, the exact gaps, the forecast and all that's printed.
 - That the saved file is `.cards.json`, so that the notes are never written to.
 
-With 20,000 cards, a command or an answer takes about 0.2 seconds.
+With 20,000 cards, a command or an answer takes about 0.2 seconds. Rewording thousands of cards that share one answer is slow, once: 6,000 take about 5 seconds and 2 GB.
