@@ -143,10 +143,6 @@ fn Parser.end_block(edit self) {
 
 fn Parser.add_blanks(edit self, sentence: Sentence) {
   Sentence { text, blanks } = sentence
-  if sentence.is_lone_blank() {
-    return @report(blanks[0].line, "this blank has no sentence around it")
-  }
-
   var outline = "", positions = List<Int>(), position = 0, end = 0
   for blank in blanks {
     between = text[end..blank.start]
@@ -158,6 +154,11 @@ fn Parser.add_blanks(edit self, sentence: Sentence) {
 
   outline.add(text[end..])
   for index, blank in blanks {
+    if sentence.is_only(blank) {
+      @report(blank.line, "this blank has no sentence around it")
+      continue
+    }
+
     @found.marks.push(Mark {
       prompt: "{text[..blank.start]}{hole}{text[blank.end..]}",
       answer: text[blank.start..blank.end],

@@ -167,6 +167,7 @@ test "a blank that answers the sentence before it is asked with that sentence" {
 
 test "a blank with nothing to ask is reported" {
   expect cards_in("Steps:\n- <build»") == ["2! this blank has no sentence around it"]
+  expect cards_in("<a»<.»") == ["1: a[...] = .", "1! this blank has no sentence around it"]
 }
 
 test "a phrase, a question or an answer that can't be seen is empty" {
@@ -202,7 +203,8 @@ test "whatever the notes hold, every card has a prompt and an answer" (
 ) {
   for mark in parse("a.md", pieces.map(piece => piece.text).join("") + noise).marks {
     expect not mark.prompt.is_blank() and not mark.answer.is_blank()
-    expect mark.prompt is not "[...]" | "[...]."
+    is_question = mark.sentence == "{mark.prompt}\n{mark.answer}"  // It shows what was written.
+    expect is_question or mark.prompt is not "[...]" | "[...]."
   }
 }
 

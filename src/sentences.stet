@@ -13,9 +13,8 @@ pub data Blank { start: Int, end: Int, line: Int }
 // `text` has no braces around its blanks, so marking another phrase leaves it the same.
 pub data Sentence { text: Text, blanks: List<Blank> }
 
-// Whether it's just one blank, so that its card would have nothing to show.
-pub fn Sentence.is_lone_blank(self) -> Bool {
-  [blank] = @blanks[..] else return false
+// Whether hiding the blank leaves its card nothing to show.
+pub fn Sentence.is_only(self, blank: Blank) -> Bool {
   @text[..blank.start].trim_chars(emphasis).is_empty() and is_only_a_stop(@text[blank.end..])
 }
 
@@ -236,7 +235,7 @@ fn Paragraph.sentences(self) -> List<Sentence> {
     sentence = @sentence(start, end.at)
 
     // A lone blank, as in "Who signs? {{Ann}}", belongs to the sentence that leads up to it.
-    is_lone = sentence.is_lone_blank()
+    is_lone = sentence.blanks.any(blank => sentence.is_only(blank))
     if is_lone and lead_start is some(from) {
       found[found.size - 1] = @sentence(from, end.at)
       lead_start = none
