@@ -59,12 +59,41 @@ test "--notes names another folder, which has its own deck" with scenarios {
   })
 }
 
-test "running in a subfolder doesn't start a second deck without a word" with scenarios {
-  with_notes("We use <Go>.", () => {
-    write_file("work/b.md", marked("Ask <Ann>."))
-    review()
-    expect run_command("--notes work review").stderr.starts_with("Starting a new deck")
-    expect run_command("list").stderr.starts_with("cards: work/.cards.json: another deck")
+// What a command says when it won't start a deck. The simulated machine's current folder is /here.
+fn refusal(folder: Str) -> CommandResult {
+  CommandResult {
+    exit_code: 1,
+    stderr: "cards: a deck in {folder} would share these notes. Name that folder with --notes\n",
+  }
+}
+
+test "a deck isn't started below another" with scenarios {
+  with_notes("", () => {
+    write_file("team/ops/a.md", marked("We deploy on <Tuesday>."))
+    _ = run_command("--notes team list")
+    expect run_command("list --notes team/ops") == refusal("/here/team")
+    expect read_file("team/ops/.cards.json") is none
+  })
+}
+
+test "a deck isn't started above another" with scenarios {
+  with_notes("", () => {
+    write_file("ops/a.md", marked("We deploy on <Tuesday>."))
+    _ = run_command("--notes ops list")
+    expect run_command("list") == refusal("/here/ops")
+    expect read_file(".cards.json") is none
+  })
+}
+
+test "decks that already share notes go on, with a warning" with scenarios {
+  with_notes("Use <Go>.", () => {
+    write_file("work/b.md", marked("Use <Go>."))
+    for deck in [".cards.json", "work/.cards.json"] { write_file(deck, first_deck) }
+    expect run_command("--notes work limit") == CommandResult { stdout: "New cards a day: 1\n" }
+    expect run_command("limit") == CommandResult {
+      stdout: "New cards a day: 1\n",
+      stderr: "cards: work/.cards.json: another deck also asks the cards in that folder\n",
+    }
   })
 }
 
