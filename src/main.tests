@@ -1,8 +1,9 @@
 // These tests run the real main on a simulated machine.
+import file_details
 import tasks
 import server/scenarios {
   CommandResult, HostProcess, becomes_true, check_all_or_nothing, check_concurrent, move_clock,
-  read_file, remove_file, run_command, start_command, write_file,
+  main_host, read_file, remove_file, run_command, start_command, write_file,
 }
 import ./helpers { day, many_facts, marked }
 
@@ -97,19 +98,83 @@ test "decks that already share notes go on, with a warning" with scenarios {
   })
 }
 
-type Depth = Int where 0 <= it < 3
-type Depths = List<Depth> where it.size <= 5
+// A tree in which each folder has one note. `asks` has a letter for each note that its deck asks.
+table Spot     | path: Str  | real: Str      | asks: Str {
+  top          | "."        | "/here"        | "TABCS"
+  a            | "a"        | "/here/a"      | "ABC"
+  b            | "a/b"      | "/here/a/b"    | "BC"
+  c            | "a/b/c"    | "/here/a/b/c"  | "C"
+  sibling      | "ab"       | "/here/ab"     | "S"
+  hidden       | "a/.h"     | "/here/a/.h"   | "HU"
+  under_hidden | "a/.h/u"   | "/here/a/.h/u" | "U"
+  link_in      | "ab/to_b"  | "/here/a/b"    | "BC"
+  link_out     | "a/to_far" | "/here/.x/far" | "F"
+}
 
-test "a command says when it starts a deck, and names each deck below it" (depths: Depths)
-    with scenarios {
+fn with_tree(scene: fn()) {
   with_notes("", () => {
-    write_file("x/x/b.md", marked("Ask <Ann>."))
-    var decks = Set<Depth>()
-    for depth in depths {
-      stderr = run_command("--notes {"x/".repeat(depth)}. list").stderr
-      expect stderr.contains("Starting a new deck") == decks.add(depth)
-      expect stderr.count("another deck") == decks.count(other => other > depth)
+    for spot in Spot.all {
+      write_file("{spot.real}/note.md", marked("Note {spot.asks[..1]} is <here>."))
     }
+
+    main_host().run_function(() => {
+      file_details.make_symlink("../a/b", "ab/to_b")
+      file_details.make_symlink("../.x/far", "a/to_far")
+    })
+
+    scene()
+  })
+}
+
+type Spots = List<Spot> where it.size <= 5
+
+test "a deck is started exactly when no other would share its notes" (spots: Spots) with scenarios {
+  with_tree(() => {
+    var decks = List<Spot>()
+    for spot in spots {
+      rivals = decks.filter(it => it.real != spot.real and it.asks.bytes.any(c => spot.asks.has(c)))
+      result = run_command("--notes {spot.path} list")
+      expect (read_file("{spot.real}/.cards.json") is not none) == rivals.is_empty()
+      if rivals.is_empty() {
+        expect result.exit_code == 0 and result.stdout.count("Note") == spot.asks.size
+        expect result.stderr.contains("Starting a new deck")
+          == decks.all(it => it.real != spot.real)
+        decks.push(spot)
+      } else {
+        expect rivals.any(rival => result == refusal(rival.real))
+      }
+    }
+  })
+}
+
+test "every command refuses a second deck, even in a folder with no cards" with scenarios {
+  command = each("review", "review --all", "forecast", "list", "show 1", "resume 1", "limit 3")
+  with_notes("Use <Go>.", () => {
+    write_file("ops/b.md", marked(each("Ask <Ann>.", "")))
+    _ = run_command("list")
+    expect run_command("--notes ops {command}") == refusal("/here")
+    expect read_file("ops/.cards.json") is none
+  })
+}
+
+test "of two commands at once, above and below, just one starts a deck" with scenarios {
+  (first, second) = each((".", "ops/web"), ("ops/web", "."))
+  with_notes("", () => {
+    write_file("ops/web/b.md", marked("Ask <Ann>."))
+    check_concurrent("--notes {first} list", "--notes {second} list")
+    expect [first, second].count(it => run_command("--notes {it} list").exit_code == 0) == 1
+  })
+}
+
+test "an open session doesn't start a deck where one has been moved from" with scenarios {
+  with_notes("", () => {
+    write_file("ops/b.md", marked("Ask <Ann>."))
+    open = start_command("--notes ops review")
+    expect becomes_true(1s, () => open.stdout().contains("Ask [...]"))
+    write_file(".cards.json", read_file("ops/.cards.json") else panic("the session saved it"))
+    remove_file("ops/.cards.json")
+    open.type_text("\n3\n")
+    expect open.wait_for_exit(1s) == 1 and read_file("ops/.cards.json") is none
   })
 }
 
