@@ -2,7 +2,6 @@
 
 ## Open questions
 SPEC.md is a short brief. These are the readings that were chosen, for the owner to confirm.
-- **Should a subfolder use the deck above it?** Each folder that a command is run in has its own deck, and the rules below hold within one deck. So notes that are studied from two folders have two histories and two daily limits. The program says when it starts a deck, and warns of one below it. To use or refuse one above it, the limits in package.stet would have to let it read any file.
 - **What is a changed answer?** Any change but spacing and line wrapping, since `-r` and `-R` are different answers. So mending a typo restarts a card, and so does changing the answer back. Indenting code differently doesn't, even in Python.
 - **Which card is it, when one takes over another's prompt?** If one edit rewords or cuts "Port: 80" and adds "Port: 22" to the same file, the text is the same as if the answer had been changed. It's read that way, so the card restarts. If no other card has that prompt, adding it to any file does the same. Running any command between the two edits keeps its history, unless it's the only card with that prompt and is still cut from that file.
 - **Should a doubtful match keep a history?** It does. If "Staging runs in Ohio" and "Production runs in Oregon" trade answers and are reworded in one edit, each history follows its answer to the other fact, and neither restarts. And a sentence that's in two files loses its history if one copy is reworded before a command and the other after. The alternative is to ask the user, or to put ids in the notes.
@@ -22,8 +21,14 @@ SPEC.md is a short brief. These are the readings that were chosen, for the owner
 5. An answer that I gave is never lost, and my notes are never written to.
 6. Remembering a card never shortens its gap, and forgetting it brings it back tomorrow, unless it keeps failing and is suspended.
 7. After a vacation, my backlog is spread over several days, and none of it is dropped.
+8. No command starts a second deck for notes that already have one.
 
 ## Other rules
+### Decks
+- A deck isn't started if a folder above or below has one, whoever owns it. The command names one such folder by its full path. A hidden or linked folder between the two keeps them apart, and a folder that `--notes` reaches through a link is judged by where it really is.
+- Decks that already share notes go on, each with its own history and daily rules. The outer one warns of the inner.
+- Of two commands that would start such decks at once, one is refused, unless the disk has no locks.
+
 ### Reading notes
 - A sentence ends at `.`, `?` or `!`, but not after a common abbreviation or an initial, inside brackets, quotes, code or a blank, or if the next word on the same line starts with a lower-case letter or a digit, whether or not it's marked. A bracket or a quote that never closes doesn't count.
 - An empty line, a heading, a list item or a table row starts a new sentence.

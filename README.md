@@ -26,7 +26,7 @@ cards forecast
 | `cards resume 1` | Brings back a suspended card. |
 | `cards limit 5` | Sets the daily limit on new cards, which starts at 10. With no number, shows it. |
 
-Each command reads the .md, .markdown and .txt files in and below the current folder, or the one that `--notes FOLDER` names. Your progress is kept there in `.cards.json`, so leave that out of a repository that you share. Always use the same folder: one above or below it gets a deck of its own, with its own history and daily rules. A command tells you when it starts a deck, and when there's another below it.
+Each command reads the .md, .markdown and .txt files in and below the current folder, or the one that `--notes FOLDER` names. Your progress is kept there in `.cards.json`, so leave that out of a repository that you share. A command tells you when it starts a deck. It refuses to if a folder above or below has one, and says which folder to name with `--notes`.
 
 ## Marking notes
 - **A blank** is a `{{phrase}}` in a sentence. Each is a card, which shows the rest of the sentence. Braces in `code` or in a fenced block aren't blanks.
@@ -62,6 +62,7 @@ The compiler also checks that the only call that can change a file is the one th
 - Which card a reworded mark or a changed answer belongs to, and so that rewording keeps a card's history. The same goes for knowing an edited sentence when none of its cards is left, and for not taking other sentences for it. These are judgments (NOTES.md), and are tested against a simulated learner who makes several edits at once, to facts that share words or whole prompts.
 - That the deck is saved and read back whole, and so that the rules hold across sessions that overlap, crashes and power cuts. Which date it is.
 - That a session goes on until the queue is empty, how a backlog is divided among the days, the exact gaps, the forecast and all that's printed.
+- That no second deck is started for the same notes, even by two commands at once.
 - That the saved file is `.cards.json`, so that the notes are never written to.
 
 With 20,000 cards, a command or an answer takes about 0.2 seconds. Rewording thousands of cards that share one answer is slow, once: 6,000 take about 5 seconds and 2 GB.

@@ -41,6 +41,30 @@ pub fn read(folder: Path) -> Contents {
   contents
 }
 
+// The folders whose notes include this one's, nearest first. `read` follows no link, so they're
+// found from where the folder really is.
+pub fn outer_folders(folder: Path) -> List<Path> {
+  var found = List<Path>(), outer = folder
+  real = io.real_path(folder)
+  for name in reverse real.split('/').filter(name => not name.is_empty()) {
+    if is_hidden(name) { break }
+    outer = "{outer}/.."
+    found.push(outer)
+  }
+
+  found
+}
+
+// The folders whose notes this one's include.
+pub fn inner_folders(folder: Path) -> List<Path> {
+  entries = io.walk(folder, enter: below => not is_hidden(below), on_failure: (_, _) => {})
+  entries.filter_map(entry => if entry.stat.kind == :folder and not is_hidden(entry.name) {
+    copy entry.path
+  } else {
+    none
+  })
+}
+
 fn is_hidden(path: Str) -> Bool { path.starts_with(".") or path.contains("/.") }
 
 fn is_notes(path: Str) -> Bool {

@@ -11,8 +11,15 @@ import ./schedule { Today }
 import ./session
 import ./store
 
-// The one call that saves the deck is the only way in which a file can change.
-claim never uses files except [files.read, io.update_private]
+// The one call that saves the deck is the only way in which a file can change. Folders are only
+// opened to be locked.
+claim never uses files except [
+  files.read,
+  io.update_private,
+  io.Folder.open_to_edit,
+  io.Folder.lock,
+]
+
 claim never uses io.update_private except [store.change]
 
 // Asks you about the phrases and questions that are marked in your notes.
@@ -53,11 +60,8 @@ fn load(notes: Path) -> (Deck, Today) {
   })
 
   warn(warnings)
-
-  // The program may not look above its folder, so it can't tell if the notes have a deck there.
   if is_new {
     io.print_error("Starting a new deck for these notes, with its own history and daily limit.")
-    io.print_error("If you study them from a folder above, name that folder with --notes.")
   }
 
   if reports.changes(changes) is some(line) { io.print_error(line) }
@@ -68,6 +72,7 @@ fn load(notes: Path) -> (Deck, Today) {
 fn refuse_without_cards(notes: Path) {
   contents = folder.read(notes)
   if not contents.marks.is_empty() { return }
+  store.refuse_second_deck(notes)
   warn(contents.warnings)
   fail store.Failure { message: `no cards found. Mark a {{phrase}} in a .md or .txt file first` }
 }

@@ -31,7 +31,6 @@ test "list shows the cards in every notes file" with scenarios {
         """,
       stderr: """
         Starting a new deck for these notes, with its own history and daily limit.
-        If you study them from a folder above, name that folder with --notes.
         Cards in the notes: 2 added.
 
         """,
@@ -175,6 +174,23 @@ test "an open session doesn't start a deck where one has been moved from" with s
     remove_file("ops/.cards.json")
     open.type_text("\n3\n")
     expect open.wait_for_exit(1s) == 1 and read_file("ops/.cards.json") is none
+  })
+}
+
+test "a deck can be started between folders that can't be read, or on a disk with no locks"
+    with scenarios {
+  with_notes("", () => {
+    for name in ["a/b/c.md", "a/b/locked/d.md"] { write_file(name, marked("Ask <Ann>.")) }
+    if each(false, true) {
+      main_host().edit_disk(disk => disk.has_flock = false)
+    } else {
+      main_host().run_function(() => {
+        file_details.chmod("a/b/locked", 0)
+        file_details.chmod("a", 0o100)
+      })
+    }
+
+    expect run_command("--notes a/b list").stdout.contains("Ask [...].")
   })
 }
 

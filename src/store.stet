@@ -4,6 +4,7 @@ import json
 import system
 import zone
 import ./deck { Deck }
+import ./folder { inner_folders, outer_folders }
 import ./schedule { Today }
 
 // A reason to stop, in words for the user.
@@ -18,6 +19,7 @@ pub fn exists(folder: Path) -> Bool { io.exists(deck_file(folder)) }
 // `apply` is called again if something else replaces the file meanwhile.
 pub fn change<R, E>(folder: Path, apply: readonly fn(edit Deck, Today) -> R fails E) -> R {
   local = zone.local(system.time_zone()) catch e { fail Failure { message: "{e}" } }
+  _locks = if exists(folder) { [] } else { reserve(folder) }
   var outcome: R? = none
   io.update_private(deck_file(folder), saved => {
     var deck = if saved is some(bytes) { decode(bytes) } else { Deck() }
@@ -26,6 +28,35 @@ pub fn change<R, E>(folder: Path, apply: readonly fn(edit Deck, Today) -> R fail
   })
 
   outcome else panic("a successful update has called its closure")
+}
+
+// Fails if a deck in this folder would ask notes that another deck asks. A folder that can't be
+// searched has no deck that this user could study.
+pub fn refuse_second_deck(folder: Path) {
+  for other in outer_folders(folder) + inner_folders(folder) {
+    has_deck = io.exists("{other}/.cards.json") catch io.Error { reason: :denied, .. } { false }
+    if has_deck {
+      name = io.real_path(other)
+      fail Failure {
+        message: "a deck in {name} would share these notes. Name that folder with --notes",
+      }
+    }
+  }
+}
+
+// Makes sure that a deck may be started here. Until the locks are dropped, no other run can start
+// one above or below. The exclusive lock comes last, so that two runs never wait for each other.
+fn reserve(folder: Path) -> List<io.Lock> {
+  var locks = List<io.Lock>()
+  for outer in outer_folders(folder) {
+    locks.push(io.Folder.open_to_read(outer).lock(shared: true)) catch io.Error {
+      reason: :denied | :unsupported, ..
+    } {}
+  }
+
+  locks.push(io.Folder.open_to_edit(folder).lock()) catch io.Error { reason: :unsupported, .. } {}
+  refuse_second_deck(folder)
+  locks
 }
 
 fn decode(saved: [u8]) -> Deck {
