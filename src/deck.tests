@@ -46,6 +46,12 @@ test "a question in an inner list doesn't take the next item for its answer" {
   expect deck.edit_notes("- Ops\n  - Q: Port?\n    A: 80\n  - Lunch is at noon") == Changes {}
 }
 
+test "a saved card whose answer was cut at an empty line restarts once" {
+  var deck = studied("Q: How?\nA: Run this:")
+  text = "Q: How?\nA: Run this:\n\n```\nmake\n```"
+  expect deck.edit_notes(text) == Changes { restarted: 1 } and deck.edit_notes(text) == Changes {}
+}
+
 test "wrapping an answer keeps its schedule" {
   (before, after) = each(
     ("Q: Port?\nA: It is 80. Or 443.", "Q: Port?\nA: It is\n80. Or 443."),

@@ -153,6 +153,18 @@ test "an answer can be a list or code" {
     == ["1: How? = Run\nmake\n\n  \{\{x}}"]
 }
 
+test "code that's set off by an empty line belongs to the answer that leads up to it" {
+  expect cards_in(
+    "Q: How do I roll back?\nA: Run this:\n\n```sh\nmake rollback\nmake verify\n```\n\n"
+      + "- An unrelated item\n"
+  ) == ["1: How do I roll back? = Run this:\nmake rollback\nmake verify"]
+}
+
+test "so does a list, with empty lines between its items" {
+  expect cards_in("Q: Needs?\nA:\n\n1. A tag\n\n2. Approvals\n   by two\n\nNo part of it.\n")
+    == ["1: Needs? = 1. A tag\n2. Approvals by two"]
+}
+
 test "the margin of a list or a quote isn't part of what it holds" {
   expect cards_in("> Q: How?\n> A: Run\n> ```\n> >>> a\n>\n>   b\n> ```")
     == ["1: How? = Run\n>>> a\n\n  b"]

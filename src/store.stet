@@ -50,7 +50,8 @@ fn reserve(folder: Path) -> List<io.Lock> {
   var locks = List<io.Lock>()
   for outer in outer_folders(folder) {
     locks.push(io.Folder.open_to_read(outer).lock(shared: true)) catch io.Error {
-      reason: :denied | :unsupported, ..
+      reason: :denied | :unsupported,
+      ..,
     } {}
   }
 
