@@ -165,6 +165,65 @@ test "so does a list, with empty lines between its items" {
     == ["1: Needs? = 1. A tag\n2. Approvals by two"]
 }
 
+// How an answer begins, and whether that leads up to something.
+table Lead   | text: Str            | leads_on: Bool {
+  empty      | ""                   | true
+  colon      | " Do this:"          | true
+  wrapped    | " Do\nthis:  "       | true
+  wide_colon | " 手順："            | true
+  after_code | "\n```\nx\n```\nOr:" | true
+  finished   | " Like so: this."    | false
+  tight_list | "\n- one"            | false
+}
+
+// What may stand below it.
+table Block | text: Str                 | is_item: Bool {
+  code      | "```sh\nmake\n\n<x»\n```" | false
+  tildes    | "~~~\nmake\n~~~"          | false
+  bullet    | "- build"                 | true
+  numbered  | "2. ship\n   it"          | true
+  inner     | "  * twice"               | true
+}
+
+// What ends any answer, when it comes after an empty line.
+table Closer | text: Str {
+  nothing    | ""
+  prose      | "Lunch is free.\n\n- soup"
+  rule       | "---\n\n- soup"
+  heading    | "# Lunch\n- soup"
+  row        | "| soup |"
+  question   | "- Q: Lunch?\n  A: Soup"
+  blank      | "- Lunch is <soup»"
+}
+
+type EmptyLines = Int where 1 <= it <= 3
+
+test "an answer that leads up to a block reads as if no empty lines were between" (
+  lead: Lead,
+  blocks: List<(Block, EmptyLines)>,
+  closer: Closer,
+) {
+  // Code can only come first, and only a list goes on.
+  var spaced = "Q: How?\nA:{lead.text}", tight = copy spaced, is_open = lead.leads_on
+  for index, (block, empty_lines) in blocks.first_items(4) {
+    spaced.add("{"\n".repeat(empty_lines)}\n{block.text}")
+    if is_open and (index == 0 or block.is_item) { tight.add("\n{block.text}") }
+    is_open = is_open and block.is_item
+  }
+
+  (first, margin) = each(("", ""), ("> ", "> "), ("- ", "  "))
+  text = first + "{spaced}\n\n{closer.text}".replace("\n", "\n{margin}")
+  expect Set.of(unplaced_cards_in(text))
+    == Set.of(unplaced_cards_in("{tight}\n# End\n{closer.text}"))
+}
+
+test "the next item of a question's own list ends its answer, even after a colon" {
+  answer = each("Do this:", "Do this:\n\n  - build")
+  next = each("- Lunch", "- ```\n  soup\n  ```")
+  expect cards_in("- Q: How?\n  A: {answer}\n\n{next}")
+    == ["1: How? = {answer.replace("\n\n  ", "\n")}"]
+}
+
 test "the margin of a list or a quote isn't part of what it holds" {
   expect cards_in("> Q: How?\n> A: Run\n> ```\n> >>> a\n>\n>   b\n> ```")
     == ["1: How? = Run\n>>> a\n\n  b"]
