@@ -9,7 +9,7 @@ SPEC.md is a short brief. These are the readings that were chosen, for the owner
 - **What is a day?** A calendar date in the machine's time zone.
 - **Where does a sentence end?** In doubt it goes on, since that only keeps more blanks apart. But three kinds are still cut in two, so that their blanks can share a day: short lines with no stop at all, an unlisted abbreviation before a capital ("Bldg. A"), and one at the end of a line. They look just like separate facts.
 - **Should a card show more than its sentence?** It doesn't, so "Who approves? The {{boss}} does." asks "The [...] does.", and no card shows its heading.
-- **Should an answer go on past an empty line?** It doesn't, so a block of code that's set off by one is left out, with no warning if the answer has words before it.
+- **Should a list that starts directly below its answer go on past an empty line?** It doesn't, unless the item above ends in a colon. The ticket asked that only of a list that begins after an empty line, and going further would restart saved cards.
 - **Which text is Markdown?** All of it, in .txt files too. A line that starts with `>` loses that sign, even in ">= 5", and a heading that's underlined with `~~~` opens a block of code. Braces in code that's only indented, or in an HTML comment, are blanks.
 - **Should `review --all` undo a spread?** It doesn't. Once a plain `review` has spread a backlog, those cards are no longer overdue.
 
@@ -35,7 +35,8 @@ SPEC.md is a short brief. These are the readings that were chosen, for the owner
 - A sentence may be wrapped, even inside `code`. But lines under 60 columns with no stop after them in their paragraph are separate facts, unless the next is indented. So are more than 10 lines that have more than 10 blanks and no stop between them.
 - After a line of 60 columns or more with no stop or colon, a number above 1, as in "443)", is wrapped text and doesn't begin a list.
 - A blank that would be a whole sentence, as in "Who signs? {{Ann}}", joins the sentence before it in its paragraph, and after a question it may end that sentence with no stop. If there's none, it gets a warning and no card.
-- An answer also ends at a heading, a table row, the next `Q:`, a line with a blank, or the next item of the list that its question is in.
+- An answer takes in what's past an empty line only if its last character is a colon (`:` or `：`), it's still empty, or a list that it took in that way has another item, with any bullet or number. Other text after an empty line ends it, even if it's indented under an item.
+- An answer also ends at a heading, a rule such as `---`, a table row, the next `Q:`, a line with a blank, or the next item of the list that its question is in.
 - Two marks with the same prompt and answer are one card, wherever they are.
 - A question is a sentence of its own, even if another has the same words.
 - Hidden files and folders, and linked folders, are passed over. A notes file that's a link, can't be read or isn't UTF-8, and a malformed mark, get a warning on standard error, and the command goes on.

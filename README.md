@@ -30,7 +30,7 @@ Each command reads the .md, .markdown and .txt files in and below the current fo
 
 ## Marking notes
 - **A blank** is a `{{phrase}}` in a sentence. Each is a card, which shows the rest of the sentence. Braces in `code` or in a fenced block aren't blanks.
-- **A question** is a line that starts with `Q:`, and then one that starts with `A:`. The answer runs to the next empty line, and may hold a list or a fenced block.
+- **A question** is a line that starts with `Q:`, and then one that starts with `A:`. The answer runs to the next empty line, and may hold a list or a fenced block. If it's still empty or ends in a colon, it goes on past empty lines to take in such a list or block, and that list may have empty lines between its items.
 
 ## What happens to a card
 - "Again" brings it back tomorrow. The other grades lengthen its gap, and the prompt shows by how much.

@@ -36,7 +36,12 @@ const hole = "[...]"
 // What indents or quotes a line.
 const margin_chars = ascii_set("> \t")
 
-data Question { line: Int, prompt: Text, answer: Text? = none }
+data Question {
+  line: Int,
+  prompt: Text,
+  answer: Text? = none,
+  has_spaced_list: Bool = false,  // its answer has a list that began after an empty line
+}
 
 // At most one of `paragraph` and `question` is being read at a time.
 type Parser {
@@ -75,6 +80,8 @@ fn Parser.add_line(edit self, number: Int, raw: Str) {
   margin = if item is none { indent } else { indent + 1 }
   is_indented = not raw[..indent].replace("> ", "").replace(">", "").is_empty()
   line = Line { number, text: item else unquoted, is_indented }
+  is_next_item = item is not none and indent < @margin
+  if @is_after_empty_line and not is_next_item { @reopen_answer(line, is_item: item is not none) }
 
   if @fence is some(fence) {
     is_closing = fence_marker(unquoted) == unquoted and unquoted.starts_with(fence.marker)
@@ -83,8 +90,8 @@ fn Parser.add_line(edit self, number: Int, raw: Str) {
     if not @is_question_open() { @end_block() }
     @fence = Fence { marker, line: number, margin: raw[..indent] }
   } else if line.text.trim_chars(ascii_set("-=*_ ")).is_empty() {
-    // A question may have an empty line before its answer.
-    if @question is some(question) and question.answer is none {
+    // A question may have an empty line before its answer, and an answer before its code or list.
+    if @question is some(question) and (question.answer is none or unquoted.is_empty()) {
       @is_after_empty_line = true
     } else {
       @end_block()
@@ -102,7 +109,7 @@ fn Parser.add_line(edit self, number: Int, raw: Str) {
     @end_block()
     @paragraph.push(Line { ..line, text: alone })
     @end_block()
-  } else if @continues_question(line, is_next_item: item is not none and indent < @margin) {
+  } else if @continues_question(line, is_next_item) {
     @extend_question(if item is none { " " } else { "\n" }, unquoted)
   } else {
     if item is not none or @question is not none { @end_block() }
@@ -116,6 +123,19 @@ fn Parser.is_wrapped_number(self, text: Str, indent: Int) -> Bool {
   above = @paragraph.last() else return false
   number = text[..text.bytes.skip(0, ascii_set("0123456789"))].to_int() else return false
   number > 1 and indent >= @margin and above.is_broken_off()
+}
+
+// Goes on past the empty lines above this one, if it's code or a list that the answer leads up to.
+fn Parser.reopen_answer(edit self, line: Line, is_item: Bool) {
+  edit question = @question else return
+  answer = question.answer else return
+  leads_on = answer.is_empty() or answer.ends_with(":") or answer.ends_with("：")
+  if is_item and (leads_on or question.has_spaced_list) {
+    question.has_spaced_list = true
+    @is_after_empty_line = false
+  } else if leads_on and fence_marker(line.text) is not none {
+    @is_after_empty_line = false
+  }
 }
 
 fn Parser.is_question_open(self) -> Bool { @question is not none and not @is_after_empty_line }
