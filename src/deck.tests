@@ -404,6 +404,13 @@ test "a card is reworded while another file gains its prompt" {
   expect deck.summary() == "1=8080 2=443 3=2222*"
 }
 
+test "a card is reworded while another file gains a prompt that only it had" {
+  var deck = studied("The port is <8081>.")
+  if each(false, true) { deck.edit_notes("") }
+  deck.edit_notes("The staging port is <8081>.", "The port is <443>.")
+  expect deck.summary() == "1=8081 2=443*"
+}
+
 test "a card that's cut isn't restarted by a new one with its common prompt" {
   var deck = studied("- Port: <8080>\n- Port: <443>")
   if each(false, true) {
