@@ -411,6 +411,25 @@ test "a card is reworded while another file gains a prompt that only it had" {
   expect deck.summary() == "1=8081 2=443*"
 }
 
+// What one edit may do to the sentence "The port is <80>.", in a.md or in b.md.
+table PortText | text: Str {
+  absent       | ""
+  as_it_was    | "The port is <80>."
+  reworded     | "The web port is <80>."
+  other_answer | "The port is <443>."
+  both         | "The web port is <80>. The port is <22>."
+}
+
+test "a card is only ever restarted in its own file" (edits: List<(PortText, PortText)>) {
+  var deck = studied("The port is <80>.")
+  for (a, b) in edits {
+    was = copy deck.cards[1].mark
+    deck.edit_notes(a.text, b.text)
+    now = deck.cards[1].mark
+    expect now.answer == was.answer or now.place.file == was.place.file
+  }
+}
+
 test "a card that's cut isn't restarted by a new one with its common prompt" {
   var deck = studied("- Port: <8080>\n- Port: <443>")
   if each(false, true) {

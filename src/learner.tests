@@ -204,8 +204,8 @@ fn Blank.last_known(self) -> Spot? {
   if @was_in_notes { @last_spot } else { none }
 }
 
-// When one fact gives up a prompt just as another takes it up, the text is the same as if a card's
-// answer had been changed, and NOTES.md says that it's read that way. So the history of a fact
+// When one fact gives up a prompt and another takes it up in that file, the text is the same as if
+// an answer had been changed, and README.md says that it's read that way. So the history of a fact
 // that was reworded or cut in that edit is in doubt. That of one that was only moved never is.
 fn Learner.is_confusing(self, topic: Topic) -> Bool {
   sentence = @sentences[topic]
@@ -242,8 +242,10 @@ fn Learner.replaces(self, arriving: Topic, leaving: Topic) -> Bool {
 
   has_arrived = not is_in(comer.blanks[0].last_known(), now)
   has_left = not is_in(goer.spot(0), was)
-  is_same_edit_and_file = goer.blanks[0].was_in_notes and now.is_moved == was.is_moved
-  has_arrived and has_left and (is_same_edit_and_file or not @is_common(comer.style, now))
+  has_arrived
+    and has_left
+    and now.is_moved == was.is_moved
+    and (goer.blanks[0].was_in_notes or not @is_common(comer.style, now))
 }
 
 // Whether the spots have one wording and one file.
