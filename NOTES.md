@@ -3,7 +3,7 @@
 ## Open questions
 SPEC.md is a short brief. These are the readings that were chosen, for the owner to confirm.
 - **What is a changed answer?** Any change but spacing and line wrapping, since `-r` and `-R` are different answers. So mending a typo restarts a card, and so does changing the answer back. Indenting code differently doesn't, even in Python.
-- **Which card is it, when one takes over another's prompt?** If one edit rewords or cuts "Port: 80" and adds "Port: 22" to the same file, the text is the same as if the answer had been changed. It's read that way, so the card restarts. If no other card has that prompt, adding it to any file does the same. Running any command between the two edits keeps its history, unless it's the only card with that prompt and is still cut from that file.
+- **Which card is it, when one takes over another's prompt?** If one edit rewords or cuts "Port: 80" and adds "Port: 22" to the same file, the text is the same as if the answer had been changed. It's read that way, so the card restarts. Running any command between the two edits keeps its history, unless it's the only card with that prompt and is still cut from that file.
 - **Should a doubtful match keep a history?** It does. If "Staging runs in Ohio" and "Production runs in Oregon" trade answers and are reworded in one edit, each history follows its answer to the other fact, and neither restarts. And a sentence that's in two files loses its history if one copy is reworded before a command and the other after. The alternative is to ask the user, or to put ids in the notes.
 - **When has a card been asked?** As soon as its question is shown, even if the session ends there. The question gives away the sentence's other blanks. If two cards that were both shown are then joined in one sentence, the one that's unanswered may be shown again that day.
 - **What is a day?** A calendar date in the machine's time zone.
@@ -43,8 +43,8 @@ SPEC.md is a short brief. These are the readings that were chosen, for the owner
 - A session reads the notes when it starts, so an edit shows in the next command.
 
 ### Following edits
-- A mark with the same prompt and another answer restarts that card. Its history stays visible, with the restart in it.
-- If several cards have that prompt, as with "Port: [...]", it has to be in the card's file, and in the edit that took the card's answer away. If the file is left with fewer such marks, one was cut and nothing says which. Then the mark is a new card, and the old ones count as gone.
+- A mark with a card's prompt and another answer restarts that card, if it's in the card's own file. Its history stays visible, with the restart in it. In any other file it's a new card, and the old one counts as gone unless it's found reworded.
+- If several cards have that prompt, as with "Port: [...]", it also has to come in the edit that took the card's answer away. If the file is left with fewer such marks, one was cut and nothing says which. Then the mark is a new card, and the old ones count as gone.
 - An answer that moves to a neighboring card's prompt, while its own prompt gets another, starts again.
 - A mark with the same answer is the same card if their prompts share half their keywords. If the card was there at the last command, two of these will do: a shared keyword, the same file, or an answer that isn't yes, no, true, false or a number under 100.
 - If both the prompt and the answer change, it's a new card, and the old one counts as gone.

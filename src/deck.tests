@@ -133,8 +133,10 @@ test "changing an answer restarts the card, and so does changing it back" {
   expect deck.edit_notes("Use <-R>.", on: 1) == Changes { restarted: 1 }
   expect deck.cards[1].progress == Progress {}
   expect deck.cards[1].history.last() == Event { date: day(1), what: :restarted }
-  expect deck.edit_notes("", "Use <-r>.") == Changes { restarted: 1 }
+  expect deck.edit_notes("Use <-r>.") == Changes { restarted: 1 }
   expect deck.summary() == "1=-r*"
+  expect deck.edit_notes("", "Use <-R>.") == Changes { added: 1, gone: 1 }
+  expect deck.summary() == "2=-R*"
 }
 
 test "of two cards with one prompt, only the changed one restarts" {

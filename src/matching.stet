@@ -24,9 +24,10 @@ pub fn follow_edits(
     mark => (without_layout(mark.prompt), without_layout(mark.answer)),
   )
 
-  // Given another answer, or else reworded. In the other order, two cards whose answers traded
-  // places would pass as reworded. A prompt that several cards have doesn't say which one a mark
-  // belongs to, so it only counts here if its file has gained as many marks as it has lost.
+  // Given another answer in its own file, or else reworded. In the other order, two cards whose
+  // answers traded places would pass as reworded. A prompt that several cards have doesn't say
+  // which one a mark belongs to, so it only counts here if its file has gained as many marks as it
+  // has lost.
   common = matcher.common_prompts(cards, marks)
   gains = matcher.gains(cards)
   matcher.pair_equal(
@@ -35,18 +36,15 @@ pub fn follow_edits(
     prompt_and_file,
   )
 
-  matcher.pair_equal(
-    cards,
-    card => card.is_in_notes and not common.has(card.mark.prompt),
-    mark => (copy mark.prompt, ""),
-  )
-
   matcher.pair_reworded(cards, card => card.is_in_notes)
 
   // Cards that left the notes earlier get what remains. Some are outdated versions of others, so
-  // here a restart comes last. It needs the same file, or any file's "The port is [...]" would do.
-  prompts = Set.of(matcher.marks.map(mark => copy mark.prompt)).difference(common)
-  matcher.pair_reworded(cards, card => not card.is_in_notes and not prompts.has(card.mark.prompt))
+  // here a restart comes last.
+  restarts = Set.of(matcher.marks.filter(mark => not common.has(mark.prompt)).map(prompt_and_file))
+  matcher.pair_reworded(
+    cards,
+    card => not card.is_in_notes and not restarts.has(prompt_and_file(card.mark)),
+  )
 
   // A card that may only have been cut isn't restarted, since it may yet be pasted somewhere.
   gains_left = matcher.gains(cards)
