@@ -152,6 +152,13 @@ test "two answers that trade places both restart" {
   expect deck.summary() == "1=Oregon* 2=Ohio*"
 }
 
+test "they restart too if they're reworded as they trade places" {
+  var deck = studied("Staging runs in <Ohio>.\n\nProduction runs in <Oregon>.")
+  expect deck.edit_notes("Staging now runs in <Oregon>.\n\nProduction now runs in <Ohio>.")
+    == Changes { restarted: 2 }
+  expect deck.summary() == "1=Oregon* 2=Ohio*"
+}
+
 test "marking another phrase leaves a card alone" {
   var deck = studied("We run <Go> on Linux.")
   expect deck.edit_notes("We run <Go> on <Linux>.") == Changes { added: 1 }
