@@ -159,6 +159,101 @@ test "they restart too if they're reworded as they trade places" {
   expect deck.summary() == "1=Oregon* 2=Ohio*"
 }
 
+// Four facts that are told apart by more or less of their wording. @ is the answer.
+table Facts   | texts: Str {
+  by_subject  | "Staging runs in @|Production runs in @|Testing runs in @|Canary runs in @"
+  unrelated   | "Replicas: @|Timeout: @|Retries: @|Workers: @"
+  grid        | "Billing owner: @|Billing backup: @|Search owner: @|Search backup: @"
+  by_extra    | "Port: @|Admin port: @|Host: @|Admin host: @"
+  small_words | "Copy from @|Copy to @|Merges are allowed on @|Merges are not allowed on @"
+  questions   | "Q: Who signs?\nA: @|Q: Who pays?\nA: @|Q: Who builds?\nA: @|Q: Who ships?\nA: @"
+}
+
+table Value | text: Str {
+  ohio      | "Ohio"
+  oregon    | "Oregon"
+  three     | "3"
+  five      | "5"
+}
+
+type FactIndex = Int where 0 <= it < 4
+data Fact { value: Value, is_in_b: Bool, is_reworded: Bool = false }
+
+fn Facts.notes(self, facts: [Fact], is_in_b: Bool) -> Text {
+  var text = ""
+  for index, template in @texts.split('|').list() {
+    fact = facts[index]
+    if fact.is_in_b != is_in_b { continue }
+    worded = if fact.is_reworded { template.replace("Who ", "Who now ") } else { "{template}" }
+    text.add(
+      if self == :questions {
+        worded.replace("@", fact.value.text)
+      } else {
+        "{if fact.is_reworded { "Now, " } else { "" }}{template.replace("@", "<{fact.value.text}>")}"
+      }
+    )
+    text.add("\n\n")
+  }
+
+  text
+}
+
+test "whatever is reworded with a swap, each card stays with its fact" (
+  kind: Facts,
+  drawn: [Fact; 4],
+  first: FactIndex,
+  second: FactIndex,
+  is_cut_first: Bool,
+) {
+  before = drawn.map(fact => Fact { ..fact, is_reworded: false })
+  var deck = studied(kind.notes(before, false), kind.notes(before, true))
+  var after = drawn.map(it => it)
+  ids = deck.in_reading_order()
+  was = copy deck.cards
+  (after[first].value, after[second].value) = (before[second].value, before[first].value)
+  if is_cut_first { deck.edit_notes("") }
+  deck.edit_notes(kind.notes(after, false), kind.notes(after, true))
+  expect deck.in_reading_order() == ids
+  for id, card in deck.cards {
+    expect card.progress
+      == if card.mark.answer == was[id].mark.answer { was[id].progress } else { Progress {} }
+  }
+}
+
+test "answers that trade places on their way to another file are new cards" {
+  var deck = studied("Staging runs in <Ohio>. Production runs in <Oregon>.")
+  (first, second) = (each("", "now "), each("", "now "))
+  deck.edit_notes("", "Staging {first}runs in <Oregon>. Production {second}runs in <Ohio>.")
+  expect deck.summary() == "3=Oregon* 4=Ohio*"
+}
+
+test "several swaps of the same two answers all restart" {
+  (template, now) = (each("- @ is public: ", "- @: "), each("", "Now "))
+  lines = ["Billing", "Search", "Mobile", "Wiki"].map(name => template.replace("@", now + name))
+  var deck =
+    studied("{lines[0]}<yes>\n{lines[1]}<no>\n{lines[2]}<no>\n{lines[3]}<yes>".replace("Now ", ""))
+  deck.edit_notes("{lines[0]}<no>\n{lines[1]}<yes>\n{lines[2]}<yes>\n{lines[3]}<no>")
+  expect deck.summary() == "1=no* 2=yes* 3=yes* 4=no*"
+}
+
+test "the blanks beside two that trade places keep their histories" {
+  var deck = studied("Staging is in <us-east-1> on <80>. Production is in <eu-west-2> on <443>.")
+  now = each("", "now ")
+  deck.edit_notes(
+    "Staging is {now}in <eu-west-2> on <80>. Production is {now}in <us-east-1> on <443>."
+  )
+  expect deck.summary() == "1=eu-west-2* 2=80 3=us-east-1* 4=443"
+}
+
+test "new sentences with two cards' answers crossed don't restart cards that are just reworded" {
+  var deck = studied("Staging runs in <Ohio>. Production runs in <Oregon>.")
+  deck.edit_notes(
+    "Staging backups go to <Oregon>. Production backups go to <Ohio>. "
+      + "Staging now runs in <Ohio>. Production now runs in <Oregon>."
+  )
+  expect deck.summary() == "1=Ohio 2=Oregon 3=Oregon* 4=Ohio*"
+}
+
 test "marking another phrase leaves a card alone" {
   var deck = studied("We run <Go> on Linux.")
   expect deck.edit_notes("We run <Go> on <Linux>.") == Changes { added: 1 }
