@@ -4,7 +4,7 @@
 SPEC.md is a short brief. These are the readings that were chosen, for the owner to confirm.
 - **What is a changed answer?** Any change but spacing and line wrapping, since `-r` and `-R` are different answers. So mending a typo restarts a card, and so does changing the answer back. Indenting code differently doesn't, even in Python.
 - **Which card is it, when one takes over another's prompt?** If one edit rewords or cuts "Port: 80" and adds "Port: 22" to the same file, the text is the same as if the answer had been changed. It's read that way, so the card restarts. Running any command between the two edits keeps its history, unless it's the only card with that prompt and is still cut from that file.
-- **Should a doubtful match keep a history?** It does. If "Staging runs in Ohio" and "Production runs in Oregon" trade answers and are reworded in one edit, each history follows its answer to the other fact, and neither restarts. And a sentence that's in two files loses its history if one copy is reworded before a command and the other after. The alternative is to ask the user, or to put ids in the notes.
+- **Should a doubtful match keep a history?** It does. And a sentence that's in two files loses its history if one copy is reworded before a command and the other after. The alternative is to ask the user, or to put ids in the notes.
 - **When has a card been asked?** As soon as its question is shown, even if the session ends there. The question gives away the sentence's other blanks. If two cards that were both shown are then joined in one sentence, the one that's unanswered may be shown again that day.
 - **What is a day?** A calendar date in the machine's time zone.
 - **Where does a sentence end?** In doubt it goes on, since that only keeps more blanks apart. But three kinds are still cut in two, so that their blanks can share a day: short lines with no stop at all, an unlisted abbreviation before a capital ("Bldg. A"), and one at the end of a line. They look just like separate facts.
@@ -47,7 +47,8 @@ SPEC.md is a short brief. These are the readings that were chosen, for the owner
 - If several cards have that prompt, as with "Port: [...]", it also has to come in the edit that took the card's answer away. If the file is left with fewer such marks, one was cut and nothing says which. Then the mark is a new card, and the old ones count as gone.
 - An answer that moves to a neighboring card's prompt, while its own prompt gets another, starts again.
 - A mark with the same answer is the same card if their prompts share half their keywords. If the card was there at the last command, two of these will do: a shared keyword, the same file, or an answer that isn't yes, no, true, false or a number under 100.
-- If both the prompt and the answer change, it's a new card, and the old one counts as gone.
+- When two cards' answers each turn up in a prompt that's more like the other's old prompt than its own, they have traded places. Each card stays with its fact and restarts, or if that fact is now in another file, it's a new card. Likeness goes by keywords, and by all words if the two old prompts have the same keywords. A likeness that comes only from the sentences' other blanks doesn't count.
+- Otherwise, if both the prompt and the answer change, it's a new card, and the old one counts as gone.
 - Blanks that trade places in a sentence start again, unless they're just listed, as in "A, B and C".
 - When a sentence that was asked today leaves the notes, the new sentence that's most like it counts as asked too, if they share half their keywords. So do those that its cards went to.
 - A card that's gone is kept, text and all, if it was ever answered. Otherwise it's forgotten.

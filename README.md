@@ -36,6 +36,7 @@ Each command reads the .md, .markdown and .txt files in and below the current fo
 - "Again" brings it back tomorrow. The other grades lengthen its gap, and the prompt shows by how much.
 - Five misses suspend it. They're forgiven whenever its gap reaches 21 days.
 - Move it, reword it, or cut it today and paste it next week, and it keeps its history. Change its answer, and it starts again. If you move it to another file in the same edit, it's a new card.
+- Swap two cards' answers, and both start again, even if you reword them too.
 - Two blanks from one sentence are never asked on the same day.
 - More than 10 overdue cards are spread over up to 7 days, starting with those closest to being forgotten.
 

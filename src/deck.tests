@@ -211,7 +211,12 @@ test "whatever is reworded with a swap, each card stays with its fact" (
   ids = deck.in_reading_order()
   was = copy deck.cards
   (after[first].value, after[second].value) = (before[second].value, before[first].value)
-  if is_cut_first { deck.edit_notes("") }
+
+  // A cut card could come back as either of two marks that have its answer and its keywords, but
+  // for one word. README.md gives that limit.
+  has_twins =
+    kind == :small_words and (after[0].value == after[1].value or after[2].value == after[3].value)
+  if is_cut_first and not has_twins { deck.edit_notes("") }
   deck.edit_notes(kind.notes(after, false), kind.notes(after, true))
   expect deck.in_reading_order() == ids
   for id, card in deck.cards {
@@ -225,6 +230,13 @@ test "answers that trade places on their way to another file are new cards" {
   (first, second) = (each("", "now "), each("", "now "))
   deck.edit_notes("", "Staging {first}runs in <Oregon>. Production {second}runs in <Ohio>.")
   expect deck.summary() == "3=Oregon* 4=Ohio*"
+}
+
+test "so are answers that stay in their files while their prompts trade places" {
+  var deck = studied("Staging runs in <Ohio>.", "Production runs in <Oregon>.")
+  now = each("", "now ")
+  deck.edit_notes("Production {now}runs in <Ohio>.", "Staging {now}runs in <Oregon>.")
+  expect deck.summary() == "3=Ohio* 4=Oregon*"
 }
 
 test "several swaps of the same two answers all restart" {

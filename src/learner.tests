@@ -212,7 +212,22 @@ fn Learner.is_confusing(self, topic: Topic) -> Bool {
   was = sentence.blanks[0].last_spot else return false
   is_same_card = was.version == sentence.blanks[0].version
   is_replaced = [0, 1, 2].any(other => @replaces(other, topic) or @replaces(topic, other))
-  is_same_card and (is_replaced or @looks_shifted(topic))
+  is_same_card and (is_replaced or @looks_shifted(topic) or @looks_traded(topic))
+}
+
+// It and another fact have each been reworded to the other's prompt, in whichever files. The text
+// is the same as if their answers had traded places.
+fn Learner.looks_traded(self, topic: Topic) -> Bool {
+  sentence = @sentences[topic]
+  sentence.is_just_reworded() and @sentences.any(it => {
+    it.style == sentence.style and it.is_just_reworded() and it.is_reworded != sentence.is_reworded
+  })
+}
+
+// Whether a fact with one blank has a new wording, and the answer that a command last found.
+fn Sentence.is_just_reworded(self) -> Bool {
+  (some(was), some(now)) = (@blanks[0].last_spot, @spot(0)) else return false
+  @style.sides == 1 and now.is_reworded != was.is_reworded and now.version == was.version
 }
 
 // It was reworded to an edited neighbor's prompt, and another edited fact now has its own. If it

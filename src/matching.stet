@@ -2,6 +2,7 @@
 import ./cards { Card, Id }
 import ./notes { Mark }
 import ./pairing { Pairing }
+import ./trades { Move }
 import ./wording { Wording, without_layout }
 
 // The cards and the marks that have no partner yet.
@@ -58,6 +59,7 @@ pub fn follow_edits(
     prompt_and_file,
   )
 
+  matcher.restart_trades(cards)
   matcher.followed
 }
 
@@ -117,7 +119,7 @@ fn Matcher.pair_equal(
 }
 
 // A card, and the index of a mark that may be its new wording.
-data Candidate { id: Id, index: Int, likeness: Int, is_same_file: Bool }
+data Candidate { id: Id, index: Int, likeness: u8, is_same_file: Bool, full_likeness: u8 }
 
 // Pairs eligible cards with marks that have the same answer, starting with the most alike.
 fn Matcher.pair_reworded(edit self, cards: Map<Id, Card>, is_eligible: fn(Card) -> Bool) {
@@ -129,18 +131,19 @@ fn Matcher.pair_reworded(edit self, cards: Map<Id, Card>, is_eligible: fn(Card) 
     ids = ids_by_answer.get(without_layout(mark.answer)) else continue
     wording = Wording(mark.prompt)
     for id in ids {
-      if not could_be_reworded(cards[id], wordings[id], mark, wording) { continue }
-      is_same_file = cards[id].mark.place.file == mark.place.file
+      likeness = wordings[id].likeness(wording)
+      if not could_be_reworded(cards[id], mark, likeness) { continue }
       candidates.push(Candidate {
         id,
         index,
-        likeness: wordings[id].likeness(wording),
-        is_same_file,
+        likeness: u8(likeness),
+        is_same_file: cards[id].mark.place.file == mark.place.file,
+        full_likeness: u8(wordings[id].full_likeness(wording)),
       })
     }
   }
 
-  candidates.sort_by(it => (-it.likeness, not it.is_same_file))
+  candidates.sort_by(it => (100 - it.likeness, not it.is_same_file, 100 - it.full_likeness))
   vacancies = @vacancies(cards)
   var taken = Set<Int>()
   for Candidate { id, index, .. } in candidates {
@@ -178,14 +181,52 @@ fn Vacancies.show_a_shift(self, card: Card, mark: Mark) -> Bool {
     and @marks.has((copy card.mark.prompt, copy mark.place.file))
 }
 
-// The card and the mark have the same answer. `was` and `now` are their prompts.
-fn could_be_reworded(card: Card, was: Wording, mark: Mark, now: Wording) -> Bool {
+// Gives two cards whose answers traded places each other's new marks, in place of their own. As
+// with any restart, a mark in another file is a new card instead. Earlier restarts stand.
+fn Matcher.restart_trades(edit self, cards: Map<Id, Card>) {
+  restarted = @followed.filter((id, mark) => not mark.has_answer_of(cards[id].mark))
+  taken = Set.of(restarted.values().map(prompt_and_answer))
+  for (first, second) in trades.find(@moves(cards, restarted)) {
+    for (move, mark) in [(first, second.now), (second, first.now)] {
+      if restarted.has(move.id) { continue }
+      _ = @followed.swap_remove(move.id)
+      if mark.place.file == move.was.place.file and not taken.has(prompt_and_answer(mark)) {
+        @followed[move.id] = mark
+      }
+    }
+  }
+}
+
+fn prompt_and_answer(mark: Mark) -> (Text, Text) { (mark.prompt, mark.answer) }
+
+// Where the edited cards' answers have turned up. For a card that doesn't pass as reworded, that's
+// the most alike of the marks that don't either.
+fn Matcher.moves(self, cards: Map<Id, Card>, restarted: Map<Id, Mark>) -> List<Move> {
+  var moves = @followed
+    .filter((id, _) => not restarted.has(id))
+    .map((id, now) => Move { id, was: cards[id].mark, now })
+  var marks_by_answer = (@marks + restarted.values())
+    .map(mark => (copy mark, Wording(mark.prompt)))
+    .group_by(it => without_layout(it.0.answer))
+  for id in (@ids + restarted.keys()).sorted_by(id => not cards[id].is_in_notes) {
+    was = cards[id].mark
+    edit marks = marks_by_answer.get(without_layout(was.answer)) else continue
+    wording = Wording(was.prompt)
+    at = marks.find_max_by(it => wording.likeness(it.1)) else continue
+    moves.push(Move { id, was, now: marks.remove(at).0 })
+  }
+
+  moves
+}
+
+// The card and the mark have the same answer, and `likeness` is that of their prompts.
+fn could_be_reworded(card: Card, mark: Mark, likeness: Int) -> Bool {
   if has_changed_role(card.mark, mark) { return false }
-  if was.resembles(now) { return true }
+  if likeness >= wording.resemblance { return true }
 
   // A card that vanished just as the mark appeared needs less in common with it.
   signs = [
-    was.likeness(now) > 0,
+    likeness > 0,
     card.mark.place.file == mark.place.file,
     wording.is_distinctive(mark.answer),
   ]

@@ -13,22 +13,46 @@ const common_words = Set.of(
 // Only this much of a word is compared, so that "deploys" matches "deployed".
 const stem_chars = 5
 
-pub type Wording { stems: Set<Text> }
+// The `stems` are of its keywords, and `all_stems` of its common words too.
+pub type Wording { stems: Set<Text>, all_stems: Set<Text> }
 
 pub fn Wording.new(text: Str) -> Wording {
   words = words_of(text)
   keywords = words.filter(word => not common_words.has(word))
   telling = if keywords.is_empty() { words } else { keywords }
-  Wording { stems: Set.of(telling.map(word => stem(word))) }
+  Wording {
+    stems: Set.of(telling.map(word => stem(word))),
+    all_stems: Set.of(words.map(word => stem(word))),
+  }
 }
 
 // The percentage of the two texts' keywords that they share. It's 0 only if they share none.
-pub fn Wording.likeness(self, other: Wording) -> Int {
-  shared = @stems.count(word => other.stems.has(word))
-  if shared == 0 { 0 } else { (200 * shared).ceil_div(@stems.size + other.stems.size) }
+pub fn Wording.likeness(self, other: Wording) -> Int { percent_shared(@stems, other.stems) }
+
+// The same for all their words, which tells "Copy from" from "Copy to".
+pub fn Wording.full_likeness(self, other: Wording) -> Int {
+  percent_shared(@all_stems, other.all_stems)
 }
 
-pub fn Wording.resembles(self, other: Wording) -> Bool { @likeness(other) >= 50 }
+fn percent_shared(first: Set<Text>, second: Set<Text>) -> Int {
+  shared = first.count(word => second.has(word))
+  if shared == 0 { 0 } else { (200 * shared).ceil_div(first.size + second.size) }
+}
+
+// Common words only count between two texts that have the same keywords.
+pub fn Wording.is_more_like(self, other: Wording, than: Wording) -> Bool {
+  if other.stems == than.stems { return @full_likeness(other) > @full_likeness(than) }
+  @likeness(other) > @likeness(than)
+}
+
+// The stems of the words that the other text lacks.
+pub fn Wording.without(self, other: Wording) -> List<Text> {
+  @all_stems.difference(other.all_stems).keys()
+}
+
+pub const resemblance = 50
+
+pub fn Wording.resembles(self, other: Wording) -> Bool { @likeness(other) >= resemblance }
 
 // Whether unrelated cards are unlikely to have this answer, as they well may have "no" or "3".
 pub fn is_distinctive(answer: Str) -> Bool {

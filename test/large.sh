@@ -25,8 +25,15 @@ grep -Fx 'Cards in the notes: 20000 reworded.' errors
 grep -F 'Service0 gets looked after by [...]' out
 grep -F '  good' out
 
+# All of 20,000 answers trade places in pairs, as their sentences are reworded.
+mkdir .swaps
+seq 0 19999 | awk '{ printf "- Host%d is in {{rack%d}}\n", $1, $1 }' > .swaps/a.md
+"$PROGRAM" --notes .swaps limit
+seq 0 19999 | awk '{ printf "- Host%d is now in {{rack%d}}\n", $1, $1 + 1 - $1 % 2 * 2 }' > .swaps/a.md
+"$PROGRAM" --notes .swaps limit 2>&1 | grep -F '20000 restarted with a new answer.'
+
 # A word list's entries all look alike. Replacing a word in them, twice, mustn't make the deck grow.
-mkdir words && cd words
+mkdir .words && cd .words
 seq 2000 | sed 's/.*/- The German word for thing& is {{Ding&}}/' > words.md
 yes 3 | "$PROGRAM" review > /dev/null
 size=$(wc -c < .cards.json)
