@@ -434,6 +434,20 @@ test "--all asks the whole backlog" with scenarios {
   })
 }
 
+test "--all asks a backlog that has already been spread" with scenarios {
+  with_notes(many_facts(11), () => {
+    _ = run_command("limit 11")
+    review()
+    move_clock(24h * 30)
+    stopped = "Enter shows the answer, q stops: \n\nStopped with"
+    expect run_command("review", input: "q\n").stdout
+      == "11 overdue cards have been spread over 2 days.\n\n[10 left] a.md:1 (review)\n"
+        + "Fact1 is [...]\n{stopped} 10 cards left for today.\n"
+    expect run_command("review --all", input: "q\n").stdout
+      == "\n[11 left] a.md:1 (review)\nFact1 is [...]\n{stopped} 11 cards left for today.\n"
+  })
+}
+
 test "show gives a card's history through a rewording and a new answer" with scenarios {
   with_notes("We deploy on <Tuesday>.", () => {
     review()
