@@ -448,6 +448,70 @@ test "--all asks a backlog that has already been spread" with scenarios {
   })
 }
 
+type Answers = Int where 0 <= it <= 12
+type DaysAway = Int where 1 <= it <= 3
+type Visit = share(Answers) | catch_up(Answers) | away(DaysAway)
+type Visits = List<Visit> where it.size <= 4
+
+// What a learner who always answers "hard" knows of a card, in days since the first.
+data Known { seen: Int, gap: Int }
+
+test "--all asks just the cards whose gaps have ended, and moves no others" (visits: Visits)
+    with scenarios {
+  after_vacation(() => {
+    var known = List.filled(25, Known { seen: 0, gap: 2 }), today = 30
+    review(count: 0)
+    for visit in visits {
+      var asked = List<Int>()
+      match visit {
+        :away(days) => {
+          move_clock(24h * days)
+          today += days
+        }
+        :share(count) =>
+          asked = numbers_in(run_command("review", input: "\n2\n".repeat(count)).stdout)
+        :catch_up(count) => {
+          before = run_command("list").stdout.lines().map(line => line.words().list().join(" "))
+          output = run_command("review --all", input: "\n2\n".repeat(count)).stdout
+          asked = numbers_in(output)
+          ready = List
+            .filled_by(25, index => index + 1)
+            .filter(n => known[n - 1].seen + known[n - 1].gap <= today)
+            .sorted_by(n => known[n - 1].seen)
+          expect asked == ready.first_items(count)
+          expect ready.is_empty() or output.starts_with("\n[{ready.size} left]")
+          for row, line in run_command("list").stdout.lines() {
+            expect asked.has(row) or line.words().list().join(" ") == before[row]
+          }
+        }
+      }
+
+      for n in asked {
+        known[n - 1] = Known { seen: today, gap: known[n - 1].gap + 1 }
+      }
+    }
+  })
+}
+
+fn numbers_in(output: Str) -> List<Int> { answers_in(output).filter_map(answer => answer.to_int()) }
+
+test "--all keeps both daily rules" with scenarios {
+  with_notes("{many_facts(10)}\nWe run <Go> on <Linux>.", () => {
+    _ = run_command("limit 11")
+    review()
+    move_clock(24h)
+    review()
+    move_clock(24h * 30)
+    write_file("b.md", marked("Ask <Ann>. Tell <Bob>."))
+    _ = run_command("limit 1")
+    review(count: 0)
+    for expected in ["1 2 3 4 5 6 7 8 9 10 Go Ann", ""] {
+      output = run_command("review --all", input: "\n3\n".repeat(99)).stdout
+      expect answers_in(output).join(" ") == expected
+    }
+  })
+}
+
 test "show gives a card's history through a rewording and a new answer" with scenarios {
   with_notes("We deploy on <Tuesday>.", () => {
     review()
