@@ -11,7 +11,6 @@ SPEC.md is a short brief. These are the readings that were chosen, for the owner
 - **Should a card show more than its sentence?** It doesn't, so "Who approves? The {{boss}} does." asks "The [...] does.", and no card shows its heading.
 - **Should a list that starts directly below its answer go on past an empty line?** It doesn't, unless the item above ends in a colon. The ticket asked that only of a list that begins after an empty line, and going further would restart saved cards.
 - **Which text is Markdown?** All of it, in .txt files too. A line that starts with `>` loses that sign, even in ">= 5", and a heading that's underlined with `~~~` opens a block of code. Braces in code that's only indented, or in an HTML comment, are blanks.
-- **Should `review --all` undo a spread?** It doesn't. Once a plain `review` has spread a backlog, those cards are no longer overdue.
 
 ## Rules that always hold
 1. I'm never asked two blanks from one sentence on the same day, even if I edit it between sessions.
@@ -22,6 +21,7 @@ SPEC.md is a short brief. These are the readings that were chosen, for the owner
 6. Remembering a card never shortens its gap, and forgetting it brings it back tomorrow, unless it keeps failing and is suspended.
 7. After a vacation, my backlog is spread over several days, and none of it is dropped.
 8. No command starts a second deck for notes that already have one.
+9. `review --all` keeps rules 1 and 2, and never asks a card before its own gap has ended. As in any session, a card that I've resumed, or answered under a clock that was ahead, is due at once.
 
 ## Other rules
 ### Decks
@@ -59,6 +59,7 @@ SPEC.md is a short brief. These are the readings that were chosen, for the owner
 - A blank that has to wait for its sentence's turn is overdue the next day.
 - A first answer gives 1, 1, 2 or 4 days. After that, hard multiplies the gap by 1.2, good by the card's ease, and easy by 1.3 times that. Ease starts at 2.5, stays from 1.3 to 3, and changes by -0.2 for again, -0.15 for hard and +0.15 for easy.
 - A backlog is spread when a session runs, at 10 a day or a seventh of it, whichever is more. That's on top of each day's own cards.
+- `review --all` asks the cards that a backlog put off among the other reviews, in the same order.
 - If two sessions show one card, the first answer counts, and the other session says that its own didn't.
 - The last 7 dates of study are remembered, so their limits hold if the date goes back. A card that was last answered more than a day in the future is due today. One that a backlog put off to more than a week from now is due when its gap ends.
 - A damaged `.cards.json` stops every command, and is never overwritten. Failures exit with 1, and a wrong command line with 2.

@@ -19,7 +19,7 @@ cards forecast
 | Command | What it does |
 |-|-|
 | `cards review` | Asks today's cards. Enter shows the answer, and you grade yourself: 1 again, 2 hard, 3 good or 4 easy. `q` stops, and each answer is saved as you give it. |
-| `cards review --all` | The same, but asks all overdue cards today instead of spreading them. |
+| `cards review --all` | The same, but asks all overdue cards today, and those that a backlog put off to later days. Any that you don't answer keep their days. |
 | `cards forecast --days 30` | Shows the workload for the coming days, 14 by default. |
 | `cards list` | Lists the cards with their ids, and when each is due. |
 | `cards show 1` | Shows a card, its answer and its history. |

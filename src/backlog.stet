@@ -6,6 +6,9 @@ import ./cards { Card }
 pub const most_days = 7
 const smallest_share = 10
 
+// How much of a backlog a session asks: today's share, or all of it.
+pub type Scope = share | all
+
 pub type Delay = Int where 0 <= it < most_days
 pub data Spread { cards: Size, days: Int }
 

@@ -1,7 +1,7 @@
 // A card: what it asks, where it stands and what has happened to it.
 import json { Json }
 import time { Date }
-import ./backlog
+import ./backlog { Scope }
 import ./notes { Mark }
 import ./schedule { Grade, Progress, Today }
 
@@ -83,14 +83,52 @@ pub spec fn Card.is_on_schedule(self, today: Date) -> Bool {
       or time.days_between(today, date) <= 7)
 }
 
-pub fn Card.is_waiting(self, today: Date) -> Bool {
+pub fn Card.is_waiting(self, today: Date, scope: Scope = :share) -> Bool {
   claim if result { @is_in_notes and @progress.state is not :suspended }
   claim if @is_in_notes and @progress.state is :new { result }
-  claim if @due_date(today) is some(date) { result == (date <= today) }
   claim if @is_in_notes and @progress.state is :due(date) and date <= today { result }
-  claim if @is_on_schedule(today) and @progress.state is :due(date) and date > today { not result }
 
-  (@is_in_notes and @progress.state is :new) or (@due_date(today) is some(date) and date <= today)
+  spec is_caught_up = scope == :all
+    and @history.last() is some(event)
+    and time.days_between(event.date, today) >= @progress.gap
+  claim if @due_date(today) is some(date) { result == (date <= today or is_caught_up) }
+  claim if @is_on_schedule(today) and @progress.state is :due(date) and date > today {
+    not result or is_caught_up
+  }
+
+  due = @due_date(today) else return @is_in_notes and @progress.state is :new
+
+  // Only a backlog puts a card off past the end of its gap.
+  due <= today
+    or (scope == :all
+      and @last_seen() is some(seen)
+      and time.days_between(seen, today) >= @progress.gap)
+}
+
+// The card was last seen no later than tomorrow, and isn't due before its gap ends.
+pub spec fn Card.waits_its_gap(self, today: Date) -> Bool {
+  @progress.state is :due(date)
+    and @history.last() is some(event)
+    and time.days_between(today, event.date) <= 1
+    and time.days_between(event.date, date) >= @progress.gap
+}
+
+// An answer leaves a card like that, and so does any backlog that puts it off.
+pub proof fn no_card_is_due_early(was: Card, now: Card, grade: Grade, today: Today) {
+  claim if is_answered(was, now, grade, today) and now.progress.state is not :suspended {
+    now.waits_its_gap(today)
+  }
+
+  claim if was.waits_its_gap(today) and was.is_overdue(today) and is_put_off(was, now, today) {
+    now.waits_its_gap(today)
+  }
+}
+
+// Whatever day it was given, `review --all` has it waiting from the end of its gap, and not before.
+pub proof fn catching_up_starts_when_the_gap_ends(card: Card, today: Date) {
+  claim if card.is_in_notes and card.waits_its_gap(today) and card.history.last() is some(event) {
+    card.is_waiting(today, :all) == (time.days_between(event.date, today) >= card.progress.gap)
+  }
 }
 
 // The answer is in the card's history and has set its schedule, and nothing else has changed.

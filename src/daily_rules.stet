@@ -5,7 +5,7 @@ part of deck
 // Every way in which a command changes the deck.
 pub type Operation =
   | read_notes(List<Mark>)
-  | ask(Id)
+  | ask(Id, Scope)
   | answer(Id, Card, Grade)
   | resume(Id)
   | set_limit(Size)
@@ -17,10 +17,10 @@ fn perform(edit deck: Deck, operation: Operation, today: Today) -> Bool {
     if is_held_back(old deck, id, today) { is_held_back(deck, id, today) }
   }
 
-  claim if operation is :ask(id) and is_held_back(old deck, id, today) { not result }
+  claim if operation is :ask(id, _) and is_held_back(old deck, id, today) { not result }
 
   match operation {
-    :ask(id) => return deck.cards.has(id) and deck.ask(id, today)
+    :ask(id, scope) => return deck.cards.has(id) and deck.ask(id, today, scope)
     :read_notes(marks) => _ = deck.follow_notes(marks, today)
     :answer(id, shown, grade) => _ = deck.answer(id, shown, grade, today)
     :resume(id) => _ = deck.resume(id, today)
@@ -38,6 +38,7 @@ pub fn is_sibling_refused(
   first: Id,
   between: [Operation],
   sibling: Id,
+  scopes: (Scope, Scope),
   today: Today,
 ) -> Bool {
   require deck.cards.has(first), deck.cards.has(sibling)
@@ -50,14 +51,14 @@ pub fn is_sibling_refused(
   spec are_siblings = first != sibling
     and deck.cards[first].mark.sentence == deck.cards[sibling].mark.sentence
     and not deck.log_of(today).has_shown(sibling)
-  if not deck.ask(first, today) { return true }
+  if not deck.ask(first, today, scopes.0) { return true }
   for operation in between {
     invariant if are_siblings { is_held_back(deck, sibling, today) }
 
     _ = perform(edit deck, operation, today)
   }
 
-  not perform(edit deck, :ask(sibling), today)
+  not perform(edit deck, :ask(sibling, scopes.1), today)
 }
 
 // The card's sentence is kept for another card, or the card has been forgotten for good.
@@ -85,7 +86,7 @@ pub fn new_cards_shown(
     invariant shown == deck.log_of(today).new_cards
 
     if perform(edit deck, operation, today)
-        and operation is :ask(id)
+        and operation is :ask(id, _)
         and deck.cards[id].progress.state is :new {
       shown.push_unique(NewCard(id, deck.cards[id]))
     }

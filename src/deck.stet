@@ -3,7 +3,7 @@ part daily_rules
 
 import json { Json }
 import time { Date }
-import ./backlog { Delay, Spread }
+import ./backlog { Delay, Scope, Spread }
 import ./cards { Card, Id, is_answered, is_followed, is_put_off, is_resumed, keeps_history }
 import ./days { DayLog, NewCard, keeps_log }
 import ./matching
@@ -257,12 +257,14 @@ fn begin_day(edit days: Map<Date, DayLog>, today: Date) {
 }
 
 // The cards that today still has room for, in the order to ask them.
-pub fn Deck.queue(self, today: Date) -> List<Id> {
+pub fn Deck.queue(self, today: Date, scope: Scope = :share) -> List<Id> {
   spec log = @log_of(today)
 
   // `ask` accepts each of them, and no two are from one sentence.
   claim every id in result {
-    @cards.has(id) and @cards[id].is_waiting(today) and log.allows(id, @cards[id], @new_per_day)
+    @cards.has(id)
+      and @cards[id].is_waiting(today, scope)
+      and log.allows(id, @cards[id], @new_per_day)
   }
 
   claim every a, first in result {
@@ -273,7 +275,7 @@ pub fn Deck.queue(self, today: Date) -> List<Id> {
 
   // A card that could be asked is only left out for a sibling whose turn it is, or for the limit.
   claim every id, card in @cards {
-    if card.is_waiting(today) and log.allows(id, card, @new_per_day) {
+    if card.is_waiting(today, scope) and log.allows(id, card, @new_per_day) {
       result.has(id)
         or gives_way(card, result, @cards, today)
         or (log.would_count(id, card) and log.new_count_after(result, @cards) >= @new_per_day)
@@ -281,7 +283,7 @@ pub fn Deck.queue(self, today: Date) -> List<Id> {
   }
 
   var trial = @log_of(today), queue = List<Id>()
-  waiting = @waiting(today)
+  waiting = @waiting(today, scope)
   for at, id in waiting {
     invariant keeps_log(log, trial)
     invariant has_no_repeats(queue)
@@ -327,12 +329,12 @@ pub spec fn may_precede(first: Card, second: Card, today: Date) -> Bool {
   second.progress.state is :new or (first.progress.state is not :new and is_older)
 }
 
-// The cards that are new or due.
-fn Deck.waiting(self, today: Date) -> List<Id> {
-  claim every id in result { @cards.has(id) and @cards[id].is_waiting(today) }
+// The cards that are new or due, and for `:all`, those that a backlog put off.
+fn Deck.waiting(self, today: Date, scope: Scope) -> List<Id> {
+  claim every id in result { @cards.has(id) and @cards[id].is_waiting(today, scope) }
   claim has_no_repeats(result)
   claim every id, card in @cards {
-    if card.is_waiting(today) { result.has(id) }
+    if card.is_waiting(today, scope) { result.has(id) }
   }
 
   claim every a, first in result {
@@ -341,7 +343,7 @@ fn Deck.waiting(self, today: Date) -> List<Id> {
     }
   }
 
-  waiting = @in_reading_order().filter(id => @cards[id].is_waiting(today))
+  waiting = @in_reading_order().filter(id => @cards[id].is_waiting(today, scope))
   reviews = waiting
     .filter(id => @cards[id].progress.state is not :new)
     .sorted_by(id => @cards[id].last_seen() else today)
@@ -356,11 +358,11 @@ fn Deck.waiting(self, today: Date) -> List<Id> {
 }
 
 // Records that the card is about to be shown, or returns false if it mustn't be today.
-pub fn Deck.ask(edit self, id: Id, today: Date) -> Bool {
+pub fn Deck.ask(edit self, id: Id, today: Date, scope: Scope = :share) -> Bool {
   require @cards.has(id)
   spec card = old @cards[id]
   spec before = (old self).log_of(today)
-  claim result == (card.is_waiting(today) and before.allows(id, card, @new_per_day))
+  claim result == (card.is_waiting(today, scope) and before.allows(id, card, @new_per_day))
   claim if result { @days[today].sentences.get(card.mark.sentence) == id }
   claim if result and card.progress.state is :new { @days[today].new_cards.has(NewCard(id, card)) }
 
@@ -374,7 +376,7 @@ pub fn Deck.ask(edit self, id: Id, today: Date) -> Bool {
   claim @log_of(today).holds_no_more_than(before, card)
   claim identical(@cards, old @cards) and begins_only(old @days, @days, today)
 
-  if not @cards[id].is_waiting(today) { return false }
+  if not @cards[id].is_waiting(today, scope) { return false }
   begin_day(edit @days, today)
   @days[today].admit(id, @cards[id], @new_per_day)
 }

@@ -37,7 +37,7 @@ type Command =
   | limit(new_per_day: Size?)  // show or set how many new cards a day may have
 
 data Review {
-  all: Bool,  // ask all overdue cards today, and don't spread them over several days
+  all: Bool,  // ask the whole backlog today, even the cards that were put off to later days
 }
 
 data Forecast {
@@ -85,7 +85,7 @@ fn run(options: Options) {
   notes: Path = options.notes?.path() else "."
   (deck, today) = load(notes)
   match options.command {
-    :review(review) => session.run(notes, spreads_backlog: not review.all)
+    :review(review) => session.run(notes, if review.all { :all } else { :share })
     :forecast(Forecast { days }) =>
       io.write_stdout(reports.forecast(forecast.workloads(deck, today, days)))
     :list => io.write_stdout(reports.list(deck, today))

@@ -2,7 +2,7 @@
 // and isn't held while the user thinks, so a session can end at any point or overlap another.
 import io
 import system
-import ./backlog { Spread }
+import ./backlog { Scope, Spread }
 import ./cards { Card, Id }
 import ./deck { Deck }
 import ./reports { printable }
@@ -12,14 +12,14 @@ import ./store
 // `left` includes this one. `spread` is the backlog that was shared out just before it, if any.
 data Question { id: Id, card: Card, left: Int, spread: Spread? }
 
-pub fn run(notes: Path, spreads_backlog: Bool) {
+pub fn run(notes: Path, scope: Scope) {
   claim before put(question) { last next_question returned some(next) and next == question }
   claim before record(_, question, grade) {
     last put(shown) returned given and shown == question and given == grade
   }
 
   var answered = 0
-  while next_question(notes, spreads_backlog) is some(question) {
+  while next_question(notes, scope) is some(question) {
     if question.spread is some(spread) {
       say("{spread.cards} overdue cards have been spread over {spread.days} days.")
     }
@@ -39,17 +39,17 @@ pub fn run(notes: Path, spreads_backlog: Bool) {
   }
 }
 
-fn next_question(notes: Path, spreads_backlog: Bool) -> Question? {
+fn next_question(notes: Path, scope: Scope) -> Question? {
   // A question is only handed out once the deck has let it in, and has been saved.
   claim if succeeds and result is some(question) {
-    last Deck.ask(_, id, _) returned true and id == question.id and io.update_private returned _
+    last Deck.ask(_, id, _, _) returned true and id == question.id and io.update_private returned _
   }
 
   store.change(notes, (edit deck, today) => {
-    spread = if spreads_backlog { deck.spread_backlog(today) } else { none }
-    queue = deck.queue(today)
+    spread = if scope == :share { deck.spread_backlog(today) } else { none }
+    queue = deck.queue(today, scope)
     id = queue.first() else return none
-    if not deck.ask(id, today) { panic("the queue only has cards that may be asked") }
+    if not deck.ask(id, today, scope) { panic("the queue only has cards that may be asked") }
     Question { id, card: deck.cards[id], left: queue.size, spread }
   })
 }
