@@ -230,6 +230,14 @@ test "the margin of a list or a quote isn't part of what it holds" {
   expect cards_in("> - The <api» talks\n>   to the db") == ["1: The [...] talks to the db = api"]
 }
 
+test "a line may start with >=" {
+  expect cards_in(">= <3» nodes make a quorum.") == ["1: >= [...] nodes make a quorum. = 3"]
+  expect cards_in(
+    "Q: What does a release need?\nA:\n\n1. A tag\n\n2. Approvals\n   >= 2\n\n"
+      + "This paragraph is no part of the answer.\n"
+  ) == ["1: What does a release need? = 1. A tag\n2. Approvals >= 2"]
+}
+
 test "a blank that answers the sentence before it is asked with that sentence" {
   expect cards_in("Is staging backed up? <No»\n\nCan interns merge?\n**<No»**.")
     == ["1: Is staging backed up? [...] = No", "4: Can interns merge? **[...]**. = No"]
