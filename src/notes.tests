@@ -238,6 +238,36 @@ test "a line may start with >=" {
   ) == ["1: What does a release need? = 1. A tag\n2. Approvals >= 2"]
 }
 
+table Margin | text: Str {
+  quote      | "> "
+  bare_quote | ">"
+  spaces     | "  "
+  tab        | "\t"
+}
+
+// Each place where a line of text can stand. @ is the line, and ¶ the margin of the others.
+table Context | text: Str {
+  sentence    | "@ <nodes»."
+  wrapped     | "¶We need <Ann» and\n@ nodes."
+  in_blank    | "¶We need <just\n@» nodes."
+  question    | "¶Q: Is it\n@?\n¶A: Yes"
+  answer      | "¶Q: How many?\n¶A: Some\n@"
+  code        | "¶Q: How many?\n¶A:\n¶```\n@\n¶```"
+}
+
+test "wherever it stands, >= is read as other text is" (
+  context: Context,
+  margins: List<Margin>,
+  own_depth: Size,
+) {
+  // The line may have less of the margin than those around it.
+  (margin, own) = (margins.first_items(3), margins.first_items(own_depth % 4))
+  text = context.text
+    .replace("¶", margin.map(it => it.text).join(""))
+    .replace("@", own.map(it => it.text).join("") + each("≥ 3", "≥3", "≥"))
+  expect cards_in(text.replace("≥", ">=")) == cards_in(text).map(card => card.replace("≥", ">="))
+}
+
 test "a blank that answers the sentence before it is asked with that sentence" {
   expect cards_in("Is staging backed up? <No»\n\nCan interns merge?\n**<No»**.")
     == ["1: Is staging backed up? [...] = No", "4: Can interns merge? **[...]**. = No"]
