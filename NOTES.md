@@ -10,7 +10,7 @@ SPEC.md is a short brief. These are the readings that were chosen, for the owner
 - **Where does a sentence end?** In doubt it goes on, since that only keeps more blanks apart. But three kinds are still cut in two, so that their blanks can share a day: short lines with no stop at all, an unlisted abbreviation before a capital ("Bldg. A"), and one at the end of a line. They look just like separate facts.
 - **Should a card show more than its sentence?** It doesn't, so "Who approves? The {{boss}} does." asks "The [...] does.", and no card shows its heading.
 - **Should a list that starts directly below its answer go on past an empty line?** It doesn't, unless the item above ends in a colon. The ticket asked that only of a list that begins after an empty line, and going further would restart saved cards.
-- **Which text is Markdown?** All of it, in .txt files too. A line that starts with `>` loses that sign, even in ">= 5", and a heading that's underlined with `~~~` opens a block of code. Braces in code that's only indented, or in an HTML comment, are blanks.
+- **Which text is Markdown?** All of it, in .txt files too. A line that starts with `>` loses that sign, unless it's directly before `=`, and a heading that's underlined with `~~~` opens a block of code. Braces in code that's only indented, or in an HTML comment, are blanks.
 
 ## Rules that always hold
 1. I'm never asked two blanks from one sentence on the same day, even if I edit it between sessions.

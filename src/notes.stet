@@ -36,6 +36,12 @@ const hole = "[...]"
 // What indents or quotes a line.
 const margin_chars = ascii_set("> \t")
 
+// How many bytes of the line are its margin. The > of ">=" is text.
+fn margin_size(line: Str) -> Int {
+  size = line.bytes.skip(0, margin_chars)
+  if line[..size].ends_with(">") and line[size..].starts_with("=") { size - 1 } else { size }
+}
+
 data Question {
   line: Int,
   prompt: Text,
@@ -58,7 +64,9 @@ type Parser {
 data Fence { marker: Text, line: Int, margin: Text }
 
 fn Fence.code_in(self, line: Str) -> Text {
-  (line.strip_prefix(@margin) else line.trim_prefix(@margin.trim_end())).trim_end()
+  own = line[..margin_size(line)]
+  indent = own.strip_prefix(@margin) else own.trim_prefix(@margin.trim_end())
+  line[own.size - indent.size..].trim_end()
 }
 
 pub fn parse(file: Str, text: Str) -> Findings {
@@ -74,8 +82,8 @@ pub fn parse(file: Str, text: Str) -> Findings {
 
 fn Parser.add_line(edit self, number: Int, raw: Str) {
   spaced = unicode.words(raw).join(" ")
-  unquoted = spaced.trim_start_chars(margin_chars)
-  indent = raw.bytes.skip(0, margin_chars)
+  unquoted = spaced[margin_size(spaced)..]
+  indent = margin_size(raw)
   item = if @is_wrapped_number(unquoted, indent) { none } else { list_item(unquoted) }
   margin = if item is none { indent } else { indent + 1 }
   is_indented = not raw[..indent].replace("> ", "").replace(">", "").is_empty()
