@@ -139,6 +139,35 @@ test "changing an answer restarts the card, and so does changing it back" {
   expect deck.summary() == "2=-R*"
 }
 
+test "a space, a hyphen or a long answer's last word makes another answer" {
+  long = "In an outage, <page the engineer who is on call, and then tell the"
+  var deck = studied(
+    "Clean up with <rm -r / tmp>. Push with <-force>. {long} manager>. List files with <ls -l>."
+  )
+  deck.edit_notes(
+    "Clean up with <rm -r /tmp>. Push with <--force>. {long} director>. List files with <ls   -l>."
+  )
+  expect deck.cards.values().map(card => card.progress.state is :new) == [true, true, true, false]
+}
+
+const long_answer = "rm -r / tmp && git push --force, and then tell whoever is on call. ".repeat(5)
+type Offset = Int where 0 <= it < long_answer.size
+
+test "any one character that's typed into an answer restarts it, unless it's just spacing" (
+  at: Offset,
+  replaces: Bool,
+) {
+  typed = List.filled_by(95, index => "{Char(u8(32 + index))}") + ["", "\n", "é", "東"]
+  for text in typed {
+    edited = long_answer[..at] + text + long_answer[at + if replaces { 1 } else { 0 }..]
+    var deck = studied("Q: How?\nA: Somehow")
+    deck.cards[1].mark.answer = long_answer
+    _ = deck.follow_notes([Mark { ..deck.cards[1].mark, answer: edited }], day(1))
+    is_same = edited.words().list() == long_answer.words().list()
+    expect deck.cards.size == 1 and (deck.cards[1].progress.state is :new) == not is_same
+  }
+}
+
 test "of two cards with one prompt, only the changed one restarts" {
   var deck = studied("The port is <80>.", "The port is <22>.")
   deck.edit_notes("The port is <80>.", "The port is <23>.")
