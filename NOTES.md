@@ -1,16 +1,9 @@
 # Notes
 
 ## Open questions
-SPEC.md is a short brief. These are the readings that were chosen, for the owner to confirm.
-- **What is a changed answer?** Any change but spacing and line wrapping, since `-r` and `-R` are different answers. So mending a typo restarts a card, and so does changing the answer back. Indenting code differently doesn't, even in Python.
-- **Which card is it, when one takes over another's prompt?** If one edit rewords or cuts "Port: 80" and adds "Port: 22" to the same file, the text is the same as if the answer had been changed. It's read that way, so the card restarts. Running any command between the two edits keeps its history, unless it's the only card with that prompt and is still cut from that file.
-- **Should a doubtful match keep a history?** It does. And a sentence that's in two files loses its history if one copy is reworded before a command and the other after. The alternative is to ask the user, or to put ids in the notes.
-- **When has a card been asked?** As soon as its question is shown, even if the session ends there. The question gives away the sentence's other blanks. If two cards that were both shown are then joined in one sentence, the one that's unanswered may be shown again that day.
-- **What is a day?** A calendar date in the machine's time zone.
-- **Where does a sentence end?** In doubt it goes on, since that only keeps more blanks apart. But three kinds are still cut in two, so that their blanks can share a day: short lines with no stop at all, an unlisted abbreviation before a capital ("Bldg. A"), and one at the end of a line. They look just like separate facts.
-- **Should a card show more than its sentence?** It doesn't, so "Who approves? The {{boss}} does." asks "The [...] does.", and no card shows its heading.
-- **Should a list that starts directly below its answer go on past an empty line?** It doesn't, unless the item above ends in a colon. The ticket asked that only of a list that begins after an empty line, and going further would restart saved cards.
-- **Which text is Markdown?** All of it, in .txt files too. A line that starts with `>` loses that sign, unless it's directly before `=`, and a heading that's underlined with `~~~` opens a block of code. Braces in code that's only indented, or in an HTML comment, are blanks.
+- **Should a list that starts directly below its answer go on past an empty line?** It doesn't, unless the item above ends in a colon. Only a list that begins after an empty line was asked for, and going further would restart saved cards.
+- **Should a trade restart cards that also change files?** They're new cards, as they are without the rewording, since a card only restarts in its own file. Either way, they're asked as new.
+- **Should other crossed answers restart?** When three answers go round and are reworded, or two sentences swap all of their blanks, no two cards need meet the rule for a trade. Each history then follows its answer.
 
 ## Rules that always hold
 1. I'm never asked two blanks from one sentence on the same day, even if I edit it between sessions.
@@ -30,7 +23,9 @@ SPEC.md is a short brief. These are the readings that were chosen, for the owner
 - Of two commands that would start such decks at once, one is refused, unless the disk has no locks.
 
 ### Reading notes
-- A sentence ends at `.`, `?` or `!`, but not after a common abbreviation or an initial, inside brackets, quotes, code or a blank, or if the next word on the same line starts with a lower-case letter or a digit, whether or not it's marked. A bracket or a quote that never closes doesn't count.
+- A line that starts with `>` loses that sign, unless it's directly before `=`. A heading that's underlined with `~~~` opens a block of code. Braces in code that's only indented, or in an HTML comment, are blanks.
+- A card shows only its sentence, and no heading, so "Who approves? The {{boss}} does." asks "The [...] does."
+- A sentence ends at `.`, `?` or `!`, but not after a common abbreviation or an initial, inside brackets, quotes, code or a blank, or if the next word on the same line starts with a lower-case letter or a digit, whether or not it's marked. A bracket or a quote that never closes doesn't count. In doubt a sentence goes on.
 - An empty line, a heading, a list item or a table row starts a new sentence.
 - A sentence may be wrapped, even inside `code`. But lines under 60 columns with no stop after them in their paragraph are separate facts, unless the next is indented. So are more than 10 lines that have more than 10 blanks and no stop between them.
 - After a line of 60 columns or more with no stop or colon, a number above 1, as in "443)", is wrapped text and doesn't begin a list.
@@ -43,17 +38,21 @@ SPEC.md is a short brief. These are the readings that were chosen, for the owner
 - A session reads the notes when it starts, so an edit shows in the next command.
 
 ### Following edits
+- Any change to an answer but spacing and line wrapping makes it another answer, since `-r` and `-R` differ. So mending a typo restarts a card, and so does changing the answer back. Indenting code differently doesn't, even in Python.
 - A mark with a card's prompt and another answer restarts that card, if it's in the card's own file. Its history stays visible, with the restart in it. In any other file it's a new card, and the old one counts as gone unless it's found reworded.
 - If several cards have that prompt, as with "Port: [...]", it also has to come in the edit that took the card's answer away. If the file is left with fewer such marks, one was cut and nothing says which. Then the mark is a new card, and the old ones count as gone.
 - An answer that moves to a neighboring card's prompt, while its own prompt gets another, starts again.
 - A mark with the same answer is the same card if their prompts share half their keywords. If the card was there at the last command, two of these will do: a shared keyword, the same file, or an answer that isn't yes, no, true, false or a number under 100.
 - When two cards' answers each turn up in a prompt that's more like the other's old prompt than its own, they have traded places. Each card stays with its fact and restarts, or if that fact is now in another file, it's a new card. Likeness goes by keywords, and by all words if the two old prompts have the same keywords. A likeness that comes only from the sentences' other blanks doesn't count.
 - Otherwise, if both the prompt and the answer change, it's a new card, and the old one counts as gone.
+- A doubtful match keeps its history, and I'm not asked about it.
 - Blanks that trade places in a sentence start again, unless they're just listed, as in "A, B and C".
 - When a sentence that was asked today leaves the notes, the new sentence that's most like it counts as asked too, if they share half their keywords. So do those that its cards went to.
 - A card that's gone is kept, text and all, if it was ever answered. Otherwise it's forgotten.
 
 ### Studying
+- A day is a calendar date in the machine's time zone.
+- A card has been asked as soon as its question is shown, even if the session ends there. If two cards that were both shown are then joined in one sentence, the one that's unanswered may be shown again that day.
 - Reviews come first, those seen longest ago first, and then new cards in the order of the notes. There's no limit on reviews.
 - A card that was shown and not answered is asked again, and counts once toward that day's limit. A restarted card counts as another new card.
 - A blank that has to wait for its sentence's turn is overdue the next day.

@@ -26,7 +26,7 @@ cards forecast
 | `cards resume 1` | Brings back a suspended card. |
 | `cards limit 5` | Sets the daily limit on new cards, which starts at 10. With no number, shows it. |
 
-Each command reads the .md, .markdown and .txt files in and below the current folder, or the one that `--notes FOLDER` names. Your progress is kept there in `.cards.json`, so leave that out of a repository that you share. A command tells you when it starts a deck. It refuses to if a folder above or below has one, and says which folder to name with `--notes`.
+Each command reads the .md, .markdown and .txt files in and below the current folder, or the one that `--notes FOLDER` names. All of them are read as Markdown, the .txt files too. Your progress is kept there in `.cards.json`, so leave that out of a repository that you share. A command tells you when it starts a deck. It refuses to if a folder above or below has one, and says which folder to name with `--notes`.
 
 ## Marking notes
 - **A blank** is a `{{phrase}}` in a sentence. Each is a card, which shows the rest of the sentence. Braces in `code` or in a fenced block aren't blanks.
@@ -39,6 +39,17 @@ Each command reads the .md, .markdown and .txt files in and below the current fo
 - Swap two cards' answers, and both start again, even if you reword them too.
 - Two blanks from one sentence are never asked on the same day.
 - More than 10 overdue cards are spread over up to 7 days, starting with those closest to being forgotten.
+
+## Limits
+Your notes hold no ids, so the text can't always settle which card is meant.
+- **A prompt that's taken over within one file.** If you reword or cut "Port: {{80}}" and add "Port: {{22}}" to that file, it reads as a changed answer, and the card restarts. Running any command between the two edits keeps its history, unless it's the only card with that prompt and is still cut.
+- **Copies that are reworded at different times.** A sentence that's in two files loses its history if you reword one copy before a command and the other after. Reword them together.
+- **Answers that cross.** Two facts that are each reworded to look like the other read as a swap, and both start again. If three answers go round and are reworded, or two sentences swap all of their blanks, each history may follow its answer to another fact.
+- **Facts with one answer and nearly the same words,** as with "allowed on {{Friday}}" and "not allowed on {{Friday}}", may be taken for each other when they're reworded or pasted back.
+
+Nor can it always settle where a sentence ends. These are cut in two, so their blanks can share a day:
+- **Short lines with no stop.** They look like separate facts. End the sentence with a stop, or indent its later lines.
+- **An uncommon abbreviation** before a capital, as in "Bldg. A", or at the end of a line.
 
 ## What's proved, and what's tested
 The proofs are about one deck. They start from the marks that were found in the notes and the deck that was read from disk, and end at the deck that's handed over to be saved.
@@ -55,15 +66,17 @@ The proofs are about one deck. They start from the marks that were found in the 
 - **A session** shows a card only after the deck has let it in and a save has succeeded. It confirms an answer only after the deck has taken that grade for that card and a save has succeeded.
 - **Gaps.** "Again" makes the gap one day and counts a miss. Any other grade lengthens it, up to ten years, and a better grade never gives a shorter gap. A card is suspended exactly at its fifth miss, and isn't asked until it's resumed or its answer changes. Misses are forgiven at a gap of 21 days, or by resuming.
 - **Spreading a backlog** gives every overdue card a day in the coming week, and changes nothing else about any card.
+- **Catching up.** Neither an answer nor a backlog makes a card due before its gap ends. Whichever day it was given, such a card is waiting for `review --all` from the end of its gap, and not before. That leaves out a card that was just resumed, or answered under a clock that was more than a day ahead. The rules above on siblings, new cards and the queue hold for `--all` too.
 
 The compiler also checks that the only call that can change a file is the one that saves the deck.
 
 **Only tested**
-- Finding sentences and marks, including which blanks share a sentence, and that wrapping or indenting a note leaves its cards alone.
-- Which card a reworded mark or a changed answer belongs to, and so that rewording keeps a card's history. The same goes for knowing an edited sentence when none of its cards is left, and for not taking other sentences for it. These are judgments (NOTES.md), and are tested against a simulated learner who makes several edits at once, to facts that share words or whole prompts.
+- Finding sentences and marks, including which blanks share a sentence and where an answer ends, and that wrapping or indenting a note leaves its cards alone.
+- Which card a reworded mark or a changed answer belongs to, and so that rewording keeps a card's history, that a card only restarts in its own file, and that swapped answers restart. The same goes for knowing an edited sentence when none of its cards is left, and for not taking other sentences for it. These are judgments (NOTES.md), and are tested against a simulated learner who makes several edits at once, to facts that share words or whole prompts.
 - That the deck is saved and read back whole, and so that the rules hold across sessions that overlap, crashes and power cuts. Which date it is.
+- That `review --all` reaches the deck as a catching-up session, and moves no card that you don't answer.
 - That a session goes on until the queue is empty, how a backlog is divided among the days, the exact gaps, the forecast and all that's printed.
 - That no second deck is started for the same notes, even by two commands at once.
 - That the saved file is `.cards.json`, so that the notes are never written to.
 
-With 20,000 cards, a command or an answer takes about 0.2 seconds. Rewording thousands of cards that share one answer is slow, once: 6,000 take about 5 seconds and 2 GB.
+With 20,000 cards, a command or an answer takes about 0.2 seconds. Rewording thousands of cards that share one answer is slow, once: 6,000 take about 7 seconds and 1.4 GB.
