@@ -1,20 +1,21 @@
 # Notes
 
 ## Open questions
-- **Should a list that starts directly below its answer go on past an empty line?** It doesn't, unless the item above ends in a colon. Only a list that begins after an empty line was asked for, and going further would restart saved cards.
-- **Should a trade restart cards that also change files?** They're new cards, as they are without the rewording, since a card only restarts in its own file. Either way, they're asked as new.
-- **Should other crossed answers restart?** When three answers go round and are reworded, or two sentences swap all of their blanks, no two cards need meet the rule for a trade. Each history then follows its answer.
+- **Is it a move or a new answer when a card's place gets another answer, and its old one turns up in a new context?** It's a new answer, as it is between prompts. So renaming "Current" to "Old" and adding a new "Current" with the same prompts, in one edit, restarts those cards.
+- **Does any lone blank make its list take one turn?** Only one that's a whole item and has a card does, since only its prompt shows the other items.
+- **Are "The {{Ohio}} region" and "The {{Oregon}} region" two contexts?** They're one, since both show as "The ___ region". So a mark that's under both is one card, and answers that trade places between them don't restart.
 
 ## Rules that always hold
-1. I'm never asked two blanks from one sentence on the same day, even if I edit it between sessions.
+1. I'm never asked two blanks from one sentence, or from one list with a lone blank, on the same day, even if I edit it between sessions.
 2. I never get more new cards in a day than my limit, however many sessions I run, even at once.
-3. Moving or rewording a card keeps its history and its schedule.
+3. Moving or rewording a card, or renaming its heading, keeps its history and its schedule.
 4. Changing a card's answer restarts it.
 5. An answer that I gave is never lost, and my notes are never written to.
 6. Remembering a card never shortens its gap, and forgetting it brings it back tomorrow, unless it keeps failing and is suspended.
 7. After a vacation, my backlog is spread over several days, and none of it is dropped.
 8. No command starts a second deck for notes that already have one.
 9. `review --all` keeps rules 1 and 2, and never asks a card before its own gap has ended. As in any session, a card that I've resumed, or answered under a clock that was ahead, is due at once.
+10. A card's context never shows the card's own answer, and never fills in a blank.
 
 ## Other rules
 ### Decks
@@ -24,35 +25,50 @@
 
 ### Reading notes
 - A line that starts with `>` loses that sign, unless it's directly before `=`. A heading that's underlined with `~~~` opens a block of code. Braces in code that's only indented, or in an HTML comment, are blanks.
-- A card shows only its sentence, and no heading, so "Who approves? The {{boss}} does." asks "The [...] does."
+- A card shows only its sentence and its context, so "Who approves? The {{boss}} does." asks "The [...] does."
 - A sentence ends at `.`, `?` or `!`, but not after a common abbreviation or an initial, inside brackets, quotes, code or a blank, or if the next word on the same line starts with a lower-case letter or a digit, whether or not it's marked. A bracket or a quote that never closes doesn't count. In doubt a sentence goes on.
 - An empty line, a heading, a list item or a table row starts a new sentence.
 - A sentence may be wrapped, even inside `code`. But lines under 60 columns with no stop after them in their paragraph are separate facts, unless the next is indented. So are more than 10 lines that have more than 10 blanks and no stop between them.
 - After a line of 60 columns or more with no stop or colon, a number above 1, as in "443)", is wrapped text and doesn't begin a list.
-- A blank that would be a whole sentence, as in "Who signs? {{Ann}}", joins the sentence before it in its paragraph, and after a question it may end that sentence with no stop. If there's none, it gets a warning and no card.
-- An answer takes in what's past an empty line only if its last character is a colon (`:` or `：`), it's still empty, or a list that it took in that way has another item, with any bullet or number. Other text after an empty line ends it, even if it's indented under an item.
+- A blank that would be a whole sentence, as in "Who signs? {{Ann}}", joins the sentence before it in its paragraph, and after a question it may end that sentence with no stop. If there's none, it's a lone blank.
+- An answer takes in what's past an empty line only if its last character is a colon (`:` or `：`), it's still empty, or a list that it took in that way has another item, with any bullet or number. A list that starts directly below its answer ends at an empty line, unless the item above ends in a colon. Other text after an empty line ends it, even if it's indented under an item.
 - An answer also ends at a heading, a rule such as `---`, a table row, the next `Q:`, a line with a blank, or the next item of the list that its question is in.
-- Two marks with the same prompt and answer are one card, wherever they are.
-- A question is a sentence of its own, even if another has the same words.
+- Two marks with the same prompt, answer and context are one card, in whichever files.
+- A question is a sentence of its own, unless another has the same words and the same answer.
 - Hidden files and folders, and linked folders, are passed over. A notes file that's a link, can't be read or isn't UTF-8, and a malformed mark, get a warning on standard error, and the command goes on.
 - A session reads the notes when it starts, so an edit shows in the next command.
 
+### Contexts
+- A heading's `#` signs need a space after them, and an underline needs three signs. A line that's a list item, or is indented by four columns, is no heading. A blank in a heading is under the headings above that one.
+- Front matter starts with `---` on the first line and no empty line after it, and ends at the next `---` or `...`. If it never ends, it isn't front matter.
+- Whatever is indented more than an item is nested under it, including a later paragraph, a question or a table. An item's text is its first paragraph. If a later one leads up to an inner list, it comes after the item in the context.
+- A list goes on past empty lines, unless it changes there from bullets to numbers or back. Anything else that isn't indented under an item ends it.
+- The colon or question mark above a list may be a wide one, or have emphasis after it.
+- A question that's an item, or leads up to a list, shows as "Q: Port? A: ___". An item in an answer shows as "___".
+- A table's rows start with `|`, and it has a header if its second row is dashes. A `|` in a blank, in code or after `\` doesn't end a cell.
+- A card's own answer is hidden however it's spaced, without the backticks or emphasis around it too, and where it runs over several parts, as "Settings > Network" may. Each Chinese or Japanese letter is a word.
+
 ### Following edits
 - Any change to an answer but spacing and line wrapping makes it another answer, since `-r` and `-R` differ. So mending a typo restarts a card, and so does changing the answer back. Indenting code differently doesn't, even in Python.
-- A mark with a card's prompt and another answer restarts that card, if it's in the card's own file. Its history stays visible, with the restart in it. In any other file it's a new card, and the old one counts as gone unless it's found reworded.
-- If several cards have that prompt, as with "Port: [...]", it also has to come in the edit that took the card's answer away. If the file is left with fewer such marks, one was cut and nothing says which. Then the mark is a new card, and the old ones count as gone.
-- An answer that moves to a neighboring card's prompt, while its own prompt gets another, starts again.
+- A mark with a card's prompt and another answer restarts that card, if it's in the card's own file and context, or in its file once that context has left it. Its history stays visible, with the restart in it. Anywhere else it's a new card, and the old one counts as gone unless it's found reworded.
+- A context is in a file while its heading, sentence, item or column is, even with no marks under it. Having no context counts as one while some mark in the file has none.
+- If several cards have that prompt there, as with "Port: [...]", it also has to come in the edit that took the card's answer away. If it's left with fewer such marks, one was cut and nothing says which. Then the mark is a new card, and the old ones count as gone.
+- An answer that moves to a neighboring card's prompt or context, while its own gets another, starts again.
+- A copy that takes a deleted card's history takes its id too. Of several copies, the first in the notes does. A file that can't be read doesn't count as deleted.
+- A lone item is known by its answer, in whichever list. A new answer restarts it if it stands between the same two items, and is otherwise a new card.
 - A mark with the same answer is the same card if their prompts share half their keywords. If the card was there at the last command, two of these will do: a shared keyword, the same file, or an answer that isn't yes, no, true, false or a number under 100.
-- When two cards' answers each turn up in a prompt that's more like the other's old prompt than its own, they have traded places. Each card stays with its fact and restarts, or if that fact is now in another file, it's a new card. Likeness goes by keywords, and by all words if the two old prompts have the same keywords. A likeness that comes only from the sentences' other blanks doesn't count.
+- When two cards' answers each turn up in a prompt that's more like the other's old prompt than its own, they have traded places. Each card stays with its fact and restarts, or if that fact is now where it can't restart, it's a new card. Cards with one prompt, or from one row, are judged in the same way by their contexts. Likeness goes by keywords, and by all words if the two old prompts have the same keywords. A likeness that comes only from the sentences' other blanks doesn't count.
+- When three answers go round and are reworded, or two sentences or lists swap all of their blanks, each history follows its answer.
 - Otherwise, if both the prompt and the answer change, it's a new card, and the old one counts as gone.
 - A doubtful match keeps its history, and I'm not asked about it.
 - Blanks that trade places in a sentence start again, unless they're just listed, as in "A, B and C".
-- When a sentence that was asked today leaves the notes, the new sentence that's most like it counts as asked too, if they share half their keywords. So do those that its cards went to.
+- When a sentence that was asked today leaves the notes, the new sentence that's most like it counts as asked too, if they share half their keywords. So do those that its cards went to. A list with a lone blank is traced in the same ways, and to a new list in its context.
 - A card that's gone is kept, text and all, if it was ever answered. Otherwise it's forgotten.
 
 ### Studying
 - A day is a calendar date in the machine's time zone.
 - A card has been asked as soon as its question is shown, even if the session ends there. If two cards that were both shown are then joined in one sentence, the one that's unanswered may be shown again that day.
+- A blank in a list with a lone blank takes both the list's turn and its own sentence's. Lists that have a card in common take one turn.
 - Reviews come first, those seen longest ago first, and then new cards in the order of the notes. There's no limit on reviews.
 - A card that was shown and not answered is asked again, and counts once toward that day's limit. A restarted card counts as another new card.
 - A blank that has to wait for its sentence's turn is overdue the next day.
