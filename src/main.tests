@@ -623,3 +623,33 @@ test "an answer that was confirmed survives a kill, a power cut or a failing dis
     expect run_command("list").stdout.count("2027-01-08") == 2
   })
 }
+
+test "a context hides its blanks, and the card's own answer" with scenarios {
+  notes = "# The <Ohio> region\nIt has <three> zones.\n\n## ANN's annual checks\n- Owner: <Ann>\n"
+    + "- Month: <May>\n\n## Rollback\nQ: Which target undoes a deploy?\nA: rollback.\n"
+  with_notes(notes, () => {
+    expect run_command("list").stdout == """
+      ID  Due  Where   Question
+       1  new  a.md:1  The [...] region
+       2  new  a.md:2  The ___ region > It has [...] zones.
+       3  new  a.md:5  ___'s annual checks > Owner: [...]
+       4  new  a.md:6  ANN's annual checks > Month: [...]
+       5  new  a.md:9  ___ > Which target undoes a deploy?
+
+      """
+    expect run_command("show 3").stdout
+      .starts_with("Where:    a.md:5\nUnder:    The ___ region > ___'s annual checks\nQuestion: ")
+    expect run_command("review", input: "\n3\n".repeat(9)).stdout
+      .contains("a.md:9 (new)\nUnder: The ___ region > ___\nWhich target")
+  })
+}
+
+test "list cuts a context once its answer is hidden, and leaves the prompt its room"
+    with scenarios {
+  prompt = "{"very ".repeat(10)}old: "
+  with_notes("# \u{1b}Ask the Release Captain before you ship\n{prompt}<release captain>", () => {
+    expect run_command("list").stdout
+      .ends_with("  \u{fffd}Ask the ___ before you… > {prompt}[...]\n")
+    expect not run_command("review").stdout.contains("\u{1b}")
+  })
+}

@@ -1,6 +1,8 @@
 // Finds the marks in a notes file: each {{blank}}, and each Q: line with its A: line.
 import json { Json }
 import unicode
+import ./contexts { Context }
+import ./layout { Layout }
 import ./sentences { Line, Problem, Sentence }
 import ./wording
 
@@ -17,7 +19,11 @@ pub data Mark is Json {
   sentence: Text,
   place: Place,
   role: Role? = none,
+  context: Context? = none,  // none if it was saved before marks had contexts
 }
+
+// The parts of its context, as they may be shown with its prompt.
+pub fn Mark.shown_context(self) -> Context { contexts.hide_answer(@context else [], @answer) }
 
 // Spacing and line wrapping don't make another answer.
 pub fn Mark.has_answer_of(self, other: Mark) -> Bool {
@@ -44,6 +50,7 @@ fn margin_size(line: Str) -> Int {
 
 data Question {
   line: Int,
+  context: Context,
   prompt: Text,
   answer: Text? = none,
   has_spaced_list: Bool = false,  // its answer has a list that began after an empty line
@@ -52,8 +59,11 @@ data Question {
 // At most one of `paragraph` and `question` is being read at a time.
 type Parser {
   file: Text,
+  front_matter: Int,  // how many lines it has
   found: Findings = Findings {},
+  layout: Layout = Layout(),
   paragraph: List<Line> = [],
+  may_be_underlined: Bool = false,  // the paragraph began where a heading can
   question: Question? = none,
   margin: Int = 0,  // an item that's indented less than this isn't inside the paragraph or question
   is_after_empty_line: Bool = false,
@@ -70,11 +80,10 @@ fn Fence.code_in(self, line: Str) -> Text {
 }
 
 pub fn parse(file: Str, text: Str) -> Findings {
-  var parser = Parser { file }
-  for index, line in unicode.nfc(text.trim_prefix("\u{feff}")).lines() {
-    parser.add_line(index + 1, line)
-  }
-
+  normal = unicode.nfc(text.trim_prefix("\u{feff}"))
+  lines = normal.lines()
+  var parser = Parser { file, front_matter: layout.front_matter_size(lines) }
+  for index, line in lines { parser.add_line(index + 1, line) }
   parser.end_block()
   if parser.fence is some(fence) { parser.report(fence.line, "this block of code never ends") }
   parser.found
@@ -86,8 +95,9 @@ fn Parser.add_line(edit self, number: Int, raw: Str) {
   indent = margin_size(raw)
   item = if @is_wrapped_number(unquoted, indent) { none } else { list_item(unquoted) }
   margin = if item is none { indent } else { indent + 1 }
-  is_indented = not raw[..indent].replace("> ", "").replace(">", "").is_empty()
-  line = Line { number, text: item else unquoted, is_indented }
+  depth = layout.depth_of(raw[..indent])
+  line = Line { number, text: item else unquoted, is_indented: depth > 0 }
+  may_be_heading = item is none and depth < layout.code_depth and number > @front_matter
   is_next_item = item is not none and indent < @margin
   if @is_after_empty_line and not is_next_item { @reopen_answer(line, is_item: item is not none) }
 
@@ -97,6 +107,11 @@ fn Parser.add_line(edit self, number: Int, raw: Str) {
   } else if fence_marker(line.text) is some(marker) {
     if not @is_question_open() { @end_block() }
     @fence = Fence { marker, line: number, margin: raw[..indent] }
+  } else if may_be_heading
+      and @may_be_underlined
+      and @paragraph.size == 1
+      and layout.underline_level(unquoted) is some(level) {
+    @add_heading(level)
   } else if line.text.trim_chars(ascii_set("-=*_ ")).is_empty() {
     // A question may have an empty line before its answer, and an answer before its code or list.
     if @question is some(question) and (question.answer is none or unquoted.is_empty()) {
@@ -106,7 +121,7 @@ fn Parser.add_line(edit self, number: Int, raw: Str) {
     }
   } else if line.text.strip_prefix("Q:") is some(prompt) {
     @end_block()
-    @question = Question { line: number, prompt: prompt.trim() }
+    @question = Question { line: number, context: @layout.context(), prompt: prompt.trim() }
     @margin = margin
   } else if line.text.strip_prefix("A:") is some(answer)
       and edit @question is some(question)
@@ -116,12 +131,16 @@ fn Parser.add_line(edit self, number: Int, raw: Str) {
   } else if heading_or_row(line.text) is some(alone) {
     @end_block()
     @paragraph.push(Line { ..line, text: alone })
-    @end_block()
+    level = line.text.bytes.skip(0, "#")
+    if may_be_heading and level > 0 { @add_heading(level) } else { @end_block() }
   } else if @continues_question(line, is_next_item) {
     @extend_question(if item is none { " " } else { "\n" }, unquoted)
+  } else if may_be_heading and unquoted.trim_chars("#").is_empty() {
+    @end_block()
+    @add_heading(unquoted.size)
   } else {
     if item is not none or @question is not none { @end_block() }
-    if @paragraph.is_empty() { @margin = margin }
+    if @paragraph.is_empty() { (@margin, @may_be_underlined) = (margin, may_be_heading) }
     @paragraph.push(line)
   }
 }
@@ -164,13 +183,27 @@ fn Parser.extend_question(edit self, separator: Str, text: Str) {
 
 fn Parser.end_block(edit self) {
   if @question.take() is some(question) { @add_question(question) }
-  for sentence in sentences.split(@paragraph, edit @found.problems) { @add_blanks(sentence) }
-  @paragraph.clear()
+  if not @paragraph.is_empty() { _ = @take_paragraph() }
   @is_after_empty_line = false
 }
 
+// Ends the paragraph, which has turned out to be a heading.
+fn Parser.add_heading(edit self, level: Int) {
+  @layout.close_headings(level)
+  text = sentences.joined(@take_paragraph()).covered()
+  @layout.open_heading(level, text)
+}
+
+// Adds the paragraph's marks, and returns its sentences.
+fn Parser.take_paragraph(edit self) -> List<Sentence> {
+  found = sentences.split(@paragraph, edit @found.problems)
+  for sentence in found { @add_blanks(sentence) }
+  @paragraph.clear()
+  found
+}
+
 fn Parser.add_blanks(edit self, sentence: Sentence) {
-  Sentence { text, blanks } = sentence
+  Sentence { text, blanks, .. } = sentence
   var outline = "", positions = List<Int>(), position = 0, end = 0
   for blank in blanks {
     between = text[end..blank.start]
@@ -193,17 +226,24 @@ fn Parser.add_blanks(edit self, sentence: Sentence) {
       sentence: text,
       place: Place { file: @file, line: blank.line },
       role: if blanks.size > 1 { Role { outline, position: positions[index] } } else { none },
+      context: @layout.context(),
     })
   }
 }
 
 fn Parser.add_question(edit self, question: Question) {
-  Question { line, prompt, .. } = question
+  Question { line, context, prompt, .. } = question
   if prompt.is_blank() { return @report(line, "this question is empty") }
   if question.answer is some(answer) and not answer.is_blank() {
     // The answer is in the sentence, or all the questions that read "Port?" would wait their turn.
     sentence = "{prompt}\n{answer}"
-    @found.marks.push(Mark { prompt, answer, sentence, place: Place { file: @file, line } })
+    @found.marks.push(Mark {
+      prompt,
+      answer,
+      sentence,
+      place: Place { file: @file, line },
+      context,
+    })
   } else {
     @report(line, "this question has no answer")
   }

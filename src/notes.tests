@@ -15,6 +15,7 @@ test "each blank is a card that shows the rest of its sentence" {
       sentence,
       place: Place { file: "a.md", line: 3 },
       role: Role { outline, position: 1 },
+      context: [],
     },
     Mark {
       prompt: "We run Go on [...].",
@@ -22,6 +23,7 @@ test "each blank is a card that shows the rest of its sentence" {
       sentence,
       place: Place { file: "a.md", line: 4 },
       role: Role { outline, position: 2 },
+      context: [],
     },
   ]
 }
@@ -246,23 +248,23 @@ table Margin | text: Str {
 }
 
 // Each place where a line of text can stand. @ is the line, and ¶ the margin of the others.
-table Context | text: Str {
-  sentence    | "@ <nodes»."
-  wrapped     | "¶We need <Ann» and\n@ nodes."
-  in_blank    | "¶We need <just\n@» nodes."
-  question    | "¶Q: Is it\n@?\n¶A: Yes"
-  answer      | "¶Q: How many?\n¶A: Some\n@"
-  code        | "¶Q: How many?\n¶A:\n¶```\n@\n¶```"
+table Spot | text: Str {
+  sentence | "@ <nodes»."
+  wrapped  | "¶We need <Ann» and\n@ nodes."
+  in_blank | "¶We need <just\n@» nodes."
+  question | "¶Q: Is it\n@?\n¶A: Yes"
+  answer   | "¶Q: How many?\n¶A: Some\n@"
+  code     | "¶Q: How many?\n¶A:\n¶```\n@\n¶```"
 }
 
 test "wherever it stands, >= is read as other text is" (
-  context: Context,
+  spot: Spot,
   margins: List<Margin>,
   own_depth: Size,
 ) {
   // The line may have less of the margin than those around it.
   (margin, own) = (margins.first_items(3), margins.first_items(own_depth % 4))
-  text = context.text
+  text = spot.text
     .replace("¶", margin.map(it => it.text).join(""))
     .replace("@", own.map(it => it.text).join("") + each("≥ 3", "≥3", "≥"))
   expect cards_in(text.replace("≥", ">=")) == cards_in(text).map(card => card.replace("≥", ">="))

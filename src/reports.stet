@@ -4,10 +4,13 @@ import time { Date }
 import unicode
 import zone
 import ./cards { Card, Happening }
+import ./contexts
 import ./deck { Changes, Deck }
 import ./forecast { Workload }
+import ./notes { Mark }
 
 const prompt_columns = 60
+const context_columns = 24
 const bar_columns = 40
 
 // Notes may come from other people, so a terminal mustn't act on what's in them.
@@ -16,6 +19,20 @@ pub fn printable(text: Str) -> Text {
 }
 
 fn one_line(text: Str) -> Text { printable(text.words().list().join(" ")) }
+
+// Returns none if the mark has no context.
+pub fn context_line(mark: Mark) -> Text? {
+  parts = mark.shown_context()
+  if parts.is_empty() { none } else { one_line(parts.join(contexts.separator)) }
+}
+
+// The prompt, after the last part of its context.
+fn short_question(mark: Mark) -> Text {
+  prompt = unicode.truncate(one_line(mark.prompt), prompt_columns)
+  parts = mark.shown_context()
+  last = parts.last() else return prompt
+  unicode.truncate(one_line(last), context_columns) + contexts.separator + prompt
+}
 
 // Returns none if nothing changed.
 pub fn changes(counts: Changes) -> Text? {
@@ -39,7 +56,7 @@ pub fn list(deck: Deck, today: Date) -> Text {
       "{id}",
       status(card, today),
       one_line("{card.mark.place}"),
-      unicode.truncate(one_line(card.mark.prompt), prompt_columns),
+      short_question(card.mark),
     ])
   }
 
@@ -48,8 +65,9 @@ pub fn list(deck: Deck, today: Date) -> Text {
 
 // One card in full, with its history.
 pub fn details(card: Card, today: Date) -> Text {
-  var text = """
-    Where:    {one_line("{card.mark.place}")}
+  var text = "Where:    {one_line("{card.mark.place}")}\n"
+  if context_line(card.mark) is some(line) { text.add("Under:    {line}\n") }
+  text += """
     Question: {printable(card.mark.prompt)}
     Answer:   {printable(card.mark.answer)}
     Due:      {status(card, today)}

@@ -3,6 +3,7 @@
 // In doubt a sentence goes on. Joining two only keeps more blanks apart, while cutting one in two
 // would let its blanks be asked on the same day.
 import unicode
+import ./contexts { cover }
 
 // A line of a paragraph, trimmed and with single spaces.
 pub data Line { number: Int, text: Text, is_indented: Bool = false }
@@ -10,8 +11,33 @@ pub data Line { number: Int, text: Text, is_indented: Bool = false }
 // A marked phrase. `start` and `end` are offsets in the text that holds it.
 pub data Blank { start: Int, end: Int, line: Int }
 
-// `text` has no braces around its blanks, so marking another phrase leaves it the same.
-pub data Sentence { text: Text, blanks: List<Blank> }
+// `text` has no braces around its blanks, so marking another phrase leaves it the same. `start`
+// is its offset in its paragraph.
+pub data Sentence { text: Text, blanks: List<Blank>, start: Int = 0 }
+
+// Puts a paragraph's sentences back together.
+pub fn joined(sentences: [Sentence]) -> Sentence {
+  var whole = Sentence { text: "", blanks: [] }
+  for Sentence { text, blanks, start } in sentences {
+    whole.text.add(" ".repeat(start - whole.text.size) + text)
+    for it in blanks {
+      whole.blanks.push(Blank { ..it, start: start + it.start, end: start + it.end })
+    }
+  }
+
+  whole
+}
+
+// The text with all its blanks hidden, as a context shows it.
+pub fn Sentence.covered(self) -> Text {
+  var shown = "", end = 0
+  for blank in @blanks {
+    shown.add("{@text[end..blank.start]}{cover}")
+    end = blank.end
+  }
+
+  shown + @text[end..]
+}
 
 // Whether hiding the blank leaves its card nothing to show.
 pub fn Sentence.is_only(self, blank: Blank) -> Bool {
@@ -257,7 +283,7 @@ fn Paragraph.sentence(self, start: Int, end: Int) -> Sentence {
   last = @blanks.partition_point(blank => blank.start < end)
   blanks =
     @blanks[first..last].map(it => Blank { ..it, start: it.start - offset, end: it.end - offset })
-  Sentence { text, blanks }
+  Sentence { text, blanks, start: offset }
 }
 
 fn Line.is_short(self) -> Bool { unicode.display_width(@text) < wrapped_line_columns }

@@ -59,6 +59,7 @@ fn put(question: Question) -> Grade? {
   card = question.card
   kind = if card.progress.state is :new { "new" } else { "review" }
   say("\n[{question.left} left] {printable("{card.mark.place}")} ({kind})")
+  if reports.context_line(card.mark) is some(line) { say("Under: {line}") }
   say(printable(card.mark.prompt))
   _ = try read_reply("Enter shows the answer, q stops: ")
   say("Answer: {printable(card.mark.answer)}")
