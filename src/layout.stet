@@ -3,16 +3,63 @@ import ./contexts { Context }
 
 data Heading { level: Int, text: Text }
 
-pub type Layout { headings: List<Heading> = [] }
+// A list that may still go on. `item` is the text of its latest item.
+data OpenList { depth: Int, is_numbered: Bool, lead: Text, item: Text = "" }
+
+pub type Layout {
+  headings: List<Heading> = [],
+  lists: List<OpenList> = [],  // the outermost first
+  lead: Text = "",             // the sentence that would lead up to a list that began here
+  is_in_item_text: Bool = false,
+  is_after_empty_line: Bool = false,
+}
 
 pub fn Layout.new() -> Layout { Layout {} }
 
 pub fn Layout.context(self) -> Context {
-  @headings.map(heading => copy heading.text).filter(part => not part.is_blank())
+  var parts = @headings.map(heading => copy heading.text)
+  for list in @lists { parts.extend([list.lead, list.item]) }
+  parts.retain(part => not part.is_blank())
+  parts
+}
+
+// Begins anything but a list item. That ends the lists that it isn't indented under.
+pub fn Layout.begin_block(edit self, depth: Int) {
+  @lists.retain(list => list.depth < depth)
+  @lead = ""
+  @is_in_item_text = false
+  @is_after_empty_line = false
+}
+
+pub fn Layout.begin_item(edit self, depth: Int, bullet: Str) {
+  is_numbered = bullet[0].is_digit()
+  var list = OpenList { depth, is_numbered, lead: @lead }
+  if @lists.first_where(it => it.depth >= depth) is some(above) {
+    is_another_list = @is_after_empty_line and above.is_numbered != is_numbered
+    list.lead = if is_another_list { "" } else { above.lead }
+  }
+
+  @begin_block(depth)
+  @lists.push(list)
+  @is_in_item_text = true
+}
+
+pub fn Layout.add_empty_line(edit self) { @is_after_empty_line = true }
+
+// Gives the text of the block that's being read, and its last sentence if that leads up to a list.
+pub fn Layout.set_text(edit self, text: Str, lead: Str) {
+  if @is_in_item_text { @lists[@lists.size - 1].item = text } else { @lead = lead }
+}
+
+// Whether it ends in a colon or a question mark.
+pub fn leads_on(sentence: Str) -> Bool {
+  plain = sentence.trim_end_chars(ascii_set("*_"))
+  [":", "?", "：", "？"].any(sign => plain.ends_with(sign))
 }
 
 // This comes before a heading's own blanks are read, and `open_heading` after.
 pub fn Layout.close_headings(edit self, level: Int) {
+  @begin_block(0)
   @headings.retain(heading => heading.level < level)
 }
 

@@ -43,3 +43,43 @@ test "front matter has no headings" {
 test "a rule at the top of a file isn't front matter" {
   expect contexts_in(each("---\n# A\na <1>", "---\n\n# A\na <1>\n\n---")) == ["A"]
 }
+
+test "a list is under the sentence that leads up to it" {
+  lead = each("To ship:", "What ships?", "**To ship:**", "手順：")
+  expect contexts_in("# A\nWe ship. {lead}\n{each("", "\n\n")}1. a <1>\n\n2. b <2>\n\nc <3>")
+    == ["A/{lead}", "A/{lead}", "A"]
+}
+
+test "only the paragraph just above a list can lead up to it" {
+  between = each("Or not.", "---", "```\nx:\n```", "| x: |", "Q: x?\nA: y")
+  expect contexts_in("To ship:\n\n{between}\n\n- a <1>").last() == ""
+  expect contexts_in("To ship:\n\n# A:\n- a <1>") == ["A:"]
+  expect contexts_in("To ship:\n\na <1>") == [""]
+}
+
+test "a list ends at what isn't indented under it, or at a list of another kind" {
+  between = each("\nProse.", "---", "```\n```", "Q: x\nA: y\n", "\n> Prose.", "\n1. x")
+  expect contexts_in("To ship:\n- a <1>\n{between}\n- b <2>").last() == ""
+  inside = each("\n  Prose.", "  ```\n  ```", "  1. x\n", "* x", "1. x", "wrapped")
+  expect contexts_in("To ship:\n- a <1>\n{inside}\n- b <2>").last() == "To ship:"
+}
+
+test "an item is under the items that it's nested in" {
+  expect contexts_in(
+    "L:\n- A:\n  1. B. In\n     full\n     - a <1>\n  2. b <2>\n- C <3>\n\t* d <4>"
+  ) == ["L:/A:/B. In full", "L:/A:", "L:", "L:/C ___"]
+  expect contexts_in("- A\n    - B\n\t- a <1>\n  - b <2>") == ["A", "A"]
+  expect contexts_in("- A\n-\n  - a <1>") == [""]
+}
+
+test "so is anything else that's indented under an item" {
+  expect contexts_in("- A\n\n  a <1>\n  Q: b\n  A: 2\n\n  L:\n  - c <3>\n- d <4>")
+    == ["A", "A", "A/L:", ""]
+}
+
+test "a context hides the blanks and the answers of what it's under" {
+  expect contexts_in("For <Ann>:\n- Q: Port?\n  A: 80\n  - a <1>")
+    == ["", "For ___:", "For ___:/Q: Port? A: ___"]
+  expect contexts_in("Q: Needs?\nA: These:\n- a tag\n  - by <Ann>") == ["", "Q: Needs? A: ___/___"]
+  expect contexts_in("- Q: Port?\n  - A: 80\n    - a <1>") == ["", "Q: Port? A: ___/A: ___"]
+}

@@ -1,7 +1,7 @@
 // Finds the marks in a notes file: each {{blank}}, and each Q: line with its A: line.
 import json { Json }
 import unicode
-import ./contexts { Context }
+import ./contexts { Context, cover }
 import ./layout { Layout }
 import ./sentences { Line, Problem, Sentence }
 import ./wording
@@ -54,6 +54,13 @@ data Question {
   prompt: Text,
   answer: Text? = none,
   has_spaced_list: Bool = false,  // its answer has a list that began after an empty line
+  is_in_layout: Bool = false,     // the layout has been given its text
+}
+
+// As a context shows it.
+fn Question.covered(self) -> Text {
+  answer = @answer else return "Q: {@prompt}"
+  if answer.is_empty() { "Q: {@prompt} A:" } else { "Q: {@prompt} A: {cover}" }
 }
 
 // At most one of `paragraph` and `question` is being read at a time.
@@ -98,6 +105,7 @@ fn Parser.add_line(edit self, number: Int, raw: Str) {
   depth = layout.depth_of(raw[..indent])
   line = Line { number, text: item else unquoted, is_indented: depth > 0 }
   may_be_heading = item is none and depth < layout.code_depth and number > @front_matter
+  bullet = if item is none and unquoted is not "-" | "*" { none } else { some(unquoted.cut(' ').0) }
   is_next_item = item is not none and indent < @margin
   if @is_after_empty_line and not is_next_item { @reopen_answer(line, is_item: item is not none) }
 
@@ -105,7 +113,8 @@ fn Parser.add_line(edit self, number: Int, raw: Str) {
     is_closing = fence_marker(unquoted) == unquoted and unquoted.starts_with(fence.marker)
     if is_closing { @fence = none } else { @extend_question("\n", fence.code_in(raw)) }
   } else if fence_marker(line.text) is some(marker) {
-    if not @is_question_open() { @end_block() }
+    if @is_question_open() { @lay_out_question() } else { @end_block() }
+    @begin_block(depth, bullet)
     @fence = Fence { marker, line: number, margin: raw[..indent] }
   } else if may_be_heading
       and @may_be_underlined
@@ -119,30 +128,69 @@ fn Parser.add_line(edit self, number: Int, raw: Str) {
     } else {
       @end_block()
     }
+
+    if unquoted.is_empty() {
+      @layout.add_empty_line()
+    } else {
+      @lay_out_question()
+      @begin_block(depth, if bullet == unquoted { bullet } else { none })
+    }
   } else if line.text.strip_prefix("Q:") is some(prompt) {
     @end_block()
+    @begin_block(depth, bullet)
     @question = Question { line: number, context: @layout.context(), prompt: prompt.trim() }
     @margin = margin
   } else if line.text.strip_prefix("A:") is some(answer)
       and edit @question is some(question)
       and question.answer is none {
     question.answer = answer.trim()
+    if bullet is not none { @begin_question_item(depth, bullet, "A: {cover}") }
     @is_after_empty_line = false
   } else if heading_or_row(line.text) is some(alone) {
     @end_block()
+    @begin_block(depth, bullet)
     @paragraph.push(Line { ..line, text: alone })
     level = line.text.bytes.skip(0, "#")
     if may_be_heading and level > 0 { @add_heading(level) } else { @end_block() }
   } else if @continues_question(line, is_next_item) {
+    if item is not none {
+      @begin_question_item(depth, bullet, if @question?.answer is none { line.text } else { cover })
+    }
+
     @extend_question(if item is none { " " } else { "\n" }, unquoted)
   } else if may_be_heading and unquoted.trim_chars("#").is_empty() {
     @end_block()
     @add_heading(unquoted.size)
   } else {
     if item is not none or @question is not none { @end_block() }
-    if @paragraph.is_empty() { (@margin, @may_be_underlined) = (margin, may_be_heading) }
+    if @paragraph.is_empty() {
+      @begin_block(depth, bullet)
+      @margin = margin
+      @may_be_underlined = may_be_heading
+    }
+
     @paragraph.push(line)
   }
+}
+
+fn Parser.begin_block(edit self, depth: Int, bullet: Str?) {
+  if bullet is some(it) { @layout.begin_item(depth, it) } else { @layout.begin_block(depth) }
+}
+
+// An item inside a question may have cards nested under it, as any other may.
+fn Parser.begin_question_item(edit self, depth: Int, bullet: Str?, text: Str) {
+  @lay_out_question()
+  @begin_block(depth, bullet)
+  @layout.set_text(text, lead: "")
+}
+
+// Gives the layout the question's text, as far as the first block inside it.
+fn Parser.lay_out_question(edit self) {
+  edit question = @question else return
+  if replace(edit question.is_in_layout, true) { return }
+  text = question.covered()
+  ending = question.answer else question.prompt
+  @layout.set_text(text, lead: if ending.is_empty() or layout.leads_on(ending) { text } else { "" })
 }
 
 // Whether a line that starts with a number, as "443) and so on" does, goes on from the one above.
@@ -182,8 +230,14 @@ fn Parser.extend_question(edit self, separator: Str, text: Str) {
 }
 
 fn Parser.end_block(edit self) {
+  @lay_out_question()
   if @question.take() is some(question) { @add_question(question) }
-  if not @paragraph.is_empty() { _ = @take_paragraph() }
+  found = @take_paragraph()
+  if found.last() is some(last) {
+    lead = if layout.leads_on(last.text) { last.covered() } else { "" }
+    @layout.set_text(sentences.joined(found).covered(), lead)
+  }
+
   @is_after_empty_line = false
 }
 
