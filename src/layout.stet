@@ -1,24 +1,34 @@
 // Keeps track of what the text that's being read stands under.
 import ./contexts { Context }
+import ./sentences
 
 data Heading { level: Int, text: Text }
 
 // A list that may still go on. `item` is the text of its latest item.
 data OpenList { depth: Int, is_numbered: Bool, lead: Text, item: Text = "" }
 
+// How far a table has been read, with the cells of its first row.
+type Table = absent | begun(List<Text>) | headed(List<Text>) | unheaded
+
 pub type Layout {
   headings: List<Heading> = [],
   lists: List<OpenList> = [],  // the outermost first
   lead: Text = "",             // the sentence that would lead up to a list that began here
+  table: Table = :absent,
   is_in_item_text: Bool = false,
   is_after_empty_line: Bool = false,
 }
 
 pub fn Layout.new() -> Layout { Layout {} }
 
-pub fn Layout.context(self) -> Context {
+// `column` is for a blank in a table's row.
+pub fn Layout.context(self, column: Int? = none) -> Context {
   var parts = @headings.map(heading => copy heading.text)
   for list in @lists { parts.extend([list.lead, list.item]) }
+  if @table is :headed(header) and column is some(index) and header.get(index) is some(cell) {
+    parts.push(cell)
+  }
+
   parts.retain(part => not part.is_blank())
   parts
 }
@@ -27,6 +37,7 @@ pub fn Layout.context(self) -> Context {
 pub fn Layout.begin_block(edit self, depth: Int) {
   @lists.retain(list => list.depth < depth)
   @lead = ""
+  @table = :absent
   @is_in_item_text = false
   @is_after_empty_line = false
 }
@@ -44,7 +55,22 @@ pub fn Layout.begin_item(edit self, depth: Int, bullet: Str) {
   @is_in_item_text = true
 }
 
-pub fn Layout.add_empty_line(edit self) { @is_after_empty_line = true }
+pub fn Layout.add_empty_line(edit self) {
+  @is_after_empty_line = true
+  @table = :absent
+}
+
+pub fn Layout.is_in_table(self) -> Bool { @table is not :absent }
+
+// Follows the reading of the row's own blanks, which are hidden in `row`.
+pub fn Layout.add_row(edit self, row: Str) {
+  if @table is :absent {
+    @table = :begun(sentences.cells(row))
+  } else if @table is :begun(first) {
+    is_dashes = row.has('-') and row.trim_chars(ascii_set("|-: ")).is_empty()
+    @table = if is_dashes { :headed(first) } else { :unheaded }
+  }
+}
 
 // Gives the text of the block that's being read, and its last sentence if that leads up to a list.
 pub fn Layout.set_text(edit self, text: Str, lead: Str) {

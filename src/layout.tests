@@ -83,3 +83,20 @@ test "a context hides the blanks and the answers of what it's under" {
   expect contexts_in("Q: Needs?\nA: These:\n- a tag\n  - by <Ann>") == ["", "Q: Needs? A: ___/___"]
   expect contexts_in("- Q: Port?\n  - A: 80\n    - a <1>") == ["", "Q: Port? A: ___/A: ___"]
 }
+
+test "a blank in a table's body is under its column's header" {
+  expect contexts_in(
+    "# A\nSee:\n| B | | <C> D |\n|-|:-:|--|\n| <1> | <2> | <3> | <4> |\n| - | - |\n|<5>"
+  ) == ["A", "A/B", "A", "A/___ D", "A", "A/B"]
+  expect contexts_in("- A\n  | B |\n  |---|\n  | <1> |") == ["A/B"]
+}
+
+test "only a bar between cells begins a column" {
+  cell = each("`a | b`", "a \\| b", "<a | b>", "Yes. No. <Maybe>. Or", "", "東京。<川>")
+  expect contexts_in("| {cell} | B | C |\n|-|-|-|\n| {cell} | <1> | x |").last() == "B"
+}
+
+test "a header is for its own table, and needs its dashes" {
+  expect contexts_in("| A |\n|-|\n{each("", "Prose.", "---", "- x")}\n| B |\n| <1> |") == [""]
+  expect contexts_in("| A |\n|-|\n\n| B |\n|-|\n| <1> |\na <2>") == ["B", ""]
+}

@@ -148,10 +148,16 @@ fn Parser.add_line(edit self, number: Int, raw: Str) {
     @is_after_empty_line = false
   } else if heading_or_row(line.text) is some(alone) {
     @end_block()
-    @begin_block(depth, bullet)
+    is_row = line.text.starts_with("|")
+    if not (is_row and item is none and @layout.is_in_table()) { @begin_block(depth, bullet) }
     @paragraph.push(Line { ..line, text: alone })
-    level = line.text.bytes.skip(0, "#")
-    if may_be_heading and level > 0 { @add_heading(level) } else { @end_block() }
+    if is_row {
+      @add_row()
+    } else if may_be_heading {
+      @add_heading(level: line.text.bytes.skip(0, "#"))
+    } else {
+      @end_block()
+    }
   } else if @continues_question(line, is_next_item) {
     if item is not none {
       @begin_question_item(depth, bullet, if @question?.answer is none { line.text } else { cover })
@@ -248,16 +254,23 @@ fn Parser.add_heading(edit self, level: Int) {
   @layout.open_heading(level, text)
 }
 
+// Ends the paragraph, which is a table's row.
+fn Parser.add_row(edit self) {
+  row = sentences.joined(@take_paragraph()).covered()
+  @layout.add_row(row)
+}
+
 // Adds the paragraph's marks, and returns its sentences.
 fn Parser.take_paragraph(edit self) -> List<Sentence> {
   found = sentences.split(@paragraph, edit @found.problems)
-  for sentence in found { @add_blanks(sentence) }
+  columns = if @layout.is_in_table() { sentences.joined(found).columns() } else { Map() }
+  for sentence in found { @add_blanks(sentence, columns) }
   @paragraph.clear()
   found
 }
 
-fn Parser.add_blanks(edit self, sentence: Sentence) {
-  Sentence { text, blanks, .. } = sentence
+fn Parser.add_blanks(edit self, sentence: Sentence, columns: Map<Int, Int>) {
+  Sentence { text, blanks, start } = sentence
   var outline = "", positions = List<Int>(), position = 0, end = 0
   for blank in blanks {
     between = text[end..blank.start]
@@ -280,7 +293,7 @@ fn Parser.add_blanks(edit self, sentence: Sentence) {
       sentence: text,
       place: Place { file: @file, line: blank.line },
       role: if blanks.size > 1 { Role { outline, position: positions[index] } } else { none },
-      context: @layout.context(),
+      context: @layout.context(columns.get(start + blank.start)),
     })
   }
 }

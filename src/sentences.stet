@@ -28,6 +28,18 @@ pub fn joined(sentences: [Sentence]) -> Sentence {
   whole
 }
 
+// Which cell of a table's row each blank is in, by the blank's start.
+pub fn Sentence.columns(self) -> Map<Int, Int> {
+  var found = Map<Int, Int>(), column = 0, end = 0
+  for blank in @blanks {
+    column += cells(@text[end..blank.start]).size - 1
+    found[blank.start] = column
+    end = blank.end
+  }
+
+  found
+}
+
 // The text with all its blanks hidden, as a context shows it.
 pub fn Sentence.covered(self) -> Text {
   var shown = "", end = 0
@@ -330,6 +342,23 @@ fn code_span(text: Str) -> Str? {
   ends_word =
     code.trim_suffix(ticks).last_bytes(1) is not " " | "\n" and not starts_word(text[code.size..])
   if code.has('\n') and not ends_word { ticks } else { code }
+}
+
+// Splits a table's row at each | that isn't escaped or in code. What's before the first is cell 0.
+pub fn cells(row: Str) -> List<Text> {
+  var found = List<Text>(), start = 0, at = 0
+  while row.bytes[at..].find_in(ascii_set("|`")) is some(offset) {
+    at += offset
+    if row[at] == '|' and not row[..at].ends_with("\\") {
+      found.push(row[start..at].trim())
+      start = at + 1
+    }
+
+    at += code_span(row[at..])?.size else 1
+  }
+
+  found.push(row[start..].trim())
+  found
 }
 
 // Whether the line opens a blank outside `code`, which may have begun in the text above it.
