@@ -621,3 +621,68 @@ test "a card's own new answer comes before a new sentence with its old one" {
   deck.edit_notes("Staging runs in <Oregon>. Production runs in <Ohio>.")
   expect deck.summary() == "1=Oregon* 2=Ohio*"
 }
+
+// Each card in the notes, in their order, as its id, the last part of its context and its answer.
+fn Deck.tour(self) -> Text {
+  @in_reading_order()
+    .map(id => {
+      card = @cards[id]
+      star = if card.progress.state is :new { "*" } else { "" }
+      "{id}={(card.mark.context else []).last() else ""}:{card.mark.answer}{star}"
+    })
+    .join(" ")
+}
+
+test "a copy in another context is another card, whose sentence takes the same turn" {
+  var deck = deck_of("# A\nOwner: <Ann>\n# B\nOwner: <Ann>\n# A\nOwner: <Ann>")
+  expect deck.tour() == "1=A:Ann* 2=B:Ann*"
+  expect deck.queue(day(0)) == [1] and deck.study(0) == "Ann" and deck.queue(day(1)) == [2]
+}
+
+// The ways to give a card the context @.
+table Part | text: Str {
+  heading  | "# @\nPort: <#>"
+  lead     | "@:\n- Port: <#>"
+  item     | "- @\n  - Port: <#>"
+  column   | "| @ |\n|-|\n| <#> |"
+}
+
+fn Part.with_ports(self, ports: [(Str, Int)]) -> Text {
+  ports.map(((name, port)) => @text.replace("@", name).replace("<#>", "<{port}>")).join("\n\n")
+}
+
+test "renaming any part of a context, or moving a card to another, keeps its history" {
+  part = each(Part.all)
+  var deck = studied(part.with_ports([("Staging", 80), ("Production", 443)]))
+  if each(false, true) { deck.edit_notes("") }
+  edited = part.with_ports([("Live", 443), ("Test", 80)])
+  if each(false, true) { deck.edit_notes(edited) } else { deck.edit_notes("", edited) }
+  expect deck.summary() == "1=80 2=443"
+}
+
+test "cards with one prompt and answer each stay with their renamed heading" {
+  (first, second) = each(
+    ("# Live\nOwner: <Ann>\nPort: <443>", "# Test\nOwner: <Ann>\nPort: <80>"),
+    ("# Ops\n## Production\nOwner: <Ann>", "## Staging\nOwner: <Ann>"),
+    ("# Production hosts\nOwner: <Ann>", "# Staging hosts\nOwner: <Ann>"),
+    ("# Production\nThe owner is <Ann>", "# Staging\nThe owner is <Ann>"),
+  )
+  var deck = studied("# Staging\nOwner: <Ann>\nPort: <80>\n# Production\nOwner: <Ann>\nPort: <443>")
+  is_staging_cut = each(false, true)
+  deck.edit_notes(if is_staging_cut { first } else { "{first}\n{second}" })
+  owners = deck.in_reading_order().filter(id => deck.cards[id].mark.answer == "Ann")
+  expect owners == [3, 1][..if is_staging_cut { 1 } else { 2 }]
+}
+
+test "with nothing else to go on, they stay in their files and in their order" {
+  var deck = studied("# A\nx <1>\n# B\nx <1>", "# C\nx <1>\n# D\nx <1>")
+  deck.edit_notes("# E\nx <1>\n# F\nx <1>\n# G\nx <1>", "# H\nx <1>\n# I\nx <1>")
+  expect deck.tour() == "1=E:1 2=F:1 5=G:1* 3=H:1 4=I:1"
+}
+
+test "of a card that was saved with no context, the first copy keeps the history" {
+  var deck = studied("", "Owner: <Ann>")
+  deck.cards[1].mark.context = none
+  expect deck.edit_notes("# A\nOwner: <Ann>", "Owner: <Ann>") == Changes { added: 1 }
+  expect deck.tour() == "1=A:Ann 2=:Ann*"
+}

@@ -1,8 +1,10 @@
 // Guesses which card an edited mark belongs to, since the notes hold no ids.
 import ./cards { Card, Id }
+import ./contexts { Context }
 import ./notes { Mark }
 import ./pairing { Pairing }
 import ./trades { Move }
+import ./twins
 import ./wording { Wording, without_layout }
 
 // The cards and the marks that have no partner yet.
@@ -16,14 +18,17 @@ pub fn follow_edits(
   take unpaired: List<Id>,
   take free: List<Mark>,
 ) -> Map<Id, Mark> {
+  if unpaired.is_empty() or free.is_empty() { return Map() }
   var matcher = Matcher { ids: unpaired, marks: free }
 
   // Only spaced or wrapped differently.
-  matcher.pair_equal(
-    cards,
-    _ => true,
-    mark => (without_layout(mark.prompt), without_layout(mark.answer)),
-  )
+  matcher.pair_equal(cards, _ => true, mark => Traits { ..fact(mark), context: mark.context })
+
+  // Moved to another context. Of a saved card that had none, the first copy in the notes is meant.
+  matcher.pair_equal(cards, card => card.mark.context is none, fact)
+  for is_in_notes in [true, false] {
+    matcher.pair_moved(cards, card => card.is_in_notes == is_in_notes, fact)
+  }
 
   // Given another answer in its own file, or else reworded. In the other order, two cards whose
   // answers traded places would pass as reworded. A prompt that several cards have doesn't say
@@ -63,7 +68,14 @@ pub fn follow_edits(
   matcher.followed
 }
 
-fn prompt_and_file(mark: Mark) -> (Text, Text) { (mark.prompt, mark.place.file) }
+// What a card and a mark must have in common to be paired in one pass.
+data Traits { prompt: Text, answer: Text = "", file: Text = "", context: Context? = none }
+
+fn fact(mark: Mark) -> Traits {
+  Traits { prompt: without_layout(mark.prompt), answer: without_layout(mark.answer) }
+}
+
+fn prompt_and_file(mark: Mark) -> Traits { Traits { prompt: mark.prompt, file: mark.place.file } }
 
 // The prompts of unpaired marks that several cards or marks have, as "Port: [...]" may.
 fn Matcher.common_prompts(self, cards: Map<Id, Card>, marks: [Mark]) -> Set<Text> {
@@ -82,8 +94,8 @@ fn Matcher.common_prompts(self, cards: Map<Id, Card>, marks: [Mark]) -> Set<Text
 data Uses { cards: Int = 0, answers: Set<Text> = Set() }
 
 // For each prompt and file, its unpaired marks less its unpaired cards that were in the notes.
-fn Matcher.gains(self, cards: Map<Id, Card>) -> Map<(Text, Text), Int> {
-  var gains = Map<(Text, Text), Int>()
+fn Matcher.gains(self, cards: Map<Id, Card>) -> Map<Traits, Int> {
+  var gains = Map<Traits, Int>()
   for mark in @marks { gains.increment(prompt_and_file(mark)) }
   for id in @ids {
     if cards[id].is_in_notes { gains.get_or_insert(prompt_and_file(cards[id].mark), 0) -= 1 }
@@ -98,38 +110,102 @@ fn Matcher.pair_equal(
   edit self,
   cards: Map<Id, Card>,
   is_eligible: fn(Card) -> Bool,
-  key: fn(Mark) -> (Text, Text),
+  key: fn(Mark) -> Traits,
 ) {
-  var waiting = Map<(Text, Text), Deque<Id>>()
-  for id in @ids.sorted_by(id => (not cards[id].is_in_notes, cards[id].mark.place.line)) {
-    if is_eligible(cards[id]) {
-      waiting.get_or_insert(key(cards[id].mark), Deque()).push_back(id)
-    }
+  @settle(@groups(cards, is_eligible, key).flat_map(group => group.in_order()))
+}
+
+// Cards that have one key, and the indexes of the marks that have it too.
+data Group { ids: List<Id> = [], indexes: List<Int> = [] }
+
+// A card, and the index of the mark that it's to get.
+type Pair = (Id, Int)
+
+fn Group.in_order(self) -> List<Pair> {
+  List.filled_by(min(@ids.size, @indexes.size), at => (@ids[at], @indexes[at]))
+}
+
+fn Matcher.groups(
+  self,
+  cards: Map<Id, Card>,
+  is_eligible: fn(Card) -> Bool,
+  key: fn(Mark) -> Traits,
+) -> List<Group> {
+  var groups = Map<Traits, Group>()
+  eligible = @ids.filter(id => is_eligible(cards[id]))
+  if eligible.is_empty() { return [] }
+  for id in eligible.sorted_by(id => (not cards[id].is_in_notes, cards[id].mark.place.line)) {
+    groups.get_or_insert(key(cards[id].mark), Group {}).ids.push(id)
   }
 
-  for mark in replace(edit @marks, []) {
-    if edit waiting.get(key(mark)) is some(ids) and ids.pop_front() is some(id) {
-      @followed[id] = mark
-    } else {
-      @marks.push(mark)
-    }
+  for index, mark in @marks {
+    if edit groups.get(key(mark)) is some(group) { group.indexes.push(index) }
+  }
+
+  groups.values().filter(group => not group.indexes.is_empty())
+}
+
+fn Matcher.settle(edit self, pairs: [Pair]) {
+  owners = Map.of(pairs, ((id, index)) => (index, id))
+  for index, mark in replace(edit @marks, []) {
+    if owners.get(index) is some(id) { @followed[id] = mark } else { @marks.push(mark) }
   }
 
   @ids = @ids.filter(id => not @followed.has(id))
 }
 
+// Pairs eligible cards with marks that have the same key in other contexts. Those that leave no
+// choice go first, since they show where their neighbors have gone.
+fn Matcher.pair_moved(
+  edit self,
+  cards: Map<Id, Card>,
+  is_eligible: fn(Card) -> Bool,
+  key: fn(Mark) -> Traits,
+) {
+  sure = @groups(cards, is_eligible, key).filter(it => it.ids.size == 1 and it.indexes.size == 1)
+  @settle(sure.flat_map(group => group.in_order()))
+  @settle(@pairs_by_clues(cards, is_eligible, key))
+  @pair_equal(cards, is_eligible, mark => Traits { ..key(mark), file: mark.place.file })
+  @pair_equal(cards, is_eligible, key)
+}
+
+fn Matcher.pairs_by_clues(
+  self,
+  cards: Map<Id, Card>,
+  is_eligible: fn(Card) -> Bool,
+  key: fn(Mark) -> Traits,
+) -> List<Pair> {
+  groups = @groups(cards, is_eligible, key)
+  if groups.is_empty() { return [] }
+  destinations =
+    twins.destinations(@followed.map((id, now) => (cards[id].mark.section(), now.section())))
+  groups.flat_map(group => {
+    was = group.ids.map(id => copy cards[id].mark)
+    now = group.indexes.map(index => copy @marks[index])
+    twins.match_up(was, now, destinations).map((from, to) => (group.ids[from], group.indexes[to]))
+  })
+}
+
 // A card, and the index of a mark that may be its new wording.
-data Candidate { id: Id, index: Int, likeness: u8, is_same_file: Bool, full_likeness: u8 }
+data Candidate {
+  id: Id,
+  index: Int,
+  likeness: u8,
+  context_likeness: u8,
+  is_same_file: Bool,
+  full_likeness: u8,
+}
 
 // Pairs eligible cards with marks that have the same answer, starting with the most alike.
 fn Matcher.pair_reworded(edit self, cards: Map<Id, Card>, is_eligible: fn(Card) -> Bool) {
   eligible = @ids.filter(id => is_eligible(cards[id]))
   ids_by_answer = eligible.group_by(id => without_layout(cards[id].mark.answer))
   wordings = Map.of(eligible, id => (id, Wording(cards[id].mark.prompt)))
+  contexts = Map.of(eligible, id => (id, cards[id].mark.context_wording()))
   var candidates = List<Candidate>()
   for index, mark in @marks {
     ids = ids_by_answer.get(without_layout(mark.answer)) else continue
-    wording = Wording(mark.prompt)
+    (wording, context) = (Wording(mark.prompt), mark.context_wording())
     for id in ids {
       likeness = wordings[id].likeness(wording)
       if not could_be_reworded(cards[id], mark, likeness) { continue }
@@ -137,27 +213,31 @@ fn Matcher.pair_reworded(edit self, cards: Map<Id, Card>, is_eligible: fn(Card) 
         id,
         index,
         likeness: u8(likeness),
+        context_likeness: u8(contexts[id].full_likeness(context)),
         is_same_file: cards[id].mark.place.file == mark.place.file,
         full_likeness: u8(wordings[id].full_likeness(wording)),
       })
     }
   }
 
-  candidates.sort_by(it => (100 - it.likeness, not it.is_same_file, 100 - it.full_likeness))
+  candidates.sort_by(
+    it => (
+      100 - it.likeness,
+      100 - it.context_likeness,
+      not it.is_same_file,
+      100 - it.full_likeness,
+    )
+  )
   vacancies = @vacancies(cards)
-  var taken = Set<Int>()
+  var pairs = Map<Id, Int>(), taken = Set<Int>()
   for Candidate { id, index, .. } in candidates {
-    if @followed.has(id) or taken.has(index) { continue }
+    if pairs.has(id) or taken.has(index) { continue }
     if vacancies.show_a_shift(cards[id], @marks[index]) { continue }
     taken.add(index)
-    @followed[id] = @marks[index]
+    pairs[id] = index
   }
 
-  for index, mark in replace(edit @marks, []) {
-    if not taken.has(index) { @marks.push(mark) }
-  }
-
-  @ids = @ids.filter(id => not @followed.has(id))
+  @settle(pairs.map((id, index) => (id, index)))
 }
 
 // The prompts and files of the unpaired cards, with whether they were in the notes, and of the
@@ -165,7 +245,11 @@ fn Matcher.pair_reworded(edit self, cards: Map<Id, Card>, is_eligible: fn(Card) 
 type Vacancies { cards: Set<(Text, Text, Bool)>, marks: Set<(Text, Text)> }
 
 fn Matcher.vacancies(self, cards: Map<Id, Card>) -> Vacancies {
-  var vacancies = Vacancies { cards: Set(), marks: Set.of(@marks.map(prompt_and_file)) }
+  var vacancies = Vacancies {
+    cards: Set(),
+    marks: Set.of(@marks.map(mark => (copy mark.prompt, copy mark.place.file))),
+  }
+
   for id in @ids {
     card = cards[id]
     vacancies.cards.add((copy card.mark.prompt, copy card.mark.place.file, card.is_in_notes))
@@ -185,19 +269,21 @@ fn Vacancies.show_a_shift(self, card: Card, mark: Mark) -> Bool {
 // with any restart, a mark in another file is a new card instead. Earlier restarts stand.
 fn Matcher.restart_trades(edit self, cards: Map<Id, Card>) {
   restarted = @followed.filter((id, mark) => not mark.has_answer_of(cards[id].mark))
-  taken = Set.of(restarted.values().map(prompt_and_answer))
+  taken = Set.of(restarted.values().map(identity))
   for (first, second) in trades.find(@moves(cards, restarted)) {
     for (move, mark) in [(first, second.now), (second, first.now)] {
       if restarted.has(move.id) { continue }
       _ = @followed.swap_remove(move.id)
-      if mark.place.file == move.was.place.file and not taken.has(prompt_and_answer(mark)) {
+      if mark.place.file == move.was.place.file and not taken.has(identity(mark)) {
         @followed[move.id] = mark
       }
     }
   }
 }
 
-fn prompt_and_answer(mark: Mark) -> (Text, Text) { (mark.prompt, mark.answer) }
+fn identity(mark: Mark) -> Traits {
+  Traits { prompt: mark.prompt, answer: mark.answer, context: mark.context }
+}
 
 // Where the edited cards' answers have turned up. For a card that doesn't pass as reworded, that's
 // the most alike of the marks that don't either.

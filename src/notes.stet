@@ -22,6 +22,15 @@ pub data Mark is Json {
   context: Context? = none,  // none if it was saved before marks had contexts
 }
 
+// A context in one file.
+pub data Section { file: Text, context: Context? }
+
+pub fn Mark.section(self) -> Section { Section { file: @place.file, context: @context } }
+
+pub fn Mark.context_wording(self) -> wording.Wording {
+  wording.Wording((@context else []).join(" "))
+}
+
 // The parts of its context, as they may be shown with its prompt.
 pub fn Mark.shown_context(self) -> Context { contexts.hide_answer(@context else [], @answer) }
 

@@ -1,13 +1,16 @@
 // Gives each mark in the notes to one card, or finds that it's fresh. A card whose mark is still in
 // the notes gets it here. For the rest, `matching` makes guesses, which can't break these rules.
 import ./cards { Card, Id }
+import ./contexts { Context }
 import ./matching
 import ./notes { Mark }
 
 pub data Pairing { followed: Map<Id, Mark> = Map(), fresh: List<Mark> = [] }
 
-// Two such marks are one card, wherever they are.
-pub spec fn ask_the_same(a: Mark, b: Mark) -> Bool { a.prompt == b.prompt and a.answer == b.answer }
+// Two such marks are one card, in whichever files they are.
+pub spec fn ask_the_same(a: Mark, b: Mark) -> Bool {
+  a.prompt == b.prompt and a.answer == b.answer and a.context == b.context
+}
 
 pub fn pair(cards: Map<Id, Card>, marks: [Mark]) -> Pairing {
   // No mark is made up or left out.
@@ -56,9 +59,11 @@ pub fn pair(cards: Map<Id, Card>, marks: [Mark]) -> Pairing {
   Pairing { followed: ledger.followed, fresh }
 }
 
-data Key { prompt: Text, answer: Text }
+data Key { prompt: Text, answer: Text, context: Context? }
 
-fn key_of(mark: Mark) -> Key { Key { prompt: mark.prompt, answer: mark.answer } }
+fn key_of(mark: Mark) -> Key {
+  Key { prompt: mark.prompt, answer: mark.answer, context: mark.context }
+}
 
 // The marks, without copies and in the order of the notes, and which card has each.
 type Ledger { marks: Map<Key, Mark>, owners: Map<Key, Id> = Map(), followed: Map<Id, Mark> = Map() }

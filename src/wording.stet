@@ -45,6 +45,8 @@ pub fn Wording.is_more_like(self, other: Wording, than: Wording) -> Bool {
   @likeness(other) > @likeness(than)
 }
 
+pub fn Wording.keywords(self) -> List<Text> { @stems.keys() }
+
 // The stems of the words that the other text lacks.
 pub fn Wording.without(self, other: Wording) -> List<Text> {
   @all_stems.difference(other.all_stems).keys()

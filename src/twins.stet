@@ -1,0 +1,67 @@
+// Tells apart cards that have one prompt and have all left their contexts, as "Owner: {{Ann}}" has
+// under each of several headings that were renamed.
+import ./notes { Mark, Section }
+
+// Where most of the cards that left each section have gone.
+pub type Destinations = Map<Section, Section>
+
+pub fn destinations(moves: [(Section, Section)]) -> Destinations {
+  var counts = Map<(Section, Section), Int>(), found = Destinations()
+  for move in moves {
+    if move.0 != move.1 { counts.increment(move) }
+  }
+
+  for entry in counts.entry_list().sorted_by(entry => entry.value) {
+    found[entry.key.0] = entry.key.1
+  }
+
+  found
+}
+
+// What an old mark and a new one may have in common, the surest first.
+type Clue = destination | file | inner_parts | word
+
+fn Clue.signs_in(self, mark: Mark, destination: Section?) -> List<List<Text>> {
+  context = mark.context else return []
+  match self {
+    :destination => if destination is some(it) {
+      [[copy it.file] + (it.context else [])]
+    } else {
+      []
+    }
+    :file => [[copy mark.place.file]]
+    :inner_parts => List.filled_by(context.size, outer => copy context[outer..])
+    :word => mark.context_wording().keywords().map(stem => [copy stem])
+  }
+}
+
+// Positions among the old marks and among the new ones.
+data Holders { was: List<Int> = [], now: List<Int> = [] }
+
+// Pairs the positions of old and new marks that have something in common which no others have.
+pub fn match_up(was: [Mark], now: [Mark], destinations: Destinations) -> Map<Int, Int> {
+  var pairs = Map<Int, Int>(), taken = Set<Int>()
+  for clue in Clue.all {
+    var holders = Map<List<Text>, Holders>()
+    for index, mark in was {
+      if pairs.has(index) { continue }
+      for sign in clue.signs_in(mark, copy destinations.get(mark.section())) {
+        holders.get_or_insert(sign, Holders {}).was.push(index)
+      }
+    }
+
+    for index, mark in now {
+      if holders.is_empty() or taken.has(index) { continue }
+      for sign in clue.signs_in(mark, mark.section()) {
+        if edit holders.get(sign) is some(it) { it.now.push(index) }
+      }
+    }
+
+    for _, it in holders {
+      ([from], [to]) = (it.was[..], it.now[..]) else continue
+      if not pairs.has(from) and taken.add(to) { pairs[from] = to }
+    }
+  }
+
+  pairs
+}
