@@ -4,7 +4,7 @@ part of deck
 
 // Every way in which a command changes the deck.
 pub type Operation =
-  | read_notes(List<Mark>)
+  | read_notes(List<Mark>, Survey)
   | ask(Id, Scope)
   | answer(Id, Card, Grade)
   | resume(Id)
@@ -21,7 +21,7 @@ fn perform(edit deck: Deck, operation: Operation, today: Today) -> Bool {
 
   match operation {
     :ask(id, scope) => return deck.cards.has(id) and deck.ask(id, today, scope)
-    :read_notes(marks) => _ = deck.follow_notes(marks, today)
+    :read_notes(marks, survey) => _ = deck.follow_notes(marks, survey, today)
     :answer(id, shown, grade) => _ = deck.answer(id, shown, grade, today)
     :resume(id) => _ = deck.resume(id, today)
     :set_limit(limit) => deck.set_new_per_day(limit)

@@ -7,7 +7,7 @@ import ./backlog { Delay, Scope, Spread }
 import ./cards { Card, Id, is_answered, is_followed, is_put_off, is_resumed, keeps_history }
 import ./days { DayLog, NewCard, keeps_log }
 import ./matching
-import ./notes { Mark }
+import ./notes { Mark, Survey }
 import ./pairing { Pairing, ask_the_same, pair }
 import ./schedule { Grade, Today }
 
@@ -85,7 +85,7 @@ pub fn Deck.new() -> Deck {
 }
 
 // Brings the deck up to date with all the marks that the notes now hold.
-pub fn Deck.follow_notes(edit self, marks: [Mark], today: Today) -> Changes {
+pub fn Deck.follow_notes(edit self, marks: [Mark], survey: Survey, today: Today) -> Changes {
   // Each mark has exactly one card, and each card that's in the notes has one of the marks.
   claim every mark in marks {
     any _, card in @cards { card.is_in_notes and ask_the_same(card.mark, mark) }
@@ -141,7 +141,7 @@ pub fn Deck.follow_notes(edit self, marks: [Mark], today: Today) -> Changes {
     }
   }
 
-  pairing = pair(@cards, marks)
+  pairing = pair(@cards, marks, survey)
   changes = count_changes(@cards, pairing)
   follow_sentences(edit @days, @cards, pairing)
   follow_cards(edit @cards, pairing.followed, today)

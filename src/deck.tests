@@ -1,11 +1,12 @@
 import json
 import ./cards { Event }
-import ./helpers { day, many_facts, marks_in }
+import ./helpers { day, many_facts, notes_in }
 import ./notes
 import ./schedule { Grade, Progress }
 
 fn Deck.edit_notes(edit self, a: Str, b: Str = "", on: Int = 0) -> ignorable Changes {
-  @follow_notes(marks_in(a, b), day(on))
+  found = notes_in(a, b)
+  @follow_notes(found.marks, found.survey, day(on))
 }
 
 // A deck whose cards have all been answered.
@@ -105,7 +106,7 @@ test "however a question is laid out, it restarts only if its answer's words cha
   for (answer, containers) in [before, after] {
     found = notes.parse("a.md", laid_out("Q: How?\nA: {answer.text}", containers.first_items(2)))
     expect found.marks.size == 1
-    _ = deck.follow_notes(found.marks, day(0))
+    _ = deck.follow_notes(found.marks, found.survey, day(0))
     if deck.cards[1].history.is_empty() { deck.cards[1].answer(:good, day(0)) }
   }
 
@@ -162,7 +163,8 @@ test "any one character that's typed into an answer restarts it, unless it's jus
     edited = long_answer[..at] + text + long_answer[at + if replaces { 1 } else { 0 }..]
     var deck = studied("Q: How?\nA: Somehow")
     deck.cards[1].mark.answer = long_answer
-    _ = deck.follow_notes([Mark { ..deck.cards[1].mark, answer: edited }], day(1))
+    mark = Mark { ..deck.cards[1].mark, answer: edited }
+    _ = deck.follow_notes([mark], Survey { sections: Set.of([mark.section()]) }, day(1))
     is_same = edited.words().list() == long_answer.words().list()
     expect deck.cards.size == 1 and (deck.cards[1].progress.state is :new) == not is_same
   }
@@ -685,4 +687,54 @@ test "of a card that was saved with no context, the first copy keeps the history
   deck.cards[1].mark.context = none
   expect deck.edit_notes("# A\nOwner: <Ann>", "Owner: <Ann>") == Changes { added: 1 }
   expect deck.tour() == "1=A:Ann 2=:Ann*"
+}
+
+test "answers that trade contexts, or shift between them, restart where they stand" {
+  part = each(Part.all)
+  var deck = studied(part.with_ports([("Staging", 80), ("Production", 443)]))
+  first = each(443, 22)
+  deck.edit_notes(part.with_ports([(each("Production", "Live"), 80), ("Staging", first)]))
+  expect deck.summary() == "1={first}* 2=80*"
+}
+
+test "a prompt that turns up in another context with another answer is a new card" {
+  part = each(Part.all)
+  staging = part.with_ports([("Staging", 80)])
+  var deck = studied(staging)
+  if each(false, true) { deck.edit_notes("") }
+
+  // The context is still there, though it has no marks.
+  emptied = staging.replace("<80>", "unknown")
+  deck.edit_notes("{emptied}\n\n{part.with_ports([("Production", 443)])}")
+  expect deck.summary() == "2=443*"
+  deck.edit_notes(part.with_ports([("Production", 443)]), staging)
+  expect deck.summary() == "1=80 2=443*"
+}
+
+test "it restarts the card if the card's own context has left that file" {
+  var deck = studied("# Staging\nPort: <80>")
+  if each(false, true) { deck.edit_notes("") }
+  deck.edit_notes("# Test\nPort: <81>", each("", "# Staging"))
+  expect deck.tour() == "1=Test:81*"
+  deck.edit_notes("", "# Test\nPort: <82>")
+  expect deck.tour() == "2=Test:82*"
+}
+
+test "a card's neighbors show which of several new answers is its own" {
+  var deck = studied("# Staging\nPort: <80>\n# Production\nPort: <443>\nAsk <Ann>")
+  deck.edit_notes("{each("", "# A\nPort: <1>\n# B\nPort: <2>\n")}# Live\nPort: <444>\nAsk <Ann>")
+  expect deck.tour().ends_with("2=Live:444* 3=Live:Ann")
+}
+
+test "a card is moved out of a context as its neighbor there gets a new answer" {
+  var deck = studied("# A\n- Port: <80>\n- Port: <443>")
+  deck.edit_notes("# B\n- Port: <80>\n# A\n- Port: <444>")
+  expect deck.tour() == "1=B:80 2=A:444*"
+}
+
+test "a card that was saved with no context restarts in its own file" {
+  var deck = studied("Port: <80>\nOwner: <Ann>")
+  for _, edit card in deck.cards { card.mark.context = none }
+  deck.edit_notes("# A\nPort: <81>", "Owner: <Bob>")
+  expect deck.tour() == "1=A:81* 3=:Bob*"
 }

@@ -1,10 +1,10 @@
 // Reads the notes files in a folder and in the folders below it.
 import io
-import ./notes { Mark }
+import ./notes { Mark, Survey }
 
 const extensions = [".md", ".markdown", ".txt"]
 
-pub data Contents { marks: List<Mark> = [], warnings: List<Text> = [] }
+pub data Contents { marks: List<Mark> = [], survey: Survey = Survey {}, warnings: List<Text> = [] }
 
 // What can't be read gets a warning. Its cards count as gone, and come back when it can be read.
 pub fn read(folder: Path) -> Contents {
@@ -33,6 +33,7 @@ pub fn read(folder: Path) -> Contents {
 
     found = notes.parse(entry.name, text)
     contents.marks.extend(found.marks)
+    contents.survey.sections.add_all(found.survey.sections)
     for problem in found.problems {
       contents.warnings.push("{entry.name}:{problem.line}: {problem.message}")
     }

@@ -10,10 +10,16 @@ pub fn day(number: Int) -> Today {
 // Lets a test write <phrase> for a blank.
 pub fn marked(text: Str) -> Text { text.replace("<", `{{`).replace(">", "}}") }
 
-// The marks in the files a.md and b.md.
-pub fn marks_in(a: Str, b: Str = "") -> List<notes.Mark> {
-  notes.parse("a.md", marked(a)).marks + notes.parse("b.md", marked(b)).marks
+// What's found in the files a.md and b.md.
+pub fn notes_in(a: Str, b: Str = "") -> notes.Findings {
+  var found = notes.parse("a.md", marked(a))
+  other = notes.parse("b.md", marked(b))
+  found.marks.extend(other.marks)
+  found.survey.sections.add_all(other.survey.sections)
+  found
 }
+
+pub fn marks_in(text: Str) -> List<notes.Mark> { notes_in(text).marks }
 
 // Notes with this many unrelated sentences, whose answers are 1, 2 and so on.
 pub fn many_facts(count: Size) -> Text {

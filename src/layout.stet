@@ -17,6 +17,7 @@ pub type Layout {
   table: Table = :absent,
   is_in_item_text: Bool = false,
   is_after_empty_line: Bool = false,
+  pub readonly seen: Set<Context> = Set(),  // every context that a card could have had so far
 }
 
 pub fn Layout.new() -> Layout { Layout {} }
@@ -31,6 +32,11 @@ pub fn Layout.context(self, column: Int? = none) -> Context {
 
   parts.retain(part => not part.is_blank())
   parts
+}
+
+// Having no context only counts as one where a mark has none.
+fn Layout.see(edit self, take context: Context) {
+  if not context.is_empty() { @seen.add(context) }
 }
 
 // Begins anything but a list item. That ends the lists that it isn't indented under.
@@ -68,13 +74,21 @@ pub fn Layout.add_row(edit self, row: Str) {
     @table = :begun(sentences.cells(row))
   } else if @table is :begun(first) {
     is_dashes = row.has('-') and row.trim_chars(ascii_set("|-: ")).is_empty()
+    width = first.size
     @table = if is_dashes { :headed(first) } else { :unheaded }
+    for column in 1..width { @see(@context(column)) }
   }
 }
 
 // Gives the text of the block that's being read, and its last sentence if that leads up to a list.
 pub fn Layout.set_text(edit self, text: Str, lead: Str) {
-  if @is_in_item_text { @lists[@lists.size - 1].item = text } else { @lead = lead }
+  if @is_in_item_text {
+    @lists[@lists.size - 1].item = text
+    @see(@context())
+  } else if not lead.is_empty() {
+    @lead = lead
+    @see(@context() + [copy @lead])
+  }
 }
 
 // Whether it ends in a colon or a question mark.
@@ -93,6 +107,7 @@ pub fn Layout.open_heading(edit self, level: Int, text: Str) {
   unsigned = text.trim_end_chars("#")
   has_closing_signs = unsigned.is_empty() or unsigned.ends_with(" ")
   @headings.push(Heading { level, text: if has_closing_signs { unsigned.trim() } else { text } })
+  @see(@context())
 }
 
 // How many of the file's lines are front matter.

@@ -2,7 +2,7 @@
 // The learner knows which blank is which, and the deck has to work that out from the text.
 import ./cards { Card, Happening }
 import ./deck { Deck }
-import ./helpers { day, marks_in }
+import ./helpers { day, notes_in }
 import ./schedule { Grade }
 
 type Topic = Int where 0 <= it < 3
@@ -195,7 +195,8 @@ fn Learner.read_notes(edit self) {
     }
   }
 
-  _ = @deck.follow_notes(marks_in(@file(false), @file(true)), day(@today))
+  notes = notes_in(@file(false), @file(true))
+  _ = @deck.follow_notes(notes.marks, notes.survey, day(@today))
   @check_histories()
 }
 

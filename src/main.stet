@@ -55,7 +55,7 @@ fn load(notes: Path) -> (Deck, Today) {
   if is_new { refuse_without_cards(notes) }
   (deck, today, changes, warnings) = store.change(notes, (edit deck, today) => {
     contents = folder.read(notes)
-    changes = deck.follow_notes(contents.marks, today)
+    changes = deck.follow_notes(contents.marks, contents.survey, today)
     (copy deck, today, changes, contents.warnings)
   })
 

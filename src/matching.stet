@@ -1,69 +1,72 @@
 // Guesses which card an edited mark belongs to, since the notes hold no ids.
 import ./cards { Card, Id }
 import ./contexts { Context }
-import ./notes { Mark }
+import ./notes { Mark, Survey }
 import ./pairing { Pairing }
 import ./trades { Move }
 import ./twins
 import ./wording { Wording, without_layout }
 
 // The cards and the marks that have no partner yet.
-type Matcher { ids: List<Id>, marks: List<Mark>, followed: Map<Id, Mark> = Map() }
+type Matcher {
+  survey: read Survey,
+  ids: List<Id>,
+  marks: List<Mark>,
+  followed: Map<Id, Mark> = Map(),
+}
 
 // `unpaired` are the cards that aren't among the `marks` as they were, and `free` are the marks
 // that no card has.
 pub fn follow_edits(
   cards: Map<Id, Card>,
   marks: [Mark],
+  survey: Survey,
   take unpaired: List<Id>,
   take free: List<Mark>,
 ) -> Map<Id, Mark> {
   if unpaired.is_empty() or free.is_empty() { return Map() }
-  var matcher = Matcher { ids: unpaired, marks: free }
+  var matcher = Matcher { survey, ids: unpaired, marks: free }
 
   // Only spaced or wrapped differently.
   matcher.pair_equal(cards, _ => true, mark => Traits { ..fact(mark), context: mark.context })
 
-  // Moved to another context. Of a saved card that had none, the first copy in the notes is meant.
+  // Given another answer where it stands, or else moved. In the other order, answers that traded
+  // contexts would pass as moved.
+  common = matcher.common_prompts(cards, marks)
+  matcher.restart_replaced(cards, :context)
+
+  // Of a card that was saved with no context, the first copy in the notes is meant.
   matcher.pair_equal(cards, card => card.mark.context is none, fact)
   for is_in_notes in [true, false] {
     matcher.pair_moved(cards, card => card.is_in_notes == is_in_notes, fact)
   }
 
-  // Given another answer in its own file, or else reworded. In the other order, two cards whose
-  // answers traded places would pass as reworded. A prompt that several cards have doesn't say
-  // which one a mark belongs to, so it only counts here if its file has gained as many marks as it
-  // has lost.
-  common = matcher.common_prompts(cards, marks)
-  gains = matcher.gains(cards)
-  matcher.pair_equal(
-    cards,
-    card => card.is_in_notes and gains[prompt_and_file(card.mark)] == 0,
-    prompt_and_file,
+  // For the same reason, other restarts come before rewordings.
+  matcher.restart_replaced(cards, :context)
+  matcher.settle(
+    matcher.pairs_by_clues(
+      cards,
+      card => card.is_in_notes and Reach.file.applies_to(card, survey),
+      mark => Reach.file.spot(mark),
+    )
   )
 
+  matcher.restart_replaced(cards, :file)
   matcher.pair_reworded(cards, card => card.is_in_notes)
 
   // Cards that left the notes earlier get what remains. Some are outdated versions of others, so
   // here a restart comes last.
-  restarts = Set.of(matcher.marks.filter(mark => not common.has(mark.prompt)).map(prompt_and_file))
+  spots = Set.of(matcher.marks.flat_map(mark => Reach.all.map(reach => reach.spot(mark))))
   matcher.pair_reworded(
     cards,
-    card => not card.is_in_notes and not restarts.has(prompt_and_file(card.mark)),
+    card => not card.is_in_notes and not Reach.all.any(reach => {
+      reach.applies_to(card, survey)
+        and spots.has(reach.spot(card.mark))
+        and not common.has(reach.prompt(card.mark))
+    }),
   )
 
-  // A card that may only have been cut isn't restarted, since it may yet be pasted somewhere.
-  gains_left = matcher.gains(cards)
-  matcher.pair_equal(
-    cards,
-    card => if card.is_in_notes {
-      gains_left[prompt_and_file(card.mark)] >= 0
-    } else {
-      not common.has(card.mark.prompt)
-    },
-    prompt_and_file,
-  )
-
+  for reach in Reach.all { matcher.restart_leftovers(cards, reach, common) }
   matcher.restart_trades(cards)
   matcher.followed
 }
@@ -75,34 +78,68 @@ fn fact(mark: Mark) -> Traits {
   Traits { prompt: without_layout(mark.prompt), answer: without_layout(mark.answer) }
 }
 
-fn prompt_and_file(mark: Mark) -> Traits { Traits { prompt: mark.prompt, file: mark.place.file } }
+// Where a card's prompt may get another answer: in its own file and context, or anywhere in its
+// file if that context has left it.
+type Reach = context | file
 
-// The prompts of unpaired marks that several cards or marks have, as "Port: [...]" may.
-fn Matcher.common_prompts(self, cards: Map<Id, Card>, marks: [Mark]) -> Set<Text> {
-  var uses = Map.of(@marks, mark => (copy mark.prompt, Uses {}))
-  for _, card in cards {
-    if edit uses.get(card.mark.prompt) is some(it) { it.cards += 1 }
+fn Reach.applies_to(self, card: Card, survey: Survey) -> Bool {
+  self == :context or not survey.has_context_of(card.mark)
+}
+
+fn Reach.prompt(self, mark: Mark) -> Traits {
+  Traits { prompt: mark.prompt, context: if self == :context { mark.context } else { none } }
+}
+
+fn Reach.spot(self, mark: Mark) -> Traits { Traits { ..@prompt(mark), file: mark.place.file } }
+
+// A prompt that several cards have doesn't say which one a mark belongs to, so it only counts here
+// if its spot has gained as many marks as it has lost.
+fn Matcher.restart_replaced(edit self, cards: Map<Id, Card>, reach: Reach) {
+  groups = @groups(
+    cards,
+    card => card.is_in_notes and reach.applies_to(card, @survey),
+    mark => reach.spot(mark),
+  )
+
+  @settle(groups.filter(it => it.ids.size == it.indexes.size).flat_map(group => group.in_order()))
+}
+
+// A card that may only have been cut isn't restarted, since it may yet be pasted somewhere.
+fn Matcher.restart_leftovers(edit self, cards: Map<Id, Card>, reach: Reach, common: Set<Traits>) {
+  groups = @groups(
+    cards,
+    card => reach.applies_to(card, @survey)
+      and (card.is_in_notes or not common.has(reach.prompt(card.mark))),
+    mark => reach.spot(mark),
+  )
+
+  @settle(groups.filter(it => it.ids.size <= it.indexes.size).flat_map(group => group.in_order()))
+}
+
+// The prompts of unpaired marks that several cards or marks have, as "Port: [...]" may, in one
+// context or in any.
+fn Matcher.common_prompts(self, cards: Map<Id, Card>, marks: [Mark]) -> Set<Traits> {
+  var common = Set<Traits>()
+
+  // They only matter to cards that left the notes earlier.
+  if @ids.all(id => cards[id].is_in_notes) { return common }
+  for reach in Reach.all {
+    var uses = Map.of(@marks, mark => (reach.prompt(mark), Uses {}))
+    for _, card in cards {
+      if edit uses.get(reach.prompt(card.mark)) is some(it) { it.cards += 1 }
+    }
+
+    for mark in marks {
+      if edit uses.get(reach.prompt(mark)) is some(it) { it.answers.add(mark.answer) }
+    }
+
+    common.extend(uses.filter((_, it) => it.cards > 1 or it.answers.size > 1).keys())
   }
 
-  for mark in marks {
-    if edit uses.get(mark.prompt) is some(it) { it.answers.add(mark.answer) }
-  }
-
-  Set.of(uses.filter((_, it) => it.cards > 1 or it.answers.size > 1).keys())
+  common
 }
 
 data Uses { cards: Int = 0, answers: Set<Text> = Set() }
-
-// For each prompt and file, its unpaired marks less its unpaired cards that were in the notes.
-fn Matcher.gains(self, cards: Map<Id, Card>) -> Map<Traits, Int> {
-  var gains = Map<Traits, Int>()
-  for mark in @marks { gains.increment(prompt_and_file(mark)) }
-  for id in @ids {
-    if cards[id].is_in_notes { gains.get_or_insert(prompt_and_file(cards[id].mark), 0) -= 1 }
-  }
-
-  gains
-}
 
 // Pairs eligible cards with marks that have the same key, in the order of their lines. Cards that
 // were in the notes go first.
@@ -266,7 +303,7 @@ fn Vacancies.show_a_shift(self, card: Card, mark: Mark) -> Bool {
 }
 
 // Gives two cards whose answers traded places each other's new marks, in place of their own. As
-// with any restart, a mark in another file is a new card instead. Earlier restarts stand.
+// with any restart, a mark that's too far away is a new card instead. Earlier restarts stand.
 fn Matcher.restart_trades(edit self, cards: Map<Id, Card>) {
   restarted = @followed.filter((id, mark) => not mark.has_answer_of(cards[id].mark))
   taken = Set.of(restarted.values().map(identity))
@@ -274,7 +311,7 @@ fn Matcher.restart_trades(edit self, cards: Map<Id, Card>) {
     for (move, mark) in [(first, second.now), (second, first.now)] {
       if restarted.has(move.id) { continue }
       _ = @followed.swap_remove(move.id)
-      if mark.place.file == move.was.place.file and not taken.has(identity(mark)) {
+      if @survey.allows_restart(move.was, mark) and not taken.has(identity(mark)) {
         @followed[move.id] = mark
       }
     }

@@ -1,11 +1,15 @@
-import ./helpers { marks_in }
+import ./helpers { marks_in, notes_in }
 import ./pairing { pair }
 
 // Shows the cards that are followed from one a.md to a later a.md and b.md, by id and new prompt.
 fn followed(before: Str, a: Str, b: Str = "", is_in_notes: Bool = true) -> Text {
   var cards = Map<Id, Card>()
   for index, mark in marks_in(before) { cards[index + 1] = Card { mark, is_in_notes } }
-  pair(cards, marks_in(a, b)).followed.map((id, mark) => "{id}: {mark.prompt}").sorted().join(" ")
+  found = notes_in(a, b)
+  pair(cards, found.marks, found.survey).followed
+    .map((id, mark) => "{id}: {mark.prompt}")
+    .sorted()
+    .join(" ")
 }
 
 test "a reworded card is followed" {

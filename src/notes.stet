@@ -43,7 +43,21 @@ pub fn Mark.has_answer_of(self, other: Mark) -> Bool {
 // that are only listed, as in "A, B and C", have the same `position`.
 pub data Role { outline: Text, position: Int }
 
-pub data Findings { marks: List<Mark> = [], problems: List<Problem> = [] }
+// What the notes hold besides their marks. A section needn't have any.
+pub data Survey { sections: Set<Section> = Set() }
+
+pub fn Survey.has_context_of(self, mark: Mark) -> Bool { @sections.has(mark.section()) }
+
+// Whether the new mark is where it could be the old one with another answer.
+pub fn Survey.allows_restart(self, was: Mark, now: Mark) -> Bool {
+  was.place.file == now.place.file and (was.context == now.context or not @has_context_of(was))
+}
+
+pub data Findings {
+  marks: List<Mark> = [],
+  survey: Survey = Survey {},
+  problems: List<Problem> = [],
+}
 
 // What stands in a prompt for the hidden phrase.
 const hole = "[...]"
@@ -102,6 +116,9 @@ pub fn parse(file: Str, text: Str) -> Findings {
   for index, line in lines { parser.add_line(index + 1, line) }
   parser.end_block()
   if parser.fence is some(fence) { parser.report(fence.line, "this block of code never ends") }
+  edit sections = parser.found.survey.sections
+  for context in parser.layout.seen { sections.add(Section { file, context }) }
+  for mark in parser.found.marks { sections.add(mark.section()) }
   parser.found
 }
 

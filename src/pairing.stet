@@ -3,7 +3,7 @@
 import ./cards { Card, Id }
 import ./contexts { Context }
 import ./matching
-import ./notes { Mark }
+import ./notes { Mark, Survey }
 
 pub data Pairing { followed: Map<Id, Mark> = Map(), fresh: List<Mark> = [] }
 
@@ -12,7 +12,7 @@ pub spec fn ask_the_same(a: Mark, b: Mark) -> Bool {
   a.prompt == b.prompt and a.answer == b.answer and a.context == b.context
 }
 
-pub fn pair(cards: Map<Id, Card>, marks: [Mark]) -> Pairing {
+pub fn pair(cards: Map<Id, Card>, marks: [Mark], survey: Survey) -> Pairing {
   // No mark is made up or left out.
   claim every id, found in result.followed { cards.has(id) and marks.has(found) }
   claim every found in result.fresh { marks.has(found) }
@@ -49,7 +49,7 @@ pub fn pair(cards: Map<Id, Card>, marks: [Mark]) -> Pairing {
   ledger.assign_unedited(cards)
   spec unedited = ledger
   unpaired = cards.keys().filter(id => not ledger.followed.has(id))
-  for id, mark in matching.follow_edits(cards, marks, unpaired, ledger.free_marks()) {
+  for id, mark in matching.follow_edits(cards, marks, survey, unpaired, ledger.free_marks()) {
     invariant every key, owner in unedited.owners { ledger.owners.get(key) == owner }
 
     if cards.has(id) { ledger.assign(id, key_of(mark)) }
