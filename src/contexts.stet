@@ -10,6 +10,23 @@ pub const cover = "___"
 
 pub const separator = " > "
 
+// The two contexts with their differing inner parts exchanged, for each number of inner parts.
+pub fn crossings(first: [Text], second: [Text]) -> List<(Context, Context)> {
+  var found = List<(Context, Context)>()
+  for inner in 1..=max(first.size, second.size) {
+    (first_inner, second_inner) = (first.last_items(inner), second.last_items(inner))
+    if first_inner == second_inner { continue }
+    found.push(
+      (
+        copy first[..first.size - first_inner.size] + second_inner,
+        copy second[..second.size - second_inner.size] + first_inner,
+      )
+    )
+  }
+
+  found
+}
+
 // Hides the answer wherever it stands as whole words, even if it runs from one part into the next.
 pub fn hide_answer(context: [Text], answer: Str) -> Context {
   var shown: Context = copy context

@@ -738,3 +738,74 @@ test "a card that was saved with no context restarts in its own file" {
   deck.edit_notes("# A\nPort: <81>", "Owner: <Bob>")
   expect deck.tour() == "1=A:81* 3=:Bob*"
 }
+
+test "answers that trade contexts restart, even if their prompts or headings are reworded" {
+  var deck = studied("# Pay\n## Staging\nPort: <80>\n## Production\nPort: <443>")
+  if each(false, true) { deck.edit_notes("") }
+  (top, hosts, prompt) = (each("Pay", "Billing"), each("", " hosts"), each("Port", "Web port"))
+  deck.edit_notes(
+    "# {top}\n## Production{hosts}\n{prompt}: <80>\n## Staging{hosts}\n{prompt}: <443>"
+  )
+  expect deck.tour() == "2=Production{hosts}:80* 1=Staging{hosts}:443*"
+}
+
+test "so do answers that shift while the heading above them all is renamed" {
+  var deck = studied("# Pay\n## A\nPort: <1>\n## B\nPort: <2>\n## C\nPort: <3>")
+  first = each(3, 4)
+  deck.edit_notes("# Billing\n## A\nPort: <{first}>\n## B\nPort: <1>\n## C\nPort: <2>")
+  expect deck.tour() == "1=A:{first}* 2=B:1* 3=C:2*"
+}
+
+test "answers that trade contexts on their way to another file are new cards" {
+  var deck = studied(Part.heading.with_ports([("Staging", 80), ("Production", 443)]))
+  deck.edit_notes("", Part.heading.with_ports([("Staging", 443), ("Production", 80)]))
+  expect deck.summary() == "3=443* 4=80*"
+}
+
+test "cells that trade places in a row restart under their headers" {
+  table = "| Service | Timeout | Retries |\n|-|-|-|\n| auth |"
+  var deck = studied("{table} <30> | <2> |")
+  deck.edit_notes("{table} <2> | <30> |")
+  expect deck.tour() == "1=Timeout:2* 2=Retries:30*"
+}
+
+test "cards with different prompts can change places, and keep their histories" {
+  var deck = studied("# Staging hosts\nPort: <80>\n# Production hosts\nOwner: <Ann>")
+  deck.edit_notes("# Staging hosts\nOwner: <Ann>\n# Production hosts\nPort: <80>")
+  expect deck.summary() == "1=80 2=Ann"
+}
+
+// The port under each of four headings. Answers repeat, so some cards are each other's twins.
+fn hosts(top: Str, names: [Str], ports: [Value], is_reversed: Bool = false) -> Text {
+  var sections = List.filled_by(4, at => "## {names[at]}\nPort: <{ports[at].text}>\n")
+  if is_reversed { sections.reverse() }
+  "# {top}\n{sections.join("")}"
+}
+
+test "whatever becomes of the answers under renamed headings, each card stays with its own" (
+  before: [Value; 4],
+  after: [Value; 4],
+  is_reversed: Bool,
+) {
+  names = ["Staging", "Production", "Testing", "Canary"]
+  var deck = studied(hosts("Pay", names, before))
+  deck.edit_notes(hosts(each("Pay", "Billing"), names, after, is_reversed))
+  expect deck.cards.size == 4
+  for id, card in deck.cards {
+    expect (card.mark.context else []).last() == names[id - 1] and card.is_in_notes
+    expect (card.progress.state is :new) == (before[id - 1] != after[id - 1])
+  }
+}
+
+test "renaming any of the headings keeps every history under its own" (
+  ports: [Value; 4],
+  renamed: [Bool; 4],
+  is_moved: Bool,
+) {
+  (old_names, new_names) = (["Staging", "Production", "Testing", "Canary"], ["W", "X", "Y", "Z"])
+  var deck = studied(hosts("Pay", old_names, ports))
+  names = List.filled_by(4, at => if renamed[at] { new_names[at] } else { old_names[at] })
+  edited = hosts(each("Pay", "Billing"), names, ports)
+  changes = if is_moved { deck.edit_notes("", edited) } else { deck.edit_notes(edited) }
+  expect changes == Changes {} and deck.in_reading_order() == [1, 2, 3, 4]
+}

@@ -101,7 +101,7 @@ fn Matcher.restart_replaced(edit self, cards: Map<Id, Card>, reach: Reach) {
     mark => reach.spot(mark),
   )
 
-  @settle(groups.filter(it => it.ids.size == it.indexes.size).flat_map(group => group.in_order()))
+  @settle(in_order(groups.filter(it => it.ids.size == it.indexes.size)))
 }
 
 // A card that may only have been cut isn't restarted, since it may yet be pasted somewhere.
@@ -113,7 +113,7 @@ fn Matcher.restart_leftovers(edit self, cards: Map<Id, Card>, reach: Reach, comm
     mark => reach.spot(mark),
   )
 
-  @settle(groups.filter(it => it.ids.size <= it.indexes.size).flat_map(group => group.in_order()))
+  @settle(in_order(groups.filter(it => it.ids.size <= it.indexes.size)))
 }
 
 // The prompts of unpaired marks that several cards or marks have, as "Port: [...]" may, in one
@@ -149,7 +149,7 @@ fn Matcher.pair_equal(
   is_eligible: fn(Card) -> Bool,
   key: fn(Mark) -> Traits,
 ) {
-  @settle(@groups(cards, is_eligible, key).flat_map(group => group.in_order()))
+  @settle(in_order(@groups(cards, is_eligible, key)))
 }
 
 // Cards that have one key, and the indexes of the marks that have it too.
@@ -158,8 +158,10 @@ data Group { ids: List<Id> = [], indexes: List<Int> = [] }
 // A card, and the index of the mark that it's to get.
 type Pair = (Id, Int)
 
-fn Group.in_order(self) -> List<Pair> {
-  List.filled_by(min(@ids.size, @indexes.size), at => (@ids[at], @indexes[at]))
+fn in_order(groups: [Group]) -> List<Pair> {
+  groups.flat_map(
+    it => List.filled_by(min(it.ids.size, it.indexes.size), at => (it.ids[at], it.indexes[at]))
+  )
 }
 
 fn Matcher.groups(
@@ -199,11 +201,21 @@ fn Matcher.pair_moved(
   is_eligible: fn(Card) -> Bool,
   key: fn(Mark) -> Traits,
 ) {
-  sure = @groups(cards, is_eligible, key).filter(it => it.ids.size == 1 and it.indexes.size == 1)
-  @settle(sure.flat_map(group => group.in_order()))
-  @settle(@pairs_by_clues(cards, is_eligible, key))
-  @pair_equal(cards, is_eligible, mark => Traits { ..key(mark), file: mark.place.file })
-  @pair_equal(cards, is_eligible, key)
+  groups = @groups(cards, is_eligible, key)
+  if groups.is_empty() { return }
+  vacancies = @vacancies(cards)
+  sure = groups.filter(it => it.ids.size == 1 and it.indexes.size == 1)
+  @settle_moves(cards, vacancies, in_order(sure))
+  @settle_moves(cards, vacancies, @pairs_by_clues(cards, is_eligible, key))
+  by_file = @groups(cards, is_eligible, mark => Traits { ..key(mark), file: mark.place.file })
+  @settle_moves(cards, vacancies, in_order(by_file))
+  @settle_moves(cards, vacancies, in_order(@groups(cards, is_eligible, key)))
+}
+
+fn Matcher.settle_moves(edit self, cards: Map<Id, Card>, vacancies: Vacancies, pairs: [Pair]) {
+  @settle(
+    pairs.filter(((id, index)) => not vacancies.show_a_context_shift(cards[id], @marks[index]))
+  )
 }
 
 fn Matcher.pairs_by_clues(
@@ -238,7 +250,7 @@ fn Matcher.pair_reworded(edit self, cards: Map<Id, Card>, is_eligible: fn(Card) 
   eligible = @ids.filter(id => is_eligible(cards[id]))
   ids_by_answer = eligible.group_by(id => without_layout(cards[id].mark.answer))
   wordings = Map.of(eligible, id => (id, Wording(cards[id].mark.prompt)))
-  contexts = Map.of(eligible, id => (id, cards[id].mark.context_wording()))
+  context_wordings = Map.of(eligible, id => (id, cards[id].mark.context_wording()))
   var candidates = List<Candidate>()
   for index, mark in @marks {
     ids = ids_by_answer.get(without_layout(mark.answer)) else continue
@@ -250,7 +262,7 @@ fn Matcher.pair_reworded(edit self, cards: Map<Id, Card>, is_eligible: fn(Card) 
         id,
         index,
         likeness: u8(likeness),
-        context_likeness: u8(contexts[id].full_likeness(context)),
+        context_likeness: u8(context_wordings[id].full_likeness(context)),
         is_same_file: cards[id].mark.place.file == mark.place.file,
         full_likeness: u8(wordings[id].full_likeness(wording)),
       })
@@ -277,19 +289,17 @@ fn Matcher.pair_reworded(edit self, cards: Map<Id, Card>, is_eligible: fn(Card) 
   @settle(pairs.map((id, index) => (id, index)))
 }
 
-// The prompts and files of the unpaired cards, with whether they were in the notes, and of the
-// unpaired marks.
-type Vacancies { cards: Set<(Text, Text, Bool)>, marks: Set<(Text, Text)> }
+// The spots of the unpaired cards, with whether they were in the notes, and of the unpaired marks.
+type Vacancies { cards: Set<(Traits, Bool)> = Set(), marks: Set<Traits> = Set() }
 
 fn Matcher.vacancies(self, cards: Map<Id, Card>) -> Vacancies {
-  var vacancies = Vacancies {
-    cards: Set(),
-    marks: Set.of(@marks.map(mark => (copy mark.prompt, copy mark.place.file))),
-  }
+  var vacancies = Vacancies {}
+  for reach in Reach.all {
+    for id in @ids {
+      vacancies.cards.add((reach.spot(cards[id].mark), cards[id].is_in_notes))
+    }
 
-  for id in @ids {
-    card = cards[id]
-    vacancies.cards.add((copy card.mark.prompt, copy card.mark.place.file, card.is_in_notes))
+    for mark in @marks { vacancies.marks.add(reach.spot(mark)) }
   }
 
   vacancies
@@ -298,8 +308,17 @@ fn Matcher.vacancies(self, cards: Map<Id, Card>) -> Vacancies {
 // Whether the card's answer has gone to a neighbor's prompt while its own prompt got another, as
 // when "Owner: Ann, Backup: Bob" becomes "Owner: Bob, Backup: Cy". That's not a rewording.
 fn Vacancies.show_a_shift(self, card: Card, mark: Mark) -> Bool {
-  @cards.has((copy mark.prompt, copy card.mark.place.file, card.is_in_notes))
-    and @marks.has((copy card.mark.prompt, copy mark.place.file))
+  @cards.has((Traits { prompt: mark.prompt, file: card.mark.place.file }, card.is_in_notes))
+    and @marks.has(Traits { prompt: card.mark.prompt, file: mark.place.file })
+}
+
+// The same between contexts, which isn't a move. The outer parts of both may have been renamed.
+fn Vacancies.show_a_context_shift(self, card: Card, mark: Mark) -> Bool {
+  (some(was), some(now)) = (card.mark.context, mark.context) else return false
+  contexts.crossings(was, now).any(((neighbors, own)) => {
+    @cards.has((Traits { ..Reach.file.spot(card.mark), context: neighbors }, card.is_in_notes))
+      and @marks.has(Traits { ..Reach.file.spot(mark), context: own })
+  })
 }
 
 // Gives two cards whose answers traded places each other's new marks, in place of their own. As

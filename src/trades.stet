@@ -7,9 +7,23 @@ import ./wording { Wording }
 // A card's last mark, and the new one in which its answer has turned up.
 pub data Move { id: Id, was: Mark, now: Mark }
 
-// Returns the pairs of moves in which each answer has gone to the other's prompt.
+// Returns the pairs of moves in which each answer has gone to the other's context or prompt.
 pub fn find(moves: [Move]) -> List<(Move, Move)> {
-  edits = moves.map(Edit.new)
+  reworded = moves.filter(move => move.was.prompt != move.now.prompt)
+
+  // Only their contexts tell apart the cards with one prompt, or the cells of one row.
+  var found = List<(Move, Move)>(), paired = Set<Id>()
+  with_one_prompt = moves.group_by(move => copy move.was.prompt).values()
+  for group in with_one_prompt + reworded.group_by(move => copy move.was.sentence).values() {
+    if group.size > 1 { found.extend(crossed(group, Edit.of_contexts, edit paired)) }
+  }
+
+  found + crossed(reworded, Edit.of_prompts, edit paired)
+}
+
+// Leaves out the cards that are `paired` already, and adds those that it finds.
+fn crossed(moves: [Move], edit_of: fn(Move) -> Edit, edit paired: Set<Id>) -> List<(Move, Move)> {
+  edits = moves.map(edit_of)
 
   // In a trade, one prompt gains a word that the other loses. That saves comparing all the pairs.
   var losers = Map<Text, List<Int>>()
@@ -17,29 +31,34 @@ pub fn find(moves: [Move]) -> List<(Move, Move)> {
     for word in it.was.without(it.now) { losers.get_or_insert(word, []).push(index) }
   }
 
-  var found = List<(Move, Move)>(), paired = Set<Int>()
+  var found = List<(Move, Move)>()
   for index, it in edits {
-    if paired.has(index) { continue }
+    if paired.has(moves[index].id) { continue }
     suspects = it.now.without(it.was).flat_map(word => copy losers.get(word) else [])
     partners = suspects.filter(other => {
-      not paired.has(other)
+      not paired.has(moves[other].id)
         and it.goes_to(edits[other])
         and edits[other].goes_to(it)
         and not moves[other].was.has_answer_of(moves[index].was)
     })
 
     best = partners.max_by(other => it.now.full_likeness(edits[other].was)) else continue
-    paired.extend([index, best])
+    paired.extend([moves[index].id, moves[best].id])
     found.push((moves[index], moves[best]))
   }
 
   found
 }
 
-// The wording of a move's two prompts, and of their sentences with all the blanks hidden.
+// The wording of a move's two prompts or contexts, and of the same with all their blanks hidden.
 type Edit { was: Wording, now: Wording, outline_was: Wording, outline_now: Wording }
 
-fn Edit.new(move: Move) -> Edit {
+fn Edit.of_contexts(move: Move) -> Edit {
+  (was, now) = (move.was.context_wording(), move.now.context_wording())
+  Edit { was, now, outline_was: was, outline_now: now }
+}
+
+fn Edit.of_prompts(move: Move) -> Edit {
   Edit {
     was: Wording(move.was.prompt),
     now: Wording(move.now.prompt),
