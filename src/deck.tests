@@ -809,3 +809,38 @@ test "renaming any of the headings keeps every history under its own" (
   changes = if is_moved { deck.edit_notes("", edited) } else { deck.edit_notes(edited) }
   expect changes == Changes {} and deck.in_reading_order() == [1, 2, 3, 4]
 }
+
+test "a copy that hasn't been answered takes the history of its deleted original" {
+  var deck = studied("# Inbox\nPort: <80>")
+  was = copy deck.cards[1]
+  copies = "# Staging\nPort: <80>\n# Test\nPort: <80>"
+  expect deck.edit_notes("# Inbox\nPort: <80>", copies) == Changes { added: 2 }
+  deck.edit_notes(each("# Inbox", ""), each(copies, copies.replace("Port", "Web port")))
+  expect deck.tour() == "1=Staging:80 3=Test:80*" and deck.cards.size == 2
+  expect deck.cards[1].history == was.history and deck.cards[1].progress == was.progress
+}
+
+test "a copy that has been answered keeps its own" {
+  var deck = studied("# Inbox\nPort: <80>", "# Staging\nPort: <80>")
+  expect deck.edit_notes("", "# Staging\nPort: <80>") == Changes { gone: 1 }
+  expect deck.tour() == "2=Staging:80"
+}
+
+test "an original that's only edited leaves its copy alone" {
+  var deck = studied("# Inbox\nPort: <80>")
+  deck.edit_notes("# Inbox\nPort: <80>", "# Staging\nPort: <80>")
+  (edited, expected) = each(
+    ("# Old\nPort: <80>", "1=Old:80"),
+    ("# Inbox\nWeb port: <80>", "1=Inbox:80"),
+    ("# Inbox\nPort: <81>", "1=Inbox:81*"),
+  )
+  deck.edit_notes(edited, "# Staging\nPort: <80>")
+  expect deck.tour() == "{expected} 2=Staging:80*"
+}
+
+test "a card that's given a deleted card's answer is no copy of it" {
+  var deck = studied("# Staging\nPort: <80>")
+  deck.edit_notes("# Staging\nPort: <80>\n# Production\nPort: <443>")
+  for _ in 0..2 { deck.edit_notes("# Production\nPort: <80>") }
+  expect deck.tour() == "2=Production:80*"
+}

@@ -6,13 +6,18 @@ const extensions = [".md", ".markdown", ".txt"]
 
 pub data Contents { marks: List<Mark> = [], survey: Survey = Survey {}, warnings: List<Text> = [] }
 
+fn Contents.skip(edit self, name: Str, reason: Str) {
+  @warnings.push("{name}: skipped: {reason}")
+  @survey.skipped.push(name)
+}
+
 // What can't be read gets a warning. Its cards count as gone, and come back when it can be read.
 pub fn read(folder: Path) -> Contents {
   var contents = Contents {}
   entries = io.walk(
     folder,
     enter: below => not is_hidden(below),
-    on_failure: (below, e) => contents.warnings.push("{below}: skipped: {e.reason}"),
+    on_failure: (below, e) => contents.skip(below, "{e.reason}"),
   )
 
   for entry in entries {
@@ -22,12 +27,12 @@ pub fn read(folder: Path) -> Contents {
 
     if not is_notes(entry.name) or entry.stat.kind == :folder { continue }
     if entry.stat.kind != :file {
-      contents.warnings.push("{entry.name}: skipped: not an ordinary file")
+      contents.skip(entry.name, "not an ordinary file")
       continue
     }
 
     text = io.read_text(entry.path) catch e {
-      contents.warnings.push("{entry.name}: skipped: {e.reason}")
+      contents.skip(entry.name, "{e.reason}")
       continue
     }
 

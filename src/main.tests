@@ -653,3 +653,16 @@ test "list cuts a context once its answer is hidden, and leaves the prompt its r
     expect not run_command("review").stdout.contains("\u{1b}")
   })
 }
+
+test "a copy doesn't take the history of a card whose file can't be read" with scenarios {
+  with_notes("# A\nUse <Go>.", () => {
+    write_file("ops/b.md", marked("# B\nAsk <Ann>."))
+    review()
+    write_file("c.md", marked("# C\nUse <Go>. Ask <Ann>."))
+    _ = run_command("list")
+    write_file("a.md", [0xff])
+    main_host().run_function(() => file_details.chmod("ops", 0))
+    output = run_command("list").stdout
+    expect output.count("new") == 2 and not output.contains("2027")
+  })
+}

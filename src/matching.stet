@@ -383,6 +383,38 @@ fn has_changed_role(was: Mark, now: Mark) -> Bool {
     and before.position != after.position
 }
 
+// Finds the answered cards that have just been deleted, each with an unanswered copy of it that's
+// still in the notes.
+pub fn heirs(cards: Map<Id, Card>, followed: Map<Id, Mark>, survey: Survey) -> List<(Id, Id)> {
+  deleted = cards.filter_map((id, card) => {
+    has_left = card.is_in_notes and not followed.has(id)
+    if has_left and not card.history.is_empty() and not survey.has_skipped(card.mark.place.file) {
+      id
+    } else {
+      none
+    }
+  })
+
+  if deleted.is_empty() { return [] }
+  var copies = followed
+    .filter_map((id, now) => if cards[id].history.is_empty() and now.has_answer_of(cards[id].mark) {
+      id
+    } else {
+      none
+    })
+    .sorted_by(id => (followed[id].place.file[..], followed[id].place.line))
+    .reversed()
+    .group_by(id => fact(cards[id].mark))
+  var found = List<(Id, Id)>()
+  for id in deleted {
+    if edit copies.get(fact(cards[id].mark)) is some(ids) and ids.pop() is some(heir) {
+      found.push((id, heir))
+    }
+  }
+
+  found
+}
+
 // A sentence's wording before and after an edit.
 pub data Rewrite { was: Text, now: Text }
 

@@ -44,7 +44,14 @@ pub fn Mark.has_answer_of(self, other: Mark) -> Bool {
 pub data Role { outline: Text, position: Int }
 
 // What the notes hold besides their marks. A section needn't have any.
-pub data Survey { sections: Set<Section> = Set() }
+pub data Survey {
+  sections: Set<Section> = Set(),
+  skipped: List<Text> = [],  // the files and folders that couldn't be read
+}
+
+pub fn Survey.has_skipped(self, file: Str) -> Bool {
+  @skipped.any(name => file == name or file.starts_with("{name}/"))
+}
 
 pub fn Survey.has_context_of(self, mark: Mark) -> Bool { @sections.has(mark.section()) }
 

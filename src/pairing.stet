@@ -12,6 +12,13 @@ pub spec fn ask_the_same(a: Mark, b: Mark) -> Bool {
   a.prompt == b.prompt and a.answer == b.answer and a.context == b.context
 }
 
+// The card may take the place of its unanswered copy.
+pub spec fn may_replace(card: Card, replaced: Card) -> Bool {
+  replaced.history.is_empty()
+    and not card.history.is_empty()
+    and replaced.mark.has_answer_of(card.mark)
+}
+
 pub fn pair(cards: Map<Id, Card>, marks: [Mark], survey: Survey) -> Pairing {
   // No mark is made up or left out.
   claim every id, found in result.followed { cards.has(id) and marks.has(found) }
@@ -34,12 +41,14 @@ pub fn pair(cards: Map<Id, Card>, marks: [Mark], survey: Survey) -> Pairing {
     every second in result.fresh { not ask_the_same(first, second) }
   }
 
-  // A mark that a card already has goes to such a card.
+  // A mark that a card already has goes to such a card. If that has never been answered, it may go
+  // to one that has, with the same answer.
   claim every _, card in cards {
     every mark in marks {
       if ask_the_same(card.mark, mark) {
         any id, found in result.followed {
-          ask_the_same(found, mark) and ask_the_same(cards[id].mark, mark)
+          ask_the_same(found, mark)
+            and (ask_the_same(cards[id].mark, mark) or may_replace(cards[id], card))
         }
       }
     }
@@ -53,6 +62,12 @@ pub fn pair(cards: Map<Id, Card>, marks: [Mark], survey: Survey) -> Pairing {
     invariant every key, owner in unedited.owners { ledger.owners.get(key) == owner }
 
     if cards.has(id) { ledger.assign(id, key_of(mark)) }
+  }
+
+  for (id, heir) in matching.heirs(cards, ledger.followed, survey) {
+    if cards.has(id) and cards.has(heir) and cards[heir].history.is_empty() {
+      ledger.hand_over(heir, id)
+    }
   }
 
   fresh = ledger.free_marks()
@@ -93,6 +108,14 @@ fn Ledger.assign(edit self, id: Id, take key: Key) {
   mark = @marks.get(key) else return
   @followed[id] = mark
   @owners[key] = id
+}
+
+// Does nothing unless the first card has a mark and the second has none.
+fn Ledger.hand_over(edit self, from: Id, to: Id) {
+  if @followed.has(to) { return }
+  mark = @followed.swap_remove(from) else return
+  @owners[key_of(mark)] = to
+  @followed[to] = mark
 }
 
 fn Ledger.assign_unedited(edit self, cards: Map<Id, Card>) {
