@@ -4,8 +4,14 @@ import ./sentences
 
 data Heading { level: Int, text: Text }
 
-// A list that may still go on. `item` is the text of its latest item.
-data OpenList { depth: Int, is_numbered: Bool, lead: Text, item: Text = "" }
+// Its `text` has its blanks filled in.
+pub data Item { bullet: Text, text: Text = "" }
+
+// Which of the file's lists an item is in, and where.
+pub data ItemId { list: Int, index: Int }
+
+// A list that may still go on. `item` is its latest item, as a context shows it.
+data OpenList { id: Int, depth: Int, is_numbered: Bool, lead: Text, item: Text = "" }
 
 // How far a table has been read, with the cells of its first row.
 type Table = absent | begun(List<Text>) | headed(List<Text>) | unheaded
@@ -15,9 +21,10 @@ pub type Layout {
   lists: List<OpenList> = [],  // the outermost first
   lead: Text = "",             // the sentence that would lead up to a list that began here
   table: Table = :absent,
-  is_in_item_text: Bool = false,
+  pub readonly is_in_item_text: Bool = false,
   is_after_empty_line: Bool = false,
-  pub readonly seen: Set<Context> = Set(),  // every context that a card could have had so far
+  pub readonly seen: Set<Context> = Set(),    // every context that a card could have had so far
+  pub readonly items: List<List<Item>> = [],  // of each list so far
 }
 
 pub fn Layout.new() -> Layout { Layout {} }
@@ -50,15 +57,27 @@ pub fn Layout.begin_block(edit self, depth: Int) {
 
 pub fn Layout.begin_item(edit self, depth: Int, bullet: Str) {
   is_numbered = bullet[0].is_digit()
-  var list = OpenList { depth, is_numbered, lead: @lead }
+  var list = OpenList { id: @items.size, depth, is_numbered, lead: @lead }
   if @lists.first_where(it => it.depth >= depth) is some(above) {
-    is_another_list = @is_after_empty_line and above.is_numbered != is_numbered
-    list.lead = if is_another_list { "" } else { above.lead }
+    goes_on = above.is_numbered == is_numbered or not @is_after_empty_line
+    list = if goes_on {
+      OpenList { ..list, id: above.id, lead: above.lead }
+    } else {
+      OpenList { ..list, lead: "" }
+    }
   }
 
+  if list.id == @items.size { @items.push([]) }
+  @items[list.id].push(Item { bullet })
   @begin_block(depth)
   @lists.push(list)
   @is_in_item_text = true
+}
+
+// The innermost item that's being read.
+pub fn Layout.item(self) -> ItemId? {
+  list = try @lists.last()
+  ItemId { list: list.id, index: @items[list.id].size - 1 }
 }
 
 pub fn Layout.add_empty_line(edit self) {
@@ -80,10 +99,13 @@ pub fn Layout.add_row(edit self, row: Str) {
   }
 }
 
-// Gives the text of the block that's being read, and its last sentence if that leads up to a list.
-pub fn Layout.set_text(edit self, text: Str, lead: Str) {
-  if @is_in_item_text {
-    @lists[@lists.size - 1].item = text
+// Gives the text of the block that's being read, with its blanks filled in and with them hidden,
+// and its last sentence if that leads up to a list.
+pub fn Layout.set_text(edit self, filled: Str, covered: Str, lead: Str = "") {
+  if @is_in_item_text and @item() is some(id) {
+    @items[id.list][id.index].text = filled
+    @lists[@lists.size - 1].item = covered
+    @is_in_item_text = false
     @see(@context())
   } else if not lead.is_empty() {
     @lead = lead

@@ -666,3 +666,34 @@ test "a copy doesn't take the history of a card whose file can't be read" with s
     expect output.count("new") == 2 and not output.contains("2027")
   })
 }
+
+test "list and show give each kind of context" with scenarios {
+  notes = "# Payments\nIt listens on port <8443>.\n\n## Staging\n- Port: <8081>\n- Owner: <Ann>\n\n"
+    + "Production\n----------\n- Owner: <Ann>\n- Database\n  - Port: <5432>\n\n"
+    + "| Service | Timeout | Retries |\n|-|-|-|\n| auth | <30 s> | <2> |\n\n"
+    + "# Search\n```sh\n# Not a heading\n```\nQ: How do I restart it?\nA: make bounce\n"
+  with_notes(notes, () => {
+    write_file("b.md", marked("---\ntitle: Tips\n---\nWe deploy on <Tuesday>.\n"))
+    expect run_command("list").stdout == """
+      ID  Due  Where    Question
+       1  new  a.md:2   Payments > It listens on port [...].
+       2  new  a.md:5   Staging > Port: [...]
+       3  new  a.md:6   Staging > Owner: [...]
+       4  new  a.md:10  Production > Owner: [...]
+       5  new  a.md:12  Database > Port: [...]
+       6  new  a.md:16  Timeout > | auth | [...] | 2 |
+       7  new  a.md:16  Retries > | auth | 30 s | [...] |
+       8  new  a.md:22  Search > How do I restart it?
+       9  new  b.md:4   We deploy on [...].
+
+      """
+    expect run_command("show 5").stdout == """
+      Where:    a.md:12
+      Under:    Payments > Production > Database
+      Question: Port: [...]
+      Answer:   5432
+      Due:      new
+
+      """
+  })
+}

@@ -3,6 +3,7 @@ import json { Json }
 import unicode
 import ./contexts { Context, cover }
 import ./layout { Layout }
+import ./lists { Member }
 import ./sentences { Line, Problem, Sentence }
 import ./wording
 
@@ -99,6 +100,7 @@ type Parser {
   front_matter: Int,  // how many lines it has
   found: Findings = Findings {},
   layout: Layout = Layout(),
+  members: List<Member> = [],
   paragraph: List<Line> = [],
   may_be_underlined: Bool = false,  // the paragraph began where a heading can
   question: Question? = none,
@@ -123,6 +125,7 @@ pub fn parse(file: Str, text: Str) -> Findings {
   for index, line in lines { parser.add_line(index + 1, line) }
   parser.end_block()
   if parser.fence is some(fence) { parser.report(fence.line, "this block of code never ends") }
+  lists.finish(edit parser.found.marks, parser.members, parser.layout.items)
   edit sections = parser.found.survey.sections
   for context in parser.layout.seen { sections.add(Section { file, context }) }
   for mark in parser.found.marks { sections.add(mark.section()) }
@@ -220,7 +223,7 @@ fn Parser.begin_block(edit self, depth: Int, bullet: Str?) {
 fn Parser.begin_question_item(edit self, depth: Int, bullet: Str?, text: Str) {
   @lay_out_question()
   @begin_block(depth, bullet)
-  @layout.set_text(text, lead: "")
+  @layout.set_text(text, text)
 }
 
 // Gives the layout the question's text, as far as the first block inside it.
@@ -229,7 +232,11 @@ fn Parser.lay_out_question(edit self) {
   if replace(edit question.is_in_layout, true) { return }
   text = question.covered()
   ending = question.answer else question.prompt
-  @layout.set_text(text, lead: if ending.is_empty() or layout.leads_on(ending) { text } else { "" })
+  @layout.set_text(
+    text,
+    text,
+    lead: if ending.is_empty() or layout.leads_on(ending) { text } else { "" },
+  )
 }
 
 // Whether a line that starts with a number, as "443) and so on" does, goes on from the one above.
@@ -274,7 +281,8 @@ fn Parser.end_block(edit self) {
   found = @take_paragraph()
   if found.last() is some(last) {
     lead = if layout.leads_on(last.text) { last.covered() } else { "" }
-    @layout.set_text(sentences.joined(found).covered(), lead)
+    whole = sentences.joined(found)
+    @layout.set_text(whole.text, whole.covered(), lead)
   }
 
   @is_after_empty_line = false
@@ -289,20 +297,25 @@ fn Parser.add_heading(edit self, level: Int) {
 
 // Ends the paragraph, which is a table's row.
 fn Parser.add_row(edit self) {
-  row = sentences.joined(@take_paragraph()).covered()
-  @layout.add_row(row)
+  row = sentences.joined(@take_paragraph())
+  covered = row.covered()
+  @layout.set_text(row.text, covered)
+  @layout.add_row(covered)
 }
 
 // Adds the paragraph's marks, and returns its sentences.
 fn Parser.take_paragraph(edit self) -> List<Sentence> {
   found = sentences.split(@paragraph, edit @found.problems)
   columns = if @layout.is_in_table() { sentences.joined(found).columns() } else { Map() }
-  for sentence in found { @add_blanks(sentence, columns) }
+  for sentence in found {
+    @add_blanks(sentence, columns, is_item: found.size == 1 and @layout.is_in_item_text)
+  }
+
   @paragraph.clear()
   found
 }
 
-fn Parser.add_blanks(edit self, sentence: Sentence, columns: Map<Int, Int>) {
+fn Parser.add_blanks(edit self, sentence: Sentence, columns: Map<Int, Int>, is_item: Bool) {
   Sentence { text, blanks, start } = sentence
   var outline = "", positions = List<Int>(), position = 0, end = 0
   for blank in blanks {
@@ -315,9 +328,15 @@ fn Parser.add_blanks(edit self, sentence: Sentence, columns: Map<Int, Int>) {
 
   outline.add(text[end..])
   for index, blank in blanks {
-    if sentence.is_only(blank) {
+    context = @layout.context(columns.get(start + blank.start))
+    is_lone = sentence.is_only(blank)
+    if is_lone and context.is_empty() {
       @report(blank.line, "this blank has no sentence around it")
       continue
+    }
+
+    if @layout.item() is some(item) {
+      @members.push(Member { mark: @found.marks.size, item, is_whole: is_lone and is_item })
     }
 
     @found.marks.push(Mark {
@@ -326,7 +345,7 @@ fn Parser.add_blanks(edit self, sentence: Sentence, columns: Map<Int, Int>) {
       sentence: text,
       place: Place { file: @file, line: blank.line },
       role: if blanks.size > 1 { Role { outline, position: positions[index] } } else { none },
-      context: @layout.context(columns.get(start + blank.start)),
+      context,
     })
   }
 }

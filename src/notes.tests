@@ -277,7 +277,7 @@ test "a blank that answers the sentence before it is asked with that sentence" {
 }
 
 test "a blank with nothing to ask is reported" {
-  expect cards_in("Steps:\n- <build»") == ["2! this blank has no sentence around it"]
+  expect cards_in("Steps.\n- <build»") == ["2! this blank has no sentence around it"]
   expect cards_in("<a»<.»") == ["1: a[...] = .", "1! this blank has no sentence around it"]
 }
 
@@ -315,7 +315,9 @@ test "whatever the notes hold, every card has a prompt and an answer" (
   for mark in parse("a.md", pieces.map(piece => piece.text).join("") + noise).marks {
     expect not mark.prompt.is_blank() and not mark.answer.is_blank()
     is_question = mark.sentence == "{mark.prompt}\n{mark.answer}"  // It shows what was written.
-    expect is_question or mark.prompt is not "[...]" | "[...]."
+    expect is_question
+      or mark.prompt is not "[...]" | "[...]."
+      or not mark.shown_context().is_empty()
   }
 }
 
@@ -336,7 +338,8 @@ test "each blank is a card with something to go on, or is reported" (settings: L
   expect found.marks.size + found.problems.size == text.count("@")
   expect found.problems.size <= settings.count(it => it is :twice | :alone | :item | :heading)
   for mark in found.marks {
-    expect not mark.prompt.trim_chars(ascii_set("[.]! ")).is_empty()
+    expect not mark.prompt.trim_chars(ascii_set("[.]! -")).is_empty()
+      or not mark.shown_context().is_empty()
   }
 }
 
