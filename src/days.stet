@@ -2,6 +2,7 @@
 import json { Json }
 import ./cards { Card, Id }
 import ./matching { Rewrite }
+import ./notes { Mark }
 
 // A restarted card counts as another new card. If its answer was changed and then changed back,
 // only the number of `events` in its history tells the two apart.
@@ -12,7 +13,7 @@ pub fn NewCard.new(id: Id, card: Card) -> NewCard {
 }
 
 pub type DayLog {
-  // For each sentence that was shown, the one card that may be asked from it.
+  // For each sentence or list that was shown, the one card that may be asked from it.
   pub readonly sentences: Map<Text, Id> = Map(),
   pub readonly new_cards: List<NewCard> = [],
 }
@@ -29,10 +30,23 @@ pub DayLog is Json
 
 pub fn DayLog.new() -> DayLog { DayLog {} }
 
+// The mark's sentence and its list are both kept for this card.
+pub spec fn DayLog.is_kept_for(self, mark: Mark, id: Id) -> Bool {
+  @sentences.get(mark.sentence) == id and @sentences.get(mark.group()) == id
+}
+
+// The mark's sentence or its list has been shown.
+pub spec fn DayLog.has_taken(self, mark: Mark) -> Bool {
+  @sentences.has(mark.sentence) or @sentences.has(mark.group())
+}
+
 pub spec fn DayLog.allows(self, id: Id, card: Card, new_limit: Int) -> Bool {
   is_sentence_free =
     @sentences.get(card.mark.sentence) is none or @sentences.get(card.mark.sentence) == id
+  is_list_free =
+    @sentences.get(card.mark.group()) is none or @sentences.get(card.mark.group()) == id
   is_sentence_free
+    and is_list_free
     and (card.progress.state is not :new
       or @new_cards.has(NewCard(id, card))
       or @new_cards.size < new_limit)
@@ -53,10 +67,10 @@ pub spec fn DayLog.new_count_after(self, queue: [Id], cards: Map<Id, Card>) -> I
   @new_cards.size + queue.count(id => cards.has(id) and @would_count(id, cards[id]))
 }
 
-// No sentence but the card's own has been taken since `before`.
+// No sentence or list but the card's own has been taken since `before`.
 pub spec fn DayLog.holds_no_more_than(self, before: DayLog, card: Card) -> Bool {
   every sentence, _ in @sentences {
-    before.sentences.has(sentence) or sentence == card.mark.sentence
+    before.sentences.has(sentence) or card.mark.takes_turn(sentence)
   }
 }
 
@@ -73,7 +87,7 @@ pub spec fn DayLog.has_shown_all(self, later: DayLog) -> Bool {
 // and not answered can be shown again, and counts once.
 pub fn DayLog.admit(edit self, id: Id, card: Card, new_limit: Size) -> Bool {
   claim result == (old self).allows(id, card, new_limit)
-  claim if result { @sentences.get(card.mark.sentence) == id } else { identical(self, old self) }
+  claim if result { @is_kept_for(card.mark, id) } else { identical(self, old self) }
   claim if result and card.progress.state is :new { @new_cards.has(NewCard(id, card)) }
 
   claim @new_cards.size <= max(new_limit, (old @new_cards).size)
@@ -83,18 +97,24 @@ pub fn DayLog.admit(edit self, id: Id, card: Card, new_limit: Size) -> Bool {
   claim @holds_no_more_than(old self, card)
 
   if @sentences.get(card.mark.sentence) is some(other) and other != id { return false }
+  if @sentences.get(card.mark.group()) is some(other) and other != id { return false }
   counted = NewCard(id, card)
   if card.progress.state is :new and not @new_cards.has(counted) {
     if @new_cards.size >= new_limit { return false }
     @new_cards.push(counted)
   }
 
-  @reserve(card.mark.sentence, id)
+  @reserve_turns(card.mark, id)
   true
 }
 
+pub fn DayLog.reserve_turns(edit self, mark: Mark, id: Id) {
+  @reserve(mark.sentence, id)
+  @reserve(mark.group(), id)
+}
+
 // Keeps the sentence for this card, unless another has it already.
-pub fn DayLog.reserve(edit self, sentence: Str, id: Id) {
+fn DayLog.reserve(edit self, sentence: Str, id: Id) {
   if not @sentences.has(sentence) { @sentences[sentence] = id }
 }
 
@@ -112,7 +132,7 @@ pub fn DayLog.follow(edit self, rewrites: [Rewrite]) {
 }
 
 // The harm that the log is for: whatever else is tried on that day, the first card and the last
-// aren't both asked if they're different blanks of one sentence.
+// aren't both asked if they're different blanks of one sentence, or of one list with a lone item.
 pub fn are_blanks_kept_apart(
   take log: DayLog,
   first: (Id, Card),
@@ -124,11 +144,13 @@ pub fn are_blanks_kept_apart(
 
   if not log.admit(first.0, first.1, new_limit) { return true }
   for (id, card, limit) in between {
-    invariant log.sentences.get(first.1.mark.sentence) == first.0
+    invariant log.is_kept_for(first.1.mark, first.0)
 
     _ = log.admit(id, card, limit)
   }
 
-  is_sibling = first.0 != last.0 and first.1.mark.sentence == last.1.mark.sentence
+  (one, other) = (first.1.mark, last.1.mark)
+  is_in_one_list = one.list is some(list) and other.list?.text == list.text
+  is_sibling = first.0 != last.0 and (one.sentence == other.sentence or is_in_one_list)
   not (log.admit(last.0, last.1, new_limit) and is_sibling)
 }

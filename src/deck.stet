@@ -7,7 +7,7 @@ import ./backlog { Delay, Scope, Spread }
 import ./cards { Card, Id, is_answered, is_followed, is_put_off, is_resumed, keeps_history }
 import ./days { DayLog, NewCard, keeps_log }
 import ./matching
-import ./notes { Mark, Survey }
+import ./notes { Mark, Survey, are_siblings }
 import ./pairing { Pairing, ask_the_same, pair }
 import ./schedule { Grade, Today }
 
@@ -131,13 +131,11 @@ pub fn Deck.follow_notes(edit self, marks: [Mark], survey: Survey, today: Today)
   // No edit makes room for more new cards.
   claim every date, log in old @days { @days.has(date) and @days[date].new_cards == log.new_cards }
 
-  // A card whose sentence has been shown has a shown sentence after the edit too, and no edit
+  // A card whose sentence or list has been shown has a shown one after the edit too, and no edit
   // gives a sentence to a card that hadn't been shown.
   claim every date, log in old @days {
     log.has_shown_all(@days[date]) and every id, was in old @cards {
-      if @cards.has(id) and log.sentences.has(was.mark.sentence) {
-        @days[date].sentences.has(@cards[id].mark.sentence)
-      }
+      if @cards.has(id) and log.has_taken(was.mark) { @days[date].has_taken(@cards[id].mark) }
     }
   }
 
@@ -199,9 +197,7 @@ fn follow_sentences(edit days: Map<Date, DayLog>, cards: Map<Id, Card>, pairing:
   claim every date, log in old days { keeps_log(log, days[date]) and log.has_shown_all(days[date]) }
   claim every date, log in old days {
     every id, mark in pairing.followed {
-      if cards.has(id) and log.sentences.has(cards[id].mark.sentence) {
-        days[date].sentences.has(mark.sentence)
-      }
+      if cards.has(id) and log.has_taken(cards[id].mark) { days[date].has_taken(mark) }
     }
   }
 
@@ -260,7 +256,7 @@ fn begin_day(edit days: Map<Date, DayLog>, today: Date) {
 pub fn Deck.queue(self, today: Date, scope: Scope = :share) -> List<Id> {
   spec log = @log_of(today)
 
-  // `ask` accepts each of them, and no two are from one sentence.
+  // `ask` accepts each of them, and no two are from one sentence or list.
   claim every id in result {
     @cards.has(id)
       and @cards[id].is_waiting(today, scope)
@@ -269,7 +265,7 @@ pub fn Deck.queue(self, today: Date, scope: Scope = :share) -> List<Id> {
 
   claim every a, first in result {
     every b, second in result {
-      a == b or @cards[first].mark.sentence != @cards[second].mark.sentence
+      a == b or not are_siblings(@cards[first].mark, @cards[second].mark)
     }
   }
 
@@ -292,10 +288,10 @@ pub fn Deck.queue(self, today: Date, scope: Scope = :share) -> List<Id> {
       waiting[..at].has(it) and log.allows(it, @cards[it], @new_per_day)
     }
 
-    invariant every it in queue { trial.sentences.get(@cards[it].mark.sentence) == it }
+    invariant every it in queue { trial.is_kept_for(@cards[it].mark, it) }
     invariant every sentence, holder in trial.sentences {
       log.sentences.has(sentence)
-        or (queue.has(holder) and @cards[holder].mark.sentence == sentence)
+        or (queue.has(holder) and @cards[holder].mark.takes_turn(sentence))
     }
 
     invariant every it in trial.new_cards { log.new_cards.has(it) or queue.has(it.id) }
@@ -313,11 +309,11 @@ pub fn Deck.queue(self, today: Date, scope: Scope = :share) -> List<Id> {
   queue
 }
 
-// The queue has a card from the same sentence, whose turn comes no later.
+// The queue has a card from the same sentence or list, whose turn comes no later.
 pub spec fn gives_way(card: Card, queue: [Id], cards: Map<Id, Card>, today: Date) -> Bool {
   any id in queue {
     cards.has(id)
-      and cards[id].mark.sentence == card.mark.sentence
+      and are_siblings(card.mark, cards[id].mark)
       and may_precede(cards[id], card, today)
   }
 }
@@ -363,7 +359,7 @@ pub fn Deck.ask(edit self, id: Id, today: Date, scope: Scope = :share) -> Bool {
   spec card = old @cards[id]
   spec before = (old self).log_of(today)
   claim result == (card.is_waiting(today, scope) and before.allows(id, card, @new_per_day))
-  claim if result { @days[today].sentences.get(card.mark.sentence) == id }
+  claim if result { @days[today].is_kept_for(card.mark, id) }
   claim if result and card.progress.state is :new { @days[today].new_cards.has(NewCard(id, card)) }
 
   claim @log_of(today).new_cards.size <= max(@new_per_day, before.new_cards.size)
@@ -401,6 +397,7 @@ pub fn Deck.answer(edit self, id: Id, shown: Card, grade: Grade, today: Today) -
 
   claim are_others_alone(old @cards, @cards, id)
   claim if result { @days[today].sentences.has(@cards[id].mark.sentence) }
+  claim if result { @days[today].sentences.has(@cards[id].mark.group()) }
   spec before = (old self).log_of(today)
   claim @log_of(today).new_cards == before.new_cards
   claim every _, holder in @log_of(today).sentences {
@@ -418,7 +415,7 @@ pub fn Deck.answer(edit self, id: Id, shown: Card, grade: Grade, today: Today) -
 
   // If the question was left open overnight, its sentence has been seen on this day too.
   begin_day(edit @days, today)
-  @days[today].reserve(@cards[id].mark.sentence, id)
+  @days[today].reserve_turns(@cards[id].mark, id)
   true
 }
 

@@ -844,3 +844,53 @@ test "a card that's given a deleted card's answer is no copy of it" {
   for _ in 0..2 { deck.edit_notes("# Production\nPort: <80>") }
   expect deck.tour() == "2=Production:80*"
 }
+
+test "the blanks of a list with a lone item are asked on different days" {
+  var deck =
+    deck_of("To ship:\n1. <Tag>\n   - Ask <Ann>\n2. Press <Go>\n\n   Tell <Bob>.\n3. <Test>")
+  expect List.filled_by(2, on => deck.study(on)) == ["Tag Ann", "Go"]
+  expect deck_of("To ship:\n1. Use <tags>\n2. Press <Go>").queue(day(0)) == [1, 2]
+}
+
+test "a sentence in such a list still takes one turn with its copies elsewhere" {
+  (listed, plain) = ("# A\n- Run <Go> on <Linux>\n- <Tag>\n", "# B\nRun <Go> on <Linux>\n")
+  var deck = deck_of(each(listed + plain, plain + listed))
+  expect not deck.study(0).contains("Linux") and deck.days[day(0)].new_cards.size <= 2
+  expect deck_of("# A\n- <Tag>\n- <Test>\n# B\n- <Build>\n- <Test>").queue(day(0)) == [1, 3]
+}
+
+test "a card that's in two lists takes the turns of both" {
+  var deck = Deck()
+  deck.edit_notes("# A\n- Press <Go>\n{each("", "- <Tag>")}", "# A\n- <Test>\n- Press <Go>")
+  expect deck.study(0) == "Go"
+}
+
+test "editing a list doesn't free its other blanks on the same day" {
+  var deck = deck_of("To ship:\n1. <Tag>\n2. Test\n3. Press <Go>")
+  expect deck.study(0) == "Tag"
+  if each(false, true) { deck.edit_notes("") }
+  deck.edit_notes(
+    each(
+      "To ship:\n1. <Merge>\n2. <Tag>\n3. <Test>\n4. Press <Go>",
+      "To ship:\n- <Test>\n- Press <Go>",
+      "To ship:\n1. Tag\n2. <Test>\n3. Press Go",
+      "Steps:\n1. Tag it\n2. <Test>\n3. Press Go",
+      "To ship:\n- <Merge>\n- <Sign>",
+      "Steps:\n- <Merge>\n- <Sign>\n- <Wait>\n- <Tag>",
+    )
+  )
+  expect deck.study(0) == "" and deck.study(1) != ""
+}
+
+test "nor does adding a lone item to a list that has been asked from" {
+  var deck = deck_of("To ship:\n- Press <Go>")
+  expect deck.study(0) == "Go"
+  deck.edit_notes("To ship:\n- <Tag>\n- {each("Press <Go>", "<Press> Go", "<Press> Go now")}")
+  expect deck.study(0) == ""
+}
+
+test "a list that's answered after midnight has had that day's turn too" {
+  var deck = deck_of("To ship:\n- <Tag>\n- <Test>")
+  expect deck.ask(1, day(0)) and deck.answer(1, copy deck.cards[1], :good, day(1))
+  expect deck.study(1) == ""
+}

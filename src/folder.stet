@@ -1,5 +1,6 @@
 // Reads the notes files in a folder and in the folders below it.
 import io
+import ./lists
 import ./notes { Mark, Survey }
 
 const extensions = [".md", ".markdown", ".txt"]
@@ -44,6 +45,7 @@ pub fn read(folder: Path) -> Contents {
     }
   }
 
+  lists.join_shared(edit contents.marks)
   contents
 }
 

@@ -1,4 +1,5 @@
 import time { Date }
+import ./lists
 import ./notes
 import ./schedule { Today }
 
@@ -16,6 +17,7 @@ pub fn notes_in(a: Str, b: Str = "") -> notes.Findings {
   other = notes.parse("b.md", marked(b))
   found.marks.extend(other.marks)
   found.survey.sections.add_all(other.survey.sections)
+  lists.join_shared(edit found.marks)
   found
 }
 

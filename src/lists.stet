@@ -1,22 +1,61 @@
 // A blank that's a whole list item has nothing around it but its list, so that's what it asks with.
 import ./layout { Item, ItemId }
-import ./notes { Mark }
+import ./notes { Listed, Mark }
+import ./pairing { Key, key_of }
 
 // The index of a mark that's in an item, and whether it's the whole of it.
 pub data Member { mark: Int, item: ItemId, is_whole: Bool }
 
-// Gives each lone item its list for a prompt.
-pub fn finish(edit marks: List<Mark>, members: [Member], lists: [List<Item>]) {
-  for member in members {
-    if not member.is_whole { continue }
-    edit mark = marks[member.mark]
-    var prompt = ""
-    for index, item in lists[member.item.list] {
-      if index > 0 { prompt.push('\n') }
-      text = if index == member.item.index { mark.prompt } else { item.text }
-      prompt.add("{item.bullet} {text}".trim_end())
-    }
+// A list is known by this much of its text, which each of its cards is saved with. Two lists that
+// only differ later take one turn.
+const known_bytes = 500
 
-    mark.prompt = prompt
+// Gives each lone item its list for a prompt, and tells all the blanks in that list that they're in
+// it.
+pub fn finish(edit marks: List<Mark>, members: [Member], lists: [List<Item>]) {
+  for id, group in members.group_by(member => member.item.list) {
+    if not group.any(member => member.is_whole) { continue }
+    items = lists[id]
+    text = items.map(item => copy item.text).join("\n")
+    lines = items.map(item => copy "{item.bullet} {item.text}".trim_end())
+    for Member { mark: at, item, is_whole } in group {
+      edit mark = marks[at]
+      mark.list = Listed {
+        text: text.first_bytes(known_bytes),
+        lone_at: if is_whole { item.index } else { none },
+      }
+
+      if is_whole {
+        var shown = copy lines
+        shown[item.index] = "{items[item.index].bullet} {mark.prompt}"
+        mark.prompt = shown.join("\n")
+      }
+    }
   }
+}
+
+// Copies of a mark are one card, which only has one list. So this makes one list of all those that
+// have a copy, and puts every copy in it.
+pub fn join_shared(edit marks: List<Mark>) {
+  var lists_by_card = Map<Key, Text>(), joined = Map<Text, Text>()
+  for mark in marks {
+    list = mark.list else continue
+    if list.lone_at is not none { continue }  // Its copies are in lists with the same text.
+    first = root(joined, lists_by_card.get_or_insert(key_of(mark), list.text))
+    own = root(joined, list.text)
+    if own != first { joined[own] = first }
+  }
+
+  if lists_by_card.is_empty() { return }
+  for edit mark in marks {
+    text = mark.list?.text else lists_by_card.get(key_of(mark)) else continue
+    mark.list = Listed { text: root(joined, text), lone_at: mark.list?.lone_at }
+  }
+}
+
+// The list that this one has been joined to, or else itself.
+fn root(joined: Map<Text, Text>, list: Str) -> Text {
+  var found: Text = list
+  while joined.get(found) is some(other) { found = other }
+  found
 }

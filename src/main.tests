@@ -697,3 +697,31 @@ test "list and show give each kind of context" with scenarios {
       """
   })
 }
+
+test "a list's lone items are asked with the list, and followed as it grows" with scenarios {
+  list = "1. <Tag>\n2. <Test>\n3. Press <Go>"
+  notes =
+    "# Releases\nWe ship weekly. To release:\n\n{list}\n\n## SLO\n<A target for reliability>\n"
+  with_notes(notes, () => {
+    write_file("b.md", marked("- <Bob>\n"))
+    result = run_command("review", input: "q\n")
+    expect result.stderr.contains("b.md:1")
+    expect result.stdout
+      == "\n[2 left] a.md:4 (new)\nUnder: Releases > To release:\n1. [...]\n2. Test\n3. Press Go\n"
+        + "Enter shows the answer, q stops: \n\nStopped with 2 cards left for today.\n"
+    write_file(
+      "a.md",
+      marked(notes.replace(list, "1. <Merge>\n2. <Tag>\n3. <Test>\n4. Press <Go>")),
+    )
+    expect run_command("list").stdout == """
+      ID  Due  Where    Question
+       5  new  a.md:4   To release: > 1. [...] 2. Tag 3. Test 4. Press Go
+       1  new  a.md:5   To release: > 1. Merge 2. [...] 3. Test 4. Press Go
+       2  new  a.md:6   To release: > 1. Merge 2. Tag 3. [...] 4. Press Go
+       3  new  a.md:7   To release: > Press [...]
+       4  new  a.md:10  SLO > [...]
+
+      """
+    expect review() == "Tag A target for reliability"
+  })
+}

@@ -21,6 +21,23 @@ pub data Mark is Json {
   place: Place,
   role: Role? = none,
   context: Context? = none,  // none if it was saved before marks had contexts
+  list: Listed? = none,
+}
+
+// The list that a blank is in, if that has a lone item. `text` is the same for all its blanks, and
+// `lone_at` is the line of the prompt that a lone item stands on.
+pub data Listed { text: Text, lone_at: Int? = none }
+
+// Besides its sentence's turn, a blank takes that of its list.
+pub fn Mark.group(self) -> Str {
+  if @list is some(list) { list.text } else { @sentence }
+}
+
+pub spec fn Mark.takes_turn(self, text: Str) -> Bool { text == @sentence or text == @group() }
+
+// The two are from one sentence, or from one list with a lone item.
+pub spec fn are_siblings(a: Mark, b: Mark) -> Bool {
+  b.takes_turn(a.sentence) or b.takes_turn(a.group())
 }
 
 // A context in one file.

@@ -74,9 +74,9 @@ pub fn pair(cards: Map<Id, Card>, marks: [Mark], survey: Survey) -> Pairing {
   Pairing { followed: ledger.followed, fresh }
 }
 
-data Key { prompt: Text, answer: Text, context: Context? }
+pub data Key { prompt: Text, answer: Text, context: Context? }
 
-fn key_of(mark: Mark) -> Key {
+pub fn key_of(mark: Mark) -> Key {
   Key { prompt: mark.prompt, answer: mark.answer, context: mark.context }
 }
 
