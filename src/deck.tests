@@ -894,3 +894,91 @@ test "a list that's answered after midnight has had that day's turn too" {
   expect deck.ask(1, day(0)) and deck.answer(1, copy deck.cards[1], :good, day(1))
   expect deck.study(1) == ""
 }
+
+fn steps(names: Str, heading: Str = "Release") -> Text {
+  var text = "# {heading}\n"
+  for index, name in names.words().list() { text.add("{index + 1}. <{name}>\n") }
+  text
+}
+
+// What an edit does to one item of a list.
+type ItemEdit = keep | cut | add | change
+
+test "adding, cutting and reordering a list's items keeps the others' histories" (
+  items: List<(ItemEdit, u8)>,
+  is_moved: Bool,
+) {
+  // Numbers are the answers that have the least else to go on.
+  numbered = List.filled_by(min(items.size, 8), at => (at, items[at].0, items[at].1))
+  before = numbered.filter(it => it.1 != :add).map(it => "{it.0}")
+  after = numbered.filter(it => it.1 != :cut).sorted_by(it => it.2).map(it => "{it.0}")
+  var deck = studied(steps(before.join(" ")))
+  was = copy deck.cards
+  edited = steps(after.join(" "), each("Release", "Ship"))
+  if is_moved { deck.edit_notes("", edited) } else { deck.edit_notes(edited) }
+  for id, card in was {
+    if after.has(card.mark.answer) {
+      expect deck.cards[id].mark.answer == card.mark.answer and deck.cards[id].is_in_notes
+      expect deck.cards[id].progress == card.progress
+    }
+  }
+
+  expect deck.queue(day(0)).size == min(after.count(it => not before.has(it)), 1)
+}
+
+test "changing any of a list's answers restarts just those cards" (changed: [Bool; 5]) {
+  var deck = studied(steps("a b c d e"))
+  names = List.filled_by(5, at => if changed[at] { "new{at}" } else { "abcde"[at..at + 1] })
+  heading = if changed.all(it => it) { "Release" } else { each("Release", "Ship") }
+  expect deck.edit_notes(steps(names.join(" "), heading)).restarted == changed.count(it => it)
+  expect deck.in_reading_order() == [1, 2, 3, 4, 5]
+  for id, card in deck.cards { expect (card.progress.state is :new) == changed[id - 1] }
+}
+
+test "an item's neighbors tell a new answer from a new item" {
+  (edited, expected) = each(
+    ("n a x c", "1=a 2=x* 3=c 4=n*"),
+    ("a x n c", "1=a 2=x* 3=c 4=n*"),
+    ("c a x", "1=a 2=x* 3=c"),
+    ("x c a", "1=a 2=x* 3=c"),
+    ("a c n", "1=a 3=c 4=n*"),
+    ("a x", "1=a 4=x*"),
+    ("n x", "4=n* 5=x*"),
+  )
+  var deck = studied(steps("a b c"))
+  deck.edit_notes(steps(edited))
+  expect deck.summary() == expected
+}
+
+test "an item that's cut can be pasted into any list later" {
+  var deck = studied(steps("a b c") + steps("d e", "Undo"))
+  deck.edit_notes(steps("a c") + steps("d e", "Undo"))
+  deck.edit_notes(
+    each(steps("c b a") + steps("d e", "Undo"), steps("a c") + steps("d b e", "Undo"))
+  )
+  expect deck.summary() == "1=a 2=b 3=c 4=d 5=e"
+}
+
+test "items with one answer each keep their own history" {
+  var deck = studied(steps("test build test"))
+  deck.edit_notes(steps("build test"))
+  expect deck.in_reading_order() == [2, 3]
+
+  var two_lists = studied("{steps("test a")}\nOr.\n- <b>\n- <test>")
+  two_lists.edit_notes("# Release\n- <test>\n- <b>\n\nOr.\n1. <a>\n2. <test>")
+  expect two_lists.in_reading_order() == [4, 3, 2, 1]
+}
+
+test "a list that's copied as it's edited stays where it was, until it's deleted" {
+  var deck = studied(steps("a b"))
+  deck.edit_notes(steps("a b", "Copy") + steps("a b c"))
+  expect deck.tour() == "3=Copy:a* 4=Copy:b* 1=Release:a 2=Release:b 5=Release:c*"
+  deck.edit_notes(steps("a b", "Copy"))
+  expect deck.tour() == "1=Copy:a 2=Copy:b"
+}
+
+test "items that trade places between two lists restart" {
+  var deck = studied("# Pay\n#{steps("a b")}#{steps("c d", "Undo")}")
+  deck.edit_notes("# {each("Pay", "Billing")}\n#{steps("c b")}#{steps("a d", "Undo")}")
+  expect deck.summary() == "1=c* 2=b 3=a* 4=d"
+}

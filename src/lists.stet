@@ -59,3 +59,54 @@ fn root(joined: Map<Text, Text>, list: Str) -> Text {
   while joined.get(found) is some(other) { found = other }
   found
 }
+
+// The text of the items around a lone one, which is empty at an end of its list.
+pub data Neighbors { above: Text, below: Text }
+
+pub fn neighbors(mark: Mark) -> Neighbors? {
+  at = try mark.list?.lone_at
+  lines = mark.prompt.lines()
+  Neighbors { above: item_text(lines, at - 1), below: item_text(lines, at + 1) }
+}
+
+fn item_text(lines: [Str], at: Int) -> Text {
+  line = lines.get(at) else return ""
+  line.cut(' ').1 else ""
+}
+
+// What a run of lone items can be known by, when all their answers have changed.
+pub type Side = whole_list | both | above | below
+
+// Says where each lone item among the marks stands, by the nearest items that aren't among them. An
+// end of a list isn't enough to go on, since every list has one.
+pub fn slots(marks: [Mark], side: Side) -> Map<Key, Text> {
+  var found = Map<Key, Text>(), start = 0
+  items = marks
+    .filter(mark => mark.is_lone_item())
+    .sorted_by(mark => (mark.place.file[..], mark.place.line))
+  for end, mark in items {
+    if items.get(end + 1) is some(next) and is_next_item(mark, next) { continue }
+    run = items[start..end + 1]
+    start = end + 1
+    (some(first), some(last)) =
+      (neighbors(run[0]), neighbors(mark)) else panic("they're lone items")
+    (above, below) = (first.above, last.below)
+    slot = match side {
+      :whole_list if above.is_empty() and below.is_empty() => "\n{run.size}"
+      :both if not (above.is_empty() and below.is_empty()) => "{above}\n{below}"
+      :above if not above.is_empty() => "{above}\n"
+      :below if not below.is_empty() => "\n{below}"
+      else => continue
+    }
+
+    for it in run { found[key_of(it)] = copy slot }
+  }
+
+  found
+}
+
+fn is_next_item(mark: Mark, next: Mark) -> Bool {
+  mark.section() == next.section()
+    and mark.group() == next.group()
+    and mark.list?.lone_at.map(at => at + 1) == next.list?.lone_at
+}

@@ -1,8 +1,9 @@
 // Guesses which card an edited mark belongs to, since the notes hold no ids.
 import ./cards { Card, Id }
 import ./contexts { Context }
+import ./lists { Side }
 import ./notes { Mark, Section, Survey }
-import ./pairing { Pairing }
+import ./pairing { Pairing, key_of }
 import ./trades { Move }
 import ./twins
 import ./wording { Wording, without_layout }
@@ -38,7 +39,15 @@ pub fn follow_edits(
   // Of a card that was saved with no context, the first copy in the notes is meant.
   matcher.pair_equal(cards, card => card.mark.context is none, fact)
   for is_in_notes in [true, false] {
+    // A lone item stays in its own section if it can, however its list has changed.
+    matcher.pair_moved(
+      cards,
+      card => card.is_in_notes == is_in_notes and card.mark.is_lone_item(),
+      mark => Traits { ..own_fact(mark), file: mark.place.file, context: mark.context },
+    )
+
     matcher.pair_moved(cards, card => card.is_in_notes == is_in_notes, fact)
+    matcher.pair_moved(cards, card => card.is_in_notes == is_in_notes, own_fact)
   }
 
   // For the same reason, other restarts come before rewordings.
@@ -53,6 +62,10 @@ pub fn follow_edits(
 
   matcher.restart_replaced(cards, :file)
   matcher.pair_reworded(cards, card => card.is_in_notes)
+  matcher.restart_items(cards, :context, :whole_list)
+  for reach in Reach.all {
+    for side in [Side.both, :above, :below] { matcher.restart_items(cards, reach, side) }
+  }
 
   // Cards that left the notes earlier get what remains. Some are outdated versions of others, so
   // here a restart comes last.
@@ -76,6 +89,10 @@ data Traits { prompt: Text, answer: Text = "", file: Text = "", context: Context
 
 fn fact(mark: Mark) -> Traits {
   Traits { prompt: without_layout(mark.prompt), answer: without_layout(mark.answer) }
+}
+
+fn own_fact(mark: Mark) -> Traits {
+  Traits { prompt: without_layout(mark.own_prompt()), answer: without_layout(mark.answer) }
 }
 
 // Where a card's prompt may get another answer: in its own file and context, or anywhere in its
@@ -102,6 +119,21 @@ fn Matcher.restart_replaced(edit self, cards: Map<Id, Card>, reach: Reach) {
   )
 
   @settle(in_order(groups.filter(it => it.ids.size == it.indexes.size)))
+}
+
+// Restarts the lone items that got new answers as their lists changed in other ways too.
+fn Matcher.restart_items(edit self, cards: Map<Id, Card>, reach: Reach, side: Side) {
+  was = @ids.filter(id => cards[id].is_in_notes and cards[id].mark.is_lone_item())
+  if was.is_empty() { return }
+  var slots = lists.slots(was.map(id => copy cards[id].mark), side)
+  for key, slot in lists.slots(@marks, side) { slots[key] = slot }
+  groups = @groups(
+    cards,
+    card => slots.has(key_of(card.mark)) and reach.applies_to(card, @survey),
+    mark => Traits { ..reach.spot(mark), prompt: slots.get(key_of(mark)) else mark.prompt },
+  )
+
+  @settle(in_order(groups.filter(it => it.ids.size <= it.indexes.size)))
 }
 
 // A card that may only have been cut isn't restarted, since it may yet be pasted somewhere.
@@ -213,9 +245,7 @@ fn Matcher.pair_moved(
 }
 
 fn Matcher.settle_moves(edit self, cards: Map<Id, Card>, vacancies: Vacancies, pairs: [Pair]) {
-  @settle(
-    pairs.filter(((id, index)) => not vacancies.show_a_context_shift(cards[id], @marks[index]))
-  )
+  @settle(pairs.filter(((id, index)) => vacancies.allow_move(cards[id], @marks[index])))
 }
 
 fn Matcher.pairs_by_clues(
@@ -249,12 +279,12 @@ data Candidate {
 fn Matcher.pair_reworded(edit self, cards: Map<Id, Card>, is_eligible: fn(Card) -> Bool) {
   eligible = @ids.filter(id => is_eligible(cards[id]))
   ids_by_answer = eligible.group_by(id => without_layout(cards[id].mark.answer))
-  wordings = Map.of(eligible, id => (id, Wording(cards[id].mark.prompt)))
+  wordings = Map.of(eligible, id => (id, Wording(cards[id].mark.own_prompt())))
   context_wordings = Map.of(eligible, id => (id, cards[id].mark.context_wording()))
   var candidates = List<Candidate>()
   for index, mark in @marks {
     ids = ids_by_answer.get(without_layout(mark.answer)) else continue
-    (wording, context) = (Wording(mark.prompt), mark.context_wording())
+    (wording, context) = (Wording(mark.own_prompt()), mark.context_wording())
     for id in ids {
       likeness = wordings[id].likeness(wording)
       if not could_be_reworded(cards[id], mark, likeness) { continue }
@@ -305,11 +335,23 @@ fn Matcher.vacancies(self, cards: Map<Id, Card>) -> Vacancies {
   vacancies
 }
 
+// Lone items in two lists may have traded places, though their prompts differ.
+fn Vacancies.allow_move(self, card: Card, mark: Mark) -> Bool {
+  if card.mark.section() == mark.section() { return true }
+  not @show_a_context_shift(card, mark)
+    and (card.mark.prompt == mark.prompt or not @show_a_shift(card, mark))
+}
+
 // Whether the card's answer has gone to a neighbor's prompt while its own prompt got another, as
 // when "Owner: Ann, Backup: Bob" becomes "Owner: Bob, Backup: Cy". That's not a rewording.
 fn Vacancies.show_a_shift(self, card: Card, mark: Mark) -> Bool {
-  @cards.has((Traits { prompt: mark.prompt, file: card.mark.place.file }, card.is_in_notes))
-    and @marks.has(Traits { prompt: card.mark.prompt, file: mark.place.file })
+  // A card that's still under the same part has no neighbors outside it.
+  is_in_place = card.mark.context is some(was)
+    and mark.context is some(now)
+    and was.last_items(1) == now.last_items(1)
+  reach = if is_in_place { Reach.context } else { :file }
+  @cards.has((Traits { ..reach.spot(card.mark), prompt: mark.prompt }, card.is_in_notes))
+    and @marks.has(Traits { ..reach.spot(mark), prompt: card.mark.prompt })
 }
 
 // The same between contexts, which isn't a move. The outer parts of both may have been renamed.
@@ -325,20 +367,16 @@ fn Vacancies.show_a_context_shift(self, card: Card, mark: Mark) -> Bool {
 // with any restart, a mark that's too far away is a new card instead. Earlier restarts stand.
 fn Matcher.restart_trades(edit self, cards: Map<Id, Card>) {
   restarted = @followed.filter((id, mark) => not mark.has_answer_of(cards[id].mark))
-  taken = Set.of(restarted.values().map(identity))
+  taken = Set.of(restarted.values().map(key_of))
   for (first, second) in trades.find(@moves(cards, restarted)) {
     for (move, mark) in [(first, second.now), (second, first.now)] {
       if restarted.has(move.id) { continue }
       _ = @followed.swap_remove(move.id)
-      if @survey.allows_restart(move.was, mark) and not taken.has(identity(mark)) {
+      if @survey.allows_restart(move.was, mark) and not taken.has(key_of(mark)) {
         @followed[move.id] = mark
       }
     }
   }
-}
-
-fn identity(mark: Mark) -> Traits {
-  Traits { prompt: mark.prompt, answer: mark.answer, context: mark.context }
 }
 
 // Where the edited cards' answers have turned up. For a card that doesn't pass as reworded, that's
@@ -348,12 +386,12 @@ fn Matcher.moves(self, cards: Map<Id, Card>, restarted: Map<Id, Mark>) -> List<M
     .filter((id, _) => not restarted.has(id))
     .map((id, now) => Move { id, was: cards[id].mark, now })
   var marks_by_answer = (@marks + restarted.values())
-    .map(mark => (copy mark, Wording(mark.prompt)))
+    .map(mark => (copy mark, Wording(mark.own_prompt())))
     .group_by(it => without_layout(it.0.answer))
   for id in (@ids + restarted.keys()).sorted_by(id => not cards[id].is_in_notes) {
     was = cards[id].mark
     edit marks = marks_by_answer.get(without_layout(was.answer)) else continue
-    wording = Wording(was.prompt)
+    wording = Wording(was.own_prompt())
     at = marks.find_max_by(it => wording.likeness(it.1)) else continue
     moves.push(Move { id, was, now: marks.remove(at).0 })
   }
@@ -404,10 +442,10 @@ pub fn heirs(cards: Map<Id, Card>, followed: Map<Id, Mark>, survey: Survey) -> L
     })
     .sorted_by(id => (followed[id].place.file[..], followed[id].place.line))
     .reversed()
-    .group_by(id => fact(cards[id].mark))
+    .group_by(id => own_fact(cards[id].mark))
   var found = List<(Id, Id)>()
   for id in deleted {
-    if edit copies.get(fact(cards[id].mark)) is some(ids) and ids.pop() is some(heir) {
+    if edit copies.get(own_fact(cards[id].mark)) is some(ids) and ids.pop() is some(heir) {
       found.push((id, heir))
     }
   }

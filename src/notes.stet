@@ -28,6 +28,13 @@ pub data Mark is Json {
 // `lone_at` is the line of the prompt that a lone item stands on.
 pub data Listed { text: Text, lone_at: Int? = none }
 
+pub fn Mark.is_lone_item(self) -> Bool { @list?.lone_at is not none }
+
+// Its prompt, less the other items of its list, which come and go without changing what it asks.
+pub fn Mark.own_prompt(self) -> Str {
+  if @is_lone_item() { hole } else { @prompt }
+}
+
 // Besides its sentence's turn, a blank takes that of its list.
 pub fn Mark.group(self) -> Str {
   if @list is some(list) { list.text } else { @sentence }

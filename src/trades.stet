@@ -9,7 +9,12 @@ pub data Move { id: Id, was: Mark, now: Mark }
 
 // Returns the pairs of moves in which each answer has gone to the other's context or prompt.
 pub fn find(moves: [Move]) -> List<(Move, Move)> {
-  reworded = moves.filter(move => move.was.prompt != move.now.prompt)
+  // The words of a lone item's prompt are those of the other items, and say nothing of its own.
+  reworded = moves.filter(
+    move => move.was.prompt != move.now.prompt
+      and not move.was.is_lone_item()
+      and not move.now.is_lone_item()
+  )
 
   // Only their contexts tell apart the cards with one prompt, or the cells of one row.
   var found = List<(Move, Move)>(), paired = Set<Id>()

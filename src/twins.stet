@@ -1,6 +1,8 @@
 // Tells apart cards that have one prompt and have all left their contexts, as "Owner: {{Ann}}" has
-// under each of several headings that were renamed.
+// under each of several headings that were renamed. Lone items with one answer are such cards too.
+import ./lists
 import ./notes { Mark, Section }
+import ./wording { Wording }
 
 // Where most of the cards that left each section have gone.
 pub type Destinations = Map<Section, Section>
@@ -19,7 +21,7 @@ pub fn destinations(moves: [(Section, Section)]) -> Destinations {
 }
 
 // What an old mark and a new one may have in common, the surest first.
-type Clue = destination | file | inner_parts | word
+type Clue = destination | file | inner_parts | neighbor | word | list_word
 
 fn Clue.signs_in(self, mark: Mark, destination: Section?) -> List<List<Text>> {
   context = mark.context else return []
@@ -31,6 +33,12 @@ fn Clue.signs_in(self, mark: Mark, destination: Section?) -> List<List<Text>> {
     }
     :file => [[copy mark.place.file]]
     :inner_parts => List.filled_by(context.size, outer => copy context[outer..])
+    :neighbor => {
+      it = lists.neighbors(mark) else return []
+      sides: List<List<Text>> = [["above", copy it.above], ["below", copy it.below]]
+      sides.filter(side => not side[1].is_empty())
+    }
+    :list_word => Wording(mark.list?.text else "").keywords().map(stem => [copy stem])
     :word => mark.context_wording().keywords().map(stem => [copy stem])
   }
 }
