@@ -982,3 +982,26 @@ test "items that trade places between two lists restart" {
   deck.edit_notes("# {each("Pay", "Billing")}\n#{steps("c b")}#{steps("a d", "Undo")}")
   expect deck.summary() == "1=c* 2=b 3=a* 4=d"
 }
+
+test "whatever answers trade contexts, the blanks beside them stay with their headings" {
+  template = each("Host <@> has port <#>.", "| A | B |\n|-|-|\n| <@> | <#> |", "- <@>\n- <#>")
+  ports = (80, each(80, 443))
+  var deck = Deck()
+  for hosts in [("db1", "db2"), ("db2", "db1")] {
+    staging = template.replace("@", hosts.0).replace("#", "{ports.0}")
+    production = template.replace("@", hosts.1).replace("#", "{ports.1}")
+    text = "# Staging\n{staging}\n# Production\n{production}"
+    if deck.cards.is_empty() { deck = studied(text) } else { deck.edit_notes(text) }
+  }
+
+  expect deck.summary() == "1=db2* 2=80 3=db1* 4={ports.1}"
+    and deck.in_reading_order() == [1, 2, 3, 4]
+}
+
+test "a sentence is moved as one like it takes its place" {
+  var deck = studied("# A\n<Billing> is owned by <Ann>, in <Ohio>.")
+  deck.edit_notes(
+    "# A\n<Search> is owned by <Ann>, in <Iowa>.\n# B\n<Billing> is owned by <Ann>, in <Ohio>."
+  )
+  expect deck.tour().ends_with("1=B:Billing 2=B:Ann 3=B:Ohio")
+}

@@ -322,6 +322,16 @@ fn Matcher.pair_reworded(edit self, cards: Map<Id, Card>, is_eligible: fn(Card) 
 // The spots of the unpaired cards, with whether they were in the notes, and of the unpaired marks.
 type Vacancies { cards: Set<(Traits, Bool)> = Set(), marks: Set<Traits> = Set() }
 
+// For one of several blanks, a spot that stays the same when the others' answers change.
+fn role_spot(mark: Mark) -> Traits? {
+  role = try mark.role
+  Traits {
+    ..Reach.context.spot(mark),
+    prompt: "{role.position} {role.outline}",
+    answer: mark.answer,
+  }
+}
+
 fn Matcher.vacancies(self, cards: Map<Id, Card>) -> Vacancies {
   var vacancies = Vacancies {}
   for reach in Reach.all {
@@ -332,12 +342,29 @@ fn Matcher.vacancies(self, cards: Map<Id, Card>) -> Vacancies {
     for mark in @marks { vacancies.marks.add(reach.spot(mark)) }
   }
 
+  for id in @ids {
+    if role_spot(cards[id].mark) is some(spot) {
+      vacancies.cards.add((spot, cards[id].is_in_notes))
+    }
+  }
+
+  vacancies.marks.extend(@marks.filter_map(role_spot))
+
   vacancies
 }
 
-// Lone items in two lists may have traded places, though their prompts differ.
 fn Vacancies.allow_move(self, card: Card, mark: Mark) -> Bool {
   if card.mark.section() == mark.section() { return true }
+
+  // If both contexts had this blank and still do, it's the blanks beside it that have moved.
+  if role_spot(card.mark) is some(was)
+      and role_spot(mark) is some(now)
+      and @marks.has(was)
+      and @cards.has((now, card.is_in_notes)) {
+    return false
+  }
+
+  // Lone items in two lists may have traded places, though their prompts differ.
   not @show_a_context_shift(card, mark)
     and (card.mark.prompt == mark.prompt or not @show_a_shift(card, mark))
 }
@@ -406,11 +433,16 @@ fn could_be_reworded(card: Card, mark: Mark, likeness: Int) -> Bool {
 
   // A card that vanished just as the mark appeared needs less in common with it.
   signs = [
-    likeness > 0,
+    likeness > 0 or is_in_same_role(card.mark, mark),
     card.mark.place.file == mark.place.file,
     wording.is_distinctive(mark.answer),
   ]
   card.is_in_notes and signs.count(sign => sign) >= 2
+}
+
+// A row of blanks has no words to share, but it has its headers.
+fn is_in_same_role(was: Mark, now: Mark) -> Bool {
+  now.context != [] and role_spot(was) is some(spot) and role_spot(now) == spot
 }
 
 // When "Ann reports to Bob" becomes "Bob reports to Ann", it's the answers that have changed.

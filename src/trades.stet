@@ -67,9 +67,15 @@ fn Edit.of_prompts(move: Move) -> Edit {
   Edit {
     was: Wording(move.was.prompt),
     now: Wording(move.now.prompt),
-    outline_was: Wording(move.was.role?.outline else move.was.prompt),
-    outline_now: Wording(move.now.role?.outline else move.now.prompt),
+    outline_was: outline_of(move.was),
+    outline_now: outline_of(move.now),
   }
+}
+
+// Sentences that only differ in their blanks are told apart by their contexts.
+fn outline_of(mark: Mark) -> Wording {
+  role = mark.role else return Wording(mark.prompt)
+  Wording("{role.outline} {(mark.context else []).join(" ")}")
 }
 
 // Whether the new prompt is more like the other's old prompt than its own. A prompt also shows its
