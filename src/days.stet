@@ -1,8 +1,8 @@
 // What has been asked on one day, which decides what else may be asked.
 import json { Json }
 import ./cards { Card, Id }
-import ./matching { Rewrite }
 import ./notes { Mark }
+import ./rewrites { Rewrite }
 
 // A restarted card counts as another new card. If its answer was changed and then changed back,
 // only the number of `events` in its history tells the two apart.

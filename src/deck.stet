@@ -6,9 +6,9 @@ import time { Date }
 import ./backlog { Delay, Scope, Spread }
 import ./cards { Card, Id, is_answered, is_followed, is_put_off, is_resumed, keeps_history }
 import ./days { DayLog, NewCard, keeps_log }
-import ./matching
 import ./notes { Mark, Survey, are_siblings }
 import ./pairing { Pairing, ask_the_same, pair }
+import ./rewrites
 import ./schedule { Grade, Today }
 
 // Older days' logs are kept in case the date goes back, as it does in travel or when a clock is
@@ -202,8 +202,8 @@ fn follow_sentences(edit days: Map<Date, DayLog>, cards: Map<Id, Card>, pairing:
   }
 
   shown = days.values().flat_map(log => log.sentences.keys())
-  rewrites = matching.rewrites(cards, pairing, shown)
-  for _, edit log in days { log.follow(rewrites) }
+  found = rewrites.find(cards, pairing, shown)
+  for _, edit log in days { log.follow(found) }
 }
 
 fn count_changes(cards: Map<Id, Card>, pairing: Pairing) -> Changes {

@@ -1005,3 +1005,11 @@ test "a sentence is moved as one like it takes its place" {
   )
   expect deck.tour().ends_with("1=B:Billing 2=B:Ann 3=B:Ohio")
 }
+
+test "a card that left before contexts were saved doesn't take a renamed card's place" {
+  var deck = studied("Owner: <Ann>", "# A\nOwner: <Ann>")
+  deck.edit_notes("", "# A\nOwner: <Ann>")
+  deck.cards[1].mark.context = none
+  deck.edit_notes("", "# B\nOwner: <Ann>")
+  expect deck.tour() == "2=B:Ann"
+}

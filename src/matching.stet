@@ -1,9 +1,9 @@
 // Guesses which card an edited mark belongs to, since the notes hold no ids.
 import ./cards { Card, Id }
-import ./contexts { Context }
 import ./lists { Side }
-import ./notes { Mark, Section, Survey }
-import ./pairing { Pairing, key_of }
+import ./notes { Mark, Survey }
+import ./pairing { key_of }
+import ./spots { Reach, Traits, Vacancies, fact, own_fact, role_spot }
 import ./trades { Move }
 import ./twins
 import ./wording { Wording, without_layout }
@@ -35,32 +35,11 @@ pub fn follow_edits(
   // contexts would pass as moved.
   common = matcher.common_prompts(cards, marks)
   matcher.restart_replaced(cards, :context)
-
-  // Of a card that was saved with no context, the first copy in the notes is meant.
-  matcher.pair_equal(cards, card => card.mark.context is none, fact)
-  for is_in_notes in [true, false] {
-    // A lone item stays in its own section if it can, however its list has changed.
-    matcher.pair_moved(
-      cards,
-      card => card.is_in_notes == is_in_notes and card.mark.is_lone_item(),
-      mark => Traits { ..own_fact(mark), file: mark.place.file, context: mark.context },
-    )
-
-    matcher.pair_moved(cards, card => card.is_in_notes == is_in_notes, fact)
-    matcher.pair_moved(cards, card => card.is_in_notes == is_in_notes, own_fact)
-  }
+  for is_in_notes in [true, false] { matcher.follow_moves(cards, is_in_notes) }
 
   // For the same reason, other restarts come before rewordings.
   matcher.restart_replaced(cards, :context)
-  matcher.settle(
-    matcher.pairs_by_clues(
-      cards,
-      card => card.is_in_notes and Reach.file.applies_to(card, survey),
-      mark => Reach.file.spot(mark),
-    )
-  )
-
-  matcher.restart_replaced(cards, :file)
+  matcher.restart_renamed(cards)
   matcher.pair_reworded(cards, card => card.is_in_notes)
   matcher.restart_items(cards, :context, :whole_list)
   for reach in Reach.all {
@@ -69,45 +48,54 @@ pub fn follow_edits(
 
   // Cards that left the notes earlier get what remains. Some are outdated versions of others, so
   // here a restart comes last.
-  spots = Set.of(matcher.marks.flat_map(mark => Reach.all.map(reach => reach.spot(mark))))
-  matcher.pair_reworded(
-    cards,
-    card => not card.is_in_notes and not Reach.all.any(reach => {
-      reach.applies_to(card, survey)
-        and spots.has(reach.spot(card.mark))
-        and not common.has(reach.prompt(card.mark))
-    }),
-  )
-
+  matcher.pair_returned(cards, common)
   for reach in Reach.all { matcher.restart_leftovers(cards, reach, common) }
   matcher.restart_trades(cards)
   matcher.followed
 }
 
-// What a card and a mark must have in common to be paired in one pass.
-data Traits { prompt: Text, answer: Text = "", file: Text = "", context: Context? = none }
+// Pairs the cards that were in the notes, or those that weren't, with their marks in other contexts
+// and other lists.
+fn Matcher.follow_moves(edit self, cards: Map<Id, Card>, is_in_notes: Bool) {
+  // Of a card that was saved with no context, the first copy in the notes is meant.
+  @pair_equal(cards, card => card.is_in_notes == is_in_notes and card.mark.context is none, fact)
 
-fn fact(mark: Mark) -> Traits {
-  Traits { prompt: without_layout(mark.prompt), answer: without_layout(mark.answer) }
+  // A lone item stays in its own section if it can, however its list has changed.
+  @pair_moved(
+    cards,
+    card => card.is_in_notes == is_in_notes and card.mark.is_lone_item(),
+    mark => Traits { ..own_fact(mark), file: mark.place.file, context: mark.context },
+  )
+
+  @pair_moved(cards, card => card.is_in_notes == is_in_notes, fact)
+  @pair_moved(cards, card => card.is_in_notes == is_in_notes, own_fact)
 }
 
-fn own_fact(mark: Mark) -> Traits {
-  Traits { prompt: without_layout(mark.own_prompt()), answer: without_layout(mark.answer) }
+// Pairs the cards that left the notes earlier with their new wordings, unless they're to restart.
+fn Matcher.pair_returned(edit self, cards: Map<Id, Card>, common: Set<Traits>) {
+  filled = Set.of(@marks.flat_map(mark => Reach.all.map(reach => reach.spot(mark))))
+  survey = @survey
+  @pair_reworded(
+    cards,
+    card => not card.is_in_notes and not Reach.all.any(reach => {
+      reach.applies_to(card, survey)
+        and filled.has(reach.spot(card.mark))
+        and not common.has(reach.prompt(card.mark))
+    }),
+  )
 }
 
-// Where a card's prompt may get another answer: in its own file and context, or anywhere in its
-// file if that context has left it.
-type Reach = context | file
+// Restarts the cards that got new answers as their contexts left their files.
+fn Matcher.restart_renamed(edit self, cards: Map<Id, Card>) {
+  pairs = @pairs_by_clues(
+    cards,
+    card => card.is_in_notes and Reach.file.applies_to(card, @survey),
+    mark => Reach.file.spot(mark),
+  )
 
-fn Reach.applies_to(self, card: Card, survey: Survey) -> Bool {
-  self == :context or not survey.has_context_of(card.mark)
+  @settle(pairs)
+  @restart_replaced(cards, :file)
 }
-
-fn Reach.prompt(self, mark: Mark) -> Traits {
-  Traits { prompt: mark.prompt, context: if self == :context { mark.context } else { none } }
-}
-
-fn Reach.spot(self, mark: Mark) -> Traits { Traits { ..@prompt(mark), file: mark.place.file } }
 
 // A prompt that several cards have doesn't say which one a mark belongs to, so it only counts here
 // if its spot has gained as many marks as it has lost.
@@ -235,7 +223,7 @@ fn Matcher.pair_moved(
 ) {
   groups = @groups(cards, is_eligible, key)
   if groups.is_empty() { return }
-  vacancies = @vacancies(cards)
+  vacancies = Vacancies(cards, @ids, @marks)
   sure = groups.filter(it => it.ids.size == 1 and it.indexes.size == 1)
   @settle_moves(cards, vacancies, in_order(sure))
   @settle_moves(cards, vacancies, @pairs_by_clues(cards, is_eligible, key))
@@ -307,7 +295,7 @@ fn Matcher.pair_reworded(edit self, cards: Map<Id, Card>, is_eligible: fn(Card) 
       100 - it.full_likeness,
     )
   )
-  vacancies = @vacancies(cards)
+  vacancies = Vacancies(cards, @ids, @marks)
   var pairs = Map<Id, Int>(), taken = Set<Int>()
   for Candidate { id, index, .. } in candidates {
     if pairs.has(id) or taken.has(index) { continue }
@@ -317,77 +305,6 @@ fn Matcher.pair_reworded(edit self, cards: Map<Id, Card>, is_eligible: fn(Card) 
   }
 
   @settle(pairs.map((id, index) => (id, index)))
-}
-
-// The spots of the unpaired cards, with whether they were in the notes, and of the unpaired marks.
-type Vacancies { cards: Set<(Traits, Bool)> = Set(), marks: Set<Traits> = Set() }
-
-// For one of several blanks, a spot that stays the same when the others' answers change.
-fn role_spot(mark: Mark) -> Traits? {
-  role = try mark.role
-  Traits {
-    ..Reach.context.spot(mark),
-    prompt: "{role.position} {role.outline}",
-    answer: mark.answer,
-  }
-}
-
-fn Matcher.vacancies(self, cards: Map<Id, Card>) -> Vacancies {
-  var vacancies = Vacancies {}
-  for reach in Reach.all {
-    for id in @ids {
-      vacancies.cards.add((reach.spot(cards[id].mark), cards[id].is_in_notes))
-    }
-
-    for mark in @marks { vacancies.marks.add(reach.spot(mark)) }
-  }
-
-  for id in @ids {
-    if role_spot(cards[id].mark) is some(spot) {
-      vacancies.cards.add((spot, cards[id].is_in_notes))
-    }
-  }
-
-  vacancies.marks.extend(@marks.filter_map(role_spot))
-
-  vacancies
-}
-
-fn Vacancies.allow_move(self, card: Card, mark: Mark) -> Bool {
-  if card.mark.section() == mark.section() { return true }
-
-  // If both contexts had this blank and still do, it's the blanks beside it that have moved.
-  if role_spot(card.mark) is some(was)
-      and role_spot(mark) is some(now)
-      and @marks.has(was)
-      and @cards.has((now, card.is_in_notes)) {
-    return false
-  }
-
-  // Lone items in two lists may have traded places, though their prompts differ.
-  not @show_a_context_shift(card, mark)
-    and (card.mark.prompt == mark.prompt or not @show_a_shift(card, mark))
-}
-
-// Whether the card's answer has gone to a neighbor's prompt while its own prompt got another, as
-// when "Owner: Ann, Backup: Bob" becomes "Owner: Bob, Backup: Cy". That's not a rewording.
-fn Vacancies.show_a_shift(self, card: Card, mark: Mark) -> Bool {
-  // A card that's still under the same part has no neighbors outside it.
-  is_in_place = card.mark.context is some(was)
-    and mark.context is some(now)
-    and was.last_items(1) == now.last_items(1)
-  reach = if is_in_place { Reach.context } else { :file }
-  @cards.has((Traits { ..reach.spot(card.mark), prompt: mark.prompt }, card.is_in_notes))
-    and @marks.has(Traits { ..reach.spot(mark), prompt: card.mark.prompt })
-}
-
-// The same between contexts, which isn't a move. The outer parts of both may have been renamed.
-fn Vacancies.show_a_context_shift(self, card: Card, mark: Mark) -> Bool {
-  (some(was), some(now)) = (card.mark.context, mark.context) else return false
-  contexts.crossings(was, now).any(((neighbors, own)) => {
-    @cards.has((Traits { ..Reach.file.spot(card.mark), context: neighbors }, card.is_in_notes))
-      and @marks.has(Traits { ..Reach.file.spot(mark), context: own })
-  })
 }
 
 // Gives two cards whose answers traded places each other's new marks, in place of their own. As
@@ -480,84 +397,6 @@ pub fn heirs(cards: Map<Id, Card>, followed: Map<Id, Mark>, survey: Survey) -> L
     if edit copies.get(own_fact(cards[id].mark)) is some(ids) and ids.pop() is some(heir) {
       found.push((id, heir))
     }
-  }
-
-  found
-}
-
-// A sentence's wording before and after an edit.
-pub data Rewrite { was: Text, now: Text }
-
-// Finds what sentences have become. Most are traced through their cards, but an edit may leave a
-// sentence with none of its cards, so those that were `shown` lately are traced by their words too.
-pub fn rewrites(cards: Map<Id, Card>, pairing: Pairing, shown: [Text]) -> List<Rewrite> {
-  claim every id, mark in pairing.followed {
-    if cards.has(id) {
-      is_traced(result, cards[id].mark.sentence, mark.sentence)
-        and is_traced(result, cards[id].mark.group(), mark.group())
-    }
-  }
-
-  var found = List<Rewrite>()
-  for id, mark in pairing.followed {
-    was = cards[id].mark
-    if was.sentence != mark.sentence {
-      found.push(Rewrite { was: was.sentence, now: mark.sentence })
-    }
-
-    if was.group() != mark.group() { found.push(Rewrite { was: was.group(), now: mark.group() }) }
-  }
-
-  found + guessed_rewrites(cards, pairing, shown)
-}
-
-pub spec fn is_traced(rewrites: [Rewrite], was: Str, now: Str) -> Bool {
-  was == now or any rewrite in rewrites { rewrite.was == was and rewrite.now == now }
-}
-
-fn guessed_rewrites(cards: Map<Id, Card>, pairing: Pairing, shown: [Text]) -> List<Rewrite> {
-  var after = Set<Text>(), found = List<Rewrite>()
-  for mark in pairing.fresh { add_turns(edit after, mark) }
-  for _, mark in pairing.followed { add_turns(edit after, mark) }
-  vanished = Set.of(shown).difference(after)
-  if not vanished.is_empty() { found = closest_rewrites(cards, vanished, after) }
-
-  // A new card brings its sentence to its list, which also stands for any that has left its
-  // section.
-  var lost_lists = Map<Section, Set<Text>>()
-  for _, card in cards {
-    if card.mark.list is some(list) and vanished.has(list.text) {
-      lost_lists.get_or_insert(card.mark.section(), Set()).add(list.text)
-    }
-  }
-
-  for mark in pairing.fresh {
-    list = mark.list else continue
-    found.push(Rewrite { was: mark.sentence, now: list.text })
-    lost = lost_lists.get(mark.section()) else continue
-    for was in lost { found.push(Rewrite { was, now: list.text }) }
-  }
-
-  found
-}
-
-fn add_turns(edit turns: Set<Text>, mark: Mark) {
-  turns.add(mark.sentence)
-  if mark.list is some(list) { turns.add(list.text) }
-}
-
-fn closest_rewrites(cards: Map<Id, Card>, vanished: Set<Text>, after: Set<Text>) -> List<Rewrite> {
-  var before = Set<Text>(), found = List<Rewrite>()
-  for _, card in cards {
-    if card.is_in_notes { add_turns(edit before, card.mark) }
-  }
-
-  // Each becomes just the most alike, or one entry of a word list would hold back all the others.
-  arrivals = after.difference(before).map(now => (copy now, Wording(now)))
-  for was in vanished {
-    wording = Wording(was)
-    (now, closest) = arrivals.max_by(it => wording.likeness(it.1)) else continue
-    if wording.resembles(closest) { found.push(Rewrite { was, now }) }
   }
 
   found
