@@ -725,3 +725,84 @@ test "a list's lone items are asked with the list, and followed as it grows" wit
     expect review() == "Tag A target for reliability"
   })
 }
+
+// A card as it was saved before there were contexts, answered on day 0 or in 2020.
+fn saved_card(id: Int, prompt: Str, answer: Str, line: Int, on: Str = "2020-01-0") -> Text {
+  mark = `{"prompt":"@ [...]","answer":"#","sentence":"@ #","place":{"file":"a.md","line":%}}`
+  rest = `"is_in_notes":true,"progress":{"state":{"due":"@8"},"gap":2,"ease":250,"misses":0},`
+    + `"history":[{"date":"@6","what":{"answered":"good"}}]`
+  filled = mark.replace("@", prompt).replace("#", answer).replace("%", "{line}")
+  "[{id},\{\"mark\":{filled},{rest.replace("@", on)}}]"
+}
+
+test "a deck with no contexts keeps its cards through swaps, renames and moves" with scenarios {
+  rest = "- Owner: <Ann>\n- Region: <Ohio>\n- Restart with <make bounce>\n\n# Production"
+  with_notes("# Staging\n- Port: <8081>\n{rest}\n- Port: <443>\n- Owner: <Ann>\n", () => {
+    cards = [
+      saved_card(1, "Port:", "8081", 2),
+      saved_card(2, "Owner:", "Ann", 3),
+      saved_card(3, "Region:", "Ohio", 4),
+      saved_card(4, "Restart with", "make bounce", 5),
+      saved_card(5, "Port:", "443", 8),
+    ]
+    write_file(
+      ".cards.json",
+      `{"cards":[` + cards.join(",") + `],"next_id":6,"new_per_day":10,"days":{}}`,
+    )
+    listing = """
+      ID  Due      Where   Question
+       1  overdue  a.md:2  Staging > Port: [...]
+       2  overdue  a.md:3  Staging > Owner: [...]
+       3  overdue  a.md:4  Staging > Region: [...]
+       4  overdue  a.md:5  Staging > Restart with [...]
+       5  overdue  a.md:8  Production > Port: [...]
+       6  new      a.md:9  Production > Owner: [...]
+
+      """
+    expect run_command("list").stdout == listing
+
+    write_file("a.md", marked("# Staging\n- Port: <443>\n{rest}\n- Port: <8081>\n- Owner: <Ann>\n"))
+    expect run_command("list") == CommandResult {
+      stdout: listing.replace("1  overdue", "1  new    ").replace("5  overdue", "5  new    "),
+      stderr: "Cards in the notes: 2 restarted with a new answer.\n",
+    }
+
+    live = "# Live\n- Port: <8081>\n- Owner: <Ann>\n- Region: <Oregon>\n"
+    write_file("a.md", marked("# Staging\n- Port: <443>\n- Owner: <Ann>\n\n{live}"))
+    write_file("b.md", marked("# Runbook\n- Restart with <make bounce>\n"))
+    expect run_command("list").stdout == """
+      ID  Due      Where   Question
+       1  new      a.md:2  Staging > Port: [...]
+       2  overdue  a.md:3  Staging > Owner: [...]
+       5  new      a.md:6  Live > Port: [...]
+       6  new      a.md:7  Live > Owner: [...]
+       7  new      a.md:8  Live > Region: [...]
+       4  overdue  b.md:2  Runbook > Restart with [...]
+
+      """
+  })
+}
+
+test "what such a deck asked today holds back its copies, its list and new cards" with scenarios {
+  with_notes("# A\n- Press <Go>\n- <Tag>\n# B\nPress <Go>\nAsk <Ann>\nTell <Bob>", () => {
+    log = `"2027-01-06":{"sentences":{"Press Go":1},"new_cards":[{"id":1,"answer":"Go"}]}`
+    card = saved_card(1, "Press", "Go", 2, on: "2027-01-0")
+    write_file(
+      ".cards.json",
+      `{"cards":[` + card + `],"next_id":2,"new_per_day":2,"days":{` + log + "}}",
+    )
+    expect review() == "Ann"
+    move_clock(24h)
+    expect review() == "Tag Go"
+  })
+}
+
+test "sessions that race share a list's turn" with scenarios {
+  with_notes("To ship:\n1. <Tag>\n2. <Test>\n3. Press <Go>", () => {
+    _ = run_command("list")
+    simulate(only: [], () => {
+      outputs = tasks.map([1, 2, 3], _ => run_command("review", input: "\n3\n".repeat(9)).stdout)
+      expect Set.of(answers_in(outputs.join(""))) == Set.of(["Tag"])
+    })
+  })
+}
