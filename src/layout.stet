@@ -41,7 +41,6 @@ pub fn Layout.context(self, column: Int? = none) -> Context {
   parts
 }
 
-// Having no context only counts as one where a mark has none.
 fn Layout.see(edit self, take context: Context) {
   if not context.is_empty() { @seen.add(context) }
 }

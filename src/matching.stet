@@ -280,7 +280,11 @@ fn Matcher.pair_reworded(edit self, cards: Map<Id, Card>, is_eligible: fn(Card) 
         id,
         index,
         likeness: u8(likeness),
-        context_likeness: u8(context_wordings[id].full_likeness(context)),
+        context_likeness: if cards[id].mark.context == mark.context {
+          100
+        } else {
+          u8(context_wordings[id].full_likeness(context))
+        },
         is_same_file: cards[id].mark.place.file == mark.place.file,
         full_likeness: u8(wordings[id].full_likeness(wording)),
       })

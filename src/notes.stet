@@ -152,7 +152,12 @@ pub fn parse(file: Str, text: Str) -> Findings {
   lists.finish(edit parser.found.marks, parser.members, parser.layout.items)
   edit sections = parser.found.survey.sections
   for context in parser.layout.seen { sections.add(Section { file, context }) }
-  for mark in parser.found.marks { sections.add(mark.section()) }
+
+  // Having no context counts as one where a mark has none.
+  if parser.found.marks.any(mark => mark.context == []) {
+    sections.add(Section { file, context: [] })
+  }
+
   parser.found
 }
 

@@ -350,3 +350,9 @@ test "questions with blanks for answers are a card each, however they're spaced"
   text = prompts.join(between).replace(" [...]", "{within}\{\{{answer}}}")
   expect parse("a.md", text).marks.map(mark => copy mark.prompt) == prompts
 }
+
+test "whatever the notes hold, the survey has every card's context" (pieces: List<Piece>) {
+  extra = each("", "\n|a|b|\n|-|-|\n|", ":\n", "\n  ")
+  found = parse("a.md", pieces.map(piece => piece.text).join("").replace(". ", extra))
+  for mark in found.marks { expect found.survey.has_context_of(mark) }
+}
