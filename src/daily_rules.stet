@@ -31,8 +31,8 @@ fn perform(edit deck: Deck, operation: Operation, today: Today) -> Bool {
   false
 }
 
-// Once a blank has been asked, another card from its sentence that hasn't been shown that day can't
-// be asked, however the two are then reworded, moved, cut or pasted.
+// Once a blank has been asked, another card from its sentence or list that hasn't been shown that
+// day can't be asked, however the two are then reworded, moved, cut or pasted.
 pub fn is_sibling_refused(
   take deck: Deck,
   first: Id,
@@ -43,17 +43,17 @@ pub fn is_sibling_refused(
 ) -> Bool {
   require deck.cards.has(first), deck.cards.has(sibling)
   claim if first != sibling
-      and (old deck).cards[first].mark.sentence == (old deck).cards[sibling].mark.sentence
+      and are_siblings((old deck).cards[first].mark, (old deck).cards[sibling].mark)
       and not (old deck).log_of(today).has_shown(sibling) {
     result
   }
 
-  spec are_siblings = first != sibling
-    and deck.cards[first].mark.sentence == deck.cards[sibling].mark.sentence
+  spec is_sibling = first != sibling
+    and are_siblings(deck.cards[first].mark, deck.cards[sibling].mark)
     and not deck.log_of(today).has_shown(sibling)
   if not deck.ask(first, today, scopes.0) { return true }
   for operation in between {
-    invariant if are_siblings { is_held_back(deck, sibling, today) }
+    invariant if is_sibling { is_held_back(deck, sibling, today) }
 
     _ = perform(edit deck, operation, today)
   }
@@ -61,12 +61,12 @@ pub fn is_sibling_refused(
   not perform(edit deck, :ask(sibling, scopes.1), today)
 }
 
-// The card's sentence is kept for another card, or the card has been forgotten for good.
+// The card's sentence or list is kept for another card, or the card has been forgotten for good.
 spec fn is_held_back(deck: Deck, id: Id, today: Date) -> Bool {
   deck.days.has(today)
     and not deck.days[today].has_shown(id)
     and id < deck.next_id
-    and (not deck.cards.has(id) or deck.days[today].sentences.has(deck.cards[id].mark.sentence))
+    and (not deck.cards.has(id) or deck.days[today].has_taken(deck.cards[id].mark))
 }
 
 // The new cards that are shown on a day on which the limit is never above `limit`.

@@ -108,9 +108,11 @@ pub fn DayLog.admit(edit self, id: Id, card: Card, new_limit: Size) -> Bool {
   true
 }
 
+// Keeps the mark's sentence and its list for this card, or for one that has either of them already.
 pub fn DayLog.reserve_turns(edit self, mark: Mark, id: Id) {
-  @reserve(mark.sentence, id)
-  @reserve(mark.group(), id)
+  holder = @sentences.get(mark.sentence) else @sentences.get(mark.group()) else id
+  @reserve(mark.sentence, holder)
+  @reserve(mark.group(), holder)
 }
 
 // Keeps the sentence for this card, unless another has it already.

@@ -7,7 +7,7 @@ import ./backlog { Delay, Scope, Spread }
 import ./cards { Card, Id, is_answered, is_followed, is_put_off, is_resumed, keeps_history }
 import ./days { DayLog, NewCard, keeps_log }
 import ./notes { Mark, Survey, are_siblings }
-import ./pairing { Pairing, ask_the_same, pair }
+import ./pairing { Pairing, are_distinct, ask_the_same, is_replaceable, is_sure, pair }
 import ./rewrites
 import ./schedule { Grade, Today }
 
@@ -38,16 +38,9 @@ pub type Deck {
   claim every method except [follow_notes, ask, answer] { identical(@days, old @days) }
   claim every method except [set_new_per_day] { @new_per_day == old @new_per_day }
 
-// No two cards ask the same thing, even if one of them has left the notes.
-pub spec fn are_distinct(cards: Map<Id, Card>) -> Bool {
-  every a, first in cards {
-    every b, second in cards { a == b or not ask_the_same(first.mark, second.mark) }
-  }
-}
-
-pub spec fn is_moved(was: Card, now: Card) -> Bool {
+pub spec fn is_moved(was: Card, now: Card, mark: Mark) -> Bool {
   now.is_in_notes
-    and ask_the_same(was.mark, now.mark)
+    and ask_the_same(now.mark, mark)
     and now.progress == was.progress
     and now.history == was.history
 }
@@ -103,11 +96,12 @@ pub fn Deck.follow_notes(edit self, marks: [Mark], survey: Survey, today: Today)
     if card.is_in_notes { marks.has(card.mark) }
   }
 
-  // A card that's moved, or pasted back, keeps its id, its schedule and its history.
-  claim if are_distinct(old @cards) {
-    every id, was in old @cards {
-      every mark in marks {
-        if ask_the_same(was.mark, mark) { @cards.has(id) and is_moved(was, @cards[id]) }
+  // A card that's moved, or pasted back, keeps its id, its schedule and its history, unless it has
+  // never been answered and may be the copy of one that has.
+  claim every id, was in old @cards {
+    every mark in marks {
+      if is_sure(id, old @cards, mark, marks) and not is_replaceable(was, old @cards) {
+        @cards.has(id) and is_moved(was, @cards[id], mark)
       }
     }
   }
@@ -401,8 +395,7 @@ pub fn Deck.answer(edit self, id: Id, shown: Card, grade: Grade, today: Today) -
   spec before = (old self).log_of(today)
   claim @log_of(today).new_cards == before.new_cards
   claim every _, holder in @log_of(today).sentences {
-    before.has_shown(holder)
-      or (result and holder == id and not before.sentences.has(@cards[id].mark.sentence))
+    before.has_shown(holder) or (result and holder == id and not before.has_taken(@cards[id].mark))
   }
 
   claim if result { @log_of(today).holds_no_more_than(before, @cards[id]) }

@@ -114,11 +114,9 @@ test "however a question is laid out, it restarts only if its answer's words cha
 
   // With another answer, it's a new card if it has gone deeper under the item that it was under.
   depths = [before.1, after.1].map(it => it.first_items(2).count(one => one == :under_item))
-  if not is_same and depths == [1, 2] {
-    expect deck.cards.size == 2 and deck.in_reading_order() == [2]
-  } else {
-    expect deck.cards.size == 1 and (deck.cards[1].progress.state is :new) == not is_same
-  }
+  id = if not is_same and depths == [1, 2] { 2 } else { 1 }
+  expect deck.cards.size == id and deck.in_reading_order() == [id]
+  expect (deck.cards[id].progress.state is :new) == not is_same
 }
 
 test "a card that's cut now and pasted later keeps its history" {

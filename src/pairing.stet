@@ -13,10 +13,48 @@ pub spec fn ask_the_same(a: Mark, b: Mark) -> Bool {
 }
 
 // The card may take the place of its unanswered copy.
-pub spec fn may_replace(card: Card, replaced: Card) -> Bool {
+pub fn may_replace(card: Card, replaced: Card) -> Bool {
   replaced.history.is_empty()
     and not card.history.is_empty()
     and replaced.mark.has_answer_of(card.mark)
+}
+
+// It has never been answered, and a card that has may take its place.
+pub spec fn is_replaceable(card: Card, cards: Map<Id, Card>) -> Bool {
+  any _, other in cards { may_replace(other, card) }
+}
+
+// No two cards ask the same thing, even if one of them has left the notes.
+pub spec fn are_distinct(cards: Map<Id, Card>) -> Bool {
+  every a, first in cards {
+    every b, second in cards { a == b or not ask_the_same(first.mark, second.mark) }
+  }
+}
+
+// The mark can only be this card's, in whichever context it now is: it has the card's prompt and
+// answer, and no other card or mark has that prompt.
+pub spec fn is_plain_move(id: Id, cards: Map<Id, Card>, mark: Mark, marks: [Mark]) -> Bool {
+  could_move(cards[id].mark, key_of(mark), cards)
+    and has_sole_prompt(id, cards)
+    and every other in marks { other.prompt != mark.prompt or ask_the_same(other, mark) }
+}
+
+// A prompt that shows other blanks can also turn up in another context when just those have moved,
+// so there the context has to be new.
+pub spec fn could_move(was: Mark, key: Key, cards: Map<Id, Card>) -> Bool {
+  was.prompt == key.prompt
+    and was.answer == key.answer
+    and not was.is_lone_item()
+    and (was.role is none or every _, other in cards { other.mark.context != key.context })
+}
+
+pub spec fn has_sole_prompt(id: Id, cards: Map<Id, Card>) -> Bool {
+  every other_id, other in cards { other_id == id or other.mark.prompt != cards[id].mark.prompt }
+}
+
+pub spec fn is_sure(id: Id, cards: Map<Id, Card>, mark: Mark, marks: [Mark]) -> Bool {
+  (ask_the_same(cards[id].mark, mark) and are_distinct(cards))
+    or is_plain_move(id, cards, mark, marks)
 }
 
 pub fn pair(cards: Map<Id, Card>, marks: [Mark], survey: Survey) -> Pairing {
@@ -41,37 +79,72 @@ pub fn pair(cards: Map<Id, Card>, marks: [Mark], survey: Survey) -> Pairing {
     every second in result.fresh { not ask_the_same(first, second) }
   }
 
-  // A mark that a card already has goes to such a card. If that has never been answered, it may go
-  // to one that has, with the same answer.
-  claim every _, card in cards {
+  // A mark that a card already has goes to it, and so does one that has plainly moved.
+  claim every id, card in cards {
     every mark in marks {
-      if ask_the_same(card.mark, mark) {
-        any id, found in result.followed {
-          ask_the_same(found, mark)
-            and (ask_the_same(cards[id].mark, mark) or may_replace(cards[id], card))
-        }
+      if is_sure(id, cards, mark, marks) and not is_replaceable(card, cards) {
+        result.followed.has(id) and ask_the_same(result.followed[id], mark)
       }
     }
   }
 
   var ledger = Ledger(marks)
   ledger.assign_unedited(cards)
-  spec unedited = ledger
   unpaired = cards.keys().filter(id => not ledger.followed.has(id))
-  for id, mark in matching.follow_edits(cards, marks, survey, unpaired, ledger.free_marks()) {
-    invariant every key, owner in unedited.owners { ledger.owners.get(key) == owner }
+  free = ledger.free_marks()
+  spec unedited = ledger
+  if not free.is_empty() { ledger.assign_moved(cards) }
+  proof sure_marks_are_owned(cards, marks, unedited, ledger)
+  spec sure = ledger
+  ledger.assign_guesses(cards, matching.follow_edits(cards, marks, survey, unpaired, free))
+  ledger.replace_copies(cards, matching.heirs(cards, ledger.followed, survey))
+  prove only_replaces_copies(sure, ledger, cards)
+  proof sure_marks_stay(cards, marks, sure, ledger)
+  prove every mark in marks { ledger.marks.has(key_of(mark)) }
+  fresh = ledger.free_marks()
+  Pairing { followed: ledger.followed, fresh }
+}
 
-    if cards.has(id) { ledger.assign(id, key_of(mark)) }
-  }
-
-  for (id, heir) in matching.heirs(cards, ledger.followed, survey) {
-    if cards.has(id) and cards.has(heir) and cards[heir].history.is_empty() {
-      ledger.hand_over(heir, id)
+proof fn sure_marks_stay(cards: Map<Id, Card>, marks: [Mark], sure: Ledger, now: Ledger) {
+  require only_replaces_copies(sure, now, cards) and owns_sure(sure, cards, marks)
+  claim every id, card in cards {
+    every mark in marks {
+      if is_sure(id, cards, mark, marks) and not is_replaceable(card, cards) {
+        now.followed.has(id) and ask_the_same(now.followed[id], mark)
+      }
     }
   }
 
-  fresh = ledger.free_marks()
-  Pairing { followed: ledger.followed, fresh }
+  prove every key, owner in sure.owners {
+    is_replaceable(cards[owner], cards) or now.owners.get(key) == owner
+  }
+}
+
+spec fn owns_sure(ledger: Ledger, cards: Map<Id, Card>, marks: [Mark]) -> Bool {
+  every id, _ in cards {
+    every mark in marks {
+      if is_sure(id, cards, mark, marks) { ledger.owners.get(key_of(mark)) == id }
+    }
+  }
+}
+
+proof fn sure_marks_are_owned(cards: Map<Id, Card>, marks: [Mark], unedited: Ledger, now: Ledger) {
+  require every mark in marks { unedited.marks.has(key_of(mark)) }
+  require every _, mark in unedited.marks { marks.has(mark) }
+  require every key, id in unedited.owners { cards.has(id) and key_of(cards[id].mark) == key }
+  require every _, card in cards {
+    unedited.owners.has(key_of(card.mark)) == unedited.marks.has(key_of(card.mark))
+  }
+
+  require keeps_owners(unedited, now, cards)
+  require owns_moved(now, cards) or every key, _ in unedited.marks { unedited.owners.has(key) }
+  claim owns_sure(now, cards, marks)
+
+  prove every id, _ in cards {
+    every mark in marks {
+      if is_plain_move(id, cards, mark, marks) { is_sole_key(key_of(mark), now.marks) }
+    }
+  }
 }
 
 pub data Key { prompt: Text, answer: Text, context: Context? }
@@ -134,6 +207,162 @@ fn Ledger.assign_unedited(edit self, cards: Map<Id, Card>) {
 
     @assign(id, key_of(card.mark))
   }
+}
+
+spec fn owns_moved(ledger: Ledger, cards: Map<Id, Card>) -> Bool {
+  every id, card in cards {
+    every key, _ in ledger.marks {
+      if has_sole_prompt(id, cards)
+          and is_sole_key(key, ledger.marks)
+          and could_move(card.mark, key, cards) {
+        ledger.owners.get(key) == id
+      }
+    }
+  }
+}
+
+// Gives their marks to the cards that have plainly moved.
+fn Ledger.assign_moved(edit self, cards: Map<Id, Card>) {
+  proved require every key, id in @owners { cards.has(id) and key_of(cards[id].mark) == key }
+  claim keeps_owners(old self, self, cards) and owns_moved(self, cards)
+
+  (ids, keys, known) = (sole_ids(cards), sole_keys(@marks), contexts_of(cards))
+  for prompt, id in ids {
+    invariant keeps_owners(old self, self, cards)
+    invariant every key, owner in @owners { cards[owner].mark.prompt == key.prompt }
+    invariant every done, it in ids {
+      if not _rest.has(done)
+          and keys.get(done) is some(key)
+          and could_move(cards[it].mark, key, cards) {
+        @owners.get(key) == it
+      }
+    }
+
+    key = keys.get(prompt) else continue
+    was = cards[id].mark
+
+    // Whichever card has this mark has its prompt, and so does whichever mark this card has.
+    prove @owners.get(key) is none or @owners.get(key) == id
+    prove not @followed.has(id) or key_of(@followed[id]) == key
+    if was.answer == key.answer
+        and not was.is_lone_item()
+        and (was.role is none or not known.has(key.context)) {
+      @assign(id, key)
+    }
+  }
+}
+
+fn contexts_of(cards: Map<Id, Card>) -> Set<Context?> {
+  claim every context in result {
+    any _, card in cards { card.mark.context == context }
+  }
+
+  var found = Set<Context?>()
+  for _, card in cards { found.add(card.mark.context) }
+  found
+}
+
+// No mark has come, gone or lost its card, and only cards have marks.
+spec fn keeps_owners(was: Ledger, now: Ledger, cards: Map<Id, Card>) -> Bool {
+  identical(now.marks, was.marks)
+    and (every key, owner in was.owners { now.owners.get(key) == owner })
+    and (every _, owner in now.owners { cards.has(owner) })
+}
+
+spec fn is_sole_key(key: Key, marks: Map<Key, Mark>) -> Bool {
+  every other, _ in marks { other == key or other.prompt != key.prompt }
+}
+
+// The cards whose prompts no others have, by those prompts.
+fn sole_ids(cards: Map<Id, Card>) -> Map<Text, Id> {
+  claim every prompt, id in result { cards.has(id) and cards[id].mark.prompt == prompt }
+  claim every _, id in result { has_sole_prompt(id, cards) }
+  claim every id, card in cards {
+    if has_sole_prompt(id, cards) { result.get(card.mark.prompt) == id }
+  }
+
+  var firsts = Map<Text, Id>(), repeated = Set<Text>()
+  for id, card in cards {
+    invariant every prompt, first in firsts {
+      cards.has(first) and cards[first].mark.prompt == prompt and not _rest.has(first)
+    }
+
+    invariant every done, it in cards {
+      _rest.has(done) or firsts.get(it.mark.prompt) == done or repeated.has(it.mark.prompt)
+    }
+
+    invariant every any_id, it in cards {
+      not (repeated.has(it.mark.prompt) and has_sole_prompt(any_id, cards))
+    }
+
+    if firsts.has(card.mark.prompt) {
+      repeated.add(card.mark.prompt)
+    } else {
+      firsts[card.mark.prompt] = id
+    }
+  }
+
+  firsts.filter((prompt, _) => not repeated.has(prompt))
+}
+
+fn sole_keys(marks: Map<Key, Mark>) -> Map<Text, Key> {
+  claim every prompt, key in result { marks.has(key) and key.prompt == prompt }
+  claim every _, key in result { is_sole_key(key, marks) }
+  claim every key, _ in marks {
+    if is_sole_key(key, marks) { result.get(key.prompt) == key }
+  }
+
+  var firsts = Map<Text, Key>(), repeated = Set<Text>()
+  for key, _ in marks {
+    invariant every prompt, first in firsts {
+      marks.has(first) and first.prompt == prompt and not _rest.has(first)
+    }
+
+    invariant every done, _ in marks {
+      _rest.has(done) or firsts.get(done.prompt) == done or repeated.has(done.prompt)
+    }
+
+    invariant every it, _ in marks { not (repeated.has(it.prompt) and is_sole_key(it, marks)) }
+
+    if firsts.has(key.prompt) { repeated.add(key.prompt) } else { firsts[key.prompt] = key }
+  }
+
+  firsts.filter((prompt, _) => not repeated.has(prompt))
+}
+
+fn Ledger.assign_guesses(edit self, cards: Map<Id, Card>, guesses: Map<Id, Mark>) {
+  proved require every _, owner in @owners { cards.has(owner) }
+  claim keeps_owners(old self, self, cards)
+
+  for id, mark in guesses {
+    invariant keeps_owners(old self, self, cards)
+
+    if cards.has(id) { @assign(id, key_of(mark)) }
+  }
+}
+
+// Gives the first card of each pair the mark of the second, if it may take that one's place.
+fn Ledger.replace_copies(edit self, cards: Map<Id, Card>, pairs: [(Id, Id)]) {
+  proved require every _, owner in @owners { cards.has(owner) }
+  claim only_replaces_copies(old self, self, cards)
+
+  for (id, heir) in pairs {
+    invariant only_replaces_copies(old self, self, cards)
+
+    if cards.has(id) and cards.has(heir) and may_replace(cards[id], cards[heir]) {
+      @hand_over(heir, id)
+    }
+  }
+}
+
+spec fn only_replaces_copies(was: Ledger, now: Ledger, cards: Map<Id, Card>) -> Bool {
+  identical(now.marks, was.marks)
+    and (every _, owner in now.owners { cards.has(owner) })
+    and every key, owner in was.owners {
+      now.owners.get(key) is some(id)
+        and cards.has(owner)
+        and (id == owner or may_replace(cards[id], cards[owner]))
+    }
 }
 
 fn Ledger.free_marks(self) -> List<Mark> {

@@ -20,19 +20,26 @@ pub fn find(cards: Map<Id, Card>, pairing: Pairing, shown: [Text]) -> List<Rewri
 
   var found = List<Rewrite>()
   for id, mark in pairing.followed {
-    was = cards[id].mark
-    if was.sentence != mark.sentence {
-      found.push(Rewrite { was: was.sentence, now: mark.sentence })
+    invariant every done, now in pairing.followed {
+      if cards.has(done) and not _rest.has(done) {
+        is_traced(found, cards[done].mark.sentence, now.sentence)
+          and is_traced(found, cards[done].mark.group(), now.group())
+      }
     }
 
-    if was.group() != mark.group() { found.push(Rewrite { was: was.group(), now: mark.group() }) }
+    trace_to(edit found, cards[id].mark.sentence, mark.sentence)
+    trace_to(edit found, cards[id].mark.group(), mark.group())
   }
 
   found + guessed_rewrites(cards, pairing, shown)
 }
 
+fn trace_to(edit found: List<Rewrite>, was: Str, now: Str) {
+  if was != now { found.push(Rewrite { was, now }) }
+}
+
 pub spec fn is_traced(rewrites: [Rewrite], was: Str, now: Str) -> Bool {
-  was == now or any rewrite in rewrites { rewrite.was == was and rewrite.now == now }
+  was == now or rewrites.has(Rewrite { was, now })
 }
 
 fn guessed_rewrites(cards: Map<Id, Card>, pairing: Pairing, shown: [Text]) -> List<Rewrite> {
