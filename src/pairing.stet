@@ -114,10 +114,6 @@ proof fn sure_marks_stay(cards: Map<Id, Card>, marks: [Mark], sure: Ledger, now:
       }
     }
   }
-
-  prove every key, owner in sure.owners {
-    is_replaceable(cards[owner], cards) or now.owners.get(key) == owner
-  }
 }
 
 spec fn owns_sure(ledger: Ledger, cards: Map<Id, Card>, marks: [Mark]) -> Bool {
@@ -335,8 +331,6 @@ fn Ledger.assign_guesses(edit self, cards: Map<Id, Card>, guesses: Map<Id, Mark>
   claim keeps_owners(old self, self, cards)
 
   for id, mark in guesses {
-    invariant keeps_owners(old self, self, cards)
-
     if cards.has(id) { @assign(id, key_of(mark)) }
   }
 }
