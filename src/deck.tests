@@ -900,6 +900,12 @@ test "a list that's answered after midnight has had that day's turn too" {
   expect deck.study(1) == ""
 }
 
+test "that holds even if the answered card's sentence has been asked elsewhere since" {
+  var deck = deck_of("# A\n- <Tag>\n- <Test>\n# B\n<Tag>")
+  expect deck.ask(1, day(0)) and deck.ask(3, day(1))
+  expect deck.answer(1, copy deck.cards[1], :good, day(1)) and deck.queue(day(1)) == [3]
+}
+
 fn steps(names: Str, heading: Str = "Release") -> Text {
   var text = "# {heading}\n"
   for index, name in names.words().list() { text.add("{index + 1}. <{name}>\n") }

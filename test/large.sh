@@ -42,3 +42,33 @@ for word in Our The; do
   "$PROGRAM" limit
   [ "$(wc -c < .cards.json)" -lt $((size + 2000)) ]
 done
+
+# 10,000 sections have the same prompts and one answer in common. All their headings are renamed,
+# and then their ports trade places in pairs.
+cd .. && mkdir .hosts && cd .hosts
+write_hosts() {
+  seq 0 9999 | awk -v name="$1" -v swap="$2" '{
+    printf "## %s %d\n- Owner: {{Ann}}\n- Port: {{%d}}\n", name, $1, $1 + swap * (1 - $1 % 2 * 2)
+  }' > a.md
+}
+
+write_hosts Host 0
+"$PROGRAM" limit 2>&1 | grep -F '20000 added.'
+write_hosts Server 0
+"$PROGRAM" show 19999 2> errors | grep -Fx 'Under:    Server 9999'
+[ ! -s errors ]
+write_hosts Server 1
+"$PROGRAM" limit 2>&1 | grep -Fx 'Cards in the notes: 10000 restarted with a new answer.'
+
+# Each of a list's 1,000 lone items asks with all the others. The list is then turned round.
+cd .. && mkdir .steps && cd .steps
+{ echo 'Steps:'; seq 1000 | sed 's/.*/- {{step &}}/'; } > a.md
+yes 3 | "$PROGRAM" review | grep -F '1 card answered'
+{ echo 'Backwards:'; seq 1000 -1 1 | sed 's/.*/- {{step &}}/'; } > a.md
+"$PROGRAM" show 1 | grep -F '  good'
+"$PROGRAM" review < /dev/null | grep -F 'Nothing to ask today.'
+
+# One lone item in a list of 20,000 facts mustn't put the whole list in each of their cards.
+{ echo 'Words:'; echo '- {{lone}}'; seq 20000 | sed 's/.*/- Word& is {{Ding&}}/'; } > a.md
+"$PROGRAM" limit
+[ "$(wc -c < .cards.json)" -lt 20000000 ]
