@@ -52,11 +52,12 @@
 - Any change to an answer but spacing and line wrapping makes it another answer, since `-r` and `-R` differ. So mending a typo restarts a card, and so does changing the answer back. Indenting code differently doesn't, even in Python.
 - A mark with a card's prompt and another answer restarts that card, if it's in the card's own file and context, or in its file once that context has left it. Its history stays visible, with the restart in it. Anywhere else it's a new card, and the old one counts as gone unless it's found reworded.
 - A context is in a file while its heading, sentence, item or column is, even with no marks under it. Having no context counts as one while some mark in the file has none.
-- If several cards have that prompt there, as with "Port: [...]", it also has to come in the edit that took the card's answer away. If it's left with fewer such marks, one was cut and nothing says which. Then the mark is a new card, and the old ones count as gone.
+- If several cards have that prompt there, as with "Port: [...]", it also has to come in the edit that took the card's answer away. If it's left with fewer such marks, one was cut, and only a renamed context can say which. Otherwise the mark is a new card, and the old ones count as gone.
 - An answer that moves to a neighboring card's prompt or context, while its own gets another, starts again.
+- When the blanks beside it trade contexts, a blank that both contexts have stays in its own.
 - A copy that takes a deleted card's history takes its id too. Of several copies, the first in the notes does. A file that can't be read doesn't count as deleted.
-- A lone item is known by its answer, in whichever list. A new answer restarts it if it stands between the same two items, and is otherwise a new card.
-- A mark with the same answer is the same card if their prompts share half their keywords. If the card was there at the last command, two of these will do: a shared keyword, the same file, or an answer that isn't yes, no, true, false or a number under 100.
+- A lone item is known by its answer, in whichever list. If its list has changed in other ways too, a new answer restarts it when it stands next to the same item, or when all of a list's answers change and its length and context don't. Otherwise it's a new card.
+- A mark with the same answer is the same card if their prompts share half their keywords. If the card was there at the last command, two of these will do: a shared keyword or the same place among a sentence's blanks under one context, the same file, or an answer that isn't yes, no, true, false or a number under 100.
 - When two cards' answers each turn up in a prompt that's more like the other's old prompt than its own, they have traded places. Each card stays with its fact and restarts, or if that fact is now where it can't restart, it's a new card. Cards with one prompt, or from one row, are judged in the same way by their contexts. Likeness goes by keywords, and by all words if the two old prompts have the same keywords. A likeness that comes only from the sentences' other blanks doesn't count.
 - When three answers go round and are reworded, or two sentences or lists swap all of their blanks, each history follows its answer.
 - Otherwise, if both the prompt and the answer change, it's a new card, and the old one counts as gone.
@@ -68,7 +69,7 @@
 ### Studying
 - A day is a calendar date in the machine's time zone.
 - A card has been asked as soon as its question is shown, even if the session ends there. If two cards that were both shown are then joined in one sentence, the one that's unanswered may be shown again that day.
-- A blank in a list with a lone blank takes both the list's turn and its own sentence's. Lists that have a card in common take one turn.
+- A blank in a list with a lone blank takes both the list's turn and its own sentence's. Lists that have a card in common, or the same first 500 bytes of text, take one turn.
 - Reviews come first, those seen longest ago first, and then new cards in the order of the notes. There's no limit on reviews.
 - A card that was shown and not answered is asked again, and counts once toward that day's limit. A restarted card counts as another new card.
 - A blank that has to wait for its sentence's turn is overdue the next day.

@@ -32,19 +32,39 @@ Each command reads the .md, .markdown and .txt files in and below the current fo
 - **A blank** is a `{{phrase}}` in a sentence. Each is a card, which shows the rest of the sentence. Braces in `code` or in a fenced block aren't blanks.
 - **A question** is a line that starts with `Q:`, and then one that starts with `A:`. The answer runs to the next empty line, and may hold a list or a fenced block. If it's still empty or ends in a colon, it goes on past empty lines to take in such a list or block, and that list may have empty lines between its items.
 
+## Context
+Each card is shown with what it stands under: its headings, the sentence that leads up to its list with a colon or a question mark, the items that it's nested in, and its column's header.
+
+```markdown
+# Releases
+To release:
+1. {{Tag}}
+2. Press {{Go}}
+```
+
+`review` and `show` give the whole context, here "Under: Releases > To release:", and `list` gives its last part. A context shows `___` for any blank or answer in it, and wherever it has the card's own answer.
+
+**A lone blank,** with no sentence around it, gets a card if it has a context, and otherwise a warning. If it's a whole item, as {{Tag}} is, it's asked with the other items of its list.
+
 ## What happens to a card
 - "Again" brings it back tomorrow. The other grades lengthen its gap, and the prompt shows by how much.
 - Five misses suspend it. They're forgiven whenever its gap reaches 21 days.
-- Move it, reword it, or cut it today and paste it next week, and it keeps its history. Change its answer, and it starts again. If you move it to another file in the same edit, it's a new card.
-- Swap two cards' answers, and both start again, even if you reword them too.
-- Two blanks from one sentence are never asked on the same day.
+- Move it, reword it, rename its heading, or cut it today and paste it next week, and it keeps its history. So do a list's items when you add, cut or reorder the others.
+- Change its answer, and it starts again. If you move it in the same edit, to another file or out of a context that stays in the file, it's a new card.
+- Swap two cards' answers, between prompts or between contexts, and both start again, even if you reword them too.
+- Copy it to another context, and the copy is a card of its own. If you delete the original before you've answered the copy, the copy takes its history.
+- Two blanks from one sentence, or from one list with a lone item, are never asked on the same day. Sentences with the same words count as one.
 - More than 10 overdue cards are spread over up to 7 days, starting with those closest to being forgotten.
 
 ## Limits
 Your notes hold no ids, so the text can't always settle which card is meant.
-- **A prompt that's taken over within one file.** If you reword or cut "Port: {{80}}" and add "Port: {{22}}" to that file, it reads as a changed answer, and the card restarts. Running any command between the two edits keeps its history, unless it's the only card with that prompt and is still cut.
-- **Copies that are reworded at different times.** A sentence that's in two files loses its history if you reword one copy before a command and the other after. Reword them together.
-- **Answers that cross.** Two facts that are each reworded to look like the other read as a swap, and both start again. If three answers go round and are reworded, or two sentences swap all of their blanks, each history may follow its answer to another fact.
+- **A prompt that's taken over within one file.** If you reword or cut "Port: {{80}}" and add "Port: {{22}}" in its context, or anywhere in its file once that context is gone, it reads as a changed answer, and the card restarts. Running any command between the two edits keeps its history, unless it's the only card with that prompt and is still cut.
+- **A context that's taken over.** A card's own place comes first. If "Port: {{80}}" goes elsewhere in the edit that puts another port under its heading, its card stays and restarts. That's so when you renumber "Week 1" and "Week 2", or exchange their names, and they have prompts in common. Rename one at a time to a name that's free, and run any command between.
+- **Renaming and swapping at once.** If two headings get names with none of their old words, as their answers are swapped, each history follows its answer. If a sentence has several blanks, renaming its heading in the edit that swaps one of them may restart the others.
+- **The same prompt and answer in several contexts.** If those are all renamed or moved at once, each card goes where its neighbors went, or else by its file and the words of its context, or else in the order of the notes. Cutting one counts as deleting it, so another that you haven't answered takes its history, and it's new when you paste it back.
+- **Lone items.** One with the same answer in any list counts as a move or a copy. One that takes another's place in a list is a changed answer.
+- **Copies that are reworded at different times.** A sentence that's in two files, in one context, loses its history if you reword one copy before a command and the other after. Reword them together.
+- **Answers that cross.** Two facts that are each reworded to look like the other read as a swap, and both start again. If three answers go round and are reworded, or two sentences or lists swap all of their blanks, each history may follow its answer to another fact.
 - **Facts with one answer and nearly the same words,** as with "allowed on {{Friday}}" and "not allowed on {{Friday}}", may be taken for each other when they're reworded or pasted back.
 
 Nor can it always settle where a sentence ends. These are cut in two, so their blanks can share a day:
@@ -56,12 +76,13 @@ The proofs are about one deck. They start from the marks that were found in the 
 
 **Proved**
 - **Every mark has exactly one card,** and every card that counts as in the notes has a mark.
-- **Moving a card keeps its history and schedule,** as long as its prompt and answer stay the same, letter for letter. This needs a deck in which no two cards have the same prompt and answer. The program never makes two, but doesn't check a `.cards.json` that was edited by hand.
+- **Moving a card keeps its history and schedule,** as long as its prompt, answer and context stay the same, letter for letter. This needs a deck in which no two cards have all three the same. The program never makes two, but doesn't check a `.cards.json` that was edited by hand.
+- **So does renaming its heading, or moving it to another context,** if its prompt and answer stay the same and no other card or mark has that prompt. That leaves out lone items, and for a sentence with several blanks, a context that any card already has. Both of these rules leave out an unanswered card that has the same answer as an answered one, since it may be a copy.
 - **A card whose answer changes starts again,** and one whose answer is the same keeps its schedule, whichever mark it's matched with. Telling a changed answer from one that's just spaced differently is only tested. A mark that's matched with no card gets a new one. An answered card that's matched with no mark is kept as it was.
-- **Two blanks from one sentence aren't asked on one day.** Once one is asked, the other's card is refused for that date, through any edits, answers and other questions. That leaves out a card that had already been shown that day, before an edit joined the two.
+- **Two blanks from one sentence, or from one list with a lone item, aren't asked on one day.** Once one is asked, the other's card is refused for that date, through any edits, answers and other questions. That leaves out a card that had already been shown that day, before an edit joined the two.
 - **A day has no more new cards than its limit,** or than the highest limit if you change it that day. No edit gives a place back.
 - **A date's record of what was asked is kept** until seven dates are remembered, it's the oldest, and another begins. So the two rules above hold for the last seven dates of study.
-- **No card is left out without a reason.** A new or due card is in the day's queue, unless its sentence is taken for that day, a sibling goes first, or it's new and the limit is used up. Among siblings, reviews go before new cards, and the one seen longest ago goes first. Whatever the clock once said, a scheduled card is never further off than its gap and a day, or a week.
+- **No card is left out without a reason.** A new or due card is in the day's queue, unless its sentence or list is taken for that day, a sibling goes first, or it's new and the limit is used up. Among siblings, reviews go before new cards, and the one seen longest ago goes first. Whatever the clock once said, a scheduled card is never further off than its gap and a day, or a week.
 - **An answer is recorded** if the card's answer and history are as they were when it was shown. It goes into that card's history, sets its schedule and changes no other card. No operation on the deck takes anything out of a history.
 - **A session** shows a card only after the deck has let it in and a save has succeeded. It confirms an answer only after the deck has taken that grade for that card and a save has succeeded.
 - **Gaps.** "Again" makes the gap one day and counts a miss. Any other grade lengthens it, up to ten years, and a better grade never gives a shorter gap. A card is suspended exactly at its fifth miss, and isn't asked until it's resumed or its answer changes. Misses are forgiven at a gap of 21 days, or by resuming.
@@ -71,12 +92,14 @@ The proofs are about one deck. They start from the marks that were found in the 
 The compiler also checks that the only call that can change a file is the one that saves the deck.
 
 **Only tested**
-- Finding sentences and marks, including which blanks share a sentence and where an answer ends, and that wrapping or indenting a note leaves its cards alone.
-- Which card a reworded mark or a changed answer belongs to, and so that rewording keeps a card's history, that a card only restarts in its own file, and that swapped answers restart. The same goes for knowing an edited sentence when none of its cards is left, and for not taking other sentences for it. These are judgments (NOTES.md), and are tested against a simulated learner who makes several edits at once, to facts that share words or whole prompts.
+- Finding sentences and marks, including which blanks share a sentence or a list and where an answer ends, and that wrapping or indenting a note leaves its cards alone.
+- Finding contexts, and that a context never shows its card's own answer or fills in a blank.
+- All other moves and renames, such as those of "Port: [...]" under several headings, and of a list's lone items. That a copy takes its deleted original's history, and that a deck from before contexts keeps its cards.
+- Which card a reworded mark or a changed answer belongs to, and so that rewording keeps a card's history, that a card only restarts in its own file and context, and that swapped answers restart. The same goes for knowing an edited sentence or list when none of its cards is left, and for not taking other sentences for it. These are judgments (NOTES.md), and are tested against a simulated learner who makes several edits at once, to facts that share words or whole prompts, and another who edits headings and lists.
 - That the deck is saved and read back whole, and so that the rules hold across sessions that overlap, crashes and power cuts. Which date it is.
 - That `review --all` reaches the deck as a catching-up session, and moves no card that you don't answer.
 - That a session goes on until the queue is empty, how a backlog is divided among the days, the exact gaps, the forecast and all that's printed.
 - That no second deck is started for the same notes, even by two commands at once.
 - That the saved file is `.cards.json`, so that the notes are never written to.
 
-With 20,000 cards, a command or an answer takes about 0.2 seconds. Rewording thousands of cards that share one answer is slow, once: 6,000 take about 7 seconds and 1.4 GB.
+With 20,000 cards, a command or an answer takes about 0.2 seconds. Rewording thousands of cards that share one answer is slow, once: 6,000 take about 7 seconds and 1.4 GB. Each lone item is saved with its whole list, so a list of 1,000 adds 13 MB to the deck and 0.2 seconds to a command, and one of 2,000 four times that.
