@@ -61,7 +61,7 @@ Your notes hold no ids, so the text can't always settle which card is meant.
 - **A prompt that's taken over within one file.** If you reword or cut "Port: {{80}}" and add "Port: {{22}}" in its context, or anywhere in its file once that context is gone, it reads as a changed answer, and the card restarts. Running any command between the two edits keeps its history, unless it's the only card with that prompt and is still cut.
 - **A context that's taken over.** A card's own place comes first. If "Port: {{80}}" goes elsewhere in the edit that puts another port under its heading, its card stays and restarts. That's so when you renumber "Week 1" and "Week 2", or exchange their names, and they have prompts in common. Rename one at a time to a name that's free, and run any command between.
 - **Renaming and swapping at once.** If two headings get names with none of their old words, as their answers are swapped, each history follows its answer. If a sentence has several blanks, renaming its heading in the edit that swaps one of them may restart the others.
-- **The same prompt and answer in several contexts.** If those are all renamed or moved at once, each card goes where its neighbors went, or else by its file and the words of its context, or else in the order of the notes. Cutting one counts as deleting it, so another that you haven't answered takes its history, and it's new when you paste it back.
+- **The same prompt and answer in several contexts.** If those are all renamed or moved at once, each card goes where its neighbors went, or else by its file and the words of its context, or else in the order of the notes. Cutting one counts as deleting it, so another that you haven't answered takes its history, and it's new when you paste it back. One that's renamed to the context of another that you answered and deleted gets that one's history.
 - **Lone items.** One with the same answer in any list counts as a move or a copy. One that takes another's place in a list is a changed answer.
 - **Copies that are reworded at different times.** A sentence that's in two files, in one context, loses its history if you reword one copy before a command and the other after. Reword them together.
 - **Answers that cross.** Two facts that are each reworded to look like the other read as a swap, and both start again. If three answers go round and are reworded, or two sentences or lists swap all of their blanks, each history may follow its answer to another fact.
