@@ -1,9 +1,9 @@
 # Notes
 
 ## Open questions
-- **Is it a move or a new answer when a card's place gets another answer, and its old one turns up in a new context?** It's a new answer, as it is between prompts. So renaming "Current" to "Old" and adding a new "Current" with the same prompts, in one edit, restarts those cards.
-- **Does any lone blank make its list take one turn?** Only one that's a whole item and has a card does, since only its prompt shows the other items.
-- **Are "The {{Ohio}} region" and "The {{Oregon}} region" two contexts?** They're one, since both show as "The ___ region". So a mark that's under both is one card, and answers that trade places between them don't restart.
+- **Does a grade that's taken back leave the card's history?** No, by rule 5. It stays, with a line that says it was taken back, and no longer counts toward the schedule. So the card is kept if it's cut, and if it's a copy, it no longer takes its deleted original's history, which would replace its own.
+- **What does `undo` do if the card's answer has changed since the grade?** It passes over that grade, as it does for a resumed card. Giving back the old schedule would break rule 4.
+- **Is a card asked again after `undo` if that would break rule 1 or 2?** No, it waits for another day. That only happens if an edit has since joined it to another blank that was asked today, or if its question was left open overnight, and today's turn or places for new cards went to others.
 
 ## Rules that always hold
 1. I'm never asked two blanks from one sentence, or from one list with a lone blank, on the same day, even if I edit it between sessions.
@@ -16,6 +16,8 @@
 8. No command starts a second deck for notes that already have one.
 9. `review --all` keeps rules 1 and 2, and never asks a card before its own gap has ended. As in any session, a card that I've resumed, or answered under a clock that was ahead, is due at once.
 10. A card's context never shows the card's own answer, and never fills in a blank.
+11. Undoing a grade and giving another leaves the card with the schedule that it would have had if I'd given that one first.
+12. An undo changes no other card's schedule.
 
 ## Other rules
 ### Decks
@@ -46,11 +48,13 @@
 - The colon or question mark above a list may be a wide one, or have emphasis after it.
 - A question that's an item, or leads up to a list, shows as "Q: Port? A: ___". An item in an answer shows as "___".
 - A table's rows start with `|`, and it has a header if its second row is dashes. A `|` in a blank, in code or after `\` doesn't end a cell.
+- Contexts that differ only in their blanks, as "The {{Ohio}} region" and "The {{Oregon}} region" do, are one. So a mark that's under both is one card, and answers that trade places between them don't restart.
 - A card's own answer is hidden however it's spaced, without the backticks or emphasis around it too, and where it runs over several parts, as "Settings > Network" may. Each Chinese or Japanese letter is a word.
 
 ### Following edits
 - Any change to an answer but spacing and line wrapping makes it another answer, since `-r` and `-R` differ. So mending a typo restarts a card, and so does changing the answer back. Indenting code differently doesn't, even in Python.
 - A mark with a card's prompt and another answer restarts that card, if it's in the card's own file and context, or in its file once that context has left it. Its history stays visible, with the restart in it. Anywhere else it's a new card, and the old one counts as gone unless it's found reworded.
+- If a card's place gets another answer as its old one turns up in a new context, that's a new answer and not a move. So renaming "Current" to "Old" and adding a new "Current" with the same prompts, in one edit, restarts those cards.
 - A context is in a file while its heading, sentence, item or column is, even with no marks under it. Having no context counts as one while some mark in the file has none.
 - If several cards have that prompt there, as with "Port: [...]", it also has to come in the edit that took the card's answer away. If it's left with fewer such marks, one was cut, and only a renamed context can say which. Otherwise the mark is a new card, and the old ones count as gone.
 - An answer that moves to a neighboring card's prompt or context, while its own gets another, starts again.
@@ -69,6 +73,7 @@
 ### Studying
 - A day is a calendar date in the machine's time zone.
 - A card has been asked as soon as its question is shown, even if the session ends there. If two cards that were both shown are then joined in one sentence, the one that's unanswered may be shown again that day.
+- A lone blank only makes its list take one turn if it's a whole item and has a card.
 - A blank in a list with a lone blank takes both the list's turn and its own sentence's. Lists that have a card in common, or the same first 500 bytes of text, take one turn.
 - Reviews come first, those seen longest ago first, and then new cards in the order of the notes. There's no limit on reviews.
 - A card that was shown and not answered is asked again, and counts once toward that day's limit. A restarted card counts as another new card.
@@ -79,3 +84,11 @@
 - If two sessions show one card, the first answer counts, and the other session says that its own didn't.
 - The last 7 dates of study are remembered, so their limits hold if the date goes back. A card that was last answered more than a day in the future is due today. One that a backlog put off to more than a week from now is due when its gap ends.
 - A damaged `.cards.json` stops every command, and is never overwritten. Failures exit with 1, and a wrong command line with 2.
+
+### Undoing
+- `undo` takes back today's last grade, from whichever session, and each further one the grade before. A grade belongs to the date on which it was given, even if its question was shown the day before.
+- The card gets back its gap, ease and misses, and is due today even if it was overdue, or else is new again. It's asked in the place that it had among the reviews or the new cards.
+- A grade is passed over once its card has been resumed, restarted or, after a change of the clock, answered again. One whose card has been reworded, moved or cut is still taken back.
+- An undo frees no sentence for another blank, and gives back no place for a new card. The card itself counts once toward the limit, so it's asked again even if the limit is used up or has been lowered.
+- A question that another session had open before the grade was given isn't recorded after the undo either. That session asks it again.
+- Grades that an earlier release saved can't be undone.
