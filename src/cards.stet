@@ -7,7 +7,8 @@ import ./schedule { Grade, Progress, Today }
 
 pub type Id = Int where it >= 1
 
-pub type Happening = answered(Grade) | restarted | resumed
+// `undone` comes directly after the answer that it takes back.
+pub type Happening = answered(Grade) | restarted | resumed | undone
 pub data Event { date: Date, what: Happening }
 
 // A card that has left the notes keeps its last mark, so that it's known when it comes back.
@@ -47,8 +48,34 @@ pub fn Card.follow(edit self, found: Mark?, today: Today) {
   @mark = mark
 }
 
-// The date of its last event, or none if it has never been answered.
-pub fn Card.last_seen(self) -> Date? { @history.last()?.date }
+// How many of a history's events there are up to the last that hasn't been taken back.
+pub spec fn standing_size(history: [Event]) -> Int {
+  claim 0 <= result <= history.size
+
+  ends_undone = history.size >= 2 and history[history.size - 1].what is :undone
+  if ends_undone { standing_size(history[..history.size - 2]) } else { history.size }
+}
+
+// Its history, without the answers at the end that have been taken back.
+pub fn Card.standing_history(self) -> [Event] {
+  claim result == @history[..standing_size(@history)]
+
+  var size = @history.size
+  while size >= 2 and @history[size - 1].what is :undone {
+    invariant 0 <= size <= @history.size
+    invariant standing_size(@history[..size]) == standing_size(@history)
+
+    size -= 2
+  }
+
+  @history[..size]
+}
+
+// The date of its last event that stands, or none if it has none.
+pub fn Card.last_seen(self) -> Date? { @standing_history().last()?.date }
+
+// The same, for claims.
+pub spec fn Card.last_event(self) -> Event? { @history[..standing_size(@history)].last() }
 
 // Returns none if the card is new, suspended or out of the notes.
 pub fn Card.due_date(self, today: Date) -> Date? {
@@ -77,7 +104,7 @@ pub fn Card.due_date(self, today: Date) -> Date? {
 // gap or within a week.
 pub spec fn Card.is_on_schedule(self, today: Date) -> Bool {
   @progress.state is :due(date)
-    and @history.last() is some(event)
+    and @last_event() is some(event)
     and time.days_between(today, event.date) <= 1
     and (time.days_between(event.date, date) <= @progress.gap
       or time.days_between(today, date) <= 7)
@@ -89,7 +116,7 @@ pub fn Card.is_waiting(self, today: Date, scope: Scope = :share) -> Bool {
   claim if @is_in_notes and @progress.state is :due(date) and date <= today { result }
 
   spec is_caught_up = scope == :all
-    and @history.last() is some(event)
+    and @last_event() is some(event)
     and time.days_between(event.date, today) >= @progress.gap
   claim if @due_date(today) is some(date) { result == (date <= today or is_caught_up) }
   claim if @is_on_schedule(today) and @progress.state is :due(date) and date > today {
@@ -108,7 +135,7 @@ pub fn Card.is_waiting(self, today: Date, scope: Scope = :share) -> Bool {
 // The card was last seen no later than tomorrow, and isn't due before its gap ends.
 pub spec fn Card.waits_its_gap(self, today: Date) -> Bool {
   @progress.state is :due(date)
-    and @history.last() is some(event)
+    and @last_event() is some(event)
     and time.days_between(today, event.date) <= 1
     and time.days_between(event.date, date) >= @progress.gap
 }
@@ -126,7 +153,7 @@ pub proof fn no_card_is_due_early(was: Card, now: Card, grade: Grade, today: Tod
 
 // Whatever day it was given, `review --all` has it waiting from the end of its gap, and not before.
 pub proof fn catching_up_starts_when_the_gap_ends(card: Card, today: Date) {
-  claim if card.is_in_notes and card.waits_its_gap(today) and card.history.last() is some(event) {
+  claim if card.is_in_notes and card.waits_its_gap(today) and card.last_event() is some(event) {
     card.is_waiting(today, :all) == (time.days_between(event.date, today) >= card.progress.gap)
   }
 }
@@ -144,6 +171,30 @@ pub fn Card.answer(edit self, grade: Grade, today: Today) {
 
   @progress = @progress.after(grade, today)
   @history.push(Event { date: today, what: :answered(grade) })
+}
+
+// The card is back at `before`, but due today unless it was new. Its history says so, and still has
+// the answer.
+pub spec fn is_undone(was: Card, now: Card, before: Progress, today: Date) -> Bool {
+  now.history == was.history + [Event { date: today, what: :undone }]
+    and now.progress.gap == before.gap
+    and now.progress.ease == before.ease
+    and now.progress.misses == before.misses
+    and (if before.state is :new {
+      now.progress.state is :new
+    } else {
+      now.progress.state == :due(today)
+    })
+    and now.mark == was.mark
+    and now.is_in_notes == was.is_in_notes
+}
+
+// Takes back the answer that ends its history. `before` is the progress that it had until then.
+pub fn Card.undo(edit self, before: Progress, today: Date) {
+  claim is_undone(old self, self, before, today)
+
+  @progress = if before.state is :new { before } else { Progress { ..before, state: :due(today) } }
+  @history.push(Event { date: today, what: :undone })
 }
 
 pub fn Card.is_overdue(self, today: Date) -> Bool {

@@ -5,11 +5,11 @@ import ./notes { Mark }
 import ./rewrites { Rewrite }
 
 // A restarted card counts as another new card. If its answer was changed and then changed back,
-// only the number of `events` in its history tells the two apart.
+// only the number of `events` in its history tells the two apart. An undo doesn't make it another.
 pub data NewCard { id: Id, answer: Text, events: Size = 0 }
 
 pub fn NewCard.new(id: Id, card: Card) -> NewCard {
-  NewCard { id, answer: card.mark.answer, events: card.history.size }
+  NewCard { id, answer: card.mark.answer, events: card.standing_history().size }
 }
 
 pub type DayLog {

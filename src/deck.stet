@@ -315,7 +315,7 @@ pub spec fn gives_way(card: Card, queue: [Id], cards: Map<Id, Card>, today: Date
 // Reviews come before new cards, and those seen longest ago come first, so that the blanks of a
 // sentence take turns.
 pub spec fn may_precede(first: Card, second: Card, today: Date) -> Bool {
-  is_older = (first.history.last()?.date else today) <= (second.history.last()?.date else today)
+  is_older = (first.last_event()?.date else today) <= (second.last_event()?.date else today)
   second.progress.state is :new or (first.progress.state is not :new and is_older)
 }
 

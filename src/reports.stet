@@ -82,6 +82,7 @@ fn happening(what: Happening) -> Text {
     :answered(grade) => grade.name
     :restarted => "restarted with a new answer"
     :resumed => "resumed"
+    :undone => "taken back"
   }
 }
 
