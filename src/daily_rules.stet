@@ -7,6 +7,7 @@ pub type Operation =
   | read_notes(List<Mark>, Survey)
   | ask(Id, Scope)
   | answer(Id, Card, Grade)
+  | undo
   | resume(Id)
   | set_limit(Size)
   | spread_backlog
@@ -23,6 +24,7 @@ fn perform(edit deck: Deck, operation: Operation, today: Today) -> Bool {
     :ask(id, scope) => return deck.cards.has(id) and deck.ask(id, today, scope)
     :read_notes(marks, survey) => _ = deck.follow_notes(marks, survey, today)
     :answer(id, shown, grade) => _ = deck.answer(id, shown, grade, today)
+    :undo => _ = deck.undo(today)
     :resume(id) => _ = deck.resume(id, today)
     :set_limit(limit) => deck.set_new_per_day(limit)
     :spread_backlog => _ = deck.spread_backlog(today)

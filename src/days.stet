@@ -1,8 +1,9 @@
-// What has been asked on one day, which decides what else may be asked.
+// What has been asked and graded on one day, which decides what else may be asked or undone.
 import json { Json }
 import ./cards { Card, Id }
 import ./notes { Mark }
 import ./rewrites { Rewrite }
+import ./schedule { Grade, Progress }
 
 // A restarted card counts as another new card. If its answer was changed and then changed back,
 // only the number of `events` in its history tells the two apart. An undo doesn't make it another.
@@ -12,10 +13,21 @@ pub fn NewCard.new(id: Id, card: Card) -> NewCard {
   NewCard { id, answer: card.mark.answer, events: card.standing_history().size }
 }
 
+// A grade, with its card's progress `before` it, and the number of `events` in the card's history
+// just after it.
+pub data Graded { id: Id, grade: Grade, before: Progress, events: Size }
+
+// A grade can be undone while it ends its card's history. Being undone adds an event, and so does
+// being resumed or restarted.
+pub fn Graded.can_be_undone(self, cards: Map<Id, Card>) -> Bool {
+  cards.get(@id) is some(card) and card.history.size == @events
+}
+
 pub type DayLog {
   // For each sentence or list that was shown, the one card that may be asked from it.
   pub readonly sentences: Map<Text, Id> = Map(),
   pub readonly new_cards: List<NewCard> = [],
+  pub readonly grades: List<Graded> = [],  // in the order in which they were given
 }
   claim every method { keeps_log(old self, self) }
 
@@ -119,6 +131,8 @@ pub fn DayLog.reserve_turns(edit self, mark: Mark, id: Id) {
 fn DayLog.reserve(edit self, sentence: Str, id: Id) {
   if not @sentences.has(sentence) { @sentences[sentence] = id }
 }
+
+pub fn DayLog.add_grade(edit self, take graded: Graded) { @grades.push(graded) }
 
 // A sentence that has been shown stays shown under its new wording.
 pub fn DayLog.follow(edit self, rewrites: [Rewrite]) {

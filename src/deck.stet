@@ -5,7 +5,7 @@ import json { Json }
 import time { Date }
 import ./backlog { Delay, Scope, Spread }
 import ./cards { Card, Id, is_answered, is_followed, is_put_off, is_resumed, keeps_history }
-import ./days { DayLog, NewCard, keeps_log }
+import ./days { DayLog, Graded, NewCard, keeps_log }
 import ./notes { Mark, Survey, are_siblings }
 import ./pairing { Pairing, are_distinct, ask_the_same, is_replaceable, is_sure, pair }
 import ./rewrites
@@ -404,12 +404,23 @@ pub fn Deck.answer(edit self, id: Id, shown: Card, grade: Grade, today: Today) -
   card = @cards.get(id) else return false
   is_as_shown = card.mark.has_answer_of(shown.mark) and card.history == shown.history
   if not is_as_shown { return false }
+  progress = card.progress
   @cards[id].answer(grade, today)
 
   // If the question was left open overnight, its sentence has been seen on this day too.
   begin_day(edit @days, today)
   @days[today].reserve_turns(@cards[id].mark, id)
+  @days[today].add_grade(Graded { id, grade, before: progress, events: @cards[id].history.size })
   true
+}
+
+// Takes back the last of today's grades that can be undone, and returns it. The day's log stays as
+// it is, so the card still has its sentence's turn and its place among the new cards.
+pub fn Deck.undo(edit self, today: Date) -> Graded? {
+  log = try @days.get(today)
+  graded = copy try log.grades.last_where(it => it.can_be_undone(@cards))
+  @cards[graded.id].undo(graded.before, today)
+  graded
 }
 
 // Returns false if there's no such card, or it isn't suspended.

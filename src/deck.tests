@@ -1024,3 +1024,121 @@ test "a card that left before contexts were saved doesn't take a renamed card's 
   deck.edit_notes("", "# B\nOwner: <Ann>")
   expect deck.tour() == "2=B:Ann"
 }
+
+// Undoes all that it can, and returns the cards' ids.
+fn Deck.undo_all(edit self, on: Int) -> ignorable List<Id> {
+  var ids = List<Id>()
+  while @undo(day(on)) is some(graded) { ids.push(graded.id) }
+  ids
+}
+
+test "undo takes back today's grades from the last to the first, and no earlier day's" {
+  var deck = deck_of("Use <Go>. Ask <Ann>. Tell <Bob>.")
+  for id in [2, 3, 1] { expect deck.answer(id, copy deck.cards[id], :good, day(0)) }
+  expect deck.undo_all(1) == []
+  expect deck.undo_all(0) == [1, 3, 2] and deck.summary() == "1=Go* 2=Ann* 3=Bob*"
+  expect deck.study(0) == "Go Ann Bob" and deck.study(2) == "Go Ann Bob"
+  expect deck.undo_all(2) == [3, 2, 1]
+}
+
+test "a day's grades can be undone when the date comes back to it, unless they've been followed" {
+  var deck = deck_of("Use <Go>. Ask <Ann>.")
+  deck.study(0)
+  expect deck.answer(2, copy deck.cards[2], :good, day(9000))
+  expect deck.undo_all(0) == [1]
+}
+
+test "undoing a grade and giving another is like giving that one first" (
+  earlier: List<Grade>,
+  wrong: List<Grade>,
+  meant: Grade,
+) {
+  var deck = deck_of("Use <Go>."), today = 0
+  for grade in earlier.first_items(12) {
+    deck.study(today, grade)
+    today += 2 * deck.cards[1].progress.gap
+    _ = deck.resume(1, day(today))
+  }
+
+  var direct = copy deck
+  direct.study(today, meant)
+  for grade in wrong {
+    expect deck.study(today, grade) == "Go" and deck.undo_all(today) == [1]
+  }
+
+  expect deck.study(today, meant) == "Go" and deck.cards[1].progress == direct.cards[1].progress
+}
+
+test "an undone new card is asked again, and makes no room for another or for its sibling" {
+  var deck = deck_of("We run <Go> on <Linux>. Ask <Ann>.", new_per_day: 1)
+  expect deck.study(0) == "Go" and deck.undo_all(0) == [1]
+  deck.set_new_per_day(each(0, 1))
+  expect deck.study(0) == "Go" and deck.undo_all(0) == [1]
+  deck.set_new_per_day(2)
+  expect deck.study(0) == "Go Ann"
+}
+
+test "so is one that had been restarted" {
+  var deck = deck_of("Use <Go>. Ask <Ann>.", new_per_day: 1)
+  deck.study(0)
+  deck.edit_notes("Use <Rust>. Ask <Ann>.", on: 1)
+  expect deck.study(1) == "Rust" and deck.undo_all(1) == [1] and deck.study(1) == "Rust"
+}
+
+test "an undone card isn't put off with a backlog" {
+  var deck = studied(many_facts(25))
+  expect deck.ask(25, day(30)) and deck.answer(25, copy deck.cards[25], :again, day(30))
+  expect deck.undo_all(30) == [25] and deck.spread_backlog(day(30)) == Spread { cards: 24, days: 3 }
+  expect deck.queue(day(30)).has(25)
+}
+
+test "undo passes over a card that has been resumed, but not its next grade" {
+  var deck = deck_of("Use <Go>. Ask <Ann>.")
+  for on in 0..5 { deck.study(on, :again) }
+  expect deck.resume(2, day(4))
+  resumed = deck.cards[2].progress
+  is_answered_again = each(false, true)
+  if is_answered_again { expect deck.study(4) == "Ann" }
+  expect deck.undo_all(4) == if is_answered_again { [2, 1][..] } else { [1][..] }
+  expect deck.cards[2].progress == resumed and deck.cards[1].progress.misses == 4
+}
+
+test "undo doesn't give a restarted card its old schedule" {
+  var deck = studied("Use <Go>. Ask <Ann>.")
+  deck.study(2)
+  deck.edit_notes("Use <Go>. Ask <Bob>.", on: 2)
+  if each(false, true) { deck.edit_notes("Use <Go>. Ask <Ann>.", on: 2) }
+  expect deck.undo_all(2) == [1] and deck.cards[2].progress == Progress {}
+}
+
+test "undo follows a card that has been reworded, moved or cut" {
+  var deck = studied("We deploy on <Tuesday>.")
+  deck.study(2, :again)
+  edited = each("We deploy on <Tuesday>.", "# Ops\nDeploys are on <Tuesday>.")
+  deck.edit_notes("", each("", edited), on: 2)
+  expect deck.undo_all(2) == [1]
+  deck.edit_notes("", edited, on: 2)
+  expect deck.cards[1].progress == Progress { state: :due(day(2)), gap: 2 }
+  expect deck.study(2) == "Tuesday"
+}
+
+test "an undone card waits if an edit has joined it to another that was asked" {
+  var deck = deck_of("We run <Go>. We run on <Linux>.")
+  expect deck.study(0) == "Go Linux"
+  deck.edit_notes("We run <Go> on <Linux>.")
+  expect deck.undo_all(0) == [2, 1] and deck.study(0) == "Go"
+}
+
+test "a new card that was left open overnight needs a place in the day that it's undone on" {
+  var deck = deck_of("Use <Go>. Ask <Ann>.", new_per_day: 1)
+  expect deck.ask(1, day(0)) and deck.answer(1, copy deck.cards[1], :good, day(1))
+  expect deck.study(1) == "Ann" and deck.undo_all(1) == [2, 1] and deck.study(1) == "Ann"
+}
+
+test "a copy whose grade was undone keeps its own history" {
+  var deck = studied("# Inbox\nPort: <80>")
+  deck.edit_notes("# Inbox\nPort: <80>", "# Staging\nPort: <80>")
+  expect deck.study(1) == "80" and deck.undo_all(1) == [2]
+  expect deck.edit_notes("", "# Staging\nPort: <80>") == Changes { gone: 1 }
+  expect deck.tour() == "2=Staging:80*" and deck.cards[2].history.size == 2
+}
