@@ -30,6 +30,7 @@ data Options {
 
 type Command =
   | review(Review)             // ask the cards that are due today
+  | undo                       // take back the last grade that you gave today
   | forecast(Forecast)         // show how many cards the coming days will have
   | list                       // list the cards, and when each is due
   | show(id: Id)               // show a card with its answer and its history
@@ -86,6 +87,7 @@ fn run(options: Options) {
   (deck, today) = load(notes)
   match options.command {
     :review(review) => session.run(notes, if review.all { :all } else { :share })
+    :undo => undo(notes)
     :forecast(Forecast { days }) =>
       io.write_stdout(reports.forecast(forecast.workloads(deck, today, days)))
     :list => io.write_stdout(reports.list(deck, today))
@@ -110,6 +112,12 @@ fn run(options: Options) {
       io.write_stdout("New cards a day: {wanted else deck.new_per_day}\n")
     }
   }
+}
+
+fn undo(notes: Path) {
+  undone = store.change(notes, (edit deck, today) => deck.undo(today))
+  graded = undone else fail store.Failure { message: "nothing to undo" }
+  io.write_stdout("Took back \"{graded.grade.name}\" for card {graded.id}.\n")
 }
 
 fn main() -> u8 {

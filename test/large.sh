@@ -16,6 +16,7 @@ write_notes old 'is run by'
 [ "$("$PROGRAM" list | wc -l)" -eq 20001 ]
 "$PROGRAM" limit 20000
 printf '\n3\n\n3\n' | "$PROGRAM" review | grep -F 'Stopped with'
+"$PROGRAM" undo | grep -Fx 'Took back "good" for card 3.'
 [ "$("$PROGRAM" forecast --days 90 | wc -l)" -eq 92 ]
 
 rm old*.md

@@ -28,13 +28,25 @@ expect_count out 'Answer: Linux' 0
 expect_count errors1 'pipe.md: skipped' 1
 [ "$(cat notes/stack.md notes/z.txt | cksum)" = "$before" ]
 
+# Twelve undos at once take back those ten grades, each once, and the cards are asked again.
+for run in $(seq 12); do "$PROGRAM" undo --notes notes > "undo$run" 2>&1 & done
+wait
+cat undo* > out
+expect_count out 'nothing to undo' 2
+grep -F 'Took back "good" for card' out | sort -u > distinct
+expect_count distinct 'Took back' 10
+yes 3 | "$PROGRAM" --notes notes review > out
+expect_count out 'Next on' 10
+expect_count out 'Answer: Linux' 0
+
 # The card is followed to its new file and wording, and restarts with a new answer.
 cd notes
 rm stack.md
 echo 'Our services run {{Go}} under {{Linux}}.' > moved.md
 "$PROGRAM" show 1 > ../out
 expect_count ../out 'moved.md:1' 1
-expect_count ../out '  good' 1
+expect_count ../out '  good' 2
+expect_count ../out '  taken back' 1
 echo 'Our services run {{Rust}} under {{Linux}}.' > moved.md
 "$PROGRAM" show 1 > ../out
 expect_count ../out 'Due:      new' 1
