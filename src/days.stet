@@ -4,13 +4,14 @@ import ./cards { Card, Id }
 import ./notes { Mark }
 import ./rewrites { Rewrite }
 import ./schedule { Grade, Progress }
+import ./wording { without_layout }
 
 // A restarted card counts as another new card. If its answer was changed and then changed back,
 // only the number of `events` in its history tells the two apart. An undo doesn't make it another.
 pub data NewCard { id: Id, answer: Text, events: Size = 0 }
 
 pub fn NewCard.new(id: Id, card: Card) -> NewCard {
-  NewCard { id, answer: card.mark.answer, events: card.standing_history().size }
+  NewCard { id, answer: without_layout(card.mark.answer), events: card.standing_history().size }
 }
 
 // A grade, with its card's progress `before` it, and the number of `events` in the card's history
@@ -110,14 +111,20 @@ pub fn DayLog.admit(edit self, id: Id, card: Card, new_limit: Size) -> Bool {
 
   if @sentences.get(card.mark.sentence) is some(other) and other != id { return false }
   if @sentences.get(card.mark.group()) is some(other) and other != id { return false }
-  counted = NewCard(id, card)
-  if card.progress.state is :new and not @new_cards.has(counted) {
+  if card.progress.state is :new and not @has_counted(id, card) {
     if @new_cards.size >= new_limit { return false }
-    @new_cards.push(counted)
+    @new_cards.push(NewCard(id, card))
   }
 
   @reserve_turns(card.mark, id)
   true
+}
+
+// The ids are compared first, since making a NewCard of every card that waits would be slow.
+fn DayLog.has_counted(self, id: Id, card: Card) -> Bool {
+  claim result == @new_cards.has(NewCard(id, card))
+
+  @new_cards.any(counted => counted.id == id and counted == NewCard(id, card))
 }
 
 // Keeps the mark's sentence and its list for this card, or for one that has either of them already.

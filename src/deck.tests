@@ -1085,6 +1085,13 @@ test "so is one that had been restarted" {
   expect deck.study(1) == "Rust" and deck.undo_all(1) == [1] and deck.study(1) == "Rust"
 }
 
+test "and one whose answer has been wrapped differently since" {
+  var deck = deck_of("Q: Port?\nA: It is 80. Or 443.", new_per_day: 1)
+  deck.study(0)
+  deck.edit_notes("Q: Port?\nA: It is\n80. Or 443.")
+  expect deck.undo_all(0) == [1] and deck.queue(day(0)) == [1]
+}
+
 test "an undone card isn't put off with a backlog" {
   var deck = studied(many_facts(25))
   expect deck.ask(25, day(30)) and deck.answer(25, copy deck.cards[25], :again, day(30))
