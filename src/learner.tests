@@ -1,9 +1,9 @@
 // Plays a learner who edits notes and studies in any order, and checks the rules from their side.
 // The learner knows which blank is which, and the deck has to work that out from the text.
-import ./cards { Card, Happening }
+import ./cards { Card, Event, Id }
 import ./deck { Deck }
 import ./helpers { day, notes_in }
-import ./schedule { Grade }
+import ./schedule { Grade, Progress }
 
 type Topic = Int where 0 <= it < 3
 type Side = Int where 0 <= it < 2
@@ -32,6 +32,7 @@ type Step =
   | look_and_quit
   | answer_one(Grade)
   | answer_all(Grade)
+  | undo
   | sleep
   | vacation
 
@@ -62,6 +63,9 @@ fn Sentence.spot(self, side: Side) -> Spot? {
   Spot { is_reworded: @is_reworded, is_moved: @is_moved, version: @blanks[side].version }
 }
 
+// A grade that the learner gave today, and the card as it was shown.
+data Given { id: Id, shown: Card, grade: Grade, topic: Topic, side: Side }
+
 type Learner {
   deck: Deck = Deck(),
   sentences: [Sentence; 3],
@@ -69,6 +73,7 @@ type Learner {
   limit: Int = 10,
   new_today: Set<Text> = Set(),
   answers_given: Int = 0,
+  undoable: List<Given> = [],
   has_edited_today: Bool = false,
 }
 
@@ -130,12 +135,32 @@ fn Learner.take_card(edit self, grade: Grade?) -> ignorable Bool {
     expect @deck.answer(id, card, given, day(@today))
     sentence.blanks[side].grades.push(given)
     @answers_given += 1
+    @undoable.push(Given { id, shown: card, grade: given, topic, side })
   }
 
   true
 }
 
+fn Learner.undo(edit self) {
+  var expected = copy @deck.cards
+  undone = @deck.undo(day(@today))
+  expect undone?.id == @undoable.last()?.id and undone?.grade == @undoable.last()?.grade
+  if @undoable.pop() is some(given) {
+    edit card = expected[given.id]
+    card.progress = given.shown.progress
+    if card.progress.state is not :new { card.progress.state = :due(day(@today)) }
+    card.history.push(Event { date: day(@today), what: :undone })
+    if card.is_in_notes and not @has_edited_today { expect @deck.queue(day(@today)).has(given.id) }
+    if card.mark.answer == @answer_of(given.topic, given.side) {
+      _ = @sentences[given.topic].blanks[given.side].grades.pop()
+    }
+  }
+
+  expect @deck.cards == expected
+}
+
 fn Learner.pass_days(edit self, days: Int) {
+  @undoable.clear()
   @today += days
   @new_today.clear()
   @has_edited_today = false
@@ -174,6 +199,10 @@ fn Learner.take_step(edit self, step: Step) {
       while @take_card(grade) {}
       @check_nothing_is_left_out()
     }
+    :undo => {
+      @read_notes()
+      @undo()
+    }
     :sleep => @pass_days(1)
     :vacation => @pass_days(30)
   }
@@ -197,6 +226,8 @@ fn Learner.read_notes(edit self) {
 
   notes = notes_in(@file(false), @file(true))
   _ = @deck.follow_notes(notes.marks, notes.survey, day(@today))
+  cards = @deck.cards
+  @undoable = @undoable.filter(it => cards[it.id].mark.answer == it.shown.mark.answer)
   @check_histories()
 }
 
@@ -302,15 +333,34 @@ fn Learner.check_histories(self) {
       card = found.first() else continue
       start =
         card.history.find_last_where(event => event.what is :restarted).map(at => at + 1) else 0
-      answers = card.history[start..].map(event => event.what)
+      answers = standing_grades(card.history[start..])
       expect (card.progress.state is :new) == answers.is_empty()
       if blank.is_in_doubt {
         expect answers.size <= blank.grades.size
       } else {
-        expect answers == blank.grades.map(grade => Happening.answered(grade))
+        expect answers == blank.grades
       }
+
+      // Its schedule is what those grades alone would make it.
+      var replayed = Progress {}
+      for grade in answers { replayed = replayed.after(grade, day(@today)) }
+      expect card.progress == Progress { ..replayed, state: card.progress.state }
+      expect (card.progress.state is :suspended) == (replayed.state is :suspended)
     }
   }
+}
+
+fn standing_grades(events: [Event]) -> List<Grade> {
+  var grades = List<Grade>()
+  for event in events {
+    if event.what is :answered(grade) {
+      grades.push(grade)
+    } else {
+      expect event.what is :undone and grades.pop() is not none
+    }
+  }
+
+  grades
 }
 
 // After a whole session, a card that's still new or due is held back by one of the daily rules. On
@@ -370,4 +420,13 @@ test "they hold for every way to edit three studied facts at once" {
   learner.take_steps(edits(0) + edits(1) + edits(2) + [:answer_all(:good)])
   for edit sentence in learner.sentences { sentence.is_cut = false }
   learner.take_steps([:answer_all(:good), :vacation, :answer_all(:good)])
+}
+
+test "they hold when grades are undone after any edit to two of the facts" {
+  var learner = Learner([each(Style.alike, :question, :label); 3])
+  if each(false, true) { learner.take_steps([:answer_all(:good), :vacation]) }
+  learner.take_step(:answer_all(:again))
+  learner.take_steps(edits(0) + edits(2) + [:undo, :undo, :answer_one(:easy), :undo, :undo, :undo])
+  for edit sentence in learner.sentences { sentence.is_cut = false }
+  learner.take_steps([:answer_all(:good), :sleep, :undo, :answer_all(:good)])
 }
