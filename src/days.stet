@@ -1,6 +1,7 @@
 // What has been asked and graded on one day, which decides what else may be asked or undone.
 import json { Json }
-import ./cards { Card, Id }
+import time { Date }
+import ./cards { Card, Event, Id }
 import ./notes { Mark }
 import ./rewrites { Rewrite }
 import ./schedule { Grade, Progress }
@@ -14,14 +15,14 @@ pub fn NewCard.new(id: Id, card: Card) -> NewCard {
   NewCard { id, answer: without_layout(card.mark.answer), events: card.standing_history().size }
 }
 
-// A grade, with its card's progress `before` it, and the number of `events` in the card's history
-// just after it.
-pub data Graded { id: Id, grade: Grade, before: Progress, events: Size }
+// A grade, with its card's progress `before` it.
+pub data Graded { id: Id, grade: Grade, before: Progress }
 
 // A grade can be undone while it ends its card's history. Being undone adds an event, and so does
 // being resumed or restarted.
-pub fn Graded.can_be_undone(self, cards: Map<Id, Card>) -> Bool {
-  cards.get(@id) is some(card) and card.history.size == @events
+pub fn Graded.can_be_undone(self, cards: Map<Id, Card>, today: Date) -> Bool {
+  cards.get(@id) is some(card)
+    and card.history.last() == Event { date: today, what: :answered(@grade) }
 }
 
 pub type DayLog {

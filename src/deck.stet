@@ -410,7 +410,7 @@ pub fn Deck.answer(edit self, id: Id, shown: Card, grade: Grade, today: Today) -
   // If the question was left open overnight, its sentence has been seen on this day too.
   begin_day(edit @days, today)
   @days[today].reserve_turns(@cards[id].mark, id)
-  @days[today].add_grade(Graded { id, grade, before: progress, events: @cards[id].history.size })
+  @days[today].add_grade(Graded { id, grade, before: progress })
   true
 }
 
@@ -418,7 +418,7 @@ pub fn Deck.answer(edit self, id: Id, shown: Card, grade: Grade, today: Today) -
 // it is, so the card still has its sentence's turn and its place among the new cards.
 pub fn Deck.undo(edit self, today: Date) -> Graded? {
   log = try @days.get(today)
-  graded = copy try log.grades.last_where(it => it.can_be_undone(@cards))
+  graded = copy try log.grades.last_where(it => it.can_be_undone(@cards, today))
   @cards[graded.id].undo(graded.before, today)
   graded
 }
