@@ -29,7 +29,10 @@ pub spec fn is_followed(was: Card, now: Card) -> Bool {
   if now.mark.has_answer_of(was.mark) {
     now.progress == was.progress and now.history == was.history
   } else {
-    now.progress == Progress {} and keeps_history(was, now)
+    now.progress == Progress {}
+      and keeps_history(was, now)
+      and (was.progress.state is :new
+        or (now.history.last() is some(event) and event.what is :restarted))
   }
 }
 

@@ -20,6 +20,12 @@ fn perform(edit deck: Deck, operation: Operation, today: Today) -> Bool {
 
   claim if operation is :ask(id, _) and is_held_back(old deck, id, today) { not result }
 
+  // A day's grades are only added to, and each new one lengthens its card's history.
+  claim keeps_grades(old deck, deck, today)
+  claim every id, was in (old deck).cards {
+    was.history.is_empty() or (deck.cards.has(id) and keeps_history(was, deck.cards[id]))
+  }
+
   match operation {
     :ask(id, scope) => return deck.cards.has(id) and deck.ask(id, today, scope)
     :read_notes(marks, survey) => _ = deck.follow_notes(marks, survey, today)
@@ -89,8 +95,9 @@ pub fn new_cards_shown(
 
     if perform(edit deck, operation, today)
         and operation is :ask(id, _)
-        and deck.cards[id].progress.state is :new {
-      shown.push_unique(NewCard(id, deck.cards[id]))
+        and deck.cards[id].progress.state is :new
+        and not is_counted(shown, id, deck.cards[id]) {
+      shown.push(NewCard(id, deck.cards[id]))
     }
   }
 

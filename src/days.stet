@@ -1,7 +1,7 @@
 // What has been asked and graded on one day, which decides what else may be asked or undone.
 import json { Json }
 import time { Date }
-import ./cards { Card, Event, Id }
+import ./cards { Card, Event, Id, standing_size }
 import ./notes { Mark }
 import ./rewrites { Rewrite }
 import ./schedule { Grade, Progress }
@@ -12,7 +12,28 @@ import ./wording { without_layout }
 pub data NewCard { id: Id, answer: Text, events: Size = 0 }
 
 pub fn NewCard.new(id: Id, card: Card) -> NewCard {
-  NewCard { id, answer: without_layout(card.mark.answer), events: card.standing_history().size }
+  NewCard { id, answer: card.mark.answer, events: card.standing_history().size }
+}
+
+// The card is among these new cards, however its answer is now spaced.
+pub spec fn is_among(new_cards: [NewCard], id: Id, card: Card) -> Bool {
+  any it in new_cards {
+    it.id == id
+      and it.events == standing_size(card.history)
+      and (it.answer == card.mark.answer
+        or without_layout(it.answer) == without_layout(card.mark.answer))
+  }
+}
+
+pub fn is_counted(new_cards: [NewCard], id: Id, card: Card) -> Bool {
+  claim result == is_among(new_cards, id, card)
+
+  answer = card.mark.answer
+  new_cards.any(it => {
+    it.id == id
+      and it.events == card.standing_history().size
+      and (it.answer == answer or without_layout(it.answer) == without_layout(answer))
+  })
 }
 
 // A grade, with its card's progress `before` it.
@@ -32,6 +53,7 @@ pub type DayLog {
   pub readonly grades: List<Graded> = [],  // in the order in which they were given
 }
   claim every method { keeps_log(old self, self) }
+  claim every method except [add_grade] { @grades == old @grades }
 
 // Nothing has freed a sentence for another blank, or given back a place for a new card.
 pub spec fn keeps_log(was: DayLog, now: DayLog) -> Bool {
@@ -62,13 +84,13 @@ pub spec fn DayLog.allows(self, id: Id, card: Card, new_limit: Int) -> Bool {
   is_sentence_free
     and is_list_free
     and (card.progress.state is not :new
-      or @new_cards.has(NewCard(id, card))
+      or is_among(@new_cards, id, card)
       or @new_cards.size < new_limit)
 }
 
 // Whether showing the card would use up one of the day's places for new cards.
 pub spec fn DayLog.would_count(self, id: Id, card: Card) -> Bool {
-  card.progress.state is :new and not @new_cards.has(NewCard(id, card))
+  card.progress.state is :new and not is_among(@new_cards, id, card)
 }
 
 // The day's new cards once this card has been shown.
@@ -102,7 +124,7 @@ pub spec fn DayLog.has_shown_all(self, later: DayLog) -> Bool {
 pub fn DayLog.admit(edit self, id: Id, card: Card, new_limit: Size) -> Bool {
   claim result == (old self).allows(id, card, new_limit)
   claim if result { @is_kept_for(card.mark, id) } else { identical(self, old self) }
-  claim if result and card.progress.state is :new { @new_cards.has(NewCard(id, card)) }
+  claim if result and card.progress.state is :new { is_among(@new_cards, id, card) }
 
   claim @new_cards.size <= max(new_limit, (old @new_cards).size)
 
@@ -112,20 +134,13 @@ pub fn DayLog.admit(edit self, id: Id, card: Card, new_limit: Size) -> Bool {
 
   if @sentences.get(card.mark.sentence) is some(other) and other != id { return false }
   if @sentences.get(card.mark.group()) is some(other) and other != id { return false }
-  if card.progress.state is :new and not @has_counted(id, card) {
+  if card.progress.state is :new and not is_counted(@new_cards, id, card) {
     if @new_cards.size >= new_limit { return false }
     @new_cards.push(NewCard(id, card))
   }
 
   @reserve_turns(card.mark, id)
   true
-}
-
-// The ids are compared first, since making a NewCard of every card that waits would be slow.
-fn DayLog.has_counted(self, id: Id, card: Card) -> Bool {
-  claim result == @new_cards.has(NewCard(id, card))
-
-  @new_cards.any(counted => counted.id == id and counted == NewCard(id, card))
 }
 
 // Keeps the mark's sentence and its list for this card, or for one that has either of them already.

@@ -1,15 +1,18 @@
 // All that's remembered about a folder of notes, and every way in which that can change.
-part daily_rules
+part daily_rules, undo_rules
 
 import json { Json }
 import time { Date }
 import ./backlog { Delay, Scope, Spread }
-import ./cards { Card, Id, is_answered, is_followed, is_put_off, is_resumed, keeps_history }
-import ./days { DayLog, Graded, NewCard, keeps_log }
+import ./cards {
+  Card, Event, Id, is_answered, is_followed, is_put_off, is_resumed, is_undone, keeps_history,
+  standing_size,
+}
+import ./days { DayLog, Graded, NewCard, is_among, is_counted, keeps_log }
 import ./notes { Mark, Survey, are_siblings }
 import ./pairing { Pairing, are_distinct, ask_the_same, is_replaceable, is_sure, pair }
 import ./rewrites
-import ./schedule { Grade, Today }
+import ./schedule { Grade, Progress, Today }
 
 // Older days' logs are kept in case the date goes back, as it does in travel or when a clock is
 // set.
@@ -125,6 +128,9 @@ pub fn Deck.follow_notes(edit self, marks: [Mark], survey: Survey, today: Today)
   // No edit makes room for more new cards.
   claim every date, log in old @days { @days.has(date) and @days[date].new_cards == log.new_cards }
 
+  // Nor does it change the record of a day's grades.
+  claim every date, log in old @days { @days[date].grades == log.grades }
+
   // A card whose sentence or list has been shown has a shown one after the edit too, and no edit
   // gives a sentence to a card that hadn't been shown.
   claim every date, log in old @days {
@@ -188,6 +194,7 @@ fn add_cards(edit cards: Map<Id, Card>, edit next_id: Id, marks: [Mark]) {
 
 fn follow_sentences(edit days: Map<Date, DayLog>, cards: Map<Id, Card>, pairing: Pairing) {
   claim every date, log in old days { days.has(date) and days[date].new_cards == log.new_cards }
+  claim every date, log in old days { days[date].grades == log.grades }
   claim every date, log in old days { keeps_log(log, days[date]) and log.has_shown_all(days[date]) }
   claim every date, log in old days {
     every id, mark in pairing.followed {
@@ -297,6 +304,14 @@ pub fn Deck.queue(self, today: Date, scope: Scope = :share) -> List<Id> {
       }
     }
 
+    spec card = @cards[id]
+    prove every it in queue { may_precede(@cards[it], card, today) }
+    prove if trial.would_count(id, card) { log.would_count(id, card) }
+    prove if log.allows(id, card, @new_per_day) and not trial.allows(id, card, @new_per_day) {
+      gives_way(card, queue, @cards, today)
+        or (log.would_count(id, card) and trial.new_cards.size >= @new_per_day)
+    }
+
     if trial.admit(id, @cards[id], @new_per_day) { queue.push(id) }
   }
 
@@ -354,7 +369,7 @@ pub fn Deck.ask(edit self, id: Id, today: Date, scope: Scope = :share) -> Bool {
   spec before = (old self).log_of(today)
   claim result == (card.is_waiting(today, scope) and before.allows(id, card, @new_per_day))
   claim if result { @days[today].is_kept_for(card.mark, id) }
-  claim if result and card.progress.state is :new { @days[today].new_cards.has(NewCard(id, card)) }
+  claim if result and card.progress.state is :new { is_among(@days[today].new_cards, id, card) }
 
   claim @log_of(today).new_cards.size <= max(@new_per_day, before.new_cards.size)
   claim @log_of(today).new_cards
@@ -364,6 +379,7 @@ pub fn Deck.ask(edit self, id: Id, today: Date, scope: Scope = :share) -> Bool {
   }
 
   claim @log_of(today).holds_no_more_than(before, card)
+  claim @log_of(today).grades == before.grades
   claim identical(@cards, old @cards) and begins_only(old @days, @days, today)
 
   if not @cards[id].is_waiting(today, scope) { return false }
@@ -399,6 +415,11 @@ pub fn Deck.answer(edit self, id: Id, shown: Card, grade: Grade, today: Today) -
   }
 
   claim if result { @log_of(today).holds_no_more_than(before, @cards[id]) }
+  claim if result {
+    @log_of(today).grades
+      == before.grades + [Graded { id, grade, before: (old @cards)[id].progress }]
+  }
+
   claim begins_only(old @days, @days, today)
 
   card = @cards.get(id) else return false
@@ -414,9 +435,34 @@ pub fn Deck.answer(edit self, id: Id, shown: Card, grade: Grade, today: Today) -
   true
 }
 
+// The last thing that happened to the card is that it got this grade today.
+pub spec fn ends_history(graded: Graded, cards: Map<Id, Card>, today: Date) -> Bool {
+  cards.has(graded.id)
+    and cards[graded.id].history.last() is some(event)
+    and event.date == today
+    and event.what == :answered(graded.grade)
+}
+
 // Takes back the last of today's grades that can be undone, and returns it. The day's log stays as
 // it is, so the card still has its sentence's turn and its place among the new cards.
 pub fn Deck.undo(edit self, today: Date) -> Graded? {
+  spec grades = (old self).log_of(today).grades
+  claim (result is none) == every it in grades { not ends_history(it, old @cards, today) }
+  claim if result is some(graded) {
+    any at, it in grades {
+      it == graded and ends_history(it, old @cards, today) and every later in at + 1..grades.size {
+        not ends_history(grades[later], old @cards, today)
+      }
+    }
+  }
+
+  claim if result is some(graded) {
+    is_undone((old @cards)[graded.id], @cards[graded.id], graded.before, today)
+      and are_others_alone(old @cards, @cards, graded.id)
+  } else {
+    identical(self, old self)
+  }
+
   log = try @days.get(today)
   graded = copy try log.grades.last_where(it => it.can_be_undone(@cards, today))
   @cards[graded.id].undo(graded.before, today)
