@@ -99,11 +99,11 @@ pub fn Deck.follow_notes(edit self, marks: [Mark], survey: Survey, today: Today)
     if card.is_in_notes { marks.has(card.mark) }
   }
 
-  // A card that's moved, or pasted back, keeps its id, its schedule and its history, unless it has
-  // never been answered and may be the copy of one that has.
+  // A card that's moved, or pasted back, keeps its id, its schedule and its history, unless it's an
+  // unanswered copy of one that has been answered and may have just been deleted.
   claim every id, was in old @cards {
     every mark in marks {
-      if is_sure(id, old @cards, mark, marks) and not is_replaceable(was, old @cards) {
+      if is_sure(id, old @cards, mark, marks) and not is_replaceable(was, old @cards, marks) {
         @cards.has(id) and is_moved(was, @cards[id], mark)
       }
     }

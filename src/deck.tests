@@ -843,6 +843,13 @@ test "an original that's only edited leaves its copy alone" {
   expect deck.tour() == "{expected} 2=Staging:80*"
 }
 
+test "a moved card that shares just its answer with a deleted one is no copy of it" {
+  var deck = studied("# Staging\nPort: <80>")
+  deck.edit_notes("# Staging\nPort: <80>\n# Limits\nWorkers: <80>")
+  deck.edit_notes("", "# {each("Limits", "Quotas")}\nWorkers: <80>")
+  expect deck.summary() == "2=80*"
+}
+
 test "a card that's given a deleted card's answer is no copy of it" {
   var deck = studied("# Staging\nPort: <80>")
   deck.edit_notes("# Staging\nPort: <80>\n# Production\nPort: <443>")

@@ -4,6 +4,7 @@ import ./cards { Card, Id }
 import ./contexts { Context }
 import ./matching
 import ./notes { Mark, Survey }
+import ./wording { without_layout }
 
 pub data Pairing { followed: Map<Id, Mark> = Map(), fresh: List<Mark> = [] }
 
@@ -13,15 +14,34 @@ pub spec fn ask_the_same(a: Mark, b: Mark) -> Bool {
 }
 
 // The card may take the place of its unanswered copy.
-pub fn may_replace(card: Card, replaced: Card) -> Bool {
+fn may_replace(card: Card, replaced: Card) -> Bool {
+  claim result == is_unanswered_copy(replaced, card)
+
   replaced.history.is_empty()
     and not card.history.is_empty()
+    and card.is_in_notes
     and replaced.mark.has_answer_of(card.mark)
+    and without_layout(replaced.mark.own_prompt()) == without_layout(card.mark.own_prompt())
 }
 
-// It has never been answered, and a card that has may take its place.
-pub spec fn is_replaceable(card: Card, cards: Map<Id, Card>) -> Bool {
-  any _, other in cards { may_replace(other, card) }
+// The card has the prompt and the answer of an answered one in the notes, spacing aside, and has
+// never been answered itself. A lone item's prompt doesn't include the rest of its list.
+pub spec fn is_unanswered_copy(card: Card, original: Card) -> Bool {
+  prompt = if card.mark.is_lone_item() { "[...]" } else { card.mark.prompt[..] }
+  original_prompt = if original.mark.is_lone_item() { "[...]" } else { original.mark.prompt[..] }
+  without_layout(prompt) == without_layout(original_prompt)
+    and card.mark.has_answer_of(original.mark)
+    and card.history.is_empty()
+    and original.is_in_notes
+    and not original.history.is_empty()
+}
+
+// It's such a copy, and its original may have been deleted, since no mark is sure to be that one's.
+pub spec fn is_replaceable(card: Card, cards: Map<Id, Card>, marks: [Mark]) -> Bool {
+  any id, original in cards {
+    is_unanswered_copy(card, original)
+      and every mark in marks { not is_sure(id, cards, mark, marks) }
+  }
 }
 
 // No two cards ask the same thing, even if one of them has left the notes.
@@ -82,7 +102,7 @@ pub fn pair(cards: Map<Id, Card>, marks: [Mark], survey: Survey) -> Pairing {
   // A mark that a card already has goes to it, and so does one that has plainly moved.
   claim every id, card in cards {
     every mark in marks {
-      if is_sure(id, cards, mark, marks) and not is_replaceable(card, cards) {
+      if is_sure(id, cards, mark, marks) and not is_replaceable(card, cards, marks) {
         result.followed.has(id) and ask_the_same(result.followed[id], mark)
       }
     }
@@ -109,7 +129,7 @@ proof fn sure_marks_stay(cards: Map<Id, Card>, marks: [Mark], sure: Ledger, now:
   require only_replaces_copies(sure, now, cards) and owns_sure(sure, cards, marks)
   claim every id, card in cards {
     every mark in marks {
-      if is_sure(id, cards, mark, marks) and not is_replaceable(card, cards) {
+      if is_sure(id, cards, mark, marks) and not is_replaceable(card, cards, marks) {
         now.followed.has(id) and ask_the_same(now.followed[id], mark)
       }
     }
@@ -342,6 +362,7 @@ fn Ledger.replace_copies(edit self, cards: Map<Id, Card>, pairs: [(Id, Id)]) {
 
   for (id, heir) in pairs {
     invariant only_replaces_copies(old self, self, cards)
+    invariant every it, _ in old @followed { @followed.has(it) or cards[it].history.is_empty() }
 
     if cards.has(id) and cards.has(heir) and may_replace(cards[id], cards[heir]) {
       @hand_over(heir, id)
@@ -355,7 +376,8 @@ spec fn only_replaces_copies(was: Ledger, now: Ledger, cards: Map<Id, Card>) -> 
     and every key, owner in was.owners {
       now.owners.get(key) is some(id)
         and cards.has(owner)
-        and (id == owner or may_replace(cards[id], cards[owner]))
+        and (id == owner
+          or (is_unanswered_copy(cards[owner], cards[id]) and not was.followed.has(id)))
     }
 }
 
