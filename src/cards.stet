@@ -64,12 +64,7 @@ pub fn Card.standing_history(self) -> [Event] {
   claim result == @history[..standing_size(@history)]
 
   var size = @history.size
-  while size >= 2 and @history[size - 1].what is :undone {
-    invariant 0 <= size <= @history.size
-    invariant standing_size(@history[..size]) == standing_size(@history)
-
-    size -= 2
-  }
+  while size >= 2 and @history[size - 1].what is :undone { size -= 2 }
 
   @history[..size]
 }

@@ -143,6 +143,9 @@ pub fn Deck.follow_notes(edit self, marks: [Mark], survey: Survey, today: Today)
   changes = count_changes(@cards, pairing)
   follow_sentences(edit @days, @cards, pairing)
   follow_cards(edit @cards, pairing.followed, today)
+
+  // Without this step, the claim on ids takes a long search.
+  prove every id, _ in @cards { id < @next_id }
   add_cards(edit @cards, edit @next_id, pairing.fresh)
   changes
 }
@@ -354,8 +357,6 @@ fn Deck.waiting(self, today: Date, scope: Scope) -> List<Id> {
     .sorted_by(id => @cards[id].last_seen() else today)
   new_cards = waiting.filter(id => @cards[id].progress.state is :new)
   prove has_no_repeats(waiting)
-  prove has_no_repeats(reviews)
-  prove has_no_repeats(new_cards)
   prove every id in reviews { @cards[id].progress.state is not :new }
   prove every id in new_cards { @cards[id].progress.state is :new }
   prove has_no_repeats(reviews + new_cards)

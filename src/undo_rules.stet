@@ -83,7 +83,6 @@ pub fn is_asked_again(
   deck.set_new_per_day(limit)
   undone = deck.undo(today) else return false
   prove undone == Graded { id, grade, before: shown.progress }
-  prove deck.cards[id].history[..shown.history.size] == shown.history
   prove standing_size(deck.cards[id].history) == standing_size(shown.history)
   prove deck.cards[id].is_waiting(today, scopes.1)
   prove deck.days[today].is_kept_for(shown.mark, id)
