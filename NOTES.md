@@ -76,7 +76,7 @@
 - A lone blank only makes its list take one turn if it's a whole item and has a card.
 - A blank in a list with a lone blank takes both the list's turn and its own sentence's. Lists that have a card in common, or the same first 500 bytes of text, take one turn.
 - Reviews come first, those seen longest ago first, and then new cards in the order of the notes. There's no limit on reviews.
-- A card that was shown and not answered is asked again, and counts once toward that day's limit. A restarted card counts as another new card.
+- A card that was shown and not answered is asked again, and counts once toward that day's limit, even if its answer is spaced differently by then. A restarted card counts as another new card.
 - A blank that has to wait for its sentence's turn is overdue the next day.
 - A first answer gives 1, 1, 2 or 4 days. After that, hard multiplies the gap by 1.2, good by the card's ease, and easy by 1.3 times that. Ease starts at 2.5, stays from 1.3 to 3, and changes by -0.2 for again, -0.15 for hard and +0.15 for easy.
 - A backlog is spread when a session runs, at 10 a day or a seventh of it, whichever is more. That's on top of each day's own cards.

@@ -20,6 +20,7 @@ cards forecast
 |-|-|
 | `cards review` | Asks today's cards. Enter shows the answer, and you grade yourself: 1 again, 2 hard, 3 good or 4 easy. `q` stops, and each answer is saved as you give it. |
 | `cards review --all` | The same, but asks all overdue cards today, and those that a backlog put off to later days. Any that you don't answer keep their days. |
+| `cards undo` | Takes back the last grade that you gave today, in any session. Run it again for the one before. |
 | `cards forecast --days 30` | Shows the workload for the coming days, 14 by default. |
 | `cards list` | Lists the cards with their ids, and when each is due. |
 | `cards show 1` | Shows a card, its answer and its history. |
@@ -49,10 +50,11 @@ To release:
 ## What happens to a card
 - "Again" brings it back tomorrow. The other grades lengthen its gap, and the prompt shows by how much.
 - Five misses suspend it. They're forgiven whenever its gap reaches 21 days.
+- Undo its grade, and it gets back its gap, ease and misses, and is due today, or is new again. The next `review` asks it, as far as the daily rules allow, and `show` lists the grade with "taken back" below it. `undo` passes over a card that you've resumed or restarted since, and can't reach an earlier day.
 - Move it, reword it, rename its heading, or cut it today and paste it next week, and it keeps its history. So do a list's items when you add, cut or reorder the others.
 - Change its answer, and it starts again. If you move it in the same edit, to another file or out of a context that stays in the file, it's a new card.
 - Swap two cards' answers, between prompts or between contexts, and both start again, even if you reword them too.
-- Copy it to another context, and the copy is a card of its own. If you delete the original before you've answered the copy, the copy takes its history.
+- Copy it to another context, and the copy is a card of its own. If you delete the original before you've answered the copy, the copy takes its history. A grade that you've undone still counts as an answer here.
 - Two blanks from one sentence, or from one list with a lone item, are never asked on the same day. Sentences with the same words count as one.
 - More than 10 overdue cards are spread over up to 7 days, starting with those closest to being forgotten.
 
@@ -77,17 +79,20 @@ The proofs are about one deck. They start from the marks that were found in the 
 **Proved**
 - **Every mark has exactly one card,** and every card that counts as in the notes has a mark.
 - **Moving a card keeps its history and schedule,** as long as its prompt, answer and context stay the same, letter for letter. This needs a deck in which no two cards have all three the same. The program never makes two, but doesn't check a `.cards.json` that was edited by hand.
-- **So does renaming its heading, or moving it to another context,** if its prompt and answer stay the same and no other card or mark has that prompt. That leaves out lone items, and for a sentence with several blanks, a context that any card already has. Both of these rules leave out an unanswered card that has the same answer as an answered one, since it may be a copy.
+- **So does renaming its heading, or moving it to another context,** if its prompt and answer stay the same and no other card or mark has that prompt. That leaves out lone items, and for a sentence with several blanks, a context that any card already has. Both of these rules leave out an unanswered copy of an answered card, in an edit that may have deleted that original: it was in the notes, and neither rule says where it now is. A copy has the same prompt and answer, spacing aside, and any two lone blanks count as having the same prompt.
 - **A card whose answer changes starts again,** and one whose answer is the same keeps its schedule, whichever mark it's matched with. Telling a changed answer from one that's just spaced differently is only tested. A mark that's matched with no card gets a new one. An answered card that's matched with no mark is kept as it was.
-- **Two blanks from one sentence, or from one list with a lone item, aren't asked on one day.** Once one is asked, the other's card is refused for that date, through any edits, answers and other questions. That leaves out a card that had already been shown that day, before an edit joined the two.
-- **A day has no more new cards than its limit,** or than the highest limit if you change it that day. No edit gives a place back.
+- **Two blanks from one sentence, or from one list with a lone item, aren't asked on one day.** Once one is asked, the other's card is refused for that date, through any edits, answers, undos and other questions. That leaves out a card that had already been shown that day, before an edit joined the two.
+- **A day has no more new cards than its limit,** or than the highest limit if you change it that day. No edit or undo gives a place back.
 - **A date's record of what was asked is kept** until seven dates are remembered, it's the oldest, and another begins. So the two rules above hold for the last seven dates of study.
 - **No card is left out without a reason.** A new or due card is in the day's queue, unless its sentence or list is taken for that day, a sibling goes first, or it's new and the limit is used up. Among siblings, reviews go before new cards, and the one seen longest ago goes first. Whatever the clock once said, a scheduled card is never further off than its gap and a day, or a week.
 - **An answer is recorded** if the card's answer and history are as they were when it was shown. It goes into that card's history, sets its schedule and changes no other card. No operation on the deck takes anything out of a history.
+- **An undo** takes back the last grade in today's record that's still the last thing to have happened to its card, and changes nothing if there's none. Every answer goes into that record. The card gets back its gap, ease and misses, and is due today or new again. No other card changes. If the edit after a grade restarts its card, the next undo leaves that card new.
+- **Undoing a grade and giving another** leaves the schedule that the card would have had with that one first, whatever was done that day between the grade and the undo, if it added nothing to the card's history.
+- **An undone card is back in the day's queue,** even if the limit on new cards has been used up or lowered. That's proved for a card that's asked, graded and undone on one day with nothing between but a change of the limit, and only tested otherwise.
 - **A session** shows a card only after the deck has let it in and a save has succeeded. It confirms an answer only after the deck has taken that grade for that card and a save has succeeded.
-- **Gaps.** "Again" makes the gap one day and counts a miss. Any other grade lengthens it, up to ten years, and a better grade never gives a shorter gap. A card is suspended exactly at its fifth miss, and isn't asked until it's resumed or its answer changes. Misses are forgiven at a gap of 21 days, or by resuming.
+- **Gaps.** "Again" makes the gap one day and counts a miss. Any other grade lengthens it, up to ten years, and a better grade never gives a shorter gap. A card is suspended exactly at its fifth miss, and isn't asked until it's resumed, that miss is undone or its answer changes. Misses are forgiven at a gap of 21 days, or by resuming.
 - **Spreading a backlog** gives every overdue card a day in the coming week, and changes nothing else about any card.
-- **Catching up.** Neither an answer nor a backlog makes a card due before its gap ends. Whichever day it was given, such a card is waiting for `review --all` from the end of its gap, and not before. That leaves out a card that was just resumed, or answered under a clock that was more than a day ahead. The rules above on siblings, new cards and the queue hold for `--all` too.
+- **Catching up.** Neither an answer nor a backlog makes a card due before its gap ends. Whichever day it was given, such a card is waiting for `review --all` from the end of its gap, and not before. That leaves out a card that was just resumed or undone, or answered under a clock that was more than a day ahead. The rules above on siblings, new cards and the queue hold for `--all` too.
 
 The compiler also checks that the only call that can change a file is the one that saves the deck.
 
@@ -97,6 +102,7 @@ The compiler also checks that the only call that can change a file is the one th
 - All other moves and renames, such as those of "Port: [...]" under several headings, and of a list's lone items. That a copy takes its deleted original's history, and that a deck from before contexts keeps its cards.
 - Which card a reworded mark or a changed answer belongs to, and so that rewording keeps a card's history, that a card only restarts in its own file and context, and that swapped answers restart. The same goes for knowing an edited sentence or list when none of its cards is left, and for not taking other sentences for it. These are judgments (NOTES.md), and are tested against a simulated learner who makes several edits at once, to facts that share words or whole prompts, and another who edits headings and lists.
 - That the deck is saved and read back whole, and so that the rules hold across sessions that overlap, crashes and power cuts. Which date it is.
+- That `undo` reaches the deck, and names the grade once it's saved.
 - That `review --all` reaches the deck as a catching-up session, and moves no card that you don't answer.
 - That a session goes on until the queue is empty, how a backlog is divided among the days, the exact gaps, the forecast and all that's printed.
 - That no second deck is started for the same notes, even by two commands at once.
