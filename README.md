@@ -74,21 +74,24 @@ Nor can it always settle where a sentence ends. These are cut in two, so their b
 - **An uncommon abbreviation** before a capital, as in "Bldg. A", or at the end of a line.
 
 ## What's proved, and what's tested
-The proofs are about one deck. They start from the marks that were found in the notes and the deck that was read from disk, and end at the deck that's handed over to be saved.
+The proofs are about one deck. They start from the marks that were found in the notes and the deck that was read from disk, and end at the deck that's handed over to be saved. A mark is a blank or a question, and its prompt is the text that it's asked with. Siblings are blanks from one sentence, or from one list with a lone item.
+
+After an edit, the program has to judge which card each changed mark belongs to, and which sentences are the ones that were asked today. Except where a rule below says so, those judgments are only tested.
 
 **Proved**
-- **Every mark has exactly one card,** and every card that counts as in the notes has a mark.
+- **Every mark has exactly one card,** and every card that counts as in the notes has a mark. Marks with the same prompt, answer and context share a card.
 - **Moving a card keeps its history and schedule,** as long as its prompt, answer and context stay the same, letter for letter. This needs a deck in which no two cards have all three the same. The program never makes two, but doesn't check a `.cards.json` that was edited by hand.
-- **So does renaming its heading, or moving it to another context,** if its prompt and answer stay the same and no other card or mark has that prompt. That leaves out lone items, and for a sentence with several blanks, a context that any card already has. Both of these rules leave out an unanswered copy of an answered card, in an edit that may have deleted that original: it was in the notes, and neither rule says where it now is. A copy has the same prompt and answer, spacing aside, and any two lone blanks count as having the same prompt.
-- **A card whose answer changes starts again,** and one whose answer is the same keeps its schedule, whichever mark it's matched with. Telling a changed answer from one that's just spaced differently is only tested. A mark that's matched with no card gets a new one. An answered card that's matched with no mark is kept as it was.
-- **Two blanks from one sentence, or from one list with a lone item, aren't asked on one day.** Once one is asked, the other's card is refused for that date, through any edits, answers, undos and other questions. That leaves out a card that had already been shown that day, before an edit joined the two.
+- **So does renaming its heading, or moving it to another context,** if its prompt and answer stay the same and no other card or mark has that prompt. That isn't proved for a lone item, or for a sentence with several blanks that goes to a context that some card already has.
+- Both of those rules leave out a copy that you haven't answered, in an edit that may have deleted its answered original. A copy has the same prompt and answer, spacing aside, and any two lone blanks count as having the same prompt.
+- **A card that's matched with another answer starts again,** and one that's matched with the same answer keeps its schedule. Telling a changed answer from one that's just spaced differently is only tested. A mark that's matched with no card gets a new one. An answered card that's matched with no mark is kept as it was.
+- **Siblings aren't asked on one day.** Once a card is asked, the cards that are then its siblings are refused for that date, through any edits, answers, undos and other questions. That leaves out one that had already been shown that day, before an edit joined the two. That an edit which gives a sibling a new card doesn't free it is only tested.
 - **A day has no more new cards than its limit,** or than the highest limit if you change it that day. No edit or undo gives a place back.
-- **A date's record of what was asked is kept** until seven dates are remembered, it's the oldest, and another begins. So the two rules above hold for the last seven dates of study.
-- **No card is left out without a reason.** A new or due card is in the day's queue, unless its sentence or list is taken for that day, a sibling goes first, or it's new and the limit is used up. Among siblings, reviews go before new cards, and the one seen longest ago goes first. Whatever the clock once said, a scheduled card is never further off than its gap and a day, or a week.
+- **Those two daily rules hold even if the date goes back,** to any of the last seven dates of study.
+- **No card is left out without a reason.** A new or due card is in the day's queue, unless its sentence or list counts as asked that day, a sibling goes first, or it's new and the limit is used up. Among siblings, reviews go before new cards, and the one seen longest ago goes first. Whatever the clock once said, a scheduled card is never further off than its gap and a day, or a week.
 - **An answer is recorded** if the card's answer and history are as they were when it was shown. It goes into that card's history, sets its schedule and changes no other card. No operation on the deck takes anything out of a history.
 - **An undo** takes back the last grade in today's record that's still the last thing to have happened to its card, and changes nothing if there's none. Every answer goes into that record. The card gets back its gap, ease and misses, and is due today or new again. No other card changes. If the edit after a grade restarts its card, the next undo leaves that card new.
 - **Undoing a grade and giving another** leaves the schedule that the card would have had with that one first, whatever was done that day between the grade and the undo, if it added nothing to the card's history.
-- **An undone card is back in the day's queue,** even if the limit on new cards has been used up or lowered. That's proved for a card that's asked, graded and undone on one day with nothing between but a change of the limit, and only tested otherwise.
+- **A card that's asked, graded and undone straight away is back in that day's queue,** even if the limit on new cards has been used up or lowered. With an edit or other questions in between, that's only tested.
 - **A session** shows a card only after the deck has let it in and a save has succeeded. It confirms an answer only after the deck has taken that grade for that card and a save has succeeded.
 - **Gaps.** "Again" makes the gap one day and counts a miss. Any other grade lengthens it, up to ten years, and a better grade never gives a shorter gap. A card is suspended exactly at its fifth miss, and isn't asked until it's resumed, that miss is undone or its answer changes. Misses are forgiven at a gap of 21 days, or by resuming.
 - **Spreading a backlog** gives every overdue card a day in the coming week, and changes nothing else about any card.
@@ -104,7 +107,7 @@ The compiler also checks that the only call that can change a file is the one th
 - That the deck is saved and read back whole, and so that the rules hold across sessions that overlap, crashes and power cuts. Which date it is.
 - That `undo` reaches the deck, and names the grade once it's saved.
 - That `review --all` reaches the deck as a catching-up session, and moves no card that you don't answer.
-- That a session goes on until the queue is empty, how a backlog is divided among the days, the exact gaps, the forecast and all that's printed.
+- That a session goes on until the queue is empty, which grade each key gives, how a backlog is divided among the days, the exact gaps, the forecast and all that's printed.
 - That no second deck is started for the same notes, even by two commands at once.
 - That the saved file is `.cards.json`, so that the notes are never written to.
 
