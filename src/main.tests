@@ -933,3 +933,31 @@ test "whatever fails, an undo is whole or absent" with scenarios {
     check_all_or_nothing("undo", reads: ["show 1"])
   })
 }
+
+// What `list` prints, without its header.
+fn listed() -> List<Text> {
+  run_command("list").stdout.lines()[1..].map(line => "{line}")
+}
+
+test "a label directly below a list leads up to the next" with scenarios {
+  with_notes(
+    "Safe to wipe:\n- The <staging> database.\nNever wipe:\n- The <billing> database.",
+    () => {
+      write_file("b.md", marked("Who signs releases?\n- <Ann>\nWho approves leave?\n- <Bob>\n"))
+      write_file(
+        "c.md",
+        marked(
+          "- We deploy on <Tuesday> after\nthe captain signs.\n- You need\nthese:\n  - The <tag> name."
+        ),
+      )
+      expect listed() == [
+        " 1  new  a.md:2  Safe to wipe: > The [...] database.",
+        " 2  new  a.md:4  Never wipe: > The [...] database.",
+        " 3  new  b.md:2  Who signs releases? > - [...]",
+        " 4  new  b.md:4  Who approves leave? > - [...]",
+        " 5  new  c.md:1  We deploy on [...] after the captain signs.",
+        " 6  new  c.md:5  You need these: > The [...] name.",
+      ]
+    },
+  )
+}
