@@ -100,3 +100,40 @@ test "a header is for its own table, and needs its dashes" {
   expect contexts_in("| A |\n|-|\n{each("", "Prose.", "---", "- x")}\n| B |\n| <1> |") == [""]
   expect contexts_in("| A |\n|-|\n\n| B |\n|-|\n| <1> |\na <2>") == ["B", ""]
 }
+
+// What a list may hold. @ is an answer.
+table Entry | text: Str {
+  sentence  | "- The <@> database."
+  no_stop   | "- Port: <@>"
+  lone      | "- <@>"
+  numbered  | "1. <@>"
+  wrapped   | "- We deploy on <@> after\nthe captain signs."
+  hanging   | "- Ask <@> for\n  these:"
+  nested    | "- You need\nthese:\n  - The <@> name."
+  paragraph | "- Wait.\n\n  Then ask <@>"
+  question  | "- Q: Which\nport?\n- A: @"
+  steps     | "- Q: How?\nA: Like so:\n  - @"
+}
+
+type Entries = List<Entry> where 1 <= it.size <= 3
+
+test "each list is under its own label, with or without an empty line above that" (
+  lists: List<Entries>,
+) {
+  (sign, below) = each((":", "\n"), ("?", "\n"), (":**", "\n"), ("：", "\n"), (":", "\n\n"))
+  var blocks = List<Text>(), labels = List<Text>()
+  for index, entries in lists.first_items(4) {
+    label = "Label {index}{sign}"
+    blocks.push(label + below + entries.map(it => it.text.replace("@", "x{index}")).join("\n"))
+    for _ in entries { labels.push(label) }
+  }
+
+  margin = each("", "  ")
+  [tight, spaced] = ["\n", "\n\n"].map(between => {
+    marks_in("\n{blocks.join(between)}".replace("\n", "\n{margin}"))
+  })[..] else panic("there are two")
+
+  expect tight.map(mark => copy (mark.context else [])[0]) == labels
+  expect tight.map(mark => (copy mark.prompt, copy mark.answer, copy mark.context))
+    == spaced.map(mark => (copy mark.prompt, copy mark.answer, copy mark.context))
+}
