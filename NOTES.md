@@ -18,6 +18,7 @@
 10. A card's context never shows the card's own answer, and never fills in a blank.
 11. Undoing a grade and giving another leaves the card with the schedule that it would have had if I'd given that one first.
 12. An undo changes no other card's schedule.
+13. A card is asked with its own question, row or label, never another card's.
 
 ## Other rules
 ### Decks
@@ -44,7 +45,8 @@
 - A heading's `#` signs need a space after them, and an underline needs three signs. A line that's a list item, or is indented by four columns, is no heading. A blank in a heading is under the headings above that one.
 - Front matter starts with `---` on the first line and no empty line after it, and ends at the next `---` or `...`. If it never ends, it isn't front matter.
 - Whatever is indented more than an item is nested under it, including a later paragraph, a question or a table. An item's text is its first paragraph. If a later one leads up to an inner list, it comes after the item in the context.
-- A list goes on past empty lines, unless it changes there from bullets to numbers or back. Anything else that isn't indented under an item ends it.
+- A list goes on past empty lines, unless it changes there from bullets to numbers or back. Any other paragraph or block that isn't indented under an item ends it.
+- A line directly below an item is its wrapped text, unless it's a label. A label isn't indented under that item, ends in a colon or a question mark, and is followed, past any empty lines, by an item that's indented no further than that one. It ends one list and leads up to the next. A line that goes on with a blank, or with a question or an answer that the next item is part of, is no label.
 - The colon or question mark above a list may be a wide one, or have emphasis after it.
 - A question that's an item, or leads up to a list, shows as "Q: Port? A: ___". An item in an answer shows as "___".
 - A table's rows start with `|`, and it has a header if its second row is dashes. A `|` in a blank, in code or after `\` doesn't end a cell.

@@ -79,6 +79,8 @@ pub fn Layout.item(self) -> ItemId? {
   ItemId { list: list.id, index: @items[list.id].size - 1 }
 }
 
+pub fn Layout.item_depth(self) -> Int? { @lists.last()?.depth }
+
 pub fn Layout.add_empty_line(edit self) {
   @is_after_empty_line = true
   @table = :absent

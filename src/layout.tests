@@ -137,3 +137,20 @@ test "each list is under its own label, with or without an empty line above that
   expect tight.map(mark => (copy mark.prompt, copy mark.answer, copy mark.context))
     == spaced.map(mark => (copy mark.prompt, copy mark.answer, copy mark.context))
 }
+
+test "any other line below an item is wrapped" {
+  rest = each("Or:", "Or:\nso\n- c", "Or:\n  - c", "  Or:\n- c", "Or.\n- c", "Or:\n\nSo.")
+  expect marks_in("L:\n- a <1>\n{rest}")[0].prompt.starts_with("a [...] Or")
+  expect marks_in("- Is the <release\ncaptain> in?\n- c")[0].prompt == "Is the [...] in?"
+}
+
+test "a label between two inner lists leaves them under their item" {
+  expect contexts_in("- A\n  - a <1>\n  M:\n  - b <2>\n- c <3>") == ["A", "A/M:", ""]
+}
+
+test "an answer keeps a label whose list it takes in, but not one that leads up to other cards" {
+  text = "Q: Who?\nA: Test:\n- Ann\nLive:\n- "
+  expect marks_in("{text}Bob")[0].answer == "Test:\n- Ann Live:\n- Bob"
+  marks = marks_in(text + each("Ask <Bob>", "Q: Who else?\n  A: Bob"))
+  expect marks[0].answer == "Test:\n- Ann" and marks[1].context == ["Live:"]
+}

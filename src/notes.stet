@@ -103,6 +103,12 @@ fn margin_size(line: Str) -> Int {
   if line[..size].ends_with(">") and line[size..].starts_with("=") { size - 1 } else { size }
 }
 
+// The rest of the line, with single spaces.
+fn without_margin(line: Str) -> Text {
+  spaced = unicode.words(line).join(" ")
+  spaced[margin_size(spaced)..]
+}
+
 data Question {
   line: Int,
   context: Context,
@@ -146,7 +152,7 @@ pub fn parse(file: Str, text: Str) -> Findings {
   normal = unicode.nfc(text.trim_prefix("\u{feff}"))
   lines = normal.lines()
   var parser = Parser { file, front_matter: layout.front_matter_size(lines) }
-  for index, line in lines { parser.add_line(index + 1, line) }
+  for index, line in lines { parser.add_line(index + 1, line, below: lines[index + 1..]) }
   parser.end_block()
   if parser.fence is some(fence) { parser.report(fence.line, "this block of code never ends") }
   lists.finish(edit parser.found.marks, parser.members, parser.layout.items)
@@ -161,9 +167,8 @@ pub fn parse(file: Str, text: Str) -> Findings {
   parser.found
 }
 
-fn Parser.add_line(edit self, number: Int, raw: Str) {
-  spaced = unicode.words(raw).join(" ")
-  unquoted = spaced[margin_size(spaced)..]
+fn Parser.add_line(edit self, number: Int, raw: Str, below: [Str]) {
+  unquoted = without_margin(raw)
   indent = margin_size(raw)
   item = if @is_wrapped_number(unquoted, indent) { none } else { list_item(unquoted) }
   margin = if item is none { indent } else { indent + 1 }
@@ -172,6 +177,7 @@ fn Parser.add_line(edit self, number: Int, raw: Str) {
   may_be_heading = item is none and depth < layout.code_depth and number > @front_matter
   bullet = if item is none and unquoted is not "-" | "*" { none } else { some(unquoted.cut(' ').0) }
   is_next_item = item is not none and indent < @margin
+  is_label = item is none and @is_label(line.text, depth, below)
   if @is_after_empty_line and not is_next_item { @reopen_answer(line, is_item: item is not none) }
 
   if @fence is some(fence) {
@@ -223,7 +229,7 @@ fn Parser.add_line(edit self, number: Int, raw: Str) {
     } else {
       @end_block()
     }
-  } else if @continues_question(line, is_next_item) {
+  } else if not is_label and @continues_question(line.text, is_next_item) {
     if item is not none {
       @begin_question_item(depth, bullet, if @question?.answer is none { line.text } else { cover })
     }
@@ -233,7 +239,7 @@ fn Parser.add_line(edit self, number: Int, raw: Str) {
     @end_block()
     @add_heading(unquoted.size)
   } else {
-    if item is not none or @question is not none { @end_block() }
+    if is_label or item is not none or @question is not none { @end_block() }
     if @paragraph.is_empty() {
       @begin_block(depth, bullet)
       @margin = margin
@@ -242,6 +248,22 @@ fn Parser.add_line(edit self, number: Int, raw: Str) {
 
     @paragraph.push(line)
   }
+}
+
+// Whether the line ends one list and leads up to the next. Markdown would take it for the wrapped
+// end of the item above.
+fn Parser.is_label(self, text: Str, depth: Int, below: [Str]) -> Bool {
+  item_depth = @layout.item_depth() else return false
+  if depth > item_depth or not layout.leads_on(text) { return false }
+  next = below.first_where(it => not without_margin(it).is_empty()) else return false
+  (indent, unquoted) = (margin_size(next), without_margin(next))
+  item = list_item(unquoted) else return false
+  if layout.depth_of(next[..indent]) > item_depth { return false }
+
+  // A blank may be wrapped, and an answer may hold labels and lists of its own.
+  question = @question else return not sentences.ends_in_open_blank(@paragraph)
+  question.answer is not none
+    and (item.starts_with("Q:") or not @continues_question(item, is_next_item: indent < @margin))
 }
 
 fn Parser.begin_block(edit self, depth: Int, bullet: Str?) {
@@ -290,11 +312,11 @@ fn Parser.reopen_answer(edit self, line: Line, is_item: Bool) {
 
 fn Parser.is_question_open(self) -> Bool { @question is not none and not @is_after_empty_line }
 
-fn Parser.continues_question(self, line: Line, is_next_item: Bool) -> Bool {
+fn Parser.continues_question(self, text: Str, is_next_item: Bool) -> Bool {
   question = @question else return false
   @is_question_open()
     and not is_next_item
-    and not sentences.has_blank(line.text, above: question.answer else question.prompt)
+    and not sentences.has_blank(text, above: question.answer else question.prompt)
 }
 
 fn Parser.extend_question(edit self, separator: Str, text: Str) {

@@ -368,3 +368,5 @@ pub fn has_blank(line: Str, above: Str = "") -> Bool {
   paragraph = Paragraph(lines)
   paragraph.open_blank?.line == 2 or paragraph.blanks.any(blank => blank.line == 2)
 }
+
+pub fn ends_in_open_blank(lines: [Line]) -> Bool { Paragraph(lines).open_blank is not none }
