@@ -1156,3 +1156,16 @@ test "a copy whose grade was undone keeps its own history" {
   expect deck.edit_notes("", "# Staging\nPort: <80>") == Changes { gone: 1 }
   expect deck.tour() == "2=Staging:80*" and deck.cards[2].history.size == 2
 }
+
+test "blanks that trade places start again, whatever else in their sentence changes" {
+  var deck = studied("In 2026 the owner is <Ann> and the backup is <Bob>")
+  deck.edit_notes(
+    each(
+      "In 2026 the owner is <Bob> and the backup is <Ann>",
+      "In 2026 the owner is now <Bob> and the backup is <Ann>",
+      "In 2027 the owner is <Bob> and the backup is <Ann>",
+      "In 2026 the owner is <Bob> and the backup is <Ann>.",
+    )
+  )
+  expect deck.summary() == "3=Bob* 4=Ann*"
+}
