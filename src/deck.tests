@@ -1169,3 +1169,44 @@ test "blanks that trade places start again, whatever else in their sentence chan
   )
   expect deck.summary() == "3=Bob* 4=Ann*"
 }
+
+// Ways to write the same two facts, whose answers are @ and #.
+table Pair  | texts: Str {
+  roles     | "the owner is @ and the backup is #|the backup is # and the owner is @|# is the backup, but @ is the owner|owner: @; backup: #"
+  one_verb  | "staging runs on port @ and production on port #|production runs on port # and staging on port @"
+  by_extra  | "the port is @, and the old port is #|the old port is #, and the port is @"
+  days      | "on Monday, it's @, and on Tuesday, it's #|on Tuesday, it's #, and on Monday, it's @"
+  direction | "we copy logs from @ to #|we copy logs to # from @|from @, we copy logs to #"
+  relation  | "@ reports to #|@ still reports to #"
+  capital   | "@ is the capital of #|the capital of # is @"
+  title     | "@ is the #"
+  arrow     | "@ → #"
+}
+
+// What else an edit may do. @ is the sentence.
+table Touch | text: Str {
+  nothing   | "@"
+  stop      | "@."
+  now       | "Now @"
+  year      | "@ in 2026."
+  next_year | "@ in 2027."
+  preamble  | "In the big web team, @"
+}
+
+test "however two facts in a sentence are put, each keeps its history just if it keeps its answer" (
+  pair: Pair,
+  touches: (Touch, Touch),
+) {
+  texts = pair.texts.split('|').list()
+  (was, now) = (texts[each(0..texts.size)], texts[each(0..texts.size)])
+  var deck = studied(touches.0.text.replace("@", was.replace("@", "<Ann>").replace("#", "<Bob>")))
+  before = copy deck.cards
+  is_swapped = each(false, true)
+  (first, second) = if is_swapped { ("<Bob>", "<Ann>") } else { ("<Ann>", "<Bob>") }
+  deck.edit_notes(touches.1.text.replace("@", now.replace("@", first).replace("#", second)))
+  for id in deck.in_reading_order() {
+    card = deck.cards[id]
+    expect (card.progress.state is :new) == is_swapped
+    if not is_swapped { expect card.mark.answer == before[id].mark.answer }
+  }
+}
