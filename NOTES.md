@@ -19,6 +19,7 @@
 11. Undoing a grade and giving another leaves the card with the schedule that it would have had if I'd given that one first.
 12. An undo changes no other card's schedule.
 13. A card is asked with its own question, row or label, never another card's.
+14. Rearranging the same facts restarts none of them.
 
 ## Other rules
 ### Decks
@@ -68,7 +69,7 @@
 - When three answers go round and are reworded, or two sentences or lists swap all of their blanks, each history follows its answer.
 - Otherwise, if both the prompt and the answer change, it's a new card, and the old one counts as gone.
 - A doubtful match keeps its history, and I'm not asked about it.
-- Blanks that trade places in a sentence start again, unless they're just listed, as in "A, B and C".
+- Blanks that trade places in a sentence start again as new cards, whatever else in it changes, unless they're just listed, as in "A, B and C". A blank's place is known by the words that stand with it and not with the other, the nearest first. Its words reach to the next blank, or to a comma or an "and" before that.
 - When a sentence that was asked today leaves the notes, the new sentence that's most like it counts as asked too, if they share half their keywords. So do those that its cards went to. A list with a lone blank is traced in the same ways, and to a new list in its context.
 - A card that's gone is kept, text and all, if it was ever answered. Otherwise it's forgotten.
 

@@ -53,7 +53,7 @@ To release:
 - Undo its grade, and it gets back its gap, ease and misses, and is due today, or is new again. The next `review` asks it, as far as the daily rules allow, and `show` lists the grade with "taken back" below it. `undo` passes over a card that you've resumed or restarted since, and can't reach an earlier day.
 - Move it, reword it, rename its heading, or cut it today and paste it next week, and it keeps its history. So do a list's items when you add, cut or reorder the others.
 - Change its answer, and it starts again. If you move it in the same edit, to another file or out of a context that stays in the file, it's a new card.
-- Swap two cards' answers, between prompts or between contexts, and both start again, even if you reword them too.
+- Swap two cards' answers, between prompts, between contexts or within a sentence, and both start again, even if you reword them too. Turning a sentence round, or reordering blanks that are just listed, keeps their histories.
 - Copy it to another context, and the copy is a card of its own. If you delete the original before you've answered the copy, the copy takes its history. A grade that you've undone still counts as an answer here.
 - Two blanks from one sentence, or from one list with a lone item, are never asked on the same day. Sentences with the same words count as one.
 - More than 10 overdue cards are spread over up to 7 days, starting with those closest to being forgotten.
@@ -67,6 +67,7 @@ Your notes hold no ids, so the text can't always settle which card is meant.
 - **Lone items.** One with the same answer in any list counts as a move or a copy. One that takes another's place in a list is a changed answer.
 - **Copies that are reworded at different times.** A sentence that's in two files, in one context, loses its history if you reword one copy before a command and the other after. Reword them together.
 - **Answers that cross.** Two facts that are each reworded to look like the other read as a swap, and both start again. If three answers go round and are reworded, or two sentences or lists swap all of their blanks, each history may follow its answer to another fact.
+- **A sentence whose blanks change order.** The words beside each blank say whether the answers were swapped. Where they can't, each history follows its answer, as it does from "{{Ann}} reports to {{Bob}}" to "{{Bob}} manages {{Ann}}", and also to "{{Ann}} manages {{Bob}}". Grammar isn't read, so going from "{{Ann}} approved {{Bob}}" to "{{Bob}} was approved by {{Ann}}" counts as a swap.
 - **Facts with one answer and nearly the same words,** as with "allowed on {{Friday}}" and "not allowed on {{Friday}}", may be taken for each other when they're reworded or pasted back.
 
 Nor can it always settle where a sentence ends. These are cut in two, so their blanks can share a day:

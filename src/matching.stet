@@ -3,6 +3,7 @@ import ./cards { Card, Id }
 import ./lists { Side }
 import ./notes { Mark, Survey }
 import ./pairing { key_of }
+import ./roles
 import ./spots { Reach, Traits, Vacancies, fact, own_fact, role_spot }
 import ./trades { Move }
 import ./twins
@@ -300,9 +301,17 @@ fn Matcher.pair_reworded(edit self, cards: Map<Id, Card>, is_eligible: fn(Card) 
     )
   )
   vacancies = Vacancies(cards, @ids, @marks)
-  var pairs = Map<Id, Int>(), taken = Set<Int>()
-  for Candidate { id, index, .. } in candidates {
+  var pairs = Map<Id, Int>(), taken = Set<Int>(), displaced = Map<Id, u8>()
+  for Candidate { id, index, likeness, .. } in candidates {
     if pairs.has(id) or taken.has(index) { continue }
+
+    // An answer that has gone to another part of its sentence isn't looked for in any less alike.
+    if displaced.get(id) is some(closest) and likeness < closest { continue }
+    if has_changed_role(cards[id].mark, @marks[index]) {
+      displaced[id] = likeness
+      continue
+    }
+
     if vacancies.show_a_shift(cards[id], @marks[index]) { continue }
     taken.add(index)
     pairs[id] = index
@@ -349,7 +358,6 @@ fn Matcher.moves(self, cards: Map<Id, Card>, restarted: Map<Id, Mark>) -> List<M
 
 // The card and the mark have the same answer, and `likeness` is that of their prompts.
 fn could_be_reworded(card: Card, mark: Mark, likeness: Int) -> Bool {
-  if has_changed_role(card.mark, mark) { return false }
   if likeness >= wording.resemblance { return true }
 
   // A card that vanished just as the mark appeared needs less in common with it.
@@ -366,12 +374,8 @@ fn is_in_same_role(was: Mark, now: Mark) -> Bool {
   now.context != [] and role_spot(was) is some(spot) and role_spot(now) == spot
 }
 
-// When "Ann reports to Bob" becomes "Bob reports to Ann", it's the answers that have changed.
 fn has_changed_role(was: Mark, now: Mark) -> Bool {
-  was.role is some(before)
-    and now.role is some(after)
-    and before.outline == after.outline
-    and before.position != after.position
+  was.role is some(before) and now.role is some(after) and roles.is_changed(before, after)
 }
 
 // Finds the answered cards that have just been deleted, each with an unanswered copy of it that's

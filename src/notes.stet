@@ -68,6 +68,10 @@ pub fn Mark.has_answer_of(self, other: Mark) -> Bool {
 // that are only listed, as in "A, B and C", have the same `position`.
 pub data Role { outline: Text, position: Int }
 
+pub fn only_lists(between: Str) -> Bool {
+  between.trim_chars(ascii_set(" ,/&")) is "" | "and" | "or"
+}
+
 // What the notes hold besides their marks. A section needn't have any.
 pub data Survey {
   sections: Set<Section> = Set(),
@@ -92,7 +96,7 @@ pub data Findings {
 }
 
 // What stands in a prompt for the hidden phrase.
-const hole = "[...]"
+pub const hole = "[...]"
 
 // What indents or quotes a line.
 const margin_chars = ascii_set("> \t")
@@ -371,7 +375,7 @@ fn Parser.add_blanks(edit self, sentence: Sentence, columns: Map<Int, Int>, is_i
   var outline = "", positions = List<Int>(), position = 0, end = 0
   for blank in blanks {
     between = text[end..blank.start]
-    if between.trim_chars(ascii_set(" ,/&")) is not "" | "and" | "or" { position += 1 }
+    if not only_lists(between) { position += 1 }
     positions.push(position)
     outline.add("{between}{hole}")
     end = blank.end

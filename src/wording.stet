@@ -10,6 +10,8 @@ const common_words = Set.of(
     .map(word => "{word}")
 )
 
+pub fn is_common(word: Str) -> Bool { common_words.has(word) }
+
 // Only this much of a word is compared, so that "deploys" matches "deployed".
 const stem_chars = 5
 
@@ -18,7 +20,7 @@ pub type Wording { stems: Set<Text>, all_stems: Set<Text> }
 
 pub fn Wording.new(text: Str) -> Wording {
   words = words_of(text)
-  keywords = words.filter(word => not common_words.has(word))
+  keywords = words.filter(word => not is_common(word))
   telling = if keywords.is_empty() { words } else { keywords }
   Wording {
     stems: Set.of(telling.map(word => stem(word))),
@@ -85,7 +87,7 @@ fn stem(word: Str) -> Text {
 }
 
 // Chinese and Japanese have no spaces, so each wide letter counts as a word.
-fn words_of(text: Str) -> List<Text> {
+pub fn words_of(text: Str) -> List<Text> {
   var spaced = ""
   for char in unicode.lower(text).chars {
     if not unicode.is_letter(char) and not unicode.is_digit(char) {
