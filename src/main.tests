@@ -961,3 +961,22 @@ test "a label directly below a list leads up to the next" with scenarios {
     },
   )
 }
+
+test "a blank is asked with its whole row, or with the question before its arrow" with scenarios {
+  rows = "| Who signs releases? | <Ann> |\n| Who approves leave? | <Bob> |\n"
+  with_notes("| Question | Answer |\n|-|-|\n{rows}| Who orders laptops? | <Ann> |\n", () => {
+    write_file(
+      "b.md",
+      marked("| Service | Job | Owner |\n|-|-|-|\n| redis | Caches sessions. | <Ann> |\n"),
+    )
+    write_file("c.md", marked("- Who books rooms? → <Cy>\n- Who pays bills? → <Cy>\n"))
+    expect listed() == [
+      " 1  new  a.md:3  Answer > | Who signs releases? | [...] |",
+      " 2  new  a.md:4  Answer > | Who approves leave? | [...] |",
+      " 3  new  a.md:5  Answer > | Who orders laptops? | [...] |",
+      " 4  new  b.md:3  Owner > | redis | Caches sessions. | [...] |",
+      " 5  new  c.md:1  Who books rooms? → [...]",
+      " 6  new  c.md:2  Who pays bills? → [...]",
+    ]
+  })
+}
