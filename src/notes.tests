@@ -356,3 +356,44 @@ test "whatever the notes hold, the survey has every card's context" (pieces: Lis
   found = parse("a.md", pieces.map(piece => piece.text).join("").replace(". ", extra))
   for mark in found.marks { expect found.survey.has_context_of(mark) }
 }
+
+// What a cell may hold besides a blank.
+table Cell  | text: Str {
+  word      | "redis"
+  question  | "Who signs?"
+  sentence  | "Caches sessions."
+  sentences | "Stop! Ask Ann. Then go."
+  wide      | "首都は？"
+  empty     | "-"
+}
+
+test "each blank in a row is asked with all of it, and takes its turn" (cells: List<Cell?>) {
+  shown = cells.first_items(6).map(cell => copy cell?.text else "Ann")
+  row = "| {cells.first_items(6).map(cell => copy cell?.text else `{{Ann}}`).join(" | ")} |"
+  marks = parse("a.md", each("", "| A | B |\n|-|-|\n", "- ") + row).marks
+  expect marks.size == row.count(`{{`)
+  for mark in marks {
+    expect mark.sentence == "| {shown.join(" | ")} |"
+    expect mark.prompt.replace("[...]", "Ann") == mark.sentence
+  }
+}
+
+// Signs that may stand around a blank, which is @.
+table Signs | text: Str {
+  bare      | "@"
+  arrow     | "→ @"
+  equals    | "=> @."
+  dash      | "— **@**"
+  brackets  | "(@)"
+  quotes    | "“@”"
+  emoji     | "👉 @ ✅"
+}
+
+test "a blank with only signs around it is asked with the sentence before it" (signs: List<Signs>) {
+  lead = each("Who books rooms?", "Rooms are booked.", "谁订房间？")
+  var answer = "@"
+  for it in signs.first_items(3) { answer = it.text.replace("@", answer) }
+  text = "{each("", "- ", "Intro. ")}{lead}{each(" ", "\n")}{answer}"
+  expect parse("a.md", text.replace("@", `{{Cy}}`)).marks.map(mark => copy mark.prompt)
+    == ["{lead} {answer.replace("@", "[...]")}"]
+}
