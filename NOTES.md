@@ -31,10 +31,11 @@
 - A line that starts with `>` loses that sign, unless it's directly before `=`. A heading that's underlined with `~~~` opens a block of code. Braces in code that's only indented, or in an HTML comment, are blanks.
 - A card shows only its sentence and its context, so "Who approves? The {{boss}} does." asks "The [...] does."
 - A sentence ends at `.`, `?` or `!`, but not after a common abbreviation or an initial, inside brackets, quotes, code or a blank, or if the next word on the same line starts with a lower-case letter or a digit, whether or not it's marked. A bracket or a quote that never closes doesn't count. In doubt a sentence goes on.
-- An empty line, a heading, a list item or a table row starts a new sentence.
+- An empty line, a heading or a list item starts a new sentence.
 - A sentence may be wrapped, even inside `code`. But lines under 60 columns with no stop after them in their paragraph are separate facts, unless the next is indented. So are more than 10 lines that have more than 10 blanks and no stop between them.
 - After a line of 60 columns or more with no stop or colon, a number above 1, as in "443)", is wrapped text and doesn't begin a list.
 - A blank that would be a whole sentence, as in "Who signs? {{Ann}}", joins the sentence before it in its paragraph, and after a question it may end that sentence with no stop. If there's none, it's a lone blank.
+- One blank with only signs around it, as in "→ {{Ann}}", joins in the same way, unless the sentence before has no words either. If it joins none, it's asked with its signs.
 - An answer takes in what's past an empty line only if its last character is a colon (`:` or `：`), it's still empty, or a list that it took in that way has another item, with any bullet or number. A list that starts directly below its answer ends at an empty line, unless the item above ends in a colon. Other text after an empty line ends it, even if it's indented under an item.
 - An answer also ends at a heading, a rule such as `---`, a table row, the next `Q:`, a line with a blank, or the next item of the list that its question is in.
 - Two marks with the same prompt, answer and context are one card, in whichever files.

@@ -30,7 +30,7 @@ cards forecast
 Each command reads the .md, .markdown and .txt files in and below the current folder, or the one that `--notes FOLDER` names. All of them are read as Markdown, the .txt files too. Your progress is kept there in `.cards.json`, so leave that out of a repository that you share. A command tells you when it starts a deck. It refuses to if a folder above or below has one, and says which folder to name with `--notes`.
 
 ## Marking notes
-- **A blank** is a `{{phrase}}` in a sentence. Each is a card, which shows the rest of the sentence. Braces in `code` or in a fenced block aren't blanks.
+- **A blank** is a `{{phrase}}` in a sentence. Each is a card, which shows the rest of the sentence. A table's row counts as one sentence. Braces in `code` or in a fenced block aren't blanks.
 - **A question** is a line that starts with `Q:`, and then one that starts with `A:`. The answer runs to the next empty line, and may hold a list or a fenced block. If it's still empty or ends in a colon, it goes on past empty lines to take in such a list or block, and that list may have empty lines between its items.
 
 ## Context

@@ -350,9 +350,10 @@ fn Parser.add_heading(edit self, level: Int) {
   @layout.open_heading(level, text)
 }
 
-// Ends the paragraph, which is a table's row.
+// Ends the paragraph, which is a table's row. That's one sentence, whatever stops it has.
 fn Parser.add_row(edit self) {
-  row = sentences.joined(@take_paragraph())
+  row = sentences.joined(sentences.split(replace(edit @paragraph, []), edit @found.problems))
+  @add_blanks(row, columns: if @layout.is_in_table() { row.columns() } else { Map() })
   covered = row.covered()
   @layout.set_text(row.text, covered)
   @layout.add_row(covered)
@@ -361,17 +362,21 @@ fn Parser.add_row(edit self) {
 // Adds the paragraph's marks, and returns its sentences.
 fn Parser.take_paragraph(edit self) -> List<Sentence> {
   found = sentences.split(@paragraph, edit @found.problems)
-  columns = if @layout.is_in_table() { sentences.joined(found).columns() } else { Map() }
   for sentence in found {
-    @add_blanks(sentence, columns, is_item: found.size == 1 and @layout.is_in_item_text)
+    @add_blanks(sentence, is_item: found.size == 1 and @layout.is_in_item_text)
   }
 
   @paragraph.clear()
   found
 }
 
-fn Parser.add_blanks(edit self, sentence: Sentence, columns: Map<Int, Int>, is_item: Bool) {
-  Sentence { text, blanks, start } = sentence
+fn Parser.add_blanks(
+  edit self,
+  sentence: Sentence,
+  columns: Map<Int, Int> = Map(),
+  is_item: Bool = false,
+) {
+  Sentence { text, blanks, .. } = sentence
   var outline = "", positions = List<Int>(), position = 0, end = 0
   for blank in blanks {
     between = text[end..blank.start]
@@ -383,7 +388,7 @@ fn Parser.add_blanks(edit self, sentence: Sentence, columns: Map<Int, Int>, is_i
 
   outline.add(text[end..])
   for index, blank in blanks {
-    context = @layout.context(columns.get(start + blank.start))
+    context = @layout.context(columns.get(blank.start))
     is_lone = sentence.is_only(blank)
     if is_lone and context.is_empty() {
       @report(blank.line, "this blank has no sentence around it")

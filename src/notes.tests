@@ -397,3 +397,8 @@ test "a blank with only signs around it is asked with the sentence before it" (s
   expect parse("a.md", text.replace("@", `{{Cy}}`)).marks.map(mark => copy mark.prompt)
     == ["{lead} {answer.replace("@", "[...]")}"]
 }
+
+test "facts whose signs are all that they ask stay apart" {
+  expect cards_in("♠ <spades»\n♣ <clubs»") == ["1: ♠ [...] = spades", "2: ♣ [...] = clubs"]
+  expect cards_in("Words.\n<Hund» = <dog»") == ["2: [...] = dog = Hund", "2: Hund = [...] = dog"]
+}

@@ -56,6 +56,9 @@ pub fn Sentence.is_only(self, blank: Blank) -> Bool {
   @text[..blank.start].trim_chars(emphasis).is_empty() and is_only_a_stop(@text[blank.end..])
 }
 
+// Whether it has more than signs around its blanks.
+fn Sentence.has_words(self) -> Bool { has_word(@covered()) }
+
 const emphasis = ascii_set("*_")
 
 fn is_only_a_stop(text: Str) -> Bool { text.trim_chars(emphasis) is "" | "." | "!" | "。" }
@@ -272,9 +275,13 @@ fn Paragraph.sentences(self) -> List<Sentence> {
   for end in @ends() {
     sentence = @sentence(start, end.at)
 
-    // A lone blank, as in "Who signs? {{Ann}}", belongs to the sentence that leads up to it.
+    // A lone blank, as in "Who signs? {{Ann}}", belongs to the sentence that leads up to it. So
+    // does one among signs, unless signs are all that's asked, as in "♠ {{spades}}" and "♣
+    // {{clubs}}".
     is_lone = sentence.blanks.any(blank => sentence.is_only(blank))
-    if is_lone and lead_start is some(from) {
+    is_among_signs = sentence.blanks.size == 1 and not sentence.has_words()
+    if lead_start is some(from)
+        and (is_lone or (is_among_signs and found[found.size - 1].has_words())) {
       found[found.size - 1] = @sentence(from, end.at)
       lead_start = none
     } else if not sentence.text.is_empty() {
@@ -322,6 +329,10 @@ fn starts_sentence(rest: Str) -> Bool {
 
 fn starts_word(rest: Str) -> Bool {
   not unicode.split_prefix_where(rest, is_in_word).0.is_empty()
+}
+
+fn has_word(text: Str) -> Bool {
+  not unicode.split_prefix_where(text, char => not is_in_word(char)).1.is_empty()
 }
 
 fn is_in_word(char: Char) -> Bool { unicode.is_letter(char) or unicode.is_digit(char) }
