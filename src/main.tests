@@ -980,3 +980,21 @@ test "a blank is asked with its whole row, or with the question before its arrow
     ]
   })
 }
+
+test "a blank is asked with its own question, whatever the next starts with" with scenarios {
+  with_notes("who signs releases? <Ann>\nwho approves leave? <Bob>\n", () => {
+    write_file(
+      "b.md",
+      marked(
+        "Who books rooms?\n<Cy>\n2FA is reset by whom?\n<Dee>\nkubectl is set up by whom? <Eve>"
+      ),
+    )
+    expect listed() == [
+      " 1  new  a.md:1  who signs releases? [...]",
+      " 2  new  a.md:2  who approves leave? [...]",
+      " 3  new  b.md:2  Who books rooms? [...]",
+      " 4  new  b.md:4  2FA is reset by whom? [...]",
+      " 5  new  b.md:5  kubectl is set up by whom? [...]",
+    ]
+  })
+}
