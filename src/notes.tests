@@ -402,3 +402,35 @@ test "facts whose signs are all that they ask stay apart" {
   expect cards_in("♠ <spades»\n♣ <clubs»") == ["1: ♠ [...] = spades", "2: ♣ [...] = clubs"]
   expect cards_in("Words.\n<Hund» = <dog»") == ["2: [...] = dog = Hund", "2: Hund = [...] = dog"]
 }
+
+table Query  | text: Str {
+  capital    | "Who signs?"
+  lower_case | "who approves leave?"
+  digit      | "2FA is reset by whom?"
+  code       | "`kubectl` is set up by whom?"
+  emphasis   | "**who pays?**"
+  bracket    | "(for now) who orders?"
+  wrapped    | "who approves the leave of\nnew staff?"
+  wide       | "谁订房间？"
+}
+
+// What may follow a question. @ is the blank.
+table Reply | text: Str {
+  beside    | " @"
+  below     | "\n@"
+  stop      | " @."
+  arrow     | " → @"
+  set_off   | "\n— **@**"
+  ticked    | " @ ✅"
+  phrase    | " the @"
+  capital   | " The @"
+}
+
+test "each answered question in a paragraph is a card, with no part of another" (
+  pairs: List<(Query, Reply)>,
+) {
+  facts = pairs.map(((query, reply)) => query.text + reply.text)
+  text = facts.join("\n").replace("@", each(`{{Ann}}`, `{{the boss}}`, `{{80}}`))
+  expect parse("a.md", text).marks.map(mark => copy mark.prompt)
+    == facts.map(fact => fact.replace("\n", " ").replace("@", "[...]"))
+}
