@@ -34,8 +34,10 @@
 - An empty line, a heading or a list item starts a new sentence.
 - A sentence may be wrapped, even inside `code`. But lines under 60 columns with no stop after them in their paragraph are separate facts, unless the next is indented. So are more than 10 lines that have more than 10 blanks and no stop between them.
 - After a line of 60 columns or more with no stop or colon, a number above 1, as in "443)", is wrapped text and doesn't begin a list.
-- A blank that would be a whole sentence, as in "Who signs? {{Ann}}", joins the sentence before it in its paragraph, and after a question it may end that sentence with no stop. If there's none, it's a lone blank.
+- A blank that would be a whole sentence, as in "Who signs? {{Ann}}", joins the sentence before it in its paragraph. If there's none, it's a lone blank.
 - One blank with only signs around it, as in "→ {{Ann}}", joins in the same way, unless the sentence before has no words either. If it joins none, it's asked with its signs.
+- A blank that directly follows a question and ends its line is asked with that question. Its sentence ends there if the next line starts another or is a question, and otherwise goes on.
+- So is a blank that ends its question's line after other words, as in "Who signs? The {{boss}}", if its sentence ends there with no stop. On a line under 60 columns, it does before a question that has no blank in it.
 - An answer takes in what's past an empty line only if its last character is a colon (`:` or `：`), it's still empty, or a list that it took in that way has another item, with any bullet or number. A list that starts directly below its answer ends at an empty line, unless the item above ends in a colon. Other text after an empty line ends it, even if it's indented under an item.
 - An answer also ends at a heading, a rule such as `---`, a table row, the next `Q:`, a line with a blank, or the next item of the list that its question is in.
 - Two marks with the same prompt, answer and context are one card, in whichever files.

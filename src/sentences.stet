@@ -56,6 +56,8 @@ pub fn Sentence.is_only(self, blank: Blank) -> Bool {
   @text[..blank.start].trim_chars(emphasis).is_empty() and is_only_a_stop(@text[blank.end..])
 }
 
+fn Sentence.is_lone(self) -> Bool { @blanks.any(blank => @is_only(blank)) }
+
 // Whether it has more than signs around its blanks.
 fn Sentence.has_words(self) -> Bool { has_word(@covered()) }
 
@@ -74,7 +76,12 @@ type Paragraph {
   text: Text = "",
   blanks: List<Blank> = [],
   gaps: List<Gap> = [],
-  last_stop: Int = 0,  // where the last thing that looks like the end of prose is
+  last_stop: Int = 0,      // where the last thing that looks like the end of prose is
+  last_question: Int = 0,  // where the last question mark ends
+  // the starts of the blanks that directly follow a question and end a line
+  answers: Set<Int> = Set(),
+  // the end of an answer's line, until it's clear whether a question is next
+  open_answer: Int? = none,
   open_blank: Blank? = none,
   open_asides: Map<Char, List<Int>> = Map(),  // by their closing bracket or quote, where they began
   problems: List<Problem> = [],
@@ -135,12 +142,14 @@ fn Paragraph.new(lines: [Line]) -> Paragraph {
 
 fn Paragraph.end_line(edit self) {
   if ends_like_prose(@text) { @last_stop = @text.size }
+  if @direct_answer() is some(blank) { @answers.add(blank.start) }
 }
 
 fn Paragraph.add_line_break(edit self, above: Line, below: Line) {
-  if @is_at_full_stop() or (@has_just_answered() and starts_sentence(below.text)) {
+  if @is_at_full_stop() or (@direct_answer() is not none and starts_sentence(below.text)) {
     @add_gap(:full_stop, width: 1, is_line_break: true)
   } else if @open_blank is none {
+    if @may_have_answered(above) { @open_answer = @text.size }
     is_short = above.is_short() and not below.is_indented
     @add_gap(if is_short { :short_line } else { :wrapped_line }, width: 1, is_line_break: true)
   }
@@ -161,12 +170,24 @@ fn Paragraph.add_char(edit self, char: Char, rest: Str) {
   @text.push_char(char)
   if @open_blank is not none { return }
   if may_be_stop and @is_at_full_stop() { @last_stop = @text.size }
+  if char == '？' or (char == '?' and not starts_word(rest)) { @end_question() }
   if may_close and edit @open_asides.get(char) is some(starts) and starts.pop() is some(start) {
     @withdraw_stops(after: start)
   } else if may_open and closer_of(char) is some(closer) {
     @open_asides.get_or_insert(closer, []).push(@text.size)
   } else if char is '。' | '？' | '！' {
     @add_gap(:full_stop, width: 0)
+  }
+}
+
+// A question on the line below an answer is a sentence of its own, whatever it starts with. If that
+// answer was in doubt and this question has a blank, they may be one wrapped sentence.
+fn Paragraph.end_question(edit self) {
+  @last_question = @text.size
+  (some(at), some(blank)) = (@open_answer.take(), @blanks.last()) else return
+  answer = @blanks[@blanks.partition_point(it => it.start < at) - 1]
+  if @answers.has(answer.start) or blank == answer {
+    @gaps[@gaps.partition_point(gap => gap.at < at)].kind = :full_stop
   }
 }
 
@@ -203,7 +224,7 @@ fn Paragraph.add_space(edit self) {
 }
 
 fn Paragraph.add_gap(edit self, kind: GapKind, width: Int, is_line_break: Bool = false) {
-  if kind == :full_stop { @last_stop = @text.size }
+  if kind == :full_stop { (@last_stop, @open_answer) = (@text.size, none) }
   @gaps.push(Gap { at: @text.size, resumes: @text.size + width, kind, is_line_break })
 }
 
@@ -240,13 +261,23 @@ fn Paragraph.is_at_full_stop(self) -> Bool {
   not (before.ends_with(".") or word.char_count() == 1 or abbreviations.has(word.lower_ascii()))
 }
 
-// Whether the text so far ends in a question and then a blank.
-fn Paragraph.has_just_answered(self) -> Bool {
+// The blank that the text so far ends in, if only signs stand between that and a question.
+fn Paragraph.direct_answer(self) -> Blank? {
+  (some(blank), none) = (@blanks.last(), @open_blank) else return none
+  (question, _) = unicode.split_suffix_where(
+    @text[..blank.start],
+    char => not is_in_word(char) and char is not '?' | '？' | '`',
+  )
+  is_answer = is_only_a_stop(without_closers(@text[blank.end..])) and is_question(question)
+  if is_answer { blank } else { none }
+}
+
+// Whether the line that has just ended is such an answer, or reads like "Who signs? The {{boss}}".
+fn Paragraph.may_have_answered(self, line: Line) -> Bool {
   blank = @blanks.last() else return false
-  question = @text[..blank.start].trim_end_chars(ascii_set("*_ "))
-  @open_blank is none
-    and is_only_a_stop(@text[blank.end..])
-    and (question.ends_with("?") or question.ends_with("？"))
+  line_start = @gaps.last_where(gap => gap.is_line_break)?.at else 0
+  is_in_line = line.is_short() and line_start < @last_question <= blank.start
+  @direct_answer() is not none or (is_in_line and not has_word(@text[blank.end..]))
 }
 
 // The gaps at which sentences do end, including the end of the paragraph.
@@ -271,28 +302,37 @@ fn Paragraph.ends(self) -> List<Gap> {
 }
 
 fn Paragraph.sentences(self) -> List<Sentence> {
-  var found = List<Sentence>(), start = 0, lead_start: Int? = none
+  var found = List<Sentence>(), start = 0, lead_start: Int? = none, starts_line = true
   for end in @ends() {
     sentence = @sentence(start, end.at)
-
-    // A lone blank, as in "Who signs? {{Ann}}", belongs to the sentence that leads up to it. So
-    // does one among signs, unless signs are all that's asked, as in "♠ {{spades}}" and "♣
-    // {{clubs}}".
-    is_lone = sentence.blanks.any(blank => sentence.is_only(blank))
-    is_among_signs = sentence.blanks.size == 1 and not sentence.has_words()
-    if lead_start is some(from)
-        and (is_lone or (is_among_signs and found[found.size - 1].has_words())) {
+    if lead_start is some(from) and @belongs_to(found[found.size - 1], sentence, starts_line) {
       found[found.size - 1] = @sentence(from, end.at)
       lead_start = none
     } else if not sentence.text.is_empty() {
       found.push(sentence)
-      lead_start = if is_lone { none } else { start }
+      lead_start = if sentence.is_lone() { none } else { start }
     }
 
-    start = end.resumes
+    (start, starts_line) = (end.resumes, end.is_line_break)
   }
 
   found
+}
+
+// Whether the sentence is to be asked with the one before it, as in "Who signs? {{Ann}}".
+fn Paragraph.belongs_to(self, lead: Sentence, sentence: Sentence, starts_line: Bool) -> Bool {
+  (some(first), some(last)) = (sentence.blanks.first(), sentence.blanks.last()) else return false
+  text = sentence.text
+
+  // Signs may be all that's asked, as in "♠ {{spades}}" and then "♣ {{clubs}}".
+  is_among_signs = first == last and not sentence.has_words() and lead.has_words()
+  starts_with_answer =
+    @answers.has(sentence.start + first.start) and not has_word(text[..first.start])
+  ends_with_answer = not starts_line
+    and is_question(without_closers(lead.text))
+    and not (text.contains("?") or text.contains("？"))
+    and last.end >= without_closers(text).size
+  sentence.is_lone() or is_among_signs or starts_with_answer or ends_with_answer
 }
 
 fn Paragraph.sentence(self, start: Int, end: Int) -> Sentence {
@@ -313,6 +353,8 @@ pub fn Line.is_broken_off(self) -> Bool { not @is_short() and not ends_like_pros
 fn ends_like_prose(text: Str) -> Bool {
   without_closers(text).last_bytes(1) is "." | "?" | "!" | ":"
 }
+
+fn is_question(text: Str) -> Bool { text.ends_with("?") or text.ends_with("？") }
 
 fn without_closers(text: Str) -> Str {
   unicode.split_suffix_where(text, char => char is ')' | '"' | '”' | '*' | '_').0

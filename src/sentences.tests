@@ -164,3 +164,13 @@ test "every blank is a phrase in its sentence" (pieces: List<Piece>) {
     }
   }
 }
+
+test "an answer that goes on in the next line stays whole, and with its question" {
+  expect shown("How long? <Thirty>\nseconds, says <Ann>. Why?")
+    == "How long? <Thirty> seconds, says <Ann>.|Why?"
+}
+
+test "a sentence after a question can still be wrapped after a blank" {
+  sentence = each("We ship on <Tuesday>\nif <Ann> signs.", "Is it on <Tuesday>\nor on <Friday>?")
+  expect shown("Is it late? {sentence}") == "Is it late?|{sentence.replace("\n", " ")}"
+}
