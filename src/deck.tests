@@ -1243,3 +1243,13 @@ test "swapped blanks don't pass for those of a like sentence that was swapped th
   deck.edit_notes("{web} {mail}".replace("@", "Bob").replace("#", "Ann").replace("is", now))
   expect deck.in_reading_order().all(id => deck.cards[id].progress == Progress {})
 }
+
+test "cells keep their histories when their columns trade places, headers and all" {
+  var deck = studied(
+    "| Service | Owner | Backup |\n|-|-|-|\n| web | <Ann> | <Bob> |\n| mail | <Cy> | <Dee> |"
+  )
+  deck.edit_notes(
+    "| Service | Backup | Owner |\n|-|-|-|\n| web | <Bob> | <Ann> |\n| mail | <Dee> | <Cy> |"
+  )
+  expect deck.tour() == "1=Owner:Ann 2=Backup:Bob 3=Owner:Cy 4=Backup:Dee"
+}
