@@ -1253,3 +1253,43 @@ test "cells keep their histories when their columns trade places, headers and al
   )
   expect deck.tour() == "1=Owner:Ann 2=Backup:Bob 3=Owner:Cy 4=Backup:Dee"
 }
+
+const headers = ["Owner", "Backup", "Tester"]
+type Column = Int where 0 <= it < 3
+
+// A table whose rows start with a name. `order` lists its other columns.
+fn roster(rows: [[Value; 3]], order: [Int], is_name_last: Bool = false) -> Text {
+  var lines = [["Service"] + order.map(at => headers[at])].map(cells => cells.map(it => "{it}"))
+  for index, row in rows {
+    lines.push(["host{index}"] + order.map(at => "<{row[at].text}>"))
+  }
+
+  for edit cells in lines {
+    if is_name_last { cells.push(cells.remove(0)) }
+  }
+
+  text = lines.map(cells => "| {cells.join(" | ")} |")
+  "{text[0]}\n|-|-|-|-|\n{text[1..].join("\n")}"
+}
+
+test "wherever the columns go, a cell keeps its history just if it keeps its answer" (
+  rows: [[Value; 3]; 3],
+  ranks: [u8; 3],
+  is_name_last: Bool,
+  exchanged: (Column, Column),
+) {
+  var deck = studied(roster(rows, [0, 1, 2])), edited = rows.map(row => row)
+  was = copy deck.cards
+  for edit row in edited { row.swap(exchanged.0, exchanged.1) }
+  deck.edit_notes(roster(edited, [0, 1, 2].sorted_by(at => ranks[at]), is_name_last))
+  for id in deck.in_reading_order() {
+    Card { mark, progress, .. } = deck.cards[id]
+    column = headers.find((mark.context else [])[0]) else panic("it's under a header")
+    own_id = 3 * (mark.place.line - 3) + column + 1
+    if mark.answer == was[own_id].mark.answer {
+      expect id == own_id and progress == was[id].progress
+    } else {
+      expect progress == Progress {}
+    }
+  }
+}
