@@ -73,6 +73,7 @@
 - Otherwise, if both the prompt and the answer change, it's a new card, and the old one counts as gone.
 - A doubtful match keeps its history, and I'm not asked about it.
 - Blanks that trade places in a sentence start again as new cards, whatever else in it changes, unless they're just listed, as in "A, B and C". A blank's place is known by the words that stand with it and not with the other, the nearest first. Its words reach to the next blank, or to a comma or an "and" before that.
+- In a table, a blank's place is its header, unless another blank in its row has the same one or neither has any. An answer that goes to another header starts again if its row still has a blank under the old one, as it does when just the headers are exchanged.
 - When a sentence that was asked today leaves the notes, the new sentence that's most like it counts as asked too, if they share half their keywords. So do those that its cards went to. A list with a lone blank is traced in the same ways, and to a new list in its context.
 - A card that's gone is kept, text and all, if it was ever answered. Otherwise it's forgotten.
 

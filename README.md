@@ -51,7 +51,7 @@ To release:
 - "Again" brings it back tomorrow. The other grades lengthen its gap, and the prompt shows by how much.
 - Five misses suspend it. They're forgiven whenever its gap reaches 21 days.
 - Undo its grade, and it gets back its gap, ease and misses, and is due today, or is new again. The next `review` asks it, as far as the daily rules allow, and `show` lists the grade with "taken back" below it. `undo` passes over a card that you've resumed or restarted since, and can't reach an earlier day.
-- Move it, reword it, rename its heading, or cut it today and paste it next week, and it keeps its history. So do a list's items when you add, cut or reorder the others.
+- Move it, reword it, rename its heading, or cut it today and paste it next week, and it keeps its history. So do a list's items when you add, cut or reorder the others, and a table's cells when you reorder its columns, headers and all.
 - Change its answer, and it starts again. If you move it in the same edit, to another file or out of a context that stays in the file, it's a new card.
 - Swap two cards' answers, between prompts, between contexts or within a sentence, and both start again, even if you reword them too. Turning a sentence round, or reordering blanks that are just listed, keeps their histories.
 - Copy it to another context, and the copy is a card of its own. If you delete the original before you've answered the copy, the copy takes its history. A grade that you've undone still counts as an answer here.

@@ -1293,3 +1293,28 @@ test "wherever the columns go, a cell keeps its history just if it keeps its ans
     }
   }
 }
+
+test "cells keep their histories when their columns are reordered along with other edits" {
+  var deck = studied("# A\n| Service | Owner | Backup |\n|-|-|-|\n| web | <Ann> | <Bob> |")
+  if each(false, true) { deck.edit_notes("") }
+  (heading, name) = (each("A", "B"), each("web", "web site"))
+  edited = "# {heading}\n\n| Service | Backup | Owner |\n|-|-|-|\n| {name} | <Bob> | <Ann> |"
+  if each(false, true) { deck.edit_notes(edited) } else { deck.edit_notes("", edited) }
+  expect deck.summary() == "1=Ann 2=Bob"
+}
+
+test "so do those whose rows then read as each other did" {
+  var deck =
+    studied("| Role | Reads | Pays |\n|-|-|-|\n| <dev> | yes | no |\n| <boss> | no | yes |")
+  deck.edit_notes("| Role | Pays | Reads |\n|-|-|-|\n| <dev> | no | yes |\n| <boss> | yes | no |")
+  expect deck.summary() == "1=dev 2=boss"
+  deck.edit_notes("| Role | Pays | Reads |\n|-|-|-|\n| <boss> | no | yes |\n| <dev> | yes | no |")
+  expect deck.summary() == "1=boss* 2=dev*"
+}
+
+test "cells that no header tells apart start again when they trade places" {
+  above = each("", "# A\n", "# A\n| | | |\n|-|-|-|\n", "| Service | Name | Name |\n|-|-|-|\n")
+  var deck = studied("{above}| web | <Ann> | <Bob> |")
+  deck.edit_notes("{above}| web | <Bob> | <Ann> |{each("", " 2027 |")}")
+  expect deck.summary() == "3=Bob* 4=Ann*"
+}

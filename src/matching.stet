@@ -4,6 +4,7 @@ import ./lists { Side }
 import ./notes { Mark, Survey }
 import ./pairing { key_of }
 import ./roles
+import ./rows { Headers, cell_fact }
 import ./spots { Reach, Traits, Vacancies, fact, own_fact, role_spot }
 import ./trades { Move }
 import ./twins
@@ -12,6 +13,7 @@ import ./wording { Wording, without_layout }
 // The cards and the marks that have no partner yet.
 type Matcher {
   survey: read Survey,
+  headers: Headers,
   ids: List<Id>,
   marks: List<Mark>,
   followed: Map<Id, Mark> = Map(),
@@ -27,15 +29,19 @@ pub fn follow_edits(
   take free: List<Mark>,
 ) -> Map<Id, Mark> {
   if unpaired.is_empty() or free.is_empty() { return Map() }
-  var matcher = Matcher { survey, ids: unpaired, marks: free }
+  var matcher = Matcher { survey, headers: Headers(marks), ids: unpaired, marks: free }
 
   // Only spaced or wrapped differently.
   matcher.pair_equal(cards, _ => true, mark => Traits { ..fact(mark), context: mark.context })
+
+  // Reordering columns may make one row read as another did, which isn't a new answer.
+  matcher.pair_cells(cards, mark => Traits { ..cell_fact(mark), file: "{mark.place}" })
 
   // Given another answer where it stands, or else moved. In the other order, answers that traded
   // contexts would pass as moved.
   common = matcher.common_prompts(cards, marks)
   matcher.restart_replaced(cards, :context)
+  matcher.pair_cells(cards, cell_fact)
   for is_in_notes in [true, false] { matcher.follow_moves(cards, is_in_notes) }
 
   // For the same reason, other restarts come before rewordings.
@@ -53,6 +59,12 @@ pub fn follow_edits(
   for reach in Reach.all { matcher.restart_leftovers(cards, reach, common) }
   matcher.restart_trades(cards)
   matcher.followed
+}
+
+// Pairs the cards in tables with their marks in other columns.
+fn Matcher.pair_cells(edit self, cards: Map<Id, Card>, key: fn(Mark) -> Traits) {
+  pairs = in_order(@groups(cards, card => rows.is_cell(card.mark), key))
+  @settle(pairs.filter(((_, index)) => @headers.tell_apart(@marks[index])))
 }
 
 // Pairs the cards that were in the notes, or those that weren't, with their marks in other contexts
@@ -234,7 +246,10 @@ fn Matcher.pair_moved(
 }
 
 fn Matcher.settle_moves(edit self, cards: Map<Id, Card>, vacancies: Vacancies, pairs: [Pair]) {
-  @settle(pairs.filter(((id, index)) => vacancies.allow_move(cards[id], @marks[index])))
+  @settle(pairs.filter(((id, index)) => {
+    vacancies.allow_move(cards[id], @marks[index])
+      and not @headers.are_crossed(cards[id].mark, @marks[index])
+  }))
 }
 
 fn Matcher.pairs_by_clues(
@@ -307,7 +322,7 @@ fn Matcher.pair_reworded(edit self, cards: Map<Id, Card>, is_eligible: fn(Card) 
 
     // An answer that has gone to another part of its sentence isn't looked for in any less alike.
     if displaced.get(id) is some(closest) and likeness < closest { continue }
-    if has_changed_role(cards[id].mark, @marks[index]) {
+    if @has_changed_role(cards[id].mark, @marks[index]) {
       displaced[id] = likeness
       continue
     }
@@ -374,7 +389,9 @@ fn is_in_same_role(was: Mark, now: Mark) -> Bool {
   now.context != [] and role_spot(was) is some(spot) and role_spot(now) == spot
 }
 
-fn has_changed_role(was: Mark, now: Mark) -> Bool {
+fn Matcher.has_changed_role(self, was: Mark, now: Mark) -> Bool {
+  if @headers.are_kept(was, now) { return false }
+  if @headers.are_crossed(was, now) { return true }
   was.role is some(before) and now.role is some(after) and roles.is_changed(before, after)
 }
 

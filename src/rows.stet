@@ -1,0 +1,43 @@
+// A blank in a table is known by its row and its header, wherever its column stands.
+import ./contexts { Context }
+import ./notes { Mark, Place }
+import ./sentences
+import ./spots { Traits, fact }
+
+pub fn is_cell(mark: Mark) -> Bool { mark.sentence.starts_with("|") }
+
+// What stays the same when its table's columns are reordered.
+pub fn cell_fact(mark: Mark) -> Traits {
+  cells = sentences.cells(mark.prompt).filter(cell => not cell.is_empty()).sorted()
+  Traits { ..fact(mark), prompt: cells.join("|"), context: mark.context }
+}
+
+// How many blanks each row in the notes has under each header.
+pub type Headers { blanks: Map<(Place, Context?), Int> = Map() }
+
+pub fn Headers.new(marks: [Mark]) -> Headers {
+  var headers = Headers {}
+  for mark in marks {
+    if is_cell(mark) {
+      headers.blanks.increment((copy mark.place, copy mark.context))
+    }
+  }
+
+  headers
+}
+
+// Whether its header tells it from the other blanks in its row. With no headers, only its position
+// does.
+pub fn Headers.tell_apart(self, mark: Mark) -> Bool {
+  @blanks.get((copy mark.place, copy mark.context)) == 1
+}
+
+// Whether the answer is under the header that it had, even if the headings above have changed.
+pub fn Headers.are_kept(self, was: Mark, now: Mark) -> Bool {
+  is_cell(was) and @tell_apart(now) and (was.context else []).last() == (now.context else []).last()
+}
+
+// Whether it has gone to another header, in a row that has a blank under its own.
+pub fn Headers.are_crossed(self, was: Mark, now: Mark) -> Bool {
+  is_cell(was) and was.context != now.context and @blanks.has((copy now.place, copy was.context))
+}
