@@ -998,3 +998,11 @@ test "a blank is asked with its own question, whatever the next starts with" wit
     ]
   })
 }
+
+test "a checklist's item is asked with its list" with scenarios {
+  with_notes("Tasks:\n- [ ] <Laptop>\n- [x] <Badge>\n", () => {
+    expect run_command("review", input: "q\n").stdout
+      == "\n[1 left] a.md:2 (new)\nUnder: Tasks:\n- [ ] [...]\n- [x] Badge\n"
+        + "Enter shows the answer, q stops: \n\nStopped with 1 card left for today.\n"
+  })
+}
