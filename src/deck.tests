@@ -1318,3 +1318,29 @@ test "cells that no header tells apart start again when they trade places" {
   deck.edit_notes("{above}| web | <Bob> | <Ann> |{each("", " 2027 |")}")
   expect deck.summary() == "3=Bob* 4=Ann*"
 }
+
+// What may follow a box. @ is its answer.
+table Task | text: Str {
+  lone     | "<@>"
+  label    | "Port: <@>"
+  signs    | "→ <@>"
+  nested   | "Host\n  - Port: <@>"
+}
+
+test "ticking and unticking keeps every history" (tasks: List<(Task, Bool, Bool)>) {
+  var before = "Tasks:", after = "Tasks:"
+  for index, (task, was_ticked, is_ticked) in tasks {
+    text = task.text.replace("@", "{if task == :lone { index % 2 } else { index }}")
+    before.add("\n- [{if was_ticked { "x" } else { " " }}] {text}")
+    after.add("\n- [{if is_ticked { "X" } else { " " }}] {text}")
+  }
+
+  var deck = studied(before)
+  was = copy deck.cards
+  deck.edit_notes(after)
+  expect deck.cards.size == was.size
+  for id, card in deck.cards {
+    expect card.is_in_notes and card.mark.place == was[id].mark.place
+    expect card.progress == was[id].progress
+  }
+}

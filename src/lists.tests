@@ -36,3 +36,24 @@ test "a list shows its other items, whatever they hold, but not a question's ans
   expect prompts_in("# A\n- Q: Port?\n  A: 80\n-\n- | x |\n- <a>").last()
     == "- Q: Port? A: ___\n-\n- | x |\n- [...]"
 }
+
+table Checkbox | text: Str {
+  absent       | ""
+  empty        | "[ ] "
+  ticked       | "[x] "
+  capital      | "[X] "
+}
+
+test "boxes change nothing in a list but how it's shown" (items: List<(Checkbox, Bool)>) {
+  bullet = each("- ", "1. ")
+  lines = items.map(((box, is_lone)) => bullet + box.text + if is_lone { "<a>" } else { "Get <a>" })
+  marks = marks_in("Tasks:\n{lines.join("\n")}")
+  expect marks.size == items.size
+  for at, mark in marks {
+    expect mark.is_lone_item() == items[at].1
+    expect (mark.list is not none) == items.any(item => item.1)
+    var shown = lines.map(line => line.replace("<a>", "a"))
+    shown[at] = lines[at].replace("<a>", "[...]")
+    expect mark.prompt == if items[at].1 { shown.join("\n") } else { shown[at][bullet.size..] }
+  }
+}
