@@ -45,7 +45,7 @@ To release:
 
 `review` and `show` give the whole context, here "Under: Releases > To release:", and `list` gives its last part. A context shows `___` for any blank or answer in it, and wherever it has the card's own answer.
 
-**A lone blank,** with no sentence around it, gets a card if it has a context, and otherwise a warning. If it's a whole item, as {{Tag}} is, it's asked with the other items of its list.
+**A lone blank,** with no sentence around it, gets a card if it has a context, and otherwise a warning. If it's a whole item, as {{Tag}} is, it's asked with the other items of its list. A checklist's box, `[ ]`, `[x]` or `[X]`, doesn't count as a sentence. It's shown as it's written, and ticking it keeps every history.
 
 ## What happens to a card
 - "Again" brings it back tomorrow. The other grades lengthen its gap, and the prompt shows by how much.

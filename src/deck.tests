@@ -1344,3 +1344,12 @@ test "ticking and unticking keeps every history" (tasks: List<(Task, Bool, Bool)
     expect card.progress == was[id].progress
   }
 }
+
+test "ticking frees no other item that day, and an item's new answer still restarts it" {
+  var deck = deck_of("Tasks:\n- [ ] <Laptop>\n- [ ] <Badge>\n- [ ] <Desk>")
+  expect deck.study(0) == "Laptop"
+  deck.edit_notes("Tasks:\n- [x] <Laptop>\n- [ ] <Badge>\n- [ ] <Desk>")
+  expect deck.study(0) == "" and deck.study(1) == "Badge"
+  deck.edit_notes("Tasks:\n- [ ] <Laptop>\n- [x] <Key>\n- [x] <Desk>")
+  expect deck.summary() == "1=Laptop 2=Key* 3=Desk*"
+}

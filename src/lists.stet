@@ -2,6 +2,7 @@
 import ./layout { Item, ItemId }
 import ./notes { Listed, Mark }
 import ./pairing { Key, key_of }
+import ./sentences { without_box }
 
 // The index of a mark that's in an item, and whether it's the whole of it.
 pub data Member { mark: Int, item: ItemId, is_whole: Bool }
@@ -71,7 +72,7 @@ pub fn neighbors(mark: Mark) -> Neighbors? {
 
 fn item_text(lines: [Str], at: Int) -> Text {
   line = lines.get(at) else return ""
-  line.cut(' ').1 else ""
+  without_box(line.cut(' ').1 else "")
 }
 
 // What a run of lone items can be known by, when all their answers have changed.

@@ -5,7 +5,7 @@ import ./notes { Mark, Survey }
 import ./pairing { key_of }
 import ./roles
 import ./rows { Headers, cell_fact }
-import ./spots { Reach, Traits, Vacancies, fact, own_fact, role_spot }
+import ./spots { Reach, Traits, Vacancies, fact, fact_in_context, own_fact, role_spot }
 import ./trades { Move }
 import ./twins
 import ./wording { Wording, without_layout }
@@ -17,6 +17,7 @@ type Matcher {
   ids: List<Id>,
   marks: List<Mark>,
   followed: Map<Id, Mark> = Map(),
+  unedited: Set<Id> = Set(),  // those that are followed with no change to their words
 }
 
 // `unpaired` are the cards that aren't among the `marks` as they were, and `free` are the marks
@@ -31,8 +32,9 @@ pub fn follow_edits(
   if unpaired.is_empty() or free.is_empty() { return Map() }
   var matcher = Matcher { survey, headers: Headers(marks), ids: unpaired, marks: free }
 
-  // Only spaced or wrapped differently.
-  matcher.pair_equal(cards, _ => true, mark => Traits { ..fact(mark), context: mark.context })
+  // Only spaced, wrapped or ticked differently.
+  matcher.pair_equal(cards, _ => true, fact_in_context)
+  matcher.unedited = Set.of(matcher.followed.keys())
 
   // Reordering columns may make one row read as another did, which isn't a new answer.
   matcher.pair_cells(cards, mark => Traits { ..cell_fact(mark), file: "{mark.place}" })
@@ -355,7 +357,7 @@ fn Matcher.restart_trades(edit self, cards: Map<Id, Card>) {
 // the most alike of the marks that don't either.
 fn Matcher.moves(self, cards: Map<Id, Card>, restarted: Map<Id, Mark>) -> List<Move> {
   var moves = @followed
-    .filter((id, _) => not restarted.has(id))
+    .filter((id, _) => not restarted.has(id) and not @unedited.has(id))
     .map((id, now) => Move { id, was: cards[id].mark, now })
   var marks_by_answer = (@marks + restarted.values())
     .map(mark => (copy mark, Wording(mark.own_prompt())))

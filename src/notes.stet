@@ -389,7 +389,7 @@ fn Parser.add_blanks(
   outline.add(text[end..])
   for index, blank in blanks {
     context = @layout.context(columns.get(blank.start))
-    is_lone = sentence.is_only(blank)
+    is_lone = if is_item { sentence.is_only_in_item(blank) } else { sentence.is_only(blank) }
     if is_lone and context.is_empty() {
       @report(blank.line, "this blank has no sentence around it")
       continue

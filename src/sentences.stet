@@ -56,6 +56,17 @@ pub fn Sentence.is_only(self, blank: Blank) -> Bool {
   @text[..blank.start].trim_chars(emphasis).is_empty() and is_only_a_stop(@text[blank.end..])
 }
 
+// The same for a list item's text, whose box doesn't count.
+pub fn Sentence.is_only_in_item(self, blank: Blank) -> Bool {
+  without_box(@text[..blank.start]).trim_chars(emphasis).is_empty()
+    and is_only_a_stop(@text[blank.end..])
+}
+
+// A list item's text, without the box that it starts with in a checklist.
+pub fn without_box(text: Str) -> Str {
+  if text.first_bytes(4) is "[ ] " | "[x] " | "[X] " { text[4..] } else { text }
+}
+
 fn Sentence.is_lone(self) -> Bool { @blanks.any(blank => @is_only(blank)) }
 
 // Whether it has more than signs around its blanks.

@@ -2,13 +2,30 @@
 import ./cards { Card, Id }
 import ./contexts { Context }
 import ./notes { Mark, Survey }
+import ./sentences { without_box }
 import ./wording { without_layout }
 
 // What a card and a mark must have in common to be paired in one pass.
 pub data Traits { prompt: Text, answer: Text = "", file: Text = "", context: Context? = none }
 
+// What it asks, however that's spaced or ticked.
 pub fn fact(mark: Mark) -> Traits {
-  Traits { prompt: without_layout(mark.prompt), answer: without_layout(mark.answer) }
+  prompt = if mark.is_lone_item() {
+    mark.prompt.lines()
+      .map(line => {
+        (bullet, text) = line.cut(' ')
+        "{bullet} {without_box(text else "")}"
+      })
+      .join("\n")
+  } else {
+    without_box(mark.prompt)
+  }
+
+  Traits { prompt: without_layout(prompt), answer: without_layout(mark.answer) }
+}
+
+pub fn fact_in_context(mark: Mark) -> Traits {
+  Traits { ..fact(mark), context: mark.context.map(parts => parts.map(it => copy without_box(it))) }
 }
 
 pub fn own_fact(mark: Mark) -> Traits {
