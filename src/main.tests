@@ -1006,3 +1006,21 @@ test "a checklist's item is asked with its list" with scenarios {
         + "Enter shows the answer, q stops: \n\nStopped with 1 card left for today.\n"
   })
 }
+
+fn link_refusal(real: Str) -> CommandResult {
+  CommandResult {
+    exit_code: 1,
+    stderr: "cards: a link leads out of the current folder, to {real}. Name that folder with --notes\n",
+  }
+}
+
+test "a link to a folder outside the current one is refused, and the real folder named"
+    with scenarios {
+  with_notes("", () => {
+    write_file("/far/a.md", marked("Ask <Ann>."))
+    main_host().run_function(() => file_details.make_symlink("/far", "notes"))
+    expect run_command("list --notes notes") == link_refusal("/far")
+    expect read_file("/far/.cards.json") is none
+    expect run_command("list --notes /far").stdout.contains("Ask [...].")
+  })
+}
