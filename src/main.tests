@@ -1024,3 +1024,48 @@ test "a link to a folder outside the current one is refused, and the real folder
     expect run_command("list --notes /far").stdout.contains("Ask [...].")
   })
 }
+
+// Ways to name a folder through links, and whether one of those leaves the current folder.
+table Route  | path: Str       | real: Str  | leaves: Bool {
+  out        | "notes"         | "/far"     | true
+  slash      | "./notes/"      | "/far"     | true
+  below      | "notes/sub"     | "/far/sub" | true
+  and_up     | "notes/sub/.."  | "/far"     | true
+  absolute   | "/here/notes"   | "/far"     | true
+  from_above | "../here/notes" | "/far"     | true
+  deep       | "in/out"        | "/far/sub" | true
+  twice      | "again"         | "/far"     | true
+  inside     | "near"          | "/here/in" | false
+  and_back   | "up/here/in"    | "/here/in" | false
+  outside    | "../elsewhere"  | "/far"     | false
+  no_link    | "in/../../far"  | "/far"     | false
+}
+
+test "a folder that's named through links is either studied, or refused by its real name"
+    with scenarios {
+  (route, has_deck) = (each(Route.all), each(false, true))
+  with_notes("", () => {
+    for folder in ["/far", "/far/sub", "in"] { write_file("{folder}/a.md", marked("Ask <Ann>.")) }
+    main_host().run_function(() => {
+      file_details.make_symlink("../far", "notes")
+      file_details.make_symlink("/far/sub", "in/out")
+      file_details.make_symlink("notes", "again")
+      file_details.make_symlink("/here/in", "near")
+      file_details.make_symlink("..", "up")
+      file_details.make_symlink("far", "/elsewhere")
+    })
+
+    if has_deck {
+      expect run_command("list --notes {route.real}").exit_code == 0
+    }
+
+    result = run_command("list --notes {route.path}")
+    if route.leaves {
+      expect result == link_refusal(route.real)
+    } else {
+      expect result.stdout.contains("Ask [...].")
+    }
+
+    expect (read_file("{route.real}/.cards.json") is not none) == (has_deck or not route.leaves)
+  })
+}
