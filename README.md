@@ -27,7 +27,7 @@ cards forecast
 | `cards resume 1` | Brings back a suspended card. |
 | `cards limit 5` | Sets the daily limit on new cards, which starts at 10. With no number, shows it. |
 
-Each command reads the .md, .markdown and .txt files in and below the current folder, or the one that `--notes FOLDER` names. All of them are read as Markdown, the .txt files too. Your progress is kept there in `.cards.json`, so leave that out of a repository that you share. A command tells you when it starts a deck. It refuses to if a folder above or below has one, and says which folder to name with `--notes`.
+Each command reads the .md, .markdown and .txt files in and below the current folder, or the one that `--notes FOLDER` names. All of them are read as Markdown, the .txt files too. Your progress is kept there in `.cards.json`, so leave that out of a repository that you share. A command tells you when it starts a deck. It refuses to if a folder above or below has one, and says which folder to name with `--notes`. It does the same if `--notes` names a link that leads out of the current folder, since it may not write through one.
 
 ## Marking notes
 - **A blank** is a `{{phrase}}` in a sentence. Each is a card, which shows the rest of the sentence. A table's row counts as one sentence. Braces in `code` or in a fenced block aren't blanks.

@@ -83,6 +83,7 @@ fn warn(warnings: [Text]) {
 }
 
 fn run(options: Options) {
+  if options.notes is some(given) { store.refuse_link_out(given.setting()) }
   notes: Path = options.notes?.path() else "."
   (deck, today) = load(notes)
   match options.command {

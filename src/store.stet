@@ -44,6 +44,26 @@ pub fn refuse_second_deck(folder: Path) {
   }
 }
 
+// Fails if the folder is named through a link that leads out of the current one. The limits in
+// package.stet deny a write there, since a clone may have planted that link.
+pub fn refuse_link_out(given: system.Setting) {
+  folder: Path = "{given}"
+  if not io.exists(folder) or io.is_within(folder, ".") { return }
+  var above: Path = if given.starts_with("/") { "/" } else { "." }
+  for name in given.split_settings("/") {
+    if name[..] is "" | "." { continue }
+    path: Path = "{above}/{name}"
+    if name != ".." and io.is_within(above, ".") and not io.is_within(path, ".") {
+      real = io.real_path(folder)
+      fail Failure {
+        message: "a link leads out of the current folder, to {real}. Name that folder with --notes",
+      }
+    }
+
+    above = path
+  }
+}
+
 // Makes sure that a deck may be started here. Until the locks are dropped, no other run can start
 // one above or below. The exclusive lock comes last, so that two runs never wait for each other.
 fn reserve(folder: Path) -> List<io.Lock> {

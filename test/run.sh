@@ -52,3 +52,11 @@ echo 'Our services run {{Rust}} under {{Linux}}.' > moved.md
 expect_count ../out 'Due:      new' 1
 "$PROGRAM" review < /dev/null > ../out
 expect_count ../out 'Nothing to ask today.' 1
+
+# A link out of the current folder gets one line of advice, and none from the runtime.
+mkdir ../desk && cd ../desk
+ln -s ../notes notes
+status=0
+"$PROGRAM" list --notes notes > ../out 2>&1 || status=$?
+[ "$status" -eq 1 ] && [ "$(wc -l < ../out)" -eq 1 ] || { cat ../out; exit 1; }
+expect_count ../out "to $(cd notes && pwd -P). Name that folder with --notes" 1
