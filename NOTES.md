@@ -72,6 +72,7 @@
 - When two cards' answers each turn up in a prompt that's more like the other's old prompt than its own, they have traded places. Each card stays with its fact and restarts, or if that fact is now where it can't restart, it's a new card. Cards with one prompt, or from one row, are judged in the same way by their contexts. Likeness goes by keywords, and by all words if the two old prompts have the same keywords. A likeness that comes only from the sentences' other blanks doesn't count.
 - When three answers go round and are reworded, or two sentences or lists swap all of their blanks, each history follows its answer.
 - Otherwise, if both the prompt and the answer change, it's a new card, and the old one counts as gone.
+- A card that an earlier release asked with just signs, part of its row, or the next question or label counts as reworded, however common its answer is. If it stood for several marks, the first gets it. If it and another had one prompt and answer under two labels, they may get each other's histories.
 - A doubtful match keeps its history, and I'm not asked about it.
 - Blanks that trade places in a sentence start again as new cards, whatever else in it changes, unless they're just listed, as in "A, B and C". A blank's place is known by the words that stand with it and not with the other, the nearest first. Its words reach to the next blank, or to a comma or an "and" before that.
 - In a table, a blank's place is its header, unless another blank in its row has the same one or neither has any. An answer that goes to another header starts again if its row still has a blank under the old one, as it does when just the headers are exchanged.

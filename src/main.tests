@@ -1,5 +1,6 @@
 // These tests run the real main on a simulated machine.
 import file_details
+import json
 import tasks
 import server/scenarios {
   CommandResult, HostProcess, becomes_true, check_all_or_nothing, check_concurrent, move_clock,
@@ -1067,5 +1068,169 @@ test "a folder that's named through links is either studied, or refused by its r
     }
 
     expect (read_file("{route.real}/.cards.json") is not none) == (has_deck or not route.leaves)
+  })
+}
+
+// A card as it was saved before labels were read. `role` is an outline and a position in it.
+data Earlier { line: Int, prompt: Text, answer: Text, under: Text = "", role: (Text, Int)? = none }
+
+// Saves a deck in which they're all overdue cards of a.md.
+fn save_earlier(cards: [Earlier]) {
+  rest = `"is_in_notes":true,"progress":{"state":{"due":"2020-01-05"},"gap":4,"ease":265,`
+    + `"misses":0},"history":[{"date":"2020-01-01","what":{"answered":"easy"}}]`
+  var saved = List<Text>()
+  for index, Earlier { line, prompt, answer, under, role } in cards {
+    var mark = "\"prompt\":{json.encode(prompt)},\"answer\":\"{answer}\","
+      + "\"sentence\":{json.encode(prompt.replace("[...]", answer))},"
+      + "\"place\":\{\"file\":\"a.md\",\"line\":{line}},"
+      + "\"context\":[{if under.is_empty() { "" } else { json.encode(under) }}]"
+    if role is some((outline, position)) {
+      mark.add(",\"role\":\{\"outline\":\"{outline}\",\"position\":{position}}")
+    }
+
+    saved.push("[{index + 1},\{\"mark\":\{{mark}},{rest}}]")
+  }
+
+  write_file(
+    ".cards.json",
+    "\{\"cards\":[{saved.join(",")}],\"next_id\":{cards.size + 1},\"new_per_day\":10,\"days\":\{}}",
+  )
+}
+
+test "a saved card that was under the wrong label, or ran on into one, is kept" with scenarios {
+  wiping = "Safe to wipe:\n- The <staging> database.\nNever wipe:\n- The <billing> database.\n"
+  with_notes("{wiping}\nTest:\n- Port: <80>\nLive:\n- Port: <443>", () => {
+    save_earlier([
+      Earlier { line: 2, prompt: "The [...] database.", answer: "staging", under: "Safe to wipe:" },
+      Earlier { line: 4, prompt: "The [...] database.", answer: "billing", under: "Safe to wipe:" },
+      Earlier { line: 7, prompt: "Port: [...] Live:", answer: "80", under: "Test:" },
+      Earlier { line: 9, prompt: "Port: [...]", answer: "443", under: "Test:" },
+    ])
+    expect listed() == [
+      " 1  overdue  a.md:2  Safe to wipe: > The [...] database.",
+      " 2  overdue  a.md:4  Never wipe: > The [...] database.",
+      " 3  overdue  a.md:7  Test: > Port: [...]",
+      " 4  overdue  a.md:9  Live: > Port: [...]",
+    ]
+  })
+}
+
+test "so is one that was asked with the next question" with scenarios {
+  with_notes(
+    "who owns web? <Ann>\nwho backs web? <Bob>\nwho owns mail? <Ann>\nhow many? <3>",
+    () => {
+      save_earlier([
+        Earlier { line: 1, prompt: "[...] who backs web?", answer: "Ann" },
+        Earlier { line: 2, prompt: "[...] who owns mail?", answer: "Bob" },
+        Earlier { line: 3, prompt: "[...] how many? 3", answer: "Ann" },
+        Earlier { line: 4, prompt: "Ann how many? [...]", answer: "3" },
+      ])
+      expect run_command("list") == CommandResult {
+        stdout: """
+          ID  Due      Where   Question
+           1  overdue  a.md:1  who owns web? [...]
+           2  overdue  a.md:2  who backs web? [...]
+           3  overdue  a.md:3  who owns mail? [...]
+           4  overdue  a.md:4  how many? [...]
+
+          """,
+        stderr: "Cards in the notes: 4 reworded.\n",
+      }
+    },
+  )
+}
+
+test "so is one that had only signs to ask, even with a common answer" with scenarios {
+  (above, answer) = (each("", "\n"), each("Laptop", "3", "Yes"))
+  text = "Tasks:\n- [x] <@>\n- [ ] <Badge>\n\n| Q | A |\n|-|-|\n| Which? | <@> |\n\nWhat? →\n<@>"
+  with_notes(above + text.replace("@", answer), () => {
+    save_earlier([
+      Earlier { line: 2, prompt: "[ ] [...]", answer, under: "Tasks:" },
+      Earlier { line: 3, prompt: "[ ] [...]", answer: "Badge", under: "Tasks:" },
+      Earlier { line: 7, prompt: "| [...] |", answer, under: "A" },
+      Earlier { line: 10, prompt: "→ [...]", answer },
+    ])
+    expect listed() == [
+      " 1  overdue  a.md:{2 + above.size}   Tasks: > - [x] [...] - [ ] Badge",
+      " 2  overdue  a.md:{3 + above.size}   Tasks: > - [x] {answer} - [ ] [...]",
+      " 3  overdue  a.md:{7 + above.size}   A > | Which? | [...] |",
+      " 4  overdue  a.md:{10 + above.size}  What? → [...]",
+    ]
+  })
+}
+
+test "a saved sentence's cards are kept if it's turned round, but not if they're swapped"
+    with scenarios {
+  with_notes("The backup is <Bob> and the owner is <Ann>.", () => {
+    outline = "The owner is [...] and the backup is [...]."
+    cards: List<Earlier> = [
+      Earlier {
+        line: 1,
+        prompt: "The owner is [...] and the backup is Bob.",
+        answer: "Ann",
+        role: (outline, 1),
+      },
+      Earlier {
+        line: 1,
+        prompt: "The owner is Ann and the backup is [...].",
+        answer: "Bob",
+        role: (outline, 2),
+      },
+    ]
+    save_earlier(cards)
+    expect listed() == [
+      " 1  overdue  a.md:1  The backup is Bob and the owner is [...].",
+      " 2  overdue  a.md:1  The backup is [...] and the owner is Ann.",
+    ]
+
+    save_earlier(cards)
+    write_file("a.md", marked("The owner is now <Bob> and the backup is <Ann>."))
+    expect run_command("review", input: "q\n").stdout
+      .starts_with("\n[1 left] a.md:1 (new)\nThe owner is now [...] and the backup is Ann.\n")
+  })
+}
+
+test "a saved table's cards follow their columns, and restart if just the answers move"
+    with scenarios {
+  services = "| Service | Backup | Owner |\n|-|-|-|\n| web | <Bob> | <Ann> |\n"
+  regions = "| Region | Primary | Standby |\n|-|-|-|\n| east | <Oregon> | <Ohio> |\n"
+  with_notes("{services}\n{regions}", () => {
+    (web, east) = ("| web | [...] | [...] |", "| east | [...] | [...] |")
+    save_earlier([
+      Earlier {
+        line: 3,
+        prompt: "| web | [...] | Bob |",
+        answer: "Ann",
+        under: "Owner",
+        role: (web, 1),
+      },
+      Earlier {
+        line: 3,
+        prompt: "| web | Ann | [...] |",
+        answer: "Bob",
+        under: "Backup",
+        role: (web, 2),
+      },
+      Earlier {
+        line: 7,
+        prompt: "| east | [...] | Oregon |",
+        answer: "Ohio",
+        under: "Primary",
+        role: (east, 1),
+      },
+      Earlier {
+        line: 7,
+        prompt: "| east | Ohio | [...] |",
+        answer: "Oregon",
+        under: "Standby",
+        role: (east, 2),
+      },
+    ])
+    expect listed() == [
+      " 1  overdue  a.md:3  Owner > | web | Bob | [...] |",
+      " 2  overdue  a.md:3  Backup > | web | [...] | Ann |",
+      " 3  new      a.md:7  Primary > | east | [...] | Ohio |",
+      " 4  new      a.md:7  Standby > | east | Oregon | [...] |",
+    ]
   })
 }

@@ -3,6 +3,7 @@ import ./cards { Card, Id }
 import ./lists { Side }
 import ./notes { Mark, Survey }
 import ./pairing { key_of }
+import ./recuts
 import ./roles
 import ./rows { Headers, cell_fact }
 import ./spots { Reach, Traits, Vacancies, fact, fact_in_context, own_fact, role_spot }
@@ -32,7 +33,8 @@ pub fn follow_edits(
   if unpaired.is_empty() or free.is_empty() { return Map() }
   var matcher = Matcher { survey, headers: Headers(marks), ids: unpaired, marks: free }
 
-  // Only spaced, wrapped or ticked differently.
+  // Only read, spaced, wrapped or ticked differently.
+  matcher.pair_recut(cards)
   matcher.pair_equal(cards, _ => true, fact_in_context)
   matcher.unedited = Set.of(matcher.followed.keys())
 
@@ -61,6 +63,26 @@ pub fn follow_edits(
   for reach in Reach.all { matcher.restart_leftovers(cards, reach, common) }
   matcher.restart_trades(cards)
   matcher.followed
+}
+
+// Pairs the cards that an earlier release read differently with their marks, on the same lines if
+// it can.
+fn Matcher.pair_recut(edit self, cards: Map<Id, Card>) {
+  for is_on_line in [true, false] {
+    groups = @groups(
+      cards,
+      card => is_on_line or recuts.has_only_signs(card.mark),
+      mark => if is_on_line {
+        Traits { prompt: "", answer: mark.answer, file: "{mark.place}" }
+      } else {
+        Traits { prompt: "", answer: mark.answer, file: mark.place.file, context: mark.context }
+      },
+    )
+
+    @settle(
+      in_order(groups).filter(((id, index)) => recuts.is_recut(cards[id].mark, @marks[index]))
+    )
+  }
 }
 
 // Pairs the cards in tables with their marks in other columns.

@@ -341,7 +341,7 @@ fn Paragraph.belongs_to(self, lead: Sentence, sentence: Sentence, starts_line: B
     @answers.has(sentence.start + first.start) and not has_word(text[..first.start])
   ends_with_answer = not starts_line
     and is_question(without_closers(lead.text))
-    and not (text.contains("?") or text.contains("？"))
+    and not has_question_mark(text)
     and last.end >= without_closers(text).size
   sentence.is_lone() or is_among_signs or starts_with_answer or ends_with_answer
 }
@@ -367,6 +367,8 @@ fn ends_like_prose(text: Str) -> Bool {
 
 fn is_question(text: Str) -> Bool { text.ends_with("?") or text.ends_with("？") }
 
+pub fn has_question_mark(text: Str) -> Bool { text.has('?') or text.contains("？") }
+
 fn without_closers(text: Str) -> Str {
   unicode.split_suffix_where(text, char => char is ')' | '"' | '”' | '*' | '_').0
 }
@@ -384,7 +386,7 @@ fn starts_word(rest: Str) -> Bool {
   not unicode.split_prefix_where(rest, is_in_word).0.is_empty()
 }
 
-fn has_word(text: Str) -> Bool {
+pub fn has_word(text: Str) -> Bool {
   not unicode.split_prefix_where(text, char => not is_in_word(char)).1.is_empty()
 }
 
