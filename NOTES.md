@@ -1,9 +1,8 @@
 # Notes
 
 ## Open questions
-- **Does a grade that's taken back leave the card's history?** No, by rule 5. It stays, with a line that says it was taken back, and no longer counts toward the schedule. So the card is kept if it's cut, and if it's a copy, it no longer takes its deleted original's history, which would replace its own.
-- **What does `undo` do if the card's answer has changed since the grade?** It passes over that grade, as it does for a resumed card. Giving back the old schedule would break rule 4.
-- **Is a card asked again after `undo` if that would break rule 1 or 2?** No, it waits for another day. That only happens if an edit has since joined it to another blank that was asked today, or if its question was left open overnight, and today's turn or places for new cards went to others.
+- **Should `--notes` follow a link that leads out of the current folder?** It refuses, and names the real folder. Following one would take permission to write wherever a link in the current folder leads.
+- **Does a checklist with no heading or label above it get cards?** No. Its items are lone items, so each gets a warning, and a saved card for one counts as gone until the list has a context.
 
 ## Rules that always hold
 1. I'm never asked two blanks from one sentence, or from one list with a lone blank, on the same day, even if I edit it between sessions.
@@ -38,7 +37,7 @@
 - One blank with only signs around it, as in "→ {{Ann}}", joins in the same way, unless the sentence before has no words either. If it joins none, it's asked with its signs.
 - A blank that directly follows a question and ends its line is asked with that question. Its sentence ends there if the next line starts another or is a question, and otherwise goes on.
 - So is a blank that ends its question's line after other words, as in "Who signs? The {{boss}}", if its sentence ends there with no stop. On a line under 60 columns, it does before a question that has no blank in it.
-- A checklist's box needs a space after it. An item that's just a box and a blank is a lone item, so it needs a context to get a card.
+- A checklist's box needs a space after it.
 - An answer takes in what's past an empty line only if its last character is a colon (`:` or `：`), it's still empty, or a list that it took in that way has another item, with any bullet or number. A list that starts directly below its answer ends at an empty line, unless the item above ends in a colon. Other text after an empty line ends it, even if it's indented under an item.
 - An answer also ends at a heading, a rule such as `---`, a table row, the next `Q:`, a line with a blank, or the next item of the list that its question is in.
 - Two marks with the same prompt, answer and context are one card, in whichever files.
@@ -98,6 +97,8 @@
 - `undo` takes back today's last grade, from whichever session, and each further one the grade before. A grade belongs to the date on which it was given, even if its question was shown the day before.
 - The card gets back its gap, ease and misses, and is due today even if it was overdue, or else is new again. It's asked in the place that it had among the reviews or the new cards.
 - A grade is passed over once its card has been resumed, restarted or, after a change of the clock, answered again. One whose card has been reworded, moved or cut is still taken back.
+- A grade that's taken back stays in the card's history (rule 5), and no longer counts toward its schedule. So the card is kept if it's cut, and if it's a copy, it no longer takes its deleted original's history.
+- An undone card waits for another day if asking it again would break rule 1 or 2. That only happens if an edit has since joined it to another blank that was asked today, or if its question was left open overnight, and today's turn or places for new cards went to others.
 - An undo frees no sentence for another blank, and gives back no place for a new card. The card itself counts once toward the limit, so it's asked again even if the limit is used up or has been lowered.
 - A question that another session had open before the grade was given isn't recorded after the undo either. That session asks it again.
 - Grades that an earlier release saved can't be undone.
