@@ -1181,6 +1181,8 @@ table Pair  | texts: Str {
   capital   | "@ is the capital of #|the capital of # is @"
   title     | "@ is the #"
   arrow     | "@ → #"
+  semicolon | "@; #"
+  equal     | "@ is #|@ is now #"
 }
 
 // What else an edit may do. @ is the sentence.

@@ -60,12 +60,16 @@ fn cues_of(before: [Text], after: [Text]) -> List<Cue> {
 }
 
 // Gives the text between two blanks to the first as far as its clause ends, and the rest to the
-// second. Inside one clause, both have all of it.
+// second. Inside one clause, both have all of it. If it has no telling word, its signs do instead.
 fn divide(between: Str) -> (List<Text>, List<Text>) {
   words = words_in(between)
-  if words.find(clause_break) is some(at) { return (copy words[..at], copy words[at + 1..]) }
-  shared: List<Text> = if words.is_empty() { [copy between.trim()] } else { words }
-  (shared, shared)
+  if words.all(word => word == clause_break) {
+    signs = between.words().map(sign => "{sign}")
+    return (signs, signs)
+  }
+
+  at = words.find(clause_break) else return (words, words)
+  (copy words[..at], copy words[at + 1..])
 }
 
 const clause_break = "and"
