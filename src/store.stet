@@ -48,7 +48,10 @@ pub fn refuse_second_deck(folder: Path) {
 // package.stet deny a write there, since a clone may have planted that link.
 pub fn refuse_link_out(given: system.Setting) {
   folder: Path = "{given}"
-  if not io.exists(folder) or io.is_within(folder, ".") { return }
+
+  // A current folder that has been removed, or can't be searched, has no link to follow.
+  is_inside = io.is_within(folder, ".") catch io.Error { reason: :missing | :denied, .. } { return }
+  if is_inside or not io.exists(folder) { return }
   var above: Path = if given.starts_with("/") { "/" } else { "." }
   for name in given.split_settings("/") {
     if name[..] is "" | "." { continue }

@@ -60,3 +60,8 @@ status=0
 "$PROGRAM" list --notes notes > ../out 2>&1 || status=$?
 [ "$status" -eq 1 ] && [ "$(wc -l < ../out)" -eq 1 ] || { cat ../out; exit 1; }
 expect_count ../out "to $(cd notes && pwd -P). Name that folder with --notes" 1
+
+# The real folder can be named from anywhere, even from one that's gone.
+real=$(cd notes && pwd -P)
+rm notes && rmdir ../desk
+"$PROGRAM" limit --notes "$real" | grep -F 'New cards a day'
