@@ -10,7 +10,7 @@ pub data Traits { prompt: Text, answer: Text = "", file: Text = "", context: Con
 
 // What it asks, however that's spaced or ticked.
 pub fn fact(mark: Mark) -> Traits {
-  prompt = if mark.is_lone_item() {
+  prompt = if mark.is_lone_item() and mark.prompt.contains("] ") {
     mark.prompt.lines()
       .map(line => {
         (bullet, text) = line.cut(' ')

@@ -73,3 +73,37 @@ yes 3 | "$PROGRAM" review | grep -F '1 card answered'
 { echo 'Words:'; echo '- {{lone}}'; seq 20000 | sed 's/.*/- Word& is {{Ding&}}/'; } > a.md
 "$PROGRAM" limit
 [ "$(wc -c < .cards.json)" -lt 20000000 ]
+
+# A table of 20,000 cells, with few answers among them, has its columns exchanged, and then just
+# its answers.
+cd .. && mkdir .table && cd .table
+write_table() {
+  seq 0 9999 | awk -v headers="$1" -v swap="$2" '
+    NR == 1 { print "| Service | " headers " |\n|-|-|-|" }
+    { printf "| host%d | {{team%d}} | {{team%d}} |\n", $1, $1 % 200 * 2 + swap, $1 % 200 * 2 + 1 - swap }
+  ' > a.md
+}
+
+write_table 'Owner | Backup' 0
+"$PROGRAM" limit 2>&1 | grep -F '20000 added.'
+write_table 'Backup | Owner' 1
+"$PROGRAM" limit 2>&1 | grep -Fx 'Cards in the notes: 20000 reworded.'
+write_table 'Backup | Owner' 0
+"$PROGRAM" limit 2>&1 | grep -Fx 'Cards in the notes: 20000 restarted with a new answer.'
+
+# 10,000 sentences each have their two answers swapped, as they're reworded.
+cd .. && mkdir .roles && cd .roles
+seq 10000 | sed 's/.*/- Host& has the owner {{a&}} and the backup {{b&}}/' > a.md
+"$PROGRAM" limit
+seq 10000 | sed 's/.*/- Host& now has the owner {{b&}} and the backup {{a&}}./' > a.md
+"$PROGRAM" limit 2>&1 | grep -Fx 'Cards in the notes: 20000 added, 20000 gone.'
+
+# 10,000 labels stand directly between lists, and 10,000 questions in one paragraph.
+cd .. && mkdir .labels && cd .labels
+seq 10000 | awk '{ printf "Host%d:\n- [ ] {{task%d}}\n", $1, $1 }' > a.md
+seq 10000 | sed 's/.*/who owns host&? {{Team&}}/' > b.md
+"$PROGRAM" list > out
+grep -F 'Host10000: > - [ ] [...]' out
+grep -E 'b.md:10000 +who owns host10000\? \[\.\.\.\]$' out
+sed 's/\[ \]/[x]/' a.md > edited && mv edited a.md
+"$PROGRAM" limit 2>&1 | grep -Fx 'Cards in the notes: 10000 reworded.'
