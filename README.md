@@ -34,7 +34,7 @@ Each command reads the .md, .markdown and .txt files in and below the current fo
 - **A question** is a line that starts with `Q:`, and then one that starts with `A:`. The answer runs to the next empty line, and may hold a list or a fenced block. If it's still empty or ends in a colon, it goes on past empty lines to take in such a list or block, and that list may have empty lines between its items.
 
 ## Context
-Each card is shown with what it stands under: its headings, the sentence that leads up to its list with a colon or a question mark, the items that it's nested in, and its column's header.
+Each card is shown with what it stands under: its headings, the sentence that leads up to its list with a colon or a question mark, the items that it's nested in, and its column's header. That sentence may stand directly below another list, if it's on one line and isn't indented under the item above.
 
 ```markdown
 # Releases
@@ -67,7 +67,7 @@ Your notes hold no ids, so the text can't always settle which card is meant.
 - **Lone items.** One with the same answer in any list counts as a move or a copy. One that takes another's place in a list is a changed answer.
 - **Copies that are reworded at different times.** A sentence that's in two files, in one context, loses its history if you reword one copy before a command and the other after. Reword them together.
 - **Answers that cross.** Two facts that are each reworded to look like the other read as a swap, and both start again. If three answers go round and are reworded, or two sentences or lists swap all of their blanks, each history may follow its answer to another fact.
-- **A sentence whose blanks change order.** The words beside each blank say whether the answers were swapped. Where they can't, each history follows its answer, as it does from "{{Ann}} reports to {{Bob}}" to "{{Bob}} manages {{Ann}}", and also to "{{Ann}} manages {{Bob}}". Grammar isn't read, so going from "{{Ann}} approved {{Bob}}" to "{{Bob}} was approved by {{Ann}}" counts as a swap.
+- **A sentence whose blanks change order.** The words beside each blank say whether the answers were swapped. Where they can't, each history follows its answer, as it does from "{{Ann}} reports to {{Bob}}" to "{{Bob}} manages {{Ann}}", and also to "{{Ann}} manages {{Bob}}". Grammar isn't read, so going from "{{Ann}} approved {{Bob}}" to "{{Bob}} was approved by {{Ann}}" counts as a swap. Blanks with only a comma, "and" or "or" between them count as listed, so exchanging them restarts neither.
 - **Facts with one answer and nearly the same words,** as with "allowed on {{Friday}}" and "not allowed on {{Friday}}", may be taken for each other when they're reworded or pasted back.
 
 Nor can it always settle where a sentence ends. These are cut in two, so their blanks can share a day:
@@ -102,14 +102,16 @@ The compiler also checks that the only call that can change a file is the one th
 
 **Only tested**
 - Finding sentences and marks, including which blanks share a sentence or a list and where an answer ends, and that wrapping or indenting a note leaves its cards alone.
+- That a blank is asked with its own question, row, label or checklist, and never another card's.
 - Finding contexts, and that a context never shows its card's own answer or fills in a blank.
-- All other moves and renames, such as those of "Port: [...]" under several headings, and of a list's lone items. That a copy takes its deleted original's history, and that a deck from before contexts keeps its cards.
+- All other moves and renames, such as those of "Port: [...]" under several headings, and of a list's lone items. That a copy takes its deleted original's history, and that a deck from an earlier release keeps its cards where the notes are now read differently.
+- That reordering a table's columns, turning a sentence round or ticking a box keeps every history, and that answers which trade places in a row or a sentence start again.
 - Which card a reworded mark or a changed answer belongs to, and so that rewording keeps a card's history, that a card only restarts in its own file and context, and that swapped answers restart. The same goes for knowing an edited sentence or list when none of its cards is left, and for not taking other sentences for it. These are judgments (NOTES.md), and are tested against a simulated learner who makes several edits at once, to facts that share words or whole prompts, and another who edits headings and lists.
 - That the deck is saved and read back whole, and so that the rules hold across sessions that overlap, crashes and power cuts. Which date it is.
 - That `undo` reaches the deck, and names the grade once it's saved.
 - That `review --all` reaches the deck as a catching-up session, and moves no card that you don't answer.
 - That a session goes on until the queue is empty, which grade each key gives, how a backlog is divided among the days, the exact gaps, the forecast and all that's printed.
-- That no second deck is started for the same notes, even by two commands at once.
+- That no second deck is started for the same notes, even by two commands at once, and that a link out of the current folder is refused.
 - That the saved file is `.cards.json`, so that the notes are never written to.
 
 With 20,000 cards, a command or an answer takes about 0.2 seconds. Rewording thousands of cards that share one answer is slow, once: 6,000 take about 7 seconds and 1.4 GB. Each lone item is saved with its whole list, so a list of 1,000 adds 13 MB to the deck and 0.2 seconds to a command, and one of 2,000 four times that.
