@@ -36,7 +36,7 @@
 - A blank that would be a whole sentence, as in "Who signs? {{Ann}}", joins the sentence before it in its paragraph. If there's none, it's a lone blank.
 - One blank with only signs around it, as in "→ {{Ann}}", joins in the same way, unless the sentence before has no words either. If it joins none, it's asked with its signs.
 - A blank that directly follows a question and ends its line is asked with that question. Its sentence ends there if the next line starts another or is a question, and otherwise goes on.
-- So is a blank that ends its question's line after other words, as in "Who signs? The {{boss}}", if its sentence ends there with no stop. On a line under 60 columns, it does before a question that has no blank in it.
+- So is a blank that ends its question's line after other words, as in "Who signs? The {{boss}}", if its sentence ends there with no stop. If that line is under 60 columns, a question below it is separate, unless it has a blank before its question mark.
 - A checklist's box needs a space after it.
 - An answer takes in what's past an empty line only if its last character is a colon (`:` or `：`), it's still empty, or a list that it took in that way has another item, with any bullet or number. A list that starts directly below its answer ends at an empty line, unless the item above ends in a colon. Other text after an empty line ends it, even if it's indented under an item.
 - An answer also ends at a heading, a rule such as `---`, a table row, the next `Q:`, a line with a blank, or the next item of the list that its question is in.

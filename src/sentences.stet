@@ -330,7 +330,8 @@ fn Paragraph.sentences(self) -> List<Sentence> {
   found
 }
 
-// Whether the sentence is to be asked with the one before it, as in "Who signs? {{Ann}}".
+// Whether the sentence is to be asked with the one before it, as in "Who signs? {{Ann}}",
+// "Who signs? → {{Ann}}" and "Who signs? The {{boss}}".
 fn Paragraph.belongs_to(self, lead: Sentence, sentence: Sentence, starts_line: Bool) -> Bool {
   (some(first), some(last)) = (sentence.blanks.first(), sentence.blanks.last()) else return false
   text = sentence.text
