@@ -88,7 +88,7 @@ type Paragraph {
   blanks: List<Blank> = [],
   gaps: List<Gap> = [],
   last_stop: Int = 0,      // where the last thing that looks like the end of prose is
-  last_question: Int = 0,  // where the last question mark ends
+  last_question: Int = 0,  // where the last question mark ends, unless it was in an aside
   // the starts of the blanks that directly follow a question and end a line
   answers: Set<Int> = Set(),
   // the end of an answer's line, until it's clear whether a question is next
@@ -220,6 +220,7 @@ table closer_of(opener: Char) -> Char? {
 // The stops inside brackets or quotes don't end a sentence. That's only known when they close, so
 // that a stray one, as in "[0, 1)", doesn't join the rest of its paragraph.
 fn Paragraph.withdraw_stops(edit self, after: Int) {
+  if @last_question > after { @last_question = 0 }
   for gap in @gaps.split_off(@gaps.partition_point(gap => gap.at < after)) {
     if gap.kind != :full_stop {
       @gaps.push(gap)

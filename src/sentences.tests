@@ -174,3 +174,8 @@ test "a sentence after a question can still be wrapped after a blank" {
   sentence = each("We ship on <Tuesday>\nif <Ann> signs.", "Is it on <Tuesday>\nor on <Friday>?")
   expect shown("Is it late? {sentence}") == "Is it late?|{sentence.replace("\n", " ")}"
 }
+
+test "a blank doesn't answer a question that's only an aside" {
+  expect shown("Ask <Ann> (Why? Really) for <help>\ntoday?")
+    == "Ask <Ann> (Why? Really) for <help> today?"
+}
