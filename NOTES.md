@@ -1,28 +1,22 @@
 # Notes
 
-## Open questions
-- **Should `--notes` follow a link that leads out of the current folder?** It refuses, and names the real folder. Following one would take permission to write wherever a link in the current folder leads.
-- **Does a checklist with no heading or label above it get cards?** No. Its items are lone items, so each gets a warning, and a saved card for one counts as gone until the list has a context.
-
 ## Rules that always hold
 1. I'm never asked two blanks from one sentence, or from one list with a lone blank, on the same day, even if I edit it between sessions.
 2. I never get more new cards in a day than my limit, however many sessions I run, even at once.
-3. Moving or rewording a card, or renaming its heading, keeps its history and its schedule.
+3. Moving, rewording or rearranging the same facts, or renaming their headings, keeps their histories and their schedules.
 4. Changing a card's answer restarts it.
 5. An answer that I gave is never lost, and my notes are never written to.
 6. Remembering a card never shortens its gap, and forgetting it brings it back tomorrow, unless it keeps failing and is suspended.
 7. After a vacation, my backlog is spread over several days, and none of it is dropped.
 8. No command starts a second deck for notes that already have one.
 9. `review --all` keeps rules 1 and 2, and never asks a card before its own gap has ended. As in any session, a card that I've resumed, or answered under a clock that was ahead, is due at once.
-10. A card's context never shows the card's own answer, and never fills in a blank.
-11. Undoing a grade and giving another leaves the card with the schedule that it would have had if I'd given that one first.
-12. An undo changes no other card's schedule.
-13. A card is asked with its own question, row or label, never another card's.
-14. Rearranging the same facts restarts none of them.
+10. A card is asked with its own question, row or label, never another card's. Its context never shows its own answer, and never fills in a blank.
+11. An undo changes no other card's schedule. Giving another grade after it leaves the card with the schedule that it would have had if I'd given that one first.
 
 ## Other rules
 ### Decks
 - A deck isn't started if a folder above or below has one, whoever owns it. The command names one such folder by its full path. A hidden or linked folder between the two keeps them apart, and a folder that `--notes` reaches through a link is judged by where it really is.
+- `--notes` doesn't follow a link that leads out of the current folder. The command refuses, and names the real folder.
 - Decks that already share notes go on, each with its own history and daily rules. The outer one warns of the inner.
 - Of two commands that would start such decks at once, one is refused, unless the disk has no locks.
 
@@ -37,7 +31,7 @@
 - One blank with only signs around it, as in "→ {{Ann}}", joins in the same way, unless the sentence before has no words either. If it joins none, it's asked with its signs.
 - A blank that directly follows a question and ends its line is asked with that question. Its sentence ends there if the next line starts another or is a question, and otherwise goes on.
 - So is a blank that ends its question's line after other words, as in "Who signs? The {{boss}}", if its sentence ends there with no stop. If that line is under 60 columns, a question below it is separate, unless it has a blank before its question mark.
-- A checklist's box needs a space after it.
+- A checklist's box needs a space after it. A checklist of lone items with no heading or label above it gets a warning for each and no cards, and a saved card for one counts as gone until the list has a context.
 - An answer takes in what's past an empty line only if its last character is a colon (`:` or `：`), it's still empty, or a list that it took in that way has another item, with any bullet or number. A list that starts directly below its answer ends at an empty line, unless the item above ends in a colon. Other text after an empty line ends it, even if it's indented under an item.
 - An answer also ends at a heading, a rule such as `---`, a table row, the next `Q:`, a line with a blank, or the next item of the list that its question is in.
 - Two marks with the same prompt, answer and context are one card, in whichever files.
