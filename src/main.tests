@@ -1,12 +1,12 @@
 // These tests run the real main on a simulated machine.
 import file_details
-import json
 import tasks
 import server/scenarios {
   CommandResult, HostProcess, becomes_true, check_all_or_nothing, check_concurrent, move_clock,
   main_host, read_file, remove_file, run_command, start_command, write_file,
 }
 import ./helpers { day, many_facts, marked }
+import ./releases { Release, SavedCard, Studied, good_on_day_0 }
 
 // Runs the scene on a machine whose only notes are in a.md.
 fn with_notes(text: Str, scene: fn()) {
@@ -89,7 +89,10 @@ test "a deck isn't started above another" with scenarios {
 test "decks that already share notes go on, with a warning" with scenarios {
   with_notes("Use <Go>.", () => {
     write_file("work/b.md", marked("Use <Go>."))
-    for deck in [".cards.json", "work/.cards.json"] { write_file(deck, first_deck) }
+    for deck in [".cards.json", "work/.cards.json"] {
+      write_file(deck, Release.first.after_one_answer())
+    }
+
     expect run_command("--notes work limit") == CommandResult { stdout: "New cards a day: 1\n" }
     expect run_command("limit") == CommandResult {
       stdout: "New cards a day: 1\n",
@@ -291,19 +294,21 @@ test "the limit on new cards holds across sessions" with scenarios {
   })
 }
 
-// What the first release saved on day 0, after one answer under a limit of one.
-const first_deck = `{"cards":[[1,{"mark":{"prompt":"Use [...].","answer":"Go","sentence":"Use Go.",`
-  + `"place":{"file":"a.md","line":1}},"is_in_notes":true,"progress":{"state":{"due":`
-  + `"2027-01-08"},"gap":2,"ease":250,"misses":0},"history":[{"date":"2027-01-06","what":`
-  + `{"answered":"good"}}]}]],"next_id":2,"new_per_day":1,"days":{"2027-01-06":{"sentences":`
-  + `{"Use Go.":1},"new_cards":[{"id":1,"answer":"Go"}]}}}`
-
-test "a deck from the first release keeps its schedule and its day's count" with scenarios {
+test "a deck from any earlier release keeps its schedule and its day's count" with scenarios {
+  release = each(Release.all)
   with_notes("Use <Go>. Ask <Ann>.", () => {
-    write_file(".cards.json", first_deck)
+    write_file(".cards.json", release.after_one_answer())
     expect review() == ""
     move_clock(48h)
     expect review() == "Go Ann"
+  })
+}
+
+test "a deck is still saved in the last release's format" with scenarios {
+  with_notes("Use <Go>.", () => {
+    _ = run_command("limit 1")
+    review()
+    expect read_file(".cards.json") == Release.before_labels.after_one_answer()
   })
 }
 
@@ -728,29 +733,18 @@ test "a list's lone items are asked with the list, and followed as it grows" wit
   })
 }
 
-// A card as it was saved before there were contexts, answered on day 0 or in 2020.
-fn saved_card(id: Int, prompt: Str, answer: Str, line: Int, on: Str = "2020-01-0") -> Text {
-  mark = `{"prompt":"@ [...]","answer":"#","sentence":"@ #","place":{"file":"a.md","line":%}}`
-  rest = `"is_in_notes":true,"progress":{"state":{"due":"@8"},"gap":2,"ease":250,"misses":0},`
-    + `"history":[{"date":"@6","what":{"answered":"good"}}]`
-  filled = mark.replace("@", prompt).replace("#", answer).replace("%", "{line}")
-  "[{id},\{\"mark\":{filled},{rest.replace("@", on)}}]"
-}
-
 test "a deck with no contexts keeps its cards through swaps, renames and moves" with scenarios {
   rest = "- Owner: <Ann>\n- Region: <Ohio>\n- Restart with <make bounce>\n\n# Production"
   with_notes("# Staging\n- Port: <8081>\n{rest}\n- Port: <443>\n- Owner: <Ann>\n", () => {
-    cards = [
-      saved_card(1, "Port:", "8081", 2),
-      saved_card(2, "Owner:", "Ann", 3),
-      saved_card(3, "Region:", "Ohio", 4),
-      saved_card(4, "Restart with", "make bounce", 5),
-      saved_card(5, "Port:", "443", 8),
+    studied = Studied { due: "2020-01-08", gap: 2, ease: 250, grades: [("2020-01-06", "good")] }
+    cards: List<SavedCard> = [
+      SavedCard { line: 2, prompt: "Port: [...]", answer: "8081", studied },
+      SavedCard { line: 3, prompt: "Owner: [...]", answer: "Ann", studied },
+      SavedCard { line: 4, prompt: "Region: [...]", answer: "Ohio", studied },
+      SavedCard { line: 5, prompt: "Restart with [...]", answer: "make bounce", studied },
+      SavedCard { line: 8, prompt: "Port: [...]", answer: "443", studied },
     ]
-    write_file(
-      ".cards.json",
-      `{"cards":[` + cards.join(",") + `],"next_id":6,"new_per_day":10,"days":{}}`,
-    )
+    write_file(".cards.json", Release.before_contexts.deck(cards))
     listing = """
       ID  Due      Where   Question
        1  overdue  a.md:2  Staging > Port: [...]
@@ -787,12 +781,8 @@ test "a deck with no contexts keeps its cards through swaps, renames and moves" 
 
 test "what such a deck asked today holds back its copies, its list and new cards" with scenarios {
   with_notes("# A\n- Press <Go>\n- <Tag>\n# B\nPress <Go>\nAsk <Ann>\nTell <Bob>", () => {
-    log = `"2027-01-06":{"sentences":{"Press Go":1},"new_cards":[{"id":1,"answer":"Go"}]}`
-    card = saved_card(1, "Press", "Go", 2, on: "2027-01-0")
-    write_file(
-      ".cards.json",
-      `{"cards":[` + card + `],"next_id":2,"new_per_day":2,"days":{` + log + "}}",
-    )
+    card = SavedCard { line: 2, prompt: "Press [...]", answer: "Go", studied: good_on_day_0() }
+    write_file(".cards.json", Release.first.deck([card], new_per_day: 2))
     expect review() == "Ann"
     move_clock(24h)
     expect review() == "Tag Go"
@@ -811,21 +801,20 @@ test "sessions that race share a list's turn" with scenarios {
 
 const failing_notes = "We deploy on <Tuesday>.\nThe cache is <Redis>.\n"
 
-// Two cards with four misses each, as a release with no undo saved them.
-fn failing_deck() -> Text {
-  misses =
-    [1, 2, 3, 4].map(n => `{"date":"2020-01-0@","what":{"answered":"again"}}`.replace("@", "{n}"))
-  (
-    `{"cards":[[1,{"mark":{"prompt":"We deploy on [...].","answer":"Tuesday",`
-      + `"sentence":"We deploy on Tuesday.","place":{"file":"a.md","line":1}},"is_in_notes":true,`
-      + `"progress":{"state":{"due":"2020-01-05"},"gap":1,"ease":170,"misses":4},"history":[@]}],`
-      + `[2,{"mark":{"prompt":"The cache is [...].","answer":"Redis",`
-      + `"sentence":"The cache is Redis.","place":{"file":"a.md","line":2}},"is_in_notes":true,`
-      + `"progress":{"state":{"due":"2020-01-13"},"gap":5,"ease":170,"misses":4},"history":[@,`
-      + `{"date":"2020-01-05","what":{"answered":"good"}},`
-      + `{"date":"2020-01-08","what":{"answered":"good"}}]}]],`
-      + `"next_id":3,"new_per_day":10,"days":{}}`
-  ).replace("@", misses.join(","))
+// One miss a day, from 2020-01-01.
+fn misses(count: Size) -> List<(Text, Text)> {
+  List.filled_by(count, at => ("2020-01-0{at + 1}", "again"))
+}
+
+// The cards of those notes, with four misses each.
+fn failing_cards() -> List<SavedCard> {
+  missed = Studied { gap: 1, ease: 170, misses: 4, grades: misses(4) }
+  goods: List<(Text, Text)> = [("2020-01-05", "good"), ("2020-01-08", "good")]
+  recovered = Studied { ..missed, due: "2020-01-13", gap: 5, grades: misses(4) + goods }
+  [
+    SavedCard { line: 1, prompt: "We deploy on [...].", answer: "Tuesday", studied: missed },
+    SavedCard { line: 2, prompt: "The cache is [...].", answer: "Redis", studied: recovered },
+  ]
 }
 
 fn took_back(grade: Str, id: Int) -> CommandResult {
@@ -838,7 +827,7 @@ fn nothing_to_undo() -> CommandResult {
 
 test "undo takes back the grades that suspended two cards, and they're asked again" with scenarios {
   with_notes(failing_notes, () => {
-    write_file(".cards.json", failing_deck())
+    write_file(".cards.json", Release.before_contexts.deck(failing_cards()))
     asked = "\n[2 left] a.md:1 (review)\nWe deploy on [...].\nEnter shows the answer, q stops: \n"
       + "Answer: Tuesday\n1 again (1d), 2 hard (2d), 3 good (3d), 4 easy (5d): \n"
       + "Suspended after 5 misses. Reword it, and run: cards resume 1\n"
@@ -863,7 +852,10 @@ test "undo takes back the grades that suspended two cards, and they're asked aga
 }
 
 test "undo takes --notes and no id, and leaves an earlier release's grades alone" with scenarios {
-  (notes, deck) = each((failing_notes[..], failing_deck()), ("Use <Go>.", copy first_deck))
+  (notes, deck) = each(
+    (failing_notes[..], Release.before_contexts.deck(failing_cards())),
+    ("Use <Go>.", Release.first.after_one_answer()),
+  )
   with_notes("", () => {
     write_file("notes/a.md", marked(notes))
     write_file("notes/.cards.json", deck)
@@ -1071,41 +1063,25 @@ test "a folder that's named through links is either studied, or refused by its r
   })
 }
 
-// A card as it was saved before labels were read. `role` is an outline and a position in it.
-data Earlier { line: Int, prompt: Text, answer: Text, under: Text = "", role: (Text, Int)? = none }
-
-// Saves a deck in which they're all overdue cards of a.md.
-fn save_earlier(cards: [Earlier]) {
-  rest = `"is_in_notes":true,"progress":{"state":{"due":"2020-01-05"},"gap":4,"ease":265,`
-    + `"misses":0},"history":[{"date":"2020-01-01","what":{"answered":"easy"}}]`
-  var saved = List<Text>()
-  for index, Earlier { line, prompt, answer, under, role } in cards {
-    var mark = "\"prompt\":{json.encode(prompt)},\"answer\":\"{answer}\","
-      + "\"sentence\":{json.encode(prompt.replace("[...]", answer))},"
-      + "\"place\":\{\"file\":\"a.md\",\"line\":{line}},"
-      + "\"context\":[{if under.is_empty() { "" } else { json.encode(under) }}]"
-    if role is some((outline, position)) {
-      mark.add(",\"role\":\{\"outline\":\"{outline}\",\"position\":{position}}")
-    }
-
-    saved.push("[{index + 1},\{\"mark\":\{{mark}},{rest}}]")
-  }
-
-  write_file(
-    ".cards.json",
-    "\{\"cards\":[{saved.join(",")}],\"next_id\":{cards.size + 1},\"new_per_day\":10,\"days\":\{}}",
-  )
-}
-
 test "a saved card that was under the wrong label, or ran on into one, is kept" with scenarios {
   wiping = "Safe to wipe:\n- The <staging> database.\nNever wipe:\n- The <billing> database.\n"
   with_notes("{wiping}\nTest:\n- Port: <80>\nLive:\n- Port: <443>", () => {
-    save_earlier([
-      Earlier { line: 2, prompt: "The [...] database.", answer: "staging", under: "Safe to wipe:" },
-      Earlier { line: 4, prompt: "The [...] database.", answer: "billing", under: "Safe to wipe:" },
-      Earlier { line: 7, prompt: "Port: [...] Live:", answer: "80", under: "Test:" },
-      Earlier { line: 9, prompt: "Port: [...]", answer: "443", under: "Test:" },
-    ])
+    write_file(".cards.json", Release.before_labels.deck([
+      SavedCard {
+        line: 2,
+        prompt: "The [...] database.",
+        answer: "staging",
+        under: "Safe to wipe:",
+      },
+      SavedCard {
+        line: 4,
+        prompt: "The [...] database.",
+        answer: "billing",
+        under: "Safe to wipe:",
+      },
+      SavedCard { line: 7, prompt: "Port: [...] Live:", answer: "80", under: "Test:" },
+      SavedCard { line: 9, prompt: "Port: [...]", answer: "443", under: "Test:" },
+    ]))
     expect listed() == [
       " 1  overdue  a.md:2  Safe to wipe: > The [...] database.",
       " 2  overdue  a.md:4  Never wipe: > The [...] database.",
@@ -1119,12 +1095,12 @@ test "so is one that was asked with the next question" with scenarios {
   with_notes(
     "who owns web? <Ann>\nwho backs web? <Bob>\nwho owns mail? <Ann>\nhow many? <3>",
     () => {
-      save_earlier([
-        Earlier { line: 1, prompt: "[...] who backs web?", answer: "Ann" },
-        Earlier { line: 2, prompt: "[...] who owns mail?", answer: "Bob" },
-        Earlier { line: 3, prompt: "[...] how many? 3", answer: "Ann" },
-        Earlier { line: 4, prompt: "Ann how many? [...]", answer: "3" },
-      ])
+      write_file(".cards.json", Release.before_labels.deck([
+        SavedCard { line: 1, prompt: "[...] who backs web?", answer: "Ann" },
+        SavedCard { line: 2, prompt: "[...] who owns mail?", answer: "Bob" },
+        SavedCard { line: 3, prompt: "[...] how many? 3", answer: "Ann" },
+        SavedCard { line: 4, prompt: "Ann how many? [...]", answer: "3" },
+      ]))
       expect run_command("list") == CommandResult {
         stdout: """
           ID  Due      Where   Question
@@ -1144,12 +1120,12 @@ test "so is one that had only signs to ask, even with a common answer" with scen
   (above, answer) = (each("", "\n"), each("Laptop", "3", "Yes"))
   text = "Tasks:\n- [x] <@>\n- [ ] <Badge>\n\n| Q | A |\n|-|-|\n| Which? | <@> |\n\nWhat? →\n<@>"
   with_notes(above + text.replace("@", answer), () => {
-    save_earlier([
-      Earlier { line: 2, prompt: "[ ] [...]", answer, under: "Tasks:" },
-      Earlier { line: 3, prompt: "[ ] [...]", answer: "Badge", under: "Tasks:" },
-      Earlier { line: 7, prompt: "| [...] |", answer, under: "A" },
-      Earlier { line: 10, prompt: "→ [...]", answer },
-    ])
+    write_file(".cards.json", Release.before_labels.deck([
+      SavedCard { line: 2, prompt: "[ ] [...]", answer, under: "Tasks:" },
+      SavedCard { line: 3, prompt: "[ ] [...]", answer: "Badge", under: "Tasks:" },
+      SavedCard { line: 7, prompt: "| [...] |", answer, under: "A" },
+      SavedCard { line: 10, prompt: "→ [...]", answer },
+    ]))
     expect listed() == [
       " 1  overdue  a.md:{2 + above.size}   Tasks: > - [x] [...] - [ ] Badge",
       " 2  overdue  a.md:{3 + above.size}   Tasks: > - [x] {answer} - [ ] [...]",
@@ -1163,27 +1139,27 @@ test "a saved sentence's cards are kept if it's turned round, but not if they're
     with scenarios {
   with_notes("The backup is <Bob> and the owner is <Ann>.", () => {
     outline = "The owner is [...] and the backup is [...]."
-    cards: List<Earlier> = [
-      Earlier {
+    cards: List<SavedCard> = [
+      SavedCard {
         line: 1,
         prompt: "The owner is [...] and the backup is Bob.",
         answer: "Ann",
         role: (outline, 1),
       },
-      Earlier {
+      SavedCard {
         line: 1,
         prompt: "The owner is Ann and the backup is [...].",
         answer: "Bob",
         role: (outline, 2),
       },
     ]
-    save_earlier(cards)
+    write_file(".cards.json", Release.before_labels.deck(cards))
     expect listed() == [
       " 1  overdue  a.md:1  The backup is Bob and the owner is [...].",
       " 2  overdue  a.md:1  The backup is [...] and the owner is Ann.",
     ]
 
-    save_earlier(cards)
+    write_file(".cards.json", Release.before_labels.deck(cards))
     write_file("a.md", marked("The owner is now <Bob> and the backup is <Ann>."))
     expect run_command("review", input: "q\n").stdout
       .starts_with("\n[1 left] a.md:1 (new)\nThe owner is now [...] and the backup is Ann.\n")
@@ -1196,36 +1172,36 @@ test "a saved table's cards follow their columns, and restart if just the answer
   regions = "| Region | Primary | Standby |\n|-|-|-|\n| east | <Oregon> | <Ohio> |\n"
   with_notes("{services}\n{regions}", () => {
     (web, east) = ("| web | [...] | [...] |", "| east | [...] | [...] |")
-    save_earlier([
-      Earlier {
+    write_file(".cards.json", Release.before_labels.deck([
+      SavedCard {
         line: 3,
         prompt: "| web | [...] | Bob |",
         answer: "Ann",
         under: "Owner",
         role: (web, 1),
       },
-      Earlier {
+      SavedCard {
         line: 3,
         prompt: "| web | Ann | [...] |",
         answer: "Bob",
         under: "Backup",
         role: (web, 2),
       },
-      Earlier {
+      SavedCard {
         line: 7,
         prompt: "| east | [...] | Oregon |",
         answer: "Ohio",
         under: "Primary",
         role: (east, 1),
       },
-      Earlier {
+      SavedCard {
         line: 7,
         prompt: "| east | Ohio | [...] |",
         answer: "Oregon",
         under: "Standby",
         role: (east, 2),
       },
-    ])
+    ]))
     expect listed() == [
       " 1  overdue  a.md:3  Owner > | web | Bob | [...] |",
       " 2  overdue  a.md:3  Backup > | web | [...] | Ann |",
