@@ -221,7 +221,8 @@ test "a damaged deck isn't overwritten" with scenarios {
   with_notes("We use <Go>.", () => {
     write_file(".cards.json", `{"cards":[[1,`)
     result = run_command("list")
-    expect result.exit_code == 1 and result.stderr.contains("was left as it is")
+    expect result.exit_code == 1 and result.stdout.is_empty()
+    expect result.stderr.starts_with("cards: .cards.json can't be read, and was left as it is")
     expect read_file(".cards.json") == `{"cards":[[1,`
   })
 }
@@ -594,7 +595,10 @@ test "the forecast allows for the backlog, the limit and blanks that wait" with 
 
       """
     expect read_file(".cards.json") == saved
-    expect run_command("forecast --days 0").exit_code == 2
+    refused = run_command("forecast --days 0")
+    expect refused.exit_code == 2
+      and refused.stdout.is_empty()
+      and refused.stderr.contains("--days")
   })
 }
 
@@ -1209,4 +1213,95 @@ test "a saved table's cards follow their columns, and restart if just the answer
       " 4  new      a.md:7  Standby > | east | Oregon | [...] |",
     ]
   })
+}
+
+test "a reply that's no grade is asked for again, and q stops there" with scenarios {
+  with_notes("We run <Go> on <Linux>.\nThe cache is <Redis>.\nWe deploy on <Tuesday>.\n", () => {
+    expect run_command("limit 2").stdout == "New cards a day: 2\n"
+    grades = "1 again (1d), 2 hard (1d), 3 good (2d), 4 easy (4d): \n"
+    expect run_command("review", input: "\n7\nq\n") == CommandResult {
+      stdout: "\n[2 left] a.md:1 (new)\nWe run [...] on Linux.\nEnter shows the answer, q stops: \n"
+        + "Answer: Go\n{grades}Type 1, 2, 3 or 4, or q to stop.\n{grades}"
+        + "\nStopped with 2 cards left for today.\n",
+    }
+  })
+}
+
+test "a card that was saved as suspended can be resumed" with scenarios {
+  with_notes("The cache is <Redis>.\n", () => {
+    studied = Studied { due: none, gap: 1, ease: 150, misses: 5, grades: misses(5) }
+    card = SavedCard { prompt: "The cache is [...].", answer: "Redis", studied }
+    write_file(".cards.json", Release.before_labels.deck([card]))
+    expect run_command("resume 1") == CommandResult { stdout: "Card 1 is due again.\n" }
+  })
+}
+
+test "list gives a card for each blank in prose, short lines, a question and a quote"
+    with scenarios {
+  notes = "Ask Dr. <Lee> (room 4. North) about <leave>. Pay is on the <25th>.\n\n"
+    + "web: <80>\ndb: <5432>\n\nWho signs? The <boss>\n\nRun `echo <x>` in <bash>.\n"
+  with_notes(notes, () => {
+    write_file("b.md", "---\ntitle: Tips\n---\nOps\n===\n> Page \{\{Ann}}\n> at night.\n")
+    expect run_command("list").stdout == """
+      ID  Due  Where   Question
+       1  new  a.md:1  Ask Dr. [...] (room 4. North) about leave.
+       2  new  a.md:1  Ask Dr. Lee (room 4. North) about [...].
+       3  new  a.md:1  Pay is on the [...].
+       4  new  a.md:3  web: [...]
+       5  new  a.md:4  db: [...]
+       6  new  a.md:6  Who signs? The [...]
+       7  new  a.md:8  Run `echo \{\{x}}` in [...].
+       8  new  b.md:6  Ops > Page [...] at night.
+
+      """
+  })
+}
+
+test "saved cards are followed as their headings are renamed, a list is edited and a file is cut"
+    with scenarios {
+  with_notes(
+    "# Post\n- Port: <25>\n- Owner: <Ann>\n\n# Site\n- Port: <80>\n- Owner: <Ann>\n",
+    () => {
+      write_file("b.md", marked("To ship:\n1. <Merge>\n2. <Tag>\n3. <Check>\n4. <Push>\n"))
+      var cards: List<SavedCard> = [
+        SavedCard { line: 2, prompt: "Port: [...]", answer: "80", under: "Web" },
+        SavedCard { line: 3, prompt: "Owner: [...]", answer: "Ann", under: "Web" },
+        SavedCard { line: 6, prompt: "Port: [...]", answer: "25", under: "Mail" },
+        SavedCard { line: 7, prompt: "Owner: [...]", answer: "Ann", under: "Mail" },
+      ]
+      for at, answer in ["Tag", "Test", "Push"] {
+        cards.push(SavedCard {
+          file: "b.md",
+          line: at + 2,
+          prompt: "1. Tag\n2. Test\n3. Push".replace(answer, "[...]"),
+          answer,
+          under: "To ship:",
+          lone_in: ("Tag\nTest\nPush", at),
+        })
+      }
+
+      cards.push(SavedCard { file: "c.md", prompt: "The cache is [...].", answer: "Redis" })
+      write_file(".cards.json", Release.before_labels.deck(cards))
+      expect run_command("list").stdout == """
+        ID  Due      Where   Question
+         3  overdue  a.md:2  Post > Port: [...]
+         4  overdue  a.md:3  Post > Owner: [...]
+         1  overdue  a.md:6  Site > Port: [...]
+         2  overdue  a.md:7  Site > Owner: [...]
+         9  new      b.md:2  To ship: > 1. [...] 2. Tag 3. Check 4. Push
+         5  overdue  b.md:3  To ship: > 1. Merge 2. [...] 3. Check 4. Push
+         6  new      b.md:4  To ship: > 1. Merge 2. Tag 3. [...] 4. Push
+         7  overdue  b.md:5  To ship: > 1. Merge 2. Tag 3. Check 4. [...]
+
+        """
+      expect run_command("show 8").stdout == """
+        Where:    c.md:1
+        Question: The cache is [...].
+        Answer:   Redis
+        Due:      gone from the notes
+        2020-01-01  easy
+
+        """
+    },
+  )
 }
