@@ -2,7 +2,7 @@
 import json { Json }
 import time { Date }
 import ./backlog { Scope }
-import ./notes { Mark }
+import ./marks { Mark }
 import ./schedule { Grade, Progress, Today }
 
 pub type Id = Int where it >= 1

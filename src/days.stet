@@ -2,7 +2,7 @@
 import json { Json }
 import time { Date }
 import ./cards { Card, Event, Id, standing_size }
-import ./notes { Mark }
+import ./marks { Mark }
 import ./rewrites { Rewrite }
 import ./schedule { Grade, Progress }
 import ./wording { without_layout }

@@ -9,7 +9,7 @@ import ./cards {
   standing_size,
 }
 import ./days { DayLog, Graded, NewCard, is_among, is_counted, keeps_log }
-import ./notes { Mark, Survey, are_siblings }
+import ./marks { Mark, Survey, are_siblings }
 import ./pairing { Pairing, are_distinct, ask_the_same, is_replaceable, is_sure, pair }
 import ./rewrites
 import ./schedule { Grade, Progress, Today }

@@ -1,7 +1,8 @@
 // Reads the notes files in a folder and in the folders below it.
 import io
 import ./lists
-import ./notes { Mark, Survey }
+import ./marks { Mark, Survey }
+import ./notes
 
 const extensions = [".md", ".markdown", ".txt"]
 

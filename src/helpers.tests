@@ -1,5 +1,6 @@
 import time { Date }
 import ./lists
+import ./marks { Mark }
 import ./notes
 import ./schedule { Today }
 
@@ -21,7 +22,7 @@ pub fn notes_in(a: Str, b: Str = "") -> notes.Findings {
   found
 }
 
-pub fn marks_in(text: Str) -> List<notes.Mark> { notes_in(text).marks }
+pub fn marks_in(text: Str) -> List<Mark> { notes_in(text).marks }
 
 // Notes with this many unrelated sentences, whose answers are 1, 2 and so on.
 pub fn many_facts(count: Size) -> Text {

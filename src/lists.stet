@@ -1,7 +1,6 @@
 // A blank that's a whole list item has nothing around it but its list, so that's what it asks with.
 import ./layout { Item, ItemId }
-import ./notes { Listed, Mark }
-import ./pairing { Key, key_of }
+import ./marks { Key, Listed, Mark, key_of }
 import ./sentences { without_box }
 
 // The index of a mark that's in an item, and whether it's the whole of it.

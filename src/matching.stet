@@ -1,8 +1,7 @@
 // Guesses which card an edited mark belongs to, since the notes hold no ids.
 import ./cards { Card, Id }
 import ./lists { Side }
-import ./notes { Mark, Survey }
-import ./pairing { key_of }
+import ./marks { Mark, Survey, key_of }
 import ./recuts
 import ./roles
 import ./rows { Headers, cell_fact }

@@ -2,8 +2,8 @@
 // the notes gets it here. For the rest, `matching` makes guesses, which can't break these rules.
 import ./cards { Card, Id }
 import ./contexts { Context }
+import ./marks { Key, Mark, Survey, key_of }
 import ./matching
-import ./notes { Mark, Survey }
 import ./wording { without_layout }
 
 pub data Pairing { followed: Map<Id, Mark> = Map(), fresh: List<Mark> = [] }
@@ -161,12 +161,6 @@ proof fn sure_marks_are_owned(cards: Map<Id, Card>, marks: [Mark], unedited: Led
       if is_plain_move(id, cards, mark, marks) { is_sole_key(key_of(mark), now.marks) }
     }
   }
-}
-
-pub data Key { prompt: Text, answer: Text, context: Context? }
-
-pub fn key_of(mark: Mark) -> Key {
-  Key { prompt: mark.prompt, answer: mark.answer, context: mark.context }
 }
 
 // The marks, without copies and in the order of the notes, and which card has each.

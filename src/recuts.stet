@@ -1,7 +1,7 @@
 // Knows a card that an earlier release cut from the same text at other places. Its old prompt may
 // have no words to go by, or those of the next card's question.
 import ./layout
-import ./notes { Mark, hole }
+import ./marks { Mark, hole }
 import ./rows
 import ./sentences { has_question_mark, has_word, without_box }
 

@@ -7,7 +7,7 @@ import ./cards { Card, Happening }
 import ./contexts
 import ./deck { Changes, Deck }
 import ./forecast { Workload }
-import ./notes { Mark }
+import ./marks { Mark }
 
 const prompt_columns = 60
 const context_columns = 24

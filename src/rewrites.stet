@@ -1,7 +1,7 @@
 // Finds what an edit has made of each sentence, and of each list with a lone item, so that one
 // that has been asked today stays asked.
 import ./cards { Card, Id }
-import ./notes { Mark, Section }
+import ./marks { Mark, Section }
 import ./pairing { Pairing }
 import ./wording { Wording }
 

@@ -1,6 +1,6 @@
 // A blank in a table is known by its row and its header, wherever its column stands.
 import ./contexts { Context }
-import ./notes { Mark, Place }
+import ./marks { Mark, Place }
 import ./sentences
 import ./spots { Traits, fact }
 

@@ -1,7 +1,7 @@
 // Where marks stand, and what the spots that an edit has emptied and filled say about that edit.
 import ./cards { Card, Id }
 import ./contexts { Context }
-import ./notes { Mark, Survey }
+import ./marks { Mark, Survey }
 import ./sentences { without_box }
 import ./wording { without_layout }
 

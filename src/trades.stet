@@ -1,7 +1,7 @@
 // Finds sentences whose answers have traded places. If they're reworded too, each card would
 // otherwise follow its answer to the other's fact.
 import ./cards { Id }
-import ./notes { Mark }
+import ./marks { Mark }
 import ./wording { Wording }
 
 // A card's last mark, and the new one in which its answer has turned up.
