@@ -1,11 +1,13 @@
 // Guesses which card an edited mark belongs to, since the notes hold no ids.
 import ./cards { Card, Id }
+import ./contexts { Context }
+import ./facts { context_without_boxes, fact, own_fact }
 import ./lists { Side }
 import ./marks { Mark, Survey, key_of }
 import ./recuts
 import ./roles
-import ./rows { Headers, cell_fact }
-import ./spots { Reach, Traits, Vacancies, fact, fact_in_context, own_fact, role_spot }
+import ./rows { Headers, cell_of }
+import ./spots { Reach, Vacancies, role_spot }
 import ./trades { Move }
 import ./twins
 import ./wording { Wording, without_layout }
@@ -34,17 +36,17 @@ pub fn follow_edits(
 
   // Only read, spaced, wrapped or ticked differently.
   matcher.pair_recut(cards)
-  matcher.pair_equal(cards, _ => true, fact_in_context)
+  matcher.pair_equal(cards, _ => true, mark => (fact(mark), context_without_boxes(mark)))
   matcher.unedited = Set.of(matcher.followed.keys())
 
   // Reordering columns may make one row read as another did, which isn't a new answer.
-  matcher.pair_cells(cards, mark => Traits { ..cell_fact(mark), file: "{mark.place}" })
+  matcher.pair_cells(cards, mark => (cell_of(mark), copy mark.place))
 
   // Given another answer where it stands, or else moved. In the other order, answers that traded
   // contexts would pass as moved.
   common = matcher.common_prompts(cards, marks)
   matcher.restart_replaced(cards, :context)
-  matcher.pair_cells(cards, cell_fact)
+  matcher.pair_cells(cards, cell_of)
   for is_in_notes in [true, false] { matcher.follow_moves(cards, is_in_notes) }
 
   // For the same reason, other restarts come before rewordings.
@@ -67,25 +69,23 @@ pub fn follow_edits(
 // Pairs the cards that an earlier release read differently with their marks, on the same lines if
 // it can.
 fn Matcher.pair_recut(edit self, cards: Map<Id, Card>) {
-  for is_on_line in [true, false] {
-    groups = @groups(
+  @settle_recuts(cards, @groups(cards, _ => true, mark => (copy mark.answer, copy mark.place)))
+  @settle_recuts(
+    cards,
+    @groups(
       cards,
-      card => is_on_line or recuts.has_only_signs(card.mark),
-      mark => if is_on_line {
-        Traits { prompt: "", answer: mark.answer, file: "{mark.place}" }
-      } else {
-        Traits { prompt: "", answer: mark.answer, file: mark.place.file, context: mark.context }
-      },
-    )
+      card => recuts.has_only_signs(card.mark),
+      mark => (copy mark.answer, mark.section()),
+    ),
+  )
+}
 
-    @settle(
-      in_order(groups).filter(((id, index)) => recuts.is_recut(cards[id].mark, @marks[index]))
-    )
-  }
+fn Matcher.settle_recuts(edit self, cards: Map<Id, Card>, groups: [Group]) {
+  @settle(in_order(groups).filter(((id, index)) => recuts.is_recut(cards[id].mark, @marks[index])))
 }
 
 // Pairs the cards in tables with their marks in other columns.
-fn Matcher.pair_cells(edit self, cards: Map<Id, Card>, key: fn(Mark) -> Traits) {
+fn Matcher.pair_cells<K: Key + Copy>(edit self, cards: Map<Id, Card>, key: fn(Mark) -> K) {
   pairs = in_order(@groups(cards, card => rows.is_cell(card.mark), key))
   @settle(pairs.filter(((_, index)) => @headers.tell_apart(@marks[index])))
 }
@@ -100,7 +100,7 @@ fn Matcher.follow_moves(edit self, cards: Map<Id, Card>, is_in_notes: Bool) {
   @pair_moved(
     cards,
     card => card.is_in_notes == is_in_notes and card.mark.is_lone_item(),
-    mark => Traits { ..own_fact(mark), file: mark.place.file, context: mark.context },
+    mark => (own_fact(mark), mark.section()),
   )
 
   @pair_moved(cards, card => card.is_in_notes == is_in_notes, fact)
@@ -108,7 +108,7 @@ fn Matcher.follow_moves(edit self, cards: Map<Id, Card>, is_in_notes: Bool) {
 }
 
 // Pairs the cards that left the notes earlier with their new wordings, unless they're to restart.
-fn Matcher.pair_returned(edit self, cards: Map<Id, Card>, common: Set<Traits>) {
+fn Matcher.pair_returned(edit self, cards: Map<Id, Card>, common: Set<Prompt>) {
   filled = Set.of(@marks.flat_map(mark => Reach.all.map(reach => reach.spot(mark))))
   survey = @survey
   @pair_reworded(
@@ -116,7 +116,7 @@ fn Matcher.pair_returned(edit self, cards: Map<Id, Card>, common: Set<Traits>) {
     card => not card.is_in_notes and not Reach.all.any(reach => {
       reach.applies_to(card, survey)
         and filled.has(reach.spot(card.mark))
-        and not common.has(reach.prompt(card.mark))
+        and not common.has(Prompt(card.mark, reach))
     }),
   )
 }
@@ -154,18 +154,18 @@ fn Matcher.restart_items(edit self, cards: Map<Id, Card>, reach: Reach, side: Si
   groups = @groups(
     cards,
     card => slots.has(key_of(card.mark)) and reach.applies_to(card, @survey),
-    mark => Traits { ..reach.spot(mark), prompt: slots.get(key_of(mark)) else mark.prompt },
+    mark => (reach.section(mark), copy slots.get(key_of(mark)) else mark.prompt),
   )
 
   @settle(in_order(groups.filter(it => it.ids.size <= it.indexes.size)))
 }
 
 // A card that may only have been cut isn't restarted, since it may yet be pasted somewhere.
-fn Matcher.restart_leftovers(edit self, cards: Map<Id, Card>, reach: Reach, common: Set<Traits>) {
+fn Matcher.restart_leftovers(edit self, cards: Map<Id, Card>, reach: Reach, common: Set<Prompt>) {
   groups = @groups(
     cards,
     card => reach.applies_to(card, @survey)
-      and (card.is_in_notes or not common.has(reach.prompt(card.mark))),
+      and (card.is_in_notes or not common.has(Prompt(card.mark, reach))),
     mark => reach.spot(mark),
   )
 
@@ -174,19 +174,19 @@ fn Matcher.restart_leftovers(edit self, cards: Map<Id, Card>, reach: Reach, comm
 
 // The prompts of unpaired marks that several cards or marks have, as "Port: [...]" may, in one
 // context or in any.
-fn Matcher.common_prompts(self, cards: Map<Id, Card>, marks: [Mark]) -> Set<Traits> {
-  var common = Set<Traits>()
+fn Matcher.common_prompts(self, cards: Map<Id, Card>, marks: [Mark]) -> Set<Prompt> {
+  var common = Set<Prompt>()
 
   // They only matter to cards that left the notes earlier.
   if @ids.all(id => cards[id].is_in_notes) { return common }
   for reach in Reach.all {
-    var uses = Map.of(@marks, mark => (reach.prompt(mark), Uses {}))
+    var uses = Map.of(@marks, mark => (Prompt(mark, reach), Uses {}))
     for _, card in cards {
-      if edit uses.get(reach.prompt(card.mark)) is some(it) { it.cards += 1 }
+      if edit uses.get(Prompt(card.mark, reach)) is some(it) { it.cards += 1 }
     }
 
     for mark in marks {
-      if edit uses.get(reach.prompt(mark)) is some(it) { it.answers.add(mark.answer) }
+      if edit uses.get(Prompt(mark, reach)) is some(it) { it.answers.add(mark.answer) }
     }
 
     common.extend(uses.filter((_, it) => it.cards > 1 or it.answers.size > 1).keys())
@@ -195,15 +195,22 @@ fn Matcher.common_prompts(self, cards: Map<Id, Card>, marks: [Mark]) -> Set<Trai
   common
 }
 
+// A prompt in any file, with its context if the reach goes by contexts.
+data Prompt { text: Text, context: Context? }
+
+fn Prompt.new(mark: Mark, reach: Reach) -> Prompt {
+  Prompt { text: mark.prompt, context: reach.context_of(mark) }
+}
+
 data Uses { cards: Int = 0, answers: Set<Text> = Set() }
 
 // Pairs eligible cards with marks that have the same key, in the order of their lines. Cards that
 // were in the notes go first.
-fn Matcher.pair_equal(
+fn Matcher.pair_equal<K: Key + Copy>(
   edit self,
   cards: Map<Id, Card>,
   is_eligible: fn(Card) -> Bool,
-  key: fn(Mark) -> Traits,
+  key: fn(Mark) -> K,
 ) {
   @settle(in_order(@groups(cards, is_eligible, key)))
 }
@@ -220,13 +227,13 @@ fn in_order(groups: [Group]) -> List<Pair> {
   )
 }
 
-fn Matcher.groups(
+fn Matcher.groups<K: Key + Copy>(
   self,
   cards: Map<Id, Card>,
   is_eligible: fn(Card) -> Bool,
-  key: fn(Mark) -> Traits,
+  key: fn(Mark) -> K,
 ) -> List<Group> {
-  var groups = Map<Traits, Group>()
+  var groups = Map<K, Group>()
   eligible = @ids.filter(id => is_eligible(cards[id]))
   if eligible.is_empty() { return [] }
   for id in eligible.sorted_by(id => (not cards[id].is_in_notes, cards[id].mark.place.line)) {
@@ -251,11 +258,11 @@ fn Matcher.settle(edit self, pairs: [Pair]) {
 
 // Pairs eligible cards with marks that have the same key in other contexts. Those that leave no
 // choice go first, since they show where their neighbors have gone.
-fn Matcher.pair_moved(
+fn Matcher.pair_moved<K: Key + Copy>(
   edit self,
   cards: Map<Id, Card>,
   is_eligible: fn(Card) -> Bool,
-  key: fn(Mark) -> Traits,
+  key: fn(Mark) -> K,
 ) {
   groups = @groups(cards, is_eligible, key)
   if groups.is_empty() { return }
@@ -263,7 +270,7 @@ fn Matcher.pair_moved(
   sure = groups.filter(it => it.ids.size == 1 and it.indexes.size == 1)
   @settle_moves(cards, vacancies, in_order(sure))
   @settle_moves(cards, vacancies, @pairs_by_clues(cards, is_eligible, key))
-  by_file = @groups(cards, is_eligible, mark => Traits { ..key(mark), file: mark.place.file })
+  by_file = @groups(cards, is_eligible, mark => (key(mark), copy mark.place.file))
   @settle_moves(cards, vacancies, in_order(by_file))
   @settle_moves(cards, vacancies, in_order(@groups(cards, is_eligible, key)))
 }
@@ -275,11 +282,11 @@ fn Matcher.settle_moves(edit self, cards: Map<Id, Card>, vacancies: Vacancies, p
   }))
 }
 
-fn Matcher.pairs_by_clues(
+fn Matcher.pairs_by_clues<K: Key + Copy>(
   self,
   cards: Map<Id, Card>,
   is_eligible: fn(Card) -> Bool,
-  key: fn(Mark) -> Traits,
+  key: fn(Mark) -> K,
 ) -> List<Pair> {
   groups = @groups(cards, is_eligible, key)
   if groups.is_empty() { return [] }

@@ -2,14 +2,16 @@
 import ./contexts { Context }
 import ./marks { Mark, Place }
 import ./sentences
-import ./spots { Traits, fact }
+import ./wording { without_layout }
 
 pub fn is_cell(mark: Mark) -> Bool { mark.sentence.starts_with("|") }
 
-// What stays the same when its table's columns are reordered.
-pub fn cell_fact(mark: Mark) -> Traits {
+// What stays the same when a table's columns are reordered. The context ends in the cell's header.
+pub data Cell { sorted_row: Text, answer: Text, context: Context? }
+
+pub fn cell_of(mark: Mark) -> Cell {
   cells = sentences.cells(mark.prompt).filter(cell => not cell.is_empty()).sorted()
-  Traits { ..fact(mark), prompt: cells.join("|"), context: mark.context }
+  Cell { sorted_row: cells.join("|"), answer: without_layout(mark.answer), context: mark.context }
 }
 
 // How many blanks each row in the notes has under each header.
