@@ -3,7 +3,7 @@
 import ./cards { Card, Id }
 import ./contexts { Context }
 import ./marks { Key, Mark, Survey, key_of }
-import ./matching
+import ./matching/matching
 import ./wording { without_layout }
 
 pub data Pairing { followed: Map<Id, Mark> = Map(), fresh: List<Mark> = [] }

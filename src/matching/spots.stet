@@ -1,7 +1,7 @@
 // Where marks stand, and what the spots that an edit has emptied and filled say about that edit.
-import ./cards { Card, Id }
-import ./contexts { Context }
-import ./marks { Mark, Role, Section, Survey }
+import ../cards { Card, Id }
+import ../contexts { Context }
+import ../marks { Mark, Role, Section, Survey }
 
 // A prompt in a section. A mark that only gets a new answer stays in its spot.
 pub data Spot { section: Section, prompt: Text }

@@ -1,5 +1,5 @@
-import ./helpers { marks_in, notes_in }
-import ./pairing { pair }
+import ../helpers { marks_in, notes_in }
+import ../pairing { pair }
 
 // Shows the cards that are followed from one a.md to a later a.md and b.md, by id and new prompt.
 fn followed(before: Str, a: Str, b: Str = "", is_in_notes: Bool = true) -> Text {

@@ -1,8 +1,8 @@
 // A blank in a table is known by its row and its header, wherever its column stands.
-import ./contexts { Context }
-import ./marks { Mark, Place }
-import ./sentences
-import ./wording { without_layout }
+import ../contexts { Context }
+import ../marks { Mark, Place }
+import ../sentences
+import ../wording { without_layout }
 
 pub fn is_cell(mark: Mark) -> Bool { mark.sentence.starts_with("|") }
 

@@ -1,7 +1,7 @@
 // Tells which part each of a sentence's blanks plays, by the words around it. When "Ann reports to
 // Bob" becomes "Bob now reports to Ann", it's the answers that have changed.
-import ./marks { Role, hole, only_lists }
-import ./wording
+import ../marks { Role, hole, only_lists }
+import ../wording
 
 // Whether an answer has gone from its own part to another blank's. In doubt it hasn't.
 pub fn is_changed(was: Role, now: Role) -> Bool {

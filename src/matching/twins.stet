@@ -1,8 +1,8 @@
 // Tells apart cards that have one prompt and have all left their contexts, as "Owner: {{Ann}}" has
 // under each of several headings that were renamed. Lone items with one answer are such cards too.
-import ./lists
-import ./marks { Mark, Section }
-import ./wording { Wording }
+import ../lists
+import ../marks { Mark, Section }
+import ../wording { Wording }
 
 // Where most of the cards that left each section have gone.
 pub type Destinations = Map<Section, Section>

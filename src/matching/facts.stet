@@ -1,8 +1,8 @@
 // What a mark asks, apart from where it stands. A mark that has moved still has the same fact.
-import ./contexts { Context }
-import ./marks { Mark }
-import ./sentences { without_box }
-import ./wording { without_layout }
+import ../contexts { Context }
+import ../marks { Mark }
+import ../sentences { without_box }
+import ../wording { without_layout }
 
 // A prompt and its answer, without their spacing.
 pub data Fact { prompt: Text, answer: Text }

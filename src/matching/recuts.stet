@@ -1,9 +1,9 @@
 // Knows a card that an earlier release cut from the same text at other places. Its old prompt may
 // have no words to go by, or those of the next card's question.
-import ./layout
-import ./marks { Mark, hole }
+import ../layout
+import ../marks { Mark, hole }
+import ../sentences { has_question_mark, has_word, without_box }
 import ./rows
-import ./sentences { has_question_mark, has_word, without_box }
 
 // The two have the same answer, and stand in the same place.
 pub fn is_recut(was: Mark, now: Mark) -> Bool {

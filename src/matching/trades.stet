@@ -1,8 +1,8 @@
 // Finds sentences whose answers have traded places. If they're reworded too, each card would
 // otherwise follow its answer to the other's fact.
-import ./cards { Id }
-import ./marks { Mark }
-import ./wording { Wording }
+import ../cards { Id }
+import ../marks { Mark }
+import ../wording { Wording }
 
 // A card's last mark, and the new one in which its answer has turned up.
 pub data Move { id: Id, was: Mark, now: Mark }

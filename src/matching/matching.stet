@@ -1,16 +1,16 @@
 // Guesses which card an edited mark belongs to, since the notes hold no ids.
-import ./cards { Card, Id }
-import ./contexts { Context }
+import ../cards { Card, Id }
+import ../contexts { Context }
+import ../lists { Side }
+import ../marks { Mark, Survey, key_of }
+import ../wording { Wording, without_layout }
 import ./facts { context_without_boxes, fact, own_fact }
-import ./lists { Side }
-import ./marks { Mark, Survey, key_of }
 import ./recuts
 import ./roles
 import ./rows { Headers, cell_of }
 import ./spots { Reach, Vacancies, role_spot }
 import ./trades { Move }
 import ./twins
-import ./wording { Wording, without_layout }
 
 // The cards and the marks that have no partner yet.
 type Matcher {
