@@ -5,22 +5,13 @@ import ../lists { Side }
 import ../marks { Mark, Survey, key_of }
 import ../wording { Wording, without_layout }
 import ./facts { context_without_boxes, fact, own_fact }
+import ./matcher { Group, Matcher, Pair, in_order }
 import ./recuts
 import ./roles
-import ./rows { Headers, cell_of }
+import ./rows { cell_of }
 import ./spots { Reach, Vacancies, role_spot }
 import ./trades { Move }
 import ./twins
-
-// The cards and the marks that have no partner yet.
-type Matcher {
-  survey: read Survey,
-  headers: Headers,
-  ids: List<Id>,
-  marks: List<Mark>,
-  followed: Map<Id, Mark> = Map(),
-  unedited: Set<Id> = Set(),  // those that are followed with no change to their words
-}
 
 // `unpaired` are the cards that aren't among the `marks` as they were, and `free` are the marks
 // that no card has.
@@ -32,87 +23,96 @@ pub fn follow_edits(
   take free: List<Mark>,
 ) -> Map<Id, Mark> {
   if unpaired.is_empty() or free.is_empty() { return Map() }
-  var matcher = Matcher { survey, headers: Headers(marks), ids: unpaired, marks: free }
+  var matcher = Matcher(cards, marks, survey, unpaired, free)
 
   // Only read, spaced, wrapped or ticked differently.
-  matcher.pair_recut(cards)
-  matcher.pair_equal(cards, _ => true, mark => (fact(mark), context_without_boxes(mark)))
-  matcher.unedited = Set.of(matcher.followed.keys())
+  pair_recut(edit matcher)
+  pair_equal(edit matcher, _ => true, mark => (fact(mark), context_without_boxes(mark)))
+  unedited = Set.of(matcher.followed.keys())
 
   // Reordering columns may make one row read as another did, which isn't a new answer.
-  matcher.pair_cells(cards, mark => (cell_of(mark), copy mark.place))
+  pair_cells(edit matcher, mark => (cell_of(mark), copy mark.place))
 
   // Given another answer where it stands, or else moved. In the other order, answers that traded
   // contexts would pass as moved.
-  common = matcher.common_prompts(cards, marks)
-  matcher.restart_replaced(cards, :context)
-  matcher.pair_cells(cards, cell_of)
-  for is_in_notes in [true, false] { matcher.follow_moves(cards, is_in_notes) }
+  common = common_prompts(matcher, marks)
+  restart_replaced(edit matcher, :context)
+  pair_cells(edit matcher, cell_of)
+  for is_in_notes in [true, false] { follow_moves(edit matcher, is_in_notes) }
 
   // For the same reason, other restarts come before rewordings.
-  matcher.restart_replaced(cards, :context)
-  matcher.restart_renamed(cards)
-  matcher.pair_reworded(cards, card => card.is_in_notes)
-  matcher.restart_items(cards, :context, :whole_list)
+  restart_replaced(edit matcher, :context)
+  restart_renamed(edit matcher)
+  pair_reworded(edit matcher, card => card.is_in_notes)
+  restart_items(edit matcher, :context, :whole_list)
   for reach in Reach.all {
-    for side in [Side.both, :above, :below] { matcher.restart_items(cards, reach, side) }
+    for side in [Side.both, :above, :below] { restart_items(edit matcher, reach, side) }
   }
 
   // Cards that left the notes earlier get what remains. Some are outdated versions of others, so
   // here a restart comes last.
-  matcher.pair_returned(cards, common)
-  for reach in Reach.all { matcher.restart_leftovers(cards, reach, common) }
-  matcher.restart_trades(cards)
+  pair_returned(edit matcher, common)
+  for reach in Reach.all { restart_leftovers(edit matcher, reach, common) }
+  restart_trades(edit matcher, unedited)
   matcher.followed
 }
 
 // Pairs the cards that an earlier release read differently with their marks, on the same lines if
 // it can.
-fn Matcher.pair_recut(edit self, cards: Map<Id, Card>) {
-  @settle_recuts(cards, @groups(cards, _ => true, mark => (copy mark.answer, copy mark.place)))
-  @settle_recuts(
-    cards,
-    @groups(
-      cards,
+fn pair_recut(edit matcher: Matcher) {
+  settle_recuts(
+    edit matcher,
+    matcher.groups(_ => true, mark => (copy mark.answer, copy mark.place)),
+  )
+  settle_recuts(
+    edit matcher,
+    matcher.groups(
       card => recuts.has_only_signs(card.mark),
       mark => (copy mark.answer, mark.section()),
     ),
   )
 }
 
-fn Matcher.settle_recuts(edit self, cards: Map<Id, Card>, groups: [Group]) {
-  @settle(in_order(groups).filter(((id, index)) => recuts.is_recut(cards[id].mark, @marks[index])))
+fn settle_recuts(edit matcher: Matcher, groups: [Group]) {
+  matcher.settle(
+    in_order(groups)
+      .filter(((id, index)) => recuts.is_recut(matcher.cards[id].mark, matcher.marks[index]))
+  )
 }
 
 // Pairs the cards in tables with their marks in other columns.
-fn Matcher.pair_cells<K: Key + Copy>(edit self, cards: Map<Id, Card>, key: fn(Mark) -> K) {
-  pairs = in_order(@groups(cards, card => rows.is_cell(card.mark), key))
-  @settle(pairs.filter(((_, index)) => @headers.tell_apart(@marks[index])))
+fn pair_cells<K: Key + Copy>(edit matcher: Matcher, key: fn(Mark) -> K) {
+  pairs = in_order(matcher.groups(card => rows.is_cell(card.mark), key))
+  matcher.settle(pairs.filter(((_, index)) => matcher.headers.tell_apart(matcher.marks[index])))
 }
 
 // Pairs the cards that were in the notes, or those that weren't, with their marks in other contexts
 // and other lists.
-fn Matcher.follow_moves(edit self, cards: Map<Id, Card>, is_in_notes: Bool) {
+fn follow_moves(edit matcher: Matcher, is_in_notes: Bool) {
   // Of a card that was saved with no context, the first copy in the notes is meant.
-  @pair_equal(cards, card => card.is_in_notes == is_in_notes and card.mark.context is none, fact)
+  pair_equal(
+    edit matcher,
+    card => card.is_in_notes == is_in_notes and card.mark.context is none,
+    fact,
+  )
 
   // A lone item stays in its own section if it can, however its list has changed.
-  @pair_moved(
-    cards,
+  pair_moved(
+    edit matcher,
     card => card.is_in_notes == is_in_notes and card.mark.is_lone_item(),
     mark => (own_fact(mark), mark.section()),
   )
 
-  @pair_moved(cards, card => card.is_in_notes == is_in_notes, fact)
-  @pair_moved(cards, card => card.is_in_notes == is_in_notes, own_fact)
+  pair_moved(edit matcher, card => card.is_in_notes == is_in_notes, fact)
+  pair_moved(edit matcher, card => card.is_in_notes == is_in_notes, own_fact)
 }
 
 // Pairs the cards that left the notes earlier with their new wordings, unless they're to restart.
-fn Matcher.pair_returned(edit self, cards: Map<Id, Card>, common: Set<Prompt>) {
-  filled = Set.of(@marks.flat_map(mark => Reach.all.map(reach => reach.spot(mark))))
-  survey = @survey
-  @pair_reworded(
-    cards,
+fn pair_returned(edit matcher: Matcher, common: Set<Prompt>) {
+  filled = Set.of(matcher.marks.flat_map(mark => Reach.all.map(reach => reach.spot(mark))))
+  survey = matcher.survey
+  pair_reworded(
+    edit matcher,
     card => not card.is_in_notes and not Reach.all.any(reach => {
       reach.applies_to(card, survey)
         and filled.has(reach.spot(card.mark))
@@ -122,66 +122,65 @@ fn Matcher.pair_returned(edit self, cards: Map<Id, Card>, common: Set<Prompt>) {
 }
 
 // Restarts the cards that got new answers as their contexts left their files.
-fn Matcher.restart_renamed(edit self, cards: Map<Id, Card>) {
-  pairs = @pairs_by_clues(
-    cards,
-    card => card.is_in_notes and Reach.file.applies_to(card, @survey),
+fn restart_renamed(edit matcher: Matcher) {
+  pairs = pairs_by_clues(
+    matcher,
+    card => card.is_in_notes and Reach.file.applies_to(card, matcher.survey),
     mark => Reach.file.spot(mark),
   )
 
-  @settle(pairs)
-  @restart_replaced(cards, :file)
+  matcher.settle(pairs)
+  restart_replaced(edit matcher, :file)
 }
 
 // A prompt that several cards have doesn't say which one a mark belongs to, so it only counts here
 // if its spot has gained as many marks as it has lost.
-fn Matcher.restart_replaced(edit self, cards: Map<Id, Card>, reach: Reach) {
-  groups = @groups(
-    cards,
-    card => card.is_in_notes and reach.applies_to(card, @survey),
+fn restart_replaced(edit matcher: Matcher, reach: Reach) {
+  groups = matcher.groups(
+    card => card.is_in_notes and reach.applies_to(card, matcher.survey),
     mark => reach.spot(mark),
   )
 
-  @settle(in_order(groups.filter(it => it.ids.size == it.indexes.size)))
+  matcher.settle(in_order(groups.filter(it => it.ids.size == it.indexes.size)))
 }
 
 // Restarts the lone items that got new answers as their lists changed in other ways too.
-fn Matcher.restart_items(edit self, cards: Map<Id, Card>, reach: Reach, side: Side) {
-  was = @ids.filter(id => cards[id].is_in_notes and cards[id].mark.is_lone_item())
+fn restart_items(edit matcher: Matcher, reach: Reach, side: Side) {
+  was = matcher.ids.filter(
+    id => matcher.cards[id].is_in_notes and matcher.cards[id].mark.is_lone_item()
+  )
   if was.is_empty() { return }
-  var slots = lists.slots(was.map(id => copy cards[id].mark), side)
-  for key, slot in lists.slots(@marks, side) { slots[key] = slot }
-  groups = @groups(
-    cards,
-    card => slots.has(key_of(card.mark)) and reach.applies_to(card, @survey),
+  var slots = lists.slots(was.map(id => copy matcher.cards[id].mark), side)
+  for key, slot in lists.slots(matcher.marks, side) { slots[key] = slot }
+  groups = matcher.groups(
+    card => slots.has(key_of(card.mark)) and reach.applies_to(card, matcher.survey),
     mark => (reach.section(mark), copy slots.get(key_of(mark)) else mark.prompt),
   )
 
-  @settle(in_order(groups.filter(it => it.ids.size <= it.indexes.size)))
+  matcher.settle(in_order(groups.filter(it => it.ids.size <= it.indexes.size)))
 }
 
 // A card that may only have been cut isn't restarted, since it may yet be pasted somewhere.
-fn Matcher.restart_leftovers(edit self, cards: Map<Id, Card>, reach: Reach, common: Set<Prompt>) {
-  groups = @groups(
-    cards,
-    card => reach.applies_to(card, @survey)
+fn restart_leftovers(edit matcher: Matcher, reach: Reach, common: Set<Prompt>) {
+  groups = matcher.groups(
+    card => reach.applies_to(card, matcher.survey)
       and (card.is_in_notes or not common.has(Prompt(card.mark, reach))),
     mark => reach.spot(mark),
   )
 
-  @settle(in_order(groups.filter(it => it.ids.size <= it.indexes.size)))
+  matcher.settle(in_order(groups.filter(it => it.ids.size <= it.indexes.size)))
 }
 
 // The prompts of unpaired marks that several cards or marks have, as "Port: [...]" may, in one
 // context or in any.
-fn Matcher.common_prompts(self, cards: Map<Id, Card>, marks: [Mark]) -> Set<Prompt> {
+fn common_prompts(matcher: Matcher, marks: [Mark]) -> Set<Prompt> {
   var common = Set<Prompt>()
 
   // They only matter to cards that left the notes earlier.
-  if @ids.all(id => cards[id].is_in_notes) { return common }
+  if matcher.ids.all(id => matcher.cards[id].is_in_notes) { return common }
   for reach in Reach.all {
-    var uses = Map.of(@marks, mark => (Prompt(mark, reach), Uses {}))
-    for _, card in cards {
+    var uses = Map.of(matcher.marks, mark => (Prompt(mark, reach), Uses {}))
+    for _, card in matcher.cards {
       if edit uses.get(Prompt(card.mark, reach)) is some(it) { it.cards += 1 }
     }
 
@@ -206,95 +205,52 @@ data Uses { cards: Int = 0, answers: Set<Text> = Set() }
 
 // Pairs eligible cards with marks that have the same key, in the order of their lines. Cards that
 // were in the notes go first.
-fn Matcher.pair_equal<K: Key + Copy>(
-  edit self,
-  cards: Map<Id, Card>,
+fn pair_equal<K: Key + Copy>(
+  edit matcher: Matcher,
   is_eligible: fn(Card) -> Bool,
   key: fn(Mark) -> K,
 ) {
-  @settle(in_order(@groups(cards, is_eligible, key)))
-}
-
-// Cards that have one key, and the indexes of the marks that have it too.
-data Group { ids: List<Id> = [], indexes: List<Int> = [] }
-
-// A card, and the index of the mark that it's to get.
-type Pair = (Id, Int)
-
-fn in_order(groups: [Group]) -> List<Pair> {
-  groups.flat_map(
-    it => List.filled_by(min(it.ids.size, it.indexes.size), at => (it.ids[at], it.indexes[at]))
-  )
-}
-
-fn Matcher.groups<K: Key + Copy>(
-  self,
-  cards: Map<Id, Card>,
-  is_eligible: fn(Card) -> Bool,
-  key: fn(Mark) -> K,
-) -> List<Group> {
-  var groups = Map<K, Group>()
-  eligible = @ids.filter(id => is_eligible(cards[id]))
-  if eligible.is_empty() { return [] }
-  for id in eligible.sorted_by(id => (not cards[id].is_in_notes, cards[id].mark.place.line)) {
-    groups.get_or_insert(key(cards[id].mark), Group {}).ids.push(id)
-  }
-
-  for index, mark in @marks {
-    if edit groups.get(key(mark)) is some(group) { group.indexes.push(index) }
-  }
-
-  groups.values().filter(group => not group.indexes.is_empty())
-}
-
-fn Matcher.settle(edit self, pairs: [Pair]) {
-  owners = Map.of(pairs, ((id, index)) => (index, id))
-  for index, mark in replace(edit @marks, []) {
-    if owners.get(index) is some(id) { @followed[id] = mark } else { @marks.push(mark) }
-  }
-
-  @ids = @ids.filter(id => not @followed.has(id))
+  matcher.settle(in_order(matcher.groups(is_eligible, key)))
 }
 
 // Pairs eligible cards with marks that have the same key in other contexts. Those that leave no
 // choice go first, since they show where their neighbors have gone.
-fn Matcher.pair_moved<K: Key + Copy>(
-  edit self,
-  cards: Map<Id, Card>,
+fn pair_moved<K: Key + Copy>(
+  edit matcher: Matcher,
   is_eligible: fn(Card) -> Bool,
   key: fn(Mark) -> K,
 ) {
-  groups = @groups(cards, is_eligible, key)
+  groups = matcher.groups(is_eligible, key)
   if groups.is_empty() { return }
-  vacancies = Vacancies(cards, @ids, @marks)
+  vacancies = Vacancies(matcher.cards, matcher.ids, matcher.marks)
   sure = groups.filter(it => it.ids.size == 1 and it.indexes.size == 1)
-  @settle_moves(cards, vacancies, in_order(sure))
-  @settle_moves(cards, vacancies, @pairs_by_clues(cards, is_eligible, key))
-  by_file = @groups(cards, is_eligible, mark => (key(mark), copy mark.place.file))
-  @settle_moves(cards, vacancies, in_order(by_file))
-  @settle_moves(cards, vacancies, in_order(@groups(cards, is_eligible, key)))
+  settle_moves(edit matcher, vacancies, in_order(sure))
+  settle_moves(edit matcher, vacancies, pairs_by_clues(matcher, is_eligible, key))
+  by_file = matcher.groups(is_eligible, mark => (key(mark), copy mark.place.file))
+  settle_moves(edit matcher, vacancies, in_order(by_file))
+  settle_moves(edit matcher, vacancies, in_order(matcher.groups(is_eligible, key)))
 }
 
-fn Matcher.settle_moves(edit self, cards: Map<Id, Card>, vacancies: Vacancies, pairs: [Pair]) {
-  @settle(pairs.filter(((id, index)) => {
-    vacancies.allow_move(cards[id], @marks[index])
-      and not @headers.are_crossed(cards[id].mark, @marks[index])
+fn settle_moves(edit matcher: Matcher, vacancies: Vacancies, pairs: [Pair]) {
+  matcher.settle(pairs.filter(((id, index)) => {
+    vacancies.allow_move(matcher.cards[id], matcher.marks[index])
+      and not matcher.headers.are_crossed(matcher.cards[id].mark, matcher.marks[index])
   }))
 }
 
-fn Matcher.pairs_by_clues<K: Key + Copy>(
-  self,
-  cards: Map<Id, Card>,
+fn pairs_by_clues<K: Key + Copy>(
+  matcher: Matcher,
   is_eligible: fn(Card) -> Bool,
   key: fn(Mark) -> K,
 ) -> List<Pair> {
-  groups = @groups(cards, is_eligible, key)
+  groups = matcher.groups(is_eligible, key)
   if groups.is_empty() { return [] }
-  destinations =
-    twins.destinations(@followed.map((id, now) => (cards[id].mark.section(), now.section())))
+  destinations = twins.destinations(
+    matcher.followed.map((id, now) => (matcher.cards[id].mark.section(), now.section()))
+  )
   groups.flat_map(group => {
-    was = group.ids.map(id => copy cards[id].mark)
-    now = group.indexes.map(index => copy @marks[index])
+    was = group.ids.map(id => copy matcher.cards[id].mark)
+    now = group.indexes.map(index => copy matcher.marks[index])
     twins.match_up(was, now, destinations).map((from, to) => (group.ids[from], group.indexes[to]))
   })
 }
@@ -310,28 +266,28 @@ data Candidate {
 }
 
 // Pairs eligible cards with marks that have the same answer, starting with the most alike.
-fn Matcher.pair_reworded(edit self, cards: Map<Id, Card>, is_eligible: fn(Card) -> Bool) {
-  eligible = @ids.filter(id => is_eligible(cards[id]))
-  ids_by_answer = eligible.group_by(id => without_layout(cards[id].mark.answer))
-  wordings = Map.of(eligible, id => (id, Wording(cards[id].mark.own_prompt())))
-  context_wordings = Map.of(eligible, id => (id, cards[id].mark.context_wording()))
+fn pair_reworded(edit matcher: Matcher, is_eligible: fn(Card) -> Bool) {
+  eligible = matcher.ids.filter(id => is_eligible(matcher.cards[id]))
+  ids_by_answer = eligible.group_by(id => without_layout(matcher.cards[id].mark.answer))
+  wordings = Map.of(eligible, id => (id, Wording(matcher.cards[id].mark.own_prompt())))
+  context_wordings = Map.of(eligible, id => (id, matcher.cards[id].mark.context_wording()))
   var candidates = List<Candidate>()
-  for index, mark in @marks {
+  for index, mark in matcher.marks {
     ids = ids_by_answer.get(without_layout(mark.answer)) else continue
     (wording, context) = (Wording(mark.own_prompt()), mark.context_wording())
     for id in ids {
       likeness = wordings[id].likeness(wording)
-      if not could_be_reworded(cards[id], mark, likeness) { continue }
+      if not could_be_reworded(matcher.cards[id], mark, likeness) { continue }
       candidates.push(Candidate {
         id,
         index,
         likeness: u8(likeness),
-        context_likeness: if cards[id].mark.context == mark.context {
+        context_likeness: if matcher.cards[id].mark.context == mark.context {
           100
         } else {
           u8(context_wordings[id].full_likeness(context))
         },
-        is_same_file: cards[id].mark.place.file == mark.place.file,
+        is_same_file: matcher.cards[id].mark.place.file == mark.place.file,
         full_likeness: u8(wordings[id].full_likeness(wording)),
       })
     }
@@ -345,37 +301,37 @@ fn Matcher.pair_reworded(edit self, cards: Map<Id, Card>, is_eligible: fn(Card) 
       100 - it.full_likeness,
     )
   )
-  vacancies = Vacancies(cards, @ids, @marks)
+  vacancies = Vacancies(matcher.cards, matcher.ids, matcher.marks)
   var pairs = Map<Id, Int>(), taken = Set<Int>(), displaced = Map<Id, u8>()
   for Candidate { id, index, likeness, .. } in candidates {
     if pairs.has(id) or taken.has(index) { continue }
 
     // An answer that has gone to another part of its sentence isn't looked for in any less alike.
     if displaced.get(id) is some(closest) and likeness < closest { continue }
-    if @has_changed_role(cards[id].mark, @marks[index]) {
+    if has_changed_role(matcher, matcher.cards[id].mark, matcher.marks[index]) {
       displaced[id] = likeness
       continue
     }
 
-    if vacancies.show_a_shift(cards[id], @marks[index]) { continue }
+    if vacancies.show_a_shift(matcher.cards[id], matcher.marks[index]) { continue }
     taken.add(index)
     pairs[id] = index
   }
 
-  @settle(pairs.map((id, index) => (id, index)))
+  matcher.settle(pairs.map((id, index) => (id, index)))
 }
 
 // Gives two cards whose answers traded places each other's new marks, in place of their own. As
 // with any restart, a mark that's too far away is a new card instead. Earlier restarts stand.
-fn Matcher.restart_trades(edit self, cards: Map<Id, Card>) {
-  restarted = @followed.filter((id, mark) => not mark.has_answer_of(cards[id].mark))
+fn restart_trades(edit matcher: Matcher, unedited: Set<Id>) {
+  restarted = matcher.followed.filter((id, mark) => not mark.has_answer_of(matcher.cards[id].mark))
   taken = Set.of(restarted.values().map(key_of))
-  for (first, second) in trades.find(@moves(cards, restarted)) {
+  for (first, second) in trades.find(moves(matcher, restarted, unedited)) {
     for (move, mark) in [(first, second.now), (second, first.now)] {
       if restarted.has(move.id) { continue }
-      _ = @followed.swap_remove(move.id)
-      if @survey.allows_restart(move.was, mark) and not taken.has(key_of(mark)) {
-        @followed[move.id] = mark
+      _ = matcher.followed.swap_remove(move.id)
+      if matcher.survey.allows_restart(move.was, mark) and not taken.has(key_of(mark)) {
+        matcher.followed[move.id] = mark
       }
     }
   }
@@ -383,15 +339,15 @@ fn Matcher.restart_trades(edit self, cards: Map<Id, Card>) {
 
 // Where the edited cards' answers have turned up. For a card that doesn't pass as reworded, that's
 // the most alike of the marks that don't either.
-fn Matcher.moves(self, cards: Map<Id, Card>, restarted: Map<Id, Mark>) -> List<Move> {
-  var moves = @followed
-    .filter((id, _) => not restarted.has(id) and not @unedited.has(id))
-    .map((id, now) => Move { id, was: cards[id].mark, now })
-  var marks_by_answer = (@marks + restarted.values())
+fn moves(matcher: Matcher, restarted: Map<Id, Mark>, unedited: Set<Id>) -> List<Move> {
+  var moves = matcher.followed
+    .filter((id, _) => not restarted.has(id) and not unedited.has(id))
+    .map((id, now) => Move { id, was: matcher.cards[id].mark, now })
+  var marks_by_answer = (matcher.marks + restarted.values())
     .map(mark => (copy mark, Wording(mark.own_prompt())))
     .group_by(it => without_layout(it.0.answer))
-  for id in (@ids + restarted.keys()).sorted_by(id => not cards[id].is_in_notes) {
-    was = cards[id].mark
+  for id in (matcher.ids + restarted.keys()).sorted_by(id => not matcher.cards[id].is_in_notes) {
+    was = matcher.cards[id].mark
     edit marks = marks_by_answer.get(without_layout(was.answer)) else continue
     wording = Wording(was.own_prompt())
     at = marks.find_max_by(it => wording.likeness(it.1)) else continue
@@ -419,9 +375,9 @@ fn is_in_same_role(was: Mark, now: Mark) -> Bool {
   now.context != [] and role_spot(was) is some(spot) and role_spot(now) == spot
 }
 
-fn Matcher.has_changed_role(self, was: Mark, now: Mark) -> Bool {
-  if @headers.are_kept(was, now) { return false }
-  if @headers.are_crossed(was, now) { return true }
+fn has_changed_role(matcher: Matcher, was: Mark, now: Mark) -> Bool {
+  if matcher.headers.are_kept(was, now) { return false }
+  if matcher.headers.are_crossed(was, now) { return true }
   was.role is some(before) and now.role is some(after) and roles.is_changed(before, after)
 }
 
