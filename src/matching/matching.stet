@@ -7,11 +7,11 @@ import ../wording { Wording, without_layout }
 import ./facts { context_without_boxes, fact, own_fact }
 import ./matcher { Group, Matcher, Pair, in_order }
 import ./recuts
-import ./roles
 import ./rows { cell_of }
-import ./spots { Reach, Vacancies, role_spot }
-import ./trades { Move }
+import ./spots { Reach, role_spot }
+import ./swaps
 import ./twins
+import ./vacancies { Vacancies }
 
 // `unpaired` are the cards that aren't among the `marks` as they were, and `free` are the marks
 // that no card has.
@@ -53,7 +53,7 @@ pub fn follow_edits(
   // here a restart comes last.
   pair_returned(edit matcher, common)
   for reach in Reach.all { restart_leftovers(edit matcher, reach, common) }
-  restart_trades(edit matcher, unedited)
+  swaps.restart_trades(edit matcher, unedited)
   matcher.followed
 }
 
@@ -233,8 +233,7 @@ fn pair_moved<K: Key + Copy>(
 
 fn settle_moves(edit matcher: Matcher, vacancies: Vacancies, pairs: [Pair]) {
   matcher.settle(pairs.filter(((id, index)) => {
-    vacancies.allow_move(matcher.cards[id], matcher.marks[index])
-      and not matcher.headers.are_crossed(matcher.cards[id].mark, matcher.marks[index])
+    swaps.allow_move(vacancies, matcher.headers, matcher.cards[id], matcher.marks[index])
   }))
 }
 
@@ -308,53 +307,17 @@ fn pair_reworded(edit matcher: Matcher, is_eligible: fn(Card) -> Bool) {
 
     // An answer that has gone to another part of its sentence isn't looked for in any less alike.
     if displaced.get(id) is some(closest) and likeness < closest { continue }
-    if has_changed_role(matcher, matcher.cards[id].mark, matcher.marks[index]) {
+    if swaps.has_changed_role(matcher.headers, matcher.cards[id].mark, matcher.marks[index]) {
       displaced[id] = likeness
       continue
     }
 
-    if vacancies.show_a_shift(matcher.cards[id], matcher.marks[index]) { continue }
+    if swaps.has_shifted(vacancies, matcher.cards[id], matcher.marks[index]) { continue }
     taken.add(index)
     pairs[id] = index
   }
 
   matcher.settle(pairs.map((id, index) => (id, index)))
-}
-
-// Gives two cards whose answers traded places each other's new marks, in place of their own. As
-// with any restart, a mark that's too far away is a new card instead. Earlier restarts stand.
-fn restart_trades(edit matcher: Matcher, unedited: Set<Id>) {
-  restarted = matcher.followed.filter((id, mark) => not mark.has_answer_of(matcher.cards[id].mark))
-  taken = Set.of(restarted.values().map(key_of))
-  for (first, second) in trades.find(moves(matcher, restarted, unedited)) {
-    for (move, mark) in [(first, second.now), (second, first.now)] {
-      if restarted.has(move.id) { continue }
-      _ = matcher.followed.swap_remove(move.id)
-      if matcher.survey.allows_restart(move.was, mark) and not taken.has(key_of(mark)) {
-        matcher.followed[move.id] = mark
-      }
-    }
-  }
-}
-
-// Where the edited cards' answers have turned up. For a card that doesn't pass as reworded, that's
-// the most alike of the marks that don't either.
-fn moves(matcher: Matcher, restarted: Map<Id, Mark>, unedited: Set<Id>) -> List<Move> {
-  var moves = matcher.followed
-    .filter((id, _) => not restarted.has(id) and not unedited.has(id))
-    .map((id, now) => Move { id, was: matcher.cards[id].mark, now })
-  var marks_by_answer = (matcher.marks + restarted.values())
-    .map(mark => (copy mark, Wording(mark.own_prompt())))
-    .group_by(it => without_layout(it.0.answer))
-  for id in (matcher.ids + restarted.keys()).sorted_by(id => not matcher.cards[id].is_in_notes) {
-    was = matcher.cards[id].mark
-    edit marks = marks_by_answer.get(without_layout(was.answer)) else continue
-    wording = Wording(was.own_prompt())
-    at = marks.find_max_by(it => wording.likeness(it.1)) else continue
-    moves.push(Move { id, was, now: marks.remove(at).0 })
-  }
-
-  moves
 }
 
 // The card and the mark have the same answer, and `likeness` is that of their prompts.
@@ -373,12 +336,6 @@ fn could_be_reworded(card: Card, mark: Mark, likeness: Int) -> Bool {
 // A row of blanks has no words to share, but it has its headers.
 fn is_in_same_role(was: Mark, now: Mark) -> Bool {
   now.context != [] and role_spot(was) is some(spot) and role_spot(now) == spot
-}
-
-fn has_changed_role(matcher: Matcher, was: Mark, now: Mark) -> Bool {
-  if matcher.headers.are_kept(was, now) { return false }
-  if matcher.headers.are_crossed(was, now) { return true }
-  was.role is some(before) and now.role is some(after) and roles.is_changed(before, after)
 }
 
 // Finds the answered cards that have just been deleted, each with an unanswered copy of it that's
