@@ -3,6 +3,7 @@
 import ./cards { Card, Id }
 import ./contexts { Context }
 import ./marks { Key, Mark, Survey, key_of }
+import ./matching/copies
 import ./matching/matching
 import ./wording { without_layout }
 
@@ -117,7 +118,7 @@ pub fn pair(cards: Map<Id, Card>, marks: [Mark], survey: Survey) -> Pairing {
   proof sure_marks_are_owned(cards, marks, unedited, ledger)
   spec sure = ledger
   ledger.assign_guesses(cards, matching.follow_edits(cards, marks, survey, unpaired, free))
-  ledger.replace_copies(cards, matching.heirs(cards, ledger.followed, survey))
+  ledger.replace_copies(cards, copies.heirs(cards, ledger.followed, survey))
   prove only_replaces_copies(sure, ledger, cards)
   proof sure_marks_stay(cards, marks, sure, ledger)
   prove every mark in marks { ledger.marks.has(key_of(mark)) }

@@ -3,11 +3,24 @@
 import ../lists
 import ../marks { Mark, Section }
 import ../wording { Wording }
+import ./matcher { Group, Matcher, Pair }
+
+// Pairs those in each group that some clue tells apart from the rest.
+pub fn pairs_by_clues(matcher: Matcher, groups: [Group]) -> List<Pair> {
+  if groups.is_empty() { return [] }
+  moves = matcher.followed.map((id, now) => (matcher.cards[id].mark.section(), now.section()))
+  found = destinations(moves)
+  groups.flat_map(group => {
+    was = group.ids.map(id => copy matcher.cards[id].mark)
+    now = group.indexes.map(index => copy matcher.marks[index])
+    match_up(was, now, found).map((from, to) => (group.ids[from], group.indexes[to]))
+  })
+}
 
 // Where most of the cards that left each section have gone.
-pub type Destinations = Map<Section, Section>
+type Destinations = Map<Section, Section>
 
-pub fn destinations(moves: [(Section, Section)]) -> Destinations {
+fn destinations(moves: [(Section, Section)]) -> Destinations {
   var counts = Map<(Section, Section), Int>(), found = Destinations()
   for move in moves {
     if move.0 != move.1 { counts.increment(move) }
@@ -47,7 +60,7 @@ fn Clue.signs_in(self, mark: Mark, destination: Section?) -> List<List<Text>> {
 data Holders { was: List<Int> = [], now: List<Int> = [] }
 
 // Pairs the positions of old and new marks that have something in common which no others have.
-pub fn match_up(was: [Mark], now: [Mark], destinations: Destinations) -> Map<Int, Int> {
+fn match_up(was: [Mark], now: [Mark], destinations: Destinations) -> Map<Int, Int> {
   var pairs = Map<Int, Int>(), taken = Set<Int>()
   for clue in Clue.all {
     var holders = Map<List<Text>, Holders>()
