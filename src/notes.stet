@@ -1,9 +1,10 @@
 // Finds the marks in a notes file: each {{blank}}, and each Q: line with its A: line.
 import unicode
-import ./contexts { Context, cover }
+import ./contexts { cover }
 import ./layout { Layout }
 import ./lists { Member }
 import ./marks { Mark, Place, Role, Section, Survey, hole, only_lists }
+import ./questions { Question }
 import ./sentences { Line, Problem, Sentence }
 
 pub data Findings {
@@ -27,21 +28,6 @@ fn without_margin(line: Str) -> Text {
   spaced[margin_size(spaced)..]
 }
 
-data Question {
-  line: Int,
-  context: Context,
-  prompt: Text,
-  answer: Text? = none,
-  has_spaced_list: Bool = false,  // its answer has a list that began after an empty line
-  is_in_layout: Bool = false,     // the layout has been given its text
-}
-
-// As a context shows it.
-fn Question.covered(self) -> Text {
-  answer = @answer else return "Q: {@prompt}"
-  if answer.is_empty() { "Q: {@prompt} A:" } else { "Q: {@prompt} A: {cover}" }
-}
-
 // At most one of `paragraph` and `question` is being read at a time.
 type Parser {
   file: Text,
@@ -53,7 +39,6 @@ type Parser {
   may_be_underlined: Bool = false,  // the paragraph began where a heading can
   question: Question? = none,
   margin: Int = 0,  // an item that's indented less than this isn't inside the paragraph or question
-  is_after_empty_line: Bool = false,
   fence: Fence? = none,
 }
 
@@ -96,13 +81,15 @@ fn Parser.add_line(edit self, number: Int, raw: Str, below: [Str]) {
   bullet = if item is none and unquoted is not "-" | "*" { none } else { some(unquoted.cut(' ').0) }
   is_next_item = item is not none and indent < @margin
   is_label = item is none and @is_label(line.text, depth, below)
-  if @is_after_empty_line and not is_next_item { @reopen_answer(line, is_item: item is not none) }
+  if edit @question is some(question) and question.is_paused and not is_next_item {
+    question.resume_for(is_item: item is not none, is_fence: fence_marker(line.text) is not none)
+  }
 
   if @fence is some(fence) {
     is_closing = fence_marker(unquoted) == unquoted and unquoted.starts_with(fence.marker)
     if is_closing { @fence = none } else { @extend_question("\n", fence.code_in(raw)) }
   } else if fence_marker(line.text) is some(marker) {
-    if @is_question_open() { @lay_out_question() } else { @end_block() }
+    if @question?.is_paused == false { @lay_out_question() } else { @end_block() }
     @begin_block(depth, bullet)
     @fence = Fence { marker, line: number, margin: raw[..indent] }
   } else if may_be_heading
@@ -112,8 +99,8 @@ fn Parser.add_line(edit self, number: Int, raw: Str, below: [Str]) {
     @add_heading(level)
   } else if line.text.trim_chars(ascii_set("-=*_ ")).is_empty() {
     // A question may have an empty line before its answer, and an answer before its code or list.
-    if @question is some(question) and (question.answer is none or unquoted.is_empty()) {
-      @is_after_empty_line = true
+    if edit @question is some(question) and (question.answer is none or unquoted.is_empty()) {
+      question.pause()
     } else {
       @end_block()
     }
@@ -127,14 +114,13 @@ fn Parser.add_line(edit self, number: Int, raw: Str, below: [Str]) {
   } else if line.text.strip_prefix("Q:") is some(prompt) {
     @end_block()
     @begin_block(depth, bullet)
-    @question = Question { line: number, context: @layout.context(), prompt: prompt.trim() }
+    @question = Question(number, @layout.context(), prompt)
     @margin = margin
   } else if line.text.strip_prefix("A:") is some(answer)
       and edit @question is some(question)
       and question.answer is none {
-    question.answer = answer.trim()
+    question.begin_answer(answer)
     if bullet is not none { @begin_question_item(depth, bullet, "A: {cover}") }
-    @is_after_empty_line = false
   } else if heading_or_row(line.text) is some(alone) {
     @end_block()
     is_row = line.text.starts_with("|")
@@ -195,17 +181,8 @@ fn Parser.begin_question_item(edit self, depth: Int, bullet: Str?, text: Str) {
   @layout.set_text(text, text)
 }
 
-// Gives the layout the question's text, as far as the first block inside it.
 fn Parser.lay_out_question(edit self) {
-  edit question = @question else return
-  if replace(edit question.is_in_layout, true) { return }
-  text = question.covered()
-  ending = question.answer else question.prompt
-  @layout.set_text(
-    text,
-    text,
-    lead: if ending.is_empty() or layout.leads_on(ending) { text } else { "" },
-  )
+  if edit @question is some(question) { question.lay_out(edit @layout) }
 }
 
 // Whether a line that starts with a number, as "443) and so on" does, goes on from the one above.
@@ -215,33 +192,12 @@ fn Parser.is_wrapped_number(self, text: Str, indent: Int) -> Bool {
   number > 1 and indent >= @margin and above.is_broken_off()
 }
 
-// Goes on past the empty lines above this one, if it's code or a list that the answer leads up to.
-fn Parser.reopen_answer(edit self, line: Line, is_item: Bool) {
-  edit question = @question else return
-  answer = question.answer else return
-  leads_on = answer.is_empty() or answer.ends_with(":") or answer.ends_with("：")
-  if is_item and (leads_on or question.has_spaced_list) {
-    question.has_spaced_list = true
-    @is_after_empty_line = false
-  } else if leads_on and fence_marker(line.text) is not none {
-    @is_after_empty_line = false
-  }
-}
-
-fn Parser.is_question_open(self) -> Bool { @question is not none and not @is_after_empty_line }
-
 fn Parser.continues_question(self, text: Str, is_next_item: Bool) -> Bool {
-  question = @question else return false
-  @is_question_open()
-    and not is_next_item
-    and not sentences.has_blank(text, above: question.answer else question.prompt)
+  not is_next_item and @question is some(question) and question.takes_in(text)
 }
 
 fn Parser.extend_question(edit self, separator: Str, text: Str) {
-  edit question = @question else return
-  edit part = if edit question.answer is some(answer) { answer } else { question.prompt }
-  if not part.is_empty() { part.add(separator) }
-  part.add(text)
+  if edit @question is some(question) { question.extend(separator, text) }
 }
 
 fn Parser.end_block(edit self) {
@@ -253,8 +209,6 @@ fn Parser.end_block(edit self) {
     whole = sentences.joined(found)
     @layout.set_text(whole.text, whole.covered(), lead)
   }
-
-  @is_after_empty_line = false
 }
 
 // Ends the paragraph, which has turned out to be a heading.
