@@ -139,22 +139,3 @@ pub fn front_matter_size(lines: [Str]) -> Int {
   if first.trim_end() != "---" or second.is_blank() { return 0 }
   lines[1..].find_where(line => line.trim_end() is "---" | "...").map(at => at + 2) else 0
 }
-
-// The level of the heading that this line would make of the one above.
-pub fn underline_level(line: Str) -> Int? {
-  if line.starts_with("===") and line.trim_chars("=").is_empty() { return 1 }
-  if line.starts_with("---") and line.trim_chars("-").is_empty() { 2 } else { none }
-}
-
-// The width of a margin, without the signs that quote it.
-pub fn depth_of(margin: Str) -> Int {
-  var columns = 0
-  for byte in margin.replace("> ", "").replace(">", "").bytes {
-    columns = if byte == '\t' { (columns + 1).round_up(4) } else { columns + 1 }
-  }
-
-  columns
-}
-
-// A line that's indented this far is code, and can't be a heading.
-pub const code_depth = 4

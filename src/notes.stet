@@ -2,6 +2,7 @@
 import unicode
 import ./contexts { cover }
 import ./layout { Layout }
+import ./lines { Fence, SourceLine }
 import ./lists { Member }
 import ./marks { Mark, Place, Role, Section, Survey, hole, only_lists }
 import ./questions { Question }
@@ -11,21 +12,6 @@ pub data Findings {
   marks: List<Mark> = [],
   survey: Survey = Survey {},
   problems: List<Problem> = [],
-}
-
-// What indents or quotes a line.
-const margin_chars = ascii_set("> \t")
-
-// How many bytes of the line are its margin. The > of ">=" is text.
-fn margin_size(line: Str) -> Int {
-  size = line.bytes.skip(0, margin_chars)
-  if line[..size].ends_with(">") and line[size..].starts_with("=") { size - 1 } else { size }
-}
-
-// The rest of the line, with single spaces.
-fn without_margin(line: Str) -> Text {
-  spaced = unicode.words(line).join(" ")
-  spaced[margin_size(spaced)..]
 }
 
 // At most one of `paragraph` and `question` is being read at a time.
@@ -38,24 +24,18 @@ type Parser {
   paragraph: List<Line> = [],
   may_be_underlined: Bool = false,  // the paragraph began where a heading can
   question: Question? = none,
-  margin: Int = 0,  // an item that's indented less than this isn't inside the paragraph or question
+  inner_margin_size: Int = 0,  // of the line that began the paragraph or the question
   fence: Fence? = none,
-}
-
-// The line that opened a block of code. Its `margin` isn't part of the code.
-data Fence { marker: Text, line: Int, margin: Text }
-
-fn Fence.code_in(self, line: Str) -> Text {
-  own = line[..margin_size(line)]
-  indent = own.strip_prefix(@margin) else own.trim_prefix(@margin.trim_end())
-  line[own.size - indent.size..].trim_end()
 }
 
 pub fn parse(file: Str, text: Str) -> Findings {
   normal = unicode.nfc(text.trim_prefix("\u{feff}"))
-  lines = normal.lines()
-  var parser = Parser { file, front_matter: layout.front_matter_size(lines) }
-  for index, line in lines { parser.add_line(index + 1, line, below: lines[index + 1..]) }
+  raw_lines = normal.lines()
+  var parser = Parser { file, front_matter: layout.front_matter_size(raw_lines) }
+  for index, raw in raw_lines {
+    parser.add_line(index + 1, raw, below: raw_lines[index + 1..])
+  }
+
   parser.end_block()
   if parser.fence is some(fence) { parser.report(fence.line, "this block of code never ends") }
   lists.finish(edit parser.found.marks, parser.members, parser.layout.items)
@@ -71,129 +51,200 @@ pub fn parse(file: Str, text: Str) -> Findings {
 }
 
 fn Parser.add_line(edit self, number: Int, raw: Str, below: [Str]) {
-  unquoted = without_margin(raw)
-  indent = margin_size(raw)
-  item = if @is_wrapped_number(unquoted, indent) { none } else { list_item(unquoted) }
-  margin = if item is none { indent } else { indent + 1 }
-  depth = layout.depth_of(raw[..indent])
-  line = Line { number, text: item else unquoted, is_indented: depth > 0 }
-  may_be_heading = item is none and depth < layout.code_depth and number > @front_matter
-  bullet = if item is none and unquoted is not "-" | "*" { none } else { some(unquoted.cut(' ').0) }
-  is_next_item = item is not none and indent < @margin
-  is_label = item is none and @is_label(line.text, depth, below)
-  if edit @question is some(question) and question.is_paused and not is_next_item {
-    question.resume_for(is_item: item is not none, is_fence: fence_marker(line.text) is not none)
-  }
+  var line = SourceLine(number, raw)
+  if @is_wrapped_number(line) { line.read_as_text() }
+  if not @is_next_item(line) and edit @question is some(question) { question.resume_for(line) }
 
+  match @classify(line, below) {
+    :code(code) => @extend_question("\n", code)
+    :closing_fence => @fence = none
+    :opening_fence(marker) => @open_fence(line, marker)
+    :underline(level) => @add_heading(level)
+    :empty => @add_empty_line()
+    :rule => @add_rule(line)
+    :question(prompt) => @begin_question(line, prompt)
+    :answer(text) => @begin_answer(line, text)
+    :row => @add_row(line)
+    :heading(text) => @add_heading_line(line, text)
+    :more_of_question => @continue_question(line)
+    :empty_heading => {
+      @end_block()
+      @add_heading(line.content.size)
+    }
+    :new_paragraph => @begin_paragraph(line)
+    :more_of_paragraph => @paragraph.push(paragraph_line(line, line.text()))
+  }
+}
+
+// What a line is, where it stands.
+type LineKind =
+  | code(Text)
+  | closing_fence
+  | opening_fence(marker: Text)
+  | underline(level: Int)
+  | empty
+  | rule
+  | question(prompt: Text)
+  | answer(Text)
+  | row
+  | heading(Text)
+  | more_of_question
+  | empty_heading
+  | new_paragraph
+  | more_of_paragraph
+
+// The first kind that fits is the line's.
+fn Parser.classify(self, line: SourceLine, below: [Str]) -> LineKind {
   if @fence is some(fence) {
-    is_closing = fence_marker(unquoted) == unquoted and unquoted.starts_with(fence.marker)
-    if is_closing { @fence = none } else { @extend_question("\n", fence.code_in(raw)) }
-  } else if fence_marker(line.text) is some(marker) {
-    if @question?.is_paused == false { @lay_out_question() } else { @end_block() }
-    @begin_block(depth, bullet)
-    @fence = Fence { marker, line: number, margin: raw[..indent] }
-  } else if may_be_heading
-      and @may_be_underlined
-      and @paragraph.size == 1
-      and layout.underline_level(unquoted) is some(level) {
-    @add_heading(level)
-  } else if line.text.trim_chars(ascii_set("-=*_ ")).is_empty() {
-    // A question may have an empty line before its answer, and an answer before its code or list.
-    if edit @question is some(question) and (question.answer is none or unquoted.is_empty()) {
-      question.pause()
-    } else {
-      @end_block()
-    }
-
-    if unquoted.is_empty() {
-      @layout.add_empty_line()
-    } else {
-      @lay_out_question()
-      @begin_block(depth, if bullet == unquoted { bullet } else { none })
-    }
-  } else if line.text.strip_prefix("Q:") is some(prompt) {
-    @end_block()
-    @begin_block(depth, bullet)
-    @question = Question(number, @layout.context(), prompt)
-    @margin = margin
-  } else if line.text.strip_prefix("A:") is some(answer)
-      and edit @question is some(question)
-      and question.answer is none {
-    question.begin_answer(answer)
-    if bullet is not none { @begin_question_item(depth, bullet, "A: {cover}") }
-  } else if heading_or_row(line.text) is some(alone) {
-    @end_block()
-    is_row = line.text.starts_with("|")
-    if not (is_row and item is none and @layout.is_in_table()) { @begin_block(depth, bullet) }
-    @paragraph.push(Line { ..line, text: alone })
-    if is_row {
-      @add_row()
-    } else if may_be_heading {
-      @add_heading(level: line.text.bytes.skip(0, "#"))
-    } else {
-      @end_block()
-    }
-  } else if not is_label and @continues_question(line.text, is_next_item) {
-    if item is not none {
-      @begin_question_item(depth, bullet, if @question?.answer is none { line.text } else { cover })
-    }
-
-    @extend_question(if item is none { " " } else { "\n" }, unquoted)
-  } else if may_be_heading and unquoted.trim_chars("#").is_empty() {
-    @end_block()
-    @add_heading(unquoted.size)
-  } else {
-    if is_label or item is not none or @question is not none { @end_block() }
-    if @paragraph.is_empty() {
-      @begin_block(depth, bullet)
-      @margin = margin
-      @may_be_underlined = may_be_heading
-    }
-
-    @paragraph.push(line)
+    return if fence.is_closed_by(line) { :closing_fence } else { :code(fence.code_in(line)) }
   }
+
+  if line.fence_marker() is some(marker) { return :opening_fence(marker) }
+  if @may_underline(line) and line.underline_level() is some(level) { return :underline(level) }
+  if line.content.is_empty() { return :empty }
+  if line.is_rule() { return :rule }
+  text = line.text()
+  if text.strip_prefix("Q:") is some(prompt) { return :question(prompt) }
+  if @awaits_answer() and text.strip_prefix("A:") is some(answer) { return :answer(answer) }
+  if text.starts_with("|") { return :row }
+  if line.heading_text() is some(heading) { return :heading(heading) }
+  if @is_label(line, below) { return :new_paragraph }
+  if @continues_question(line) { return :more_of_question }
+  if @may_be_heading(line) and line.content.trim_chars("#").is_empty() { return :empty_heading }
+  if line.is_item or @paragraph.is_empty() { :new_paragraph } else { :more_of_paragraph }
+}
+
+// Whether a line that starts with a number, as "443) and so on" does, goes on from the one above.
+fn Parser.is_wrapped_number(self, line: SourceLine) -> Bool {
+  above = @paragraph.last() else return false
+  number = line.leading_number() else return false
+  number > 1 and not @is_next_item(line) and above.is_broken_off()
+}
+
+// Whether it's an item that's too far out to be inside the paragraph or the question.
+fn Parser.is_next_item(self, line: SourceLine) -> Bool {
+  line.is_item and line.margin.text.size < @inner_margin_size
+}
+
+fn Parser.may_be_heading(self, line: SourceLine) -> Bool {
+  line.may_be_heading() and line.number > @front_matter
+}
+
+fn Parser.may_underline(self, line: SourceLine) -> Bool {
+  @may_be_underlined and @paragraph.size == 1 and @may_be_heading(line)
+}
+
+fn Parser.awaits_answer(self) -> Bool { @question is some(question) and question.answer is none }
+
+fn Parser.continues_question(self, line: SourceLine) -> Bool {
+  @question is some(question) and not @is_next_item(line) and question.takes_in(line.text())
 }
 
 // Whether the line ends one list and leads up to the next. Markdown would take it for the wrapped
 // end of the item above.
-fn Parser.is_label(self, text: Str, depth: Int, below: [Str]) -> Bool {
+fn Parser.is_label(self, line: SourceLine, below: [Str]) -> Bool {
   item_depth = @layout.item_depth() else return false
-  if depth > item_depth or not layout.leads_on(text) { return false }
-  next = below.first_where(it => not without_margin(it).is_empty()) else return false
-  (indent, unquoted) = (margin_size(next), without_margin(next))
-  item = list_item(unquoted) else return false
-  if layout.depth_of(next[..indent]) > item_depth { return false }
+  if line.is_item or line.margin.depth > item_depth { return false }
+  if not layout.leads_on(line.text()) { return false }
+  next = line.next_with_content(below) else return false
+  if not next.is_item or next.margin.depth > item_depth { return false }
 
   // A blank may be wrapped, and an answer may hold labels and lists of its own.
   question = @question else return not sentences.ends_in_open_blank(@paragraph)
-  question.answer is not none
-    and (item.starts_with("Q:") or not @continues_question(item, is_next_item: indent < @margin))
+  question.answer is not none and (next.text().starts_with("Q:") or not @continues_question(next))
 }
 
-fn Parser.begin_block(edit self, depth: Int, bullet: Str?) {
-  if bullet is some(it) { @layout.begin_item(depth, it) } else { @layout.begin_block(depth) }
+fn Parser.open_fence(edit self, line: SourceLine, take marker: Text) {
+  if @question?.is_paused == false { @lay_out_question() } else { @end_block() }
+  @begin_block(line)
+  @fence = Fence { marker, line: line.number, margin: line.margin.text }
+}
+
+// A question may have an empty line before its answer, and an answer before its code or list.
+fn Parser.add_empty_line(edit self) {
+  if edit @question is some(question) { question.pause() } else { @end_block() }
+  @layout.add_empty_line()
+}
+
+// A question may have a rule before its answer too, but a rule ends the answer.
+fn Parser.add_rule(edit self, line: SourceLine) {
+  if edit @question is some(question) and question.answer is none {
+    question.pause()
+    @lay_out_question()
+  } else {
+    @end_block()
+  }
+
+  // A bullet by itself is an empty item, but "- - -" is none.
+  if line.is_item { @layout.begin_block(line.margin.depth) } else { @begin_block(line) }
+}
+
+fn Parser.begin_question(edit self, line: SourceLine, prompt: Str) {
+  @end_block()
+  @begin_block(line)
+  @question = Question(line.number, @layout.context(), prompt)
+  @inner_margin_size = line.inner_margin_size()
+}
+
+fn Parser.begin_answer(edit self, line: SourceLine, text: Str) {
+  edit question = @question else panic("only a question has an answer")
+  question.begin_answer(text)
+  if line.is_item { @begin_question_item(line, "A: {cover}") }
+}
+
+fn Parser.continue_question(edit self, line: SourceLine) {
+  if line.is_item {
+    @begin_question_item(line, if @awaits_answer() { line.text() } else { cover })
+  }
+
+  @extend_question(if line.is_item { "\n" } else { " " }, line.content)
+}
+
+// A row is one sentence, whatever stops it has.
+fn Parser.add_row(edit self, line: SourceLine) {
+  @end_block()
+  if line.is_item or not @layout.is_in_table() { @begin_block(line) }
+  row = sentences.joined(sentences.split([paragraph_line(line, line.text())], edit @found.problems))
+  @add_blanks(row, columns: if @layout.is_in_table() { row.columns() } else { Map() })
+  covered = row.covered()
+  @layout.set_text(row.text, covered)
+  @layout.add_row(covered)
+}
+
+// Where no heading can stand, the text after the # signs is a paragraph by itself.
+fn Parser.add_heading_line(edit self, line: SourceLine, text: Str) {
+  @end_block()
+  @begin_block(line)
+  @paragraph.push(paragraph_line(line, text))
+  if @may_be_heading(line) { @add_heading(line.content.bytes.skip(0, "#")) } else { @end_block() }
+}
+
+fn Parser.begin_paragraph(edit self, line: SourceLine) {
+  @end_block()
+  @begin_block(line)
+  @inner_margin_size = line.inner_margin_size()
+  @may_be_underlined = @may_be_heading(line)
+  @paragraph.push(paragraph_line(line, line.text()))
+}
+
+fn paragraph_line(line: SourceLine, text: Str) -> Line {
+  Line { number: line.number, text, is_indented: line.margin.depth > 0 }
+}
+
+fn Parser.begin_block(edit self, line: SourceLine) {
+  depth = line.margin.depth
+  if line.bullet() is some(it) { @layout.begin_item(depth, it) } else { @layout.begin_block(depth) }
 }
 
 // An item inside a question may have cards nested under it, as any other may.
-fn Parser.begin_question_item(edit self, depth: Int, bullet: Str?, text: Str) {
+fn Parser.begin_question_item(edit self, line: SourceLine, text: Str) {
   @lay_out_question()
-  @begin_block(depth, bullet)
+  @begin_block(line)
   @layout.set_text(text, text)
 }
 
 fn Parser.lay_out_question(edit self) {
   if edit @question is some(question) { question.lay_out(edit @layout) }
-}
-
-// Whether a line that starts with a number, as "443) and so on" does, goes on from the one above.
-fn Parser.is_wrapped_number(self, text: Str, indent: Int) -> Bool {
-  above = @paragraph.last() else return false
-  number = text[..text.bytes.skip(0, ascii_set("0123456789"))].to_int() else return false
-  number > 1 and indent >= @margin and above.is_broken_off()
-}
-
-fn Parser.continues_question(self, text: Str, is_next_item: Bool) -> Bool {
-  not is_next_item and @question is some(question) and question.takes_in(text)
 }
 
 fn Parser.extend_question(edit self, separator: Str, text: Str) {
@@ -216,15 +267,6 @@ fn Parser.add_heading(edit self, level: Int) {
   @layout.close_headings(level)
   text = sentences.joined(@take_paragraph()).covered()
   @layout.open_heading(level, text)
-}
-
-// Ends the paragraph, which is a table's row. That's one sentence, whatever stops it has.
-fn Parser.add_row(edit self) {
-  row = sentences.joined(sentences.split(replace(edit @paragraph, []), edit @found.problems))
-  @add_blanks(row, columns: if @layout.is_in_table() { row.columns() } else { Map() })
-  covered = row.covered()
-  @layout.set_text(row.text, covered)
-  @layout.add_row(covered)
 }
 
 // Adds the paragraph's marks, and returns its sentences.
@@ -298,24 +340,4 @@ fn Parser.add_question(edit self, question: Question) {
 
 fn Parser.report(edit self, line: Int, message: Str) {
   @found.problems.push(Problem { line, message })
-}
-
-// Returns what follows a bullet or an item's number.
-fn list_item(line: Str) -> Str? {
-  (marker, rest) = line.cut(' ')
-  digits = marker.bytes.count(byte => byte.is_digit())
-  is_number = 1 <= digits <= 3 and marker.bytes[digits..] is ['.'] | [')']
-  if is_number or marker is "-" | "*" | "+" | "•" { rest } else { none }
-}
-
-// Returns the text of a line that can't be part of a longer sentence.
-fn heading_or_row(line: Str) -> Str? {
-  if line.starts_with("|") { return line }
-  if not line.starts_with("#") { return none }
-  line.trim_start_chars("#").strip_prefix(" ")
-}
-
-fn fence_marker(line: Str) -> Str? {
-  length = max(line.bytes.skip(0, "`"), line.bytes.skip(0, "~"))
-  if length < 3 or line[length..].has('`') { none } else { line[..length] }
 }

@@ -1,6 +1,7 @@
 // A Q: line and what follows it, as far as that has been read.
 import ./contexts { Context, cover }
 import ./layout { Layout, leads_on }
+import ./lines { SourceLine }
 import ./sentences
 
 pub type Question {
@@ -37,14 +38,15 @@ pub fn Question.takes_in(self, text: Str) -> Bool {
 
 pub fn Question.pause(edit self) { @is_paused = true }
 
-// Goes on past a pause, if the next line starts a list or code that the answer leads up to.
-pub fn Question.resume_for(edit self, is_item: Bool, is_fence: Bool) {
+// Goes on past a pause, if the line starts a list or code that the answer leads up to.
+pub fn Question.resume_for(edit self, line: SourceLine) {
+  if not @is_paused { return }
   answer = @answer else return
   is_leading = answer.is_empty() or answer.ends_with(":") or answer.ends_with("：")
-  if is_item and (is_leading or @has_spaced_list) {
+  if line.is_item and (is_leading or @has_spaced_list) {
     @has_spaced_list = true
     @is_paused = false
-  } else if is_leading and is_fence {
+  } else if is_leading and line.fence_marker() is not none {
     @is_paused = false
   }
 }
