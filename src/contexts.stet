@@ -1,5 +1,6 @@
 // What a card stands under in its notes, and how much of that it may show.
 import unicode
+import ./prose { is_letter_or_digit }
 
 // The parts, outermost first. Their blanks are hidden, but not a card's own answer, or changing
 // that answer would move the card to another context.
@@ -81,7 +82,7 @@ fn tokens_of(text: Str) -> List<Token> {
   var tokens = List<Token>(), start = 0
   while start < text.size {
     var rest = text[start..]
-    (word, _) = unicode.split_prefix_where(rest, is_in_word)
+    (word, _) = unicode.split_prefix_where(rest, is_narrow_letter_or_digit)
     char = rest.next_char() else panic("there's text left")
     end = start + max(word.size, char.utf8_size())
     if not char.is_space() {
@@ -94,6 +95,6 @@ fn tokens_of(text: Str) -> List<Token> {
   tokens
 }
 
-fn is_in_word(char: Char) -> Bool {
-  (unicode.is_letter(char) or unicode.is_digit(char)) and unicode.char_width(char) < 2
+fn is_narrow_letter_or_digit(char: Char) -> Bool {
+  is_letter_or_digit(char) and unicode.char_width(char) < 2
 }

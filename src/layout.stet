@@ -1,6 +1,6 @@
 // Keeps track of what the text that's being read stands under.
 import ./contexts { Context }
-import ./sentences
+import ./tables
 
 data Heading { level: Int, text: Text }
 
@@ -91,7 +91,7 @@ pub fn Layout.is_in_table(self) -> Bool { @table is not :absent }
 // Follows the reading of the row's own blanks, which are hidden in `row`.
 pub fn Layout.add_row(edit self, row: Str) {
   if @table is :absent {
-    @table = :begun(sentences.cells(row))
+    @table = :begun(tables.cells(row))
   } else if @table is :begun(first) {
     is_dashes = row.has('-') and row.trim_chars(ascii_set("|-: ")).is_empty()
     width = first.size

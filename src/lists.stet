@@ -1,7 +1,6 @@
 // A blank that's a whole list item has nothing around it but its list, so that's what it asks with.
 import ./layout { Item, ItemId }
 import ./marks { Key, Listed, Mark, key_of }
-import ./sentences { without_box }
 
 // The index of a mark that's in an item, and whether it's the whole of it.
 pub data Member { mark: Int, item: ItemId, is_whole: Bool }
@@ -60,6 +59,31 @@ fn root(joined: Map<Text, Text>, list: Str) -> Text {
   found
 }
 
+// A list item's text, without the box that it starts with in a checklist.
+pub fn without_box(text: Str) -> Str {
+  if text.first_bytes(4) is "[ ] " | "[x] " | "[X] " { text[4..] } else { text }
+}
+
+// The bullet and the text of one line of a lone item's prompt, as `finish` wrote it, less its box.
+fn split_item(line: Str) -> (Str, Str) {
+  (bullet, text) = line.cut(' ')
+  (bullet, without_box(text else ""))
+}
+
+// Its prompt without any box, so that it's the same however its list is ticked.
+pub fn prompt_without_boxes(mark: Mark) -> Text {
+  if not mark.is_lone_item() { return without_box(mark.prompt) }
+
+  // Every box ends like this. Most lists have none, and a long one is slow to take apart.
+  if not mark.prompt.contains("] ") { return mark.prompt }
+  items = mark.prompt.lines().map(line => {
+    (bullet, text) = split_item(line)
+    "{bullet} {text}"
+  })
+
+  items.join("\n")
+}
+
 // The text of the items around a lone one, which is empty at an end of its list.
 pub data Neighbors { above: Text, below: Text }
 
@@ -71,7 +95,7 @@ pub fn neighbors(mark: Mark) -> Neighbors? {
 
 fn item_text(lines: [Str], at: Int) -> Text {
   line = lines.get(at) else return ""
-  without_box(line.cut(' ').1 else "")
+  split_item(line).1
 }
 
 // What a run of lone items can be known by, when all their answers have changed.

@@ -3,10 +3,11 @@ import unicode
 import ./contexts { cover }
 import ./layout { Layout }
 import ./lines { Fence, SourceLine }
-import ./lists { Member }
+import ./lists { Member, without_box }
 import ./marks { Mark, Place, Role, Section, Survey, hole, only_lists }
 import ./questions { Question }
 import ./sentences { Line, Problem, Sentence }
+import ./tables
 
 pub data Findings {
   marks: List<Mark> = [],
@@ -205,7 +206,7 @@ fn Parser.add_row(edit self, line: SourceLine) {
   @end_block()
   if line.is_item or not @layout.is_in_table() { @begin_block(line) }
   row = sentences.joined(sentences.split([paragraph_line(line, line.text())], edit @found.problems))
-  @add_blanks(row, columns: if @layout.is_in_table() { row.columns() } else { Map() })
+  @add_blanks(row, columns: if @layout.is_in_table() { tables.columns(row) } else { Map() })
   covered = row.covered()
   @layout.set_text(row.text, covered)
   @layout.add_row(covered)
@@ -299,7 +300,9 @@ fn Parser.add_blanks(
   outline.add(text[end..])
   for index, blank in blanks {
     context = @layout.context(columns.get(blank.start))
-    is_lone = if is_item { sentence.is_only_in_item(blank) } else { sentence.is_only(blank) }
+    before = text[..blank.start]
+    after = text[blank.end..]
+    is_lone = sentences.stands_alone(if is_item { without_box(before) } else { before }, after)
     if is_lone and context.is_empty() {
       @report(blank.line, "this blank has no sentence around it")
       continue
@@ -310,7 +313,7 @@ fn Parser.add_blanks(
     }
 
     @found.marks.push(Mark {
-      prompt: "{text[..blank.start]}{hole}{text[blank.end..]}",
+      prompt: "{before}{hole}{after}",
       answer: text[blank.start..blank.end],
       sentence: text,
       place: Place { file: @file, line: blank.line },

@@ -4,6 +4,10 @@
 // would let its blanks be asked on the same day.
 import unicode
 import ./contexts { cover }
+import ./prose {
+  code_span, ends_like_prose, has_question_mark, has_word, is_letter_or_digit, is_only_a_stop,
+  is_question, starts_sentence, starts_word, without_closers, without_emphasis,
+}
 
 // A line of a paragraph, trimmed and with single spaces.
 pub data Line { number: Int, text: Text, is_indented: Bool = false }
@@ -28,18 +32,6 @@ pub fn joined(sentences: [Sentence]) -> Sentence {
   whole
 }
 
-// Which cell of a table's row each blank is in, by the blank's start.
-pub fn Sentence.columns(self) -> Map<Int, Int> {
-  var found = Map<Int, Int>(), column = 0, end = 0
-  for blank in @blanks {
-    column += cells(@text[end..blank.start]).size - 1
-    found[blank.start] = column
-    end = blank.end
-  }
-
-  found
-}
-
 // The text with all its blanks hidden, as a context shows it.
 pub fn Sentence.covered(self) -> Text {
   var shown = "", end = 0
@@ -51,30 +43,17 @@ pub fn Sentence.covered(self) -> Text {
   shown + @text[end..]
 }
 
-// Whether hiding the blank leaves its card nothing to show.
-pub fn Sentence.is_only(self, blank: Blank) -> Bool {
-  @text[..blank.start].trim_chars(emphasis).is_empty() and is_only_a_stop(@text[blank.end..])
+// Whether hiding a blank leaves its card nothing to show, with this text before and after it.
+pub fn stands_alone(before: Str, after: Str) -> Bool {
+  without_emphasis(before).is_empty() and is_only_a_stop(after)
 }
 
-// The same for a list item's text, whose box doesn't count.
-pub fn Sentence.is_only_in_item(self, blank: Blank) -> Bool {
-  without_box(@text[..blank.start]).trim_chars(emphasis).is_empty()
-    and is_only_a_stop(@text[blank.end..])
+fn Sentence.is_lone(self) -> Bool {
+  @blanks.any(blank => stands_alone(@text[..blank.start], @text[blank.end..]))
 }
-
-// A list item's text, without the box that it starts with in a checklist.
-pub fn without_box(text: Str) -> Str {
-  if text.first_bytes(4) is "[ ] " | "[x] " | "[X] " { text[4..] } else { text }
-}
-
-fn Sentence.is_lone(self) -> Bool { @blanks.any(blank => @is_only(blank)) }
 
 // Whether it has more than signs around its blanks.
 fn Sentence.has_words(self) -> Bool { has_word(@covered()) }
-
-const emphasis = ascii_set("*_")
-
-fn is_only_a_stop(text: Str) -> Bool { text.trim_chars(emphasis) is "" | "." | "!" | "。" }
 
 pub data Problem { line: Int, message: Text }
 
@@ -278,7 +257,7 @@ fn Paragraph.direct_answer(self) -> Blank? {
   (some(blank), none) = (@blanks.last(), @open_blank) else return none
   (question, _) = unicode.split_suffix_where(
     @text[..blank.start],
-    char => not is_in_word(char) and char is not '?' | '？' | '`',
+    char => not is_letter_or_digit(char) and char is not '?' | '？' | '`',
   )
   is_answer = is_only_a_stop(without_closers(@text[blank.end..])) and is_question(question)
   if is_answer { blank } else { none }
@@ -363,70 +342,9 @@ fn Line.is_short(self) -> Bool { unicode.display_width(@text) < wrapped_line_col
 // Whether the line looks as if it ran out of room in the middle of a sentence.
 pub fn Line.is_broken_off(self) -> Bool { not @is_short() and not ends_like_prose(@text) }
 
-fn ends_like_prose(text: Str) -> Bool {
-  without_closers(text).last_bytes(1) is "." | "?" | "!" | ":"
-}
-
-fn is_question(text: Str) -> Bool { text.ends_with("?") or text.ends_with("？") }
-
-pub fn has_question_mark(text: Str) -> Bool { text.has('?') or text.contains("？") }
-
-fn without_closers(text: Str) -> Str {
-  unicode.split_suffix_where(text, char => char is ')' | '"' | '”' | '*' | '_').0
-}
-
-// The line's next word decides, whatever braces, brackets or signs come before it. Code may start
-// one.
-fn starts_sentence(rest: Str) -> Bool {
-  var word =
-    unicode.split_prefix_where(rest, char => not is_in_word(char) and char is not '`' | '\n').1
-  first = word.next_char() else return false
-  first != '\n' and not unicode.is_lower(first) and not first.is_digit()
-}
-
-fn starts_word(rest: Str) -> Bool {
-  not unicode.split_prefix_where(rest, is_in_word).0.is_empty()
-}
-
-pub fn has_word(text: Str) -> Bool {
-  not unicode.split_prefix_where(text, char => not is_in_word(char)).1.is_empty()
-}
-
-fn is_in_word(char: Char) -> Bool { unicode.is_letter(char) or unicode.is_digit(char) }
-
 // A phrase may hold braces of its own, as {{map[string]struct{}}} does.
 fn closes_blank(rest: Str, phrase: Str) -> Bool {
   rest.starts_with("}}") and not (rest.starts_with("}}}") and phrase.count(`{`) > phrase.count("}"))
-}
-
-// Returns the `code` that the text starts with, or just its opening backticks if nothing closes it.
-fn code_span(text: Str) -> Str? {
-  ticks = text[..text.bytes.skip(0, "`")]
-  if ticks.is_empty() { return none }
-  length = text[ticks.size..].find_bytes(ticks) else return ticks
-  code = text[..length + 2 * ticks.size]
-
-  // A stray backtick mustn't hide the lines below it, so there the closing one has to end a word.
-  ends_word =
-    code.trim_suffix(ticks).last_bytes(1) is not " " | "\n" and not starts_word(text[code.size..])
-  if code.has('\n') and not ends_word { ticks } else { code }
-}
-
-// Splits a table's row at each | that isn't escaped or in code. What's before the first is cell 0.
-pub fn cells(row: Str) -> List<Text> {
-  var found = List<Text>(), start = 0, at = 0
-  while row.bytes[at..].find_in(ascii_set("|`")) is some(offset) {
-    at += offset
-    if row[at] == '|' and not row[..at].ends_with("\\") {
-      found.push(row[start..at].trim())
-      start = at + 1
-    }
-
-    at += code_span(row[at..])?.size else 1
-  }
-
-  found.push(row[start..].trim())
-  found
 }
 
 // Whether the line opens a blank outside `code`, which may have begun in the text above it.

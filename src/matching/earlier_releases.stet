@@ -1,8 +1,9 @@
 // The passes for a card that an earlier release read differently from the same text. It keeps its
 // history.
 import ../layout
+import ../lists { without_box }
 import ../marks { Mark, hole }
-import ../sentences { has_question_mark, has_word, without_box }
+import ../prose { has_question_mark, has_word }
 import ./facts { fact }
 import ./matcher { Group, Matcher, in_order }
 import ./rows

@@ -1,7 +1,7 @@
 // What a mark asks, apart from where it stands. A mark that has moved still has the same fact.
 import ../contexts { Context }
+import ../lists { prompt_without_boxes, without_box }
 import ../marks { Mark }
-import ../sentences { without_box }
 import ../wording { without_layout }
 
 // A prompt and its answer, without their spacing.
@@ -9,17 +9,7 @@ pub data Fact { prompt: Text, answer: Text }
 
 // Leaves out a checklist's boxes, so that ticking one changes no fact.
 pub fn fact(mark: Mark) -> Fact {
-  prompt = if mark.is_lone_item() and mark.prompt.contains("] ") {
-    mark.prompt.lines()
-      .map(line => {
-        (bullet, text) = line.cut(' ')
-        "{bullet} {without_box(text else "")}"
-      })
-      .join("\n")
-  } else {
-    without_box(mark.prompt)
-  }
-
+  prompt = prompt_without_boxes(mark)
   Fact { prompt: without_layout(prompt), answer: without_layout(mark.answer) }
 }
 

@@ -1,7 +1,7 @@
 // A blank in a table is known by its row and its header, wherever its column stands.
 import ../contexts { Context }
 import ../marks { Mark, Place }
-import ../sentences
+import ../tables
 import ../wording { without_layout }
 
 pub fn is_cell(mark: Mark) -> Bool { mark.sentence.starts_with("|") }
@@ -10,7 +10,7 @@ pub fn is_cell(mark: Mark) -> Bool { mark.sentence.starts_with("|") }
 pub data Cell { sorted_row: Text, answer: Text, context: Context? }
 
 pub fn cell_of(mark: Mark) -> Cell {
-  cells = sentences.cells(mark.prompt).filter(cell => not cell.is_empty()).sorted()
+  cells = tables.cells(mark.prompt).filter(cell => not cell.is_empty()).sorted()
   Cell { sorted_row: cells.join("|"), answer: without_layout(mark.answer), context: mark.context }
 }
 
