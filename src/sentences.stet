@@ -5,9 +5,10 @@
 import unicode
 import ./contexts { cover }
 import ./prose {
-  code_span, ends_like_prose, has_question_mark, has_word, is_letter_or_digit, is_only_a_stop,
-  is_question, starts_sentence, starts_word, without_closers, without_emphasis,
+  code_span, ends_like_prose, has_word, is_only_a_stop, starts_sentence, starts_word,
+  without_closers, without_emphasis,
 }
+import ./replies { Replies }
 
 // A line of a paragraph, trimmed and with single spaces.
 pub data Line { number: Int, text: Text, is_indented: Bool = false }
@@ -66,12 +67,8 @@ type Paragraph {
   text: Text = "",
   blanks: List<Blank> = [],
   gaps: List<Gap> = [],
-  last_stop: Int = 0,      // where the last thing that looks like the end of prose is
-  last_question: Int = 0,  // where the last question mark ends, unless it was in an aside
-  // the starts of the blanks that directly follow a question and end a line
-  answers: Set<Int> = Set(),
-  // the end of an answer's line, until it's clear whether a question is next
-  open_answer: Int? = none,
+  last_stop: Int = 0,  // where the last thing that looks like the end of prose is
+  replies: Replies = Replies(),
   open_blank: Blank? = none,
   open_asides: Map<Char, List<Int>> = Map(),  // by their closing bracket or quote, where they began
   problems: List<Problem> = [],
@@ -105,7 +102,6 @@ fn Paragraph.new(lines: [Line]) -> Paragraph {
   var paragraph = Paragraph {}, rest: Str = source, index = 0
   while not rest.is_empty() {
     if rest.starts_with("\n") {
-      paragraph.end_line()
       paragraph.add_line_break(lines[index], lines[index + 1])
       index += 1
       rest = rest[1..]
@@ -130,18 +126,25 @@ fn Paragraph.new(lines: [Line]) -> Paragraph {
   paragraph
 }
 
-fn Paragraph.end_line(edit self) {
+// Returns whether the line ends in a direct reply to a question.
+fn Paragraph.end_line(edit self) -> ignorable Bool {
   if ends_like_prose(@text) { @last_stop = @text.size }
-  if @direct_answer() is some(blank) { @answers.add(blank.start) }
+  @open_blank is none and @blanks.last() is some(blank) and @replies.end_line(@text, blank)
 }
 
 fn Paragraph.add_line_break(edit self, above: Line, below: Line) {
-  if @is_at_full_stop() or (@direct_answer() is not none and starts_sentence(below.text)) {
+  ends_in_reply = @end_line()
+  if @is_at_full_stop() or (ends_in_reply and starts_sentence(below.text)) {
     @add_gap(:full_stop, width: 1, is_line_break: true)
   } else if @open_blank is none {
-    if @may_have_answered(above) { @open_answer = @text.size }
-    is_short = above.is_short() and not below.is_indented
-    @add_gap(if is_short { :short_line } else { :wrapped_line }, width: 1, is_line_break: true)
+    is_short = above.is_short()
+    if @blanks.last() is some(blank) {
+      line_start = @gaps.last_where(gap => gap.is_line_break)?.at else 0
+      @replies.break_line(@text, blank, line_start, is_short)
+    }
+
+    kind = if is_short and not below.is_indented { GapKind.short_line } else { :wrapped_line }
+    @add_gap(kind, width: 1, is_line_break: true)
   }
 
   @add_space()
@@ -163,6 +166,7 @@ fn Paragraph.add_char(edit self, char: Char, rest: Str) {
   if char == '？' or (char == '?' and not starts_word(rest)) { @end_question() }
   if may_close and edit @open_asides.get(char) is some(starts) and starts.pop() is some(start) {
     @withdraw_stops(after: start)
+    @replies.end_aside(start)
   } else if may_open and closer_of(char) is some(closer) {
     @open_asides.get_or_insert(closer, []).push(@text.size)
   } else if char is '。' | '？' | '！' {
@@ -170,15 +174,9 @@ fn Paragraph.add_char(edit self, char: Char, rest: Str) {
   }
 }
 
-// A question on the line below an answer is a sentence of its own, whatever it starts with. If that
-// answer was in doubt and this question has a blank, they may be one wrapped sentence.
 fn Paragraph.end_question(edit self) {
-  @last_question = @text.size
-  (some(at), some(blank)) = (@open_answer.take(), @blanks.last()) else return
-  answer = @blanks[@blanks.partition_point(it => it.start < at) - 1]
-  if @answers.has(answer.start) or blank == answer {
-    @gaps[@gaps.partition_point(gap => gap.at < at)].kind = :full_stop
-  }
+  reply_end = @replies.end_question(@text.size, copy @blanks.last()) else return
+  @gaps[@gaps.partition_point(gap => gap.at < reply_end)].kind = :full_stop
 }
 
 table closer_of(opener: Char) -> Char? {
@@ -199,7 +197,6 @@ table closer_of(opener: Char) -> Char? {
 // The stops inside brackets or quotes don't end a sentence. That's only known when they close, so
 // that a stray one, as in "[0, 1)", doesn't join the rest of its paragraph.
 fn Paragraph.withdraw_stops(edit self, after: Int) {
-  if @last_question > after { @last_question = 0 }
   for gap in @gaps.split_off(@gaps.partition_point(gap => gap.at < after)) {
     if gap.kind != :full_stop {
       @gaps.push(gap)
@@ -215,7 +212,11 @@ fn Paragraph.add_space(edit self) {
 }
 
 fn Paragraph.add_gap(edit self, kind: GapKind, width: Int, is_line_break: Bool = false) {
-  if kind == :full_stop { (@last_stop, @open_answer) = (@text.size, none) }
+  if kind == :full_stop {
+    @last_stop = @text.size
+    @replies.end_sentence()
+  }
+
   @gaps.push(Gap { at: @text.size, resumes: @text.size + width, kind, is_line_break })
 }
 
@@ -250,25 +251,6 @@ fn Paragraph.is_at_full_stop(self) -> Bool {
   if @blanks.last() is some(blank) and blank.end == before.size { return true }
   (_, word) = unicode.split_suffix_where(before, char => unicode.is_letter(char))
   not (before.ends_with(".") or word.char_count() == 1 or abbreviations.has(word.lower_ascii()))
-}
-
-// The blank that the text so far ends in, if only signs stand between that and a question.
-fn Paragraph.direct_answer(self) -> Blank? {
-  (some(blank), none) = (@blanks.last(), @open_blank) else return none
-  (question, _) = unicode.split_suffix_where(
-    @text[..blank.start],
-    char => not is_letter_or_digit(char) and char is not '?' | '？' | '`',
-  )
-  is_answer = is_only_a_stop(without_closers(@text[blank.end..])) and is_question(question)
-  if is_answer { blank } else { none }
-}
-
-// Whether the line that has just ended is such an answer, or reads like "Who signs? The {{boss}}".
-fn Paragraph.may_have_answered(self, line: Line) -> Bool {
-  blank = @blanks.last() else return false
-  line_start = @gaps.last_where(gap => gap.is_line_break)?.at else 0
-  is_in_line = line.is_short() and line_start < @last_question <= blank.start
-  @direct_answer() is not none or (is_in_line and not has_word(@text[blank.end..]))
 }
 
 // The gaps at which sentences do end, including the end of the paragraph.
@@ -310,21 +292,12 @@ fn Paragraph.sentences(self) -> List<Sentence> {
   found
 }
 
-// Whether the sentence is to be asked with the one before it, as in "Who signs? {{Ann}}",
-// "Who signs? → {{Ann}}" and "Who signs? The {{boss}}".
+// Whether the sentence is to be asked with the one before it, because it has no words of its own or
+// is a reply.
 fn Paragraph.belongs_to(self, lead: Sentence, sentence: Sentence, starts_line: Bool) -> Bool {
-  (some(first), some(last)) = (sentence.blanks.first(), sentence.blanks.last()) else return false
-  text = sentence.text
-
   // Signs may be all that's asked, as in "♠ {{spades}}" and then "♣ {{clubs}}".
-  is_among_signs = first == last and not sentence.has_words() and lead.has_words()
-  starts_with_answer =
-    @answers.has(sentence.start + first.start) and not has_word(text[..first.start])
-  ends_with_answer = not starts_line
-    and is_question(without_closers(lead.text))
-    and not has_question_mark(text)
-    and last.end >= without_closers(text).size
-  sentence.is_lone() or is_among_signs or starts_with_answer or ends_with_answer
+  is_among_signs = sentence.blanks.size == 1 and not sentence.has_words() and lead.has_words()
+  sentence.is_lone() or is_among_signs or @replies.has_reply_to(lead, sentence, starts_line)
 }
 
 fn Paragraph.sentence(self, start: Int, end: Int) -> Sentence {
