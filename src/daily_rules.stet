@@ -2,6 +2,31 @@
 // Nothing calls these functions. They're here for their claims.
 part of deck
 
+// The harm that a day's log is for: whatever else is tried on that day, the first card and the
+// last aren't both asked if they're different blanks of one sentence, or of one list with a lone
+// item.
+pub fn are_blanks_kept_apart(
+  take log: DayLog,
+  first: (Id, Card),
+  between: [(Id, Card, Size)],
+  last: (Id, Card),
+  new_limit: Size,
+) -> Bool {
+  claim result
+
+  if not log.admit(first.0, first.1, new_limit) { return true }
+  for (id, card, limit) in between {
+    invariant log.is_kept_for(first.1.mark, first.0)
+
+    _ = log.admit(id, card, limit)
+  }
+
+  (one, other) = (first.1.mark, last.1.mark)
+  is_in_one_list = one.list is some(list) and other.list?.text == list.text
+  is_sibling = first.0 != last.0 and (one.sentence == other.sentence or is_in_one_list)
+  not (log.admit(last.0, last.1, new_limit) and is_sibling)
+}
+
 // Every way in which a command changes the deck.
 pub type Operation =
   | read_notes(List<Mark>, Survey)
@@ -69,7 +94,7 @@ pub fn is_sibling_refused(
   not perform(edit deck, :ask(sibling, scopes.1), today)
 }
 
-// The card's sentence or list is kept for another card, or the card has been forgotten for good.
+// One of the card's turns is kept for another card, or the card has been forgotten for good.
 spec fn is_held_back(deck: Deck, id: Id, today: Date) -> Bool {
   deck.days.has(today)
     and not deck.days[today].has_shown(id)

@@ -2,7 +2,7 @@
 import json { Json }
 import time { Date }
 import ./cards { Card, Event, Id, standing_size }
-import ./marks { Mark }
+import ./marks { Mark, Turn }
 import ./rewrites { Rewrite }
 import ./schedule { Grade, Progress }
 import ./wording { without_layout }
@@ -47,40 +47,39 @@ pub fn Graded.can_be_undone(self, cards: Map<Id, Card>, today: Date) -> Bool {
 }
 
 pub type DayLog {
-  // For each sentence or list that was shown, the one card that may be asked from it.
-  pub readonly sentences: Map<Text, Id> = Map(),
+  pub readonly turns: Map<Turn, Id> = Map(),  // those that have been taken, and by which card
   pub readonly new_cards: List<NewCard> = [],
   pub readonly grades: List<Graded> = [],  // in the order in which they were given
 }
   claim every method { keeps_log(old self, self) }
   claim every method except [add_grade] { @grades == old @grades }
 
-// Nothing has freed a sentence for another blank, or given back a place for a new card.
+// Nothing has freed a turn for another blank, or given back a place for a new card.
 pub spec fn keeps_log(was: DayLog, now: DayLog) -> Bool {
-  (every sentence, id in was.sentences { now.sentences.get(sentence) == id })
+  (every turn, id in was.turns { now.turns.get(turn) == id })
     and (every counted in was.new_cards { now.new_cards.has(counted) })
     and was.new_cards.size <= now.new_cards.size
 }
 
-pub DayLog is Json
+// Saved decks keep the name from when only sentences had turns.
+pub DayLog is Json { turns as "sentences" }
 
 pub fn DayLog.new() -> DayLog { DayLog {} }
 
-// The mark's sentence and its list are both kept for this card.
+// Both of the mark's turns are kept for this card.
 pub spec fn DayLog.is_kept_for(self, mark: Mark, id: Id) -> Bool {
-  @sentences.get(mark.sentence) == id and @sentences.get(mark.group()) == id
+  @turns.get(mark.sentence) == id and @turns.get(mark.list_turn()) == id
 }
 
-// The mark's sentence or its list has been shown.
+// One of the mark's turns has been taken.
 pub spec fn DayLog.has_taken(self, mark: Mark) -> Bool {
-  @sentences.has(mark.sentence) or @sentences.has(mark.group())
+  @turns.has(mark.sentence) or @turns.has(mark.list_turn())
 }
 
 pub spec fn DayLog.allows(self, id: Id, card: Card, new_limit: Int) -> Bool {
-  is_sentence_free =
-    @sentences.get(card.mark.sentence) is none or @sentences.get(card.mark.sentence) == id
+  is_sentence_free = @turns.get(card.mark.sentence) is none or @turns.get(card.mark.sentence) == id
   is_list_free =
-    @sentences.get(card.mark.group()) is none or @sentences.get(card.mark.group()) == id
+    @turns.get(card.mark.list_turn()) is none or @turns.get(card.mark.list_turn()) == id
   is_sentence_free
     and is_list_free
     and (card.progress.state is not :new
@@ -103,20 +102,18 @@ pub spec fn DayLog.new_count_after(self, queue: [Id], cards: Map<Id, Card>) -> I
   @new_cards.size + queue.count(id => cards.has(id) and @would_count(id, cards[id]))
 }
 
-// No sentence or list but the card's own has been taken since `before`.
+// No turn but the card's own has been taken since `before`.
 pub spec fn DayLog.holds_no_more_than(self, before: DayLog, card: Card) -> Bool {
-  every sentence, _ in @sentences {
-    before.sentences.has(sentence) or card.mark.takes_turn(sentence)
-  }
+  every turn, _ in @turns { before.turns.has(turn) or card.mark.takes_turn(turn) }
 }
 
 pub spec fn DayLog.has_shown(self, id: Id) -> Bool {
-  any _, shown in @sentences { shown == id }
+  any _, shown in @turns { shown == id }
 }
 
-// Every card that the later log keeps a sentence for had one in this log.
+// Every card that the later log keeps a turn for had one in this log.
 pub spec fn DayLog.has_shown_all(self, later: DayLog) -> Bool {
-  every _, id in later.sentences { @has_shown(id) }
+  every _, id in later.turns { @has_shown(id) }
 }
 
 // Records that the card is being shown, or returns false if it mustn't be. A card that was shown
@@ -132,8 +129,8 @@ pub fn DayLog.admit(edit self, id: Id, card: Card, new_limit: Size) -> Bool {
   claim if result { @new_cards == (old self).counting(id, card) }
   claim @holds_no_more_than(old self, card)
 
-  if @sentences.get(card.mark.sentence) is some(other) and other != id { return false }
-  if @sentences.get(card.mark.group()) is some(other) and other != id { return false }
+  if @turns.get(card.mark.sentence) is some(other) and other != id { return false }
+  if @turns.get(card.mark.list_turn()) is some(other) and other != id { return false }
   if card.progress.state is :new and not is_counted(@new_cards, id, card) {
     if @new_cards.size >= new_limit { return false }
     @new_cards.push(NewCard(id, card))
@@ -143,53 +140,29 @@ pub fn DayLog.admit(edit self, id: Id, card: Card, new_limit: Size) -> Bool {
   true
 }
 
-// Keeps the mark's sentence and its list for this card, or for one that has either of them already.
+// Keeps both of the mark's turns for this card, or for one that has either of them already.
 pub fn DayLog.reserve_turns(edit self, mark: Mark, id: Id) {
-  holder = @sentences.get(mark.sentence) else @sentences.get(mark.group()) else id
-  @reserve(mark.sentence, holder)
-  @reserve(mark.group(), holder)
+  holder = @turns.get(mark.sentence) else @turns.get(mark.list_turn()) else id
+  @reserve_turn(mark.sentence, holder)
+  @reserve_turn(mark.list_turn(), holder)
 }
 
-// Keeps the sentence for this card, unless another has it already.
-fn DayLog.reserve(edit self, sentence: Str, id: Id) {
-  if not @sentences.has(sentence) { @sentences[sentence] = id }
+// Keeps the turn for this card, unless another has it already.
+fn DayLog.reserve_turn(edit self, turn: Str, id: Id) {
+  if not @turns.has(turn) { @turns[turn] = id }
 }
 
 pub fn DayLog.add_grade(edit self, take graded: Graded) { @grades.push(graded) }
 
-// A sentence that has been shown stays shown under its new wording.
+// A turn that has been taken stays taken under its new wording.
 pub fn DayLog.follow(edit self, rewrites: [Rewrite]) {
   claim every rewrite in rewrites {
-    if (old @sentences).has(rewrite.was) { @sentences.has(rewrite.now) }
+    if (old @turns).has(rewrite.was) { @turns.has(rewrite.now) }
   }
 
   claim @new_cards == old @new_cards and (old self).has_shown_all(self)
 
   for rewrite in rewrites {
-    if @sentences.get(rewrite.was) is some(id) { @reserve(rewrite.now, id) }
+    if @turns.get(rewrite.was) is some(id) { @reserve_turn(rewrite.now, id) }
   }
-}
-
-// The harm that the log is for: whatever else is tried on that day, the first card and the last
-// aren't both asked if they're different blanks of one sentence, or of one list with a lone item.
-pub fn are_blanks_kept_apart(
-  take log: DayLog,
-  first: (Id, Card),
-  between: [(Id, Card, Size)],
-  last: (Id, Card),
-  new_limit: Size,
-) -> Bool {
-  claim result
-
-  if not log.admit(first.0, first.1, new_limit) { return true }
-  for (id, card, limit) in between {
-    invariant log.is_kept_for(first.1.mark, first.0)
-
-    _ = log.admit(id, card, limit)
-  }
-
-  (one, other) = (first.1.mark, last.1.mark)
-  is_in_one_list = one.list is some(list) and other.list?.text == list.text
-  is_sibling = first.0 != last.0 and (one.sentence == other.sentence or is_in_one_list)
-  not (log.admit(last.0, last.1, new_limit) and is_sibling)
 }

@@ -131,8 +131,8 @@ pub fn Deck.follow_notes(edit self, marks: [Mark], survey: Survey, today: Today)
   // Nor does it change the record of a day's grades.
   claim every date, log in old @days { @days[date].grades == log.grades }
 
-  // A card whose sentence or list has been shown has a shown one after the edit too, and no edit
-  // gives a sentence to a card that hadn't been shown.
+  // A card whose turn has been taken has a taken one after the edit too, and no edit gives a turn
+  // to a card that hadn't been shown.
   claim every date, log in old @days {
     log.has_shown_all(@days[date]) and every id, was in old @cards {
       if @cards.has(id) and log.has_taken(was.mark) { @days[date].has_taken(@cards[id].mark) }
@@ -141,7 +141,7 @@ pub fn Deck.follow_notes(edit self, marks: [Mark], survey: Survey, today: Today)
 
   pairing = pair(@cards, marks, survey)
   changes = count_changes(@cards, pairing)
-  follow_sentences(edit @days, @cards, pairing)
+  follow_turns(edit @days, @cards, pairing)
   follow_cards(edit @cards, pairing.followed, today)
 
   // Without this step, the claim on ids takes a long search.
@@ -195,7 +195,7 @@ fn add_cards(edit cards: Map<Id, Card>, edit next_id: Id, marks: [Mark]) {
   }
 }
 
-fn follow_sentences(edit days: Map<Date, DayLog>, cards: Map<Id, Card>, pairing: Pairing) {
+fn follow_turns(edit days: Map<Date, DayLog>, cards: Map<Id, Card>, pairing: Pairing) {
   claim every date, log in old days { days.has(date) and days[date].new_cards == log.new_cards }
   claim every date, log in old days { days[date].grades == log.grades }
   claim every date, log in old days { keeps_log(log, days[date]) and log.has_shown_all(days[date]) }
@@ -205,8 +205,8 @@ fn follow_sentences(edit days: Map<Date, DayLog>, cards: Map<Id, Card>, pairing:
     }
   }
 
-  shown = days.values().flat_map(log => log.sentences.keys())
-  found = rewrites.find(cards, pairing, shown)
+  taken = days.values().flat_map(log => log.turns.keys())
+  found = rewrites.find(cards, pairing, taken)
   for _, edit log in days { log.follow(found) }
 }
 
@@ -273,7 +273,7 @@ pub fn Deck.queue(self, today: Date, scope: Scope = :share) -> List<Id> {
     }
   }
 
-  // A card that could be asked is only left out for a sibling whose turn it is, or for the limit.
+  // A card that could be asked is only left out for a sibling that goes first, or for the limit.
   claim every id, card in @cards {
     if card.is_waiting(today, scope) and log.allows(id, card, @new_per_day) {
       result.has(id)
@@ -293,9 +293,8 @@ pub fn Deck.queue(self, today: Date, scope: Scope = :share) -> List<Id> {
     }
 
     invariant every it in queue { trial.is_kept_for(@cards[it].mark, it) }
-    invariant every sentence, holder in trial.sentences {
-      log.sentences.has(sentence)
-        or (queue.has(holder) and @cards[holder].mark.takes_turn(sentence))
+    invariant every turn, holder in trial.turns {
+      log.turns.has(turn) or (queue.has(holder) and @cards[holder].mark.takes_turn(turn))
     }
 
     invariant every it in trial.new_cards { log.new_cards.has(it) or queue.has(it.id) }
@@ -321,7 +320,7 @@ pub fn Deck.queue(self, today: Date, scope: Scope = :share) -> List<Id> {
   queue
 }
 
-// The queue has a card from the same sentence or list, whose turn comes no later.
+// The queue has a card from the same sentence or list, which comes no later in line.
 pub spec fn gives_way(card: Card, queue: [Id], cards: Map<Id, Card>, today: Date) -> Bool {
   any id in queue {
     cards.has(id)
@@ -375,7 +374,7 @@ pub fn Deck.ask(edit self, id: Id, today: Date, scope: Scope = :share) -> Bool {
   claim @log_of(today).new_cards.size <= max(@new_per_day, before.new_cards.size)
   claim @log_of(today).new_cards
     == if result { before.counting(id, card) } else { before.new_cards }
-  claim every _, holder in @log_of(today).sentences {
+  claim every _, holder in @log_of(today).turns {
     before.has_shown(holder) or (result and holder == id)
   }
 
@@ -407,11 +406,11 @@ pub fn Deck.answer(edit self, id: Id, shown: Card, grade: Grade, today: Today) -
   }
 
   claim are_others_alone(old @cards, @cards, id)
-  claim if result { @days[today].sentences.has(@cards[id].mark.sentence) }
-  claim if result { @days[today].sentences.has(@cards[id].mark.group()) }
+  claim if result { @days[today].turns.has(@cards[id].mark.sentence) }
+  claim if result { @days[today].turns.has(@cards[id].mark.list_turn()) }
   spec before = (old self).log_of(today)
   claim @log_of(today).new_cards == before.new_cards
-  claim every _, holder in @log_of(today).sentences {
+  claim every _, holder in @log_of(today).turns {
     before.has_shown(holder) or (result and holder == id and not before.has_taken(@cards[id].mark))
   }
 
@@ -429,7 +428,7 @@ pub fn Deck.answer(edit self, id: Id, shown: Card, grade: Grade, today: Today) -
   progress = card.progress
   @cards[id].answer(grade, today)
 
-  // If the question was left open overnight, its sentence has been seen on this day too.
+  // If the question was left open overnight, its turns are taken on this day too.
   begin_day(edit @days, today)
   @days[today].reserve_turns(@cards[id].mark, id)
   @days[today].add_grade(Graded { id, grade, before: progress })
@@ -445,7 +444,7 @@ pub spec fn ends_history(graded: Graded, cards: Map<Id, Card>, today: Date) -> B
 }
 
 // Takes back the last of today's grades that can be undone, and returns it. The day's log stays as
-// it is, so the card still has its sentence's turn and its place among the new cards.
+// it is, so the card still has its turns and its place among the new cards.
 pub fn Deck.undo(edit self, today: Date) -> Graded? {
   spec grades = (old self).log_of(today).grades
   claim (result is none) == every it in grades { not ends_history(it, old @cards, today) }

@@ -131,6 +131,6 @@ pub fn slots(marks: [Mark], side: Side) -> Map<Key, Text> {
 
 fn is_next_item(mark: Mark, next: Mark) -> Bool {
   mark.section() == next.section()
-    and mark.group() == next.group()
+    and mark.list_turn() == next.list_turn()
     and mark.list?.lone_at.map(at => at + 1) == next.list?.lone_at
 }

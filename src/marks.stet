@@ -42,16 +42,25 @@ pub fn Mark.own_prompt(self) -> Str {
   if @is_lone_item() { hole } else { @prompt }
 }
 
-// Besides its sentence's turn, a blank takes that of its list.
-pub fn Mark.group(self) -> Str {
+// Each sentence, and each list with a lone item, has one turn a day, which just one of its cards
+// may take. A turn is known by the text of its sentence or list, and a mark takes both of its own.
+pub type Turn = Text
+
+// The turn of its list, or if that has none, its sentence's again.
+pub fn Mark.list_turn(self) -> Str {
   if @list is some(list) { list.text } else { @sentence }
 }
 
-pub spec fn Mark.takes_turn(self, text: Str) -> Bool { text == @sentence or text == @group() }
+pub spec fn Mark.takes_turn(self, turn: Str) -> Bool { turn == @sentence or turn == @list_turn() }
+
+pub fn Mark.add_turns_to(self, edit turns: Set<Turn>) {
+  turns.add(@sentence)
+  if @list is some(list) { turns.add(list.text) }
+}
 
 // The two are from one sentence, or from one list with a lone item.
 pub spec fn are_siblings(a: Mark, b: Mark) -> Bool {
-  b.takes_turn(a.sentence) or b.takes_turn(a.group())
+  b.takes_turn(a.sentence) or b.takes_turn(a.list_turn())
 }
 
 // A context in one file.
