@@ -237,7 +237,9 @@ fn Ledger.assign_moved(edit self, cards: Map<Id, Card>) {
   proved require every key, id in @owners { cards.has(id) and key_of(cards[id].mark) == key }
   claim keeps_owners(old self, self, cards) and owns_moved(self, cards)
 
-  (ids, keys, known) = (sole_ids(cards), sole_keys(@marks), contexts_of(cards))
+  ids = by_sole_prompt(cards, (_, card) => card.mark.prompt)
+  keys = by_sole_prompt(@marks, (key, _) => key.prompt)
+  known = contexts_of(cards)
   for prompt, id in ids {
     invariant keeps_owners(old self, self, cards)
     invariant every key, owner in @owners { cards[owner].mark.prompt == key.prompt }
@@ -284,58 +286,42 @@ spec fn is_sole_key(key: Key, marks: Map<Key, Mark>) -> Bool {
   every other, _ in marks { other == key or other.prompt != key.prompt }
 }
 
-// The cards whose prompts no others have, by those prompts.
-fn sole_ids(cards: Map<Id, Card>) -> Map<Text, Id> {
-  claim every prompt, id in result { cards.has(id) and cards[id].mark.prompt == prompt }
-  claim every _, id in result { has_sole_prompt(id, cards) }
-  claim every id, card in cards {
-    if has_sole_prompt(id, cards) { result.get(card.mark.prompt) == id }
+// The keys of the entries whose prompts no others have, by those prompts.
+fn by_sole_prompt<K: Key + Copy, V>(
+  entries: Map<K, V>,
+  prompt_of: fn(K, V) -> Str,
+) -> Map<Text, K> {
+  claim every prompt, key in result { entries.has(key) and prompt_of(key, entries[key]) == prompt }
+  claim every prompt, key in result {
+    every other, it in entries { other == key or prompt_of(other, it) != prompt }
   }
 
-  var firsts = Map<Text, Id>(), repeated = Set<Text>()
-  for id, card in cards {
+  claim every key, value in entries {
+    result.get(prompt_of(key, value)) == key or any other, it in entries {
+      other != key and prompt_of(other, it) == prompt_of(key, value)
+    }
+  }
+
+  var firsts = Map<Text, K>(), repeated = Set<Text>()
+  for key, value in entries {
     invariant every prompt, first in firsts {
-      cards.has(first) and cards[first].mark.prompt == prompt and not _rest.has(first)
+      entries.has(first) and prompt_of(first, entries[first]) == prompt and not _rest.has(first)
     }
 
-    invariant every done, it in cards {
-      _rest.has(done) or firsts.get(it.mark.prompt) == done or repeated.has(it.mark.prompt)
+    invariant every done, it in entries {
+      _rest.has(done)
+        or firsts.get(prompt_of(done, it)) == done
+        or repeated.has(prompt_of(done, it))
     }
 
-    invariant every any_id, it in cards {
-      not (repeated.has(it.mark.prompt) and has_sole_prompt(any_id, cards))
+    invariant every one, it in entries {
+      not repeated.has(prompt_of(one, it)) or any other, its in entries {
+        other != one and prompt_of(other, its) == prompt_of(one, it)
+      }
     }
 
-    if firsts.has(card.mark.prompt) {
-      repeated.add(card.mark.prompt)
-    } else {
-      firsts[card.mark.prompt] = id
-    }
-  }
-
-  firsts.filter((prompt, _) => not repeated.has(prompt))
-}
-
-fn sole_keys(marks: Map<Key, Mark>) -> Map<Text, Key> {
-  claim every prompt, key in result { marks.has(key) and key.prompt == prompt }
-  claim every _, key in result { is_sole_key(key, marks) }
-  claim every key, _ in marks {
-    if is_sole_key(key, marks) { result.get(key.prompt) == key }
-  }
-
-  var firsts = Map<Text, Key>(), repeated = Set<Text>()
-  for key, _ in marks {
-    invariant every prompt, first in firsts {
-      marks.has(first) and first.prompt == prompt and not _rest.has(first)
-    }
-
-    invariant every done, _ in marks {
-      _rest.has(done) or firsts.get(done.prompt) == done or repeated.has(done.prompt)
-    }
-
-    invariant every it, _ in marks { not (repeated.has(it.prompt) and is_sole_key(it, marks)) }
-
-    if firsts.has(key.prompt) { repeated.add(key.prompt) } else { firsts[key.prompt] = key }
+    prompt = prompt_of(key, value)
+    if firsts.has(prompt) { repeated.add(prompt) } else { firsts[prompt] = key }
   }
 
   firsts.filter((prompt, _) => not repeated.has(prompt))
