@@ -1,10 +1,20 @@
-// Reads the notes files in a folder and in the folders below it.
+// Reads the notes files in a folder and in the folders below it, and says where its deck is.
 import io
 import ./lists
 import ./marks { Mark, Survey }
 import ./notes
 
 const extensions = [".md", ".markdown", ".txt"]
+
+// The deck's name is written in the path itself, since Stet would take one that's interpolated for
+// data, and treat a deck that's a link differently.
+pub fn deck_file(folder: Path) -> Path { "{folder}/.cards.json" }
+
+pub const deck_name: Text = deck_file(".").display().trim_prefix("./")
+
+// This is asked of other folders too. If it called `deck_file`, `stet check` could no longer tell
+// that only the folder of notes is written to.
+pub fn has_deck(folder: Path) -> Bool { io.exists("{folder}/.cards.json") }
 
 pub data Contents { marks: List<Mark> = [], survey: Survey = Survey {}, warnings: List<Text> = [] }
 
@@ -23,7 +33,7 @@ pub fn read(folder: Path) -> Contents {
   )
 
   for entry in entries {
-    if entry.name.ends_with("/.cards.json") {
+    if entry.name.ends_with("/{deck_name}") {
       contents.warnings.push("{entry.name}: another deck also asks the cards in that folder")
     }
 

@@ -4,8 +4,10 @@ import io
 import system
 import ./cards { Id }
 import ./deck { Deck }
+import ./failures { Failure }
 import ./folder
 import ./forecast
+import ./refusals
 import ./reports
 import ./schedule { Today }
 import ./session
@@ -52,7 +54,7 @@ Options is cli.Cli { notes as "--notes FOLDER", command as "COMMAND" }
 // Brings the saved deck up to date with the notes, and returns it. The notes are read during this
 // run's turn at the deck, so that an older reading can't replace a newer one.
 fn load(notes: Path) -> (Deck, Today) {
-  is_new = not store.exists(notes)
+  is_new = not folder.has_deck(notes)
   if is_new { refuse_without_cards(notes) }
   (deck, today, changes, warnings) = store.change(notes, (edit deck, today) => {
     contents = folder.read(notes)
@@ -73,9 +75,9 @@ fn load(notes: Path) -> (Deck, Today) {
 fn refuse_without_cards(notes: Path) {
   contents = folder.read(notes)
   if not contents.marks.is_empty() { return }
-  store.refuse_second_deck(notes)
+  refusals.refuse_second_deck(notes)
   warn(contents.warnings)
-  fail store.Failure { message: `no cards found. Mark a {{phrase}} in a .md or .txt file first` }
+  fail Failure { message: `no cards found. Mark a {{phrase}} in a .md or .txt file first` }
 }
 
 fn warn(warnings: [Text]) {
@@ -83,7 +85,7 @@ fn warn(warnings: [Text]) {
 }
 
 fn run(options: Options) {
-  if options.notes is some(given) { store.refuse_link_out(given.setting()) }
+  if options.notes is some(given) { refusals.refuse_link_out(given.setting()) }
   notes: Path = options.notes?.path() else "."
   (deck, today) = load(notes)
   match options.command {
@@ -93,12 +95,12 @@ fn run(options: Options) {
       io.write_stdout(reports.forecast(forecast.workloads(deck, today, days)))
     :list => io.write_stdout(reports.list(deck, today))
     :show(id) => {
-      card = deck.cards.get(id) else fail store.Failure { message: "there's no card {id}" }
+      card = deck.cards.get(id) else fail Failure { message: "there's no card {id}" }
       io.write_stdout(reports.details(card, today))
     }
     :resume(id) => {
       if not store.change(notes, (edit saved, date) => saved.resume(id, date)) {
-        fail store.Failure { message: "there's no suspended card {id}" }
+        fail Failure { message: "there's no suspended card {id}" }
       }
 
       is_gone = deck.cards.get(id)?.is_in_notes == false
@@ -117,7 +119,7 @@ fn run(options: Options) {
 
 fn undo(notes: Path) {
   undone = store.change(notes, (edit deck, today) => deck.undo(today))
-  graded = undone else fail store.Failure { message: "nothing to undo" }
+  graded = undone else fail Failure { message: "nothing to undo" }
   io.write_stdout("Took back \"{graded.grade.name}\" for card {graded.id}.\n")
 }
 
@@ -125,7 +127,7 @@ fn main() -> u8 {
   options = cli.read<Options>("cards") catch e { return cli.report(e) }
   run(options) catch e {
     return match e {
-      store.Failure(failure) => io.report(1, "cards: {system.unquoted_line(failure.message)}")
+      Failure(failure) => io.report(1, "cards: {system.unquoted_line(failure.message)}")
       io.Error { reason: :closed, .. } => 141
       io.Error(reason) => io.report(1, "cards: {reason}")
     }
