@@ -12,12 +12,12 @@ test "an answer is hidden as whole words, in any case" {
   expect shown("Using C++ (or C)", "c++") == "Using ___ (or C)"
 }
 
-test "its final stop and the signs around it make no difference" {
+test "an answer is hidden whatever its final stop and the signs around it" {
   answer = each("rollback.", "Rollback!", "`rollback`", "**rollback**.", "_rollback._")
   expect shown("Rollback/On *rollback*.", answer) == "___ > On *___*."
 }
 
-test "an answer that's only signs is hidden too" {
+test "an answer that's only signs is hidden" {
   expect shown("Use . here", ".") == "Use ___ here" and shown("Use * here", "*") == "Use ___ here"
   expect shown("a > b/c", ">") == "a ___ b > c" and hide_answer([], "a").is_empty()
 }

@@ -18,14 +18,23 @@ fn studied(a: Str, b: Str = "") -> Deck {
   deck
 }
 
+// `by_place` goes in the order of the notes, and also gives the last part of each card's context.
+type View = by_id | by_place
+
 // Each card in the notes, as its id and its answer, with a star if it's new.
-fn Deck.summary(self) -> Text {
-  @cards
-    .filter((_, card) => card.is_in_notes)
-    .map(
-      (id, card) => "{id}={card.mark.answer}{if card.progress.state is :new { "*" } else { "" }}"
-    )
-    .join(" ")
+fn Deck.summary(self, view: View = :by_id) -> Text {
+  ids = match view {
+    :by_id => @cards.keys().filter(id => @cards[id].is_in_notes)
+    :by_place => @in_reading_order()
+  }
+
+  entries = ids.map(id => {
+    Card { mark, progress, .. } = @cards[id]
+    under = if view == :by_place { "{(mark.context else []).last() else ""}:" } else { "" }
+    "{id}={under}{mark.answer}{if progress.state is :new { "*" } else { "" }}"
+  })
+
+  entries.join(" ")
 }
 
 test "moving a card keeps its history" {
@@ -188,7 +197,7 @@ test "two answers that trade places both restart" {
   expect deck.summary() == "1=Oregon* 2=Ohio*"
 }
 
-test "they restart too if they're reworded as they trade places" {
+test "two answers that are reworded as they trade places both restart" {
   var deck = studied("Staging runs in <Ohio>.\n\nProduction runs in <Oregon>.")
   expect deck.edit_notes("Staging now runs in <Oregon>.\n\nProduction now runs in <Ohio>.")
     == Changes { restarted: 2 }
@@ -268,7 +277,7 @@ test "answers that trade places on their way to another file are new cards" {
   expect deck.summary() == "3=Oregon* 4=Ohio*"
 }
 
-test "so are answers that stay in their files while their prompts trade places" {
+test "answers that stay in their files while their prompts trade places are new cards" {
   var deck = studied("Staging runs in <Ohio>.", "Production runs in <Oregon>.")
   now = each("", "now ")
   deck.edit_notes("Production {now}runs in <Ohio>.", "Staging {now}runs in <Oregon>.")
@@ -360,7 +369,7 @@ test "deleting or restarting today's new cards makes no room for more" {
   expect deck.study(1) == "Rust Bob"
 }
 
-test "changing an answer and changing it back makes no room either" {
+test "changing an answer and changing it back makes no room for another new card" {
   var deck = deck_of("Use <Go>.", new_per_day: 1)
   expect deck.study(0) == "Go"
   deck.edit_notes("Use <Rust>.")
@@ -629,20 +638,9 @@ test "a card's own new answer comes before a new sentence with its old one" {
   expect deck.summary() == "1=Oregon* 2=Ohio*"
 }
 
-// Each card in the notes, in their order, as its id, the last part of its context and its answer.
-fn Deck.tour(self) -> Text {
-  @in_reading_order()
-    .map(id => {
-      card = @cards[id]
-      star = if card.progress.state is :new { "*" } else { "" }
-      "{id}={(card.mark.context else []).last() else ""}:{card.mark.answer}{star}"
-    })
-    .join(" ")
-}
-
 test "a copy in another context is another card, whose sentence takes the same turn" {
   var deck = deck_of("# A\nOwner: <Ann>\n# B\nOwner: <Ann>\n# A\nOwner: <Ann>")
-  expect deck.tour() == "1=A:Ann* 2=B:Ann*"
+  expect deck.summary(:by_place) == "1=A:Ann* 2=B:Ann*"
   expect deck.queue(day(0)) == [1] and deck.study(0) == "Ann" and deck.queue(day(1)) == [2]
 }
 
@@ -681,17 +679,17 @@ test "cards with one prompt and answer each stay with their renamed heading" {
   expect owners == [3, 1][..if is_staging_cut { 1 } else { 2 }]
 }
 
-test "with nothing else to go on, they stay in their files and in their order" {
+test "with no other clue, cards with one prompt and answer keep their files and their order" {
   var deck = studied("# A\nx <1>\n# B\nx <1>", "# C\nx <1>\n# D\nx <1>")
   deck.edit_notes("# E\nx <1>\n# F\nx <1>\n# G\nx <1>", "# H\nx <1>\n# I\nx <1>")
-  expect deck.tour() == "1=E:1 2=F:1 5=G:1* 3=H:1 4=I:1"
+  expect deck.summary(:by_place) == "1=E:1 2=F:1 5=G:1* 3=H:1 4=I:1"
 }
 
 test "of a card that was saved with no context, the first copy keeps the history" {
   var deck = studied("", "Owner: <Ann>")
   deck.cards[1].mark.context = none
   expect deck.edit_notes("# A\nOwner: <Ann>", "Owner: <Ann>") == Changes { added: 1 }
-  expect deck.tour() == "1=A:Ann 2=:Ann*"
+  expect deck.summary(:by_place) == "1=A:Ann 2=:Ann*"
 }
 
 test "answers that trade contexts, or shift between them, restart where they stand" {
@@ -716,32 +714,32 @@ test "a prompt that turns up in another context with another answer is a new car
   expect deck.summary() == "1=80 2=443*"
 }
 
-test "it restarts the card if the card's own context has left that file" {
+test "a new answer in another context restarts a card whose own context has left the file" {
   var deck = studied("# Staging\nPort: <80>")
   if each(false, true) { deck.edit_notes("") }
   deck.edit_notes("# Test\nPort: <81>", each("", "# Staging"))
-  expect deck.tour() == "1=Test:81*"
+  expect deck.summary(:by_place) == "1=Test:81*"
   deck.edit_notes("", "# Test\nPort: <82>")
-  expect deck.tour() == "2=Test:82*"
+  expect deck.summary(:by_place) == "2=Test:82*"
 }
 
 test "a card's neighbors show which of several new answers is its own" {
   var deck = studied("# Staging\nPort: <80>\n# Production\nPort: <443>\nAsk <Ann>")
   deck.edit_notes("{each("", "# A\nPort: <1>\n# B\nPort: <2>\n")}# Live\nPort: <444>\nAsk <Ann>")
-  expect deck.tour().ends_with("2=Live:444* 3=Live:Ann")
+  expect deck.summary(:by_place).ends_with("2=Live:444* 3=Live:Ann")
 }
 
 test "a card is moved out of a context as its neighbor there gets a new answer" {
   var deck = studied("# A\n- Port: <80>\n- Port: <443>")
   deck.edit_notes("# B\n- Port: <80>\n# A\n- Port: <444>")
-  expect deck.tour() == "1=B:80 2=A:444*"
+  expect deck.summary(:by_place) == "1=B:80 2=A:444*"
 }
 
 test "a card that was saved with no context restarts in its own file" {
   var deck = studied("Port: <80>\nOwner: <Ann>")
   for _, edit card in deck.cards { card.mark.context = none }
   deck.edit_notes("# A\nPort: <81>", "Owner: <Bob>")
-  expect deck.tour() == "1=A:81* 3=:Bob*"
+  expect deck.summary(:by_place) == "1=A:81* 3=:Bob*"
 }
 
 test "answers that trade contexts restart, even if their prompts or headings are reworded" {
@@ -751,14 +749,14 @@ test "answers that trade contexts restart, even if their prompts or headings are
   deck.edit_notes(
     "# {top}\n## Production{hosts}\n{prompt}: <80>\n## Staging{hosts}\n{prompt}: <443>"
   )
-  expect deck.tour() == "2=Production{hosts}:80* 1=Staging{hosts}:443*"
+  expect deck.summary(:by_place) == "2=Production{hosts}:80* 1=Staging{hosts}:443*"
 }
 
-test "so do answers that shift while the heading above them all is renamed" {
+test "answers that shift between contexts restart, even if the heading above them is renamed" {
   var deck = studied("# Pay\n## A\nPort: <1>\n## B\nPort: <2>\n## C\nPort: <3>")
   first = each(3, 4)
   deck.edit_notes("# Billing\n## A\nPort: <{first}>\n## B\nPort: <1>\n## C\nPort: <2>")
-  expect deck.tour() == "1=A:{first}* 2=B:1* 3=C:2*"
+  expect deck.summary(:by_place) == "1=A:{first}* 2=B:1* 3=C:2*"
 }
 
 test "answers that trade contexts on their way to another file are new cards" {
@@ -771,7 +769,7 @@ test "cells that trade places in a row restart under their headers" {
   table = "| Service | Timeout | Retries |\n|-|-|-|\n| auth |"
   var deck = studied("{table} <30> | <2> |")
   deck.edit_notes("{table} <2> | <30> |")
-  expect deck.tour() == "1=Timeout:2* 2=Retries:30*"
+  expect deck.summary(:by_place) == "1=Timeout:2* 2=Retries:30*"
 }
 
 test "cards with different prompts can change places, and keep their histories" {
@@ -821,14 +819,14 @@ test "a copy that hasn't been answered takes the history of its deleted original
   copies = "# Staging\nPort: <80>\n# Test\nPort: <80>"
   expect deck.edit_notes("# Inbox\nPort: <80>", copies) == Changes { added: 2 }
   deck.edit_notes(each("# Inbox", ""), each(copies, copies.replace("Port", "Web port")))
-  expect deck.tour() == "1=Staging:80 3=Test:80*" and deck.cards.size == 2
+  expect deck.summary(:by_place) == "1=Staging:80 3=Test:80*" and deck.cards.size == 2
   expect deck.cards[1].history == was.history and deck.cards[1].progress == was.progress
 }
 
-test "a copy that has been answered keeps its own" {
+test "a copy that has been answered keeps its own history when its original is deleted" {
   var deck = studied("# Inbox\nPort: <80>", "# Staging\nPort: <80>")
   expect deck.edit_notes("", "# Staging\nPort: <80>") == Changes { gone: 1 }
-  expect deck.tour() == "2=Staging:80"
+  expect deck.summary(:by_place) == "2=Staging:80"
 }
 
 test "an original that's only edited leaves its copy alone" {
@@ -840,7 +838,7 @@ test "an original that's only edited leaves its copy alone" {
     ("# Inbox\nPort: <81>", "1=Inbox:81*"),
   )
   deck.edit_notes(edited, "# Staging\nPort: <80>")
-  expect deck.tour() == "{expected} 2=Staging:80*"
+  expect deck.summary(:by_place) == "{expected} 2=Staging:80*"
 }
 
 test "a moved card that shares just its answer with a deleted one is no copy of it" {
@@ -854,7 +852,7 @@ test "a card that's given a deleted card's answer is no copy of it" {
   var deck = studied("# Staging\nPort: <80>")
   deck.edit_notes("# Staging\nPort: <80>\n# Production\nPort: <443>")
   for _ in 0..2 { deck.edit_notes("# Production\nPort: <80>") }
-  expect deck.tour() == "2=Production:80*"
+  expect deck.summary(:by_place) == "2=Production:80*"
 }
 
 test "the blanks of a list with a lone item are asked on different days" {
@@ -864,7 +862,7 @@ test "the blanks of a list with a lone item are asked on different days" {
   expect deck_of("To ship:\n1. Use <tags>\n2. Press <Go>").queue(day(0)) == [1, 2]
 }
 
-test "a sentence in such a list still takes one turn with its copies elsewhere" {
+test "a sentence in a list with a lone item still takes one turn with its copies elsewhere" {
   (listed, plain) = ("# A\n- Run <Go> on <Linux>\n- <Tag>\n", "# B\nRun <Go> on <Linux>\n")
   var deck = deck_of(each(listed + plain, plain + listed))
   expect not deck.study(0).contains("Linux") and deck.days[day(0)].new_cards.size <= 2
@@ -894,7 +892,7 @@ test "editing a list doesn't free its other blanks on the same day" {
   expect deck.study(0) == "" and deck.study(1) != ""
 }
 
-test "nor does adding a lone item to a list that has been asked from" {
+test "adding a lone item to a list that has been asked from frees no blank that day" {
   var deck = deck_of("To ship:\n- Press <Go>")
   expect deck.study(0) == "Go"
   deck.edit_notes("To ship:\n- <Tag>\n- {each("Press <Go>", "<Press> Go", "<Press> Go now")}")
@@ -907,7 +905,7 @@ test "a list that's answered after midnight has had that day's turn too" {
   expect deck.study(1) == ""
 }
 
-test "that holds even if the answered card's sentence has been asked elsewhere since" {
+test "a list that's answered after midnight has had its turn, whoever took the sentence's" {
   var deck = deck_of("# A\n- <Tag>\n- <Test>\n# B\n<Tag>")
   expect deck.ask(1, day(0)) and deck.ask(3, day(1))
   expect deck.answer(1, copy deck.cards[1], :good, day(1)) and deck.queue(day(1)) == [3]
@@ -990,9 +988,9 @@ test "items with one answer each keep their own history" {
 test "a list that's copied as it's edited stays where it was, until it's deleted" {
   var deck = studied(steps("a b"))
   deck.edit_notes(steps("a b", "Copy") + steps("a b c"))
-  expect deck.tour() == "3=Copy:a* 4=Copy:b* 1=Release:a 2=Release:b 5=Release:c*"
+  expect deck.summary(:by_place) == "3=Copy:a* 4=Copy:b* 1=Release:a 2=Release:b 5=Release:c*"
   deck.edit_notes(steps("a b", "Copy"))
-  expect deck.tour() == "1=Copy:a 2=Copy:b"
+  expect deck.summary(:by_place) == "1=Copy:a 2=Copy:b"
 }
 
 test "items that trade places between two lists restart" {
@@ -1016,12 +1014,12 @@ test "whatever answers trade contexts, the blanks beside them stay with their he
     and deck.in_reading_order() == [1, 2, 3, 4]
 }
 
-test "a sentence is moved as one like it takes its place" {
+test "a sentence that's moved keeps its histories, though one like it takes its place" {
   var deck = studied("# A\n<Billing> is owned by <Ann>, in <Ohio>.")
   deck.edit_notes(
     "# A\n<Search> is owned by <Ann>, in <Iowa>.\n# B\n<Billing> is owned by <Ann>, in <Ohio>."
   )
-  expect deck.tour().ends_with("1=B:Billing 2=B:Ann 3=B:Ohio")
+  expect deck.summary(:by_place).ends_with("1=B:Billing 2=B:Ann 3=B:Ohio")
 }
 
 test "a card that left before contexts were saved doesn't take a renamed card's place" {
@@ -1029,7 +1027,7 @@ test "a card that left before contexts were saved doesn't take a renamed card's 
   deck.edit_notes("", "# A\nOwner: <Ann>")
   deck.cards[1].mark.context = none
   deck.edit_notes("", "# B\nOwner: <Ann>")
-  expect deck.tour() == "2=B:Ann"
+  expect deck.summary(:by_place) == "2=B:Ann"
 }
 
 // Undoes all that it can, and returns the cards' ids.
@@ -1085,14 +1083,14 @@ test "an undone new card is asked again, and makes no room for another or for it
   expect deck.study(0) == "Go Ann"
 }
 
-test "so is one that had been restarted" {
+test "a restarted card that's graded and undone is asked again, though the limit is used up" {
   var deck = deck_of("Use <Go>. Ask <Ann>.", new_per_day: 1)
   deck.study(0)
   deck.edit_notes("Use <Rust>. Ask <Ann>.", on: 1)
   expect deck.study(1) == "Rust" and deck.undo_all(1) == [1] and deck.study(1) == "Rust"
 }
 
-test "and one whose answer has been wrapped differently since" {
+test "an undone new card is asked again, even if its answer has been wrapped differently" {
   var deck = deck_of("Q: Port?\nA: It is 80. Or 443.", new_per_day: 1)
   deck.study(0)
   deck.edit_notes("Q: Port?\nA: It is\n80. Or 443.")
@@ -1154,7 +1152,7 @@ test "a copy whose grade was undone keeps its own history" {
   deck.edit_notes("# Inbox\nPort: <80>", "# Staging\nPort: <80>")
   expect deck.study(1) == "80" and deck.undo_all(1) == [2]
   expect deck.edit_notes("", "# Staging\nPort: <80>") == Changes { gone: 1 }
-  expect deck.tour() == "2=Staging:80*" and deck.cards[2].history.size == 2
+  expect deck.summary(:by_place) == "2=Staging:80*" and deck.cards[2].history.size == 2
 }
 
 test "blanks that trade places start again, whatever else in their sentence changes" {
@@ -1253,7 +1251,7 @@ test "cells keep their histories when their columns trade places, headers and al
   deck.edit_notes(
     "| Service | Backup | Owner |\n|-|-|-|\n| web | <Bob> | <Ann> |\n| mail | <Dee> | <Cy> |"
   )
-  expect deck.tour() == "1=Owner:Ann 2=Backup:Bob 3=Owner:Cy 4=Backup:Dee"
+  expect deck.summary(:by_place) == "1=Owner:Ann 2=Backup:Bob 3=Owner:Cy 4=Backup:Dee"
 }
 
 const headers = ["Owner", "Backup", "Tester"]
@@ -1305,7 +1303,7 @@ test "cells keep their histories when their columns are reordered along with oth
   expect deck.summary() == "1=Ann 2=Bob"
 }
 
-test "so do those whose rows then read as each other did" {
+test "cells keep their histories when reordering columns makes two rows read as each other did" {
   var deck =
     studied("| Role | Reads | Pays |\n|-|-|-|\n| <dev> | yes | no |\n| <boss> | no | yes |")
   deck.edit_notes("| Role | Pays | Reads |\n|-|-|-|\n| <dev> | no | yes |\n| <boss> | yes | no |")

@@ -9,8 +9,10 @@ pub fn day(number: Int) -> Today {
   (Date { year: 2027, month: 1, day: 6 }).plus_days(number) else panic("that's a date")
 }
 
-// Lets a test write <phrase> for a blank.
-pub fn marked(text: Str) -> Text { text.replace("<", `{{`).replace(">", "}}") }
+// Lets a test write <phrase> for a blank. One whose notes need > for itself names another `closer`.
+pub fn marked(text: Str, closer: Str = ">") -> Text {
+  text.replace("<", `{{`).replace(closer, "}}")
+}
 
 // What's found in the files a.md and b.md.
 pub fn notes_in(a: Str, b: Str = "") -> notes.Findings {

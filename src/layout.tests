@@ -20,7 +20,7 @@ test "a one-line paragraph can be underlined" {
     == ["A/B", "A/C", "D"]
 }
 
-test "other rules make no heading" {
+test "a rule makes no heading unless it underlines a one-line paragraph" {
   above = each("a\nb\n---", "a\n\n---", "- a\n---", "| a |\n---", "a\n***", "a\n- - -", "# A\n---")
   expect contexts_in("# A\n{above}\nb <1>") == ["A"]
 }
@@ -72,7 +72,7 @@ test "an item is under the items that it's nested in" {
   expect contexts_in("- A\n-\n  - a <1>") == [""]
 }
 
-test "so is anything else that's indented under an item" {
+test "a paragraph or a question that's indented under an item is under that item" {
   expect contexts_in("- A\n\n  a <1>\n  Q: b\n  A: 2\n\n  L:\n  - c <3>\n- d <4>")
     == ["A", "A", "A/L:", ""]
 }
@@ -138,7 +138,7 @@ test "each list is under its own label, with or without an empty line above that
     == spaced.map(mark => (copy mark.prompt, copy mark.answer, copy mark.context))
 }
 
-test "any other line below an item is wrapped" {
+test "a line below an item that isn't a label is its wrapped text" {
   rest = each("Or:", "Or:\nso\n- c", "Or:\n  - c", "  Or:\n- c", "Or.\n- c", "Or:\n\nSo.")
   expect marks_in("L:\n- a <1>\n{rest}")[0].prompt.starts_with("a [...] Or")
   expect marks_in("- Is the <release\ncaptain> in?\n- c")[0].prompt == "Is the [...] in?"

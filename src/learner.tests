@@ -394,7 +394,7 @@ test "the rules hold through any edits and sessions" (
   learner.take_steps(steps)
 }
 
-test "they hold with a command after every edit" (limit: Limit, steps: List<Step>) {
+test "the rules hold with a command after every edit" (limit: Limit, steps: List<Step>) {
   var learner = Learner([:unrelated; 3])
   learner.take_step(:set_limit(limit))
   for step in steps { learner.take_steps([step]) }
@@ -413,7 +413,7 @@ fn edits(topic: Topic) -> List<Step> {
   )
 }
 
-test "they hold for every way to edit three studied facts at once" {
+test "the rules hold for every way to edit three studied facts at once" {
   var learner = Learner([each(Style.alike, :question, :label); 3])
   if each(false, true) { learner.take_step(:reword(2)) }
   learner.take_steps([:answer_all(:good), :sleep, :answer_all(:hard)])
@@ -422,7 +422,7 @@ test "they hold for every way to edit three studied facts at once" {
   learner.take_steps([:answer_all(:good), :vacation, :answer_all(:good)])
 }
 
-test "they hold when grades are undone after any edit to two of the facts" {
+test "the rules hold when grades are undone after any edit to two of the facts" {
   var learner = Learner([each(Style.alike, :question, :label); 3])
   if each(false, true) { learner.take_steps([:answer_all(:good), :vacation]) }
   learner.take_step(:answer_all(:again))

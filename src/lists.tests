@@ -23,7 +23,7 @@ test "a lone item asks with the items at its level" {
     ]
 }
 
-test "each list is on its own" {
+test "a lone item is asked with just its own list" {
   expect prompts_in("# A\n- <a>\n  - <b>\n- c\n  - <d>\n\nOr:\n- <e>\n\n1. <f>\n# B\n2. <g>")
     == ["- [...]\n- c", "- [...]", "- [...]", "- [...]", "1. [...]", "2. [...]"]
 }

@@ -244,7 +244,7 @@ fn review(grade: Str = "3", count: Int = 99, env: Str = "") -> ignorable Text {
   answers_in(result.stdout).join(" ")
 }
 
-test "a whole session" with scenarios {
+test "a session asks, grades and schedules each of the day's cards" with scenarios {
   with_notes("We run <Go> on <Linux>.\n\nQ: Port?\nA: 80", () => {
     expect run_command("review", input: "\n3\nmy guess\n7\nAgain\n").stdout
         .lines()
@@ -783,7 +783,8 @@ test "a deck with no contexts keeps its cards through swaps, renames and moves" 
   })
 }
 
-test "what such a deck asked today holds back its copies, its list and new cards" with scenarios {
+test "what a deck with no contexts asked today holds back its copies, its list and new cards"
+    with scenarios {
   with_notes("# A\n- Press <Go>\n- <Tag>\n# B\nPress <Go>\nAsk <Ann>\nTell <Bob>", () => {
     card = SavedCard { line: 2, prompt: "Press [...]", answer: "Go", studied: good_on_day_0() }
     write_file(".cards.json", Release.first.deck([card], new_per_day: 2))
@@ -902,7 +903,7 @@ test "a session that's open asks a card again once another run has undone it" wi
   })
 }
 
-test "so does one that had the card's question open all along" with scenarios {
+test "a session asks again if another run grades and undoes its open question" with scenarios {
   with_notes("Use <Go>.", () => {
     idle = start_session("Use [...]")
     review("1")
@@ -1095,7 +1096,7 @@ test "a saved card that was under the wrong label, or ran on into one, is kept" 
   })
 }
 
-test "so is one that was asked with the next question" with scenarios {
+test "a saved card that was asked with the next question is kept" with scenarios {
   with_notes(
     "who owns web? <Ann>\nwho backs web? <Bob>\nwho owns mail? <Ann>\nhow many? <3>",
     () => {
@@ -1120,7 +1121,7 @@ test "so is one that was asked with the next question" with scenarios {
   )
 }
 
-test "so is one that had only signs to ask, even with a common answer" with scenarios {
+test "a saved card that had only signs to ask is kept, even with a common answer" with scenarios {
   (above, answer) = (each("", "\n"), each("Laptop", "3", "Yes"))
   text = "Tasks:\n- [x] <@>\n- [ ] <Badge>\n\n| Q | A |\n|-|-|\n| Which? | <@> |\n\nWhat? →\n<@>"
   with_notes(above + text.replace("@", answer), () => {

@@ -1,5 +1,7 @@
+import ./helpers { marked }
+
 fn cards_in(text: Str) -> List<Text> {
-  found = parse("a.md", text.replace("<", `{{`).replace("»", "}}"))
+  found = parse("a.md", marked(text, closer: "»"))
   found.marks.map(mark => "{mark.place.line}: {mark.prompt} = {mark.answer}")
     + found.problems.map(problem => "{problem.line}! {problem.message}")
 }
@@ -28,7 +30,7 @@ test "each blank is a card that shows the rest of its sentence" {
   ]
 }
 
-test "headings, list items, rows and quotes" {
+test "blanks are found in headings, list items, rows and quotes" {
   expect cards_in(
     "## Port <80»\nUse <a».\n- one <b»\n  more\n2. two <c»\n| x | <d» |\n> <e» f\n> g."
   )
@@ -141,7 +143,7 @@ test "a block of code has no cards" {
   expect cards_in("~~~\n<a»") == ["1! this block of code never ends"]
 }
 
-test "a question and its answer" {
+test "a Q: line and its A: line make a card, and each may be wrapped" {
   expect cards_in("Intro\nQ: Who is\non call?\nA: Ann,\nthen Bob\n\nProse.")
     == ["2: Who is on call? = Ann, then Bob"]
   expect cards_in("Q: a\n\nA: b\nQ: c\nA: d\nIt is <e».")
@@ -162,7 +164,7 @@ test "code that's set off by an empty line belongs to the answer that leads up t
   ) == ["1: How do I roll back? = Run this:\nmake rollback\nmake verify"]
 }
 
-test "so does a list, with empty lines between its items" {
+test "a list with empty lines between its items belongs to the answer that leads up to it" {
   expect cards_in("Q: Needs?\nA:\n\n1. A tag\n\n2. Approvals\n   by two\n\nNo part of it.\n")
     == ["1: Needs? = 1. A tag\n2. Approvals by two"]
 }

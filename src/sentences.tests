@@ -1,3 +1,5 @@
+import ./helpers { marked }
+
 fn lines_of(text: Str) -> List<Line> {
   var lines = List<Line>()
   for index, line in text.lines() {
@@ -10,15 +12,15 @@ fn lines_of(text: Str) -> List<Line> {
 // Shows the sentences with | between them, and their blanks in angle brackets.
 fn shown(text: Str) -> Text {
   var problems = List<Problem>()
-  split(lines_of(text.replace("<", `{{`).replace(">", "}}")), edit problems)
+  split(lines_of(marked(text)), edit problems)
     .map(sentence => {
-      var marked = copy sentence.text
+      var bracketed = copy sentence.text
       for blank in reverse sentence.blanks {
-        marked.insert(blank.end, ">")
-        marked.insert(blank.start, "<")
+        bracketed.insert(blank.end, ">")
+        bracketed.insert(blank.start, "<")
       }
 
-      marked
+      bracketed
     })
     .join("|")
 }
@@ -37,7 +39,7 @@ test "a sentence ends at a stop" {
   expect shown("the db is <pg>.\nthe cache is <redis>.") == "the db is <pg>.|the cache is <redis>."
 }
 
-test "other dots don't end a sentence" {
+test "the stops in abbreviations, numbers, asides, code and blanks don't end a sentence" {
   sentence = each(
     "<Dr. Lee> met Mr. <Kim> and J. <Ito>.",
     "Use <a queue>, e.g. <Kafka>, in the U.S. <East> region.",
@@ -116,7 +118,7 @@ test "short lines with no full stop are separate facts" {
   expect shown("Words.\nHund = <dog>\nKatze = <cat>") == "Words.|Hund = <dog>|Katze = <cat>"
 }
 
-test "so are long lines, when there are too many for one sentence" {
+test "long lines are separate facts, when there are too many for one sentence" {
   line = "This is a line that's long enough to look as if it was <wrapped>"
   ending = each("", "It ends.")
   expect not shown("{line}\n".repeat(10) + ending).contains("|")

@@ -26,12 +26,12 @@ test "a card can be reworded and moved at once" {
     == "1: The whole team's big weekly deploy is [...]."
 }
 
-test "the same answer isn't enough" {
+test "the same answer isn't enough to make a mark a card's rewording" {
   expect followed("Q: Is staging backed up?\nA: no", "Q: Can interns merge?\nA: no") == ""
   expect followed("We deploy on <Tuesday>.", "", "Lunch is free on <Tuesday>.") == ""
 }
 
-test "a card that left long ago has to be much alike" {
+test "a card that left long ago only comes back reworded if it's much alike" {
   before = "We deploy the API on <Tuesday>."
   expect followed(before, "Lunch is free on <Tuesday>.", is_in_notes: false) == ""
   expect followed(before, "APIs ship on <Tuesday>.", is_in_notes: false) == "1: APIs ship on [...]."
