@@ -4,32 +4,42 @@ import ./helpers { day, many_facts, notes_in }
 import ./notes
 import ./schedule { Grade, Progress }
 
-fn Deck.edit_notes(edit self, a: Str, b: Str = "", on: Int = 0) -> ignorable Changes {
+fn edit_notes(edit deck: Deck, a: Str, b: Str = "", on: Int = 0) -> ignorable Changes {
   found = notes_in(a, b)
-  @follow_notes(found.marks, found.survey, day(on))
+  deck.follow_notes(found.marks, found.survey, day(on))
 }
 
 // A deck whose cards have all been answered.
 fn studied(a: Str, b: Str = "") -> Deck {
   var deck = Deck()
-  deck.edit_notes(a, b)
+  edit_notes(edit deck, a, b)
   for _, edit card in deck.cards { card.answer(:good, day(0)) }
 
   deck
 }
 
+// Answers the card behind the deck's back, and so takes no turn and logs no grade.
+fn grade_directly(edit deck: Deck, id: Id, grade: Grade, on: Int) {
+  deck.cards[id].answer(grade, day(on))
+}
+
+fn set_answer(edit deck: Deck, id: Id, answer: Str) { deck.cards[id].mark.answer = answer }
+
+// As if the card had been saved before there were contexts.
+fn forget_context(edit deck: Deck, id: Id) { deck.cards[id].mark.context = none }
+
 // `by_place` goes in the order of the notes, and also gives the last part of each card's context.
 type View = by_id | by_place
 
 // Each card in the notes, as its id and its answer, with a star if it's new.
-fn Deck.summary(self, view: View = :by_id) -> Text {
+fn summary(deck: Deck, view: View = :by_id) -> Text {
   ids = match view {
-    :by_id => @cards.keys().filter(id => @cards[id].is_in_notes)
-    :by_place => @in_reading_order()
+    :by_id => deck.cards.keys().filter(id => deck.cards[id].is_in_notes)
+    :by_place => deck.in_reading_order()
   }
 
   entries = ids.map(id => {
-    Card { mark, progress, .. } = @cards[id]
+    Card { mark, progress, .. } = deck.cards[id]
     under = if view == :by_place { "{(mark.context else []).last() else ""}:" } else { "" }
     "{id}={under}{mark.answer}{if progress.state is :new { "*" } else { "" }}"
   })
@@ -40,26 +50,28 @@ fn Deck.summary(self, view: View = :by_id) -> Text {
 test "moving a card keeps its history" {
   var deck = studied("We use <Go>. Ask <Ann>.\n\nQ: Port?\nA: 80")
   was = copy deck.cards[1]
-  expect deck.edit_notes("Q: Port?\nA: 80\n\nAsk <Ann>.", "# New\n- We use\n  <Go>.") == Changes {}
-  expect deck.summary() == "1=Go 2=Ann 3=80"
+  expect edit_notes(edit deck, "Q: Port?\nA: 80\n\nAsk <Ann>.", "# New\n- We use\n  <Go>.")
+    == Changes {}
+  expect summary(deck) == "1=Go 2=Ann 3=80"
   expect "{deck.cards[1].mark.place}" == "b.md:3"
   expect deck.cards[1].history == was.history and deck.cards[1].progress == was.progress
 }
 
 test "moving a question with code into a list keeps its schedule" {
   var deck = studied("Q: How?\nA: Run\n```\nmake\n```")
-  expect deck.edit_notes("- Q: How?\n  A: Run\n  ```\n  make\n  ```") == Changes {}
+  expect edit_notes(edit deck, "- Q: How?\n  A: Run\n  ```\n  make\n  ```") == Changes {}
 }
 
 test "a question in an inner list doesn't take the next item for its answer" {
   var deck = studied("Q: Port?\nA: 80")
-  expect deck.edit_notes("- Ops\n  - Q: Port?\n    A: 80\n  - Lunch is at noon") == Changes {}
+  expect edit_notes(edit deck, "- Ops\n  - Q: Port?\n    A: 80\n  - Lunch is at noon") == Changes {}
 }
 
 test "a saved card whose answer was cut at an empty line restarts once" {
   var deck = studied("Q: How?\nA: Run this:")
   text = "Q: How?\nA: Run this:\n\n```\nmake\n```"
-  expect deck.edit_notes(text) == Changes { restarted: 1 } and deck.edit_notes(text) == Changes {}
+  expect edit_notes(edit deck, text) == Changes { restarted: 1 }
+    and edit_notes(edit deck, text) == Changes {}
 }
 
 test "wrapping an answer keeps its schedule" {
@@ -68,14 +80,15 @@ test "wrapping an answer keeps its schedule" {
     ("首都は<東京都>です。", "首都は<東京\n都>です。"),
   )
   var deck = studied(before)
-  expect deck.edit_notes(after) == Changes {}
+  expect edit_notes(edit deck, after) == Changes {}
 }
 
 test "a card is followed if it's respaced as it's reworded, moved or answered" {
   var deck = studied("Q: How?\nA: a\n- b\n\nQ: How?\nA: c\n- d\n\nQ: Who signs?\nA: e\n- f")
   shown = copy deck.cards[1]
-  changes = deck.edit_notes("Q: How?\nA: c - d\n\nQ: How?\nA: a - b", "Q: Who signs off?\nA: e - f")
-  expect changes == Changes { reworded: 1 } and deck.summary() == "1=a - b 2=c - d 3=e - f"
+  changes =
+    edit_notes(edit deck, "Q: How?\nA: c - d\n\nQ: How?\nA: a - b", "Q: Who signs off?\nA: e - f")
+  expect changes == Changes { reworded: 1 } and summary(deck) == "1=a - b 2=c - d 3=e - f"
   expect deck.answer(1, shown, :good, day(2))
 }
 
@@ -116,7 +129,7 @@ test "however a question is laid out, it restarts only if its answer's words cha
     found = notes.parse("a.md", laid_out("Q: How?\nA: {answer.text}", containers.first_items(2)))
     expect found.marks.size == 1
     _ = deck.follow_notes(found.marks, found.survey, day(0))
-    if deck.cards[1].history.is_empty() { deck.cards[1].answer(:good, day(0)) }
+    if deck.cards[1].history.is_empty() { grade_directly(edit deck, 1, :good, on: 0) }
   }
 
   is_same = before.0.text.words().list() == after.0.text.words().list()
@@ -130,28 +143,28 @@ test "however a question is laid out, it restarts only if its answer's words cha
 
 test "a card that's cut now and pasted later keeps its history" {
   var deck = studied("The port is <80>.")
-  expect deck.edit_notes("") == Changes { gone: 1 }
-  expect deck.edit_notes("", "The port is <443>.") == Changes { added: 1 }
-  expect deck.edit_notes("The port is <80>.", "The port is <443>.") == Changes { returned: 1 }
-  expect deck.summary() == "1=80 2=443*"
+  expect edit_notes(edit deck, "") == Changes { gone: 1 }
+  expect edit_notes(edit deck, "", "The port is <443>.") == Changes { added: 1 }
+  expect edit_notes(edit deck, "The port is <80>.", "The port is <443>.") == Changes { returned: 1 }
+  expect summary(deck) == "1=80 2=443*"
 }
 
 test "a copy of a card is the same card" {
   var deck = studied("We use <Go>.")
-  expect deck.edit_notes("We use <Go>.", "We use <Go>.") == Changes {}
-  expect deck.edit_notes("", "We use <Go>.") == Changes {}
-  expect deck.summary() == "1=Go"
+  expect edit_notes(edit deck, "We use <Go>.", "We use <Go>.") == Changes {}
+  expect edit_notes(edit deck, "", "We use <Go>.") == Changes {}
+  expect summary(deck) == "1=Go"
 }
 
 test "changing an answer restarts the card, and so does changing it back" {
   var deck = studied("Use <-r>.")
-  expect deck.edit_notes("Use <-R>.", on: 1) == Changes { restarted: 1 }
+  expect edit_notes(edit deck, "Use <-R>.", on: 1) == Changes { restarted: 1 }
   expect deck.cards[1].progress == Progress {}
   expect deck.cards[1].history.last() == Event { date: day(1), what: :restarted }
-  expect deck.edit_notes("Use <-r>.") == Changes { restarted: 1 }
-  expect deck.summary() == "1=-r*"
-  expect deck.edit_notes("", "Use <-R>.") == Changes { added: 1, gone: 1 }
-  expect deck.summary() == "2=-R*"
+  expect edit_notes(edit deck, "Use <-r>.") == Changes { restarted: 1 }
+  expect summary(deck) == "1=-r*"
+  expect edit_notes(edit deck, "", "Use <-R>.") == Changes { added: 1, gone: 1 }
+  expect summary(deck) == "2=-R*"
 }
 
 test "a space, a hyphen or a long answer's last word makes another answer" {
@@ -159,8 +172,9 @@ test "a space, a hyphen or a long answer's last word makes another answer" {
   var deck = studied(
     "Clean up with <rm -r / tmp>. Push with <-force>. {long} manager>. List files with <ls -l>."
   )
-  deck.edit_notes(
-    "Clean up with <rm -r /tmp>. Push with <--force>. {long} director>. List files with <ls   -l>."
+  edit_notes(
+    edit deck,
+    "Clean up with <rm -r /tmp>. Push with <--force>. {long} director>. List files with <ls   -l>.",
   )
   expect deck.cards.values().map(card => card.progress.state is :new) == [true, true, true, false]
 }
@@ -176,7 +190,7 @@ test "any one character that's typed into an answer restarts it, unless it's jus
   for text in typed {
     edited = long_answer[..at] + text + long_answer[at + if replaces { 1 } else { 0 }..]
     var deck = studied("Q: How?\nA: Somehow")
-    deck.cards[1].mark.answer = long_answer
+    set_answer(edit deck, 1, long_answer)
     mark = Mark { ..deck.cards[1].mark, answer: edited }
     _ = deck.follow_notes([mark], Survey { sections: Set.of([mark.section()]) }, day(1))
     is_same = edited.words().list() == long_answer.words().list()
@@ -186,22 +200,22 @@ test "any one character that's typed into an answer restarts it, unless it's jus
 
 test "of two cards with one prompt, only the changed one restarts" {
   var deck = studied("The port is <80>.", "The port is <22>.")
-  deck.edit_notes("The port is <80>.", "The port is <23>.")
-  expect deck.summary() == "1=80 2=23*"
+  edit_notes(edit deck, "The port is <80>.", "The port is <23>.")
+  expect summary(deck) == "1=80 2=23*"
 }
 
 test "two answers that trade places both restart" {
   var deck = studied("Staging runs in <Ohio>. Production runs in <Oregon>.")
-  if each(false, true) { deck.edit_notes("") }
-  deck.edit_notes("Staging runs in <Oregon>. Production runs in <Ohio>.")
-  expect deck.summary() == "1=Oregon* 2=Ohio*"
+  if each(false, true) { edit_notes(edit deck, "") }
+  edit_notes(edit deck, "Staging runs in <Oregon>. Production runs in <Ohio>.")
+  expect summary(deck) == "1=Oregon* 2=Ohio*"
 }
 
 test "two answers that are reworded as they trade places both restart" {
   var deck = studied("Staging runs in <Ohio>.\n\nProduction runs in <Oregon>.")
-  expect deck.edit_notes("Staging now runs in <Oregon>.\n\nProduction now runs in <Ohio>.")
+  expect edit_notes(edit deck, "Staging now runs in <Oregon>.\n\nProduction now runs in <Ohio>.")
     == Changes { restarted: 2 }
-  expect deck.summary() == "1=Oregon* 2=Ohio*"
+  expect summary(deck) == "1=Oregon* 2=Ohio*"
 }
 
 // Four facts that are told apart by more or less of their wording. @ is the answer.
@@ -261,8 +275,8 @@ test "whatever is reworded with a swap, each card stays with its fact" (
   // for one word. README.md gives that limit.
   has_twins =
     kind == :small_words and (after[0].value == after[1].value or after[2].value == after[3].value)
-  if is_cut_first and not has_twins { deck.edit_notes("") }
-  deck.edit_notes(kind.notes(after, false), kind.notes(after, true))
+  if is_cut_first and not has_twins { edit_notes(edit deck, "") }
+  edit_notes(edit deck, kind.notes(after, false), kind.notes(after, true))
   expect deck.in_reading_order() == ids
   for id, card in deck.cards {
     expect card.progress
@@ -273,15 +287,15 @@ test "whatever is reworded with a swap, each card stays with its fact" (
 test "answers that trade places on their way to another file are new cards" {
   var deck = studied("Staging runs in <Ohio>. Production runs in <Oregon>.")
   (first, second) = (each("", "now "), each("", "now "))
-  deck.edit_notes("", "Staging {first}runs in <Oregon>. Production {second}runs in <Ohio>.")
-  expect deck.summary() == "3=Oregon* 4=Ohio*"
+  edit_notes(edit deck, "", "Staging {first}runs in <Oregon>. Production {second}runs in <Ohio>.")
+  expect summary(deck) == "3=Oregon* 4=Ohio*"
 }
 
 test "answers that stay in their files while their prompts trade places are new cards" {
   var deck = studied("Staging runs in <Ohio>.", "Production runs in <Oregon>.")
   now = each("", "now ")
-  deck.edit_notes("Production {now}runs in <Ohio>.", "Staging {now}runs in <Oregon>.")
-  expect deck.summary() == "3=Ohio* 4=Oregon*"
+  edit_notes(edit deck, "Production {now}runs in <Ohio>.", "Staging {now}runs in <Oregon>.")
+  expect summary(deck) == "3=Ohio* 4=Oregon*"
 }
 
 test "several swaps of the same two answers all restart" {
@@ -289,46 +303,48 @@ test "several swaps of the same two answers all restart" {
   lines = ["Billing", "Search", "Mobile", "Wiki"].map(name => template.replace("@", now + name))
   var deck =
     studied("{lines[0]}<yes>\n{lines[1]}<no>\n{lines[2]}<no>\n{lines[3]}<yes>".replace("Now ", ""))
-  deck.edit_notes("{lines[0]}<no>\n{lines[1]}<yes>\n{lines[2]}<yes>\n{lines[3]}<no>")
-  expect deck.summary() == "1=no* 2=yes* 3=yes* 4=no*"
+  edit_notes(edit deck, "{lines[0]}<no>\n{lines[1]}<yes>\n{lines[2]}<yes>\n{lines[3]}<no>")
+  expect summary(deck) == "1=no* 2=yes* 3=yes* 4=no*"
 }
 
 test "the blanks beside two that trade places keep their histories" {
   var deck = studied("Staging is in <us-east-1> on <80>. Production is in <eu-west-2> on <443>.")
   now = each("", "now ")
-  deck.edit_notes(
-    "Staging is {now}in <eu-west-2> on <80>. Production is {now}in <us-east-1> on <443>."
+  edit_notes(
+    edit deck,
+    "Staging is {now}in <eu-west-2> on <80>. Production is {now}in <us-east-1> on <443>.",
   )
-  expect deck.summary() == "1=eu-west-2* 2=80 3=us-east-1* 4=443"
+  expect summary(deck) == "1=eu-west-2* 2=80 3=us-east-1* 4=443"
 }
 
 test "new sentences with two cards' answers crossed don't restart cards that are just reworded" {
   var deck = studied("Staging runs in <Ohio>. Production runs in <Oregon>.")
-  deck.edit_notes(
+  edit_notes(
+    edit deck,
     "Staging backups go to <Oregon>. Production backups go to <Ohio>. "
-      + "Staging now runs in <Ohio>. Production now runs in <Oregon>."
+      + "Staging now runs in <Ohio>. Production now runs in <Oregon>.",
   )
-  expect deck.summary() == "1=Ohio 2=Oregon 3=Oregon* 4=Ohio*"
+  expect summary(deck) == "1=Ohio 2=Oregon 3=Oregon* 4=Ohio*"
 }
 
 test "marking another phrase leaves a card alone" {
   var deck = studied("We run <Go> on Linux.")
-  expect deck.edit_notes("We run <Go> on <Linux>.") == Changes { added: 1 }
+  expect edit_notes(edit deck, "We run <Go> on <Linux>.") == Changes { added: 1 }
 }
 
 test "a deleted card that was never answered is forgotten" {
   var deck = Deck()
-  deck.edit_notes("We use <Go>.")
-  deck.edit_notes("")
+  edit_notes(edit deck, "We use <Go>.")
+  edit_notes(edit deck, "")
   expect deck.cards.is_empty()
 }
 
 // Answers all that the day has room for, and returns the answers.
-fn Deck.study(edit self, on: Int, grade: Grade = :good) -> ignorable Text {
-  @queue(day(on))
+fn study(edit deck: Deck, on: Int, grade: Grade = :good) -> ignorable Text {
+  deck.queue(day(on))
     .map(id => {
-      shown = copy @cards[id]
-      expect @ask(id, day(on)) and @answer(id, shown, grade, day(on))
+      shown = copy deck.cards[id]
+      expect deck.ask(id, day(on)) and deck.answer(id, shown, grade, day(on))
       copy shown.mark.answer
     })
     .join(" ")
@@ -336,61 +352,64 @@ fn Deck.study(edit self, on: Int, grade: Grade = :good) -> ignorable Text {
 
 fn deck_of(text: Str, new_per_day: Size = 10) -> Deck {
   var deck = Deck { new_per_day }
-  deck.edit_notes(text)
+  edit_notes(edit deck, text)
   deck
 }
 
 test "blanks of one sentence are asked on different days" {
   var deck = deck_of("We run <Go> on <Linux> in <Ohio>. Ask <Ann>.")
-  expect List.filled_by(5, on => deck.study(on)) == ["Go Ann", "Linux", "Go Ann", "Linux", "Ohio"]
+  expect List.filled_by(5, on => study(edit deck, on))
+    == ["Go Ann", "Linux", "Go Ann", "Linux", "Ohio"]
 }
 
 test "questions that read the same don't wait for each other" {
   var deck = deck_of("Q: Port?\nA: 80\n\nQ: Port?\nA: 22")
-  expect deck.study(0) == "80 22" and deck.study(2) == "80 22"
+  expect study(edit deck, 0) == "80 22" and study(edit deck, 2) == "80 22"
 }
 
 test "a blank that keeps failing doesn't shut out the others" {
   var deck = studied("We run <Go> on <Linux>.")
-  expect List.filled_by(4, on => deck.study(on + 2, :again)) == ["Go", "Linux", "Go", "Linux"]
+  expect List.filled_by(4, on => study(edit deck, on + 2, :again)) == ["Go", "Linux", "Go", "Linux"]
 }
 
 test "a question that was shown counts, even with no answer" {
   var deck = deck_of("We run <Go> on <Linux>. Ask <Ann>. Tell <Bob>.", new_per_day: 2)
   expect deck.ask(2, day(0)) and not deck.ask(1, day(0))
-  expect deck.study(0) == "Linux Ann"
+  expect study(edit deck, 0) == "Linux Ann"
 }
 
 test "deleting or restarting today's new cards makes no room for more" {
   var deck = deck_of("Use <Go>. Ask <Ann>. Tell <Bob>.", new_per_day: 2)
-  expect deck.study(0) == "Go Ann"
-  deck.edit_notes("Use <Rust>. Tell <Bob>.")
-  expect deck.study(0) == ""
-  expect deck.study(1) == "Rust Bob"
+  expect study(edit deck, 0) == "Go Ann"
+  edit_notes(edit deck, "Use <Rust>. Tell <Bob>.")
+  expect study(edit deck, 0) == ""
+  expect study(edit deck, 1) == "Rust Bob"
 }
 
 test "changing an answer and changing it back makes no room for another new card" {
   var deck = deck_of("Use <Go>.", new_per_day: 1)
-  expect deck.study(0) == "Go"
-  deck.edit_notes("Use <Rust>.")
-  deck.edit_notes("Use <Go>.")
-  expect deck.study(0) == "" and deck.study(1) == "Go"
+  expect study(edit deck, 0) == "Go"
+  edit_notes(edit deck, "Use <Rust>.")
+  edit_notes(edit deck, "Use <Go>.")
+  expect study(edit deck, 0) == "" and study(edit deck, 1) == "Go"
 }
 
 test "a day's limits hold when the date comes back to it" {
   var deck = deck_of("Use <Go>. Ask <Ann>. Tell <Bob>.", new_per_day: 1)
-  expect deck.study(1) == "Go" and deck.study(0) == "Ann" and deck.study(1) == ""
+  expect study(edit deck, 1) == "Go" and study(edit deck, 0) == "Ann" and study(edit deck, 1) == ""
 }
 
 test "cards that were answered under a wrong clock aren't put away" {
   var deck = deck_of("Use <Go>.")
-  expect deck.study(9000) == "Go" and deck.study(0) == "Go" and deck.study(1) == ""
+  expect study(edit deck, 9000) == "Go"
+    and study(edit deck, 0) == "Go"
+    and study(edit deck, 1) == ""
 }
 
 test "an answer to a card that has changed since it was shown isn't recorded" {
   var deck = deck_of("Use <Go>. Ask <Ann>.")
   shown = copy deck.cards
-  deck.edit_notes("Use <Rust>. Ask <Ann>.")
+  edit_notes(edit deck, "Use <Rust>. Ask <Ann>.")
   expect not deck.answer(1, shown[1], :good, day(0))
   expect deck.answer(2, shown[2], :good, day(0)) and not deck.answer(2, shown[2], :easy, day(0))
 }
@@ -398,7 +417,7 @@ test "an answer to a card that has changed since it was shown isn't recorded" {
 test "a question that's answered after midnight keeps its sentence for that day too" {
   var deck = deck_of("We run <Go> on <Linux>.")
   expect deck.ask(1, day(0)) and deck.answer(1, copy deck.cards[1], :good, day(1))
-  expect deck.study(1) == ""
+  expect study(edit deck, 1) == ""
 }
 
 test "only the last few days are logged" {
@@ -416,9 +435,10 @@ test "a saved deck remembers the order in which its days began" {
 
 test "editing a sentence doesn't free its other blanks on the same day" {
   var deck = deck_of("The billing service runs <Go> on <Linux>.")
-  expect deck.study(0) == "Go"
-  if each(false, true) { deck.edit_notes("") }
-  deck.edit_notes(
+  expect study(edit deck, 0) == "Go"
+  if each(false, true) { edit_notes(edit deck, "") }
+  edit_notes(
+    edit deck,
     "",
     each(
       "The billing service runs <Go> on <Linux>.",
@@ -428,36 +448,36 @@ test "editing a sentence doesn't free its other blanks on the same day" {
       "The billing service runs <Rust> on <BSD>.",
     ),
   )
-  expect deck.study(0) == ""
-  expect deck.study(1) != ""
+  expect study(edit deck, 0) == ""
+  expect study(edit deck, 1) != ""
 }
 
 test "a sentence that's rewritten from scratch is traced through its cards" {
   var deck = deck_of("The billing service runs <Go> on <Linux>.")
-  expect deck.study(0) == "Go"
-  deck.edit_notes("Payments are hosted under <Linux> and written in <Rust>.")
-  expect deck.study(0) == ""
+  expect study(edit deck, 0) == "Go"
+  edit_notes(edit deck, "Payments are hosted under <Linux> and written in <Rust>.")
+  expect study(edit deck, 0) == ""
 }
 
 test "a corrected blank is asked again that day, and its neighbor still waits" {
   var deck = deck_of("We run <Go> on <Linux>.")
-  expect deck.study(0) == "Go"
-  deck.edit_notes("We run <Rust> on <Linux>.")
-  expect deck.study(0) == "Rust"
+  expect study(edit deck, 0) == "Go"
+  edit_notes(edit deck, "We run <Rust> on <Linux>.")
+  expect study(edit deck, 0) == "Rust"
 }
 
 test "a similar sentence that's added is its own sentence" {
   var deck = deck_of("Staging servers run in <Ohio>.")
-  expect deck.study(0) == "Ohio"
-  deck.edit_notes("Staging servers run in <Ohio>. Production servers run in <Oregon>.")
-  expect deck.study(0) == "Oregon"
+  expect study(edit deck, 0) == "Ohio"
+  edit_notes(edit deck, "Staging servers run in <Ohio>. Production servers run in <Oregon>.")
+  expect study(edit deck, 0) == "Oregon"
 }
 
 test "mending one entry of a word list doesn't hold back those that are added with it" {
   var deck = deck_of("- The German word for dog is <Hund>")
-  expect deck.study(0) == "Hund"
-  deck.edit_notes("- The German word for a dog is <Hund>\n- The German word for cow is <Kuh>")
-  expect deck.study(0) == "Kuh"
+  expect study(edit deck, 0) == "Hund"
+  edit_notes(edit deck, "- The German word for a dog is <Hund>\n- The German word for cow is <Kuh>")
+  expect study(edit deck, 0) == "Kuh"
 }
 
 // What an edit does to one entry of a list whose entries share most of their words.
@@ -483,7 +503,7 @@ test "an edit holds back no more sentences than were asked" (
   ids = deck.cards.keys().filter(id => asked.get(id - 1) == true)
   subjects = ids.map(id => " {deck.cards[id].mark.sentence.words().get(4) else ""} ")
   for id in ids { expect deck.ask(id, day(0)) }
-  deck.edit_notes(after)
+  edit_notes(edit deck, after)
   held_back = deck.in_reading_order().size - deck.queue(day(0)).size
   expect held_back <= edits.count(it => it is :cut | :reword_and_change) and held_back <= ids.size
 
@@ -520,9 +540,9 @@ test "cards that are due today aren't a backlog" {
 
 test "the cards closest to being forgotten come back first" {
   var deck = studied(many_facts(12))
-  for id in [1, 2] { deck.cards[id].answer(:easy, day(2)) }
+  for id in [1, 2] { grade_directly(edit deck, id, :easy, on: 2) }
   expect deck.spread_backlog(day(30)) == Spread { cards: 12, days: 2 }
-  expect deck.study(30) == "3 4 5 6 7 8 9 10 11 12" and deck.study(31) == "1 2"
+  expect study(edit deck, 30) == "3 4 5 6 7 8 9 10 11 12" and study(edit deck, 31) == "1 2"
 }
 
 test "a backlog that was spread under a wrong clock isn't put away" {
@@ -540,36 +560,36 @@ test "a backlog stays spread when travel turns the date back" {
 
 test "a card that left long ago doesn't take the place of one that's reworded" {
   var deck = studied("We deploy on <Tuesday>.")
-  deck.edit_notes("Deploys are on <Friday>.")
-  expect deck.study(1) == "Friday"
-  if each(false, true) { deck.edit_notes("") }
-  deck.edit_notes("We deploy on <Friday>.")
-  expect deck.summary() == "2=Friday"
+  edit_notes(edit deck, "Deploys are on <Friday>.")
+  expect study(edit deck, 1) == "Friday"
+  if each(false, true) { edit_notes(edit deck, "") }
+  edit_notes(edit deck, "We deploy on <Friday>.")
+  expect summary(deck) == "2=Friday"
 }
 
 test "a card is reworded while another with its prompt gets a new answer" {
   var deck = studied("- Port: <8080>\n- Port: <2222>")
-  deck.edit_notes("- Web port: <8080>\n- Port: <2223>")
-  expect deck.summary() == "1=8080 2=2223*"
+  edit_notes(edit deck, "- Web port: <8080>\n- Port: <2223>")
+  expect summary(deck) == "1=8080 2=2223*"
 }
 
 test "a card is reworded to the prompt of one that gets a new answer" {
   var deck = studied("- Port: <8080>\n- The port is <443>")
-  deck.edit_notes("- Port: <443>\n- Port: <8081>")
-  expect deck.summary() == "1=8081* 2=443"
+  edit_notes(edit deck, "- Port: <443>\n- Port: <8081>")
+  expect summary(deck) == "1=8081* 2=443"
 }
 
 test "a card is reworded while another file gains its prompt" {
   var deck = studied("- Port: <8080>\n- Port: <443>")
-  deck.edit_notes("- Web port: <8080>\n- Port: <443>", "Port: <2222>")
-  expect deck.summary() == "1=8080 2=443 3=2222*"
+  edit_notes(edit deck, "- Web port: <8080>\n- Port: <443>", "Port: <2222>")
+  expect summary(deck) == "1=8080 2=443 3=2222*"
 }
 
 test "a card is reworded while another file gains a prompt that only it had" {
   var deck = studied("The port is <8081>.")
-  if each(false, true) { deck.edit_notes("") }
-  deck.edit_notes("The staging port is <8081>.", "The port is <443>.")
-  expect deck.summary() == "1=8081 2=443*"
+  if each(false, true) { edit_notes(edit deck, "") }
+  edit_notes(edit deck, "The staging port is <8081>.", "The port is <443>.")
+  expect summary(deck) == "1=8081 2=443*"
 }
 
 // What one edit may do to the sentence "The port is <80>.", in a.md or in b.md.
@@ -585,7 +605,7 @@ test "a card is only ever restarted in its own file" (edits: List<(PortText, Por
   var deck = studied("The port is <80>.")
   for (a, b) in edits {
     was = copy deck.cards[1].mark
-    deck.edit_notes(a.text, b.text)
+    edit_notes(edit deck, a.text, b.text)
     now = deck.cards[1].mark
     expect now.answer == was.answer or now.place.file == was.place.file
   }
@@ -594,39 +614,39 @@ test "a card is only ever restarted in its own file" (edits: List<(PortText, Por
 test "a card that's cut isn't restarted by a new one with its common prompt" {
   var deck = studied("- Port: <8080>\n- Port: <443>")
   if each(false, true) {
-    deck.edit_notes("- Port: <443>", "Port: <2222>")
+    edit_notes(edit deck, "- Port: <443>", "Port: <2222>")
   } else {
-    deck.edit_notes("- Port: <443>")
-    deck.edit_notes("- Port: <443>\n- Port: <2222>")
+    edit_notes(edit deck, "- Port: <443>")
+    edit_notes(edit deck, "- Port: <443>\n- Port: <2222>")
   }
 
-  deck.edit_notes("- Port: <443>\n- Port: <2222>", "Port: <8080>")
-  expect deck.summary() == "1=8080 2=443 3=2222*"
+  edit_notes(edit deck, "- Port: <443>\n- Port: <2222>", "Port: <8080>")
+  expect summary(deck) == "1=8080 2=443 3=2222*"
 }
 
 test "a card that's cut isn't restarted by its neighbor's new answer" {
   var deck = studied("- Port: <8080>\n- Port: <443>")
-  deck.edit_notes("- Port: <444>")
-  deck.edit_notes("- Port: <444>", "Port: <8080>")
-  expect deck.summary() == "1=8080 3=444*"
+  edit_notes(edit deck, "- Port: <444>")
+  edit_notes(edit deck, "- Port: <444>", "Port: <8080>")
+  expect summary(deck) == "1=8080 3=444*"
 }
 
 test "cards with one prompt that all get new answers restart in the order of their lines" {
   var deck = studied("- Port: <8080>\n- Port: <443>")
-  deck.edit_notes("- Port: <443>\n- Port: <8080>")
-  deck.edit_notes("- Port: <444>\n- Port: <8081>")
-  expect deck.summary() == "1=8081* 2=444*"
+  edit_notes(edit deck, "- Port: <443>\n- Port: <8080>")
+  edit_notes(edit deck, "- Port: <444>\n- Port: <8081>")
+  expect summary(deck) == "1=8081* 2=444*"
 }
 
 test "answers that shift between common prompts start again, whatever else is edited" {
   var deck = studied("- Main port: <81>\n- Spare port: <82>\n- Main port: <83>\n- Spare port: <84>")
-  if each(false, true) { deck.edit_notes("") }
+  if each(false, true) { edit_notes(edit deck, "") }
   shifted = "- Main port: <82>\n- Spare port: <{each(81, 85)}>\n"
   rest = each("", "- Main port: <83>\n- Spare port: <84>")
   if each(false, true) {
-    deck.edit_notes(shifted + rest)
+    edit_notes(edit deck, shifted + rest)
   } else {
-    deck.edit_notes("", shifted + rest)
+    edit_notes(edit deck, "", shifted + rest)
   }
 
   for id in deck.in_reading_order()[..2] { expect deck.cards[id].progress == Progress {} }
@@ -634,14 +654,14 @@ test "answers that shift between common prompts start again, whatever else is ed
 
 test "a card's own new answer comes before a new sentence with its old one" {
   var deck = studied("Staging runs in <Ohio>.")
-  deck.edit_notes("Staging runs in <Oregon>. Production runs in <Ohio>.")
-  expect deck.summary() == "1=Oregon* 2=Ohio*"
+  edit_notes(edit deck, "Staging runs in <Oregon>. Production runs in <Ohio>.")
+  expect summary(deck) == "1=Oregon* 2=Ohio*"
 }
 
 test "a copy in another context is another card, whose sentence takes the same turn" {
   var deck = deck_of("# A\nOwner: <Ann>\n# B\nOwner: <Ann>\n# A\nOwner: <Ann>")
-  expect deck.summary(:by_place) == "1=A:Ann* 2=B:Ann*"
-  expect deck.queue(day(0)) == [1] and deck.study(0) == "Ann" and deck.queue(day(1)) == [2]
+  expect summary(deck, :by_place) == "1=A:Ann* 2=B:Ann*"
+  expect deck.queue(day(0)) == [1] and study(edit deck, 0) == "Ann" and deck.queue(day(1)) == [2]
 }
 
 // The ways to give a card the context @.
@@ -659,10 +679,10 @@ fn Part.with_ports(self, ports: [(Str, Int)]) -> Text {
 test "renaming any part of a context, or moving a card to another, keeps its history" {
   part = each(Part.all)
   var deck = studied(part.with_ports([("Staging", 80), ("Production", 443)]))
-  if each(false, true) { deck.edit_notes("") }
+  if each(false, true) { edit_notes(edit deck, "") }
   edited = part.with_ports([("Live", 443), ("Test", 80)])
-  if each(false, true) { deck.edit_notes(edited) } else { deck.edit_notes("", edited) }
-  expect deck.summary() == "1=80 2=443"
+  if each(false, true) { edit_notes(edit deck, edited) } else { edit_notes(edit deck, "", edited) }
+  expect summary(deck) == "1=80 2=443"
 }
 
 test "cards with one prompt and answer each stay with their renamed heading" {
@@ -674,108 +694,112 @@ test "cards with one prompt and answer each stay with their renamed heading" {
   )
   var deck = studied("# Staging\nOwner: <Ann>\nPort: <80>\n# Production\nOwner: <Ann>\nPort: <443>")
   is_staging_cut = each(false, true)
-  deck.edit_notes(if is_staging_cut { first } else { "{first}\n{second}" })
+  edit_notes(edit deck, if is_staging_cut { first } else { "{first}\n{second}" })
   owners = deck.in_reading_order().filter(id => deck.cards[id].mark.answer == "Ann")
   expect owners == [3, 1][..if is_staging_cut { 1 } else { 2 }]
 }
 
 test "with no other clue, cards with one prompt and answer keep their files and their order" {
   var deck = studied("# A\nx <1>\n# B\nx <1>", "# C\nx <1>\n# D\nx <1>")
-  deck.edit_notes("# E\nx <1>\n# F\nx <1>\n# G\nx <1>", "# H\nx <1>\n# I\nx <1>")
-  expect deck.summary(:by_place) == "1=E:1 2=F:1 5=G:1* 3=H:1 4=I:1"
+  edit_notes(edit deck, "# E\nx <1>\n# F\nx <1>\n# G\nx <1>", "# H\nx <1>\n# I\nx <1>")
+  expect summary(deck, :by_place) == "1=E:1 2=F:1 5=G:1* 3=H:1 4=I:1"
 }
 
 test "of a card that was saved with no context, the first copy keeps the history" {
   var deck = studied("", "Owner: <Ann>")
-  deck.cards[1].mark.context = none
-  expect deck.edit_notes("# A\nOwner: <Ann>", "Owner: <Ann>") == Changes { added: 1 }
-  expect deck.summary(:by_place) == "1=A:Ann 2=:Ann*"
+  forget_context(edit deck, 1)
+  expect edit_notes(edit deck, "# A\nOwner: <Ann>", "Owner: <Ann>") == Changes { added: 1 }
+  expect summary(deck, :by_place) == "1=A:Ann 2=:Ann*"
 }
 
 test "answers that trade contexts, or shift between them, restart where they stand" {
   part = each(Part.all)
   var deck = studied(part.with_ports([("Staging", 80), ("Production", 443)]))
   first = each(443, 22)
-  deck.edit_notes(part.with_ports([(each("Production", "Live"), 80), ("Staging", first)]))
-  expect deck.summary() == "1={first}* 2=80*"
+  edit_notes(edit deck, part.with_ports([(each("Production", "Live"), 80), ("Staging", first)]))
+  expect summary(deck) == "1={first}* 2=80*"
 }
 
 test "a prompt that turns up in another context with another answer is a new card" {
   part = each(Part.all)
   staging = part.with_ports([("Staging", 80)])
   var deck = studied(staging)
-  if each(false, true) { deck.edit_notes("") }
+  if each(false, true) { edit_notes(edit deck, "") }
 
   // The context is still there, though it has no marks.
   emptied = staging.replace("<80>", "unknown")
-  deck.edit_notes("{emptied}\n\n{part.with_ports([("Production", 443)])}")
-  expect deck.summary() == "2=443*"
-  deck.edit_notes(part.with_ports([("Production", 443)]), staging)
-  expect deck.summary() == "1=80 2=443*"
+  edit_notes(edit deck, "{emptied}\n\n{part.with_ports([("Production", 443)])}")
+  expect summary(deck) == "2=443*"
+  edit_notes(edit deck, part.with_ports([("Production", 443)]), staging)
+  expect summary(deck) == "1=80 2=443*"
 }
 
 test "a new answer in another context restarts a card whose own context has left the file" {
   var deck = studied("# Staging\nPort: <80>")
-  if each(false, true) { deck.edit_notes("") }
-  deck.edit_notes("# Test\nPort: <81>", each("", "# Staging"))
-  expect deck.summary(:by_place) == "1=Test:81*"
-  deck.edit_notes("", "# Test\nPort: <82>")
-  expect deck.summary(:by_place) == "2=Test:82*"
+  if each(false, true) { edit_notes(edit deck, "") }
+  edit_notes(edit deck, "# Test\nPort: <81>", each("", "# Staging"))
+  expect summary(deck, :by_place) == "1=Test:81*"
+  edit_notes(edit deck, "", "# Test\nPort: <82>")
+  expect summary(deck, :by_place) == "2=Test:82*"
 }
 
 test "a card's neighbors show which of several new answers is its own" {
   var deck = studied("# Staging\nPort: <80>\n# Production\nPort: <443>\nAsk <Ann>")
-  deck.edit_notes("{each("", "# A\nPort: <1>\n# B\nPort: <2>\n")}# Live\nPort: <444>\nAsk <Ann>")
-  expect deck.summary(:by_place).ends_with("2=Live:444* 3=Live:Ann")
+  edit_notes(
+    edit deck,
+    "{each("", "# A\nPort: <1>\n# B\nPort: <2>\n")}# Live\nPort: <444>\nAsk <Ann>",
+  )
+  expect summary(deck, :by_place).ends_with("2=Live:444* 3=Live:Ann")
 }
 
 test "a card is moved out of a context as its neighbor there gets a new answer" {
   var deck = studied("# A\n- Port: <80>\n- Port: <443>")
-  deck.edit_notes("# B\n- Port: <80>\n# A\n- Port: <444>")
-  expect deck.summary(:by_place) == "1=B:80 2=A:444*"
+  edit_notes(edit deck, "# B\n- Port: <80>\n# A\n- Port: <444>")
+  expect summary(deck, :by_place) == "1=B:80 2=A:444*"
 }
 
 test "a card that was saved with no context restarts in its own file" {
   var deck = studied("Port: <80>\nOwner: <Ann>")
-  for _, edit card in deck.cards { card.mark.context = none }
-  deck.edit_notes("# A\nPort: <81>", "Owner: <Bob>")
-  expect deck.summary(:by_place) == "1=A:81* 3=:Bob*"
+  for id in [1, 2] { forget_context(edit deck, id) }
+  edit_notes(edit deck, "# A\nPort: <81>", "Owner: <Bob>")
+  expect summary(deck, :by_place) == "1=A:81* 3=:Bob*"
 }
 
 test "answers that trade contexts restart, even if their prompts or headings are reworded" {
   var deck = studied("# Pay\n## Staging\nPort: <80>\n## Production\nPort: <443>")
-  if each(false, true) { deck.edit_notes("") }
+  if each(false, true) { edit_notes(edit deck, "") }
   (top, hosts, prompt) = (each("Pay", "Billing"), each("", " hosts"), each("Port", "Web port"))
-  deck.edit_notes(
-    "# {top}\n## Production{hosts}\n{prompt}: <80>\n## Staging{hosts}\n{prompt}: <443>"
+  edit_notes(
+    edit deck,
+    "# {top}\n## Production{hosts}\n{prompt}: <80>\n## Staging{hosts}\n{prompt}: <443>",
   )
-  expect deck.summary(:by_place) == "2=Production{hosts}:80* 1=Staging{hosts}:443*"
+  expect summary(deck, :by_place) == "2=Production{hosts}:80* 1=Staging{hosts}:443*"
 }
 
 test "answers that shift between contexts restart, even if the heading above them is renamed" {
   var deck = studied("# Pay\n## A\nPort: <1>\n## B\nPort: <2>\n## C\nPort: <3>")
   first = each(3, 4)
-  deck.edit_notes("# Billing\n## A\nPort: <{first}>\n## B\nPort: <1>\n## C\nPort: <2>")
-  expect deck.summary(:by_place) == "1=A:{first}* 2=B:1* 3=C:2*"
+  edit_notes(edit deck, "# Billing\n## A\nPort: <{first}>\n## B\nPort: <1>\n## C\nPort: <2>")
+  expect summary(deck, :by_place) == "1=A:{first}* 2=B:1* 3=C:2*"
 }
 
 test "answers that trade contexts on their way to another file are new cards" {
   var deck = studied(Part.heading.with_ports([("Staging", 80), ("Production", 443)]))
-  deck.edit_notes("", Part.heading.with_ports([("Staging", 443), ("Production", 80)]))
-  expect deck.summary() == "3=443* 4=80*"
+  edit_notes(edit deck, "", Part.heading.with_ports([("Staging", 443), ("Production", 80)]))
+  expect summary(deck) == "3=443* 4=80*"
 }
 
 test "cells that trade places in a row restart under their headers" {
   table = "| Service | Timeout | Retries |\n|-|-|-|\n| auth |"
   var deck = studied("{table} <30> | <2> |")
-  deck.edit_notes("{table} <2> | <30> |")
-  expect deck.summary(:by_place) == "1=Timeout:2* 2=Retries:30*"
+  edit_notes(edit deck, "{table} <2> | <30> |")
+  expect summary(deck, :by_place) == "1=Timeout:2* 2=Retries:30*"
 }
 
 test "cards with different prompts can change places, and keep their histories" {
   var deck = studied("# Staging hosts\nPort: <80>\n# Production hosts\nOwner: <Ann>")
-  deck.edit_notes("# Staging hosts\nOwner: <Ann>\n# Production hosts\nPort: <80>")
-  expect deck.summary() == "1=80 2=Ann"
+  edit_notes(edit deck, "# Staging hosts\nOwner: <Ann>\n# Production hosts\nPort: <80>")
+  expect summary(deck) == "1=80 2=Ann"
 }
 
 // The port under each of four headings. Answers repeat, so some cards are each other's twins.
@@ -792,7 +816,7 @@ test "whatever becomes of the answers under renamed headings, each card stays wi
 ) {
   names = ["Staging", "Production", "Testing", "Canary"]
   var deck = studied(hosts("Pay", names, before))
-  deck.edit_notes(hosts(each("Pay", "Billing"), names, after, is_reversed))
+  edit_notes(edit deck, hosts(each("Pay", "Billing"), names, after, is_reversed))
   expect deck.cards.size == 4
   for id, card in deck.cards {
     expect (card.mark.context else []).last() == names[id - 1] and card.is_in_notes
@@ -809,7 +833,7 @@ test "renaming any of the headings keeps every history under its own" (
   var deck = studied(hosts("Pay", old_names, ports))
   names = List.filled_by(4, at => if renamed[at] { new_names[at] } else { old_names[at] })
   edited = hosts(each("Pay", "Billing"), names, ports)
-  changes = if is_moved { deck.edit_notes("", edited) } else { deck.edit_notes(edited) }
+  changes = if is_moved { edit_notes(edit deck, "", edited) } else { edit_notes(edit deck, edited) }
   expect changes == Changes {} and deck.in_reading_order() == [1, 2, 3, 4]
 }
 
@@ -817,69 +841,70 @@ test "a copy that hasn't been answered takes the history of its deleted original
   var deck = studied("# Inbox\nPort: <80>")
   was = copy deck.cards[1]
   copies = "# Staging\nPort: <80>\n# Test\nPort: <80>"
-  expect deck.edit_notes("# Inbox\nPort: <80>", copies) == Changes { added: 2 }
-  deck.edit_notes(each("# Inbox", ""), each(copies, copies.replace("Port", "Web port")))
-  expect deck.summary(:by_place) == "1=Staging:80 3=Test:80*" and deck.cards.size == 2
+  expect edit_notes(edit deck, "# Inbox\nPort: <80>", copies) == Changes { added: 2 }
+  edit_notes(edit deck, each("# Inbox", ""), each(copies, copies.replace("Port", "Web port")))
+  expect summary(deck, :by_place) == "1=Staging:80 3=Test:80*" and deck.cards.size == 2
   expect deck.cards[1].history == was.history and deck.cards[1].progress == was.progress
 }
 
 test "a copy that has been answered keeps its own history when its original is deleted" {
   var deck = studied("# Inbox\nPort: <80>", "# Staging\nPort: <80>")
-  expect deck.edit_notes("", "# Staging\nPort: <80>") == Changes { gone: 1 }
-  expect deck.summary(:by_place) == "2=Staging:80"
+  expect edit_notes(edit deck, "", "# Staging\nPort: <80>") == Changes { gone: 1 }
+  expect summary(deck, :by_place) == "2=Staging:80"
 }
 
 test "an original that's only edited leaves its copy alone" {
   var deck = studied("# Inbox\nPort: <80>")
-  deck.edit_notes("# Inbox\nPort: <80>", "# Staging\nPort: <80>")
+  edit_notes(edit deck, "# Inbox\nPort: <80>", "# Staging\nPort: <80>")
   (edited, expected) = each(
     ("# Old\nPort: <80>", "1=Old:80"),
     ("# Inbox\nWeb port: <80>", "1=Inbox:80"),
     ("# Inbox\nPort: <81>", "1=Inbox:81*"),
   )
-  deck.edit_notes(edited, "# Staging\nPort: <80>")
-  expect deck.summary(:by_place) == "{expected} 2=Staging:80*"
+  edit_notes(edit deck, edited, "# Staging\nPort: <80>")
+  expect summary(deck, :by_place) == "{expected} 2=Staging:80*"
 }
 
 test "a moved card that shares just its answer with a deleted one is no copy of it" {
   var deck = studied("# Staging\nPort: <80>")
-  deck.edit_notes("# Staging\nPort: <80>\n# Limits\nWorkers: <80>")
-  deck.edit_notes("", "# {each("Limits", "Quotas")}\nWorkers: <80>")
-  expect deck.summary() == "2=80*"
+  edit_notes(edit deck, "# Staging\nPort: <80>\n# Limits\nWorkers: <80>")
+  edit_notes(edit deck, "", "# {each("Limits", "Quotas")}\nWorkers: <80>")
+  expect summary(deck) == "2=80*"
 }
 
 test "a card that's given a deleted card's answer is no copy of it" {
   var deck = studied("# Staging\nPort: <80>")
-  deck.edit_notes("# Staging\nPort: <80>\n# Production\nPort: <443>")
-  for _ in 0..2 { deck.edit_notes("# Production\nPort: <80>") }
-  expect deck.summary(:by_place) == "2=Production:80*"
+  edit_notes(edit deck, "# Staging\nPort: <80>\n# Production\nPort: <443>")
+  for _ in 0..2 { edit_notes(edit deck, "# Production\nPort: <80>") }
+  expect summary(deck, :by_place) == "2=Production:80*"
 }
 
 test "the blanks of a list with a lone item are asked on different days" {
   var deck =
     deck_of("To ship:\n1. <Tag>\n   - Ask <Ann>\n2. Press <Go>\n\n   Tell <Bob>.\n3. <Test>")
-  expect List.filled_by(2, on => deck.study(on)) == ["Tag Ann", "Go"]
+  expect List.filled_by(2, on => study(edit deck, on)) == ["Tag Ann", "Go"]
   expect deck_of("To ship:\n1. Use <tags>\n2. Press <Go>").queue(day(0)) == [1, 2]
 }
 
 test "a sentence in a list with a lone item still takes one turn with its copies elsewhere" {
   (listed, plain) = ("# A\n- Run <Go> on <Linux>\n- <Tag>\n", "# B\nRun <Go> on <Linux>\n")
   var deck = deck_of(each(listed + plain, plain + listed))
-  expect not deck.study(0).contains("Linux") and deck.days[day(0)].new_cards.size <= 2
+  expect not study(edit deck, 0).contains("Linux") and deck.days[day(0)].new_cards.size <= 2
   expect deck_of("# A\n- <Tag>\n- <Test>\n# B\n- <Build>\n- <Test>").queue(day(0)) == [1, 3]
 }
 
 test "a card that's in two lists takes the turns of both" {
   var deck = Deck()
-  deck.edit_notes("# A\n- Press <Go>\n{each("", "- <Tag>")}", "# A\n- <Test>\n- Press <Go>")
-  expect deck.study(0) == "Go"
+  edit_notes(edit deck, "# A\n- Press <Go>\n{each("", "- <Tag>")}", "# A\n- <Test>\n- Press <Go>")
+  expect study(edit deck, 0) == "Go"
 }
 
 test "editing a list doesn't free its other blanks on the same day" {
   var deck = deck_of("To ship:\n1. <Tag>\n2. Test\n3. Press <Go>")
-  expect deck.study(0) == "Tag"
-  if each(false, true) { deck.edit_notes("") }
-  deck.edit_notes(
+  expect study(edit deck, 0) == "Tag"
+  if each(false, true) { edit_notes(edit deck, "") }
+  edit_notes(
+    edit deck,
     each(
       "To ship:\n1. <Merge>\n2. <Tag>\n3. <Test>\n4. Press <Go>",
       "To ship:\n- <Test>\n- Press <Go>",
@@ -887,22 +912,22 @@ test "editing a list doesn't free its other blanks on the same day" {
       "Steps:\n1. Tag it\n2. <Test>\n3. Press Go",
       "To ship:\n- <Merge>\n- <Sign>",
       "Steps:\n- <Merge>\n- <Sign>\n- <Wait>\n- <Tag>",
-    )
+    ),
   )
-  expect deck.study(0) == "" and deck.study(1) != ""
+  expect study(edit deck, 0) == "" and study(edit deck, 1) != ""
 }
 
 test "adding a lone item to a list that has been asked from frees no blank that day" {
   var deck = deck_of("To ship:\n- Press <Go>")
-  expect deck.study(0) == "Go"
-  deck.edit_notes("To ship:\n- <Tag>\n- {each("Press <Go>", "<Press> Go", "<Press> Go now")}")
-  expect deck.study(0) == ""
+  expect study(edit deck, 0) == "Go"
+  edit_notes(edit deck, "To ship:\n- <Tag>\n- {each("Press <Go>", "<Press> Go", "<Press> Go now")}")
+  expect study(edit deck, 0) == ""
 }
 
 test "a list that's answered after midnight has had that day's turn too" {
   var deck = deck_of("To ship:\n- <Tag>\n- <Test>")
   expect deck.ask(1, day(0)) and deck.answer(1, copy deck.cards[1], :good, day(1))
-  expect deck.study(1) == ""
+  expect study(edit deck, 1) == ""
 }
 
 test "a list that's answered after midnight has had its turn, whoever took the sentence's" {
@@ -931,7 +956,7 @@ test "adding, cutting and reordering a list's items keeps the others' histories"
   var deck = studied(steps(before.join(" ")))
   was = copy deck.cards
   edited = steps(after.join(" "), each("Release", "Ship"))
-  if is_moved { deck.edit_notes("", edited) } else { deck.edit_notes(edited) }
+  if is_moved { edit_notes(edit deck, "", edited) } else { edit_notes(edit deck, edited) }
   for id, card in was {
     if after.has(card.mark.answer) {
       expect deck.cards[id].mark.answer == card.mark.answer and deck.cards[id].is_in_notes
@@ -946,7 +971,7 @@ test "changing any of a list's answers restarts just those cards" (changed: [Boo
   var deck = studied(steps("a b c d e"))
   names = List.filled_by(5, at => if changed[at] { "new{at}" } else { "abcde"[at..at + 1] })
   heading = if changed.all(it => it) { "Release" } else { each("Release", "Ship") }
-  expect deck.edit_notes(steps(names.join(" "), heading)).restarted == changed.count(it => it)
+  expect edit_notes(edit deck, steps(names.join(" "), heading)).restarted == changed.count(it => it)
   expect deck.in_reading_order() == [1, 2, 3, 4, 5]
   for id, card in deck.cards { expect (card.progress.state is :new) == changed[id - 1] }
 }
@@ -962,41 +987,42 @@ test "an item's neighbors tell a new answer from a new item" {
     ("n x", "4=n* 5=x*"),
   )
   var deck = studied(steps("a b c"))
-  deck.edit_notes(steps(edited))
-  expect deck.summary() == expected
+  edit_notes(edit deck, steps(edited))
+  expect summary(deck) == expected
 }
 
 test "an item that's cut can be pasted into any list later" {
   var deck = studied(steps("a b c") + steps("d e", "Undo"))
-  deck.edit_notes(steps("a c") + steps("d e", "Undo"))
-  deck.edit_notes(
-    each(steps("c b a") + steps("d e", "Undo"), steps("a c") + steps("d b e", "Undo"))
+  edit_notes(edit deck, steps("a c") + steps("d e", "Undo"))
+  edit_notes(
+    edit deck,
+    each(steps("c b a") + steps("d e", "Undo"), steps("a c") + steps("d b e", "Undo")),
   )
-  expect deck.summary() == "1=a 2=b 3=c 4=d 5=e"
+  expect summary(deck) == "1=a 2=b 3=c 4=d 5=e"
 }
 
 test "items with one answer each keep their own history" {
   var deck = studied(steps("test build test"))
-  deck.edit_notes(steps("build test"))
+  edit_notes(edit deck, steps("build test"))
   expect deck.in_reading_order() == [2, 3]
 
   var two_lists = studied("{steps("test a")}\nOr.\n- <b>\n- <test>")
-  two_lists.edit_notes("# Release\n- <test>\n- <b>\n\nOr.\n1. <a>\n2. <test>")
+  edit_notes(edit two_lists, "# Release\n- <test>\n- <b>\n\nOr.\n1. <a>\n2. <test>")
   expect two_lists.in_reading_order() == [4, 3, 2, 1]
 }
 
 test "a list that's copied as it's edited stays where it was, until it's deleted" {
   var deck = studied(steps("a b"))
-  deck.edit_notes(steps("a b", "Copy") + steps("a b c"))
-  expect deck.summary(:by_place) == "3=Copy:a* 4=Copy:b* 1=Release:a 2=Release:b 5=Release:c*"
-  deck.edit_notes(steps("a b", "Copy"))
-  expect deck.summary(:by_place) == "1=Copy:a 2=Copy:b"
+  edit_notes(edit deck, steps("a b", "Copy") + steps("a b c"))
+  expect summary(deck, :by_place) == "3=Copy:a* 4=Copy:b* 1=Release:a 2=Release:b 5=Release:c*"
+  edit_notes(edit deck, steps("a b", "Copy"))
+  expect summary(deck, :by_place) == "1=Copy:a 2=Copy:b"
 }
 
 test "items that trade places between two lists restart" {
   var deck = studied("# Pay\n#{steps("a b")}#{steps("c d", "Undo")}")
-  deck.edit_notes("# {each("Pay", "Billing")}\n#{steps("c b")}#{steps("a d", "Undo")}")
-  expect deck.summary() == "1=c* 2=b 3=a* 4=d"
+  edit_notes(edit deck, "# {each("Pay", "Billing")}\n#{steps("c b")}#{steps("a d", "Undo")}")
+  expect summary(deck) == "1=c* 2=b 3=a* 4=d"
 }
 
 test "whatever answers trade contexts, the blanks beside them stay with their headings" {
@@ -1007,27 +1033,28 @@ test "whatever answers trade contexts, the blanks beside them stay with their he
     staging = template.replace("@", hosts.0).replace("#", "{ports.0}")
     production = template.replace("@", hosts.1).replace("#", "{ports.1}")
     text = "# Staging\n{staging}\n# Production\n{production}"
-    if deck.cards.is_empty() { deck = studied(text) } else { deck.edit_notes(text) }
+    if deck.cards.is_empty() { deck = studied(text) } else { edit_notes(edit deck, text) }
   }
 
-  expect deck.summary() == "1=db2* 2=80 3=db1* 4={ports.1}"
+  expect summary(deck) == "1=db2* 2=80 3=db1* 4={ports.1}"
     and deck.in_reading_order() == [1, 2, 3, 4]
 }
 
 test "a sentence that's moved keeps its histories, though one like it takes its place" {
   var deck = studied("# A\n<Billing> is owned by <Ann>, in <Ohio>.")
-  deck.edit_notes(
-    "# A\n<Search> is owned by <Ann>, in <Iowa>.\n# B\n<Billing> is owned by <Ann>, in <Ohio>."
+  edit_notes(
+    edit deck,
+    "# A\n<Search> is owned by <Ann>, in <Iowa>.\n# B\n<Billing> is owned by <Ann>, in <Ohio>.",
   )
-  expect deck.summary(:by_place).ends_with("1=B:Billing 2=B:Ann 3=B:Ohio")
+  expect summary(deck, :by_place).ends_with("1=B:Billing 2=B:Ann 3=B:Ohio")
 }
 
 test "a card that left before contexts were saved doesn't take a renamed card's place" {
   var deck = studied("Owner: <Ann>", "# A\nOwner: <Ann>")
-  deck.edit_notes("", "# A\nOwner: <Ann>")
-  deck.cards[1].mark.context = none
-  deck.edit_notes("", "# B\nOwner: <Ann>")
-  expect deck.summary(:by_place) == "2=B:Ann"
+  edit_notes(edit deck, "", "# A\nOwner: <Ann>")
+  forget_context(edit deck, 1)
+  edit_notes(edit deck, "", "# B\nOwner: <Ann>")
+  expect summary(deck, :by_place) == "2=B:Ann"
 }
 
 // Undoes all that it can, and returns the cards' ids.
@@ -1041,14 +1068,14 @@ test "undo takes back today's grades from the last to the first, and no earlier 
   var deck = deck_of("Use <Go>. Ask <Ann>. Tell <Bob>.")
   for id in [2, 3, 1] { expect deck.answer(id, copy deck.cards[id], :good, day(0)) }
   expect deck.undo_all(1) == []
-  expect deck.undo_all(0) == [1, 3, 2] and deck.summary() == "1=Go* 2=Ann* 3=Bob*"
-  expect deck.study(0) == "Go Ann Bob" and deck.study(2) == "Go Ann Bob"
+  expect deck.undo_all(0) == [1, 3, 2] and summary(deck) == "1=Go* 2=Ann* 3=Bob*"
+  expect study(edit deck, 0) == "Go Ann Bob" and study(edit deck, 2) == "Go Ann Bob"
   expect deck.undo_all(2) == [3, 2, 1]
 }
 
 test "a day's grades can be undone when the date comes back to it, unless they've been followed" {
   var deck = deck_of("Use <Go>. Ask <Ann>.")
-  deck.study(0)
+  study(edit deck, 0)
   expect deck.answer(2, copy deck.cards[2], :good, day(9000))
   expect deck.undo_all(0) == [1]
 }
@@ -1060,40 +1087,41 @@ test "undoing a grade and giving another is like giving that one first" (
 ) {
   var deck = deck_of("Use <Go>."), today = 0
   for grade in earlier.first_items(12) {
-    deck.study(today, grade)
+    study(edit deck, today, grade)
     today += 2 * deck.cards[1].progress.gap
     _ = deck.resume(1, day(today))
   }
 
   var direct = copy deck
-  direct.study(today, meant)
+  study(edit direct, today, meant)
   for grade in wrong {
-    expect deck.study(today, grade) == "Go" and deck.undo_all(today) == [1]
+    expect study(edit deck, today, grade) == "Go" and deck.undo_all(today) == [1]
   }
 
-  expect deck.study(today, meant) == "Go" and deck.cards[1].progress == direct.cards[1].progress
+  expect study(edit deck, today, meant) == "Go"
+    and deck.cards[1].progress == direct.cards[1].progress
 }
 
 test "an undone new card is asked again, and makes no room for another or for its sibling" {
   var deck = deck_of("We run <Go> on <Linux>. Ask <Ann>.", new_per_day: 1)
-  expect deck.study(0) == "Go" and deck.undo_all(0) == [1]
+  expect study(edit deck, 0) == "Go" and deck.undo_all(0) == [1]
   deck.set_new_per_day(each(0, 1))
-  expect deck.study(0) == "Go" and deck.undo_all(0) == [1]
+  expect study(edit deck, 0) == "Go" and deck.undo_all(0) == [1]
   deck.set_new_per_day(2)
-  expect deck.study(0) == "Go Ann"
+  expect study(edit deck, 0) == "Go Ann"
 }
 
 test "a restarted card that's graded and undone is asked again, though the limit is used up" {
   var deck = deck_of("Use <Go>. Ask <Ann>.", new_per_day: 1)
-  deck.study(0)
-  deck.edit_notes("Use <Rust>. Ask <Ann>.", on: 1)
-  expect deck.study(1) == "Rust" and deck.undo_all(1) == [1] and deck.study(1) == "Rust"
+  study(edit deck, 0)
+  edit_notes(edit deck, "Use <Rust>. Ask <Ann>.", on: 1)
+  expect study(edit deck, 1) == "Rust" and deck.undo_all(1) == [1] and study(edit deck, 1) == "Rust"
 }
 
 test "an undone new card is asked again, even if its answer has been wrapped differently" {
   var deck = deck_of("Q: Port?\nA: It is 80. Or 443.", new_per_day: 1)
-  deck.study(0)
-  deck.edit_notes("Q: Port?\nA: It is\n80. Or 443.")
+  study(edit deck, 0)
+  edit_notes(edit deck, "Q: Port?\nA: It is\n80. Or 443.")
   expect deck.undo_all(0) == [1] and deck.queue(day(0)) == [1]
 }
 
@@ -1106,66 +1134,69 @@ test "an undone card isn't put off with a backlog" {
 
 test "undo passes over a card that has been resumed, but not its next grade" {
   var deck = deck_of("Use <Go>. Ask <Ann>.")
-  for on in 0..5 { deck.study(on, :again) }
+  for on in 0..5 { study(edit deck, on, :again) }
   expect deck.resume(2, day(4))
   resumed = deck.cards[2].progress
   is_answered_again = each(false, true)
-  if is_answered_again { expect deck.study(4) == "Ann" }
+  if is_answered_again { expect study(edit deck, 4) == "Ann" }
   expect deck.undo_all(4) == if is_answered_again { [2, 1][..] } else { [1][..] }
   expect deck.cards[2].progress == resumed and deck.cards[1].progress.misses == 4
 }
 
 test "undo doesn't give a restarted card its old schedule" {
   var deck = studied("Use <Go>. Ask <Ann>.")
-  deck.study(2)
-  deck.edit_notes("Use <Go>. Ask <Bob>.", on: 2)
-  if each(false, true) { deck.edit_notes("Use <Go>. Ask <Ann>.", on: 2) }
+  study(edit deck, 2)
+  edit_notes(edit deck, "Use <Go>. Ask <Bob>.", on: 2)
+  if each(false, true) { edit_notes(edit deck, "Use <Go>. Ask <Ann>.", on: 2) }
   expect deck.undo_all(2) == [1] and deck.cards[2].progress == Progress {}
 }
 
 test "undo follows a card that has been reworded, moved or cut" {
   var deck = studied("We deploy on <Tuesday>.")
-  deck.study(2, :again)
+  study(edit deck, 2, :again)
   edited = each("We deploy on <Tuesday>.", "# Ops\nDeploys are on <Tuesday>.")
-  deck.edit_notes("", each("", edited), on: 2)
+  edit_notes(edit deck, "", each("", edited), on: 2)
   expect deck.undo_all(2) == [1]
-  deck.edit_notes("", edited, on: 2)
+  edit_notes(edit deck, "", edited, on: 2)
   expect deck.cards[1].progress == Progress { state: :due(day(2)), gap: 2 }
-  expect deck.study(2) == "Tuesday"
+  expect study(edit deck, 2) == "Tuesday"
 }
 
 test "an undone card waits if an edit has joined it to another that was asked" {
   var deck = deck_of("We run <Go>. We run on <Linux>.")
-  expect deck.study(0) == "Go Linux"
-  deck.edit_notes("We run <Go> on <Linux>.")
-  expect deck.undo_all(0) == [2, 1] and deck.study(0) == "Go"
+  expect study(edit deck, 0) == "Go Linux"
+  edit_notes(edit deck, "We run <Go> on <Linux>.")
+  expect deck.undo_all(0) == [2, 1] and study(edit deck, 0) == "Go"
 }
 
 test "a new card that was left open overnight needs a place in the day that it's undone on" {
   var deck = deck_of("Use <Go>. Ask <Ann>.", new_per_day: 1)
   expect deck.ask(1, day(0)) and deck.answer(1, copy deck.cards[1], :good, day(1))
-  expect deck.study(1) == "Ann" and deck.undo_all(1) == [2, 1] and deck.study(1) == "Ann"
+  expect study(edit deck, 1) == "Ann"
+    and deck.undo_all(1) == [2, 1]
+    and study(edit deck, 1) == "Ann"
 }
 
 test "a copy whose grade was undone keeps its own history" {
   var deck = studied("# Inbox\nPort: <80>")
-  deck.edit_notes("# Inbox\nPort: <80>", "# Staging\nPort: <80>")
-  expect deck.study(1) == "80" and deck.undo_all(1) == [2]
-  expect deck.edit_notes("", "# Staging\nPort: <80>") == Changes { gone: 1 }
-  expect deck.summary(:by_place) == "2=Staging:80*" and deck.cards[2].history.size == 2
+  edit_notes(edit deck, "# Inbox\nPort: <80>", "# Staging\nPort: <80>")
+  expect study(edit deck, 1) == "80" and deck.undo_all(1) == [2]
+  expect edit_notes(edit deck, "", "# Staging\nPort: <80>") == Changes { gone: 1 }
+  expect summary(deck, :by_place) == "2=Staging:80*" and deck.cards[2].history.size == 2
 }
 
 test "blanks that trade places start again, whatever else in their sentence changes" {
   var deck = studied("In 2026 the owner is <Ann> and the backup is <Bob>")
-  deck.edit_notes(
+  edit_notes(
+    edit deck,
     each(
       "In 2026 the owner is <Bob> and the backup is <Ann>",
       "In 2026 the owner is now <Bob> and the backup is <Ann>",
       "In 2027 the owner is <Bob> and the backup is <Ann>",
       "In 2026 the owner is <Bob> and the backup is <Ann>.",
-    )
+    ),
   )
-  expect deck.summary() == "3=Bob* 4=Ann*"
+  expect summary(deck) == "3=Bob* 4=Ann*"
 }
 
 // Ways to write the same two facts, whose answers are @ and #.
@@ -1201,7 +1232,7 @@ test "however two facts in a sentence are put, each keeps its history just if it
   before = copy deck.cards
   is_swapped = each(false, true)
   (first, second) = if is_swapped { ("<Bob>", "<Ann>") } else { ("<Ann>", "<Bob>") }
-  deck.edit_notes(retouch.text.replace("@", now.replace("@", first).replace("#", second)))
+  edit_notes(edit deck, retouch.text.replace("@", now.replace("@", first).replace("#", second)))
   for id in deck.in_reading_order() {
     card = deck.cards[id]
     expect (card.progress.state is :new) == is_swapped
@@ -1220,7 +1251,7 @@ test "a sentence can be turned round, and its listed blanks reordered, as it's r
     ("Write [...] for <Ann>, not <Bob>.", "Not <Bob>: write [...] for <Ann>."),
   )
   var deck = studied(before)
-  expect deck.edit_notes(after) == Changes { reworded: deck.cards.size }
+  expect edit_notes(edit deck, after) == Changes { reworded: deck.cards.size }
 }
 
 test "an answer that takes another blank's part starts again, and leaves the rest alone" {
@@ -1231,8 +1262,8 @@ test "an answer that takes another blank's part starts again, and leaves the res
     ("The lead is <Bob>, the backup <Ann> and the tester <Cy>.", "3=Cy 4=Bob* 5=Ann*"),
   )
   var deck = studied("The owner is <Ann>, the backup <Bob> and the tester <Cy>.")
-  deck.edit_notes(edited)
-  expect deck.summary() == expected
+  edit_notes(edit deck, edited)
+  expect summary(deck) == expected
 }
 
 test "swapped blanks don't pass for those of a like sentence that was swapped the other way" {
@@ -1240,7 +1271,7 @@ test "swapped blanks don't pass for those of a like sentence that was swapped th
     ("Web's owner is <@> and its backup <#>.", "Mail's owner is <#> and its backup <@>.")
   var deck = studied("{web} {mail}".replace("@", "Ann").replace("#", "Bob"))
   now = each("is", "is now")
-  deck.edit_notes("{web} {mail}".replace("@", "Bob").replace("#", "Ann").replace("is", now))
+  edit_notes(edit deck, "{web} {mail}".replace("@", "Bob").replace("#", "Ann").replace("is", now))
   expect deck.in_reading_order().all(id => deck.cards[id].progress == Progress {})
 }
 
@@ -1248,10 +1279,11 @@ test "cells keep their histories when their columns trade places, headers and al
   var deck = studied(
     "| Service | Owner | Backup |\n|-|-|-|\n| web | <Ann> | <Bob> |\n| mail | <Cy> | <Dee> |"
   )
-  deck.edit_notes(
-    "| Service | Backup | Owner |\n|-|-|-|\n| web | <Bob> | <Ann> |\n| mail | <Dee> | <Cy> |"
+  edit_notes(
+    edit deck,
+    "| Service | Backup | Owner |\n|-|-|-|\n| web | <Bob> | <Ann> |\n| mail | <Dee> | <Cy> |",
   )
-  expect deck.summary(:by_place) == "1=Owner:Ann 2=Backup:Bob 3=Owner:Cy 4=Backup:Dee"
+  expect summary(deck, :by_place) == "1=Owner:Ann 2=Backup:Bob 3=Owner:Cy 4=Backup:Dee"
 }
 
 const headers = ["Owner", "Backup", "Tester"]
@@ -1281,7 +1313,7 @@ test "wherever the columns go, a cell keeps its history just if it keeps its ans
   var deck = studied(roster(rows, [0, 1, 2])), edited = rows.map(row => row)
   was = copy deck.cards
   for edit row in edited { row.swap(exchanged.0, exchanged.1) }
-  deck.edit_notes(roster(edited, [0, 1, 2].sorted_by(at => ranks[at]), is_name_last))
+  edit_notes(edit deck, roster(edited, [0, 1, 2].sorted_by(at => ranks[at]), is_name_last))
   for id in deck.in_reading_order() {
     Card { mark, progress, .. } = deck.cards[id]
     column = headers.find((mark.context else [])[0]) else panic("it's under a header")
@@ -1296,27 +1328,33 @@ test "wherever the columns go, a cell keeps its history just if it keeps its ans
 
 test "cells keep their histories when their columns are reordered along with other edits" {
   var deck = studied("# A\n| Service | Owner | Backup |\n|-|-|-|\n| web | <Ann> | <Bob> |")
-  if each(false, true) { deck.edit_notes("") }
+  if each(false, true) { edit_notes(edit deck, "") }
   (heading, name) = (each("A", "B"), each("web", "web site"))
   edited = "# {heading}\n\n| Service | Backup | Owner |\n|-|-|-|\n| {name} | <Bob> | <Ann> |"
-  if each(false, true) { deck.edit_notes(edited) } else { deck.edit_notes("", edited) }
-  expect deck.summary() == "1=Ann 2=Bob"
+  if each(false, true) { edit_notes(edit deck, edited) } else { edit_notes(edit deck, "", edited) }
+  expect summary(deck) == "1=Ann 2=Bob"
 }
 
 test "cells keep their histories when reordering columns makes two rows read as each other did" {
   var deck =
     studied("| Role | Reads | Pays |\n|-|-|-|\n| <dev> | yes | no |\n| <boss> | no | yes |")
-  deck.edit_notes("| Role | Pays | Reads |\n|-|-|-|\n| <dev> | no | yes |\n| <boss> | yes | no |")
-  expect deck.summary() == "1=dev 2=boss"
-  deck.edit_notes("| Role | Pays | Reads |\n|-|-|-|\n| <boss> | no | yes |\n| <dev> | yes | no |")
-  expect deck.summary() == "1=boss* 2=dev*"
+  edit_notes(
+    edit deck,
+    "| Role | Pays | Reads |\n|-|-|-|\n| <dev> | no | yes |\n| <boss> | yes | no |",
+  )
+  expect summary(deck) == "1=dev 2=boss"
+  edit_notes(
+    edit deck,
+    "| Role | Pays | Reads |\n|-|-|-|\n| <boss> | no | yes |\n| <dev> | yes | no |",
+  )
+  expect summary(deck) == "1=boss* 2=dev*"
 }
 
 test "cells that no header tells apart start again when they trade places" {
   above = each("", "# A\n", "# A\n| | | |\n|-|-|-|\n", "| Service | Name | Name |\n|-|-|-|\n")
   var deck = studied("{above}| web | <Ann> | <Bob> |")
-  deck.edit_notes("{above}| web | <Bob> | <Ann> |{each("", " 2027 |")}")
-  expect deck.summary() == "3=Bob* 4=Ann*"
+  edit_notes(edit deck, "{above}| web | <Bob> | <Ann> |{each("", " 2027 |")}")
+  expect summary(deck) == "3=Bob* 4=Ann*"
 }
 
 // What may follow a box. @ is its answer.
@@ -1337,7 +1375,7 @@ test "ticking and unticking keeps every history" (tasks: List<(Task, Bool, Bool)
 
   var deck = studied(before)
   was = copy deck.cards
-  deck.edit_notes(after)
+  edit_notes(edit deck, after)
   expect deck.cards.size == was.size
   for id, card in deck.cards {
     expect card.is_in_notes and card.mark.place == was[id].mark.place
@@ -1347,9 +1385,9 @@ test "ticking and unticking keeps every history" (tasks: List<(Task, Bool, Bool)
 
 test "ticking frees no other item that day, and an item's new answer still restarts it" {
   var deck = deck_of("Tasks:\n- [ ] <Laptop>\n- [ ] <Badge>\n- [ ] <Desk>")
-  expect deck.study(0) == "Laptop"
-  deck.edit_notes("Tasks:\n- [x] <Laptop>\n- [ ] <Badge>\n- [ ] <Desk>")
-  expect deck.study(0) == "" and deck.study(1) == "Badge"
-  deck.edit_notes("Tasks:\n- [ ] <Laptop>\n- [x] <Key>\n- [x] <Desk>")
-  expect deck.summary() == "1=Laptop 2=Key* 3=Desk*"
+  expect study(edit deck, 0) == "Laptop"
+  edit_notes(edit deck, "Tasks:\n- [x] <Laptop>\n- [ ] <Badge>\n- [ ] <Desk>")
+  expect study(edit deck, 0) == "" and study(edit deck, 1) == "Badge"
+  edit_notes(edit deck, "Tasks:\n- [ ] <Laptop>\n- [x] <Key>\n- [x] <Desk>")
+  expect summary(deck) == "1=Laptop 2=Key* 3=Desk*"
 }
