@@ -1,16 +1,14 @@
-import json
-import ./cards { Event }
+// The helpers at the top are shared by every test that works on a deck.
 import ./helpers { day, many_facts, notes_in }
-import ./notes
-import ./schedule { Grade, Progress }
+import ./matching/samples { Part, Value, hosts, steps }
 
-fn edit_notes(edit deck: Deck, a: Str, b: Str = "", on: Int = 0) -> ignorable Changes {
+pub fn edit_notes(edit deck: Deck, a: Str, b: Str = "", on: Int = 0) -> ignorable Changes {
   found = notes_in(a, b)
   deck.follow_notes(found.marks, found.survey, day(on))
 }
 
 // A deck whose cards have all been answered.
-fn studied(a: Str, b: Str = "") -> Deck {
+pub fn studied(a: Str, b: Str = "") -> Deck {
   var deck = Deck()
   edit_notes(edit deck, a, b)
   for _, edit card in deck.cards { card.answer(:good, day(0)) }
@@ -19,20 +17,20 @@ fn studied(a: Str, b: Str = "") -> Deck {
 }
 
 // Answers the card behind the deck's back, and so takes no turn and logs no grade.
-fn grade_directly(edit deck: Deck, id: Id, grade: Grade, on: Int) {
+pub fn grade_directly(edit deck: Deck, id: Id, grade: Grade, on: Int) {
   deck.cards[id].answer(grade, day(on))
 }
 
-fn set_answer(edit deck: Deck, id: Id, answer: Str) { deck.cards[id].mark.answer = answer }
+pub fn set_answer(edit deck: Deck, id: Id, answer: Str) { deck.cards[id].mark.answer = answer }
 
 // As if the card had been saved before there were contexts.
-fn forget_context(edit deck: Deck, id: Id) { deck.cards[id].mark.context = none }
+pub fn forget_context(edit deck: Deck, id: Id) { deck.cards[id].mark.context = none }
 
 // `by_place` goes in the order of the notes, and also gives the last part of each card's context.
-type View = by_id | by_place
+pub type View = by_id | by_place
 
 // Each card in the notes, as its id and its answer, with a star if it's new.
-fn summary(deck: Deck, view: View = :by_id) -> Text {
+pub fn summary(deck: Deck, view: View = :by_id) -> Text {
   ids = match view {
     :by_id => deck.cards.keys().filter(id => deck.cards[id].is_in_notes)
     :by_place => deck.in_reading_order()
@@ -47,24 +45,21 @@ fn summary(deck: Deck, view: View = :by_id) -> Text {
   entries.join(" ")
 }
 
-test "moving a card keeps its history" {
-  var deck = studied("We use <Go>. Ask <Ann>.\n\nQ: Port?\nA: 80")
-  was = copy deck.cards[1]
-  expect edit_notes(edit deck, "Q: Port?\nA: 80\n\nAsk <Ann>.", "# New\n- We use\n  <Go>.")
-    == Changes {}
-  expect summary(deck) == "1=Go 2=Ann 3=80"
-  expect "{deck.cards[1].mark.place}" == "b.md:3"
-  expect deck.cards[1].history == was.history and deck.cards[1].progress == was.progress
+// Answers all that the day has room for, and returns the answers.
+pub fn study(edit deck: Deck, on: Int, grade: Grade = :good) -> ignorable Text {
+  deck.queue(day(on))
+    .map(id => {
+      shown = copy deck.cards[id]
+      expect deck.ask(id, day(on)) and deck.answer(id, shown, grade, day(on))
+      copy shown.mark.answer
+    })
+    .join(" ")
 }
 
-test "moving a question with code into a list keeps its schedule" {
-  var deck = studied("Q: How?\nA: Run\n```\nmake\n```")
-  expect edit_notes(edit deck, "- Q: How?\n  A: Run\n  ```\n  make\n  ```") == Changes {}
-}
-
-test "a question in an inner list doesn't take the next item for its answer" {
-  var deck = studied("Q: Port?\nA: 80")
-  expect edit_notes(edit deck, "- Ops\n  - Q: Port?\n    A: 80\n  - Lunch is at noon") == Changes {}
+pub fn deck_of(text: Str, new_per_day: Size = 10) -> Deck {
+  var deck = Deck { new_per_day }
+  edit_notes(edit deck, text)
+  deck
 }
 
 test "a saved card whose answer was cut at an empty line restarts once" {
@@ -72,73 +67,6 @@ test "a saved card whose answer was cut at an empty line restarts once" {
   text = "Q: How?\nA: Run this:\n\n```\nmake\n```"
   expect edit_notes(edit deck, text) == Changes { restarted: 1 }
     and edit_notes(edit deck, text) == Changes {}
-}
-
-test "wrapping an answer keeps its schedule" {
-  (before, after) = each(
-    ("Q: Port?\nA: It is 80. Or 443.", "Q: Port?\nA: It is\n80. Or 443."),
-    ("首都は<東京都>です。", "首都は<東京\n都>です。"),
-  )
-  var deck = studied(before)
-  expect edit_notes(edit deck, after) == Changes {}
-}
-
-test "a card is followed if it's respaced as it's reworded, moved or answered" {
-  var deck = studied("Q: How?\nA: a\n- b\n\nQ: How?\nA: c\n- d\n\nQ: Who signs?\nA: e\n- f")
-  shown = copy deck.cards[1]
-  changes =
-    edit_notes(edit deck, "Q: How?\nA: c - d\n\nQ: How?\nA: a - b", "Q: Who signs off?\nA: e - f")
-  expect changes == Changes { reworded: 1 } and summary(deck) == "1=a - b 2=c - d 3=e - f"
-  expect deck.answer(1, shown, :good, day(2))
-}
-
-table Answer | text: Str {
-  words      | "It is 80. Or 443 - with TLS."
-  rewrapped  | "It is\n80. Or 443\n- with TLS."
-  steps      | "\n1. build\n   - twice\n2. ship"
-  code       | "Run\n```\nif a:\n    b\n\n>>> c\n```"
-  tabbed     | "Run\n```\nif a:\n\tb\n>>> c\n```"
-}
-
-// What a question can be put inside: the start of its first line and of the others, and the text
-// that follows it there.
-table Container | first: Str  | margin: Str | after: Str {
-  bullet        | "- "        | "  "        | "\n- Lunch is at noon"
-  numbered      | "1. "       | "   "       | "\n2. Parking is free"
-  under_item    | "- Ops\n  " | "  "        | "\n- Web"
-  quote         | "> "        | "> "        | ""
-  indented      | "\t"        | "\t"        | ""
-}
-
-fn laid_out(question: Text, containers: [Container]) -> Text {
-  var text = question
-  for it in containers {
-    if it is :bullet | :numbered and not text.starts_with("Q:") { continue }  // One to a line.
-    text = it.first + text.replace("\n", "\n{it.margin}") + it.after
-  }
-
-  text
-}
-
-test "however a question is laid out, it restarts only if its answer's words change" (
-  before: (Answer, List<Container>),
-  after: (Answer, List<Container>),
-) {
-  var deck = Deck()
-  for (answer, containers) in [before, after] {
-    found = notes.parse("a.md", laid_out("Q: How?\nA: {answer.text}", containers.first_items(2)))
-    expect found.marks.size == 1
-    _ = deck.follow_notes(found.marks, found.survey, day(0))
-    if deck.cards[1].history.is_empty() { grade_directly(edit deck, 1, :good, on: 0) }
-  }
-
-  is_same = before.0.text.words().list() == after.0.text.words().list()
-
-  // With another answer, it's a new card if it has gone deeper under the item that it was under.
-  depths = [before.1, after.1].map(it => it.first_items(2).count(one => one == :under_item))
-  id = if not is_same and depths == [1, 2] { 2 } else { 1 }
-  expect deck.cards.size == id and deck.in_reading_order() == [id]
-  expect (deck.cards[id].progress.state is :new) == not is_same
 }
 
 test "a card that's cut now and pasted later keeps its history" {
@@ -154,54 +82,6 @@ test "a copy of a card is the same card" {
   expect edit_notes(edit deck, "We use <Go>.", "We use <Go>.") == Changes {}
   expect edit_notes(edit deck, "", "We use <Go>.") == Changes {}
   expect summary(deck) == "1=Go"
-}
-
-test "changing an answer restarts the card, and so does changing it back" {
-  var deck = studied("Use <-r>.")
-  expect edit_notes(edit deck, "Use <-R>.", on: 1) == Changes { restarted: 1 }
-  expect deck.cards[1].progress == Progress {}
-  expect deck.cards[1].history.last() == Event { date: day(1), what: :restarted }
-  expect edit_notes(edit deck, "Use <-r>.") == Changes { restarted: 1 }
-  expect summary(deck) == "1=-r*"
-  expect edit_notes(edit deck, "", "Use <-R>.") == Changes { added: 1, gone: 1 }
-  expect summary(deck) == "2=-R*"
-}
-
-test "a space, a hyphen or a long answer's last word makes another answer" {
-  long = "In an outage, <page the engineer who is on call, and then tell the"
-  var deck = studied(
-    "Clean up with <rm -r / tmp>. Push with <-force>. {long} manager>. List files with <ls -l>."
-  )
-  edit_notes(
-    edit deck,
-    "Clean up with <rm -r /tmp>. Push with <--force>. {long} director>. List files with <ls   -l>.",
-  )
-  expect deck.cards.values().map(card => card.progress.state is :new) == [true, true, true, false]
-}
-
-const long_answer = "rm -r / tmp && git push --force, and then tell whoever is on call. ".repeat(5)
-type Offset = Int where 0 <= it < long_answer.size
-
-test "any one character that's typed into an answer restarts it, unless it's just spacing" (
-  at: Offset,
-  replaces: Bool,
-) {
-  typed = List.filled_by(95, index => "{Char(u8(32 + index))}") + ["", "\n", "é", "東"]
-  for text in typed {
-    edited = long_answer[..at] + text + long_answer[at + if replaces { 1 } else { 0 }..]
-    var deck = studied("Q: How?\nA: Somehow")
-    set_answer(edit deck, 1, long_answer)
-    mark = Mark { ..deck.cards[1].mark, answer: edited }
-    _ = deck.follow_notes([mark], Survey { sections: Set.of([mark.section()]) }, day(1))
-    is_same = edited.words().list() == long_answer.words().list()
-    expect deck.cards.size == 1 and (deck.cards[1].progress.state is :new) == not is_same
-  }
-}
-
-test "of two cards with one prompt, only the changed one restarts" {
-  var deck = studied("The port is <80>.", "The port is <22>.")
-  edit_notes(edit deck, "The port is <80>.", "The port is <23>.")
-  expect summary(deck) == "1=80 2=23*"
 }
 
 test "two answers that trade places both restart" {
@@ -228,14 +108,8 @@ table Facts   | texts: Str {
   questions   | "Q: Who signs?\nA: @|Q: Who pays?\nA: @|Q: Who builds?\nA: @|Q: Who ships?\nA: @"
 }
 
-table Value | text: Str {
-  ohio      | "Ohio"
-  oregon    | "Oregon"
-  three     | "3"
-  five      | "5"
-}
-
 type FactIndex = Int where 0 <= it < 4
+
 data Fact { value: Value, is_in_b: Bool, is_reworded: Bool = false }
 
 fn Facts.notes(self, facts: [Fact], is_in_b: Bool) -> Text {
@@ -337,23 +211,6 @@ test "a deleted card that was never answered is forgotten" {
   edit_notes(edit deck, "We use <Go>.")
   edit_notes(edit deck, "")
   expect deck.cards.is_empty()
-}
-
-// Answers all that the day has room for, and returns the answers.
-fn study(edit deck: Deck, on: Int, grade: Grade = :good) -> ignorable Text {
-  deck.queue(day(on))
-    .map(id => {
-      shown = copy deck.cards[id]
-      expect deck.ask(id, day(on)) and deck.answer(id, shown, grade, day(on))
-      copy shown.mark.answer
-    })
-    .join(" ")
-}
-
-fn deck_of(text: Str, new_per_day: Size = 10) -> Deck {
-  var deck = Deck { new_per_day }
-  edit_notes(edit deck, text)
-  deck
 }
 
 test "blanks of one sentence are asked on different days" {
@@ -592,52 +449,6 @@ test "a card is reworded while another file gains a prompt that only it had" {
   expect summary(deck) == "1=8081 2=443*"
 }
 
-// What one edit may do to the sentence "The port is <80>.", in a.md or in b.md.
-table PortText | text: Str {
-  absent       | ""
-  as_it_was    | "The port is <80>."
-  reworded     | "The web port is <80>."
-  other_answer | "The port is <443>."
-  both         | "The web port is <80>. The port is <22>."
-}
-
-test "a card is only ever restarted in its own file" (edits: List<(PortText, PortText)>) {
-  var deck = studied("The port is <80>.")
-  for (a, b) in edits {
-    was = copy deck.cards[1].mark
-    edit_notes(edit deck, a.text, b.text)
-    now = deck.cards[1].mark
-    expect now.answer == was.answer or now.place.file == was.place.file
-  }
-}
-
-test "a card that's cut isn't restarted by a new one with its common prompt" {
-  var deck = studied("- Port: <8080>\n- Port: <443>")
-  if each(false, true) {
-    edit_notes(edit deck, "- Port: <443>", "Port: <2222>")
-  } else {
-    edit_notes(edit deck, "- Port: <443>")
-    edit_notes(edit deck, "- Port: <443>\n- Port: <2222>")
-  }
-
-  edit_notes(edit deck, "- Port: <443>\n- Port: <2222>", "Port: <8080>")
-  expect summary(deck) == "1=8080 2=443 3=2222*"
-}
-
-test "a card that's cut isn't restarted by its neighbor's new answer" {
-  var deck = studied("- Port: <8080>\n- Port: <443>")
-  edit_notes(edit deck, "- Port: <444>")
-  edit_notes(edit deck, "- Port: <444>", "Port: <8080>")
-  expect summary(deck) == "1=8080 3=444*"
-}
-
-test "cards with one prompt that all get new answers restart in the order of their lines" {
-  var deck = studied("- Port: <8080>\n- Port: <443>")
-  edit_notes(edit deck, "- Port: <443>\n- Port: <8080>")
-  edit_notes(edit deck, "- Port: <444>\n- Port: <8081>")
-  expect summary(deck) == "1=8081* 2=444*"
-}
-
 test "answers that shift between common prompts start again, whatever else is edited" {
   var deck = studied("- Main port: <81>\n- Spare port: <82>\n- Main port: <83>\n- Spare port: <84>")
   if each(false, true) { edit_notes(edit deck, "") }
@@ -652,57 +463,10 @@ test "answers that shift between common prompts start again, whatever else is ed
   for id in deck.in_reading_order()[..2] { expect deck.cards[id].progress == Progress {} }
 }
 
-test "a card's own new answer comes before a new sentence with its old one" {
-  var deck = studied("Staging runs in <Ohio>.")
-  edit_notes(edit deck, "Staging runs in <Oregon>. Production runs in <Ohio>.")
-  expect summary(deck) == "1=Oregon* 2=Ohio*"
-}
-
 test "a copy in another context is another card, whose sentence takes the same turn" {
   var deck = deck_of("# A\nOwner: <Ann>\n# B\nOwner: <Ann>\n# A\nOwner: <Ann>")
   expect summary(deck, :by_place) == "1=A:Ann* 2=B:Ann*"
   expect deck.queue(day(0)) == [1] and study(edit deck, 0) == "Ann" and deck.queue(day(1)) == [2]
-}
-
-// The ways to give a card the context @.
-table Part | text: Str {
-  heading  | "# @\nPort: <#>"
-  lead     | "@:\n- Port: <#>"
-  item     | "- @\n  - Port: <#>"
-  column   | "| @ |\n|-|\n| <#> |"
-}
-
-fn Part.with_ports(self, ports: [(Str, Int)]) -> Text {
-  ports.map(((name, port)) => @text.replace("@", name).replace("<#>", "<{port}>")).join("\n\n")
-}
-
-test "renaming any part of a context, or moving a card to another, keeps its history" {
-  part = each(Part.all)
-  var deck = studied(part.with_ports([("Staging", 80), ("Production", 443)]))
-  if each(false, true) { edit_notes(edit deck, "") }
-  edited = part.with_ports([("Live", 443), ("Test", 80)])
-  if each(false, true) { edit_notes(edit deck, edited) } else { edit_notes(edit deck, "", edited) }
-  expect summary(deck) == "1=80 2=443"
-}
-
-test "cards with one prompt and answer each stay with their renamed heading" {
-  (first, second) = each(
-    ("# Live\nOwner: <Ann>\nPort: <443>", "# Test\nOwner: <Ann>\nPort: <80>"),
-    ("# Ops\n## Production\nOwner: <Ann>", "## Staging\nOwner: <Ann>"),
-    ("# Production hosts\nOwner: <Ann>", "# Staging hosts\nOwner: <Ann>"),
-    ("# Production\nThe owner is <Ann>", "# Staging\nThe owner is <Ann>"),
-  )
-  var deck = studied("# Staging\nOwner: <Ann>\nPort: <80>\n# Production\nOwner: <Ann>\nPort: <443>")
-  is_staging_cut = each(false, true)
-  edit_notes(edit deck, if is_staging_cut { first } else { "{first}\n{second}" })
-  owners = deck.in_reading_order().filter(id => deck.cards[id].mark.answer == "Ann")
-  expect owners == [3, 1][..if is_staging_cut { 1 } else { 2 }]
-}
-
-test "with no other clue, cards with one prompt and answer keep their files and their order" {
-  var deck = studied("# A\nx <1>\n# B\nx <1>", "# C\nx <1>\n# D\nx <1>")
-  edit_notes(edit deck, "# E\nx <1>\n# F\nx <1>\n# G\nx <1>", "# H\nx <1>\n# I\nx <1>")
-  expect summary(deck, :by_place) == "1=E:1 2=F:1 5=G:1* 3=H:1 4=I:1"
 }
 
 test "of a card that was saved with no context, the first copy keeps the history" {
@@ -718,44 +482,6 @@ test "answers that trade contexts, or shift between them, restart where they sta
   first = each(443, 22)
   edit_notes(edit deck, part.with_ports([(each("Production", "Live"), 80), ("Staging", first)]))
   expect summary(deck) == "1={first}* 2=80*"
-}
-
-test "a prompt that turns up in another context with another answer is a new card" {
-  part = each(Part.all)
-  staging = part.with_ports([("Staging", 80)])
-  var deck = studied(staging)
-  if each(false, true) { edit_notes(edit deck, "") }
-
-  // The context is still there, though it has no marks.
-  emptied = staging.replace("<80>", "unknown")
-  edit_notes(edit deck, "{emptied}\n\n{part.with_ports([("Production", 443)])}")
-  expect summary(deck) == "2=443*"
-  edit_notes(edit deck, part.with_ports([("Production", 443)]), staging)
-  expect summary(deck) == "1=80 2=443*"
-}
-
-test "a new answer in another context restarts a card whose own context has left the file" {
-  var deck = studied("# Staging\nPort: <80>")
-  if each(false, true) { edit_notes(edit deck, "") }
-  edit_notes(edit deck, "# Test\nPort: <81>", each("", "# Staging"))
-  expect summary(deck, :by_place) == "1=Test:81*"
-  edit_notes(edit deck, "", "# Test\nPort: <82>")
-  expect summary(deck, :by_place) == "2=Test:82*"
-}
-
-test "a card's neighbors show which of several new answers is its own" {
-  var deck = studied("# Staging\nPort: <80>\n# Production\nPort: <443>\nAsk <Ann>")
-  edit_notes(
-    edit deck,
-    "{each("", "# A\nPort: <1>\n# B\nPort: <2>\n")}# Live\nPort: <444>\nAsk <Ann>",
-  )
-  expect summary(deck, :by_place).ends_with("2=Live:444* 3=Live:Ann")
-}
-
-test "a card is moved out of a context as its neighbor there gets a new answer" {
-  var deck = studied("# A\n- Port: <80>\n- Port: <443>")
-  edit_notes(edit deck, "# B\n- Port: <80>\n# A\n- Port: <444>")
-  expect summary(deck, :by_place) == "1=B:80 2=A:444*"
 }
 
 test "a card that was saved with no context restarts in its own file" {
@@ -796,19 +522,6 @@ test "cells that trade places in a row restart under their headers" {
   expect summary(deck, :by_place) == "1=Timeout:2* 2=Retries:30*"
 }
 
-test "cards with different prompts can change places, and keep their histories" {
-  var deck = studied("# Staging hosts\nPort: <80>\n# Production hosts\nOwner: <Ann>")
-  edit_notes(edit deck, "# Staging hosts\nOwner: <Ann>\n# Production hosts\nPort: <80>")
-  expect summary(deck) == "1=80 2=Ann"
-}
-
-// The port under each of four headings. Answers repeat, so some cards are each other's twins.
-fn hosts(top: Str, names: [Str], ports: [Value], is_reversed: Bool = false) -> Text {
-  var sections = List.filled_by(4, at => "## {names[at]}\nPort: <{ports[at].text}>\n")
-  if is_reversed { sections.reverse() }
-  "# {top}\n{sections.join("")}"
-}
-
 test "whatever becomes of the answers under renamed headings, each card stays with its own" (
   before: [Value; 4],
   after: [Value; 4],
@@ -822,19 +535,6 @@ test "whatever becomes of the answers under renamed headings, each card stays wi
     expect (card.mark.context else []).last() == names[id - 1] and card.is_in_notes
     expect (card.progress.state is :new) == (before[id - 1] != after[id - 1])
   }
-}
-
-test "renaming any of the headings keeps every history under its own" (
-  ports: [Value; 4],
-  renamed: [Bool; 4],
-  is_moved: Bool,
-) {
-  (old_names, new_names) = (["Staging", "Production", "Testing", "Canary"], ["W", "X", "Y", "Z"])
-  var deck = studied(hosts("Pay", old_names, ports))
-  names = List.filled_by(4, at => if renamed[at] { new_names[at] } else { old_names[at] })
-  edited = hosts(each("Pay", "Billing"), names, ports)
-  changes = if is_moved { edit_notes(edit deck, "", edited) } else { edit_notes(edit deck, edited) }
-  expect changes == Changes {} and deck.in_reading_order() == [1, 2, 3, 4]
 }
 
 test "a copy that hasn't been answered takes the history of its deleted original" {
@@ -936,81 +636,6 @@ test "a list that's answered after midnight has had its turn, whoever took the s
   expect deck.answer(1, copy deck.cards[1], :good, day(1)) and deck.queue(day(1)) == [3]
 }
 
-fn steps(names: Str, heading: Str = "Release") -> Text {
-  var text = "# {heading}\n"
-  for index, name in names.words().list() { text.add("{index + 1}. <{name}>\n") }
-  text
-}
-
-// What an edit does to one item of a list.
-type ItemEdit = keep | cut | add | change
-
-test "adding, cutting and reordering a list's items keeps the others' histories" (
-  items: List<(ItemEdit, u8)>,
-  is_moved: Bool,
-) {
-  // Numbers are the answers that have the least else to go on.
-  numbered = List.filled_by(min(items.size, 8), at => (at, items[at].0, items[at].1))
-  before = numbered.filter(it => it.1 != :add).map(it => "{it.0}")
-  after = numbered.filter(it => it.1 != :cut).sorted_by(it => it.2).map(it => "{it.0}")
-  var deck = studied(steps(before.join(" ")))
-  was = copy deck.cards
-  edited = steps(after.join(" "), each("Release", "Ship"))
-  if is_moved { edit_notes(edit deck, "", edited) } else { edit_notes(edit deck, edited) }
-  for id, card in was {
-    if after.has(card.mark.answer) {
-      expect deck.cards[id].mark.answer == card.mark.answer and deck.cards[id].is_in_notes
-      expect deck.cards[id].progress == card.progress
-    }
-  }
-
-  expect deck.queue(day(0)).size == min(after.count(it => not before.has(it)), 1)
-}
-
-test "changing any of a list's answers restarts just those cards" (changed: [Bool; 5]) {
-  var deck = studied(steps("a b c d e"))
-  names = List.filled_by(5, at => if changed[at] { "new{at}" } else { "abcde"[at..at + 1] })
-  heading = if changed.all(it => it) { "Release" } else { each("Release", "Ship") }
-  expect edit_notes(edit deck, steps(names.join(" "), heading)).restarted == changed.count(it => it)
-  expect deck.in_reading_order() == [1, 2, 3, 4, 5]
-  for id, card in deck.cards { expect (card.progress.state is :new) == changed[id - 1] }
-}
-
-test "an item's neighbors tell a new answer from a new item" {
-  (edited, expected) = each(
-    ("n a x c", "1=a 2=x* 3=c 4=n*"),
-    ("a x n c", "1=a 2=x* 3=c 4=n*"),
-    ("c a x", "1=a 2=x* 3=c"),
-    ("x c a", "1=a 2=x* 3=c"),
-    ("a c n", "1=a 3=c 4=n*"),
-    ("a x", "1=a 4=x*"),
-    ("n x", "4=n* 5=x*"),
-  )
-  var deck = studied(steps("a b c"))
-  edit_notes(edit deck, steps(edited))
-  expect summary(deck) == expected
-}
-
-test "an item that's cut can be pasted into any list later" {
-  var deck = studied(steps("a b c") + steps("d e", "Undo"))
-  edit_notes(edit deck, steps("a c") + steps("d e", "Undo"))
-  edit_notes(
-    edit deck,
-    each(steps("c b a") + steps("d e", "Undo"), steps("a c") + steps("d b e", "Undo")),
-  )
-  expect summary(deck) == "1=a 2=b 3=c 4=d 5=e"
-}
-
-test "items with one answer each keep their own history" {
-  var deck = studied(steps("test build test"))
-  edit_notes(edit deck, steps("build test"))
-  expect deck.in_reading_order() == [2, 3]
-
-  var two_lists = studied("{steps("test a")}\nOr.\n- <b>\n- <test>")
-  edit_notes(edit two_lists, "# Release\n- <test>\n- <b>\n\nOr.\n1. <a>\n2. <test>")
-  expect two_lists.in_reading_order() == [4, 3, 2, 1]
-}
-
 test "a list that's copied as it's edited stays where it was, until it's deleted" {
   var deck = studied(steps("a b"))
   edit_notes(edit deck, steps("a b", "Copy") + steps("a b c"))
@@ -1038,15 +663,6 @@ test "whatever answers trade contexts, the blanks beside them stay with their he
 
   expect summary(deck) == "1=db2* 2=80 3=db1* 4={ports.1}"
     and deck.in_reading_order() == [1, 2, 3, 4]
-}
-
-test "a sentence that's moved keeps its histories, though one like it takes its place" {
-  var deck = studied("# A\n<Billing> is owned by <Ann>, in <Ohio>.")
-  edit_notes(
-    edit deck,
-    "# A\n<Search> is owned by <Ann>, in <Iowa>.\n# B\n<Billing> is owned by <Ann>, in <Ohio>.",
-  )
-  expect summary(deck, :by_place).ends_with("1=B:Billing 2=B:Ann 3=B:Ohio")
 }
 
 test "a card that left before contexts were saved doesn't take a renamed card's place" {
@@ -1287,6 +903,7 @@ test "cells keep their histories when their columns trade places, headers and al
 }
 
 const headers = ["Owner", "Backup", "Tester"]
+
 type Column = Int where 0 <= it < 3
 
 // A table whose rows start with a name. `order` lists its other columns.
@@ -1355,32 +972,6 @@ test "cells that no header tells apart start again when they trade places" {
   var deck = studied("{above}| web | <Ann> | <Bob> |")
   edit_notes(edit deck, "{above}| web | <Bob> | <Ann> |{each("", " 2027 |")}")
   expect summary(deck) == "3=Bob* 4=Ann*"
-}
-
-// What may follow a box. @ is its answer.
-table Task | text: Str {
-  lone     | "<@>"
-  label    | "Port: <@>"
-  signs    | "→ <@>"
-  nested   | "Host\n  - Port: <@>"
-}
-
-test "ticking and unticking keeps every history" (tasks: List<(Task, Bool, Bool)>) {
-  var before = "Tasks:", after = "Tasks:"
-  for index, (task, was_ticked, is_ticked) in tasks {
-    text = task.text.replace("@", "{if task == :lone { index % 2 } else { index }}")
-    before.add("\n- [{if was_ticked { "x" } else { " " }}] {text}")
-    after.add("\n- [{if is_ticked { "X" } else { " " }}] {text}")
-  }
-
-  var deck = studied(before)
-  was = copy deck.cards
-  edit_notes(edit deck, after)
-  expect deck.cards.size == was.size
-  for id, card in deck.cards {
-    expect card.is_in_notes and card.mark.place == was[id].mark.place
-    expect card.progress == was[id].progress
-  }
 }
 
 test "ticking frees no other item that day, and an item's new answer still restarts it" {
