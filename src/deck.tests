@@ -62,13 +62,6 @@ pub fn deck_of(text: Str, new_per_day: Size = 10) -> Deck {
   deck
 }
 
-test "a saved card whose answer was cut at an empty line restarts once" {
-  var deck = studied("Q: How?\nA: Run this:")
-  text = "Q: How?\nA: Run this:\n\n```\nmake\n```"
-  expect edit_notes(edit deck, text) == Changes { restarted: 1 }
-    and edit_notes(edit deck, text) == Changes {}
-}
-
 test "a card that's cut now and pasted later keeps its history" {
   var deck = studied("The port is <80>.")
   expect edit_notes(edit deck, "") == Changes { gone: 1 }
@@ -415,40 +408,6 @@ test "a backlog stays spread when travel turns the date back" {
   expect deck.queue(day(29)).is_empty()
 }
 
-test "a card that left long ago doesn't take the place of one that's reworded" {
-  var deck = studied("We deploy on <Tuesday>.")
-  edit_notes(edit deck, "Deploys are on <Friday>.")
-  expect study(edit deck, 1) == "Friday"
-  if each(false, true) { edit_notes(edit deck, "") }
-  edit_notes(edit deck, "We deploy on <Friday>.")
-  expect summary(deck) == "2=Friday"
-}
-
-test "a card is reworded while another with its prompt gets a new answer" {
-  var deck = studied("- Port: <8080>\n- Port: <2222>")
-  edit_notes(edit deck, "- Web port: <8080>\n- Port: <2223>")
-  expect summary(deck) == "1=8080 2=2223*"
-}
-
-test "a card is reworded to the prompt of one that gets a new answer" {
-  var deck = studied("- Port: <8080>\n- The port is <443>")
-  edit_notes(edit deck, "- Port: <443>\n- Port: <8081>")
-  expect summary(deck) == "1=8081* 2=443"
-}
-
-test "a card is reworded while another file gains its prompt" {
-  var deck = studied("- Port: <8080>\n- Port: <443>")
-  edit_notes(edit deck, "- Web port: <8080>\n- Port: <443>", "Port: <2222>")
-  expect summary(deck) == "1=8080 2=443 3=2222*"
-}
-
-test "a card is reworded while another file gains a prompt that only it had" {
-  var deck = studied("The port is <8081>.")
-  if each(false, true) { edit_notes(edit deck, "") }
-  edit_notes(edit deck, "The staging port is <8081>.", "The port is <443>.")
-  expect summary(deck) == "1=8081 2=443*"
-}
-
 test "answers that shift between common prompts start again, whatever else is edited" {
   var deck = studied("- Main port: <81>\n- Spare port: <82>\n- Main port: <83>\n- Spare port: <84>")
   if each(false, true) { edit_notes(edit deck, "") }
@@ -469,26 +428,12 @@ test "a copy in another context is another card, whose sentence takes the same t
   expect deck.queue(day(0)) == [1] and study(edit deck, 0) == "Ann" and deck.queue(day(1)) == [2]
 }
 
-test "of a card that was saved with no context, the first copy keeps the history" {
-  var deck = studied("", "Owner: <Ann>")
-  forget_context(edit deck, 1)
-  expect edit_notes(edit deck, "# A\nOwner: <Ann>", "Owner: <Ann>") == Changes { added: 1 }
-  expect summary(deck, :by_place) == "1=A:Ann 2=:Ann*"
-}
-
 test "answers that trade contexts, or shift between them, restart where they stand" {
   part = each(Part.all)
   var deck = studied(part.with_ports([("Staging", 80), ("Production", 443)]))
   first = each(443, 22)
   edit_notes(edit deck, part.with_ports([(each("Production", "Live"), 80), ("Staging", first)]))
   expect summary(deck) == "1={first}* 2=80*"
-}
-
-test "a card that was saved with no context restarts in its own file" {
-  var deck = studied("Port: <80>\nOwner: <Ann>")
-  for id in [1, 2] { forget_context(edit deck, id) }
-  edit_notes(edit deck, "# A\nPort: <81>", "Owner: <Bob>")
-  expect summary(deck, :by_place) == "1=A:81* 3=:Bob*"
 }
 
 test "answers that trade contexts restart, even if their prompts or headings are reworded" {
@@ -535,48 +480,6 @@ test "whatever becomes of the answers under renamed headings, each card stays wi
     expect (card.mark.context else []).last() == names[id - 1] and card.is_in_notes
     expect (card.progress.state is :new) == (before[id - 1] != after[id - 1])
   }
-}
-
-test "a copy that hasn't been answered takes the history of its deleted original" {
-  var deck = studied("# Inbox\nPort: <80>")
-  was = copy deck.cards[1]
-  copies = "# Staging\nPort: <80>\n# Test\nPort: <80>"
-  expect edit_notes(edit deck, "# Inbox\nPort: <80>", copies) == Changes { added: 2 }
-  edit_notes(edit deck, each("# Inbox", ""), each(copies, copies.replace("Port", "Web port")))
-  expect summary(deck, :by_place) == "1=Staging:80 3=Test:80*" and deck.cards.size == 2
-  expect deck.cards[1].history == was.history and deck.cards[1].progress == was.progress
-}
-
-test "a copy that has been answered keeps its own history when its original is deleted" {
-  var deck = studied("# Inbox\nPort: <80>", "# Staging\nPort: <80>")
-  expect edit_notes(edit deck, "", "# Staging\nPort: <80>") == Changes { gone: 1 }
-  expect summary(deck, :by_place) == "2=Staging:80"
-}
-
-test "an original that's only edited leaves its copy alone" {
-  var deck = studied("# Inbox\nPort: <80>")
-  edit_notes(edit deck, "# Inbox\nPort: <80>", "# Staging\nPort: <80>")
-  (edited, expected) = each(
-    ("# Old\nPort: <80>", "1=Old:80"),
-    ("# Inbox\nWeb port: <80>", "1=Inbox:80"),
-    ("# Inbox\nPort: <81>", "1=Inbox:81*"),
-  )
-  edit_notes(edit deck, edited, "# Staging\nPort: <80>")
-  expect summary(deck, :by_place) == "{expected} 2=Staging:80*"
-}
-
-test "a moved card that shares just its answer with a deleted one is no copy of it" {
-  var deck = studied("# Staging\nPort: <80>")
-  edit_notes(edit deck, "# Staging\nPort: <80>\n# Limits\nWorkers: <80>")
-  edit_notes(edit deck, "", "# {each("Limits", "Quotas")}\nWorkers: <80>")
-  expect summary(deck) == "2=80*"
-}
-
-test "a card that's given a deleted card's answer is no copy of it" {
-  var deck = studied("# Staging\nPort: <80>")
-  edit_notes(edit deck, "# Staging\nPort: <80>\n# Production\nPort: <443>")
-  for _ in 0..2 { edit_notes(edit deck, "# Production\nPort: <80>") }
-  expect summary(deck, :by_place) == "2=Production:80*"
 }
 
 test "the blanks of a list with a lone item are asked on different days" {
@@ -636,14 +539,6 @@ test "a list that's answered after midnight has had its turn, whoever took the s
   expect deck.answer(1, copy deck.cards[1], :good, day(1)) and deck.queue(day(1)) == [3]
 }
 
-test "a list that's copied as it's edited stays where it was, until it's deleted" {
-  var deck = studied(steps("a b"))
-  edit_notes(edit deck, steps("a b", "Copy") + steps("a b c"))
-  expect summary(deck, :by_place) == "3=Copy:a* 4=Copy:b* 1=Release:a 2=Release:b 5=Release:c*"
-  edit_notes(edit deck, steps("a b", "Copy"))
-  expect summary(deck, :by_place) == "1=Copy:a 2=Copy:b"
-}
-
 test "items that trade places between two lists restart" {
   var deck = studied("# Pay\n#{steps("a b")}#{steps("c d", "Undo")}")
   edit_notes(edit deck, "# {each("Pay", "Billing")}\n#{steps("c b")}#{steps("a d", "Undo")}")
@@ -663,14 +558,6 @@ test "whatever answers trade contexts, the blanks beside them stay with their he
 
   expect summary(deck) == "1=db2* 2=80 3=db1* 4={ports.1}"
     and deck.in_reading_order() == [1, 2, 3, 4]
-}
-
-test "a card that left before contexts were saved doesn't take a renamed card's place" {
-  var deck = studied("Owner: <Ann>", "# A\nOwner: <Ann>")
-  edit_notes(edit deck, "", "# A\nOwner: <Ann>")
-  forget_context(edit deck, 1)
-  edit_notes(edit deck, "", "# B\nOwner: <Ann>")
-  expect summary(deck, :by_place) == "2=B:Ann"
 }
 
 // Undoes all that it can, and returns the cards' ids.

@@ -1,3 +1,4 @@
+import ../deck { edit_notes, studied, study, summary }
 import ../helpers { marks_in, notes_in }
 import ../pairing { pair }
 
@@ -66,4 +67,38 @@ test "blanks that trade roles start again, but a list can be reordered" {
 
 test "a card with a new wording and a new answer is another card" {
   expect followed("We deploy on <Tuesday>.", "Deploys are on <Friday>.") == ""
+}
+
+test "a card that left long ago doesn't take the place of one that's reworded" {
+  var deck = studied("We deploy on <Tuesday>.")
+  edit_notes(edit deck, "Deploys are on <Friday>.")
+  expect study(edit deck, 1) == "Friday"
+  if each(false, true) { edit_notes(edit deck, "") }
+  edit_notes(edit deck, "We deploy on <Friday>.")
+  expect summary(deck) == "2=Friday"
+}
+
+test "a card is reworded while another with its prompt gets a new answer" {
+  var deck = studied("- Port: <8080>\n- Port: <2222>")
+  edit_notes(edit deck, "- Web port: <8080>\n- Port: <2223>")
+  expect summary(deck) == "1=8080 2=2223*"
+}
+
+test "a card is reworded to the prompt of one that gets a new answer" {
+  var deck = studied("- Port: <8080>\n- The port is <443>")
+  edit_notes(edit deck, "- Port: <443>\n- Port: <8081>")
+  expect summary(deck) == "1=8081* 2=443"
+}
+
+test "a card is reworded while another file gains its prompt" {
+  var deck = studied("- Port: <8080>\n- Port: <443>")
+  edit_notes(edit deck, "- Web port: <8080>\n- Port: <443>", "Port: <2222>")
+  expect summary(deck) == "1=8080 2=443 3=2222*"
+}
+
+test "a card is reworded while another file gains a prompt that only it had" {
+  var deck = studied("The port is <8081>.")
+  if each(false, true) { edit_notes(edit deck, "") }
+  edit_notes(edit deck, "The staging port is <8081>.", "The port is <443>.")
+  expect summary(deck) == "1=8081 2=443*"
 }
