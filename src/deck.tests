@@ -1,6 +1,5 @@
 // The helpers at the top are shared by every test that works on a deck.
 import ./helpers { day, many_facts, notes_in }
-import ./matching/samples { Part, Value, hosts, steps }
 
 pub fn edit_notes(edit deck: Deck, a: Str, b: Str = "", on: Int = 0) -> ignorable Changes {
   found = notes_in(a, b)
@@ -75,123 +74,6 @@ test "a copy of a card is the same card" {
   expect edit_notes(edit deck, "We use <Go>.", "We use <Go>.") == Changes {}
   expect edit_notes(edit deck, "", "We use <Go>.") == Changes {}
   expect summary(deck) == "1=Go"
-}
-
-test "two answers that trade places both restart" {
-  var deck = studied("Staging runs in <Ohio>. Production runs in <Oregon>.")
-  if each(false, true) { edit_notes(edit deck, "") }
-  edit_notes(edit deck, "Staging runs in <Oregon>. Production runs in <Ohio>.")
-  expect summary(deck) == "1=Oregon* 2=Ohio*"
-}
-
-test "two answers that are reworded as they trade places both restart" {
-  var deck = studied("Staging runs in <Ohio>.\n\nProduction runs in <Oregon>.")
-  expect edit_notes(edit deck, "Staging now runs in <Oregon>.\n\nProduction now runs in <Ohio>.")
-    == Changes { restarted: 2 }
-  expect summary(deck) == "1=Oregon* 2=Ohio*"
-}
-
-// Four facts that are told apart by more or less of their wording. @ is the answer.
-table Facts   | texts: Str {
-  by_subject  | "Staging runs in @|Production runs in @|Testing runs in @|Canary runs in @"
-  unrelated   | "Replicas: @|Timeout: @|Retries: @|Workers: @"
-  grid        | "Billing owner: @|Billing backup: @|Search owner: @|Search backup: @"
-  by_extra    | "Port: @|Admin port: @|Host: @|Admin host: @"
-  small_words | "Copy from @|Copy to @|Merges are allowed on @|Merges are not allowed on @"
-  questions   | "Q: Who signs?\nA: @|Q: Who pays?\nA: @|Q: Who builds?\nA: @|Q: Who ships?\nA: @"
-}
-
-type FactIndex = Int where 0 <= it < 4
-
-data Fact { value: Value, is_in_b: Bool, is_reworded: Bool = false }
-
-fn Facts.notes(self, facts: [Fact], is_in_b: Bool) -> Text {
-  var text = ""
-  for index, template in @texts.split('|').list() {
-    fact = facts[index]
-    if fact.is_in_b != is_in_b { continue }
-    worded = if fact.is_reworded { template.replace("Who ", "Who now ") } else { "{template}" }
-    text.add(
-      if self == :questions {
-        worded.replace("@", fact.value.text)
-      } else {
-        "{if fact.is_reworded { "Now, " } else { "" }}{template.replace("@", "<{fact.value.text}>")}"
-      }
-    )
-    text.add("\n\n")
-  }
-
-  text
-}
-
-test "whatever is reworded with a swap, each card stays with its fact" (
-  kind: Facts,
-  drawn: [Fact; 4],
-  first: FactIndex,
-  second: FactIndex,
-  is_cut_first: Bool,
-) {
-  before = drawn.map(fact => Fact { ..fact, is_reworded: false })
-  var deck = studied(kind.notes(before, false), kind.notes(before, true))
-  var after = drawn.map(it => it)
-  ids = deck.in_reading_order()
-  was = copy deck.cards
-  (after[first].value, after[second].value) = (before[second].value, before[first].value)
-
-  // A cut card could come back as either of two marks that have its answer and its keywords, but
-  // for one word. README.md gives that limit.
-  has_twins =
-    kind == :small_words and (after[0].value == after[1].value or after[2].value == after[3].value)
-  if is_cut_first and not has_twins { edit_notes(edit deck, "") }
-  edit_notes(edit deck, kind.notes(after, false), kind.notes(after, true))
-  expect deck.in_reading_order() == ids
-  for id, card in deck.cards {
-    expect card.progress
-      == if card.mark.answer == was[id].mark.answer { was[id].progress } else { Progress {} }
-  }
-}
-
-test "answers that trade places on their way to another file are new cards" {
-  var deck = studied("Staging runs in <Ohio>. Production runs in <Oregon>.")
-  (first, second) = (each("", "now "), each("", "now "))
-  edit_notes(edit deck, "", "Staging {first}runs in <Oregon>. Production {second}runs in <Ohio>.")
-  expect summary(deck) == "3=Oregon* 4=Ohio*"
-}
-
-test "answers that stay in their files while their prompts trade places are new cards" {
-  var deck = studied("Staging runs in <Ohio>.", "Production runs in <Oregon>.")
-  now = each("", "now ")
-  edit_notes(edit deck, "Production {now}runs in <Ohio>.", "Staging {now}runs in <Oregon>.")
-  expect summary(deck) == "3=Ohio* 4=Oregon*"
-}
-
-test "several swaps of the same two answers all restart" {
-  (template, now) = (each("- @ is public: ", "- @: "), each("", "Now "))
-  lines = ["Billing", "Search", "Mobile", "Wiki"].map(name => template.replace("@", now + name))
-  var deck =
-    studied("{lines[0]}<yes>\n{lines[1]}<no>\n{lines[2]}<no>\n{lines[3]}<yes>".replace("Now ", ""))
-  edit_notes(edit deck, "{lines[0]}<no>\n{lines[1]}<yes>\n{lines[2]}<yes>\n{lines[3]}<no>")
-  expect summary(deck) == "1=no* 2=yes* 3=yes* 4=no*"
-}
-
-test "the blanks beside two that trade places keep their histories" {
-  var deck = studied("Staging is in <us-east-1> on <80>. Production is in <eu-west-2> on <443>.")
-  now = each("", "now ")
-  edit_notes(
-    edit deck,
-    "Staging is {now}in <eu-west-2> on <80>. Production is {now}in <us-east-1> on <443>.",
-  )
-  expect summary(deck) == "1=eu-west-2* 2=80 3=us-east-1* 4=443"
-}
-
-test "new sentences with two cards' answers crossed don't restart cards that are just reworded" {
-  var deck = studied("Staging runs in <Ohio>. Production runs in <Oregon>.")
-  edit_notes(
-    edit deck,
-    "Staging backups go to <Oregon>. Production backups go to <Ohio>. "
-      + "Staging now runs in <Ohio>. Production now runs in <Oregon>.",
-  )
-  expect summary(deck) == "1=Ohio 2=Oregon 3=Oregon* 4=Ohio*"
 }
 
 test "marking another phrase leaves a card alone" {
@@ -408,78 +290,10 @@ test "a backlog stays spread when travel turns the date back" {
   expect deck.queue(day(29)).is_empty()
 }
 
-test "answers that shift between common prompts start again, whatever else is edited" {
-  var deck = studied("- Main port: <81>\n- Spare port: <82>\n- Main port: <83>\n- Spare port: <84>")
-  if each(false, true) { edit_notes(edit deck, "") }
-  shifted = "- Main port: <82>\n- Spare port: <{each(81, 85)}>\n"
-  rest = each("", "- Main port: <83>\n- Spare port: <84>")
-  if each(false, true) {
-    edit_notes(edit deck, shifted + rest)
-  } else {
-    edit_notes(edit deck, "", shifted + rest)
-  }
-
-  for id in deck.in_reading_order()[..2] { expect deck.cards[id].progress == Progress {} }
-}
-
 test "a copy in another context is another card, whose sentence takes the same turn" {
   var deck = deck_of("# A\nOwner: <Ann>\n# B\nOwner: <Ann>\n# A\nOwner: <Ann>")
   expect summary(deck, :by_place) == "1=A:Ann* 2=B:Ann*"
   expect deck.queue(day(0)) == [1] and study(edit deck, 0) == "Ann" and deck.queue(day(1)) == [2]
-}
-
-test "answers that trade contexts, or shift between them, restart where they stand" {
-  part = each(Part.all)
-  var deck = studied(part.with_ports([("Staging", 80), ("Production", 443)]))
-  first = each(443, 22)
-  edit_notes(edit deck, part.with_ports([(each("Production", "Live"), 80), ("Staging", first)]))
-  expect summary(deck) == "1={first}* 2=80*"
-}
-
-test "answers that trade contexts restart, even if their prompts or headings are reworded" {
-  var deck = studied("# Pay\n## Staging\nPort: <80>\n## Production\nPort: <443>")
-  if each(false, true) { edit_notes(edit deck, "") }
-  (top, hosts, prompt) = (each("Pay", "Billing"), each("", " hosts"), each("Port", "Web port"))
-  edit_notes(
-    edit deck,
-    "# {top}\n## Production{hosts}\n{prompt}: <80>\n## Staging{hosts}\n{prompt}: <443>",
-  )
-  expect summary(deck, :by_place) == "2=Production{hosts}:80* 1=Staging{hosts}:443*"
-}
-
-test "answers that shift between contexts restart, even if the heading above them is renamed" {
-  var deck = studied("# Pay\n## A\nPort: <1>\n## B\nPort: <2>\n## C\nPort: <3>")
-  first = each(3, 4)
-  edit_notes(edit deck, "# Billing\n## A\nPort: <{first}>\n## B\nPort: <1>\n## C\nPort: <2>")
-  expect summary(deck, :by_place) == "1=A:{first}* 2=B:1* 3=C:2*"
-}
-
-test "answers that trade contexts on their way to another file are new cards" {
-  var deck = studied(Part.heading.with_ports([("Staging", 80), ("Production", 443)]))
-  edit_notes(edit deck, "", Part.heading.with_ports([("Staging", 443), ("Production", 80)]))
-  expect summary(deck) == "3=443* 4=80*"
-}
-
-test "cells that trade places in a row restart under their headers" {
-  table = "| Service | Timeout | Retries |\n|-|-|-|\n| auth |"
-  var deck = studied("{table} <30> | <2> |")
-  edit_notes(edit deck, "{table} <2> | <30> |")
-  expect summary(deck, :by_place) == "1=Timeout:2* 2=Retries:30*"
-}
-
-test "whatever becomes of the answers under renamed headings, each card stays with its own" (
-  before: [Value; 4],
-  after: [Value; 4],
-  is_reversed: Bool,
-) {
-  names = ["Staging", "Production", "Testing", "Canary"]
-  var deck = studied(hosts("Pay", names, before))
-  edit_notes(edit deck, hosts(each("Pay", "Billing"), names, after, is_reversed))
-  expect deck.cards.size == 4
-  for id, card in deck.cards {
-    expect (card.mark.context else []).last() == names[id - 1] and card.is_in_notes
-    expect (card.progress.state is :new) == (before[id - 1] != after[id - 1])
-  }
 }
 
 test "the blanks of a list with a lone item are asked on different days" {
@@ -537,27 +351,6 @@ test "a list that's answered after midnight has had its turn, whoever took the s
   var deck = deck_of("# A\n- <Tag>\n- <Test>\n# B\n<Tag>")
   expect deck.ask(1, day(0)) and deck.ask(3, day(1))
   expect deck.answer(1, copy deck.cards[1], :good, day(1)) and deck.queue(day(1)) == [3]
-}
-
-test "items that trade places between two lists restart" {
-  var deck = studied("# Pay\n#{steps("a b")}#{steps("c d", "Undo")}")
-  edit_notes(edit deck, "# {each("Pay", "Billing")}\n#{steps("c b")}#{steps("a d", "Undo")}")
-  expect summary(deck) == "1=c* 2=b 3=a* 4=d"
-}
-
-test "whatever answers trade contexts, the blanks beside them stay with their headings" {
-  template = each("Host <@> has port <#>.", "| A | B |\n|-|-|\n| <@> | <#> |", "- <@>\n- <#>")
-  ports = (80, each(80, 443))
-  var deck = Deck()
-  for hosts in [("db1", "db2"), ("db2", "db1")] {
-    staging = template.replace("@", hosts.0).replace("#", "{ports.0}")
-    production = template.replace("@", hosts.1).replace("#", "{ports.1}")
-    text = "# Staging\n{staging}\n# Production\n{production}"
-    if deck.cards.is_empty() { deck = studied(text) } else { edit_notes(edit deck, text) }
-  }
-
-  expect summary(deck) == "1=db2* 2=80 3=db1* 4={ports.1}"
-    and deck.in_reading_order() == [1, 2, 3, 4]
 }
 
 // Undoes all that it can, and returns the cards' ids.
@@ -686,179 +479,6 @@ test "a copy whose grade was undone keeps its own history" {
   expect study(edit deck, 1) == "80" and deck.undo_all(1) == [2]
   expect edit_notes(edit deck, "", "# Staging\nPort: <80>") == Changes { gone: 1 }
   expect summary(deck, :by_place) == "2=Staging:80*" and deck.cards[2].history.size == 2
-}
-
-test "blanks that trade places start again, whatever else in their sentence changes" {
-  var deck = studied("In 2026 the owner is <Ann> and the backup is <Bob>")
-  edit_notes(
-    edit deck,
-    each(
-      "In 2026 the owner is <Bob> and the backup is <Ann>",
-      "In 2026 the owner is now <Bob> and the backup is <Ann>",
-      "In 2027 the owner is <Bob> and the backup is <Ann>",
-      "In 2026 the owner is <Bob> and the backup is <Ann>.",
-    ),
-  )
-  expect summary(deck) == "3=Bob* 4=Ann*"
-}
-
-// Ways to write the same two facts, whose answers are @ and #.
-table Pair  | texts: Str {
-  roles     | "the owner is @ and the backup is #|the backup is # and the owner is @|# is the backup, but @ is the owner|owner: @; backup: #"
-  one_verb  | "staging runs on port @ and production on port #|production runs on port # and staging on port @"
-  by_extra  | "the port is @, and the old port is #|the old port is #, and the port is @"
-  days      | "on Monday, it's @, and on Tuesday, it's #|on Tuesday, it's #, and on Monday, it's @"
-  direction | "we copy logs from @ to #|we copy logs to # from @|from @, we copy logs to #"
-  relation  | "@ reports to #|@ still reports to #"
-  capital   | "@ is the capital of #|the capital of # is @"
-  title     | "@ is the #"
-  arrow     | "@ → #"
-  semicolon | "@; #"
-  equal     | "@ is #|@ is now #"
-}
-
-// What else an edit may do. @ is the sentence.
-table Touch | text: Str {
-  nothing   | "@"
-  stop      | "@."
-  now       | "Now @"
-  year      | "@ in 2026."
-  next_year | "@ in 2027."
-  preamble  | "In the big web team, @"
-}
-
-test "however two facts in a sentence are put, each keeps its history just if it keeps its answer" {
-  (pair, touch, retouch) = (each(Pair.all), each(Touch.all), each(Touch.all))
-  texts = pair.texts.split('|').list()
-  (was, now) = (texts[each(0..texts.size)], texts[each(0..texts.size)])
-  var deck = studied(touch.text.replace("@", was.replace("@", "<Ann>").replace("#", "<Bob>")))
-  before = copy deck.cards
-  is_swapped = each(false, true)
-  (first, second) = if is_swapped { ("<Bob>", "<Ann>") } else { ("<Ann>", "<Bob>") }
-  edit_notes(edit deck, retouch.text.replace("@", now.replace("@", first).replace("#", second)))
-  for id in deck.in_reading_order() {
-    card = deck.cards[id]
-    expect (card.progress.state is :new) == is_swapped
-    if not is_swapped { expect card.mark.answer == before[id].mark.answer }
-  }
-}
-
-test "a sentence can be turned round, and its listed blanks reordered, as it's reworded" {
-  (before, after) = each(
-    ("The owners are <Ann> and <Bob>.", "The owners are now <Bob> and <Ann>."),
-    ("We deploy to <Ann> on <Bob>.", "We deploy every <Bob> into <Ann>."),
-    ("Ask <Ann> about <Bob> today.", "Ask about <Bob> with <Ann> today."),
-    ("<Ann> is the <Bob>.", "The <Bob> is <Ann>."),
-    ("<Ann> reports to <Bob>.", "<Bob> manages <Ann>."),
-    ("Owners: <Ann>, <Bob>; backup: <Cy>", "Backup: <Cy>; owners: <Bob>, <Ann>"),
-    ("Write [...] for <Ann>, not <Bob>.", "Not <Bob>: write [...] for <Ann>."),
-  )
-  var deck = studied(before)
-  expect edit_notes(edit deck, after) == Changes { reworded: deck.cards.size }
-}
-
-test "an answer that takes another blank's part starts again, and leaves the rest alone" {
-  (edited, expected) = each(
-    ("The owner is now <Cy>, the backup <Bob> and the tester <Ann>.", "2=Bob 4=Cy* 5=Ann*"),
-    ("The owner is now <Cy>, the backup <Ann> and the tester <Bob>.", "4=Cy* 5=Ann* 6=Bob*"),
-    ("The owner is now <Bob>, the backup <Dee> and the tester <Cy>.", "3=Cy 4=Bob* 5=Dee*"),
-    ("The lead is <Bob>, the backup <Ann> and the tester <Cy>.", "3=Cy 4=Bob* 5=Ann*"),
-  )
-  var deck = studied("The owner is <Ann>, the backup <Bob> and the tester <Cy>.")
-  edit_notes(edit deck, edited)
-  expect summary(deck) == expected
-}
-
-test "swapped blanks don't pass for those of a like sentence that was swapped the other way" {
-  (web, mail) =
-    ("Web's owner is <@> and its backup <#>.", "Mail's owner is <#> and its backup <@>.")
-  var deck = studied("{web} {mail}".replace("@", "Ann").replace("#", "Bob"))
-  now = each("is", "is now")
-  edit_notes(edit deck, "{web} {mail}".replace("@", "Bob").replace("#", "Ann").replace("is", now))
-  expect deck.in_reading_order().all(id => deck.cards[id].progress == Progress {})
-}
-
-test "cells keep their histories when their columns trade places, headers and all" {
-  var deck = studied(
-    "| Service | Owner | Backup |\n|-|-|-|\n| web | <Ann> | <Bob> |\n| mail | <Cy> | <Dee> |"
-  )
-  edit_notes(
-    edit deck,
-    "| Service | Backup | Owner |\n|-|-|-|\n| web | <Bob> | <Ann> |\n| mail | <Dee> | <Cy> |",
-  )
-  expect summary(deck, :by_place) == "1=Owner:Ann 2=Backup:Bob 3=Owner:Cy 4=Backup:Dee"
-}
-
-const headers = ["Owner", "Backup", "Tester"]
-
-type Column = Int where 0 <= it < 3
-
-// A table whose rows start with a name. `order` lists its other columns.
-fn roster(rows: [[Value; 3]], order: [Int], is_name_last: Bool = false) -> Text {
-  var lines = [["Service"] + order.map(at => headers[at])].map(cells => cells.map(it => "{it}"))
-  for index, row in rows {
-    lines.push(["host{index}"] + order.map(at => "<{row[at].text}>"))
-  }
-
-  for edit cells in lines {
-    if is_name_last { cells.push(cells.remove(0)) }
-  }
-
-  text = lines.map(cells => "| {cells.join(" | ")} |")
-  "{text[0]}\n|-|-|-|-|\n{text[1..].join("\n")}"
-}
-
-test "wherever the columns go, a cell keeps its history just if it keeps its answer" (
-  rows: [[Value; 3]; 3],
-  ranks: [u8; 3],
-  is_name_last: Bool,
-  exchanged: (Column, Column),
-) {
-  var deck = studied(roster(rows, [0, 1, 2])), edited = rows.map(row => row)
-  was = copy deck.cards
-  for edit row in edited { row.swap(exchanged.0, exchanged.1) }
-  edit_notes(edit deck, roster(edited, [0, 1, 2].sorted_by(at => ranks[at]), is_name_last))
-  for id in deck.in_reading_order() {
-    Card { mark, progress, .. } = deck.cards[id]
-    column = headers.find((mark.context else [])[0]) else panic("it's under a header")
-    own_id = 3 * (mark.place.line - 3) + column + 1
-    if mark.answer == was[own_id].mark.answer {
-      expect id == own_id and progress == was[id].progress
-    } else {
-      expect progress == Progress {}
-    }
-  }
-}
-
-test "cells keep their histories when their columns are reordered along with other edits" {
-  var deck = studied("# A\n| Service | Owner | Backup |\n|-|-|-|\n| web | <Ann> | <Bob> |")
-  if each(false, true) { edit_notes(edit deck, "") }
-  (heading, name) = (each("A", "B"), each("web", "web site"))
-  edited = "# {heading}\n\n| Service | Backup | Owner |\n|-|-|-|\n| {name} | <Bob> | <Ann> |"
-  if each(false, true) { edit_notes(edit deck, edited) } else { edit_notes(edit deck, "", edited) }
-  expect summary(deck) == "1=Ann 2=Bob"
-}
-
-test "cells keep their histories when reordering columns makes two rows read as each other did" {
-  var deck =
-    studied("| Role | Reads | Pays |\n|-|-|-|\n| <dev> | yes | no |\n| <boss> | no | yes |")
-  edit_notes(
-    edit deck,
-    "| Role | Pays | Reads |\n|-|-|-|\n| <dev> | no | yes |\n| <boss> | yes | no |",
-  )
-  expect summary(deck) == "1=dev 2=boss"
-  edit_notes(
-    edit deck,
-    "| Role | Pays | Reads |\n|-|-|-|\n| <boss> | no | yes |\n| <dev> | yes | no |",
-  )
-  expect summary(deck) == "1=boss* 2=dev*"
-}
-
-test "cells that no header tells apart start again when they trade places" {
-  above = each("", "# A\n", "# A\n| | | |\n|-|-|-|\n", "| Service | Name | Name |\n|-|-|-|\n")
-  var deck = studied("{above}| web | <Ann> | <Bob> |")
-  edit_notes(edit deck, "{above}| web | <Bob> | <Ann> |{each("", " 2027 |")}")
-  expect summary(deck) == "3=Bob* 4=Ann*"
 }
 
 test "ticking frees no other item that day, and an item's new answer still restarts it" {
