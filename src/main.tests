@@ -1,19 +1,57 @@
-// These tests run the real main on a simulated machine.
+// These tests run the real main on a simulated machine, and so do those in commands/, which share
+// the helpers at the top.
 import file_details
 import tasks
 import server/scenarios {
-  CommandResult, HostProcess, becomes_true, check_all_or_nothing, check_concurrent, move_clock,
-  main_host, read_file, remove_file, run_command, start_command, write_file,
+  CommandResult, HostProcess, becomes_true, check_all_or_nothing, move_clock, main_host, read_file,
+  remove_file, run_command, start_command, write_file,
 }
 import ./helpers { day, many_facts, marked }
-import ./releases { Release, SavedCard, Studied, good_on_day_0 }
+import ./releases { Release, SavedCard, Studied }
 
 // Runs the scene on a machine whose only notes are in a.md.
-fn with_notes(text: Str, scene: fn()) {
+pub fn with_notes(text: Str, scene: fn()) {
   scenarios.run(main, autostart: false, files: [("a.md", marked(text))], () => {
     move_clock(day(0).start_of_day() + 12h - Clock.now())
     scene()
   })
+}
+
+pub fn answers_in(output: Str) -> List<Text> {
+  output.lines().filter_map(line => line.strip_prefix("Answer: ").map(answer => "{answer}"))
+}
+
+// Gives one grade to at most `count` cards, and returns their answers.
+pub fn review(grade: Str = "3", count: Int = 99, env: Str = "") -> ignorable Text {
+  result = run_command("{env} review", input: "\n{grade}\n".repeat(count))
+  expect result.exit_code == 0
+  answers_in(result.stdout).join(" ")
+}
+
+pub fn start_session(first_prompt: Str) -> HostProcess {
+  process = start_command("review")
+  expect becomes_true(1s, () => process.stdout().contains(first_prompt))
+  process
+}
+
+// Answers 25 new cards, and then stays away for a month.
+pub fn after_vacation(scene: fn()) {
+  with_notes(many_facts(25), () => {
+    _ = run_command("limit 25")
+    review()
+    move_clock(24h * 30)
+    scene()
+  })
+}
+
+// One miss a day, from 2020-01-01.
+pub fn misses(count: Size) -> List<(Text, Text)> {
+  List.filled_by(count, at => ("2020-01-0{at + 1}", "again"))
+}
+
+// What `list` prints, without its header.
+pub fn listed() -> List<Text> {
+  run_command("list").stdout.lines()[1..].map(line => "{line}")
 }
 
 test "list shows the cards in every notes file" with scenarios {
@@ -60,145 +98,6 @@ test "--notes names another folder, which has its own deck" with scenarios {
   })
 }
 
-// What a command says when it won't start a deck. The simulated machine's current folder is /here.
-fn refusal(folder: Str) -> CommandResult {
-  CommandResult {
-    exit_code: 1,
-    stderr: "cards: a deck in {folder} would share these notes. Name that folder with --notes\n",
-  }
-}
-
-test "a deck isn't started below another" with scenarios {
-  with_notes("", () => {
-    write_file("team/ops/a.md", marked("We deploy on <Tuesday>."))
-    _ = run_command("--notes team list")
-    expect run_command("list --notes team/ops") == refusal("/here/team")
-    expect read_file("team/ops/.cards.json") is none
-  })
-}
-
-test "a deck isn't started above another" with scenarios {
-  with_notes("", () => {
-    write_file("ops/a.md", marked("We deploy on <Tuesday>."))
-    _ = run_command("--notes ops list")
-    expect run_command("list") == refusal("/here/ops")
-    expect read_file(".cards.json") is none
-  })
-}
-
-test "decks that already share notes go on, with a warning" with scenarios {
-  with_notes("Use <Go>.", () => {
-    write_file("work/b.md", marked("Use <Go>."))
-    for deck in [".cards.json", "work/.cards.json"] {
-      write_file(deck, Release.first.after_one_answer())
-    }
-
-    expect run_command("--notes work limit") == CommandResult { stdout: "New cards a day: 1\n" }
-    expect run_command("limit") == CommandResult {
-      stdout: "New cards a day: 1\n",
-      stderr: "cards: work/.cards.json: another deck also asks the cards in that folder\n",
-    }
-  })
-}
-
-// A tree in which each folder has one note. `asks` has a letter for each note that its deck asks.
-table Spot     | path: Str  | real: Str      | asks: Str {
-  top          | "."        | "/here"        | "TABCS"
-  a            | "a"        | "/here/a"      | "ABC"
-  b            | "a/b"      | "/here/a/b"    | "BC"
-  c            | "a/b/c"    | "/here/a/b/c"  | "C"
-  sibling      | "ab"       | "/here/ab"     | "S"
-  hidden       | "a/.h"     | "/here/a/.h"   | "HU"
-  under_hidden | "a/.h/u"   | "/here/a/.h/u" | "U"
-  link_in      | "ab/to_b"  | "/here/a/b"    | "BC"
-  link_out     | "a/to_far" | "/here/.x/far" | "F"
-}
-
-fn with_tree(scene: fn()) {
-  with_notes("", () => {
-    for spot in Spot.all {
-      write_file("{spot.real}/note.md", marked("Note {spot.asks[..1]} is <here>."))
-    }
-
-    main_host().run_function(() => {
-      file_details.make_symlink("../a/b", "ab/to_b")
-      file_details.make_symlink("../.x/far", "a/to_far")
-    })
-
-    scene()
-  })
-}
-
-type Spots = List<Spot> where it.size <= 5
-
-test "a deck is started exactly when no other would share its notes" (spots: Spots) with scenarios {
-  with_tree(() => {
-    var decks = List<Spot>()
-    for spot in spots {
-      rivals = decks.filter(it => it.real != spot.real and it.asks.bytes.any(c => spot.asks.has(c)))
-      result = run_command("--notes {spot.path} list")
-      expect (read_file("{spot.real}/.cards.json") is not none) == rivals.is_empty()
-      if rivals.is_empty() {
-        expect result.exit_code == 0 and result.stdout.count("Note") == spot.asks.size
-        expect result.stderr.contains("Starting a new deck")
-          == decks.all(it => it.real != spot.real)
-        decks.push(spot)
-      } else {
-        expect rivals.any(rival => result == refusal(rival.real))
-      }
-    }
-  })
-}
-
-test "every command refuses a second deck, even in a folder with no cards" with scenarios {
-  command =
-    each("review", "review --all", "forecast", "list", "show 1", "resume 1", "limit 3", "undo")
-  with_notes("Use <Go>.", () => {
-    write_file("ops/b.md", marked(each("Ask <Ann>.", "")))
-    _ = run_command("list")
-    expect run_command("--notes ops {command}") == refusal("/here")
-    expect read_file("ops/.cards.json") is none
-  })
-}
-
-test "of two commands at once, above and below, just one starts a deck" with scenarios {
-  (first, second) = each((".", "ops/web"), ("ops/web", "."))
-  with_notes("", () => {
-    write_file("ops/web/b.md", marked("Ask <Ann>."))
-    check_concurrent("--notes {first} list", "--notes {second} list")
-    expect [first, second].count(it => run_command("--notes {it} list").exit_code == 0) == 1
-  })
-}
-
-test "an open session doesn't start a deck where one has been moved from" with scenarios {
-  with_notes("", () => {
-    write_file("ops/b.md", marked("Ask <Ann>."))
-    open = start_command("--notes ops review")
-    expect becomes_true(1s, () => open.stdout().contains("Ask [...]"))
-    write_file(".cards.json", read_file("ops/.cards.json") else panic("the session saved it"))
-    remove_file("ops/.cards.json")
-    open.type_text("\n3\n")
-    expect open.wait_for_exit(1s) == 1 and read_file("ops/.cards.json") is none
-  })
-}
-
-test "a deck can be started between folders that can't be read, or on a disk with no locks"
-    with scenarios {
-  with_notes("", () => {
-    for name in ["a/b/c.md", "a/b/locked/d.md"] { write_file(name, marked("Ask <Ann>.")) }
-    if each(false, true) {
-      main_host().edit_disk(disk => disk.has_flock = false)
-    } else {
-      main_host().run_function(() => {
-        file_details.chmod("a/b/locked", 0)
-        file_details.chmod("a", 0o100)
-      })
-    }
-
-    expect run_command("--notes a/b list").stdout.contains("Ask [...].")
-  })
-}
-
 test "a folder with no cards is left alone" with scenarios {
   with_notes("An <open blank.", () => {
     result = run_command("list")
@@ -217,31 +116,10 @@ test "a file that isn't text is skipped with a warning" with scenarios {
   })
 }
 
-test "a damaged deck isn't overwritten" with scenarios {
-  with_notes("We use <Go>.", () => {
-    write_file(".cards.json", `{"cards":[[1,`)
-    result = run_command("list")
-    expect result.exit_code == 1 and result.stdout.is_empty()
-    expect result.stderr.starts_with("cards: .cards.json can't be read, and was left as it is")
-    expect read_file(".cards.json") == `{"cards":[[1,`
-  })
-}
-
 test "notes can't send commands to the terminal" with scenarios {
   with_notes("We \u{1b}[2J use <Go>.", () => {
     expect run_command("list").stdout.contains("We \u{fffd}[2J use")
   })
-}
-
-fn answers_in(output: Str) -> List<Text> {
-  output.lines().filter_map(line => line.strip_prefix("Answer: ").map(answer => "{answer}"))
-}
-
-// Gives one grade to at most `count` cards, and returns their answers.
-fn review(grade: Str = "3", count: Int = 99, env: Str = "") -> ignorable Text {
-  result = run_command("{env} review", input: "\n{grade}\n".repeat(count))
-  expect result.exit_code == 0
-  answers_in(result.stdout).join(" ")
 }
 
 test "a session asks, grades and schedules each of the day's cards" with scenarios {
@@ -295,24 +173,6 @@ test "the limit on new cards holds across sessions" with scenarios {
   })
 }
 
-test "a deck from any earlier release keeps its schedule and its day's count" with scenarios {
-  release = each(Release.all)
-  with_notes("Use <Go>. Ask <Ann>.", () => {
-    write_file(".cards.json", release.after_one_answer())
-    expect review() == ""
-    move_clock(48h)
-    expect review() == "Go Ann"
-  })
-}
-
-test "a deck is still saved in the last release's format" with scenarios {
-  with_notes("Use <Go>.", () => {
-    _ = run_command("limit 1")
-    review()
-    expect read_file(".cards.json") == Release.before_labels.after_one_answer()
-  })
-}
-
 test "a day ends at local midnight" with scenarios {
   with_notes("We run <Go> on <Linux>.", () => {
     expect review(env: "TZ=JST-9") == "Go"
@@ -321,12 +181,6 @@ test "a day ends at local midnight" with scenarios {
     move_clock(20m)
     expect review(env: "TZ=JST-9") == "Linux"
   })
-}
-
-fn start_session(first_prompt: Str) -> HostProcess {
-  process = start_command("review")
-  expect becomes_true(1s, () => process.stdout().contains(first_prompt))
-  process
 }
 
 test "a session that's left open doesn't block another, or undo its answers" with scenarios {
@@ -386,29 +240,6 @@ test "sessions that race share one day's limits" with scenarios {
   })
 }
 
-table Concurrent | arguments: Str {
-  list           | "list"
-  lower_limit    | "limit 1"
-  raise_limit    | "limit 20"
-}
-
-test "two commands at once act as if one ran after the other" (
-  first: Concurrent,
-  second: Concurrent,
-) with scenarios {
-  with_notes("Use <Go>.", () => check_concurrent(first.arguments, second.arguments))
-}
-
-// Answers 25 new cards, and then stays away for a month.
-fn after_vacation(scene: fn()) {
-  with_notes(many_facts(25), () => {
-    _ = run_command("limit 25")
-    review()
-    move_clock(24h * 30)
-    scene()
-  })
-}
-
 test "a vacation's backlog takes several days" with scenarios {
   after_vacation(() => {
     expect run_command("list").stdout.count("overdue") == 25
@@ -457,12 +288,17 @@ test "--all asks a backlog that has already been spread" with scenarios {
 }
 
 type Answers = Int where 0 <= it <= 12
+
 type DaysAway = Int where 1 <= it <= 3
+
 type Visit = share(Answers) | catch_up(Answers) | away(DaysAway)
+
 type Visits = List<Visit> where it.size <= 4
 
 // What a learner who always answers "hard" knows of a card, in days since the first.
 data Known { seen: Int, gap: Int }
+
+fn numbers_in(output: Str) -> List<Int> { answers_in(output).filter_map(answer => answer.to_int()) }
 
 test "--all asks just the cards whose gaps have ended, and moves no others" (visits: Visits)
     with scenarios {
@@ -500,8 +336,6 @@ test "--all asks just the cards whose gaps have ended, and moves no others" (vis
     }
   })
 }
-
-fn numbers_in(output: Str) -> List<Int> { answers_in(output).filter_map(answer => answer.to_int()) }
 
 test "--all keeps both daily rules" with scenarios {
   with_notes("{many_facts(10)}\nWe run <Go> on <Linux>.", () => {
@@ -616,25 +450,6 @@ test "the forecast comes true" with scenarios {
   })
 }
 
-test "whatever fails, a change to the deck is whole or absent" with scenarios {
-  with_notes("We use <Go>.", () => {
-    review()
-    check_all_or_nothing("limit 3", reads: ["limit", "show 1"])
-  })
-}
-
-test "an answer that was confirmed survives a kill, a power cut or a failing disk" with scenarios {
-  with_notes("We use <Go>. Ask <Ann>. Tell <Bob>.", () => {
-    _ = run_command("limit 2")
-    output =
-      simulate(except: [:clock_jump], () => run_command("review", input: "\n3\n".repeat(3)).stdout)
-    list = run_command("list")
-    expect list.exit_code == 0 and list.stdout.count("2027-01-08") >= output.count("Next on")
-    review()
-    expect run_command("list").stdout.count("2027-01-08") == 2
-  })
-}
-
 test "a context hides its blanks, and the card's own answer" with scenarios {
   notes = "# The <Ohio> region\nIt has <three> zones.\n\n## ANN's annual checks\n- Owner: <Ann>\n"
     + "- Month: <May>\n\n## Rollback\nQ: Which target undoes a deploy?\nA: rollback.\n"
@@ -737,63 +552,6 @@ test "a list's lone items are asked with the list, and followed as it grows" wit
   })
 }
 
-test "a deck with no contexts keeps its cards through swaps, renames and moves" with scenarios {
-  rest = "- Owner: <Ann>\n- Region: <Ohio>\n- Restart with <make bounce>\n\n# Production"
-  with_notes("# Staging\n- Port: <8081>\n{rest}\n- Port: <443>\n- Owner: <Ann>\n", () => {
-    studied = Studied { due: "2020-01-08", gap: 2, ease: 250, grades: [("2020-01-06", "good")] }
-    cards: List<SavedCard> = [
-      SavedCard { line: 2, prompt: "Port: [...]", answer: "8081", studied },
-      SavedCard { line: 3, prompt: "Owner: [...]", answer: "Ann", studied },
-      SavedCard { line: 4, prompt: "Region: [...]", answer: "Ohio", studied },
-      SavedCard { line: 5, prompt: "Restart with [...]", answer: "make bounce", studied },
-      SavedCard { line: 8, prompt: "Port: [...]", answer: "443", studied },
-    ]
-    write_file(".cards.json", Release.before_contexts.deck(cards))
-    listing = """
-      ID  Due      Where   Question
-       1  overdue  a.md:2  Staging > Port: [...]
-       2  overdue  a.md:3  Staging > Owner: [...]
-       3  overdue  a.md:4  Staging > Region: [...]
-       4  overdue  a.md:5  Staging > Restart with [...]
-       5  overdue  a.md:8  Production > Port: [...]
-       6  new      a.md:9  Production > Owner: [...]
-
-      """
-    expect run_command("list").stdout == listing
-
-    write_file("a.md", marked("# Staging\n- Port: <443>\n{rest}\n- Port: <8081>\n- Owner: <Ann>\n"))
-    expect run_command("list") == CommandResult {
-      stdout: listing.replace("1  overdue", "1  new    ").replace("5  overdue", "5  new    "),
-      stderr: "Cards in the notes: 2 restarted with a new answer.\n",
-    }
-
-    live = "# Live\n- Port: <8081>\n- Owner: <Ann>\n- Region: <Oregon>\n"
-    write_file("a.md", marked("# Staging\n- Port: <443>\n- Owner: <Ann>\n\n{live}"))
-    write_file("b.md", marked("# Runbook\n- Restart with <make bounce>\n"))
-    expect run_command("list").stdout == """
-      ID  Due      Where   Question
-       1  new      a.md:2  Staging > Port: [...]
-       2  overdue  a.md:3  Staging > Owner: [...]
-       5  new      a.md:6  Live > Port: [...]
-       6  new      a.md:7  Live > Owner: [...]
-       7  new      a.md:8  Live > Region: [...]
-       4  overdue  b.md:2  Runbook > Restart with [...]
-
-      """
-  })
-}
-
-test "what a deck with no contexts asked today holds back its copies, its list and new cards"
-    with scenarios {
-  with_notes("# A\n- Press <Go>\n- <Tag>\n# B\nPress <Go>\nAsk <Ann>\nTell <Bob>", () => {
-    card = SavedCard { line: 2, prompt: "Press [...]", answer: "Go", studied: good_on_day_0() }
-    write_file(".cards.json", Release.first.deck([card], new_per_day: 2))
-    expect review() == "Ann"
-    move_clock(24h)
-    expect review() == "Tag Go"
-  })
-}
-
 test "sessions that race share a list's turn" with scenarios {
   with_notes("To ship:\n1. <Tag>\n2. <Test>\n3. Press <Go>", () => {
     _ = run_command("list")
@@ -805,11 +563,6 @@ test "sessions that race share a list's turn" with scenarios {
 }
 
 const failing_notes = "We deploy on <Tuesday>.\nThe cache is <Redis>.\n"
-
-// One miss a day, from 2020-01-01.
-fn misses(count: Size) -> List<(Text, Text)> {
-  List.filled_by(count, at => ("2020-01-0{at + 1}", "again"))
-}
 
 // The cards of those notes, with four misses each.
 fn failing_cards() -> List<SavedCard> {
@@ -932,11 +685,6 @@ test "whatever fails, an undo is whole or absent" with scenarios {
   })
 }
 
-// What `list` prints, without its header.
-fn listed() -> List<Text> {
-  run_command("list").stdout.lines()[1..].map(line => "{line}")
-}
-
 test "a label directly below a list leads up to the next" with scenarios {
   with_notes(
     "Safe to wipe:\n- The <staging> database.\nNever wipe:\n- The <billing> database.",
@@ -1005,217 +753,6 @@ test "a checklist's item is asked with its list" with scenarios {
   })
 }
 
-fn link_refusal(real: Str) -> CommandResult {
-  CommandResult {
-    exit_code: 1,
-    stderr: "cards: a link leads out of the current folder, to {real}. Name that folder with --notes\n",
-  }
-}
-
-test "a link to a folder outside the current one is refused, and the real folder named"
-    with scenarios {
-  with_notes("", () => {
-    write_file("/far/a.md", marked("Ask <Ann>."))
-    main_host().run_function(() => file_details.make_symlink("/far", "notes"))
-    expect run_command("list --notes notes") == link_refusal("/far")
-    expect read_file("/far/.cards.json") is none
-    expect run_command("list --notes /far").stdout.contains("Ask [...].")
-  })
-}
-
-// Ways to name a folder through links, and whether one of those leaves the current folder.
-table Route  | path: Str       | real: Str  | leaves: Bool {
-  out        | "notes"         | "/far"     | true
-  slash      | "./notes/"      | "/far"     | true
-  below      | "notes/sub"     | "/far/sub" | true
-  and_up     | "notes/sub/.."  | "/far"     | true
-  absolute   | "/here/notes"   | "/far"     | true
-  from_above | "../here/notes" | "/far"     | true
-  deep       | "in/out"        | "/far/sub" | true
-  twice      | "again"         | "/far"     | true
-  inside     | "near"          | "/here/in" | false
-  and_back   | "up/here/in"    | "/here/in" | false
-  outside    | "../elsewhere"  | "/far"     | false
-  no_link    | "in/../../far"  | "/far"     | false
-}
-
-test "a folder that's named through links is either studied, or refused by its real name"
-    with scenarios {
-  (route, has_deck) = (each(Route.all), each(false, true))
-  with_notes("", () => {
-    for folder in ["/far", "/far/sub", "in"] { write_file("{folder}/a.md", marked("Ask <Ann>.")) }
-    main_host().run_function(() => {
-      file_details.make_symlink("../far", "notes")
-      file_details.make_symlink("/far/sub", "in/out")
-      file_details.make_symlink("notes", "again")
-      file_details.make_symlink("/here/in", "near")
-      file_details.make_symlink("..", "up")
-      file_details.make_symlink("far", "/elsewhere")
-    })
-
-    if has_deck {
-      expect run_command("list --notes {route.real}").exit_code == 0
-    }
-
-    result = run_command("list --notes {route.path}")
-    if route.leaves {
-      expect result == link_refusal(route.real)
-    } else {
-      expect result.stdout.contains("Ask [...].")
-    }
-
-    expect (read_file("{route.real}/.cards.json") is not none) == (has_deck or not route.leaves)
-  })
-}
-
-test "a saved card that was under the wrong label, or ran on into one, is kept" with scenarios {
-  wiping = "Safe to wipe:\n- The <staging> database.\nNever wipe:\n- The <billing> database.\n"
-  with_notes("{wiping}\nTest:\n- Port: <80>\nLive:\n- Port: <443>", () => {
-    write_file(".cards.json", Release.before_labels.deck([
-      SavedCard {
-        line: 2,
-        prompt: "The [...] database.",
-        answer: "staging",
-        under: "Safe to wipe:",
-      },
-      SavedCard {
-        line: 4,
-        prompt: "The [...] database.",
-        answer: "billing",
-        under: "Safe to wipe:",
-      },
-      SavedCard { line: 7, prompt: "Port: [...] Live:", answer: "80", under: "Test:" },
-      SavedCard { line: 9, prompt: "Port: [...]", answer: "443", under: "Test:" },
-    ]))
-    expect listed() == [
-      " 1  overdue  a.md:2  Safe to wipe: > The [...] database.",
-      " 2  overdue  a.md:4  Never wipe: > The [...] database.",
-      " 3  overdue  a.md:7  Test: > Port: [...]",
-      " 4  overdue  a.md:9  Live: > Port: [...]",
-    ]
-  })
-}
-
-test "a saved card that was asked with the next question is kept" with scenarios {
-  with_notes(
-    "who owns web? <Ann>\nwho backs web? <Bob>\nwho owns mail? <Ann>\nhow many? <3>",
-    () => {
-      write_file(".cards.json", Release.before_labels.deck([
-        SavedCard { line: 1, prompt: "[...] who backs web?", answer: "Ann" },
-        SavedCard { line: 2, prompt: "[...] who owns mail?", answer: "Bob" },
-        SavedCard { line: 3, prompt: "[...] how many? 3", answer: "Ann" },
-        SavedCard { line: 4, prompt: "Ann how many? [...]", answer: "3" },
-      ]))
-      expect run_command("list") == CommandResult {
-        stdout: """
-          ID  Due      Where   Question
-           1  overdue  a.md:1  who owns web? [...]
-           2  overdue  a.md:2  who backs web? [...]
-           3  overdue  a.md:3  who owns mail? [...]
-           4  overdue  a.md:4  how many? [...]
-
-          """,
-        stderr: "Cards in the notes: 4 reworded.\n",
-      }
-    },
-  )
-}
-
-test "a saved card that had only signs to ask is kept, even with a common answer" with scenarios {
-  (above, answer) = (each("", "\n"), each("Laptop", "3", "Yes"))
-  text = "Tasks:\n- [x] <@>\n- [ ] <Badge>\n\n| Q | A |\n|-|-|\n| Which? | <@> |\n\nWhat? →\n<@>"
-  with_notes(above + text.replace("@", answer), () => {
-    write_file(".cards.json", Release.before_labels.deck([
-      SavedCard { line: 2, prompt: "[ ] [...]", answer, under: "Tasks:" },
-      SavedCard { line: 3, prompt: "[ ] [...]", answer: "Badge", under: "Tasks:" },
-      SavedCard { line: 7, prompt: "| [...] |", answer, under: "A" },
-      SavedCard { line: 10, prompt: "→ [...]", answer },
-    ]))
-    expect listed() == [
-      " 1  overdue  a.md:{2 + above.size}   Tasks: > - [x] [...] - [ ] Badge",
-      " 2  overdue  a.md:{3 + above.size}   Tasks: > - [x] {answer} - [ ] [...]",
-      " 3  overdue  a.md:{7 + above.size}   A > | Which? | [...] |",
-      " 4  overdue  a.md:{10 + above.size}  What? → [...]",
-    ]
-  })
-}
-
-test "a saved sentence's cards are kept if it's turned round, but not if they're swapped"
-    with scenarios {
-  with_notes("The backup is <Bob> and the owner is <Ann>.", () => {
-    outline = "The owner is [...] and the backup is [...]."
-    cards: List<SavedCard> = [
-      SavedCard {
-        line: 1,
-        prompt: "The owner is [...] and the backup is Bob.",
-        answer: "Ann",
-        role: (outline, 1),
-      },
-      SavedCard {
-        line: 1,
-        prompt: "The owner is Ann and the backup is [...].",
-        answer: "Bob",
-        role: (outline, 2),
-      },
-    ]
-    write_file(".cards.json", Release.before_labels.deck(cards))
-    expect listed() == [
-      " 1  overdue  a.md:1  The backup is Bob and the owner is [...].",
-      " 2  overdue  a.md:1  The backup is [...] and the owner is Ann.",
-    ]
-
-    write_file(".cards.json", Release.before_labels.deck(cards))
-    write_file("a.md", marked("The owner is now <Bob> and the backup is <Ann>."))
-    expect run_command("review", input: "q\n").stdout
-      .starts_with("\n[1 left] a.md:1 (new)\nThe owner is now [...] and the backup is Ann.\n")
-  })
-}
-
-test "a saved table's cards follow their columns, and restart if just the answers move"
-    with scenarios {
-  services = "| Service | Backup | Owner |\n|-|-|-|\n| web | <Bob> | <Ann> |\n"
-  regions = "| Region | Primary | Standby |\n|-|-|-|\n| east | <Oregon> | <Ohio> |\n"
-  with_notes("{services}\n{regions}", () => {
-    (web, east) = ("| web | [...] | [...] |", "| east | [...] | [...] |")
-    write_file(".cards.json", Release.before_labels.deck([
-      SavedCard {
-        line: 3,
-        prompt: "| web | [...] | Bob |",
-        answer: "Ann",
-        under: "Owner",
-        role: (web, 1),
-      },
-      SavedCard {
-        line: 3,
-        prompt: "| web | Ann | [...] |",
-        answer: "Bob",
-        under: "Backup",
-        role: (web, 2),
-      },
-      SavedCard {
-        line: 7,
-        prompt: "| east | [...] | Oregon |",
-        answer: "Ohio",
-        under: "Primary",
-        role: (east, 1),
-      },
-      SavedCard {
-        line: 7,
-        prompt: "| east | Ohio | [...] |",
-        answer: "Oregon",
-        under: "Standby",
-        role: (east, 2),
-      },
-    ]))
-    expect listed() == [
-      " 1  overdue  a.md:3  Owner > | web | Bob | [...] |",
-      " 2  overdue  a.md:3  Backup > | web | [...] | Ann |",
-      " 3  new      a.md:7  Primary > | east | [...] | Ohio |",
-      " 4  new      a.md:7  Standby > | east | Oregon | [...] |",
-    ]
-  })
-}
-
 test "a reply that's no grade is asked for again, and q stops there" with scenarios {
   with_notes("We run <Go> on <Linux>.\nThe cache is <Redis>.\nWe deploy on <Tuesday>.\n", () => {
     expect run_command("limit 2").stdout == "New cards a day: 2\n"
@@ -1256,53 +793,4 @@ test "list gives a card for each blank in prose, short lines, a question and a q
 
       """
   })
-}
-
-test "saved cards are followed as their headings are renamed, a list is edited and a file is cut"
-    with scenarios {
-  with_notes(
-    "# Post\n- Port: <25>\n- Owner: <Ann>\n\n# Site\n- Port: <80>\n- Owner: <Ann>\n",
-    () => {
-      write_file("b.md", marked("To ship:\n1. <Merge>\n2. <Tag>\n3. <Check>\n4. <Push>\n"))
-      var cards: List<SavedCard> = [
-        SavedCard { line: 2, prompt: "Port: [...]", answer: "80", under: "Web" },
-        SavedCard { line: 3, prompt: "Owner: [...]", answer: "Ann", under: "Web" },
-        SavedCard { line: 6, prompt: "Port: [...]", answer: "25", under: "Mail" },
-        SavedCard { line: 7, prompt: "Owner: [...]", answer: "Ann", under: "Mail" },
-      ]
-      for at, answer in ["Tag", "Test", "Push"] {
-        cards.push(SavedCard {
-          file: "b.md",
-          line: at + 2,
-          prompt: "1. Tag\n2. Test\n3. Push".replace(answer, "[...]"),
-          answer,
-          under: "To ship:",
-          lone_in: ("Tag\nTest\nPush", at),
-        })
-      }
-
-      cards.push(SavedCard { file: "c.md", prompt: "The cache is [...].", answer: "Redis" })
-      write_file(".cards.json", Release.before_labels.deck(cards))
-      expect run_command("list").stdout == """
-        ID  Due      Where   Question
-         3  overdue  a.md:2  Post > Port: [...]
-         4  overdue  a.md:3  Post > Owner: [...]
-         1  overdue  a.md:6  Site > Port: [...]
-         2  overdue  a.md:7  Site > Owner: [...]
-         9  new      b.md:2  To ship: > 1. [...] 2. Tag 3. Check 4. Push
-         5  overdue  b.md:3  To ship: > 1. Merge 2. [...] 3. Check 4. Push
-         6  new      b.md:4  To ship: > 1. Merge 2. Tag 3. [...] 4. Push
-         7  overdue  b.md:5  To ship: > 1. Merge 2. Tag 3. Check 4. [...]
-
-        """
-      expect run_command("show 8").stdout == """
-        Where:    c.md:1
-        Question: The cache is [...].
-        Answer:   Redis
-        Due:      gone from the notes
-        2020-01-01  easy
-
-        """
-    },
-  )
 }
