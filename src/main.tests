@@ -1,10 +1,9 @@
 // These tests run the real main on a simulated machine, and so do those in commands/, which share
 // the helpers at the top.
 import file_details
-import tasks
 import server/scenarios {
-  CommandResult, HostProcess, becomes_true, check_all_or_nothing, move_clock, main_host, read_file,
-  remove_file, run_command, start_command, write_file,
+  CommandResult, HostProcess, becomes_true, move_clock, main_host, read_file, remove_file,
+  run_command, start_command, write_file,
 }
 import ./helpers { day, many_facts, marked }
 import ./releases { Release, SavedCard, Studied }
@@ -122,99 +121,6 @@ test "notes can't send commands to the terminal" with scenarios {
   })
 }
 
-test "a session asks, grades and schedules each of the day's cards" with scenarios {
-  with_notes("We run <Go> on <Linux>.\n\nQ: Port?\nA: 80", () => {
-    expect run_command("review", input: "\n3\nmy guess\n7\nAgain\n").stdout
-        .lines()
-        .map(line => line.trim())
-      == """
-
-        [2 left] a.md:1 (new)
-        We run [...] on Linux.
-        Enter shows the answer, q stops:
-        Answer: Go
-        1 again (1d), 2 hard (1d), 3 good (2d), 4 easy (4d):
-        Next on 2027-01-08.
-
-        [1 left] a.md:3 (new)
-        Port?
-        Enter shows the answer, q stops:
-        Answer: 80
-        1 again (1d), 2 hard (1d), 3 good (2d), 4 easy (4d):
-        Type 1, 2, 3 or 4, or q to stop.
-        1 again (1d), 2 hard (1d), 3 good (2d), 4 easy (4d):
-        Next on 2027-01-07.
-
-        Done for today: 2 cards answered.
-        """.lines()
-    expect run_command("review") == CommandResult { stdout: "Nothing to ask today.\n" }
-    move_clock(24h)
-    expect review() == "80 Linux"
-  })
-}
-
-test "stopping keeps the answers so far" with scenarios {
-  ending = each("", "q\n", "\n", "\nq\n")
-  with_notes("Use <Go>. Ask <Ann>.", () => {
-    expect run_command("review", input: "\n3\n{ending}").stdout
-      .ends_with("Stopped with 1 card left for today.\n")
-    expect review() == "Ann"
-  })
-}
-
-test "the limit on new cards holds across sessions" with scenarios {
-  with_notes("Use <Go>. Ask <Ann>. Tell <Bob>. Call <Cy>.", () => {
-    expect run_command("limit").stdout == "New cards a day: 10\n"
-    expect run_command("limit 2").stdout == "New cards a day: 2\n"
-    expect run_command("limit -1").exit_code == 2
-    expect review(count: 1) == "Go" and review() == "Ann" and review() == ""
-    move_clock(24h)
-    expect review() == "Bob Cy"
-  })
-}
-
-test "a day ends at local midnight" with scenarios {
-  with_notes("We run <Go> on <Linux>.", () => {
-    expect review(env: "TZ=JST-9") == "Go"
-    move_clock(2h + 50m)
-    expect review(env: "TZ=JST-9") == ""
-    move_clock(20m)
-    expect review(env: "TZ=JST-9") == "Linux"
-  })
-}
-
-test "a session that's left open doesn't block another, or undo its answers" with scenarios {
-  with_notes("We run <Go> on <Linux>. Ask <Ann>.", () => {
-    idle = start_session("We run [...]")
-    expect review("4") == "Go Ann"
-    idle.type_text("\n1\n")
-    expect idle.wait_for_exit(1s) == 0 and idle.stdout().contains("Not recorded")
-    expect run_command("list").stdout.count("2027-01-10") == 2
-  })
-}
-
-test "edits while a question is open don't lose its answer or free its sibling" with scenarios {
-  with_notes("The billing service runs <Go> on <Linux>.", () => {
-    open = start_session("runs [...]")
-    remove_file("a.md")
-    write_file("b.md", marked("Our billing service is <Go> under <Linux>."))
-    expect run_command("list").stderr == "Cards in the notes: 2 reworded.\n"
-    open.type_text("\n3\n")
-    expect open.wait_for_exit(1s) == 0 and answers_in(open.stdout()) == ["Go"]
-    expect run_command("show 1").stdout.ends_with("2027-01-06  good\n") and review() == ""
-  })
-}
-
-test "an answer to a card that another run has forgotten is reported" with scenarios {
-  with_notes("Use <Go>.", () => {
-    open = start_session("Use [...]")
-    remove_file("a.md")
-    _ = run_command("list")
-    open.type_text("\n3\n")
-    expect open.wait_for_exit(1s) == 0 and open.stdout().contains("Not recorded")
-  })
-}
-
 test "a file that can't be read for a while keeps its cards' history" with scenarios {
   with_notes("- Port: <8080>\n- Port: <443>", () => {
     review()
@@ -225,132 +131,6 @@ test "a file that can't be read for a while keeps its cards' history" with scena
     result = run_command("list")
     expect result.stderr == "Cards in the notes: 2 back again.\n"
     expect result.stdout.count("2027-01-08") == 2
-  })
-}
-
-test "sessions that race share one day's limits" with scenarios {
-  with_notes("We run <Go> on <Linux>. Ask <Ann>. Tell <Bob>.", () => {
-    _ = run_command("limit 2")
-    simulate(only: [], () => {
-      outputs =
-        tasks.map([1, 2, 3], _ => run_command("review", input: "\n3\n".repeat(9)).stdout).join("")
-      expect Set.of(answers_in(outputs)) == Set.of(["Go", "Ann"])
-      expect outputs.count("Next on") == 2
-    })
-  })
-}
-
-test "a vacation's backlog takes several days" with scenarios {
-  after_vacation(() => {
-    expect run_command("list").stdout.count("overdue") == 25
-    expect run_command("review").stdout
-      .starts_with("25 overdue cards have been spread over 3 days.")
-    for count in [10, 10, 5, 0] {
-      expect review().words().count() == count and review() == ""
-      move_clock(24h)
-    }
-  })
-}
-
-test "a session under a wrong clock leaves the cards that it didn't ask on time" with scenarios {
-  with_notes("We use <Go>.", () => {
-    review()
-    move_clock(24h * 9000)
-    review(count: 0)
-    move_clock(24h * -9000)
-    for status in ["2027-01-08", "2027-01-08", "today", "overdue"] {
-      expect run_command("list").stdout.contains("1  {status}")
-      move_clock(24h)
-    }
-
-    expect review() == "Go"
-  })
-}
-
-test "--all asks the whole backlog" with scenarios {
-  after_vacation(() => {
-    expect answers_in(run_command("review --all", input: "\n3\n".repeat(99)).stdout).size == 25
-  })
-}
-
-test "--all asks a backlog that has already been spread" with scenarios {
-  with_notes(many_facts(11), () => {
-    _ = run_command("limit 11")
-    review()
-    move_clock(24h * 30)
-    stopped = "Enter shows the answer, q stops: \n\nStopped with"
-    expect run_command("review", input: "q\n").stdout
-      == "11 overdue cards have been spread over 2 days.\n\n[10 left] a.md:1 (review)\n"
-        + "Fact1 is [...]\n{stopped} 10 cards left for today.\n"
-    expect run_command("review --all", input: "q\n").stdout
-      == "\n[11 left] a.md:1 (review)\nFact1 is [...]\n{stopped} 11 cards left for today.\n"
-  })
-}
-
-type Answers = Int where 0 <= it <= 12
-
-type DaysAway = Int where 1 <= it <= 3
-
-type Visit = share(Answers) | catch_up(Answers) | away(DaysAway)
-
-type Visits = List<Visit> where it.size <= 4
-
-// What a learner who always answers "hard" knows of a card, in days since the first.
-data Known { seen: Int, gap: Int }
-
-fn numbers_in(output: Str) -> List<Int> { answers_in(output).filter_map(answer => answer.to_int()) }
-
-test "--all asks just the cards whose gaps have ended, and moves no others" (visits: Visits)
-    with scenarios {
-  after_vacation(() => {
-    var known = List.filled(25, Known { seen: 0, gap: 2 }), today = 30
-    review(count: 0)
-    for visit in visits {
-      var asked = List<Int>()
-      match visit {
-        :away(days) => {
-          move_clock(24h * days)
-          today += days
-        }
-        :share(count) =>
-          asked = numbers_in(run_command("review", input: "\n2\n".repeat(count)).stdout)
-        :catch_up(count) => {
-          before = run_command("list").stdout.lines().map(line => line.words().list().join(" "))
-          output = run_command("review --all", input: "\n2\n".repeat(count)).stdout
-          asked = numbers_in(output)
-          ready = List
-            .filled_by(25, index => index + 1)
-            .filter(n => known[n - 1].seen + known[n - 1].gap <= today)
-            .sorted_by(n => known[n - 1].seen)
-          expect asked == ready.first_items(count)
-          expect ready.is_empty() or output.starts_with("\n[{ready.size} left]")
-          for row, line in run_command("list").stdout.lines() {
-            expect asked.has(row) or line.words().list().join(" ") == before[row]
-          }
-        }
-      }
-
-      for n in asked {
-        known[n - 1] = Known { seen: today, gap: known[n - 1].gap + 1 }
-      }
-    }
-  })
-}
-
-test "--all keeps both daily rules" with scenarios {
-  with_notes("{many_facts(10)}\nWe run <Go> on <Linux>.", () => {
-    _ = run_command("limit 11")
-    review()
-    move_clock(24h)
-    review()
-    move_clock(24h * 30)
-    write_file("b.md", marked("Ask <Ann>. Tell <Bob>."))
-    _ = run_command("limit 1")
-    review(count: 0)
-    for expected in ["1 2 3 4 5 6 7 8 9 10 Go Ann", ""] {
-      output = run_command("review --all", input: "\n3\n".repeat(99)).stdout
-      expect answers_in(output).join(" ") == expected
-    }
   })
 }
 
@@ -409,44 +189,6 @@ test "resume doesn't call a card due if it has left the notes" with scenarios {
     expect run_command("resume 1").stdout == "Card 1 will be due when it's back in the notes.\n"
     write_file("a.md", marked("We use <Go>."))
     expect run_command("list").stdout.contains("1  today")
-  })
-}
-
-test "the forecast allows for the backlog, the limit and blanks that wait" with scenarios {
-  after_vacation(() => {
-    write_file("b.md", marked("We run <Go> on <Linux>. Ask <Ann>. Tell <Bob>."))
-    _ = run_command("limit 2")
-    saved = read_file(".cards.json")
-    expect run_command("forecast --days 6").stdout == """
-      Day             Reviews  New
-      Fri 2027-02-05       10    2  ##########++
-      Sat 2027-02-06       10    2  ##########++
-      Sun 2027-02-07        7    0  #######
-      Mon 2027-02-08        2    0  ##
-      Tue 2027-02-09        0    0
-      Wed 2027-02-10       10    0  ##########
-      This supposes that you review every day, and answer every card "good".
-
-      """
-    expect read_file(".cards.json") == saved
-    refused = run_command("forecast --days 0")
-    expect refused.exit_code == 2
-      and refused.stdout.is_empty()
-      and refused.stderr.contains("--days")
-  })
-}
-
-test "the forecast comes true" with scenarios {
-  with_notes("We run <Go> on <Linux> in <Ohio>.\n{many_facts(4)}", () => {
-    _ = run_command("limit 2")
-    review(count: 1)
-    forecast = run_command("forecast").stdout
-    for row in forecast.lines()[1..15] {
-      output = run_command("review", input: "\n3\n".repeat(9)).stdout
-      expect row.words().list()[2..4].join(" ")
-        == "{output.count("(review)")} {output.count("(new)")}"
-      move_clock(24h)
-    }
   })
 }
 
@@ -552,139 +294,6 @@ test "a list's lone items are asked with the list, and followed as it grows" wit
   })
 }
 
-test "sessions that race share a list's turn" with scenarios {
-  with_notes("To ship:\n1. <Tag>\n2. <Test>\n3. Press <Go>", () => {
-    _ = run_command("list")
-    simulate(only: [], () => {
-      outputs = tasks.map([1, 2, 3], _ => run_command("review", input: "\n3\n".repeat(9)).stdout)
-      expect Set.of(answers_in(outputs.join(""))) == Set.of(["Tag"])
-    })
-  })
-}
-
-const failing_notes = "We deploy on <Tuesday>.\nThe cache is <Redis>.\n"
-
-// The cards of those notes, with four misses each.
-fn failing_cards() -> List<SavedCard> {
-  missed = Studied { gap: 1, ease: 170, misses: 4, grades: misses(4) }
-  goods: List<(Text, Text)> = [("2020-01-05", "good"), ("2020-01-08", "good")]
-  recovered = Studied { ..missed, due: "2020-01-13", gap: 5, grades: misses(4) + goods }
-  [
-    SavedCard { line: 1, prompt: "We deploy on [...].", answer: "Tuesday", studied: missed },
-    SavedCard { line: 2, prompt: "The cache is [...].", answer: "Redis", studied: recovered },
-  ]
-}
-
-fn took_back(grade: Str, id: Int) -> CommandResult {
-  CommandResult { stdout: "Took back \"{grade}\" for card {id}.\n" }
-}
-
-fn nothing_to_undo() -> CommandResult {
-  CommandResult { exit_code: 1, stderr: "cards: nothing to undo\n" }
-}
-
-test "undo takes back the grades that suspended two cards, and they're asked again" with scenarios {
-  with_notes(failing_notes, () => {
-    write_file(".cards.json", Release.before_contexts.deck(failing_cards()))
-    asked = "\n[2 left] a.md:1 (review)\nWe deploy on [...].\nEnter shows the answer, q stops: \n"
-      + "Answer: Tuesday\n1 again (1d), 2 hard (2d), 3 good (3d), 4 easy (5d): \n"
-      + "Suspended after 5 misses. Reword it, and run: cards resume 1\n"
-      + "\n[1 left] a.md:2 (review)\nThe cache is [...].\nEnter shows the answer, q stops: \n"
-      + "Answer: Redis\n1 again (1d), 2 hard (6d), 3 good (8d), 4 easy (10d): \n"
-    expect run_command("review", input: "\n1\n\n1\n").stdout
-      == "{asked}Suspended after 5 misses. Reword it, and run: cards resume 2\n"
-        + "\nDone for today: 2 cards answered.\n"
-    expect run_command("undo") == took_back("again", 2)
-    expect run_command("list").stdout == """
-      ID  Due        Where   Question
-       1  suspended  a.md:1  We deploy on [...].
-       2  today      a.md:2  The cache is [...].
-
-      """
-    expect run_command("undo") == took_back("again", 1)
-    expect run_command("undo") == nothing_to_undo()
-    expect run_command("review", input: "\n1\n\nq\n").stdout
-      == "{asked}\nStopped with 1 card left for today.\n"
-    expect run_command("undo") == took_back("again", 1)
-  })
-}
-
-test "undo takes --notes and no id, and leaves an earlier release's grades alone" with scenarios {
-  (notes, deck) = each(
-    (failing_notes[..], Release.before_contexts.deck(failing_cards())),
-    ("Use <Go>.", Release.first.after_one_answer()),
-  )
-  with_notes("", () => {
-    write_file("notes/a.md", marked(notes))
-    write_file("notes/.cards.json", deck)
-    expect run_command("undo --notes notes") == nothing_to_undo()
-    expect run_command("undo 1 --notes notes").exit_code == 2
-  })
-}
-
-test "undo reaches today's other sessions until local midnight, and show lists it" with scenarios {
-  with_notes("Use <Go>. Ask <Ann>. Tell <Bob>.", () => {
-    for grade in ["2", "1", "4"] { review(grade, count: 1) }
-    expect run_command("undo") == took_back("easy", 3)
-    move_clock(2h + 50m)
-    expect run_command("TZ=JST-9 undo") == took_back("again", 2)
-    expect run_command("show 2").stdout
-      .ends_with("Due:      new\n2027-01-06  again\n2027-01-06  taken back\n")
-    move_clock(20m)
-    expect run_command("TZ=JST-9 undo") == nothing_to_undo()
-  })
-}
-
-test "undo reads the notes first, and so sees that a card has restarted" with scenarios {
-  with_notes("Use <Go>. Ask <Ann>.", () => {
-    review()
-    write_file("a.md", marked("Use <Go>. Ask <Bob>."))
-    expect run_command("undo").stdout == took_back("good", 1).stdout
-    expect run_command("undo") == nothing_to_undo()
-  })
-}
-
-test "a session that's open asks a card again once another run has undone it" with scenarios {
-  with_notes("Use <Go>. Ask <Ann>.", () => {
-    open = start_session("Use [...]")
-    open.type_text("\n1\n")
-    expect becomes_true(1s, () => open.stdout().contains("Ask [...]"))
-    expect run_command("undo") == took_back("again", 1)
-    open.type_text("\n3\n\n3\n")
-    expect open.wait_for_exit(1s) == 0 and answers_in(open.stdout()) == ["Go", "Ann", "Go"]
-    expect run_command("list").stdout.count("2027-01-08") == 2
-  })
-}
-
-test "a session asks again if another run grades and undoes its open question" with scenarios {
-  with_notes("Use <Go>.", () => {
-    idle = start_session("Use [...]")
-    review("1")
-    expect run_command("undo") == took_back("again", 1)
-    idle.type_text("\n2\n\n3\n")
-    expect idle.wait_for_exit(1s) == 0 and idle.stdout().contains("Not recorded")
-    expect run_command("list").stdout.contains("1  2027-01-08")
-  })
-}
-
-test "undos that race each take back another grade" with scenarios {
-  with_notes("Use <Go>. Ask <Ann>.", () => {
-    review()
-    simulate(only: [], () => {
-      results = tasks.map([1, 2, 3], _ => run_command("undo"))
-      expect results.sorted_by(it => copy it.stdout)
-        == [nothing_to_undo(), took_back("good", 1), took_back("good", 2)]
-    })
-  })
-}
-
-test "whatever fails, an undo is whole or absent" with scenarios {
-  with_notes("We use <Go>.", () => {
-    review()
-    check_all_or_nothing("undo", reads: ["show 1"])
-  })
-}
-
 test "a label directly below a list leads up to the next" with scenarios {
   with_notes(
     "Safe to wipe:\n- The <staging> database.\nNever wipe:\n- The <billing> database.",
@@ -750,18 +359,6 @@ test "a checklist's item is asked with its list" with scenarios {
     expect run_command("review", input: "q\n").stdout
       == "\n[1 left] a.md:2 (new)\nUnder: Tasks:\n- [ ] [...]\n- [x] Badge\n"
         + "Enter shows the answer, q stops: \n\nStopped with 1 card left for today.\n"
-  })
-}
-
-test "a reply that's no grade is asked for again, and q stops there" with scenarios {
-  with_notes("We run <Go> on <Linux>.\nThe cache is <Redis>.\nWe deploy on <Tuesday>.\n", () => {
-    expect run_command("limit 2").stdout == "New cards a day: 2\n"
-    grades = "1 again (1d), 2 hard (1d), 3 good (2d), 4 easy (4d): \n"
-    expect run_command("review", input: "\n7\nq\n") == CommandResult {
-      stdout: "\n[2 left] a.md:1 (new)\nWe run [...] on Linux.\nEnter shows the answer, q stops: \n"
-        + "Answer: Go\n{grades}Type 1, 2, 3 or 4, or q to stop.\n{grades}"
-        + "\nStopped with 2 cards left for today.\n",
-    }
   })
 }
 
