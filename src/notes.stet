@@ -272,6 +272,7 @@ fn Parser.add_heading(edit self, level: Int) {
 
 // Adds the paragraph's marks, and returns its sentences.
 fn Parser.take_paragraph(edit self) -> List<Sentence> {
+  if @paragraph.is_empty() { return [] }
   found = sentences.split(@paragraph, edit @found.problems)
   for sentence in found {
     @add_blanks(sentence, is_item: found.size == 1 and @layout.is_in_item_text)
