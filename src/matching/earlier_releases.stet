@@ -20,8 +20,9 @@ pub fn pair_first_copies(edit matcher: Matcher, is_in_notes: Bool) {
 // a card's old prompt may have no words to go by, or those of the next card's question.
 //
 // A deck doesn't say which release saved a card, so this is tried on every edited card, and also
-// takes any edit of the same shape, such as a question that's typed in before "→ {{Ann}}". Trying
-// it on fewer cards would change whose history is whose.
+// takes any edit of the same shape, such as a question that's typed in before "→ {{Ann}}". It
+// doesn't ask `swaps`, which is why a swap is missed if a question mark after the blank goes in the
+// same edit. README.md gives that limit.
 pub fn pair_recut(edit matcher: Matcher) {
   on_one_line = matcher.groups(_ => true, mark => (copy mark.answer, copy mark.place))
   settle_if_recut(edit matcher, on_one_line)
