@@ -1,117 +1,118 @@
 # cards
 
-Turns the phrases and questions that you mark in your study notes into review cards, and asks each at gaps that grow as you learn it. Your notes stay ordinary text, with no ids in them, and you can go on editing them.
+`cards` helps you remember what's in your study notes. You mark the phrases and questions that matter, and it turns each into a review card. Every day it asks the cards that are due, and the better you know one, the longer it waits before asking again. Your notes stay ordinary text, and you can go on editing them.
 
 ## Try it
-Build it with `stet build`, and put tmp/main on your PATH as `cards`. Then, in an empty folder:
+Build the program in this folder, and then study two notes in a new one:
 
 ```sh
+stet build
+alias cards="'$PWD/tmp/main'"
+cd "$(mktemp -d)"
+
 cat > team.md <<'END'
+# Releases
 We deploy on {{Tuesday}}, after the {{release captain}} signs off.
 
 Q: How do I roll back?
 A: Run make rollback.
 END
+
 cards review
-cards forecast
 ```
+
+It tells you that it has started a deck of three cards, and asks the first:
+
+```text
+[2 left] team.md:2 (new)
+Under: Releases
+We deploy on [...], after the release captain signs off.
+Enter shows the answer, q stops:
+```
+
+Think of the answer, press Enter to see it, and grade yourself:
+
+```text
+Answer: Tuesday
+1 again (1d), 2 hard (1d), 3 good (2d), 4 easy (4d):
+```
+
+Type a number from 1 to 4. Beside each is how many days the card will then wait. Each grade is saved as you give it, so you can stop with `q` at any time. Only two of the three cards are asked today, because one blank in a sentence would give away the other.
+
+## Studying
+Run `cards review` once a day in your folder of notes.
 
 | Command | What it does |
 |-|-|
-| `cards review` | Asks today's cards. Enter shows the answer, and you grade yourself: 1 again, 2 hard, 3 good or 4 easy. `q` stops, and each answer is saved as you give it. |
-| `cards review --all` | The same, but asks all overdue cards today, and those that a backlog put off to later days. Any that you don't answer keep their days. |
-| `cards undo` | Takes back the last grade that you gave today, in any session. Run it again for the one before. |
-| `cards forecast --days 30` | Shows the workload for the coming days, 14 by default. |
+| `cards review` | Asks today's cards. |
+| `cards review --all` | Also asks the rest of a backlog. Cards that you don't answer keep their days. |
+| `cards undo` | Takes back today's last grade, so that the card is asked again. Repeat it for the one before. |
+| `cards forecast --days 30` | Shows the workload for the coming days, which are 14 by default. |
 | `cards list` | Lists the cards with their ids, and when each is due. |
 | `cards show 1` | Shows a card, its answer and its history. |
 | `cards resume 1` | Brings back a suspended card. |
-| `cards limit 5` | Sets the daily limit on new cards, which starts at 10. With no number, shows it. |
+| `cards limit 5` | Sets how many new cards a day may have, which is 10 at first. With no number, it shows the limit. |
 
-Each command reads the .md, .markdown and .txt files in and below the current folder, or the one that `--notes FOLDER` names. All of them are read as Markdown, the .txt files too. Your progress is kept there in `.cards.json`, so leave that out of a repository that you share. A command tells you when it starts a deck. It refuses to if a folder above or below has one, and says which folder to name with `--notes`. It does the same if `--notes` names a link that leads out of the current folder, since it may not write through one.
+"Again" brings a card back tomorrow, and counts as a miss. The other grades lengthen the gap until its next review. Five misses suspend a card, but they're forgiven whenever its gap reaches 21 days. If more than 10 cards are overdue, as after a vacation, they're spread over up to 7 days, starting with those closest to being forgotten.
 
-## Marking notes
-- **A blank** is a `{{phrase}}` in a sentence. Each is a card, which shows the rest of the sentence. A table's row counts as one sentence. Braces in `code` or in a fenced block aren't blanks.
-- **A question** is a line that starts with `Q:`, and then one that starts with `A:`. The answer runs to the next empty line, and may hold a list or a fenced block. If it's still empty or ends in a colon, it goes on past empty lines to take in such a list or block, and that list may have empty lines between its items.
+Each command reads the .md, .markdown and .txt files in and below the current folder, or the one that you name with `--notes FOLDER`, all as Markdown. Your progress is saved there in `.cards.json`, so leave that file out of a repository that you share.
 
-## Context
-Each card is shown with what it stands under: its headings, the sentence that leads up to its list with a colon or a question mark, the items that it's nested in, and its column's header. That sentence may stand directly below another list, if it's on one line and isn't indented under the item above.
+## Writing notes
+- **A blank** is a `{{phrase}}`. Its card shows the rest of its sentence, or of its row in a table. To write braces that aren't a blank, put them in `code` or a fenced block.
+- **A question** is a line that starts with `Q:`, followed by one that starts with `A:`. The answer runs to the next empty line, and may have a list or a fenced block below its first line.
+- **A card's context** is shown with it. That's its headings, the sentence that leads up to its list with a colon or a question mark, the items that it's nested in and its column's header.
+- **A lone blank** has no sentence around it, so it needs a context, and gets a warning if it has none. If it's a whole list item, as in `1. {{Tag}}` or `- [ ] {{Tag}}`, it's asked with the rest of its list, and that list gives one card a day.
 
-```markdown
-# Releases
-To release:
-1. {{Tag}}
-2. Press {{Go}}
-```
+## Editing notes
+The notes hold no ids, so after an edit the program judges from the text which card is which. Apart from the limits below, it does this:
+- A card keeps its history when you move it, reword it, rename its heading, or cut it and paste it next week. So it does when you reorder a list or a table's columns, turn a sentence round or tick a box.
+- A card starts again when you change its answer. If you swap two answers, both cards do.
+- A copy under another heading is a card of its own. If you delete the original before you've answered the copy, the copy takes its history.
 
-`review` and `show` give the whole context, here "Under: Releases > To release:", and `list` gives its last part. A context shows `___` for any blank or answer in it, and wherever it has the card's own answer.
-
-**A lone blank,** with no sentence around it, gets a card if it has a context, and otherwise a warning. If it's a whole item, as {{Tag}} is, it's asked with the other items of its list. A checklist's box, `[ ]`, `[x]` or `[X]`, doesn't count as a sentence. It's shown as it's written, and ticking it keeps every history.
-
-## What happens to a card
-- "Again" brings it back tomorrow. The other grades lengthen its gap, and the prompt shows by how much.
-- Five misses suspend it. They're forgiven whenever its gap reaches 21 days.
-- Undo its grade, and it gets back its gap, ease and misses, and is due today, or is new again. The next `review` asks it, as far as the daily rules allow, and `show` lists the grade with "taken back" below it. `undo` passes over a card that you've resumed or restarted since, and can't reach an earlier day.
-- Move it, reword it, rename its heading, or cut it today and paste it next week, and it keeps its history. So do a list's items when you add, cut or reorder the others, and a table's cells when you reorder its columns, headers and all.
-- Change its answer, and it starts again. If you move it in the same edit, to another file or out of a context that stays in the file, it's a new card.
-- Swap two cards' answers, between prompts, between contexts or within a sentence, and both start again, even if you reword them too. Turning a sentence round, or reordering blanks that are just listed, keeps their histories.
-- Copy it to another context, and the copy is a card of its own. If you delete the original before you've answered the copy, the copy takes its history. A grade that you've undone still counts as an answer here.
-- Two blanks from one sentence, or from one list with a lone item, are never asked on the same day. Sentences with the same words count as one.
-- More than 10 overdue cards are spread over up to 7 days, starting with those closest to being forgotten.
+To be safest, make one kind of change at a time, and run any command in between.
 
 ## Limits
-Your notes hold no ids, so the text can't always settle which card is meant.
-- **A prompt that's taken over within one file.** If you reword or cut "Port: {{80}}" and add "Port: {{22}}" in its context, or anywhere in its file once that context is gone, it reads as a changed answer, and the card restarts. Running any command between the two edits keeps its history, unless it's the only card with that prompt and is still cut.
-- **A context that's taken over.** A card's own place comes first. If "Port: {{80}}" goes elsewhere in the edit that puts another port under its heading, its card stays and restarts. That's so when you renumber "Week 1" and "Week 2", or exchange their names, and they have prompts in common. Rename one at a time to a name that's free, and run any command between.
-- **Renaming and swapping at once.** If two headings get names with none of their old words, as their answers are swapped, each history follows its answer. If a sentence has several blanks, renaming its heading in the edit that swaps one of them may restart the others.
-- **The same prompt and answer in several contexts.** If those are all renamed or moved at once, each card goes where its neighbors went, or else by its file and the words of its context, or else in the order of the notes. Cutting one counts as deleting it, so another that you haven't answered takes its history, and it's new when you paste it back. One that's renamed to the context of another that you answered and deleted gets that one's history.
-- **Lone items.** One with the same answer in any list counts as a move or a copy. One that takes another's place in a list is a changed answer.
-- **Copies that are reworded at different times.** A sentence that's in two files, in one context, loses its history if you reword one copy before a command and the other after. Reword them together.
-- **Answers that cross.** Two facts that are each reworded to look like the other read as a swap, and both start again. If three answers go round and are reworded, or two sentences or lists swap all of their blanks, each history may follow its answer to another fact.
-- **A sentence whose blanks change order.** The words beside each blank say whether the answers were swapped. Where they can't, each history follows its answer, as it does from "{{Ann}} reports to {{Bob}}" to "{{Bob}} manages {{Ann}}", and also to "{{Ann}} manages {{Bob}}". Grammar isn't read, so going from "{{Ann}} approved {{Bob}}" to "{{Bob}} was approved by {{Ann}}" counts as a swap. Blanks with only a comma, "and" or "or" between them count as listed, so exchanging them restarts neither.
-- **Facts with one answer and nearly the same words,** as with "allowed on {{Friday}}" and "not allowed on {{Friday}}", may be taken for each other when they're reworded or pasted back.
+**Some notes are misread.**
+- A file's name isn't context, so the same sentence under the same headings in two files is one card.
+- `**Q:**` is passed over with no warning. Write a plain `Q:`.
+- A fence that opens on an `A:` line makes the answer swallow what follows. Open it on the next line.
+- Indented backticks inside a fenced block close it, so braces after them can become a card.
+- Text directly after an answer's fenced block is joined to the block's last line, and a nested list in an answer is shown flat.
+- A blank with nested braces, such as `{{e^{x^{2}} + 1}}`, is cut short at the first `}}`.
+- A line that ends in a colon joins the short, separate facts above it into one sentence.
+- A sentence is cut in two at an uncommon abbreviation, as in "Bldg. A", or if it's on short lines with no stop. Its blanks can then share a day.
 
-Nor can it always settle where a sentence ends. These are cut in two, so their blanks can share a day:
-- **Short lines with no stop.** They look like separate facts. End the sentence with a stop, or indent its later lines.
-- **An uncommon abbreviation** before a capital, as in "Bldg. A", or at the end of a line.
+**Some edits are misjudged.**
+- A swap can be missed if a question after the blank moves or goes in the same edit. Under the headers A, B and Q, change `| {{Ann}} | {{Bob}} | Who signs? |` to `| Who signs? | {{Bob}} | {{Ann}} |` under Q, A and B. Ann keeps her schedule, though both cards should restart. She also keeps it from "{{Ann}} reports to {{Bob}}, right?" to "{{Bob}} reports to {{Ann}}".
+- While a file can't be read, a copy of one of its cards that you write elsewhere can take that card's history.
+- If you cut or reword "Port: {{80}}" and add "Port: {{22}}" in its place, that reads as a changed answer, and the card restarts. Renumbering "Week 1" and "Week 2" does the same to any cards that they word alike.
+- Grammar isn't read. Going from "{{Ann}} approved {{Bob}}" to "{{Bob}} was approved by {{Ann}}" counts as a swap, and "allowed on {{Friday}}" may be taken for "not allowed on {{Friday}}".
+- Copies that are reworded at different times, and several renames or swaps at once, can lose or cross histories. [NOTES.md](NOTES.md) has the exact rules.
 
-## What's proved, and what's tested
-The proofs are about one deck. They start from the marks that were found in the notes and the deck that was read from disk, and end at the deck that's handed over to be saved. A mark is a blank or a question, and its prompt is the text that it's asked with. Siblings are blanks from one sentence, or from one list with a lone item.
+**Some commands fall short.**
+- An undone card isn't asked again that day if you've moved an unasked item into its list, from another list that was asked from.
+- `--notes folder/.` can fail as an invalid path, and a chain of links can still get "access is denied". Name the real folder plainly.
+- With 20,000 cards, a command takes about 0.2 seconds. But rewording 6,000 cards that share one answer takes about 7 seconds and 1.4 GB, once. A list of 1,000 lone blanks adds 13 MB to the deck and 0.2 seconds to a command, and one of 2,000 adds four times that.
 
-After an edit, the program has to judge which card each changed mark belongs to, and which sentences are the ones that were asked today. Except where a rule below says so, those judgments are only tested.
+## What's proved
+These rules are proved for any deck. The proofs start once the notes and the deck have been read, and end when the deck is handed over to be saved.
 
-**Proved**
-- **Every mark has exactly one card,** and every card that counts as in the notes has a mark. Marks with the same prompt, answer and context share a card.
-- **Moving a card keeps its history and schedule,** as long as its prompt, answer and context stay the same, letter for letter. This needs a deck in which no two cards have all three the same. The program never makes two, but doesn't check a `.cards.json` that was edited by hand.
-- **So does renaming its heading, or moving it to another context,** if its prompt and answer stay the same and no other card or mark has that prompt. That isn't proved for a lone item, or for a sentence with several blanks that goes to a context that some card already has.
-- Both of those rules leave out a copy that you haven't answered, in an edit that may have deleted its answered original. A copy has the same prompt and answer, spacing aside, and any two lone blanks count as having the same prompt.
-- **A card that's matched with another answer starts again,** and one that's matched with the same answer keeps its schedule. Telling a changed answer from one that's just spaced differently is only tested. A mark that's matched with no card gets a new one. An answered card that's matched with no mark is kept as it was.
-- **Siblings aren't asked on one day.** Once a card is asked, the cards that are then its siblings are refused for that date, through any edits, answers, undos and other questions. That leaves out one that had already been shown that day, before an edit joined the two. That an edit which gives a sibling a new card doesn't free it is only tested.
-- **A day has no more new cards than its limit,** or than the highest limit if you change it that day. No edit or undo gives a place back.
-- **Those two daily rules hold even if the date goes back,** to any of the last seven dates of study.
-- **No card is left out without a reason.** A new or due card is in the day's queue, unless its sentence or list counts as asked that day, a sibling goes first, or it's new and the limit is used up. Among siblings, reviews go before new cards, and the one seen longest ago goes first. Whatever the clock once said, a scheduled card is never further off than its gap and a day, or a week.
-- **An answer is recorded** if the card's answer and history are as they were when it was shown. It goes into that card's history, sets its schedule and changes no other card. No operation on the deck takes anything out of a history.
-- **An undo** takes back the last grade in today's record that's still the last thing to have happened to its card, and changes nothing if there's none. Every answer goes into that record. The card gets back its gap, ease and misses, and is due today or new again. No other card changes. If the edit after a grade restarts its card, the next undo leaves that card new.
-- **Undoing a grade and giving another** leaves the schedule that the card would have had with that one first, whatever was done that day between the grade and the undo, if it added nothing to the card's history.
-- **A card that's asked, graded and undone straight away is back in that day's queue,** even if the limit on new cards has been used up or lowered. With an edit or other questions in between, that's only tested.
-- **A session** shows a card only after the deck has let it in and a save has succeeded. It confirms an answer only after the deck has taken that grade for that card and a save has succeeded.
-- **Gaps.** "Again" makes the gap one day and counts a miss. Any other grade lengthens it, up to ten years, and a better grade never gives a shorter gap. A card is suspended exactly at its fifth miss, and isn't asked until it's resumed, that miss is undone or its answer changes. Misses are forgiven at a gap of 21 days, or by resuming.
-- **Spreading a backlog** gives every overdue card a day in the coming week, and changes nothing else about any card.
-- **Catching up.** Neither an answer nor a backlog makes a card due before its gap ends. Whichever day it was given, such a card is waiting for `review --all` from the end of its gap, and not before. That leaves out a card that was just resumed or undone, or answered under a clock that was more than a day ahead. The rules above on siblings, new cards and the queue hold for `--all` too.
+- **Each blank or question that's found has exactly one card.** Those with the same wording, answer and context share it.
+- **Moving a card keeps its history and schedule,** if its wording, answer and context stay exactly the same. So does changing just its context, if no other card or note has that wording. Neither proof covers an unanswered copy whose original may have been deleted. The first assumes that nobody has put duplicates in `.cards.json` by hand. The second leaves out lone list items, and a sentence with several blanks that goes to a context that already has a card.
+- **A card starts again if it's matched with another answer,** and keeps its schedule if it's matched with the same one. An answered card that's matched with nothing is kept. The matching is only tested, and so is telling a new answer from new spacing.
+- **Once a card is asked, the others from its sentence, or from its list with a lone blank, are refused that day,** whatever you then edit, answer or undo. That leaves out a card that was already shown that day. If an edit gives one of those blanks a new card, holding that back is only tested.
+- **A day has no more new cards than its limit,** or than the highest limit that it has had. This rule and the one above hold for `review --all` too, and when the clock goes back to any of the last seven dates of study.
+- **A new or due card is in the day's queue,** unless its sentence or list counts as asked that day, another card from it goes first, or it's new and the limit is used up. Within a sentence or list, reviews go before new cards, and the one seen longest ago goes first. Whatever the clock once said, no scheduled card is further off than its gap and a day, or a week.
+- **A grade is recorded** if the card's answer and history haven't changed since it was shown, and it changes no other card. Nothing is ever taken out of a history. A session saves before it shows a card, and before it confirms a grade.
+- **"Again" makes the gap one day, and any other grade lengthens it,** up to ten years. A better grade never gives a shorter gap. A card is suspended exactly at its fifth miss, and isn't asked while it's suspended. Resuming it, or a gap of 21 days, forgives its misses.
+- **An undo takes back today's last grade that's still the last thing to have happened to its card,** and changes no other card. Grading the card again gives the schedule that it would have had with that grade first. If the edit after a grade restarts its card, the next undo leaves that card new. A card that's asked, graded and undone straight away is back in the day's queue.
+- **Spreading a backlog gives each overdue card a day in the coming week,** and changes nothing else. `review --all` has a card waiting from the end of its gap and not before, unless it was just resumed or undone, or was answered under a clock that was more than a day ahead.
 
 The compiler also checks that the only call that can change a file is the one that saves the deck.
 
-**Only tested**
-- Finding sentences and marks, including which blanks share a sentence or a list and where an answer ends, and that wrapping or indenting a note leaves its cards alone.
-- That a blank is asked with its own question, row, label or checklist, and never another card's.
-- Finding contexts, and that a context never shows its card's own answer or fills in a blank.
-- All other moves and renames, such as those of "Port: [...]" under several headings, and of a list's lone items. That a copy takes its deleted original's history, and that a deck from an earlier release keeps its cards where the notes are now read differently.
-- That reordering a table's columns, turning a sentence round or ticking a box keeps every history, and that answers which trade places in a row or a sentence start again.
-- Which card a reworded mark or a changed answer belongs to, and so that rewording keeps a card's history, that a card only restarts in its own file and context, and that swapped answers restart. The same goes for knowing an edited sentence or list when none of its cards is left, and for not taking other sentences for it. These are judgments (NOTES.md), and are tested against a simulated learner who makes several edits at once, to facts that share words or whole prompts, and another who edits headings and lists.
-- That the deck is saved and read back whole, and so that the rules hold across sessions that overlap, crashes and power cuts. Which date it is.
-- That `undo` reaches the deck, and names the grade once it's saved.
-- That `review --all` reaches the deck as a catching-up session, and moves no card that you don't answer.
-- That a session goes on until the queue is empty, which grade each key gives, how a backlog is divided among the days, the exact gaps, the forecast and all that's printed.
-- That no second deck is started for the same notes, even by two commands at once, and that a link out of the current folder is refused.
-- That the saved file is `.cards.json`, so that the notes are never written to.
-
-With 20,000 cards, a command or an answer takes about 0.2 seconds. Rewording thousands of cards that share one answer is slow, once: 6,000 take about 7 seconds and 1.4 GB. Each lone item is saved with its whole list, so a list of 1,000 adds 13 MB to the deck and 0.2 seconds to a command, and one of 2,000 four times that.
+## What's only tested
+The limits above are the known exceptions to these.
+- Reading the notes is tested. That covers finding sentences, blanks, questions and contexts, and hiding a card's answer in its context.
+- Judging an edit is tested, beyond the plain moves above. That covers rewordings, new answers, swaps, copies, and knowing an edited sentence that was asked today. Two simulated learners edit their notes and study at random.
+- Saving is tested, with sessions that overlap, crashes, power cuts and decks from every earlier release. So is refusing a second deck or a link, and that the file which is saved is `.cards.json` and never a note.
+- The commands are tested. That covers which date it is, what each key and option does, the exact gaps, how a backlog is divided, the forecast and all that's printed.
